@@ -1,0 +1,15 @@
+# Notes
+
+## Open questions
+- **What is a re-export?** SPEC.md doesn't say, so these are JavaScript's two kinds: `export * from`, which passes on every name but `default`, and `export { name as alias } from`. Is another language's kind needed?
+- **Is a name exported if the module that it's re-exported from lacks it?** No, since the smallest set leaves it out. JavaScript lists such a name, and reports an error when it links.
+- **Is a name exported if two `export *` lines supply it from different declarations?** Yes. A set holds only names, so finding that one is ambiguous is left to the linker.
+
+## Rules that must always hold
+1. A module exports exactly the names that its declarations and re-exports force it to, whichever threads took part.
+2. Nobody gets an answer for a module on a cycle until the whole cycle has settled, and an answer never changes.
+3. Modules are solved together only if each of them depends on all the others.
+4. Every request ends: threads that wait for each other never hang, and nobody sleeps through an answer.
+5. No module is loaded or solved again once that has succeeded.
+6. A slow module holds up only the requests that depend on it.
+7. A request that fails, panics or is canceled leaves no wrong answer behind, and nobody waiting for it.
