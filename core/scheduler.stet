@@ -94,12 +94,14 @@ pub fn Scheduler.next(edit self, worker: WorkerId) -> Step {
   }
 }
 
-// Ends a `load` step. The module is then free, for this worker's next step to claim.
-pub fn Scheduler.finish_load(edit self, worker: WorkerId, dependencies: [ModuleId]) {
+// Ends a `load` step, and returns its module. That's then free, for this worker's next step to
+// claim.
+pub fn Scheduler.finish_load(edit self, worker: WorkerId, dependencies: [ModuleId]) -> ModuleId {
   module = @workers[worker].loading.take() else panic("only a worker that's loading can finish")
   @nodes[module].stage = :loaded
   @nodes[module].needs = dependencies.reversed()
   @wake_waiters(module)
+  module
 }
 
 // Returns the modules of a worker's `solve` step.

@@ -53,7 +53,7 @@ fn World.advance(edit self, project: Project, at: Int) {
     :unstarted => @threads[at].worker = @scheduler.enter(@threads[at].goal)
     :loading(module) => {
       expect not replace(edit @loaded[module], true)
-      @scheduler.finish_load(@threads[at].worker, project.imports[module])
+      expect @scheduler.finish_load(@threads[at].worker, project.imports[module]) == module
     }
     :solving(job) => {
       expect @scheduler.job_to_solve(@threads[at].worker) == job

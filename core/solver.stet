@@ -16,6 +16,14 @@ pub data Forward { dependency: u32, name: Name, alias: Name }
 // the module lists, and `stars` has one for each `export *`.
 pub data Source { declared: List<Name> = [], stars: List<u32> = [], forwards: List<Forward> = [] }
 
+// Replaces each name n with `numbers[n]`.
+pub fn Source.renumber(edit self, numbers: [Name]) {
+  for edit name in @declared { name = numbers[name] }
+  for edit forward in @forwards {
+    (forward.name, forward.alias) = (numbers[forward.name], numbers[forward.alias])
+  }
+}
+
 // An export set. `default` is kept apart, so that `export *` can share the rest as it is.
 pub data Answer { has_default: Bool, others: NameSet }
 

@@ -1,0 +1,103 @@
+// What callers see when several are at work.
+
+import cores
+import reexports { Module, exports_of, settled_cycle_of, settled_exports_of }
+import sim
+import tasks
+import ./projects { Project }
+
+type LoadLog { paths: List<Text> = [] }
+
+fn LoadLog.add(edit self, path: Str) { @paths.push(path) }
+
+fn LoadLog.list(self) -> List<Text> { @paths }
+
+locked port Loads = LoadLog { add, list }
+
+with reexports.Evaluator = reexports.new(), Loads = LoadLog {}
+
+// Takes a second to load most modules, and an hour for the one called "slow".
+fn load_slowly(project: Project, path: Str, edit module: Module) {
+  Loads.add(path)
+  _ = tasks.sleep(if path == "slow" { 1h } else { 1s })
+  project.load(path, edit module)
+}
+
+fn names_of(project: Project, path: Str) -> List<Text> {
+  exports_of(path, (file, edit module) => load_slowly(project, file, edit module)).names()
+}
+
+test "callers who wait for each other in a ring all get the whole answer" {
+  project = Project.of([
+    ("a", [:star("b"), :declare("x")]),
+    ("b", [:star("c"), :declare("y")]),
+    ("c", [:star("a"), :forward("a", "y", "z")]),
+  ])
+
+  answers = tasks.map(["a", "b", "c"], path => names_of(project, path))
+  expect answers.all(names => names == ["x", "y", "z"])
+  expect reexports.handover_count() == 1 and settled_cycle_of("b") == ["a", "b", "c"]
+  expect Loads.list().sorted() == ["a", "b", "c"]
+}
+
+test "a cycle has no answer until its slowest dependency has, and other modules don't wait" {
+  project = Project.of([
+    ("a", [:star("leaf"), :star("b"), :declare("x")]),
+    ("b", [:star("a"), :star("slow")]),
+    ("slow", [:declare("late")]),
+    ("leaf", [:declare("y")]),
+    ("other", [:star("leaf")]),
+  ])
+
+  (answers, _) = tasks.all(
+    () => tasks.map(["a", "b"], path => names_of(project, path)),
+    () => {
+      expect names_of(project, "other") == ["y"]
+      _ = tasks.sleep(30m)
+      expect settled_exports_of("a") is none and settled_exports_of("b") is none
+      expect settled_cycle_of("a") is none
+    },
+  )
+
+  expect answers.all(names => names == ["late", "x", "y"])
+}
+
+// Expects each module to have either no answer or its final one, along with its whole cycle.
+fn expect_only_final_answers(project: Project, expected: Map<Text, List<Text>>) {
+  for path, names in expected {
+    exports = settled_exports_of(path) else continue
+    expect exports.names() == names
+    cycle = project.plain_cycle_of(path)
+    expect settled_cycle_of(path) == cycle
+    expect cycle.all(other => settled_exports_of(other) is not none)
+  }
+}
+
+test "threads get the plain model's sets in any order" {
+  project = Project.random(each(0..12), 7)
+  expected = project.plain_exports()
+  simulate(only: [], () => {
+    _ = cores.map(expected.keys(), path => {
+      exports = exports_of(path, (file, edit module) => {
+        Loads.add(file)
+        project.load(file, edit module)
+      })
+
+      expect exports.names() == expected[path]
+      expect_only_final_answers(project, expected)
+    })
+  })
+
+  expect Loads.list().sorted() == expected.keys()
+}
+
+test "tasks whose loads overlap get the plain model's sets" (seed: u32) {
+  project = Project.random(seed, 10)
+  expected = project.plain_exports()
+  _ = tasks.map(expected.keys(), path => {
+    expect names_of(project, path) == expected[path]
+    expect_only_final_answers(project, expected)
+  })
+
+  expect Loads.list().sorted() == expected.keys()
+}
