@@ -59,6 +59,9 @@ pub fn Exports.names(self) -> List<Text> uses Evaluator {
 // caller's thread with no lock held, and may wait. Paths are compared byte for byte, so it has to
 // record each in one spelling. It mustn't ask this evaluator to work out a module, since a cycle
 // through that call would never be seen.
+//
+// If `load` fails, so does this call. The failure isn't remembered, so the next caller who needs
+// that module loads it again. All that was loaded or settled before then is kept.
 pub fn exports_of<E>(path: Str, load: fn(Str, edit Module) fails E) -> Exports fails E | Canceled
     uses Evaluator, tasks {
   if settled_exports_of(path) is some(exports) { return exports }
@@ -82,26 +85,33 @@ pub fn settled_cycle_of(path: Str) -> List<Text>? uses Evaluator {
 // Returns how many times callers have waited for each other in a cycle, and one has taken it over.
 pub fn handover_count() -> Int uses Evaluator { Evaluator.handovers() }
 
+// A worker leaves however its call ends, even by a panic, so that nobody is left waiting for it.
+unique type Worker { id: WorkerId } cleanup Evaluator.leave(id)
+
 // Does whatever work the evaluator hands out, until the module has settled.
 fn settle<E>(path: Str, load: fn(Str, edit Module) fails E) fails E | Canceled {
-  (worker, waker) = Evaluator.enter(path)
-  var next = Evaluator.next(worker)
+  (id, waker) = Evaluator.enter(path)
+  worker = Worker { id }
+  var next = Evaluator.next(worker.id)
   loop {
     work = take next else {
-      :ok(work) = waker.wait_for_item(() => Evaluator.next(worker)) else fail Canceled {}
+      :ok(work) = waker.wait_for_item(() => Evaluator.next(worker.id)) else fail Canceled {}
       work
     }
 
+    // If `load` never waits, this is where other tasks get their turn and a cancel is noticed.
+    if work is not :done and not tasks.yield_now() { fail Canceled {} }
     match take work {
       :load(wanted) => {
         var loaded = Module.new()
         load(wanted, edit loaded)
-        next = Evaluator.finish_load(worker, loaded)
+
+        // A cancel cuts the loader's waits short, so it may have recorded only part of the module.
+        if tasks.is_canceled() { fail Canceled {} }
+        next = Evaluator.finish_load(worker.id, loaded)
       }
-      :solve(job) => next = Evaluator.finish_solve(worker, solver.solve(job))
-      :done => break
+      :solve(job) => next = Evaluator.finish_solve(worker.id, solver.solve(job))
+      :done => return
     }
   }
-
-  Evaluator.leave(worker)
 }

@@ -78,7 +78,10 @@ pub State is Evaluator {
     (worker, @wakers[worker])
   }
 
-  fn leave(edit self, worker: WorkerId) { @scheduler.leave(worker) }
+  fn leave(edit self, worker: WorkerId) uses tasks {
+    @scheduler.leave(worker)
+    @wake_workers()
+  }
 
   fn next(edit self, worker: WorkerId) -> Work? uses tasks { @next_work(worker) }
 

@@ -71,8 +71,21 @@ pub fn Scheduler.enter(edit self, goal: ModuleId) -> WorkerId {
   u32(@workers.size - 1)
 }
 
-// Removes a worker that's done.
-pub fn Scheduler.leave(edit self, worker: WorkerId) { @vacant_workers.push(worker) }
+// Removes a worker, whatever it was doing. Its jobs keep what they've loaded and merged, and
+// whoever needs one next claims it and goes on from there.
+pub fn Scheduler.leave(edit self, worker: WorkerId) {
+  if @workers[worker].loading.take() is some(module) {
+    @nodes[module].stage = :unloaded
+    @wake_waiters(module)
+  }
+
+  while @workers[worker].stack.pop() is some(leader) {
+    @nodes[leader].owner = none
+    @wake_waiters(leader)
+  }
+
+  @vacant_workers.push(worker)
+}
 
 // Returns a worker's next step. It has to finish a load or a solve before it asks again.
 pub fn Scheduler.next(edit self, worker: WorkerId) -> Step {

@@ -69,6 +69,15 @@ fn World.advance(edit self, project: Project, at: Int) {
   @expect_nobody_is_held_up(project)
 }
 
+// Has a thread give up, as it does when its load fails, or it panics or is canceled.
+fn World.abandon(edit self, project: Project, at: Int) {
+  if @threads[at].activity is :unstarted | :finished { return }
+  @scheduler.leave(@threads[at].worker)
+  @threads[at].activity = :finished
+  @wake_threads()
+  @expect_nobody_is_held_up(project)
+}
+
 fn World.next_activity(edit self, project: Project, thread: Thread) -> Activity {
   match @scheduler.next(thread.worker) {
     :load(module) => {
@@ -114,7 +123,8 @@ fn World.expect_nobody_is_held_up(self, project: Project) {
   }
 }
 
-// Tries every order of the threads' steps. Returns whether any had a handover.
+// Tries every order of the threads' steps, with the first thread giving up at any point or never.
+// Returns whether any order had a handover.
 fn explore(imports: Imports, goals: [ModuleId]) -> Bool {
   project = Project.new(imports)
   var seen = Set<World>(), todo: List<World> = [World.new(project, goals)], has_handover = false
@@ -126,6 +136,10 @@ fn explore(imports: Imports, goals: [ModuleId]) -> Bool {
       next.advance(project, at)
       if seen.add(next) { todo.push(next) }
     }
+
+    var deserted = copy world
+    deserted.abandon(project, 0)
+    if seen.add(deserted) { todo.push(deserted) }
   }
 
   has_handover
@@ -159,13 +173,18 @@ test "a wait that isn't on a cycle merges nothing" {
 
 const module_count = 9
 
-// Runs five threads on a random graph, in a random order. A sleeper may be woken for no reason.
+// Runs five threads on a random graph, in a random order. A thread may give up, and a sleeper may
+// be woken for no reason.
 test "any order of five threads follows the rules" (seed: u32) {
   var rng = random.new(Int(seed))
   for _ in 0..10 {
     project = Project.new(List.filled_by(module_count, _ => random_modules(edit rng, 3)))
     var world = World.new(project, List.filled_by(5, _ => u32(rng.below(module_count))))
-    for _ in 0..2000 { world.advance(project, rng.below(5)) }
+    for _ in 0..2000 {
+      at = rng.below(5)
+      if rng.below(40) == 0 { world.abandon(project, at) } else { world.advance(project, at) }
+    }
+
     expect world.threads.all(thread => thread.activity is :finished)
   }
 }

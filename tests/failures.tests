@@ -1,0 +1,117 @@
+// What happens when a caller fails, panics or is canceled partway.
+
+import cores
+import reexports { Canceled, Module, exports_of, settled_exports_of }
+import sim
+import tasks
+import ./projects { Missing, Project }
+
+with reexports.Evaluator = reexports.new()
+
+const ring = Project.of([
+  ("a", [:declare("x"), :star("b")]),
+  ("b", [:declare("y"), :star("a"), :star("c")]),
+  ("c", [:declare("z")]),
+])
+
+// Takes a second to load each module, and calls `interfere` before it loads "c".
+fn names_in_ring<E>(path: Str, interfere: fn() fails E) -> List<Text> fails E | Missing | Canceled {
+  exports = exports_of(path, (file, edit module) => {
+    _ = tasks.sleep(1s)
+    if file == "c" { interfere() }
+    ring.load(file, edit module) catch _ { panic("the ring has all of its files") }
+  })
+
+  exports.names()
+}
+
+test "a failed load settles nothing that needs it, and only it is loaded again" {
+  broken = Project.of([("a", ring.files["a"]), ("b", ring.files["b"])])
+  expect exports_of("a", (file, edit module) => broken.load(file, edit module)) fails Missing {
+    path: "c",
+  }
+
+  expect ["a", "b", "c"].all(path => settled_exports_of(path) is none)
+  exports = exports_of("b", (file, edit module) => {
+    expect file == "c"
+    ring.load(file, edit module)
+  })
+
+  expect exports.names() == ["x", "y", "z"]
+}
+
+test "what a loader recorded before it failed is forgotten" {
+  expect exports_of("a", (_, edit module) => {
+    module.declare("half")
+    fail Missing { path: "a" }
+  }) fails Missing { .. }
+
+  expect exports_of("a", (_, edit module) => module.declare("whole")).names() == ["whole"]
+}
+
+test "every caller who needs a missing module is told" {
+  broken = Project.of([("a", ring.files["a"]), ("b", ring.files["b"])])
+  _ = tasks.map(["a", "b", "a", "c"], path => {
+    expect exports_of(path, (file, edit module) => {
+      _ = tasks.sleep(1s)
+      broken.load(file, edit module)
+    }) fails Missing { path: "c" }
+  })
+}
+
+test "a caller takes over from one whose loader panics" {
+  sim.allow_panics(1)
+  (_, names) = tasks.all(
+    () => {
+      expect tasks.isolated(
+        () => names_in_ring("a", () => panic("a bug in the loader"))
+      ) fails tasks.StopReport { .. }
+    },
+    () => {
+      _ = tasks.sleep(2500ms)
+      names_in_ring("b", () => {})
+    },
+  )
+
+  expect names == ["x", "y", "z"] and sim.panic_count() == 1
+}
+
+test "a caller who runs out of time while waiting doesn't disturb the owner" {
+  (names, _) = tasks.all(
+    () => names_in_ring("b", () => { _ = tasks.sleep(1h) }),
+    () => {
+      expect tasks.limit_waits(1m, () => names_in_ring("a", () => {})) fails Canceled {}
+    },
+  )
+
+  expect names == ["x", "y", "z"]
+}
+
+test "a load that a cancel cut short isn't kept, even if the loader doesn't fail" {
+  expect tasks.limit_waits(1s, () => exports_of("a", (_, edit module) => {
+    if tasks.sleep(1m) is :woke { module.declare("x") }
+  })) fails Canceled {}
+
+  expect exports_of("a", (_, edit module) => module.declare("x")).names() == ["x"]
+}
+
+test "threads that retry failed loads get the plain model's sets" {
+  project = Project.random(each(0..8), 6)
+  expected = project.plain_exports()
+  simulate(only: [:error], () => {
+    _ = cores.map(
+      expected.keys(),
+      path => loop {
+        exports = exports_of(path, (file, edit module) => {
+          if sim.should_fail("load") { fail Missing { path: file } }
+          project.load(file, edit module)
+        }) catch Missing { .. } {
+          continue
+        }
+
+        expect exports.names() == expected[path]
+        return
+      },
+    )
+  })
+}
