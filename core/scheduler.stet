@@ -7,6 +7,9 @@
 // stack has found a cycle, and so has a worker whose wait would lead back to its own stack. Either
 // way, the jobs on the cycle become one. A job is solved when all that it needs from outside has
 // settled, which makes it exactly a strongly connected component.
+//
+// A worker that's blocked helps before it sleeps, by loading a module that it will need anyway.
+// It only takes one that all of its jobs depend on, so helping never holds up unrelated work.
 
 pub type ModuleId = u32
 pub type WorkerId = u32
@@ -28,9 +31,16 @@ type Node {
   waiters: List<WorkerId> = [],
 }
 
+// A job on a worker's stack. It depends on each of that worker's leads from `first_lead` on.
+data Frame { leader: ModuleId, first_lead: Size }
+
 type Worker {
   goal: ModuleId,
-  stack: List<ModuleId> = [],  // The leaders of the jobs that it has claimed.
+  stack: List<Frame> = [],
+  // Dependencies that were unloaded when it found them, and sleepers who'd like to load some. Both
+  // are only hints, and no answer depends on them.
+  leads: List<ModuleId> = [],
+  helpers: List<WorkerId> = [],
   loading: ModuleId? = none,
   // The module that it's blocked on. Following these from owner to owner never goes in a circle.
   awaited: ModuleId? = none,
@@ -79,11 +89,12 @@ pub fn Scheduler.leave(edit self, worker: WorkerId) {
     @wake_waiters(module)
   }
 
-  while @workers[worker].stack.pop() is some(leader) {
-    @nodes[leader].owner = none
-    @wake_waiters(leader)
+  while @workers[worker].stack.pop() is some(frame) {
+    @nodes[frame.leader].owner = none
+    @wake_waiters(frame.leader)
   }
 
+  @workers[worker].leads = []
   @vacant_workers.push(worker)
 }
 
@@ -102,7 +113,7 @@ pub fn Scheduler.next(edit self, worker: WorkerId) -> Step {
     } else if @leads_back_to(worker, target) {
       @merge_cycle(worker, target)
     } else {
-      return @wait_for(worker, target)
+      return @help_or_wait(worker, target)
     }
   }
 }
@@ -114,17 +125,22 @@ pub fn Scheduler.finish_load(edit self, worker: WorkerId, dependencies: [ModuleI
   @nodes[module].stage = :loaded
   @nodes[module].needs = dependencies.reversed()
   @wake_waiters(module)
+
+  // A helper won't claim this module, so its dependencies wouldn't become leads in that way.
+  if @workers[worker].awaited is not none { @add_leads(worker, module) }
   module
 }
 
 // Returns the modules of a worker's `solve` step.
 pub fn Scheduler.job_to_solve(self, worker: WorkerId) -> List<ModuleId> {
-  @members(@workers[worker].stack.last() else panic("a worker that's solving has a job"))
+  @members(@workers[worker].stack.last()?.leader else panic("a worker that's solving has a job"))
 }
 
 // Ends a `solve` step. All of the job's modules settle at once.
 pub fn Scheduler.finish_solve(edit self, worker: WorkerId) {
-  leader = @workers[worker].stack.pop() else panic("a worker that's solving has a job")
+  frame = @workers[worker].stack.pop() else panic("a worker that's solving has a job")
+  @workers[worker].leads.truncate(frame.first_lead)
+  leader = frame.leader
   for at in 0..@nodes[leader].followers.size {
     @nodes[@nodes[leader].followers[at]].stage = :settled
   }
@@ -139,7 +155,7 @@ fn Scheduler.owner_of(self, module: ModuleId) -> Claim? { @nodes[@nodes[module].
 
 // Returns an unsettled module that the worker's top job needs, or with no job, its goal.
 fn Scheduler.next_target(edit self, worker: WorkerId) -> ModuleId? {
-  top = @workers[worker].stack.last() else {
+  top = @workers[worker].stack.last()?.leader else {
     goal = @workers[worker].goal
     return if @nodes[goal].stage is :settled { none } else { goal }
   }
@@ -159,8 +175,13 @@ fn Scheduler.start_load(edit self, worker: WorkerId, module: ModuleId) -> Step {
 }
 
 fn Scheduler.claim_job(edit self, worker: WorkerId, leader: ModuleId) {
-  @nodes[leader].owner = Claim { worker, depth: u32(@workers[worker].stack.size) }
-  @workers[worker].stack.push(leader)
+  @push_frame(worker, Frame { leader, first_lead: @workers[worker].leads.size })
+  @add_leads(worker, leader)
+}
+
+fn Scheduler.push_frame(edit self, worker: WorkerId, frame: Frame) {
+  @nodes[frame.leader].owner = Claim { worker, depth: u32(@workers[worker].stack.size) }
+  @workers[worker].stack.push(frame)
 }
 
 // Returns whether `target` is this worker's, or its owner waits for this worker through any others.
@@ -177,13 +198,14 @@ fn Scheduler.leads_back_to(self, worker: WorkerId, target: ModuleId) -> Bool {
 // worker gives up the job that's waited for and those above it. Its lower jobs only depend on the
 // cycle, so it keeps them, and what it's waiting for settles when the merged job does.
 fn Scheduler.merge_cycle(edit self, worker: WorkerId, target: ModuleId) {
-  var module = target, merged: ModuleId? = none
+  var module = target, merged: Frame? = none
   loop {
     owner = @owner_of(module) else panic("each job on a cycle has an owner")
     while @workers[owner.worker].stack.size > owner.depth {
-      job = @workers[owner.worker].stack.pop() else panic("the stack isn't empty")
-      @nodes[job].owner = none
-      merged = if merged is some(other) { @join(other, job) } else { job }
+      var frame = @workers[owner.worker].stack.pop() else panic("the stack isn't empty")
+      @nodes[frame.leader].owner = none
+      if merged is some(other) { frame.leader = @join(other.leader, frame.leader) }
+      merged = frame
     }
 
     if owner.worker == worker { break }
@@ -191,7 +213,9 @@ fn Scheduler.merge_cycle(edit self, worker: WorkerId, target: ModuleId) {
   }
 
   if module != target { @handovers += 1 }
-  @claim_job(worker, merged else panic("a cycle has a job"))
+
+  // The last frame to come off was this worker's own, so its `first_lead` still applies.
+  @push_frame(worker, merged else panic("a cycle has a job"))
 }
 
 // Makes two jobs one, and returns its leader. The smaller moves into the larger, so that building
@@ -217,15 +241,77 @@ fn pour(take from: List<u32>, edit into: List<u32>) {
   into.append(from)
 }
 
-fn Scheduler.wait_for(edit self, worker: WorkerId, target: ModuleId) -> Step {
+// A helper still counts as waiting, so a cycle through it can be found and taken over meanwhile.
+fn Scheduler.help_or_wait(edit self, worker: WorkerId, target: ModuleId) -> Step {
   @workers[worker].awaited = target
+  owner = @owner_of(target)?.worker
+  if @find_lead(worker, target) is some(module) {
+    // There may be more where this came from, so each helper brings others.
+    @wake_helper(worker)
+    if owner is some(other) { @wake_helper(other) }
+    return @start_load(worker, module)
+  }
+
   @workers[worker].is_asleep = true
   @nodes[@nodes[target].leader].waiters.push(worker)
+  if owner is some(other) { @workers[other].helpers.push(worker) }
   :wait
 }
 
-fn Scheduler.wake_waiters(edit self, leader: ModuleId) {
-  for worker in @nodes[leader].waiters.take() {
-    if replace(edit @workers[worker].is_asleep, false) { @to_wake.push(worker) }
+// Offers the unloaded modules that a job needs. A worker starts on the first, and helpers on the
+// last, so that they seldom meet.
+fn Scheduler.add_leads(edit self, worker: WorkerId, leader: ModuleId) {
+  edit finder = @workers[worker]
+  size_before = finder.leads.size
+
+  // Helpers may have taken older leads from under the top frame, and the new ones count for it.
+  if edit finder.stack.last() is some(top) { top.first_lead = min(top.first_lead, size_before) }
+  for need in reverse @nodes[leader].needs {
+    if @nodes[need].stage is :unloaded { finder.leads.push(need) }
   }
+
+  if finder.leads.size > size_before + 1 { @wake_helper(worker) }
+}
+
+// Returns an unloaded module that a blocked worker's top job depends on. It's either one of its own
+// leads, or a lead of a job that it's waiting for, directly or through other workers.
+fn Scheduler.find_lead(edit self, worker: WorkerId, target: ModuleId) -> ModuleId? {
+  first_own_lead = @workers[worker].stack.last()?.first_lead else 0
+  if @take_lead(worker, first_own_lead) is some(lead) { return lead }
+
+  var module = target
+  loop {
+    owner = try @owner_of(module)
+    first_lead = @workers[owner.worker].stack[owner.depth].first_lead
+    if @take_lead(owner.worker, first_lead) is some(lead) { return lead }
+    module = try @workers[owner.worker].awaited
+  }
+}
+
+fn Scheduler.take_lead(edit self, finder: WorkerId, first_lead: Size) -> ModuleId? {
+  while @workers[finder].leads.size > first_lead {
+    if @workers[finder].leads.pop() is some(lead) and @nodes[lead].stage is :unloaded {
+      return lead
+    }
+  }
+
+  none
+}
+
+fn Scheduler.wake_helper(edit self, owner: WorkerId) {
+  while @workers[owner].helpers.pop() is some(helper) {
+    if @wake(helper) { return }
+  }
+}
+
+fn Scheduler.wake_waiters(edit self, leader: ModuleId) {
+  for worker in @nodes[leader].waiters.take() { _ = @wake(worker) }
+}
+
+// Returns whether the worker was asleep. The lists of waiters and helpers can be out of date, but a
+// worker that's woken for no reason just goes back to sleep.
+fn Scheduler.wake(edit self, worker: WorkerId) -> Bool {
+  was_asleep = replace(edit @workers[worker].is_asleep, false)
+  if was_asleep { @to_wake.push(worker) }
+  was_asleep
 }

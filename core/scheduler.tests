@@ -82,6 +82,10 @@ fn World.next_activity(edit self, project: Project, thread: Thread) -> Activity 
   match @scheduler.next(thread.worker) {
     :load(module) => {
       expect project.reaches[thread.goal][module]
+      for frame in @scheduler.workers[thread.worker].stack {
+        expect project.reaches[frame.leader][module]
+      }
+
       :loading(module)
     }
     :solve => {
@@ -169,6 +173,10 @@ test "two cycles that share a module become one job" {
 
 test "a wait that isn't on a cycle merges nothing" {
   expect not explore([[1, 2], [3], [3], []], [0, 1, 2])
+}
+
+test "a helper can be on a cycle, and have its jobs taken while it loads" {
+  expect explore([[1, 2, 3], [0, 4], [], [1], []], [0, 1, 1])
 }
 
 const module_count = 9

@@ -62,6 +62,52 @@ test "a cycle has no answer until its slowest dependency has, and other modules 
   expect answers.all(names => names == ["late", "x", "y"])
 }
 
+// Returns how long some callers take, in whole seconds.
+fn seconds_to_settle(project: Project, paths: [Text]) -> Int {
+  sim.set_max_delay(0ms)
+  start = Clock.monotonic()
+  _ = tasks.map(paths, path => names_of(project, path))
+  (Clock.monotonic() - start).seconds()
+}
+
+// Four entries share a barrel of twelve modules.
+fn project_with_barrel() -> Project {
+  var project = Project.of([("barrel", List.filled_by(12, n => :star("leaf{n}")))])
+  for n in 0..12 { project.files["leaf{n}"] = [:declare("name{n}")] }
+  for n in 0..4 { project.files["entry{n}"] = [:star("barrel")] }
+  project
+}
+
+test "callers who wait for one module share out the loading of its dependencies" {
+  entries = List.filled_by(4, n => "entry{n}")
+  expect seconds_to_settle(project_with_barrel(), entries) == 1 + 1 + 12 / 4
+}
+
+test "callers who ask for the same module help too" {
+  entries = List<Text>.filled(4, "entry0")
+  expect seconds_to_settle(project_with_barrel(), entries) == 1 + 1 + 12 / 4
+}
+
+test "a caller that's blocked doesn't take on a slow module that its jobs don't all need" {
+  project = Project.of([
+    ("app", [:star("middle"), :star("slow")]),
+    ("middle", [:star("base")]),
+    ("base", [:star("b1")]),
+    ("b1", [:star("b2")]),
+    ("b2", [:star("b3")]),
+    ("b3", [:declare("x")]),
+    ("slow", []),
+  ])
+
+  _ = tasks.all(
+    () => tasks.map(["app", "base"], path => names_of(project, path)),
+    () => {
+      _ = tasks.sleep(3s)
+      expect seconds_to_settle(project, ["middle"]) <= 1
+    },
+  )
+}
+
 // Expects each module to have either no answer or its final one, along with its whole cycle.
 fn expect_only_final_answers(project: Project, expected: Map<Text, List<Text>>) {
   for path, names in expected {
