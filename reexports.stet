@@ -65,32 +65,18 @@ pub fn Exports.names(self) -> List<Text> uses Evaluator {
 pub fn exports_of<E>(path: Str, load: fn(Str, edit Module) fails E) -> Exports fails E | Canceled
     uses Evaluator, tasks {
   if settled_exports_of(path) is some(exports) { return exports }
-  settle(path, load)
+  settle([path], load)
   settled_exports_of(path) else panic("a module that has settled stays so")
 }
-
-// Returns what a module exports if that has settled, without loading anything or waiting.
-pub fn settled_exports_of(path: Str) -> Exports? uses Evaluator {
-  (answer, evaluator) = try Evaluator.find(path)
-  Exports { answer, evaluator }
-}
-
-// Returns the paths of the modules that were solved together with a settled one, in ascending
-// order. They're the module itself, and those that it depends on and that depend on it.
-pub fn settled_cycle_of(path: Str) -> List<Text>? uses Evaluator {
-  _ = try Evaluator.find(path)
-  Evaluator.job_paths(path).sorted()
-}
-
-// Returns how many times callers have waited for each other in a cycle, and one has taken it over.
-pub fn handover_count() -> Int uses Evaluator { Evaluator.handovers() }
 
 // A worker leaves however its call ends, even by a panic, so that nobody is left waiting for it.
 unique type Worker { id: WorkerId } cleanup Evaluator.leave(id)
 
-// Does whatever work the evaluator hands out, until the module has settled.
-fn settle<E>(path: Str, load: fn(Str, edit Module) fails E) fails E | Canceled {
-  (id, waker) = Evaluator.enter(path)
+// Works until all of these modules have settled, with `load` as in `exports_of`. Threads that call
+// this with the same paths share the work, whether it's under many modules or only one.
+pub fn settle<E>(paths: [Text], load: fn(Str, edit Module) fails E) fails E | Canceled
+    uses Evaluator, tasks {
+  (id, waker) = Evaluator.enter(paths)
   worker = Worker { id }
   var next = Evaluator.next(worker.id)
   loop {
@@ -115,3 +101,19 @@ fn settle<E>(path: Str, load: fn(Str, edit Module) fails E) fails E | Canceled {
     }
   }
 }
+
+// Returns what a module exports if that has settled, without loading anything or waiting.
+pub fn settled_exports_of(path: Str) -> Exports? uses Evaluator {
+  (answer, evaluator) = try Evaluator.find(path)
+  Exports { answer, evaluator }
+}
+
+// Returns the paths of the modules that were solved together with a settled one, in ascending
+// order. They're the module itself, and those that it depends on and that depend on it.
+pub fn settled_cycle_of(path: Str) -> List<Text>? uses Evaluator {
+  _ = try Evaluator.find(path)
+  Evaluator.job_paths(path).sorted()
+}
+
+// Returns how many times callers have waited for each other in a cycle, and one has taken it over.
+pub fn handover_count() -> Int uses Evaluator { Evaluator.handovers() }

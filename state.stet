@@ -38,8 +38,8 @@ port Evaluator {
   job_paths(path: Str) -> List<Text>
   handovers() -> Int
 
-  // Adds a worker for a module. Whenever it's given no work, it has to wait on the Notify.
-  enter(path: Str) -> (WorkerId, Notify)
+  // Adds a worker for some modules. Whenever it's given no work, it has to wait on the Notify.
+  enter(paths: [Text]) -> (WorkerId, Notify)
   leave(worker: WorkerId)
 
   // These return a worker's next piece of work, or none if it has to wait. A whole job's answers
@@ -72,8 +72,8 @@ pub State is Evaluator {
 
   fn handovers(self) -> Int { @scheduler.handovers }
 
-  fn enter(edit self, path: Str) -> (WorkerId, Notify) uses tasks {
-    worker = @scheduler.enter(@module_at(path))
+  fn enter(edit self, paths: [Text]) -> (WorkerId, Notify) uses tasks {
+    worker = @scheduler.enter(paths.map(path => @module_at(path)))
     if worker == @wakers.size { @wakers.push(Notify.new()) }
     (worker, @wakers[worker])
   }

@@ -35,7 +35,9 @@ type Node {
 data Frame { leader: ModuleId, first_lead: Size }
 
 type Worker {
-  goal: ModuleId,
+  goals: List<ModuleId>,
+  goals_tried: Size = 0,  // The goals before this have settled, or were busy when it came to them.
+  goals_settled: Size = 0,
   stack: List<Frame> = [],
   // Dependencies that were unloaded when it found them, and sleepers who'd like to load some. Both
   // are only hints, and no answer depends on them.
@@ -70,14 +72,14 @@ pub fn Scheduler.members(self, module: ModuleId) -> List<ModuleId> {
 // Returns a sleeping worker that has to be woken. Call it until there are none, after each change.
 pub fn Scheduler.next_to_wake(edit self) -> WorkerId? { @to_wake.pop() }
 
-// Adds a worker that's done when `goal` has settled. It may get the id of one that has left.
-pub fn Scheduler.enter(edit self, goal: ModuleId) -> WorkerId {
+// Adds a worker that's done when its goals have settled. It may get the id of one that has left.
+pub fn Scheduler.enter(edit self, take goals: List<ModuleId>) -> WorkerId {
   if @vacant_workers.pop() is some(worker) {
-    @workers[worker] = Worker { goal }
+    @workers[worker] = Worker { goals }
     return worker
   }
 
-  @workers.push(Worker { goal })
+  @workers.push(Worker { goals })
   u32(@workers.size - 1)
 }
 
@@ -94,7 +96,7 @@ pub fn Scheduler.leave(edit self, worker: WorkerId) {
     @wake_waiters(frame.leader)
   }
 
-  @workers[worker].leads = []
+  @workers[worker] = Worker { goals: [] }
   @vacant_workers.push(worker)
 }
 
@@ -108,7 +110,7 @@ pub fn Scheduler.next(edit self, worker: WorkerId) -> Step {
     }
 
     if @nodes[target].stage is :unloaded { return @start_load(worker, target) }
-    if @nodes[target].stage is :loaded and @owner_of(target) is none {
+    if @is_claimable(target) {
       @claim_job(worker, @nodes[target].leader)
     } else if @leads_back_to(worker, target) {
       @merge_cycle(worker, target)
@@ -153,19 +155,34 @@ pub fn Scheduler.finish_solve(edit self, worker: WorkerId) {
 
 fn Scheduler.owner_of(self, module: ModuleId) -> Claim? { @nodes[@nodes[module].leader].owner }
 
-// Returns an unsettled module that the worker's top job needs, or with no job, its goal.
+// Returns an unsettled module that the worker's top job needs, or with no job, a goal.
 fn Scheduler.next_target(edit self, worker: WorkerId) -> ModuleId? {
-  top = @workers[worker].stack.last()?.leader else {
-    goal = @workers[worker].goal
-    return if @nodes[goal].stage is :settled { none } else { goal }
-  }
-
+  top = @workers[worker].stack.last()?.leader else return @next_goal(worker)
   while @nodes[top].needs.last() is some(need) {
     if @nodes[need].stage is not :settled and @nodes[need].leader != top { return need }
     @nodes[top].needs.pop()
   }
 
   none
+}
+
+// Workers with the same goals share them out, since each waits for one only when none is free.
+fn Scheduler.next_goal(edit self, worker: WorkerId) -> ModuleId? {
+  while @workers[worker].goals.get(@workers[worker].goals_tried) is some(goal) {
+    if @nodes[goal].stage is :unloaded or @is_claimable(goal) { return goal }
+    @workers[worker].goals_tried += 1
+  }
+
+  while @workers[worker].goals.get(@workers[worker].goals_settled) is some(goal) {
+    if @nodes[goal].stage is not :settled { return goal }
+    @workers[worker].goals_settled += 1
+  }
+
+  none
+}
+
+fn Scheduler.is_claimable(self, module: ModuleId) -> Bool {
+  @nodes[module].stage is :loaded and @owner_of(module) is none
 }
 
 fn Scheduler.start_load(edit self, worker: WorkerId, module: ModuleId) -> Step {

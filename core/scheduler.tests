@@ -34,23 +34,32 @@ fn Project.cycle_of(self, module: ModuleId) -> List<ModuleId> {
 
 type Activity = unstarted | ready | loading(ModuleId) | solving(List<ModuleId>) | asleep | finished
 
-data Thread { goal: ModuleId, worker: WorkerId = 0, activity: Activity = :unstarted }
+data Thread { goals: List<ModuleId>, worker: WorkerId = 0, activity: Activity = :unstarted }
+
+fn Thread.needs(self, project: Project, module: ModuleId) -> Bool {
+  @goals.any(goal => project.reaches[goal][module])
+}
 
 fn Thread.can_move(self) -> Bool { @activity is not (:asleep | :finished) }
 
 data World { scheduler: Scheduler, threads: List<Thread>, loaded: List<Bool>, solved: List<Bool> }
 
-fn World.new(project: Project, goals: [ModuleId]) -> World {
+fn World.new(project: Project, requests: [List<ModuleId>]) -> World {
   var scheduler = Scheduler.new()
   for _ in project.imports { scheduler.add_module() }
   nothing = List.filled(project.imports.size, false)
-  World { scheduler, threads: goals.map(goal => Thread { goal }), loaded: nothing, solved: nothing }
+  World {
+    scheduler,
+    threads: requests.map(goals => Thread { goals }),
+    loaded: nothing,
+    solved: nothing,
+  }
 }
 
 // Has one thread end what it's doing, and ask for its next step.
 fn World.advance(edit self, project: Project, at: Int) {
   match @threads[at].activity {
-    :unstarted => @threads[at].worker = @scheduler.enter(@threads[at].goal)
+    :unstarted => @threads[at].worker = @scheduler.enter(@threads[at].goals)
     :loading(module) => {
       expect not replace(edit @loaded[module], true)
       expect @scheduler.finish_load(@threads[at].worker, project.imports[module]) == module
@@ -81,7 +90,7 @@ fn World.abandon(edit self, project: Project, at: Int) {
 fn World.next_activity(edit self, project: Project, thread: Thread) -> Activity {
   match @scheduler.next(thread.worker) {
     :load(module) => {
-      expect project.reaches[thread.goal][module]
+      expect thread.needs(project, module)
       for frame in @scheduler.workers[thread.worker].stack {
         expect project.reaches[frame.leader][module]
       }
@@ -99,7 +108,7 @@ fn World.next_activity(edit self, project: Project, thread: Thread) -> Activity 
     }
     :wait => :asleep
     :done => {
-      expect project.cycle_of(thread.goal).all(module => @solved[module])
+      expect thread.goals.all(goal => project.cycle_of(goal).all(module => @solved[module]))
       @scheduler.leave(thread.worker)
       :finished
     }
@@ -114,14 +123,14 @@ fn World.wake_threads(edit self) {
   }
 }
 
-// A thread may only be left asleep for work that its goal depends on. This also finds a deadlock.
+// A thread may only be left asleep for work that its goals depend on. This also finds a deadlock.
 fn World.expect_nobody_is_held_up(self, project: Project) {
   if @threads.any(thread => thread.activity is :ready) { return }
   for sleeper in @threads {
     if sleeper.activity is not :asleep { continue }
     expect @threads.any(thread => match thread.activity {
-      :loading(module) => project.reaches[sleeper.goal][module]
-      :solving(job) => project.reaches[sleeper.goal][job[0]]
+      :loading(module) => sleeper.needs(project, module)
+      :solving(job) => sleeper.needs(project, job[0])
       else => false
     })
   }
@@ -129,9 +138,9 @@ fn World.expect_nobody_is_held_up(self, project: Project) {
 
 // Tries every order of the threads' steps, with the first thread giving up at any point or never.
 // Returns whether any order had a handover.
-fn explore(imports: Imports, goals: [ModuleId]) -> Bool {
+fn explore(imports: Imports, requests: [List<ModuleId>]) -> Bool {
   project = Project.new(imports)
-  var seen = Set<World>(), todo: List<World> = [World.new(project, goals)], has_handover = false
+  var seen = Set<World>(), todo: List<World> = [World.new(project, requests)], has_handover = false
   while todo.pop() is some(world) {
     has_handover = has_handover or world.scheduler.handovers > 0
     for at, thread in world.threads {
@@ -155,28 +164,29 @@ test "two threads finish every graph of three modules, in every order" {
     [u32(0), 1, 2].filter(to => (edges >> (3 * from + Int(to))) % 2 == 1)
   })
 
-  _ = explore(imports, [0, 0])
-  _ = explore(imports, [0, 1])
+  _ = explore(imports, [[0], [0]])
+  _ = explore(imports, [[0], [1]])
+  _ = explore(imports, [[0, 1, 2], [0, 1, 2]])
 }
 
 test "three threads that wait in a ring hand it to one" {
-  expect explore([[1], [2], [0]], [0, 1, 2])
+  expect explore([[1], [2], [0]], [[0], [1], [2]])
 }
 
 test "modules that only lead into a cycle stay out of it" {
-  expect explore([[2], [3], [3], [2, 4], []], [0, 1])
+  expect explore([[2], [3], [3], [2, 4], []], [[0], [1]])
 }
 
 test "two cycles that share a module become one job" {
-  expect explore([[1], [0, 2], [1]], [0, 1, 2])
+  expect explore([[1], [0, 2], [1]], [[0], [1], [2]])
 }
 
 test "a wait that isn't on a cycle merges nothing" {
-  expect not explore([[1, 2], [3], [3], []], [0, 1, 2])
+  expect not explore([[1, 2], [3], [3], []], [[0], [1], [2]])
 }
 
 test "a helper can be on a cycle, and have its jobs taken while it loads" {
-  expect explore([[1, 2, 3], [0, 4], [], [1], []], [0, 1, 1])
+  expect explore([[1, 2, 3], [0, 4], [], [1], []], [[0], [1], [1]])
 }
 
 const module_count = 9
@@ -187,7 +197,7 @@ test "any order of five threads follows the rules" (seed: u32) {
   var rng = random.new(Int(seed))
   for _ in 0..10 {
     project = Project.new(List.filled_by(module_count, _ => random_modules(edit rng, 3)))
-    var world = World.new(project, List.filled_by(5, _ => u32(rng.below(module_count))))
+    var world = World.new(project, List.filled_by(5, _ => random_modules(edit rng, 3)))
     for _ in 0..2000 {
       at = rng.below(5)
       if rng.below(40) == 0 { world.abandon(project, at) } else { world.advance(project, at) }

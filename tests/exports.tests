@@ -64,6 +64,11 @@ test "only what's requested is loaded, and only once" {
   expect settled_cycle_of("a") == ["a"] and settled_cycle_of("c") == ["b", "c"]
 }
 
+test "settling no modules does nothing" {
+  reexports.settle([], (_, edit _) => panic("nothing is loaded"))
+  expect settled_exports_of("") is none
+}
+
 test "a module can have very many names" {
   names = List.filled_by(3000, n => "name{n}")
   project = Project.of([("a", [:star("b")]), ("b", names.map(name => :declare(name)))])

@@ -88,6 +88,23 @@ test "callers who ask for the same module help too" {
   expect seconds_to_settle(project_with_barrel(), entries) == 1 + 1 + 12 / 4
 }
 
+test "callers who settle the same list share out its modules, and then the rest" {
+  project = project_with_barrel()
+  sim.set_max_delay(0ms)
+  start = Clock.monotonic()
+  tasks.each_index(4, _ => {
+    reexports.settle(
+      ["entry0", "entry1", "entry2", "entry3", "entry0"],
+      (file, edit module) => load_slowly(project, file, edit module),
+    )
+
+    expect settled_exports_of("entry3")?.count() == 12
+  })
+
+  expect Clock.monotonic() - start == 1s + 1s + 12s / 4
+  expect Loads.list().sorted() == project.files.keys().sorted()
+}
+
 test "a caller that's blocked doesn't take on a slow module that its jobs don't all need" {
   project = Project.of([
     ("app", [:star("middle"), :star("slow")]),
@@ -135,6 +152,17 @@ test "threads get the plain model's sets in any order" {
   })
 
   expect Loads.list().sorted() == expected.keys()
+}
+
+test "threads that settle the same list get the plain model's sets in any order" {
+  project = Project.random(each(12..20), 7)
+  expected = project.plain_exports()
+  simulate(only: [], () => {
+    cores.each(3, _ => {
+      reexports.settle(expected.keys(), (file, edit module) => project.load(file, edit module))
+      expect expected.all((path, names) => settled_exports_of(path)?.names() == names)
+    })
+  })
 }
 
 test "tasks whose loads overlap get the plain model's sets" (seed: u32) {
