@@ -13,6 +13,7 @@ import tasks { Notify }
 import ./core/name_set { Name }
 import ./core/scheduler { ModuleId, Scheduler, WorkerId }
 import ./core/solver { Answer, Input, Member, Source }
+import ./core/text_table { Batch, TextTable }
 import ./module
 
 pub type Module = module.Module
@@ -76,9 +77,11 @@ unique type Worker { id: WorkerId } cleanup Evaluator.leave(id)
 // this with the same paths share the work, whether it's under many modules or only one.
 pub fn settle<E>(paths: [Text], load: fn(Str, edit Module) fails E) fails E | Canceled
     uses Evaluator, tasks {
-  (id, waker) = Evaluator.enter(paths)
+  var goals = Batch.new()
+  for path in paths { goals.add(path) }
+  (id, waker) = Evaluator.enter(goals)
   worker = Worker { id }
-  var next = Evaluator.next(worker.id)
+  var next = Evaluator.next(worker.id), loaded = Module.new()
   loop {
     work = take next else {
       :ok(work) = waker.wait_for_item(() => Evaluator.next(worker.id)) else fail Canceled {}
@@ -89,12 +92,12 @@ pub fn settle<E>(paths: [Text], load: fn(Str, edit Module) fails E) fails E | Ca
     if work is not :done and not tasks.yield_now() { fail Canceled {} }
     match take work {
       :load(wanted) => {
-        var loaded = Module.new()
+        loaded.clear()
         load(wanted, edit loaded)
 
         // A cancel cuts the loader's waits short, so it may have recorded only part of the module.
         if tasks.is_canceled() { fail Canceled {} }
-        next = Evaluator.finish_load(worker.id, loaded)
+        next = Evaluator.finish_load(worker.id, edit loaded)
       }
       :solve(job) => next = Evaluator.finish_solve(worker.id, solver.solve(job))
       :done => return

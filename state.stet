@@ -13,16 +13,17 @@ type Entry = unloaded | loaded(Loaded) | settled(Answer)
 pub locked type State {
   identity: Notify,  // Nothing waits on this. It only differs from every other evaluator's.
   scheduler: Scheduler,
-  paths: Set<Text>,  // A path's position is its ModuleId.
-  names: Set<Text>,  // A name's position is its Name.
+  paths: TextTable,  // A path's number is its ModuleId.
+  names: TextTable,  // A name's number is its Name.
   entries: List<Entry> = [],
   wakers: List<Notify> = [],  // One for each WorkerId.
 }
 
 fn State.new() -> State {
-  var names = Set<Text>()
-  names.add("default")  // It comes first, to be solver.default_name.
-  State { identity: Notify.new(), scheduler: Scheduler.new(), paths: Set(), names }
+  var names = TextTable.new(), first = Batch.new()
+  first.add("default")  // It comes first, to be solver.default_name.
+  _ = names.add_all(first)
+  State { identity: Notify.new(), scheduler: Scheduler.new(), paths: TextTable.new(), names }
 }
 
 // Other packages can provide this port, but can't call it.
@@ -39,41 +40,41 @@ port Evaluator {
   handovers() -> Int
 
   // Adds a worker for some modules. Whenever it's given no work, it has to wait on the Notify.
-  enter(paths: [Text]) -> (WorkerId, Notify)
+  enter(paths: Batch) -> (WorkerId, Notify)
   leave(worker: WorkerId)
 
   // These return a worker's next piece of work, or none if it has to wait. A whole job's answers
   // are published in one call, so nobody can see some of them without the rest.
   next(worker: WorkerId) -> Work?
-  finish_load(worker: WorkerId, take module: Module) -> Work?
+  finish_load(worker: WorkerId, edit module: Module) -> Work?
   finish_solve(worker: WorkerId, take answers: List<Answer>) -> Work?
 }
 
 pub State is Evaluator {
   fn find(self, path: Str) -> (Answer, Notify)? {
-    :settled(answer) = @entries[try @paths.position(path)] else return none
+    :settled(answer) = @entries[try @paths.number_of(path)] else return none
     (answer, @identity)
   }
 
   fn has_name(self, identity: Notify, answer: Answer, name: Str) -> Bool? {
     if identity != @identity { return none }
-    @names.position(name) is some(number) and answer.has(Name(number))
+    @names.number_of(name) is some(number) and answer.has(number)
   }
 
   fn spell(self, identity: Notify, names: [Name]) -> List<Text>? {
     if identity != @identity { return none }
-    names.map(name => copy @names.key_at(name))
+    names.map(name => copy @names.text_of(name))
   }
 
   fn job_paths(self, path: Str) -> List<Text> {
-    module = @paths.position(path) else panic("the module has been requested")
-    @scheduler.members(ModuleId(module)).map(member => copy @paths.key_at(member))
+    module = @paths.number_of(path) else panic("the module has been requested")
+    @scheduler.members(module).map(member => copy @paths.text_of(member))
   }
 
   fn handovers(self) -> Int { @scheduler.handovers }
 
-  fn enter(edit self, paths: [Text]) -> (WorkerId, Notify) uses tasks {
-    worker = @scheduler.enter(paths.map(path => @module_at(path)))
+  fn enter(edit self, paths: Batch) -> (WorkerId, Notify) uses tasks {
+    worker = @scheduler.enter(@add_modules(paths))
     if worker == @wakers.size { @wakers.push(Notify.new()) }
     (worker, @wakers[worker])
   }
@@ -85,11 +86,10 @@ pub State is Evaluator {
 
   fn next(edit self, worker: WorkerId) -> Work? uses tasks { @next_work(worker) }
 
-  fn finish_load(edit self, worker: WorkerId, take module: Module) -> Work? uses tasks {
-    names = module.names.map(name => @number_of(name))
-    dependencies = module.paths.map(path => @module_at(path))
-    var source = take module.source
-    source.renumber(names)
+  fn finish_load(edit self, worker: WorkerId, edit module: Module) -> Work? uses tasks {
+    dependencies = @add_modules(module.paths)
+    var source = replace(edit module.source, Source {})
+    source.renumber(@names.add_all(module.names))
     loaded = @scheduler.finish_load(worker, dependencies)
     @entries[loaded] = :loaded(Loaded { source: Frozen.of(source), dependencies })
     @next_work(worker)
@@ -107,27 +107,21 @@ fn State.next_work(edit self, worker: WorkerId) -> Work? {
   step = @scheduler.next(worker)
   @wake_workers()
   match step {
-    :load(module) => :load(copy @paths.key_at(module))
+    :load(module) => :load(copy @paths.text_of(module))
     :solve => :solve(@gather_job(worker))
     :done => :done
     :wait => none
   }
 }
 
-fn State.number_of(edit self, name: Str) -> Name {
-  Name(@names.position(name) else {
-    @names.add(name)
-    @names.size - 1
-  })
-}
-
-fn State.module_at(edit self, path: Str) -> ModuleId {
-  ModuleId(@paths.position(path) else {
-    @paths.add(path)
+fn State.add_modules(edit self, paths: Batch) -> List<ModuleId> {
+  modules = @paths.add_all(paths)
+  while @entries.size < @paths.size() {
     @entries.push(:unloaded)
     @scheduler.add_module()
-    @paths.size - 1
-  })
+  }
+
+  modules
 }
 
 fn State.wake_workers(edit self) {
