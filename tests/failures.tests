@@ -95,6 +95,15 @@ test "a load that a cancel cut short isn't kept, even if the loader doesn't fail
   expect exports_of("a", (_, edit module) => module.declare("x")).names() == ["x"]
 }
 
+test "a caller who's already canceled loads nothing, but still gets settled answers" {
+  _ = names_in_ring("c", () => {})
+  tasks.limit_waits(1s, () => {
+    _ = tasks.sleep(1m)
+    expect exports_of("a", (_, edit _) => panic("nothing is loaded")) fails Canceled {}
+    expect names_in_ring("c", () => {}) == ["z"]
+  })
+}
+
 test "threads that retry failed loads get the plain model's sets" {
   project = Project.random(each(0..8), 6)
   expected = project.plain_exports()

@@ -88,6 +88,25 @@ test "callers who ask for the same module help too" {
   expect seconds_to_settle(project_with_barrel(), entries) == 1 + 1 + 12 / 4
 }
 
+test "callers help through an owner who's waiting too" {
+  var project = project_with_barrel()
+  project.files["app"] = [:star("entry0")]
+  expect seconds_to_settle(project, ["entry0", "app", "app", "app"]) == 1 + 1 + 12 / 4
+}
+
+test "a helper goes on to the dependencies of what it loads" {
+  var project = project_with_barrel()
+  project.files["app"] = [:star("slow"), :star("barrel")]
+  project.files["slow"] = []
+  _ = tasks.all(
+    () => seconds_to_settle(project, ["app", "app"]),
+    () => {
+      _ = tasks.sleep(1m)
+      expect Loads.list().count(path => path.starts_with("leaf")) == 12
+    },
+  )
+}
+
 test "callers who settle the same list share out its modules, and then the rest" {
   project = project_with_barrel()
   sim.set_max_delay(0ms)
