@@ -13,3 +13,11 @@
 5. No module is loaded or solved again once that has succeeded.
 6. A slow module holds up only the requests that depend on it.
 7. A request that fails, panics or is canceled leaves no wrong answer behind, and nobody waiting for it.
+
+## Other rules
+- A module depends on every module that it re-exports from, even if no name comes through. So those are loaded, and can put it on a cycle.
+- A caller may be asked to load any module that its request depends on, even one that another caller found. So all callers' loaders have to agree.
+- If a request depends on several modules that fail to load, which failure it gets can differ from run to run.
+- A load that ends after its caller was canceled is thrown away, since it may be incomplete.
+- A canceled caller still gets an answer that has already settled.
+- Any text is a valid name or path, even an empty one.
