@@ -1,21 +1,16 @@
 // What a loader reports about one module.
 
-import ./core/solver { Forward, Source }
-import ./core/text_table { Batch }
+import ./core/source { Source }
 
 // The export statements of one module. Their order doesn't matter, and nor do repeats.
-pub type Module {
-  internal names: Batch,
-  internal paths: Batch,
-  internal source: Source = Source {},  // Here a name's number is its position in `names`.
-}
+pub type Module { internal source: Source }
 
 // Records a name that the module exports whatever other modules do, as with `export const name`,
 // `export * as name from` or, for the name "default", `export default`.
-pub fn Module.declare(edit self, name: Str) { @source.declared.push(@names.add(name)) }
+pub fn Module.declare(edit self, name: Str) { @source.declare(name) }
 
 // Records `export * from path`, which passes on every name but "default".
-pub fn Module.reexport_all(edit self, path: Str) { @source.stars.push(@paths.add(path)) }
+pub fn Module.reexport_all(edit self, path: Str) { @source.add_star(path) }
 
 // Records `export { name } from path`. The name is exported only if that module exports it.
 pub fn Module.reexport(edit self, path: Str, name: Str) { @reexport_as(path, name, name) }
@@ -23,17 +18,7 @@ pub fn Module.reexport(edit self, path: Str, name: Str) { @reexport_as(path, nam
 // Records `export { name as alias } from path`. The alias is exported only if that module exports
 // the name.
 pub fn Module.reexport_as(edit self, path: Str, name: Str, alias: Str) {
-  @source.forwards.push(Forward {
-    dependency: @paths.add(path),
-    name: @names.add(name),
-    alias: @names.add(alias),
-  })
+  @source.add_forward(path, name, alias)
 }
 
-internal fn Module.new() -> Module { Module { names: Batch.new(), paths: Batch.new() } }
-
-internal fn Module.clear(edit self) {
-  @names.clear()
-  @paths.clear()
-  @source = Source {}
-}
+internal fn Module.new() -> Module { Module { source: Source.new() } }

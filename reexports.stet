@@ -10,9 +10,11 @@ pub module
 part state
 
 import tasks { Notify }
-import ./core/name_set { Name }
+import ./core/packing { find_string, next_string }
 import ./core/scheduler { ModuleId, Scheduler, WorkerId }
-import ./core/solver { Answer, Input, Member, Source }
+import ./core/solver { Answer, Input, Job, Member, StoredList }
+import ./core/sorted_set { NameSet, Page }
+import ./core/source { Source, is_default }
 import ./core/text_table { Batch, TextTable }
 import ./module
 
@@ -31,27 +33,38 @@ Canceled is Shown {
 
 // The settled set of names that a module exports. It's cheap to copy. Its names are kept by the
 // evaluator that it came from, so asking for them under another one panics.
-pub type Exports { answer: Answer, evaluator: Notify }
+pub type Exports { answer: Settled, evaluator: Notify }
 
-pub fn Exports.count(self) -> Int { @answer.size() }
-
-pub fn Exports.has(self, name: Str) -> Bool uses Evaluator {
-  Evaluator.has_name(@evaluator, @answer, name) else panic("these Exports are another evaluator's")
+pub fn Exports.count(self) -> Int {
+  match @answer {
+    :list(has_default, _, count) => Int(has_default) + count
+    :set(has_default, set) => Int(has_default) + set.total
+  }
 }
 
-// Spelling this many names holds the evaluator's lock for only some microseconds.
-const names_per_call = 256
+pub fn Exports.has(self, name: Str) -> Bool uses Evaluator {
+  if not Evaluator.has_identity(@evaluator) { panic("these Exports are another evaluator's") }
+  match @answer {
+    :list(has_default, _, _) | :set(has_default, _) if is_default(name) => has_default
+    :list(_, page, count) => find_string(page.value, 0, count, name) is not none
+    :set(_, set) => set.has(name)
+  }
+}
 
 // Returns the names in ascending order of their bytes.
 pub fn Exports.names(self) -> List<Text> uses Evaluator {
-  var names = List<Text>()
-  for numbers in @answer.list().chunks(names_per_call) {
-    names.append(
-      Evaluator.spell(@evaluator, numbers) else panic("these Exports are another evaluator's")
-    )
+  var at = 0
+  var names = match @answer {
+    :list(_, page, count) =>
+      List.filled_by(count, _ => copy next_string(page.value, edit at)).sorted()
+    :set(_, set) => set.list().map(name => copy name)
   }
 
-  names.sorted()
+  if @has("default") {
+    names.insert(names.partition_point(name => name < "default"), "default")
+  }
+
+  names
 }
 
 // Returns what a module exports, working out whatever isn't known yet.
@@ -92,14 +105,18 @@ pub fn settle<E>(paths: [Text], load: fn(Str, edit Module) fails E) fails E | Ca
     if work is not :done and not tasks.yield_now() { fail Canceled {} }
     match take work {
       :load(wanted) => {
-        loaded.clear()
+        loaded.source.clear()
         load(wanted, edit loaded)
 
         // A cancel cuts the loader's waits short, so it may have recorded only part of the module.
         if tasks.is_canceled() { fail Canceled {} }
-        next = Evaluator.finish_load(worker.id, edit loaded)
+        var paths_named = Batch.new()
+        for at in 0..loaded.source.dependencies.size { paths_named.add(loaded.source.path_of(at)) }
+        next = Evaluator.finish_load(worker.id, Frozen.of(copy loaded.source), paths_named)
       }
-      :solve(job) => next = Evaluator.finish_solve(worker.id, solver.solve(job))
+      :solve(members, pages) => {
+        next = Evaluator.finish_solve(worker.id, Job { members, pages }.solve().map(to_settled))
+      }
       :done => return
     }
   }

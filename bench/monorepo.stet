@@ -35,10 +35,12 @@ const group_size = 50  // This many packages, in the middle, re-export from each
 const common_name_count = 200
 
 const verbs = "get set use create parse format is with render load make to".words().map(w => copy w)
+
 const nouns = """
   User Order Item Cart Price Theme Button Dialog Query Cache Token Route Layout Field Table Chart
   Event Store Model View Panel Image Search Filter Status Config Locale Session Upload Report
-  """.words().map(word => copy word)
+  """.words()
+  .map(word => copy word)
 
 type Generator {
   rng: Rng,
@@ -99,7 +101,13 @@ fn Generator.add_package(edit self, package: Int) {
 }
 
 // Adds a file, and the statements by which its barrel re-exports it.
-fn Generator.add_file(edit self, package: Int, barrel: Str, path: Str, edit lines: List<Statement>) {
+fn Generator.add_file(
+  edit self,
+  package: Int,
+  barrel: Str,
+  path: Str,
+  edit lines: List<Statement>,
+) {
   names = List.filled_by(1 + @rng.below(12), _ => {
     if @rng.chance(0.1) { @common_names[@rng.below(common_name_count)] } else { @new_name() }
   })
@@ -107,7 +115,9 @@ fn Generator.add_file(edit self, package: Int, barrel: Str, path: Str, edit line
   @samples[package].push(names[0])
   var statements = [Statement.declare("default")] + names.map(name => Statement.declare(name))
   if @rng.chance(0.05) {
-    statements.push(@reexport_from(if @rng.chance(0.5) { barrel } else { @index_of(package) }, package))
+    statements.push(
+      @reexport_from(if @rng.chance(0.5) { barrel } else { @index_of(package) }, package)
+    )
   }
 
   if package > 0 and @rng.chance(0.05) {

@@ -1,182 +1,170 @@
 // Works out the smallest export sets for one job, which is a single module or a whole cycle.
 //
 // Modules that reach each other by `export *` have the same names, apart from `default`, so each
-// such group gets one set. Only re-exports by name then need iteration.
+// such group gets one set. Only re-exports by name need iteration. That comes first, and follows
+// just the names that they ask for, so each set is then built once.
+
+part iteration
 
 import graph { Components, Graph }
-import ./name_set { Name, NameSet, Union }
+import ./packing { find_string, hash_of, next_string }
+import ./sorted_set { NameSet, Page, Union }
+import ./source { Forward, NameList, Source, is_default, max_listed }
 
-// The number of the name `default`, which `export *` doesn't pass on.
-pub const default_name: Name = 0
+// A module's export set. `default` is kept apart, so that `export *` can share the rest as it is.
+pub data Answer { has_default: Bool, others: Others }
+pub type Others = list(NameList) | set(NameSet)
 
-// `export { name as alias } from dependency`
-pub data Forward { dependency: u32, name: Name, alias: Name }
+// A dependency has either settled, or is at this position in the same job. The Bool says whether it
+// has `default`.
+pub type Input = list(Bool, StoredList) | set(Bool, NameSet) | member(u32)
 
-// What a module says about its exports. It refers to a dependency by its position among those that
-// the module lists, and `stars` has one for each `export *`.
-pub data Source { declared: List<Name> = [], stars: List<u32> = [], forwards: List<Forward> = [] }
+// Names on one of the pages that the job is given.
+pub data StoredList { page: Int, start: Size, count: Size }
 
-// Replaces each name n with `numbers[n]`.
-pub fn Source.renumber(edit self, numbers: [Name]) {
-  for edit name in @declared { name = numbers[name] }
-  for edit forward in @forwards {
-    (forward.name, forward.alias) = (numbers[forward.name], numbers[forward.alias])
-  }
-}
+// A module in a job, with an input for each of its dependencies. No other module has its `id`.
+pub data Member { id: Int, source: Frozen<Source>, inputs: List<Input> }
 
-// An export set. `default` is kept apart, so that `export *` can share the rest as it is.
-pub data Answer { has_default: Bool, others: NameSet }
-
-pub fn Answer.has(self, name: Name) -> Bool {
-  if name == default_name { @has_default } else { @others.has(name) }
-}
-
-pub fn Answer.size(self) -> Int { Int(@has_default) + @others.size }
-
-// Returns the names in ascending order of their numbers.
-pub fn Answer.list(self) -> List<Name> {
-  if @has_default { [default_name] + @others.list() } else { @others.list() }
-}
-
-// A dependency has either settled already, or is at this position in the same job.
-pub type Input = settled(Answer) | member(u32)
-
-// A module in a job, with an input for each of its dependencies.
-pub data Member { source: Frozen<Source>, inputs: List<Input> }
+pub data Job { members: [Member], pages: [Page] }
 
 // Returns each member's export set.
-pub fn solve(members: [Member]) -> List<Answer> {
-  if members is [only] and only.inputs.all(input => input is :settled(_)) {
-    var others = Union.new()
-    has_default = add_known_names(only, [], edit others)
-    return [Answer { has_default, others: others.finish() }]
+pub fn Job.solve(self) -> List<Answer> {
+  if @members is [only] and only.inputs.all(input => input is not :member(_)) {
+    var has_default = [false]
+    others = @names_of_group([0], Progress.none_yet(), edit has_default)
+    return [Answer { has_default: has_default[0], others }]
   }
 
-  stars = Graph.of(members, (edges, member) => {
-    for dependency in member.source.stars {
-      if member.inputs[dependency] is :member(target) { edges.add(target) }
+  stars = Graph.of(@members, (edges, member) => {
+    for at, dependency in member.source.dependencies {
+      if dependency.is_star and member.inputs[at] is :member(target) { edges.add(target) }
     }
   })
 
+  // One pass is enough, since a group comes after every group that it takes names from.
   groups = stars.strongly_connected_components()
-  first = spread(members, stars, groups, List.filled(members.size, List<Name>()))
-  gained = follow_forwards(members, stars, groups, first)
-  if gained.all(names => names.is_empty()) { first } else { spread(members, stars, groups, gained) }
+  gained = @follow_forwards(stars, groups)
+  var built = List<Others>(), has_default = List.filled(@members.size, false)
+  for group in 0..groups.count {
+    progress = Progress { gained, labels: groups.labels, built }
+    built.push(@names_of_group(groups.members(group), progress, edit has_default))
+  }
+
+  List.filled_by(@members.size, at => Answer {
+    has_default: has_default[at],
+    others: built[groups.labels[at]],
+  })
 }
 
-// Adds the names that a member declares, has gained, or gets from settled modules. Returns whether
-// `default` is among them, and leaves that one out of the union.
-fn add_known_names(member: Member, gained: [Name], edit others: Union) -> Bool {
-  var has_default = false
-  for name in member.source.declared { add_name(name, edit has_default, edit others) }
-  for name in gained { add_name(name, edit has_default, edit others) }
-  for forward in member.source.forwards {
-    if member.inputs[forward.dependency] is :settled(answer) and answer.has(forward.name) {
-      add_name(forward.alias, edit has_default, edit others)
+// What a cycle's members get from each other. For each member, `gained` has the aliases of its
+// re-exports from members that succeed, and `labels` has its group. `built` has the earlier groups.
+data Progress { gained: [List<Size>], labels: [u32], built: [Others] }
+
+fn Progress.none_yet() -> Progress { Progress { gained: [], labels: [], built: [] } }
+
+// Returns the names of a group's members, and notes which of them have `default`.
+fn Job.names_of_group(self, group: [u32], progress: Progress, edit has_default: [Bool]) -> Others {
+  if group is [only] and is_short(@members[only].source.value) {
+    return :list(@list_of(only, progress, edit has_default[only]))
+  }
+
+  var union = Union.new(group.sum(at => expected_names(@members[at]))), sets = List<read NameSet>()
+  for at in group {
+    member = @members[at]
+    has_default[at] = @add_own_names(member, progress.gained.get(at) else [], edit union)
+    for position, dependency in member.source.dependencies {
+      if not dependency.is_star { continue }
+      match member.inputs[position] {
+        :list(_, list) => union.add_from_page(@pages[list.page], list.page, list.start, list.count)
+        :set(_, set) => sets.push(set)
+        :member(target) => match progress.built.get(progress.labels[target]) {
+          :list(list) => add_list(list, edit union)
+          :set(set) => sets.push(set)
+          none => {}  // It's in this group.
+        }
+      }
     }
   }
 
-  for dependency in member.source.stars {
-    if member.inputs[dependency] is :settled(answer) { others.add_all(answer.others) }
+  :set(union.finish(sets, @members[group[0]].id))
+}
+
+fn is_short(source: Source) -> Bool {
+  source.declared.count + source.forwards.size <= max_listed
+    and source.dependencies.all(dependency => not dependency.is_star)
+}
+
+fn expected_names(member: Member) -> Size {
+  listed = member.inputs.sum(input => if input is :list(_, list) { list.count } else { 0 })
+  member.source.declared.count + member.source.dependencies.size + listed
+}
+
+fn Job.list_of(self, at: u32, progress: Progress, edit has_default: Bool) -> NameList {
+  member = @members[at]
+  var names = copy member.source.declared, aliases = copy (progress.gained.get(at) else [])
+  for forward in member.source.forwards {
+    if @is_supplied(member, forward) { aliases.push(forward.alias) }
+  }
+
+  has_default = member.source.has_default
+  for position in aliases {
+    alias = member.source.string(position)
+    if is_default(alias) { has_default = true } else { names.add(alias) }
+  }
+
+  names
+}
+
+// Returns whether a re-export is from a settled module that has the name.
+fn Job.is_supplied(self, member: Member, forward: Forward) -> Bool {
+  name = member.source.string(forward.name)
+  match member.inputs[forward.dependency] {
+    :list(has_default, _) | :set(has_default, _) if is_default(name) => has_default
+    :list(_, list) => find_string(@pages[list.page].value, list.start, list.count, name) is not none
+    :set(_, set) => set.has(name)
+    :member(_) => false
+  }
+}
+
+// Adds the names that a member declares or re-exports by name. Returns whether `default` is among
+// them, and leaves that one out of the union.
+fn Job.add_own_names(self, member: read Member, gained: [Size], edit union: Union) -> Bool {
+  from self, member
+
+  source = member.source
+  var has_default = source.has_default
+  add_list(source.declared, edit union)
+  for alias in gained {
+    add_alias(source.string(alias), edit has_default, edit union)
+  }
+
+  for forward in source.forwards {
+    name = source.string(forward.name)
+
+    // A name that's passed on as it is can stay on the page where it is.
+    if member.inputs[forward.dependency] is :list(_, list)
+        and forward.alias == forward.name
+        and not is_default(name) {
+      page = @pages[list.page]
+      position = find_string(page.value, list.start, list.count, name) else continue
+      union.add_from_page(page, list.page, position, 1)
+    } else if @is_supplied(member, forward) {
+      add_alias(source.string(forward.alias), edit has_default, edit union)
+    }
   }
 
   has_default
 }
 
-fn add_name(name: Name, edit has_default: Bool, edit others: Union) {
-  if name == default_name { has_default = true } else { others.add(name) }
+fn add_alias(alias: Str, edit has_default: Bool, edit union: Union) {
+  from alias
+
+  if is_default(alias) { has_default = true } else { union.add(alias) }
 }
 
-// Returns each member's export set, if the job's own re-exports by name give it just `gained`.
-// One pass is enough, since a group comes after every group that it takes names from.
-fn spread(
-  members: [Member],
-  stars: Graph,
-  groups: Components,
-  gained: [List<Name>],
-) -> List<Answer> {
-  var sets = List<NameSet>(), has_default = List.filled(members.size, false)
-  for group in 0..groups.count {
-    var others = Union.new()
-    for member in groups.members(group) {
-      has_default[member] = add_known_names(members[member], gained[member], edit others)
-      for target in stars.successors(member) {
-        if groups.labels[target] != group { others.add_all(sets[groups.labels[target]]) }
-      }
-    }
+fn add_list(list: read NameList, edit union: Union) {
+  from list
 
-    sets.push(others.finish())
-  }
-
-  List.filled_by(members.size, at => Answer {
-    has_default: has_default[at],
-    others: sets[groups.labels[at]],
-  })
-}
-
-// Says that a member exports a name.
-data Fact { member: u32, name: Name }
-
-// A group's members have the same names, so one of them stands for all, except for `default`.
-fn Fact.for_group(self, groups: Components) -> Fact {
-  if @name == default_name { self } else { Fact { member: groups.root_of(@member), name: @name } }
-}
-
-// Returns the names that each member gains by re-exporting them by name from the job's members,
-// which start with the sets in `first`. A name that's gained can let other re-exports succeed, so
-// this repeats until nothing changes, and each pass looks at only one new fact.
-fn follow_forwards(
-  members: [Member],
-  stars: Graph,
-  groups: Components,
-  first: [Answer],
-) -> List<List<Name>> {
-  var news = List<Fact>(), consequences = Map<Fact, List<Fact>>(), awaited = Set<Name>()
-  for at, member in members {
-    for forward in member.source.forwards {
-      :member(target) = member.inputs[forward.dependency] else continue
-      consequence = Fact { member: u32(at), name: forward.alias }
-      if first[target].has(forward.name) {
-        news.push(consequence)
-      } else {
-        condition = Fact { member: target, name: forward.name }.for_group(groups)
-        consequences.get_or_insert(condition, []).push(consequence)
-        awaited.add(forward.name)
-      }
-    }
-  }
-
-  var gained = List.filled(members.size, List<Name>()), known = Set<Fact>()
-  for fact in news { gained[fact.member].push(fact.name) }
-  importers = star_importers(stars, groups)
-  while news.pop() is some(found) {
-    // `spread` passes a name on far more cheaply, so it's only followed here if it's awaited.
-    fact = found.for_group(groups)
-    if not awaited.has(fact.name) or not known.add(fact) { continue }
-
-    for consequence in consequences.swap_remove(fact) else [] {
-      gained[consequence.member].push(consequence.name)
-      news.push(consequence)
-    }
-
-    if fact.name != default_name {
-      for importer in importers[groups.labels[fact.member]] {
-        news.push(Fact { member: importer, name: fact.name })
-      }
-    }
-  }
-
-  gained
-}
-
-// Returns, for each group, the members outside it that `export *` from it.
-fn star_importers(stars: Graph, groups: Components) -> List<List<u32>> {
-  var importers = List.filled(groups.count, List<u32>())
-  for member, group in groups.labels {
-    for target in stars.successors(member) {
-      if groups.labels[target] != group { importers[groups.labels[target]].push(u32(member)) }
-    }
-  }
-
-  importers
+  var at = 0
+  for _ in 0..list.count { union.add(next_string(list.text, edit at)) }
 }

@@ -1,32 +1,54 @@
 const member_count = 5
 
 type Place = u32 where it < member_count
-type SmallName = u32 where it < 4  // One of the four is `default`.
+type Name = u32 where it < 4
 
-type Line =
-  | declare(Place, SmallName)
-  | star(Place, Place)
-  | forward(Place, Place, SmallName, SmallName)
+const spellings: List<Text> = ["default", "a", "b", "c"]
 
-// Solves the lines as one job, in which every member lists every member as a dependency.
-fn solve_lines(lines: [Line]) -> List<List<Name>> {
-  var sources = List.filled(member_count, Source {})
+type Line = declare(Place, Name) | star(Place, Place) | forward(Place, Place, Name, Name)
+
+fn sources_of(lines: [Line]) -> List<Source> {
+  var sources = List.filled(member_count, Source.new())
   for line in lines {
     match line {
-      :declare(module, name) => sources[module].declared.push(name)
-      :star(module, from) => sources[module].stars.push(from)
+      :declare(module, name) => sources[module].declare(spellings[name])
+      :star(module, from) => sources[module].add_star("{from}")
       :forward(module, from, name, alias) => {
-        sources[module].forwards.push(Forward { dependency: from, name, alias })
+        sources[module].add_forward("{from}", spellings[name], spellings[alias])
       }
     }
   }
 
-  inputs = List.filled_by(member_count, at => Input.member(u32(at)))
-  solve(sources.map(source => Member { source: Frozen.of(source), inputs })).map(Answer.list)
+  sources
+}
+
+fn numbers_of(answer: Answer) -> List<u32> {
+  var at = 0
+  others = match answer.others {
+    :list(list) => List.filled_by(list.count, _ => next_string(list.text, edit at))
+    :set(set) => set.list()
+  }
+
+  numbers = others.map(name => u32(spellings.find(name) else panic("a name is spelled")))
+  (if answer.has_default { [u32(0)] + numbers } else { numbers }).sorted()
+}
+
+// Solves the lines as one job.
+fn solve_lines(lines: [Line]) -> List<List<u32>> {
+  sources = sources_of(lines)
+  members = List.filled_by(member_count, id => Member {
+    id,
+    source: Frozen.of(sources[id]),
+    inputs: List.filled_by(sources[id].dependencies.size, at => {
+      Input.member(u32(sources[id].path_of(at).to_int() else panic("a path is a number")))
+    }),
+  })
+
+  Job { members, pages: [] }.solve().map(numbers_of)
 }
 
 // The plain version starts from nothing, and applies every line until none adds a name.
-fn solve_plainly(lines: [Line]) -> List<List<Name>> {
+fn solve_plainly(lines: [Line]) -> List<List<u32>> {
   var exports = Set<(u32, u32)>()
   loop {
     size_before = exports.size
@@ -87,16 +109,15 @@ test "a default that's gained in a cycle of stars stays with its module" {
   expect answers == [[0, 1], [1], [2], [], []]
 }
 
-test "a module takes names from a settled one" {
-  settled = solve([Member { source: Frozen.of(Source { declared: [0, 1] }), inputs: [] }])[0]
-  source = Source {
-    stars: [0],
-    forwards: [
-      Forward { dependency: 0, name: 0, alias: 2 },
-      Forward { dependency: 0, name: 3, alias: 3 },
-    ],
-  }
-
-  answers = solve([Member { source: Frozen.of(source), inputs: [:settled(settled)] }])
-  expect answers[0].list() == [1, 2] and answers[0].size() == 2 and settled.size() == 2
+test "a module takes names from a settled one, which may be a list or a set" {
+  var names = NameList.new(), union = Union.new(1), source = Source.new()
+  names.add("a")
+  union.add("a")
+  source.add_star("settled")
+  source.add_forward("settled", "default", "b")
+  source.add_forward("settled", "c", "c")
+  list = Input.list(true, StoredList { page: 0, start: 0, count: 1 })
+  input = each(list, Input.set(true, union.finish([], 0)))
+  members = [Member { id: 1, source: Frozen.of(source), inputs: [input] }]
+  expect Job { members, pages: [Frozen.of(names.text)] }.solve().map(numbers_of) == [[1, 2]]
 }

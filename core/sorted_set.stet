@@ -14,7 +14,7 @@ pub type NameSet = Frozen<Run>
 
 // No name is in both a run and its base.
 pub type Run {
-  id: Int,  // No other run has this, so a union can skip a run that it meets twice.
+  pub readonly id: Int,  // No other run has this, so a union can skip a run that it meets twice.
   pub readonly total: Size,  // The size of the whole set.
   base: NameSet?,
   tags: List<u16>,   // A hash of each name, so that a search reads few of the names themselves.
