@@ -1,0 +1,309 @@
+// The modules of one shard, found by their paths. This is plain state, which the evaluator keeps
+// under that shard's lock.
+//
+// A settled module is one record on a page of text: its path, its flags, the number of its cycle if
+// it's on one, and then either a count and that many names, or the number of its set. So most
+// modules allocate nothing, and a lookup reads one slot and one record.
+
+import tasks { Notify }
+import ./packing { add_number, add_string, find_string, hash_of, next_number, next_string }
+import ./solver { Input, StoredList }
+import ./sorted_set { NameSet, Page }
+import ./source { NameList, Source }
+
+// The runtime has at most this many locks for a list of providers.
+pub const shard_count = 128
+
+// Shard 0 has no modules, which leaves its lock to the board.
+pub data Key { shard: u8, hash: u32 }
+
+// A folder's modules are usually loaded one after another by one thread, so they share a shard.
+// That keeps its lock in that thread's cache, and puts their names on the same page.
+pub inline fn key_of(path: Str) -> Key {
+  end = path.find_last('/') else 0
+  folder = hash_of(path.bytes[..end])
+  Key {
+    shard: u8(1 + folder.mul_high(shard_count - 1)),
+    hash: u32.wrap(hash_of(path.bytes[end..], folder)),
+  }
+}
+
+// A worker is one call in progress. It's known by the Notify that wakes it.
+pub type WorkerId = Notify
+
+// Says whose a module is, and where it is on that worker's stack, or will be once it's loaded.
+pub data Claim { worker: WorkerId, position: u32 }
+
+// A module that hasn't settled. Its `entry` is used again once it has, but its `serial` isn't.
+pub data Handle { shard: u8, entry: u32, serial: u32 }
+
+pub fn Handle.id(self) -> Int { Int(@serial) * shard_count + @shard }
+
+// What a worker finds when it tries to claim a module. It has succeeded in the last two cases.
+pub type Visit = settled(Input) | busy(Claim) | unloaded(Handle) | loaded(Handle, Frozen<Source>)
+
+// Where a settled module's names are. `start` is their offset on the page, or the set's number.
+pub data Found { has_default: Bool, count: Size, page: u32?, start: Size }
+
+type Pending {
+  path: Text = "",
+  hash: u32 = 0,
+  serial: u32 = 0,
+  owner: Claim? = none,
+  source: Frozen<Source>? = none,
+  is_awaited: Bool = false,
+}
+
+// A slot keeps the hash, so that neither a miss nor growing the table has to read any text. For a
+// module that hasn't settled, `offset` is its entry.
+data Slot { hash: u32, page: u32, offset: u32 }
+
+const no_page: u32 = 0xffff_ffff
+const pending_page: u32 = 0xffff_fffe
+const vacant = Slot { hash: 0, page: no_page, offset: 0 }
+
+const has_default_flag = 1
+const has_set_flag = 2
+const has_cycle_flag = 4
+
+// The open page is sealed once it's this long, so that it never has far to grow.
+const page_size = 16 * 1024
+
+// The slots are probed linearly. Their count is a power of two, and at least a quarter are vacant.
+pub type ModuleTable {
+  slots: List<Slot> = [],
+  size: u32 = 0,
+  pages: List<Page> = [],
+  open_page: Text = "",  // It comes after the others, and is sealed when a set has to share it.
+  sets: List<NameSet> = [],
+  cycles: List<Page> = [],  // Each has the paths of one cycle.
+  pending: List<Pending> = [],
+  vacant_entries: List<u32> = [],
+}
+
+pub fn ModuleTable.new() -> ModuleTable { ModuleTable {} }
+
+inline fn ModuleTable.text_of(self, page: u32) -> Str {
+  if page < @pages.size { @pages[page].value } else { @open_page }
+}
+
+// Returns the position of the path's slot, or of the vacant one where it belongs.
+inline fn ModuleTable.find_slot(self, hash: u32, path: Str) -> Int {
+  var at = Int(hash) & (@slots.size - 1)
+  loop {
+    slot = @slots[at]
+    if slot.page == no_page or (slot.hash == hash and @path_in(slot) == path) { return at }
+    at = (at + 1) & (@slots.size - 1)
+  }
+}
+
+inline fn ModuleTable.path_in(self, slot: Slot) -> Str {
+  if slot.page == pending_page { return @pending[slot.offset].path }
+  text = @text_of(slot.page)
+
+  // The names that follow are usually read next.
+  var at = Int(slot.offset)
+  for line in 1..4 { text.bytes.prefetch(at + 64 * line) }
+  next_string(text, edit at)
+}
+
+inline fn ModuleTable.slot_of(self, key: Key, path: Str) -> Slot {
+  if @slots.is_empty() { vacant } else { @slots[@find_slot(key.hash, path)] }
+}
+
+// Returns the flags of a path's record, and where the rest of it begins.
+inline fn ModuleTable.flags_in(self, slot: Slot) -> (Int, Int) {
+  text = @text_of(slot.page)
+  var at = Int(slot.offset)
+  path_size = next_number(text, edit at)
+  at += path_size
+  flags = next_number(text, edit at)
+  (flags, at)
+}
+
+inline fn ModuleTable.found_in(self, slot: Slot) -> Found {
+  text = @text_of(slot.page)
+  (flags, rest) = @flags_in(slot)
+  var at = rest
+  if flags & has_cycle_flag != 0 { _ = next_number(text, edit at) }
+  number = next_number(text, edit at)
+  has_default = flags & has_default_flag != 0
+  if flags & has_set_flag == 0 {
+    Found { has_default, count: number, page: slot.page, start: at }
+  } else {
+    Found { has_default, count: @sets[number].total, page: none, start: number }
+  }
+}
+
+// Returns where a module's names are, if it has settled.
+pub fn ModuleTable.find(self, key: Key, path: Str) -> Found? {
+  slot = @slot_of(key, path)
+  if slot.page >= pending_page { none } else { @found_in(slot) }
+}
+
+// Returns whether a settled module has a name other than `default`.
+pub fn ModuleTable.has(self, found: Found, name: Str) -> Bool {
+  page = found.page else return @sets[found.start].has(name)
+  find_string(@text_of(page), found.start, found.count, name) is not none
+}
+
+// A settled module's names other than `default`, in a form that can be read with no lock.
+pub type Names = list(List<Text>) | set(NameSet)
+
+pub fn ModuleTable.names(self, found: Found) -> Names {
+  page = found.page else return :set(@sets[found.start])
+  var at: Int = found.start
+  :list(List.filled_by(found.count, _ => copy next_string(@text_of(page), edit at)))
+}
+
+// Returns the packed paths of the modules that were solved together with a settled one.
+pub fn ModuleTable.cycle_of(self, key: Key, path: Str) -> Page? {
+  slot = @slot_of(key, path)
+  if slot.page >= pending_page { return none }
+  (flags, rest) = @flags_in(slot)
+  var at = rest, alone = ""
+  if flags & has_cycle_flag != 0 { return @cycles[next_number(@text_of(slot.page), edit at)] }
+  add_string(edit alone, path)
+  Frozen.of(alone)
+}
+
+// Returns a page by the number in a StoredList, which also tells its shard.
+pub fn ModuleTable.share_page(edit self, number: Int) -> Page {
+  if number / shard_count == @pages.size { @seal_page() }
+  @pages[number / shard_count]
+}
+
+fn ModuleTable.seal_page(edit self) {
+  if @pages.size >= pending_page { panic("there are more pages than a u32 can number") }
+  @pages.push(Frozen.of(copy @open_page))
+  @open_page.clear()
+}
+
+inline fn ModuleTable.input_of(self, shard: u8, found: Found) -> Input {
+  page = found.page else return :set(found.has_default, @sets[found.start])
+  list = StoredList {
+    page: Int(page) * shard_count + shard,
+    start: found.start,
+    count: found.count,
+  }
+
+  :list(found.has_default, list)
+}
+
+// Claims a module, unless it has settled or has an owner other than `departed`.
+pub fn ModuleTable.visit(
+  edit self,
+  key: Key,
+  path: Str,
+  claim: Claim,
+  departed: WorkerId?,
+) -> Visit {
+  if 4 * Int(@size) >= 3 * @slots.size { @grow_slots() }
+  at = @find_slot(key.hash, path)
+  if @slots[at].page == no_page {
+    @slots[at] = Slot { hash: key.hash, page: pending_page, offset: @add_pending(key, path) }
+  }
+
+  slot = @slots[at]
+  if slot.page != pending_page { return :settled(@input_of(key.shard, @found_in(slot))) }
+  edit pending = @pending[slot.offset]
+  if pending.owner is some(owner) and owner.worker != departed { return :busy(owner) }
+  pending.owner = claim
+  handle = Handle { shard: key.shard, entry: slot.offset, serial: pending.serial }
+  if pending.source is some(source) { :loaded(handle, source) } else { :unloaded(handle) }
+}
+
+inline fn ModuleTable.add_pending(edit self, key: Key, path: Str) -> u32 {
+  entry = @vacant_entries.pop() else u32(@pending.size)
+  if entry == @pending.size { @pending.push(Pending {}) }
+  edit pending = @pending[entry]
+  pending.path.add(path)
+  pending.hash = key.hash
+  pending.serial = @size
+  @size += 1
+  entry
+}
+
+fn ModuleTable.grow_slots(edit self) {
+  var slots = List.filled(max(2 * @slots.size, 16), vacant)
+  for slot in @slots {
+    if slot.page == no_page { continue }
+    var at = Int(slot.hash) & (slots.size - 1)
+    while slots[at].page != no_page { at = (at + 1) & (slots.size - 1) }
+    slots[at] = slot
+  }
+
+  @slots = slots
+}
+
+// Returns a module's owner if it has one, and notes that somebody waits for it.
+pub fn ModuleTable.watch(edit self, key: Key, path: Str) -> Claim? {
+  slot = @slot_of(key, path)
+  if slot.page != pending_page { return none }
+  @pending[slot.offset].is_awaited = true
+  @pending[slot.offset].owner
+}
+
+pub fn ModuleTable.set_owner(edit self, module: Handle, owner: Claim?) {
+  @pending[module.entry].owner = owner
+}
+
+// Keeps what was loaded, so that it isn't lost if the module's owner gives up.
+pub fn ModuleTable.keep_source(edit self, module: Handle, take source: Frozen<Source>) {
+  @pending[module.entry].source = source
+}
+
+// A module's answer as an input for others, and whether anybody has waited for it.
+pub data Published { input: Input, was_awaited: Bool }
+
+pub fn ModuleTable.publish_list(
+  edit self,
+  module: Handle,
+  has_default: Bool,
+  names: NameList,
+  cycle: Page?,
+) -> Published {
+  was_awaited = @begin_record(module, Int(has_default) * has_default_flag, cycle)
+  add_number(edit @open_page, names.count)
+  found = Found { has_default, count: names.count, page: u32(@pages.size), start: @open_page.size }
+  @open_page.add(names.text)
+  Published { input: @input_of(module.shard, found), was_awaited }
+}
+
+// Returns whether anybody has waited for the module.
+pub fn ModuleTable.publish_set(
+  edit self,
+  module: Handle,
+  has_default: Bool,
+  set: NameSet,
+  cycle: Page?,
+) -> Bool {
+  was_awaited = @begin_record(module, (Int(has_default) * has_default_flag) | has_set_flag, cycle)
+  add_number(edit @open_page, @sets.size)
+  @sets.push(set)
+  was_awaited
+}
+
+// Writes all of a record but its names, and frees the entry. Returns whether that was awaited.
+inline fn ModuleTable.begin_record(edit self, module: Handle, flags: Size, cycle: Page?) -> Bool {
+  if @open_page.size >= page_size { @seal_page() }
+  edit pending = @pending[module.entry]
+  var at = Int(pending.hash) & (@slots.size - 1)
+  while @slots[at].page != pending_page or @slots[at].offset != module.entry {
+    at = (at + 1) & (@slots.size - 1)
+  }
+
+  @slots[at] = Slot { hash: pending.hash, page: u32(@pages.size), offset: u32(@open_page.size) }
+  add_string(edit @open_page, pending.path)
+  add_number(edit @open_page, if cycle is none { flags } else { flags | has_cycle_flag })
+  if cycle is some(paths) {
+    add_number(edit @open_page, @cycles.size)
+    @cycles.push(paths)
+  }
+
+  pending.path.clear()
+  pending.owner = none
+  pending.source = none
+  @vacant_entries.push(module.entry)
+  replace(edit pending.is_awaited, false)
+}

@@ -1,0 +1,76 @@
+import ./sorted_set { Union }
+
+fn list_of(names: [Text]) -> NameList {
+  var list = NameList.new()
+  for name in names { list.add(name) }
+  list
+}
+
+fn ModuleTable.start(edit self, key: Key, path: Str) -> Handle {
+  claimant = Claim { worker: Notify.new(), position: 0 }
+  :unloaded(handle) = @visit(key, path, claimant, none) else panic("the module is new")
+  handle
+}
+
+// Expects a table to keep some modules as a Map does. All are claimed before the first settles.
+fn expect_same_as_map(modules: Map<Text, List<Text>>, key_for: fn(Str) -> Key) {
+  var table = ModuleTable.new()
+  handles = modules.keys().map(path => table.start(key_for(path), path))
+  expect Set.of(handles.map(Handle.id)).size == handles.size
+  for at, path in modules.keys() {
+    expect table.find(key_for(path), path) is none
+    _ = table.publish_list(handles[at], at % 2 == 0, list_of(modules[path]), none)
+  }
+
+  for at, path in modules.keys() {
+    found = table.find(key_for(path), path) else panic("the module has settled")
+    distinct = Set.of(modules[path]).keys()
+    expect found.has_default == (at % 2 == 0) and found.count == distinct.size
+    expect table.names(found) is :list(names) and names == distinct
+    expect distinct.all(name => table.has(found, name))
+    expect table.has(found, "other") == distinct.has("other")
+  }
+}
+
+test "a table agrees with a Map" (modules: List<(Text, [Text; 3])>) {
+  expect_same_as_map(Map.of(modules, ((path, names)) => (path, names.list())), key_of)
+}
+
+test "modules stay apart as the table grows, even if their paths have the same hash" {
+  modules = Map.of_pairs(List.filled_by(300, n => ("src/{n}", ["é".repeat(n), "", ""].map(t => t))))
+  expect_same_as_map(modules, key_of)
+  expect_same_as_map(modules, _ => Key { shard: 1, hash: 0xffff_ffff })
+}
+
+test "a folder's modules share a shard, which is never the board's" (folder: Text) {
+  expect key_of("{folder}/a.js").shard == key_of("{folder}/b.js").shard
+  expect 0 < key_of(folder).shard < shard_count
+}
+
+test "a module is busy until its owner has departed, and keeps what was loaded" {
+  var table = ModuleTable.new()
+  key = key_of("a")
+  first = Claim { worker: Notify.new(), position: 3 }
+  second = Claim { worker: Notify.new(), position: 0 }
+  :unloaded(handle) = table.visit(key, "a", first, none) else panic("the module is new")
+  table.keep_source(handle, Frozen.of(Source.new()))
+  expect table.visit(key, "a", second, none) is :busy(owner) and owner == first
+  expect table.visit(key, "a", second, first.worker) is :loaded(same, _) and same == handle
+  expect table.watch(key, "a") == second
+
+  var union = Union.new(1)
+  union.add("x")
+  expect table.publish_set(handle, true, union.finish([], 0), Frozen.of("paths"))
+  expect table.visit(key, "a", first, none) is :settled(:set(true, set)) and set.has("x")
+  expect table.watch(key, "a") is none and table.cycle_of(key, "a")?.value == "paths"
+}
+
+test "a page that has been shared doesn't change" {
+  var table = ModuleTable.new()
+  published = table.publish_list(table.start(key_of("a"), "a"), false, list_of(["x"]), none)
+  :list(_, list) = published.input else panic("a list was published")
+  page = table.share_page(list.page)
+  _ = table.publish_list(table.start(key_of("b"), "b"), false, list_of(["y"]), none)
+  expect table.share_page(list.page) == page
+  expect find_string(page.value, list.start, list.count, "x") == list.start
+}
