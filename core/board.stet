@@ -1,0 +1,215 @@
+// Keeps track of who waits for whom, and hands a cycle of waits to one worker. This is plain state,
+// which the evaluator keeps under one lock. A worker that meets nobody only comes here to offer the
+// dependencies of a module that has several.
+//
+// A worker that's blocked helps before it sleeps, by taking a lead: a module that the one it waits
+// for depends on. All of its jobs need that anyway, so helping never holds up unrelated work.
+
+import ./module_table { Claim, Handle, WorkerId }
+import ./source { Source }
+import ./stack { Stack }
+
+// The dependencies of the module at a position. Its owner starts on the first, and helpers on the
+// last, so that they seldom meet. Offers are only hints, and no answer depends on them.
+data Offer { position: u32, source: Frozen<Source>, untaken: Size }
+
+// The module that a worker was last blocked on, and the size of its own stack at the time.
+data Wait { claim: Claim, stack_size: u32 }
+
+data Waiter { worker: WorkerId, position: u32 }
+
+type Desk {
+  offers: List<Offer> = [],  // Their positions rise, and so do the waiters'.
+  waiters: List<Waiter> = [],
+  helpers: List<WorkerId> = [],  // Sleepers who'd like a lead.
+  wait: Wait? = none,  // This stays while the worker helps, so that others can help through it.
+  parked: Stack? = none,
+  is_asleep: Bool = false,
+}
+
+pub type Board {
+  desks: Map<WorkerId, Desk> = Map(),
+  // The path that a worker failed to load, which all the modules that it left behind depend on.
+  failures: Map<WorkerId, Text> = Map(),
+  // How many times waits have formed a cycle, which one worker then took over.
+  pub readonly handovers: Int = 0,
+}
+
+// What a worker that's blocked has to do next.
+pub type Advice =
+  | help(Text)        // Visit this lead.
+  | take_over(Text?)  // The owner has left, and this is the path that it failed to load.
+  | sleep             // Its stack is parked, until it's woken and calls `resume`.
+  | hand_over         // The same, but its wait has closed a cycle, so it calls `hand_over` first.
+
+pub fn Board.new() -> Board { Board {} }
+
+pub fn Board.enter(edit self, worker: WorkerId) { @desks[worker] = Desk {} }
+
+// Removes a worker, whatever it was doing. Its claims stay, and whoever meets one takes it over.
+pub fn Board.leave(edit self, worker: WorkerId) {
+  if not @desks.has(worker) { return }
+  @wake_waiters(worker, 0)
+  @desks.swap_remove(worker)
+}
+
+// Lets the next worker try that module first, and so fail without going through all the others.
+pub fn Board.note_failure(edit self, worker: WorkerId, path: Str) { @failures[worker] = path }
+
+pub fn Board.offer(edit self, owner: Claim, take source: Frozen<Source>) {
+  edit desk = @desks[owner.worker]
+  desk.drop_offers(owner.position)
+  desk.offers.push(Offer {
+    position: owner.position,
+    untaken: source.dependencies.size - 1,
+    source,
+  })
+
+  if not desk.helpers.is_empty() { @wake_helper(owner.worker) }
+}
+
+fn Desk.drop_offers(edit self, position: u32) {
+  while @offers.last() is some(offer) and offer.position >= position { @offers.pop() }
+}
+
+// Ends the waits for an owner's modules from a position up. The owner has to call this before it
+// offers anything else there, or a helper could take a lead that it doesn't need.
+pub fn Board.wake_waiters(edit self, owner: WorkerId, position: u32) {
+  while @desks[owner].waiters.last() is some(waiter) and waiter.position >= position {
+    worker = waiter.worker
+    @desks[owner].waiters.pop()
+
+    // It may be waiting for something else by now. If so, it'll just come back and say that again.
+    if edit @desks.get(worker) is some(desk) { desk.wait = none }
+    _ = @wake(worker)
+  }
+}
+
+// Returns whether the worker was asleep.
+fn Board.wake(edit self, worker: WorkerId) -> Bool {
+  edit desk = @desks.get(worker) else return false
+  was_asleep = replace(edit desk.is_asleep, false)
+  if was_asleep { worker.wake_all() }
+  was_asleep
+}
+
+fn Board.wake_helper(edit self, owner: WorkerId) {
+  while @desks[owner].helpers.pop() is some(helper) {
+    if @wake(helper) { return }
+  }
+}
+
+// Notes that a worker can't go on until a module of another's has settled. The caller holds that
+// module's shard too, so that the claim is still true.
+pub fn Board.block(edit self, worker: WorkerId, claim: Claim, edit stack: Stack) -> Advice {
+  if not @desks.has(claim.worker) { return :take_over(@failures.get(claim.worker)) }
+
+  before = replace(edit @desks[worker].wait, Wait { claim, stack_size: stack.size() })
+  if before?.claim != claim {
+    edit waiters = @desks[claim.worker].waiters
+    at = waiters.partition_point(waiter => waiter.position <= claim.position)
+    waiters.insert(at, Waiter { worker, position: claim.position })
+  }
+
+  if @find_lead(claim) is some(path) {
+    // There may be more where this came from, so each helper brings others.
+    @wake_helper(worker)
+    @wake_helper(claim.worker)
+    return :help(path)
+  }
+
+  @desks[claim.worker].helpers.push(worker)
+  @desks[worker].parked = replace(edit stack, Stack.new())
+  @desks[worker].is_asleep = true
+  if @find_cycle(worker) is none { :sleep } else { :hand_over }
+}
+
+// Returns a worker's stack, which a handover may have changed, or none if it has to sleep on.
+pub fn Board.resume(edit self, worker: WorkerId) -> Stack? {
+  edit desk = @desks[worker]
+  if desk.is_asleep { none } else { desk.parked.take() }
+}
+
+// Returns a lead from the modules that one depends on, following waits from owner to owner.
+fn Board.find_lead(edit self, first: Claim) -> Text? {
+  var claim = first
+  for _ in 0..@desks.size {
+    edit desk = @desks[claim.worker]
+    if desk.take_lead(claim.position) is some(path) { return path }
+    wait = try desk.wait
+    if claim.position >= wait.stack_size or wait.claim == first { return none }
+    claim = wait.claim
+  }
+
+  none
+}
+
+// An older offer usually has more work behind each lead, but removing it moves the newer ones.
+const offers_to_choose_from = 16
+
+fn Desk.take_lead(edit self, position: u32) -> Text? {
+  first_needed = @offers.partition_point(offer => offer.position < position)
+  at = max(first_needed, @offers.size - offers_to_choose_from)
+  edit offer = try @offers.get(at)
+  path = copy offer.source.path_of(offer.untaken)
+  offer.untaken -= 1
+  if offer.untaken == 0 { @offers.remove(at) }
+  path
+}
+
+// Returns the claims that lead from a worker's wait back to it, if all of their owners are parked.
+fn Board.find_cycle(self, worker: WorkerId) -> List<Claim>? {
+  var claims = List<Claim>(), waiter = worker
+  for _ in 0..@desks.size {
+    desk = @desks[waiter]
+    if desk.parked is none { return none }
+    claim = try desk.wait?.claim
+    claims.push(claim)
+    if claim.worker == worker { return claims }
+    waiter = claim.worker
+  }
+
+  none
+}
+
+// Makes one job of the cycle of waits that a worker is on, if it's still there, and wakes its
+// workers. Returns the modules that moved, with their new claims, which the caller has to record
+// before it lets go of any shard.
+//
+// Each worker gives up the job that's waited for and those above it. Its lower jobs only depend on
+// the cycle, so it keeps them. The one with the most to give takes over, so that building up a
+// cycle of n modules takes n log n moves at most.
+pub fn Board.hand_over(edit self, worker: WorkerId) -> List<(Handle, Claim)> {
+  cycle = @find_cycle(worker) else return []
+  shares = cycle.map(claim => @share_of(claim))
+  heir = shares.max_by(share => share.size) else panic("a cycle has a worker")
+  var stack = @desks[heir.worker].parked.take() else panic("a worker on a cycle is parked")
+  stack.merge_from(heir.start)
+  first_moved = stack.size()
+  for share in shares {
+    @wake_waiters(share.worker, share.start)
+    edit desk = @desks[share.worker]
+    if edit desk.parked is some(other) {
+      stack.take_over(edit other, share.start)
+      desk.drop_offers(share.start)
+    }
+  }
+
+  var moved = List<(Handle, Claim)>()
+  for position in first_moved..stack.size() {
+    moved.push((stack.modules[position].handle, Claim { worker: heir.worker, position }))
+  }
+
+  @desks[heir.worker].parked = stack
+  @handovers += 1
+  moved
+}
+
+// The part of a worker's stack that's on a cycle.
+data Share { worker: WorkerId, start: u32, size: u32 }
+
+fn Board.share_of(self, claim: Claim) -> Share {
+  stack = @desks[claim.worker].parked else panic("a worker on a cycle is parked")
+  start = stack.job_start(claim.position)
+  Share { worker: claim.worker, start, size: stack.size() - start }
+}
