@@ -7,22 +7,26 @@
 
 pub module
 
-part state
+part state, worker
 
 import tasks { Notify }
-import ./core/packing { find_string, next_string }
-import ./core/scheduler { ModuleId, Scheduler, WorkerId }
-import ./core/solver { Answer, Input, Job, Member, StoredList }
+import ./core/board { Advice, Board }
+import ./core/module_table {
+  Claim, Found, Handle, Key, ModuleTable, Names, Published, Visit, WorkerId, key_of, shard_count,
+}
+import ./core/packing { add_string, next_string }
+import ./core/solver { Answer, Job, Member }
 import ./core/sorted_set { NameSet, Page }
-import ./core/source { Source, is_default }
-import ./core/text_table { Batch, TextTable }
+import ./core/source { NameList, Source, max_listed }
+import ./core/stack { Claimed, Need, Stack }
 import ./module
 
+pub type State = List<Shard>
 pub type Module = module.Module
 
 // Returns an evaluator that has loaded nothing yet. Provide it as `Evaluator` around the call that
 // starts the threads, so that they all share it.
-pub fn new() -> State uses tasks { State.new() }
+pub fn new() -> State uses tasks { new_shards(shard_count) }
 
 // The caller was canceled, or passed its deadline, before its modules had settled.
 pub data Canceled {}
@@ -33,34 +37,27 @@ Canceled is Shown {
 
 // The settled set of names that a module exports. It's cheap to copy. Its names are kept by the
 // evaluator that it came from, so asking for them under another one panics.
-pub type Exports { answer: Settled, evaluator: Notify }
+pub type Exports { found: Found, shard: u8, evaluator: Notify }
 
-pub fn Exports.count(self) -> Int {
-  match @answer {
-    :list(has_default, _, count) => Int(has_default) + count
-    :set(has_default, set) => Int(has_default) + set.total
-  }
-}
+pub fn Exports.count(self) -> Int { Int(@found.has_default) + @found.count }
 
 pub fn Exports.has(self, name: Str) -> Bool uses Evaluator {
-  if not Evaluator.has_identity(@evaluator) { panic("these Exports are another evaluator's") }
-  match @answer {
-    :list(has_default, _, _) | :set(has_default, _) if is_default(name) => has_default
-    :list(_, page, count) => find_string(page.value, 0, count, name) is not none
-    :set(_, set) => set.has(name)
-  }
+  Evaluator.has(@shard, @evaluator, @found, name)
+    else panic("these Exports are another evaluator's")
 }
 
 // Returns the names in ascending order of their bytes.
 pub fn Exports.names(self) -> List<Text> uses Evaluator {
-  var at = 0
-  var names = match @answer {
-    :list(_, page, count) =>
-      List.filled_by(count, _ => copy next_string(page.value, edit at)).sorted()
-    :set(_, set) => set.list().map(name => copy name)
+  others = Evaluator.names(@shard, @evaluator, @found) else {
+    panic("these Exports are another evaluator's")
   }
 
-  if @has("default") {
+  var names = match take others {
+    :list(list) => list.sorted()
+    :set(set) => set.list().map(name => copy name)
+  }
+
+  if @found.has_default {
     names.insert(names.partition_point(name => name < "default"), "default")
   }
 
@@ -84,56 +81,58 @@ pub fn exports_of<E>(path: Str, load: fn(Str, edit Module) fails E) -> Exports f
 }
 
 // A worker leaves however its call ends, even by a panic, so that nobody is left waiting for it.
-unique type Worker { id: WorkerId } cleanup Evaluator.leave(id)
+unique type Presence { id: WorkerId } cleanup Evaluator.leave(board_shard, id)
 
 // Works until all of these modules have settled, with `load` as in `exports_of`. Threads that call
 // this with the same paths share the work, whether it's under many modules or only one.
 pub fn settle<E>(paths: [Text], load: fn(Str, edit Module) fails E) fails E | Canceled
     uses Evaluator, tasks {
-  var goals = Batch.new()
-  for path in paths { goals.add(path) }
-  (id, waker) = Evaluator.enter(goals)
-  worker = Worker { id }
-  var next = Evaluator.next(worker.id), loaded = Module.new()
+  var worker = Worker.new(), step = Step.choose, loaded = Module.new()
+  _presence = Presence { id: worker.id }
+  Evaluator.enter(board_shard, worker.id)
   loop {
-    work = take next else {
-      :ok(work) = waker.wait_for_item(() => Evaluator.next(worker.id)) else fail Canceled {}
-      work
-    }
-
-    // If `load` never waits, this is where other tasks get their turn and a cancel is noticed.
-    if work is not :done and not tasks.yield_now() { fail Canceled {} }
-    match take work {
-      :load(wanted) => {
+    match step {
+      :load(module) => {
+        // If `load` never waits, this is where other tasks get their turn and a cancel is noticed.
+        if not tasks.yield_now() { fail Canceled {} }
         loaded.source.clear()
-        load(wanted, edit loaded)
+        load(worker.path, edit loaded) catch e {
+          worker.fail_load(module)
+          fail e
+        }
 
         // A cancel cuts the loader's waits short, so it may have recorded only part of the module.
         if tasks.is_canceled() { fail Canceled {} }
-        var paths_named = Batch.new()
-        for at in 0..loaded.source.dependencies.size { paths_named.add(loaded.source.path_of(at)) }
-        next = Evaluator.finish_load(worker.id, Frozen.of(copy loaded.source), paths_named)
+        step = worker.finish_load(module, loaded.source)
       }
-      :solve(members, pages) => {
-        next = Evaluator.finish_solve(worker.id, Job { members, pages }.solve().map(to_settled))
+      :sleep => {
+        waker = worker.id
+        if not waker.wait_until(() => worker.resume()) { fail Canceled {} }
+        step = :choose
       }
+      :solve if not tasks.yield_now() => fail Canceled {}
       :done => return
+      else => step = worker.take_step(step, paths)
     }
   }
 }
 
 // Returns what a module exports if that has settled, without loading anything or waiting.
 pub fn settled_exports_of(path: Str) -> Exports? uses Evaluator {
-  (answer, evaluator) = try Evaluator.find(path)
-  Exports { answer, evaluator }
+  key = key_of(path)
+  (found, evaluator) = try Evaluator.find(key.shard, key, path)
+  Exports { found, shard: key.shard, evaluator }
 }
 
 // Returns the paths of the modules that were solved together with a settled one, in ascending
 // order. They're the module itself, and those that it depends on and that depend on it.
 pub fn settled_cycle_of(path: Str) -> List<Text>? uses Evaluator {
-  _ = try Evaluator.find(path)
-  Evaluator.job_paths(path).sorted()
+  key = key_of(path)
+  packed = try Evaluator.cycle_of(key.shard, key, path)
+  var paths = List<Text>(), at = 0
+  while at < packed.size { paths.push(next_string(packed.value, edit at)) }
+  paths.sorted()
 }
 
 // Returns how many times callers have waited for each other in a cycle, and one has taken it over.
-pub fn handover_count() -> Int uses Evaluator { Evaluator.handovers() }
+pub fn handover_count() -> Int uses Evaluator { Evaluator.handovers(board_shard) }

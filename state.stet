@@ -1,151 +1,146 @@
-// All that an evaluator's threads share. Each method runs under one lock, so it only keeps the
-// books. Loading and solving are handed out as work, which a thread does with the lock released.
+// All that an evaluator's threads share, as a list of shards that each have their own lock. The
+// methods only keep the books. Loading and solving are done with no lock held.
 
 part of reexports
 
-type Work = load(Text) | solve(List<Member>, List<Page>) | done
+// Only this shard's board is used.
+const board_shard = 0
 
-// A module's source is dropped once it has an answer. `position` is its place in the job that's
-// being handed out.
-data Loaded { source: Frozen<Source>, dependencies: List<ModuleId>, position: u32 = 0 }
-type Entry = unloaded | loaded(Loaded) | settled(Settled)
-type Settled = list(Bool, Page, Size) | set(Bool, NameSet)
-
-fn to_settled(answer: Answer) -> Settled {
-  match answer.others {
-    :list(list) => :list(answer.has_default, Frozen.of(list.text), list.count)
-    :set(set) => :set(answer.has_default, set)
-  }
-}
-
-pub locked type State {
+pub locked type Shard {
   identity: Notify,  // Nothing waits on this. It only differs from every other evaluator's.
-  scheduler: Scheduler,
-  paths: TextTable,  // A path's number is its ModuleId.
-  entries: List<Entry> = [],
-  wakers: List<Notify> = [],  // One for each WorkerId.
+  modules: ModuleTable,
+  board: Board,
 }
 
-fn State.new() -> State {
-  State { identity: Notify.new(), scheduler: Scheduler.new(), paths: TextTable.new() }
+fn new_shards(count: Size) -> List<Shard> {
+  identity = Notify.new()
+  List.filled_by(count, _ => Shard { identity, modules: ModuleTable.new(), board: Board.new() })
 }
 
-// Other packages can provide this port, but can't call it.
+// Other packages can provide this port, but can't call it. Each operation's first argument picks
+// the shard, and ModuleTable and Board say what the operations do.
 port Evaluator {
-  // Returns a module's answer if it has settled, and which evaluator its numbers belong to.
-  find(path: Str) -> (Settled, Notify)?
+  // Also returns which evaluator the names are kept by.
+  find(shard: Int, key: Key, path: Str) -> (Found, Notify)?
+  cycle_of(shard: Int, key: Key, path: Str) -> Page?
 
-  has_identity(identity: Notify) -> Bool
+  // These return none if this isn't the evaluator with that identity, and so can't read the names.
+  has(shard: Int, identity: Notify, found: Found, name: Str) -> Bool?
+  names(shard: Int, identity: Notify, found: Found) -> Names?
 
-  // Returns the paths of the modules that are in one job with a module that has been requested.
-  job_paths(path: Str) -> List<Text>
-  handovers() -> Int
+  visit(shard: Int, key: Key, path: Str, claim: Claim, departed: WorkerId?) -> Visit
+  watch(shard: Int, key: Key, path: Str) -> Claim?
+  set_owner(shard: Int, module: Handle, owner: Claim?)
+  keep_source(shard: Int, module: Handle, take source: Frozen<Source>)
+  share_page(shard: Int, number: Int) -> Page
 
-  // Adds a worker for some modules. Whenever it's given no work, it has to wait on the Notify.
-  enter(paths: Batch) -> (WorkerId, Notify)
-  leave(worker: WorkerId)
+  publish_list(
+    shard: Int,
+    module: Handle,
+    has_default: Bool,
+    names: NameList,
+    cycle: Page?,
+  ) -> Published
 
-  // These return a worker's next piece of work, or none if it has to wait. A whole job's answers
-  // are published in one call, so nobody can see some of them without the rest.
-  next(worker: WorkerId) -> Work?
-  finish_load(worker: WorkerId, take source: Frozen<Source>, paths: Batch) -> Work?
-  finish_solve(worker: WorkerId, take answers: List<Settled>) -> Work?
+  publish_set(shard: Int, module: Handle, has_default: Bool, set: NameSet, cycle: Page?) -> Bool
+
+  enter(shard: Int, worker: WorkerId)
+  leave(shard: Int, worker: WorkerId)
+  note_failure(shard: Int, worker: WorkerId, path: Str)
+  offer(shard: Int, owner: Claim, take source: Frozen<Source>)
+  wake_waiters(shard: Int, owner: Claim)
+  block(shard: Int, worker: WorkerId, claim: Claim, edit stack: Stack) -> Advice
+  resume(shard: Int, worker: WorkerId) -> Stack?
+  hand_over(shard: Int, worker: WorkerId) -> List<(Handle, Claim)>
+  handovers(shard: Int) -> Int
 }
 
-pub State is Evaluator {
-  fn find(self, path: Str) -> (Settled, Notify)? {
-    :settled(answer) = @entries[try @paths.number_of(path)] else return none
-    (answer, @identity)
+pub Shard is Evaluator {
+  fn find(self, _shard: Int, key: Key, path: Str) -> (Found, Notify)? {
+    (try @modules.find(key, path), @identity)
   }
 
-  fn has_identity(self, identity: Notify) -> Bool { identity == @identity }
+  fn cycle_of(self, _shard: Int, key: Key, path: Str) -> Page? { @modules.cycle_of(key, path) }
 
-  fn job_paths(self, path: Str) -> List<Text> {
-    module = @paths.number_of(path) else panic("the module has been requested")
-    @scheduler.members(module).map(member => copy @paths.text_of(member))
+  fn has(self, _shard: Int, identity: Notify, found: Found, name: Str) -> Bool? {
+    if identity != @identity { none } else { @modules.has(found, name) }
   }
 
-  fn handovers(self) -> Int { @scheduler.handovers }
-
-  fn enter(edit self, paths: Batch) -> (WorkerId, Notify) uses tasks {
-    worker = @scheduler.enter(@add_modules(paths))
-    if worker == @wakers.size { @wakers.push(Notify.new()) }
-    (worker, @wakers[worker])
+  fn names(self, _shard: Int, identity: Notify, found: Found) -> Names? {
+    if identity != @identity { none } else { @modules.names(found) }
   }
 
-  fn leave(edit self, worker: WorkerId) uses tasks {
-    @scheduler.leave(worker)
-    @wake_workers()
+  fn visit(
+    edit self,
+    _shard: Int,
+    key: Key,
+    path: Str,
+    claim: Claim,
+    departed: WorkerId?,
+  ) -> Visit {
+    @modules.visit(key, path, claim, departed)
   }
 
-  fn next(edit self, worker: WorkerId) -> Work? uses tasks { @next_work(worker) }
+  fn watch(edit self, _shard: Int, key: Key, path: Str) -> Claim? { @modules.watch(key, path) }
 
-  fn finish_load(edit self, worker: WorkerId, take source: Frozen<Source>, paths: Batch) -> Work?
+  fn set_owner(edit self, _shard: Int, module: Handle, owner: Claim?) {
+    @modules.set_owner(module, owner)
+  }
+
+  fn keep_source(edit self, _shard: Int, module: Handle, take source: Frozen<Source>) {
+    @modules.keep_source(module, source)
+  }
+
+  fn share_page(edit self, _shard: Int, number: Int) -> Page { @modules.share_page(number) }
+
+  fn publish_list(
+    edit self,
+    _shard: Int,
+    module: Handle,
+    has_default: Bool,
+    names: NameList,
+    cycle: Page?,
+  ) -> Published {
+    @modules.publish_list(module, has_default, names, cycle)
+  }
+
+  fn publish_set(
+    edit self,
+    _shard: Int,
+    module: Handle,
+    has_default: Bool,
+    set: NameSet,
+    cycle: Page?,
+  ) -> Bool {
+    @modules.publish_set(module, has_default, set, cycle)
+  }
+
+  fn enter(edit self, _shard: Int, worker: WorkerId) { @board.enter(worker) }
+
+  fn leave(edit self, _shard: Int, worker: WorkerId) uses tasks { @board.leave(worker) }
+
+  fn note_failure(edit self, _shard: Int, worker: WorkerId, path: Str) {
+    @board.note_failure(worker, path)
+  }
+
+  fn offer(edit self, _shard: Int, owner: Claim, take source: Frozen<Source>) uses tasks {
+    @board.offer(owner, source)
+  }
+
+  fn wake_waiters(edit self, _shard: Int, owner: Claim) uses tasks {
+    @board.wake_waiters(owner.worker, owner.position)
+  }
+
+  fn block(edit self, _shard: Int, worker: WorkerId, claim: Claim, edit stack: Stack) -> Advice
       uses tasks {
-    dependencies = @add_modules(paths)
-    loaded = @scheduler.finish_load(worker, dependencies)
-    @entries[loaded] = :loaded(Loaded { source, dependencies })
-    @next_work(worker)
+    @board.block(worker, claim, edit stack)
   }
 
-  fn finish_solve(edit self, worker: WorkerId, take answers: List<Settled>) -> Work? uses tasks {
-    job = @scheduler.job_to_solve(worker)
-    for at, answer in take answers { @entries[job[at]] = :settled(answer) }
-    @scheduler.finish_solve(worker)
-    @next_work(worker)
-  }
-}
+  fn resume(edit self, _shard: Int, worker: WorkerId) -> Stack? { @board.resume(worker) }
 
-fn State.next_work(edit self, worker: WorkerId) -> Work? {
-  step = @scheduler.next(worker)
-  @wake_workers()
-  match step {
-    :load(module) => :load(copy @paths.text_of(module))
-    :solve => @gather_job(worker)
-    :done => :done
-    :wait => none
-  }
-}
-
-fn State.add_modules(edit self, paths: Batch) -> List<ModuleId> {
-  modules = @paths.add_all(paths)
-  while @entries.size < @paths.size() {
-    @entries.push(:unloaded)
-    @scheduler.add_module()
+  fn hand_over(edit self, _shard: Int, worker: WorkerId) -> List<(Handle, Claim)> uses tasks {
+    @board.hand_over(worker)
   }
 
-  modules
-}
-
-fn State.wake_workers(edit self) {
-  while @scheduler.next_to_wake() is some(worker) { @wakers[worker].wake_all() }
-}
-
-// The sources stay here too, so nothing is lost if the worker is stopped while it solves.
-fn State.gather_job(edit self, worker: WorkerId) -> Work {
-  job = @scheduler.job_to_solve(worker)
-  for position, module in job {
-    if edit @entries[module] is :loaded(loaded) { loaded.position = u32(position) }
-  }
-
-  var pages = List<Page>()
-  members = job.map(module => {
-    :loaded(loaded) = @entries[module] else panic("a job's modules are loaded")
-    inputs = loaded.dependencies.map(other => @input_from(other, edit pages))
-    Member { id: module, source: loaded.source, inputs }
-  })
-
-  :solve(members, pages)
-}
-
-fn State.input_from(self, dependency: ModuleId, edit pages: List<Page>) -> Input {
-  match @entries[dependency] {
-    :settled(:list(has_default, page, count)) => {
-      pages.push(page)
-      :list(has_default, StoredList { page: pages.size - 1, start: 0, count })
-    }
-    :settled(:set(has_default, set)) => :set(has_default, set)
-    :loaded(loaded) => :member(loaded.position)
-    :unloaded => panic("a job's dependencies have settled or are in it")
-  }
+  fn handovers(self, _shard: Int) -> Int { @board.handovers }
 }

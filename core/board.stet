@@ -124,10 +124,11 @@ pub fn Board.block(edit self, worker: WorkerId, claim: Claim, edit stack: Stack)
   if @find_cycle(worker) is none { :sleep } else { :hand_over }
 }
 
+pub fn Board.is_asleep(self, worker: WorkerId) -> Bool { @desks[worker].is_asleep }
+
 // Returns a worker's stack, which a handover may have changed, or none if it has to sleep on.
 pub fn Board.resume(edit self, worker: WorkerId) -> Stack? {
-  edit desk = @desks[worker]
-  if desk.is_asleep { none } else { desk.parked.take() }
+  if @is_asleep(worker) { none } else { @desks[worker].parked.take() }
 }
 
 // Returns a lead from the modules that one depends on, following waits from owner to owner.

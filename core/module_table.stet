@@ -9,7 +9,7 @@ import tasks { Notify }
 import ./packing { add_number, add_string, find_string, hash_of, next_number, next_string }
 import ./solver { Input, StoredList }
 import ./sorted_set { NameSet, Page }
-import ./source { NameList, Source }
+import ./source { NameList, Source, is_default }
 
 // The runtime has at most this many locks for a list of providers.
 pub const shard_count = 128
@@ -141,8 +141,8 @@ pub fn ModuleTable.find(self, key: Key, path: Str) -> Found? {
   if slot.page >= pending_page { none } else { @found_in(slot) }
 }
 
-// Returns whether a settled module has a name other than `default`.
 pub fn ModuleTable.has(self, found: Found, name: Str) -> Bool {
+  if is_default(name) { return found.has_default }
   page = found.page else return @sets[found.start].has(name)
   find_string(@text_of(page), found.start, found.count, name) is not none
 }

@@ -1,9 +1,9 @@
 import ./sorted_set { Union }
 
-fn list_of(names: [Text]) -> NameList {
-  var list = NameList.new()
-  for name in names { list.add(name) }
-  list
+fn source_of(names: [Text]) -> Source {
+  var source = Source.new()
+  for name in names { source.declare(name) }
+  source
 }
 
 fn ModuleTable.start(edit self, key: Key, path: Str) -> Handle {
@@ -19,16 +19,17 @@ fn expect_same_as_map(modules: Map<Text, List<Text>>, key_for: fn(Str) -> Key) {
   expect Set.of(handles.map(Handle.id)).size == handles.size
   for at, path in modules.keys() {
     expect table.find(key_for(path), path) is none
-    _ = table.publish_list(handles[at], at % 2 == 0, list_of(modules[path]), none)
+    source = source_of(modules[path])
+    _ = table.publish_list(handles[at], source.has_default, source.declared, none)
   }
 
-  for at, path in modules.keys() {
+  for path, declared in modules {
     found = table.find(key_for(path), path) else panic("the module has settled")
-    distinct = Set.of(modules[path]).keys()
-    expect found.has_default == (at % 2 == 0) and found.count == distinct.size
-    expect table.names(found) is :list(names) and names == distinct
-    expect distinct.all(name => table.has(found, name))
-    expect table.has(found, "other") == distinct.has("other")
+    others = Set.of(declared).keys().filter(name => name != "default")
+    expect found.count == others.size and table.names(found) is :list(names) and names == others
+    expect (declared + ["default", "other"]).all(
+      name => table.has(found, name) == declared.has(name)
+    )
   }
 }
 
@@ -37,7 +38,9 @@ test "a table agrees with a Map" (modules: List<(Text, [Text; 3])>) {
 }
 
 test "modules stay apart as the table grows, even if their paths have the same hash" {
-  modules = Map.of_pairs(List.filled_by(300, n => ("src/{n}", ["é".repeat(n), "", ""].map(t => t))))
+  modules = Map.of_pairs(
+    List.filled_by(300, n => ("src/{n}", ["é".repeat(n), "", "", "default"].map(t => t)))
+  )
   expect_same_as_map(modules, key_of)
   expect_same_as_map(modules, _ => Key { shard: 1, hash: 0xffff_ffff })
 }
@@ -67,10 +70,11 @@ test "a module is busy until its owner has departed, and keeps what was loaded" 
 
 test "a page that has been shared doesn't change" {
   var table = ModuleTable.new()
-  published = table.publish_list(table.start(key_of("a"), "a"), false, list_of(["x"]), none)
+  published =
+    table.publish_list(table.start(key_of("a"), "a"), false, source_of(["x"]).declared, none)
   :list(_, list) = published.input else panic("a list was published")
   page = table.share_page(list.page)
-  _ = table.publish_list(table.start(key_of("b"), "b"), false, list_of(["y"]), none)
+  _ = table.publish_list(table.start(key_of("b"), "b"), false, source_of(["y"]).declared, none)
   expect table.share_page(list.page) == page
   expect find_string(page.value, list.start, list.count, "x") == list.start
 }

@@ -17,11 +17,11 @@ pub data Claimed { handle: Handle, path: Text }
 
 // In each of these lists, a job's items come after those of the jobs below it.
 pub type Stack {
-  pub readonly members: List<Member> = [],  // Each has the inputs that it has visited so far.
+  pub readonly members: List<Member> = [],   // Each has the inputs that it has visited so far.
   pub readonly modules: List<Claimed> = [],  // One for each member.
   pub readonly job_starts: List<u32> = [],
   unfinished: List<u32> = [],  // The members that may have dependencies still to visit.
-  deferred: List<Need> = [],  // Needs that another worker had claimed when they were visited.
+  deferred: List<Need> = [],   // Needs that another worker had claimed when they were visited.
 }
 
 pub fn Stack.new() -> Stack { Stack {} }

@@ -1,0 +1,279 @@
+// These tests drive workers as threads would, one step at a time, and judge each step against the
+// plain graph.
+
+import random
+
+type ModuleId = u32
+
+// Each module's dependencies.
+type Imports = List<List<ModuleId>>
+
+// Returns, for each pair of modules, whether the first is the second or depends on it.
+fn reachability(imports: Imports) -> List<List<Bool>> {
+  var reaches = List.filled_by(imports.size, from => {
+    List.filled_by(imports.size, to => from == to or imports[from].has(u32(to)))
+  })
+
+  for via in 0..imports.size {
+    for from in 0..imports.size {
+      for to in 0..imports.size {
+        if reaches[from][via] and reaches[via][to] { reaches[from][to] = true }
+      }
+    }
+  }
+
+  reaches
+}
+
+data Project { imports: Imports, reaches: List<List<Bool>> }
+
+fn Project.new(imports: Imports) -> Project { Project { imports, reaches: reachability(imports) } }
+
+fn Project.cycle_of(self, module: ModuleId) -> List<ModuleId> {
+  List.filled_by(@imports.size, u32)
+    .filter(other => @reaches[module][other] and @reaches[other][module])
+}
+
+// Each module is in a folder of its own.
+fn path_of(module: ModuleId) -> Text { "{module}/m" }
+
+fn module_at(path: Str) -> ModuleId { u32(path.cut('/').0.to_int() else panic("it has a number")) }
+
+// A module declares one name, and has `export *` for each of its dependencies.
+fn Project.source_of(self, module: ModuleId) -> Source {
+  var source = Source.new()
+  source.declare("name{module}")
+  for other in @imports[module] { source.add_star(path_of(other)) }
+  source
+}
+
+data Thread { goals: List<ModuleId>, worker: Worker, step: Step = :choose }
+
+fn Thread.needs(self, project: Project, module: ModuleId) -> Bool {
+  @goals.any(goal => project.reaches[goal][module])
+}
+
+fn Thread.claimed(self) -> List<ModuleId> {
+  @worker.stack.modules.map(module => module_at(module.path))
+}
+
+fn Thread.top_job(self) -> List<ModuleId> {
+  copy @claimed()[(@worker.stack.job_starts.last() else 0)..]
+}
+
+// Clears what no later step reads, so that worlds which will behave alike are equal.
+fn Thread.forget_what_is_spent(edit self) {
+  if @step is :done { @worker = Worker { id: @worker.id, stack: Stack.new() } }
+  if @step is not :load(_) { @worker.purpose = Purpose {} }
+  if @step is not (:load(_) | :block | :follow_lead) { @worker.path.clear() }
+}
+
+// One shard stands for all of them, since a step holds every lock that it needs.
+data World {
+  modules: ModuleTable,
+  board: Board,
+  threads: List<Thread>,
+  loaded: List<Bool>,
+  solved: List<Bool>,
+}
+
+fn World.new(project: Project, requests: [List<ModuleId>]) -> World {
+  var board = Board.new()
+  threads = requests.map(goals => Thread { goals, worker: Worker.new() })
+  for thread in threads { board.enter(thread.worker.id) }
+
+  // Adding the modules in one order keeps worlds that differ only in their numbering from arising.
+  var modules = ModuleTable.new()
+  for path in List.filled_by(project.imports.size, module => path_of(u32(module))) {
+    visit = modules.visit(key_of(path), path, threads[0].worker.next_claim(), none)
+    if visit is :unloaded(module) { modules.set_owner(module, none) }
+  }
+
+  nothing = List.filled(project.imports.size, false)
+  World { modules, board, threads, loaded: nothing, solved: nothing }
+}
+
+fn World.can_move(self, thread: Thread) -> Bool {
+  thread.step is not :done and not (thread.step is :sleep and @board.is_asleep(thread.worker.id))
+}
+
+fn World.has_settled(self, module: ModuleId) -> Bool {
+  @modules.find(key_of(path_of(module)), path_of(module)) is not none
+}
+
+// Has one thread take its next step. If `gives_up`, it leaves instead, as it does when it panics or
+// is canceled. If `load_fails`, it does so only in a load, and says which module failed.
+fn World.advance(
+  edit self,
+  project: Project,
+  at: Int,
+  gives_up: Bool = false,
+  load_fails: Bool = false,
+) {
+  if @threads[at].step is :done { return }
+  @expect_step_is_right(project, copy @threads[at], is_taken: not gives_up and not load_fails)
+  edit thread = @threads[at]
+  var shards: List<Shard> = [
+    Shard {
+      identity: thread.worker.id,
+      modules: replace(edit @modules, ModuleTable.new()),
+      board: replace(edit @board, Board.new()),
+    },
+  ]
+
+  with Evaluator = edit shards {
+    if load_fails and thread.step is :load(module) { thread.worker.fail_load(module) }
+    thread.step = match copy thread.step {
+      _ if gives_up or load_fails => :done
+      :load(module) => {
+        thread.worker.finish_load(module, project.source_of(module_at(thread.worker.path)))
+      }
+      :sleep => if thread.worker.resume() { :choose } else { :sleep }
+      step => thread.worker.take_step(step, thread.goals.map(path_of))
+    }
+
+    if thread.step is :done { Evaluator.leave(board_shard, thread.worker.id) }
+  }
+
+  thread.forget_what_is_spent()
+  swap(edit @modules, edit shards[0].modules)
+  swap(edit @board, edit shards[0].board)
+  if @threads[at].step is :done and not gives_up and not load_fails {
+    expect @threads[at].goals.all(goal => @has_settled(goal))
+  }
+
+  @expect_only_final_answers(project)
+  @expect_nobody_is_held_up(project)
+}
+
+fn World.expect_step_is_right(edit self, project: Project, thread: Thread, is_taken: Bool) {
+  if thread.step is :load(_) {
+    module = module_at(thread.worker.path)
+    expect thread.needs(project, module) and not @loaded[module]
+    expect thread.claimed().all(other => project.reaches[other][module])
+    @loaded[module] = is_taken
+    @solved[module] = is_taken and project.imports[module].is_empty()
+  } else if thread.step is :solve {
+    job = thread.top_job()
+    expect job.sorted() == project.cycle_of(job[0]) and thread.needs(project, job[0])
+    for module in job {
+      expect project.imports[module].all(other => job.has(other) or @solved[other])
+      expect not replace(edit @solved[module], is_taken)
+    }
+  }
+}
+
+fn World.expect_only_final_answers(self, project: Project) {
+  for module, is_solved in @solved {
+    path = path_of(u32(module))
+    count = @modules.find(key_of(path), path)?.count
+    expect if is_solved { count == project.reaches[module].count(it => it) } else { count is none }
+  }
+}
+
+// A thread may only be left asleep for work that its goals depend on. This also finds a deadlock.
+fn World.expect_nobody_is_held_up(self, project: Project) {
+  if @threads.any(thread => @can_move(thread) and thread.step is not (:load(_) | :solve)) { return }
+  for sleeper in @threads {
+    if sleeper.step is not :sleep { continue }
+    expect @threads.any(thread => match thread.step {
+      :load(_) => sleeper.needs(project, module_at(thread.worker.path))
+      :solve => sleeper.needs(project, thread.top_job()[0])
+      else => false
+    })
+  }
+}
+
+// A Board can't be a key, since it holds Maps.
+data Seen { boards: Map<(ModuleTable, List<Thread>), List<Board>> = Map() }
+
+// Returns whether the world is new.
+fn Seen.add(edit self, world: World) -> Bool {
+  edit boards = @boards.get_or_insert((world.modules, world.threads), [])
+  if boards.has(world.board) { return false }
+  boards.push(world.board)
+  true
+}
+
+// Tries every order of the threads' steps, with the first thread giving up at any point or never.
+// Returns whether any order had a handover.
+fn explore(imports: Imports, requests: [List<ModuleId>]) -> Bool {
+  project = Project.new(imports)
+  var seen = Seen {}, todo: List<World> = [World.new(project, requests)], has_handover = false
+  while todo.pop() is some(world) {
+    has_handover = has_handover or world.board.handovers > 0
+    for at, thread in world.threads {
+      if not world.can_move(thread) { continue }
+      var next = copy world
+      next.advance(project, at)
+      if seen.add(next) { todo.push(next) }
+    }
+
+    var deserted = copy world
+    deserted.advance(project, 0, gives_up: true)
+    if seen.add(deserted) { todo.push(deserted) }
+    if world.threads[0].step is :load(_) {
+      var failed = copy world
+      failed.advance(project, 0, load_fails: true)
+      if seen.add(failed) { todo.push(failed) }
+    }
+  }
+
+  has_handover
+}
+
+test "two threads finish every graph of three modules, in every order" {
+  edges = each(0..512)
+  imports = List.filled_by(3, from => {
+    [u32(0), 1, 2].filter(to => (edges >> (3 * from + Int(to))) % 2 == 1)
+  })
+
+  _ = explore(imports, [[0], [0]])
+  _ = explore(imports, [[0], [1]])
+  _ = explore(imports, [[0, 1, 2], [0, 1, 2]])
+}
+
+test "three threads that wait in a ring hand it to one" {
+  expect explore([[1], [2], [0]], [[0], [1], [2]])
+}
+
+test "modules that only lead into a cycle stay out of it" {
+  expect explore([[2], [3], [3], [2, 4], []], [[0], [1]])
+}
+
+test "two cycles that share a module become one job" {
+  expect explore([[1], [0, 2], [1]], [[0], [1], [2]])
+}
+
+test "a wait that isn't on a cycle merges nothing" {
+  expect not explore([[1, 2], [3], [3], []], [[0], [1], [2]])
+}
+
+test "a helper can be on a cycle" {
+  set_time_limit(120s)
+  expect explore([[1, 2, 3], [0, 4], [], [1], []], [[0], [1], [1]])
+}
+
+const module_count = 9
+
+// Runs five threads on a random graph, in a random order. A thread may give up, and a sleeper may
+// be woken for no reason.
+test "any order of five threads follows the rules" (seed: u32) {
+  var rng = random.new(Int(seed))
+  for _ in 0..10 {
+    project = Project.new(List.filled_by(module_count, _ => random_modules(edit rng, 3)))
+    var world = World.new(project, List.filled_by(5, _ => random_modules(edit rng, 3)))
+    for _ in 0..2000 {
+      at = rng.below(5)
+      if world.threads[at].step is :done { continue }
+      if rng.below(40) == 0 { world.board.wake_waiters(world.threads[at].worker.id, 0) }
+      world.advance(project, at, gives_up: rng.below(150) == 0, load_fails: rng.below(150) == 0)
+    }
+
+    expect world.threads.all(thread => thread.step is :done)
+  }
+}
+
+fn random_modules(edit rng: random.Rng, max_count: Int) -> List<ModuleId> {
+  List.filled_by(rng.below(max_count + 1), _ => u32(rng.below(module_count)))
+}
