@@ -80,10 +80,21 @@ test "a set that's too large to scan is searched, and long names are kept" {
   add_union(edit pairs, [0], numbered(4990, 20), [])
 }
 
-test "repeats are dropped as they're added" {
-  page = page_of(numbered(0, 3000))
+test "large sets that overlap are merged as they're added" {
+  var pairs = List<Pair>()
+  for n in 0..12 { add_union(edit pairs, [], numbered(n, 200), []) }
+  add_union(edit pairs, List.filled_by(12, n => n), [], [])
+
   var union = Union.new(0)
-  for _ in 0..30 { union.add_from_page(page, 0, 6, 3000) }
-  expect union.names.size <= min_names_to_compact
-  expect union.finish([], 0).list().map(name => copy name) == numbered(0, 3000).sorted()
+  for pair in pairs { union.add_run(pair.set.value) }
+  expect union.sorted.sum(items => items.size) <= 2 * 211
+}
+
+test "names that only differ after a long way, or by zero bytes, are merged in order" {
+  prefix = "p".repeat(each(0..20))
+  names = List.filled_by(30, n => prefix + "\u{0}".repeat(n))
+  var pairs = List<Pair>()
+  add_union(edit pairs, [], names.filter(name => name.size % 2 == 0), [])
+  add_union(edit pairs, [], [], names.filter(name => name.size % 3 == 0))
+  add_union(edit pairs, [0, 1], [], names.filter(name => name.size % 5 == 0))
 }
