@@ -11,10 +11,9 @@ part state, worker
 
 import tasks { Notify }
 import ./core/board { Advice, Board }
-import ./core/module_table {
-  Claim, Found, Handle, Key, ModuleTable, Names, Published, Visit, WorkerId, key_of, shard_count,
-}
+import ./core/module_table { Claim, Found, Handle, ModuleTable, Names, Published, Visit, WorkerId }
 import ./core/packing { add_string, next_string }
+import ./core/path_key { Key, key_of, shard_count }
 import ./core/solver { Answer, Job, Member }
 import ./core/sorted_set { NameSet, Page }
 import ./core/source { NameList, Source, max_listed }
@@ -96,14 +95,14 @@ pub fn settle<E>(paths: [Text], load: fn(Str, edit Module) fails E) fails E | Ca
         // If `load` never waits, this is where other tasks get their turn and a cancel is noticed.
         if not tasks.yield_now() { fail Canceled {} }
         loaded.source.clear()
-        load(worker.path, edit loaded) catch e {
-          worker.fail_load(module)
+        load(worker.path(paths), edit loaded) catch e {
+          worker.fail_load(module, paths)
           fail e
         }
 
         // A cancel cuts the loader's waits short, so it may have recorded only part of the module.
         if tasks.is_canceled() { fail Canceled {} }
-        step = worker.finish_load(module, loaded.source)
+        step = worker.finish_load(module, loaded.source, paths)
       }
       :sleep => {
         waker = worker.id

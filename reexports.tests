@@ -53,6 +53,8 @@ fn Thread.needs(self, project: Project, module: ModuleId) -> Bool {
   @goals.any(goal => project.reaches[goal][module])
 }
 
+fn Thread.loading(self) -> ModuleId { module_at(@worker.path(@goals.map(path_of))) }
+
 fn Thread.claimed(self) -> List<ModuleId> {
   @worker.stack.modules.map(module => module_at(module.path))
 }
@@ -64,8 +66,7 @@ fn Thread.top_job(self) -> List<ModuleId> {
 // Clears what no later step reads, so that worlds which will behave alike are equal.
 fn Thread.forget_what_is_spent(edit self) {
   if @step is :done { @worker = Worker { id: @worker.id, stack: Stack.new() } }
-  if @step is not :load(_) { @worker.purpose = Purpose {} }
-  if @step is not (:load(_) | :block | :follow_lead) { @worker.path.clear() }
+  if @step is not (:load(_) | :block | :follow_lead) { @worker.target = :goal(0) }
 }
 
 // One shard stands for all of them, since a step holds every lock that it needs.
@@ -113,6 +114,7 @@ fn World.advance(
   if @threads[at].step is :done { return }
   @expect_step_is_right(project, copy @threads[at], is_taken: not gives_up and not load_fails)
   edit thread = @threads[at]
+  goals = thread.goals.map(path_of)
   var shards: List<Shard> = [
     Shard {
       identity: thread.worker.id,
@@ -122,14 +124,14 @@ fn World.advance(
   ]
 
   with Evaluator = edit shards {
-    if load_fails and thread.step is :load(module) { thread.worker.fail_load(module) }
+    if load_fails and thread.step is :load(module) { thread.worker.fail_load(module, goals) }
     thread.step = match copy thread.step {
       _ if gives_up or load_fails => :done
       :load(module) => {
-        thread.worker.finish_load(module, project.source_of(module_at(thread.worker.path)))
+        thread.worker.finish_load(module, project.source_of(thread.loading()), goals)
       }
       :sleep => if thread.worker.resume() { :choose } else { :sleep }
-      step => thread.worker.take_step(step, thread.goals.map(path_of))
+      step => thread.worker.take_step(step, goals)
     }
 
     if thread.step is :done { Evaluator.leave(board_shard, thread.worker.id) }
@@ -148,7 +150,7 @@ fn World.advance(
 
 fn World.expect_step_is_right(edit self, project: Project, thread: Thread, is_taken: Bool) {
   if thread.step is :load(_) {
-    module = module_at(thread.worker.path)
+    module = thread.loading()
     expect thread.needs(project, module) and not @loaded[module]
     expect thread.claimed().all(other => project.reaches[other][module])
     @loaded[module] = is_taken
@@ -177,7 +179,7 @@ fn World.expect_nobody_is_held_up(self, project: Project) {
   for sleeper in @threads {
     if sleeper.step is not :sleep { continue }
     expect @threads.any(thread => match thread.step {
-      :load(_) => sleeper.needs(project, module_at(thread.worker.path))
+      :load(_) => sleeper.needs(project, thread.loading())
       :solve => sleeper.needs(project, thread.top_job()[0])
       else => false
     })

@@ -28,7 +28,8 @@ port Evaluator {
   has(shard: Int, identity: Notify, found: Found, name: Str) -> Bool?
   names(shard: Int, identity: Notify, found: Found) -> Names?
 
-  visit(shard: Int, key: Key, path: Str, claim: Claim, departed: WorkerId?) -> Visit
+  // Also starts to fetch what a visit to `upcoming` will read, which a load then has time to hide.
+  visit(shard: Int, key: Key, path: Str, claim: Claim, departed: WorkerId?, upcoming: Key) -> Visit
   watch(shard: Int, key: Key, path: Str) -> Claim?
   set_owner(shard: Int, module: Handle, owner: Claim?)
   keep_source(shard: Int, module: Handle, take source: Frozen<Source>)
@@ -77,7 +78,9 @@ pub Shard is Evaluator {
     path: Str,
     claim: Claim,
     departed: WorkerId?,
+    upcoming: Key,
   ) -> Visit {
+    @modules.prefetch(upcoming)
     @modules.visit(key, path, claim, departed)
   }
 

@@ -9,7 +9,7 @@ part of reexports
 type Step =
   | choose  // Visit what the top job needs next, or with no job, a goal.
   | follow_lead
-  | load(Handle)  // The caller loads `path`, and then calls `finish_load` or `fail_load`.
+  | load(Handle)  // The caller loads `path()`, and then calls `finish_load` or `fail_load`.
   | offer         // Let others help with the top module's dependencies.
   | solve
   | announce  // Wake those who wait for what has just settled.
@@ -18,16 +18,15 @@ type Step =
   | sleep  // The caller calls `resume` until it returns true, and waits on `id` between.
   | done
 
-// Why a module is being visited. The worker has nothing else to do if it's a `last_resort`.
-data Purpose { need: Need? = none, is_last_resort: Bool = false }
+// The module that's being visited.
+type Target = need(Need) | goal(Size) | lead(Text)
 
 type Worker {
   id: WorkerId,
   goals_tried: Size = 0,  // The goals before this have settled, or were busy when it came to them.
   busy_goals: List<Size> = [],
   stack: Stack,
-  path: Text = "",  // The module that's being visited.
-  purpose: Purpose = Purpose {},
+  target: Target = :goal(0),
   departed: WorkerId? = none,  // A worker that's known to have left, so that its claims are free.
 }
 
@@ -38,14 +37,14 @@ fn Worker.new() -> Worker { Worker { id: Notify.new(), stack: Stack.new() } }
 inline fn Worker.take_step(edit self, step: Step, goals: [Text]) -> Step {
   match step {
     :choose => @choose(goals)
-    :follow_lead => @visit(Purpose {})
+    :follow_lead => @follow_lead(goals)
     :offer => @offer()
     :solve => @solve()
     :announce => {
       Evaluator.wake_waiters(board_shard, @next_claim())
       :choose
     }
-    :block => @block()
+    :block => @block(goals)
     :hand_over => @hand_over()
     :load(_) | :sleep | :done => panic("the caller takes these steps")
   }
@@ -53,84 +52,93 @@ inline fn Worker.take_step(edit self, step: Step, goals: [Text]) -> Step {
 
 fn Worker.next_claim(self) -> Claim { Claim { worker: @id, position: @stack.size() } }
 
+inline fn Worker.path(self, goals: [Text]) -> Str {
+  match @target {
+    :need(need) => @stack.path_of(need)
+    :goal(goal) => goals[goal]
+    :lead(path) => path
+  }
+}
+
 fn Worker.choose(edit self, goals: [Text]) -> Step {
   if @stack.size() == 0 { return @choose_goal(goals) }
   (need, is_last_resort) = @stack.next_need() else return :solve
-  @path.clear()
-  @path.add(@stack.path_of(need))
-  @visit(Purpose { need, is_last_resort })
+  @target = :need(need)
+  key = @stack.key_of(need)
+  path = @stack.path_of(need)
+  match take Evaluator.visit(
+    key.shard,
+    key,
+    path,
+    @next_claim(),
+    @departed,
+    @stack.key_after(need),
+  ) {
+    :settled(input) => @stack.meet(need, input)
+    :busy(claim) if claim.worker == @id => @stack.close_cycle(need, claim.position)
+    :busy(_) => if is_last_resort { return :block } else { @stack.defer(need) }
+    :unloaded(module) => return :load(module)
+    :loaded(module, source) => return @start_job(module, source, goals)
+  }
+
+  :choose
 }
 
 // Workers with the same goals share them out, since each waits for one only when none is free.
 fn Worker.choose_goal(edit self, goals: [Text]) -> Step {
   is_last_resort = @goals_tried == goals.size
   goal = if is_last_resort { @busy_goals.last() else return :done } else { @goals_tried }
-  @path.clear()
-  @path.add(goals[goal])
-  key = key_of(@path)
-  match Evaluator.visit(key.shard, key, @path, @next_claim(), @departed) {
+  @target = :goal(goal)
+  match @visit_path(goals[goal]) {
     :settled(_) => if is_last_resort { @busy_goals.pop() } else { @goals_tried += 1 }
     :busy(_) => {
       if is_last_resort { return :block }
       @busy_goals.push(goal)
       @goals_tried += 1
     }
-    :unloaded(module) => {
-      @purpose = Purpose {}
-      return :load(module)
-    }
-    :loaded(module, source) => return @start_job(module, source)
+    :unloaded(module) => return :load(module)
+    :loaded(module, source) => return @start_job(module, source, goals)
   }
 
   :choose
 }
 
-inline fn Worker.visit(edit self, purpose: Purpose) -> Step {
-  key = key_of(@path)
-  match Evaluator.visit(key.shard, key, @path, @next_claim(), @departed) {
-    :settled(input) => if purpose.need is some(need) { @stack.meet(need, input) }
-    :busy(claim) => if purpose.need is some(need) {
-      if claim.worker == @id {
-        @stack.close_cycle(need, claim.position)
-      } else if purpose.is_last_resort {
-        return :block
-      } else {
-        @stack.defer(need)
-      }
-    }
-    :unloaded(module) => {
-      @purpose = purpose
-      return :load(module)
-    }
-    :loaded(module, source) => return @start_job(module, source)
+fn Worker.follow_lead(edit self, goals: [Text]) -> Step {
+  match @visit_path(@path(goals)) {
+    :settled(_) | :busy(_) => :choose
+    :unloaded(module) => :load(module)
+    :loaded(module, source) => @start_job(module, source, goals)
   }
+}
 
-  :choose
+fn Worker.visit_path(self, path: Str) -> Visit {
+  key = key_of(path)
+  Evaluator.visit(key.shard, key, path, @next_claim(), @departed, key)
 }
 
 // Ends a `load` step. A module with no dependencies and few names settles at once.
-inline fn Worker.finish_load(edit self, module: Handle, source: Source) -> Step {
+inline fn Worker.finish_load(edit self, module: Handle, source: Source, goals: [Text]) -> Step {
   if not source.dependencies.is_empty() or source.declared.count > max_listed {
     kept = Frozen.of(copy source)
     Evaluator.keep_source(module.shard, module, kept)
-    return @start_job(module, kept)
+    return @start_job(module, kept, goals)
   }
 
   published =
     Evaluator.publish_list(module.shard, module, source.has_default, source.declared, none)
-  if @purpose.need is some(need) { @stack.meet(need, published.input) }
+  if @target is :need(need) { @stack.meet(need, published.input) }
   if published.was_awaited { :announce } else { :choose }
 }
 
 // Ends a `load` step that failed. The worker can then only leave.
-fn Worker.fail_load(self, module: Handle) {
+fn Worker.fail_load(self, module: Handle, goals: [Text]) {
   Evaluator.set_owner(module.shard, module, none)
-  if @stack.size() > 0 { Evaluator.note_failure(board_shard, @id, @path) }
+  if @stack.size() > 0 { Evaluator.note_failure(board_shard, @id, @path(goals)) }
 }
 
-fn Worker.start_job(edit self, handle: Handle, take source: Frozen<Source>) -> Step {
+fn Worker.start_job(edit self, handle: Handle, take source: Frozen<Source>, goals: [Text]) -> Step {
   has_leads = source.dependencies.size > 1
-  @stack.push(Claimed { handle, path: @path }, source)
+  @stack.push(Claimed { handle, path: @path(goals) }, source)
   if has_leads { :offer } else { :choose }
 }
 
@@ -140,10 +148,11 @@ fn Worker.offer(self) -> Step {
   :choose
 }
 
-fn Worker.block(edit self) -> Step {
-  key = key_of(@path)
+fn Worker.block(edit self, goals: [Text]) -> Step {
+  path = copy @path(goals)
+  key = key_of(path)
   advice = atomic Evaluator[board_shard, key.shard] {
-    claim = Evaluator.watch(key.shard, key, @path) else return :choose
+    claim = Evaluator.watch(key.shard, key, path) else return :choose
     (claim.worker, Evaluator.block(board_shard, @id, claim, edit @stack))
   }
 
@@ -151,7 +160,7 @@ fn Worker.block(edit self) -> Step {
     (_, :help(lead)) => @go_to(lead)
     (owner, :take_over(failed)) => {
       @departed = owner
-      if failed is some(path) { @go_to(path) } else { :choose }
+      if failed is some(lead) { @go_to(lead) } else { :choose }
     }
     (_, :sleep) => :sleep
     (_, :hand_over) => :hand_over
@@ -159,7 +168,7 @@ fn Worker.block(edit self) -> Step {
 }
 
 fn Worker.go_to(edit self, take lead: Text) -> Step {
-  @path = lead
+  @target = :lead(lead)
   :follow_lead
 }
 

@@ -6,27 +6,11 @@
 // modules allocate nothing, and a lookup reads one slot and one record.
 
 import tasks { Notify }
-import ./packing { add_number, add_string, find_string, hash_of, next_number, next_string }
+import ./packing { add_number, add_string, find_string, next_number, next_string }
+import ./path_key { Key, shard_count }
 import ./solver { Input, StoredList }
 import ./sorted_set { NameSet, Page }
 import ./source { NameList, Source, is_default }
-
-// The runtime has at most this many locks for a list of providers.
-pub const shard_count = 128
-
-// Shard 0 has no modules, which leaves its lock to the board.
-pub data Key { shard: u8, hash: u32 }
-
-// A folder's modules are usually loaded one after another by one thread, so they share a shard.
-// That keeps its lock in that thread's cache, and puts their names on the same page.
-pub inline fn key_of(path: Str) -> Key {
-  end = path.find_last('/') else 0
-  folder = hash_of(path.bytes[..end])
-  Key {
-    shard: u8(1 + folder.mul_high(shard_count - 1)),
-    hash: u32.wrap(hash_of(path.bytes[end..], folder)),
-  }
-}
 
 // A worker is one call in progress. It's known by the Notify that wakes it.
 pub type WorkerId = Notify
@@ -189,6 +173,8 @@ inline fn ModuleTable.input_of(self, shard: u8, found: Found) -> Input {
 
   :list(found.has_default, list)
 }
+
+pub fn ModuleTable.prefetch(self, key: Key) { @slots.prefetch(Int(key.hash) & (@slots.size - 1)) }
 
 // Claims a module, unless it has settled or has an owner other than `departed`.
 pub fn ModuleTable.visit(

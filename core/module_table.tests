@@ -1,3 +1,4 @@
+import ./path_key { key_of }
 import ./sorted_set { Union }
 
 fn source_of(names: [Text]) -> Source {
@@ -43,11 +44,6 @@ test "modules stay apart as the table grows, even if their paths have the same h
   )
   expect_same_as_map(modules, key_of)
   expect_same_as_map(modules, _ => Key { shard: 1, hash: 0xffff_ffff })
-}
-
-test "a folder's modules share a shard, which is never the board's" (folder: Text) {
-  expect key_of("{folder}/a.js").shard == key_of("{folder}/b.js").shard
-  expect 0 < key_of(folder).shard < shard_count
 }
 
 test "a module is busy until its owner has departed, and keeps what was loaded" {

@@ -1,6 +1,7 @@
 // What one module says about its exports.
 
 import ./packing { add_string, find_string, hash_of, string_at }
+import ./path_key { Key, key_of }
 
 // `export *` doesn't pass this name on, so it's kept as a flag and never among the other names.
 pub inline fn is_default(name: Str) -> Bool { name == "default" }
@@ -32,7 +33,7 @@ pub fn NameList.is_listed(self, name: Str) -> Bool {
 }
 
 // These refer to strings by where they are in the Source's `strings`.
-pub data Dependency { path: Size, is_star: Bool }
+pub data Dependency { path: Size, key: Key, is_star: Bool }
 pub data Forward { dependency: u32, name: Size, alias: Size }
 
 pub type Source {
@@ -70,7 +71,7 @@ pub fn Source.add_forward(edit self, path: Str, name: Str, alias: Str) {
 // Statements in a row that name the same module share one dependency.
 inline fn Source.add_dependency(edit self, path: Str) -> u32 {
   if @dependencies.is_empty() or @path_of(@dependencies.size - 1) != path {
-    @dependencies.push(Dependency { path: @add(path), is_star: false })
+    @dependencies.push(Dependency { path: @add(path), key: key_of(path), is_star: false })
   }
 
   u32(@dependencies.size - 1)

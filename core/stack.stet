@@ -7,6 +7,7 @@
 // exactly a strongly connected component.
 
 import ./module_table { Handle }
+import ./path_key { Key }
 import ./solver { Input, Member }
 import ./source { Source }
 
@@ -28,8 +29,18 @@ pub fn Stack.new() -> Stack { Stack {} }
 
 pub fn Stack.size(self) -> u32 { u32(@members.size) }
 
-pub fn Stack.path_of(self, need: Need) -> Str {
+pub inline fn Stack.path_of(self, need: Need) -> Str {
   @members[need.position].source.path_of(need.dependency)
+}
+
+pub inline fn Stack.key_of(self, need: Need) -> Key {
+  @members[need.position].source.dependencies[need.dependency].key
+}
+
+// Returns the key of the dependency that the same module lists next, or if it has none, this one's.
+pub inline fn Stack.key_after(self, need: Need) -> Key {
+  dependencies = @members[need.position].source.dependencies
+  dependencies[min(Int(need.dependency) + 1, dependencies.size - 1)].key
 }
 
 // Starts a job for a module that the top job depends on, directly or not.
