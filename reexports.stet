@@ -53,7 +53,7 @@ pub fn Exports.names(self) -> List<Text> uses Evaluator {
 
   var names = match take others {
     :list(list) => list.sorted()
-    :set(set) => set.list().map(name => copy name)
+    :set(set) => set.list()
   }
 
   if @found.has_default {
@@ -87,13 +87,13 @@ unique type Presence { id: WorkerId } cleanup Evaluator.leave(board_shard, id)
 pub fn settle<E>(paths: [Text], load: fn(Str, edit Module) fails E) fails E | Canceled
     uses Evaluator, tasks {
   var worker = Worker.new(), step = Step.choose, loaded = Module.new()
+  var steps_since_yield = 0
   _presence = Presence { id: worker.id }
   Evaluator.enter(board_shard, worker.id)
   loop {
     match step {
       :load(module) => {
-        // If `load` never waits, this is where other tasks get their turn and a cancel is noticed.
-        if not tasks.yield_now() { fail Canceled {} }
+        if not may_go_on(edit steps_since_yield) { fail Canceled {} }
         loaded.source.clear()
         load(worker.path(paths), edit loaded) catch e {
           worker.fail_load(module, paths)
@@ -109,11 +109,25 @@ pub fn settle<E>(paths: [Text], load: fn(Str, edit Module) fails E) fails E | Ca
         if not waker.wait_until(() => worker.resume()) { fail Canceled {} }
         step = :choose
       }
-      :solve if not tasks.yield_now() => fail Canceled {}
+      :solve => {
+        if not may_go_on(edit steps_since_yield) { fail Canceled {} }
+        step = worker.solve()
+      }
       :done => return
       else => step = worker.take_step(step, paths)
     }
   }
+}
+
+// Offering other tasks a turn reads the clock, which costs a good part of an instant load.
+const steps_per_yield = 8
+
+// Returns false if the caller has been canceled. If `load` never waits, this is also where other
+// tasks get their turn.
+inline fn may_go_on(edit steps_since_yield: Int) -> Bool {
+  is_due = steps_since_yield == 0
+  steps_since_yield = (steps_since_yield + 1) % steps_per_yield
+  if is_due { tasks.yield_now() } else { not tasks.is_canceled() }
 }
 
 // Returns what a module exports if that has settled, without loading anything or waiting.

@@ -138,6 +138,7 @@ fn Job.add_own_names(self, member: read Member, gained: [Size], edit union: Unio
     add_alias(source.string(alias), edit has_default, edit union)
   }
 
+  var finder = Finder {}
   for forward in source.forwards {
     name = source.string(forward.name)
 
@@ -146,7 +147,7 @@ fn Job.add_own_names(self, member: read Member, gained: [Size], edit union: Unio
         and forward.alias == forward.name
         and not is_default(name) {
       page = @pages[list.page]
-      position = find_string(page.value, list.start, list.count, name) else continue
+      position = finder.find(page.value, list, name) else continue
       union.add_from_page(page, list.page, position, 1)
     } else if @is_supplied(member, forward) {
       add_alias(source.string(forward.alias), edit has_default, edit union)
@@ -154,6 +155,24 @@ fn Job.add_own_names(self, member: read Member, gained: [Size], edit union: Unio
   }
 
   has_default
+}
+
+// Finds names in stored lists. A barrel usually names them in the order that they were declared, so
+// it first tries the one after the last that it found.
+type Finder { list: StoredList? = none, next: Int = 0, remaining: Int = 0 }
+
+inline fn Finder.find(edit self, text: Str, list: StoredList, name: Str) -> Int? {
+  if @list != list {
+    self = Finder { list, next: list.start, remaining: list.count }
+  }
+
+  var after = @next
+  if @remaining == 0 or next_string(text, edit after) != name {
+    return find_string(text, list.start, list.count, name)
+  }
+
+  @remaining -= 1
+  replace(edit @next, after)
 }
 
 fn add_alias(alias: Str, edit has_default: Bool, edit union: Union) {

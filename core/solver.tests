@@ -25,7 +25,7 @@ fn sources_of(lines: [Line]) -> List<Source> {
 fn numbers_of(answer: Answer) -> List<u32> {
   var at = 0
   others = match answer.others {
-    :list(list) => List.filled_by(list.count, _ => next_string(list.text, edit at))
+    :list(list) => List.filled_by(list.count, _ => copy next_string(list.text, edit at))
     :set(set) => set.list()
   }
 

@@ -70,20 +70,32 @@ simd fn find_tag(tags: [u16], wanted: u16) -> Int? {
   none
 }
 
-// Returns the set's names in ascending order.
-pub fn Run.list(self) -> List<Str> {
-  own = List.filled_by(@tags.size, position => @name_at(position))
-  base = @base else return own
-  inherited = base.list()
-  var names = List<Str>(), start = 0
-  names.reserve_exact(@total)
-  for name in own {
-    end = start + inherited[start..].partition_point(other => other < name)
-    names.extend(inherited[start..end])
-    names.push(name)
-    start = end
+// A name is asked for from memory this many names before it's read.
+const prefetch_distance = 12
+
+// Returns copies of the set's names, in ascending order.
+pub fn Run.list(self) -> List<Text> {
+  own = List.filled_by(@tags.size, position => {
+    upcoming = @place_at(min(position + prefetch_distance, @tags.size - 1))
+    text = @pages[upcoming.page].bytes
+    text.prefetch(upcoming.offset)
+    text.prefetch(upcoming.offset + 24)
+    copy @name_at(position)
+  })
+
+  if @base is some(base) { interleave(base.list(), own) } else { own }
+}
+
+// Returns the items of two sorted lists in order. It's quick if the second is much the shorter.
+fn interleave(take many: List<Text>, take few: List<Text>) -> List<Text> {
+  var names = take many, unmoved = names.size, more = take few
+  names.grow_by(more.size, "")
+  while more.pop() is some(name) {
+    at = names[..unmoved].partition_point(other => other < name)
+    for from in reverse at..unmoved { names.swap(from, from + more.size + 1) }
+    names[at + more.size] = name
+    unmoved = at
   }
 
-  names.extend(inherited[start..])
   names
 }

@@ -24,7 +24,7 @@ fn add_union(edit pairs: List<Pair>, earlier: [Int], paged: [Text], loose: [Text
 
   set = union.finish(sets, pairs.size)
   expect set.total == model.size
-  expect set.list().map(name => copy name) == model.keys().sorted()
+  expect set.list() == model.keys().sorted()
   for name in model {
     expect set.has(name) and set.has("{name}1") == model.has("{name}1")
   }
