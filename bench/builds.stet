@@ -1,9 +1,10 @@
 // Times cold builds of a monorepo, and prints a checksum of their answers. Any of these change what
 // a run does:
 //
-//     threads=4  packages=3000  builds=10  load_us=0  settle  awkward
+//     threads=4  packages=3000  builds=10  load_us=0  settle  shuffle  awkward
 
 import cores
+import random
 import reexports { Module }
 import xxh
 import ./monorepo { Monorepo }
@@ -15,10 +16,12 @@ data Outcome { indexes: Duration, lookups: Duration, checksum: u64 }
 
 fn main() {
   args = Env.args().map(arg => "{arg}")
-  repo = Monorepo.new(
+  var rng = random.new(2)
+  var repo = Monorepo.new(
     number(args, "packages", 3000),
     if args.has("awkward") { :awkward } else { :usual },
   )
+  if args.has("shuffle") { rng.shuffle(edit repo.indexes) }
   plan = Plan {
     threads: number(args, "threads", 4),
     load_time: 1us * number(args, "load_us", 0),

@@ -32,6 +32,7 @@ pub data Found { has_default: Bool, count: Size, page: u32?, start: Size }
 type Pending {
   path: Text = "",
   hash: u32 = 0,
+  folder: u8 = 0,
   serial: u32 = 0,
   owner: Claim? = none,
   source: Frozen<Source>? = none,
@@ -59,6 +60,7 @@ pub type ModuleTable {
   size: u32 = 0,
   pages: List<Page> = [],
   open_page: Text = "",  // It comes after the others, and is sealed when a set has to share it.
+  likely_pages: List<u16> = [],  // For each Key's `folder`, a guess at the page of its records.
   sets: List<NameSet> = [],
   cycles: List<Page> = [],  // Each has the paths of one cycle.
   pending: List<Pending> = [],
@@ -121,6 +123,11 @@ inline fn ModuleTable.found_in(self, slot: Slot) -> Found {
 
 // Returns where a module's names are, if it has settled.
 pub fn ModuleTable.find(self, key: Key, path: Str) -> Found? {
+  // Finding a page's text misses the cache, and so does the slot. A good guess overlaps the two.
+  if @likely_pages.get(key.folder) is some(page) and page < @pages.size {
+    @pages[page].bytes.prefetch(0)
+  }
+
   slot = @slot_of(key, path)
   if slot.page >= pending_page { none } else { @found_in(slot) }
 }
@@ -205,6 +212,7 @@ inline fn ModuleTable.add_pending(edit self, key: Key, path: Str) -> u32 {
   edit pending = @pending[entry]
   pending.path.add(path)
   pending.hash = key.hash
+  pending.folder = key.folder
   pending.serial = @size
   @size += 1
   entry
@@ -280,6 +288,11 @@ inline fn ModuleTable.begin_record(edit self, module: Handle, flags: Size, cycle
   }
 
   @slots[at] = Slot { hash: pending.hash, page: u32(@pages.size), offset: u32(@open_page.size) }
+  if flags & has_set_flag == 0 and cycle is none {
+    @likely_pages.grow_to(256, 0)
+    @likely_pages[pending.folder] = u16.wrap(@pages.size)
+  }
+
   add_string(edit @open_page, pending.path)
   add_number(edit @open_page, if cycle is none { flags } else { flags | has_cycle_flag })
   if cycle is some(paths) {

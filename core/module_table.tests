@@ -43,7 +43,7 @@ test "modules stay apart as the table grows, even if their paths have the same h
     List.filled_by(300, n => ("src/{n}", ["é".repeat(n), "", "", "default"].map(t => t)))
   )
   expect_same_as_map(modules, key_of)
-  expect_same_as_map(modules, _ => Key { shard: 1, hash: 0xffff_ffff })
+  expect_same_as_map(modules, _ => Key { shard: 1, folder: 0, hash: 0xffff_ffff })
 }
 
 test "a module is busy until its owner has departed, and keeps what was loaded" {
