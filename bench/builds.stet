@@ -9,10 +9,10 @@ import reexports { Module }
 import xxh
 import ./monorepo { Monorepo }
 
-data Plan { threads: Int, load_time: Duration, settles_first: Bool }
+pub data Plan { threads: Int, load_time: Duration, settles_first: Bool }
 
 // How long the indexes and the lookups took, and a sum that depends on all of the answers.
-data Outcome { indexes: Duration, lookups: Duration, checksum: u64 }
+pub data Outcome { indexes: Duration, lookups: Duration, checksum: u64 }
 
 fn main() {
   args = Env.args().map(arg => "{arg}")
@@ -53,7 +53,7 @@ fn number(args: [Text], name: Str, usual: Int) -> Int {
 
 fn median(times: [Duration]) -> Int { times.sorted()[times.size / 2].micros() }
 
-fn build(repo: Monorepo, plan: Plan) -> Outcome {
+pub fn build(repo: Monorepo, plan: Plan) -> Outcome {
   threads = List.filled_by(plan.threads, thread => thread)
   with reexports.Evaluator = reexports.new() {
     start = Clock.monotonic()

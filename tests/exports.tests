@@ -85,6 +85,21 @@ test "another evaluator refuses to read a set" {
   }
 }
 
+test "a name that a long list repeats is counted once" {
+  names = List.filled_by(each(31, 32, 33, 34), n => "name{n}")
+  exports = exports_of("a", (_, edit module) => for name in names + names { module.declare(name) })
+  expect exports.count() == names.size and exports.names() == names.sorted()
+}
+
+test "a project with sets of all sizes gets the plain model's" {
+  project = Project.random_and_wide(each(0..60), 6)
+  for path, names in project.plain_exports() {
+    exports = exports_of(path, (file, edit module) => project.load(file, edit module))
+    expect exports.names() == names and exports.count() == names.size
+    for n in 0..150 { expect exports.has("name{n}") == names.has("name{n}") }
+  }
+}
+
 test "any project gets the plain model's sets and cycles" (seed: u32) {
   project = Project.random(seed, 12)
   for path, names in project.plain_exports() {

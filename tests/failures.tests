@@ -40,6 +40,17 @@ test "a failed load settles nothing that needs it, and only it is loaded again" 
   expect exports.names() == ["x", "y", "z"]
 }
 
+test "a request for a broken cycle tries the module that failed, and doesn't go around again" {
+  broken = Project.of(List.filled_by(50, n => ("m{n}", [:star("m{(n + 1) % 50}"), :star("lost")])))
+  for n in 0..50 {
+    expect exports_of("m{n}", (file, edit module) => broken.load(file, edit module)) fails Missing {
+      path: "lost",
+    }
+  }
+
+  expect reexports.Evaluator.visit.calls.size <= 4 * 50
+}
+
 test "what a loader recorded before it failed is forgotten" {
   expect exports_of("a", (_, edit module) => {
     module.declare("half")

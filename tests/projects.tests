@@ -20,8 +20,8 @@ pub fn Project.of(files: [(Text, List<Statement>)]) -> Project {
 pub fn Project.random(seed: Int, module_count: Size) -> Project {
   var rng = random.new(seed), files = Map<Text, List<Statement>>()
   for at in 0..module_count {
-    files["m{at}"] = List.filled_by(rng.below(6), _ => {
-      path = "m{rng.below(module_count)}"
+    files[path_of(at)] = List.filled_by(rng.below(6), _ => {
+      path = path_of(rng.below(module_count))
       match rng.below(4) {
         0 | 1 => Statement.declare(random_name(edit rng))
         2 => :star(path)
@@ -31,6 +31,28 @@ pub fn Project.random(seed: Int, module_count: Size) -> Project {
   }
 
   Project { files }
+}
+
+// Some modules share a folder, and so a lock, and some don't.
+fn path_of(number: Int) -> Text { "folder{number % 4}/m{number}" }
+
+// Returns a project whose modules have anything from no names to hundreds, so that sets of very
+// different sizes meet.
+pub fn Project.random_and_wide(seed: Int, module_count: Size) -> Project {
+  var rng = random.new(seed), project = Project.random(seed, module_count)
+  for _, edit statements in project.files {
+    first = rng.below(100)
+    for n in first..first + rng.below(1 << rng.below(8)) { statements.push(:declare("name{n}")) }
+    from = path_of(rng.below(module_count))
+    for _ in 0..rng.below(1 << rng.below(7)) {
+      name = "name{rng.below(150)}"
+      statements.push(
+        :forward(from, name, if rng.chance(0.7) { name } else { "name{rng.below(150)}" })
+      )
+    }
+  }
+
+  project
 }
 
 fn random_name(edit rng: random.Rng) -> Text { ["default", "a", "b", "c", "d", ""][rng.below(6)] }

@@ -40,6 +40,13 @@ test "callers who wait for each other in a ring all get the whole answer" {
   expect Loads.list().sorted() == ["a", "b", "c"]
 }
 
+test "a cycle is handed over between units of work, whose values are copied" {
+  project = Project.random(each(0..20), 8)
+  expected = project.plain_exports()
+  answers = tasks.map(expected.keys(), path => tasks.isolated(() => names_of(project, path)))
+  expect answers == expected.values() and Loads.list().sorted() == expected.keys().sorted()
+}
+
 test "a cycle has no answer until its slowest dependency has, and other modules don't wait" {
   project = Project.of([
     ("a", [:star("leaf"), :star("b"), :declare("x")]),
@@ -170,7 +177,7 @@ test "threads get the plain model's sets in any order" {
     })
   })
 
-  expect Loads.list().sorted() == expected.keys()
+  expect Loads.list().sorted() == expected.keys().sorted()
 }
 
 test "threads that settle the same list get the plain model's sets in any order" {
@@ -192,5 +199,5 @@ test "tasks whose loads overlap get the plain model's sets" (seed: u32) {
     expect_only_final_answers(project, expected)
   })
 
-  expect Loads.list().sorted() == expected.keys()
+  expect Loads.list().sorted() == expected.keys().sorted()
 }
