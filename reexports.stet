@@ -11,8 +11,10 @@ part state, worker
 
 import tasks { Notify }
 import ./core/board { Advice, Board }
-import ./core/module_table { Claim, Found, Handle, ModuleTable, Names, Published, Visit, WorkerId }
-import ./core/packing { add_string, next_string }
+import ./core/module_table {
+  Claim, Found, Handle, ModuleTable, Names, Published, Seat, Solved, Visit, WorkerId,
+}
+import ./core/packing { add_string, next_string, string_at }
 import ./core/path_key { Key, key_of, shard_count }
 import ./core/solver { Answer, Job, Member }
 import ./core/sorted_set { NameSet, Page }
@@ -133,15 +135,24 @@ inline fn may_go_on(edit steps_since_yield: Int) -> Bool {
 // Returns what a module exports if that has settled, without loading anything or waiting.
 pub fn settled_exports_of(path: Str) -> Exports? uses Evaluator {
   key = key_of(path)
-  (found, evaluator) = try Evaluator.find(key.shard, key, path)
+  (found, evaluator) = Evaluator.find(key.shard, key, path) else {
+    (solved, identity) = try find_settled(key, path)
+    (solved.found, identity)
+  }
+
   Exports { found, shard: key.shard, evaluator }
+}
+
+// This is slower than `find`, but also sees a cycle's records that have yet to be revealed.
+fn find_settled(key: Key, path: Str) -> (Solved, Notify)? {
+  (solved, evaluator) = try Evaluator.find_solved(key.shard, key, path)
+  if solved.is_staged and not has_settled(solved.cycle) { none } else { (solved, evaluator) }
 }
 
 // Returns the paths of the modules that were solved together with a settled one, in ascending
 // order. They're the module itself, and those that it depends on and that depend on it.
 pub fn settled_cycle_of(path: Str) -> List<Text>? uses Evaluator {
-  key = key_of(path)
-  packed = try Evaluator.cycle_of(key.shard, key, path)
+  packed = (try find_settled(key_of(path), path)).0.cycle
   var paths = List<Text>(), at = 0
   while at < packed.size { paths.push(next_string(packed.value, edit at)) }
   paths.sorted()

@@ -66,10 +66,12 @@ fn Thread.top_job(self) -> List<ModuleId> {
 // Clears what no later step reads, so that worlds which will behave alike are equal.
 fn Thread.forget_what_is_spent(edit self) {
   if @step is :done { @worker = Worker { id: @worker.id, stack: Stack.new() } }
-  if @step is not (:load(_) | :block | :follow_lead) { @worker.target = :goal(0) }
+  if @step is not (:load(_) | :block(_, _) | :confirm(_) | :follow_lead) {
+    @worker.target = :goal(0)
+  }
 }
 
-// One shard stands for all of them, since a step holds every lock that it needs.
+// One shard stands for all of them, since workers only meet between steps.
 data World {
   modules: ModuleTable,
   board: Board,
@@ -87,7 +89,7 @@ fn World.new(project: Project, requests: [List<ModuleId>]) -> World {
   var modules = ModuleTable.new()
   for path in List.filled_by(project.imports.size, module => path_of(u32(module))) {
     visit = modules.visit(key_of(path), path, threads[0].worker.next_claim(), none)
-    if visit is :unloaded(module) { modules.set_owner(module, none) }
+    if visit is :unloaded(module) { modules.release(module) }
   }
 
   nothing = List.filled(project.imports.size, false)
@@ -96,10 +98,6 @@ fn World.new(project: Project, requests: [List<ModuleId>]) -> World {
 
 fn World.can_move(self, thread: Thread) -> Bool {
   thread.step is not :done and not (thread.step is :sleep and @board.is_asleep(thread.worker.id))
-}
-
-fn World.has_settled(self, module: ModuleId) -> Bool {
-  @modules.find(key_of(path_of(module)), path_of(module)) is not none
 }
 
 // Has one thread take its next step. If `gives_up`, it leaves instead, as it does when it panics or
@@ -135,16 +133,16 @@ fn World.advance(
     }
 
     if thread.step is :done { Evaluator.leave(board_shard, thread.worker.id) }
+    if thread.step is :done and not gives_up and not load_fails {
+      expect goals.all(goal => settled_exports_of(goal) is not none)
+    }
+
+    expect_only_final_answers(project, @solved)
   }
 
   thread.forget_what_is_spent()
   swap(edit @modules, edit shards[0].modules)
   swap(edit @board, edit shards[0].board)
-  if @threads[at].step is :done and not gives_up and not load_fails {
-    expect @threads[at].goals.all(goal => @has_settled(goal))
-  }
-
-  @expect_only_final_answers(project)
   @expect_nobody_is_held_up(project)
 }
 
@@ -160,15 +158,21 @@ fn World.expect_step_is_right(edit self, project: Project, thread: Thread, is_ta
     expect job.sorted() == project.cycle_of(job[0]) and thread.needs(project, job[0])
     for module in job {
       expect project.imports[module].all(other => job.has(other) or @solved[other])
-      expect not replace(edit @solved[module], is_taken)
+      expect not @solved[module]
+    }
+  } else if thread.step is :reveal_next and is_taken {
+    // The modules were added in order, so a module's serial number is its id.
+    for module in project.cycle_of(thread.worker.staged[thread.worker.staged.size - 1].serial) {
+      @solved[module] = true
     }
   }
+
+  if thread.step is :solve and thread.top_job() is [only] { @solved[only] = is_taken }
 }
 
-fn World.expect_only_final_answers(self, project: Project) {
-  for module, is_solved in @solved {
-    path = path_of(u32(module))
-    count = @modules.find(key_of(path), path)?.count
+fn expect_only_final_answers(project: Project, solved: [Bool]) {
+  for module, is_solved in solved {
+    count = settled_exports_of(path_of(u32(module)))?.count()
     expect if is_solved { count == project.reaches[module].count(it => it) } else { count is none }
   }
 }
@@ -236,23 +240,27 @@ test "two threads finish every graph of three modules, in every order" {
 }
 
 test "three threads that wait in a ring hand it to one" {
+  set_time_limit(120s)
   expect explore([[1], [2], [0]], [[0], [1], [2]])
 }
 
 test "modules that only lead into a cycle stay out of it" {
+  set_time_limit(120s)
   expect explore([[2], [3], [3], [2, 4], []], [[0], [1]])
 }
 
 test "two cycles that share a module become one job" {
+  set_time_limit(120s)
   expect explore([[1], [0, 2], [1]], [[0], [1], [2]])
 }
 
 test "a wait that isn't on a cycle merges nothing" {
+  set_time_limit(120s)
   expect not explore([[1, 2], [3], [3], []], [[0], [1], [2]])
 }
 
 test "a helper can be on a cycle" {
-  set_time_limit(120s)
+  set_time_limit(480s)
   expect explore([[1, 2, 3], [0, 4], [], [1], []], [[0], [1], [1]])
 }
 

@@ -1,5 +1,7 @@
 // All that an evaluator's threads share, as a list of shards that each have their own lock. The
 // methods only keep the books. Loading and solving are done with no lock held.
+//
+// Nothing may hold two locks at once, since only a package that its users trust can use `atomic`.
 
 part of reexports
 
@@ -22,16 +24,16 @@ fn new_shards(count: Size) -> List<Shard> {
 port Evaluator {
   // Also returns which evaluator the names are kept by.
   find(shard: Int, key: Key, path: Str) -> (Found, Notify)?
-  cycle_of(shard: Int, key: Key, path: Str) -> Page?
+  find_solved(shard: Int, key: Key, path: Str) -> (Solved, Notify)?
 
   // These return none if this isn't the evaluator with that identity, and so can't read the names.
   has(shard: Int, identity: Notify, found: Found, name: Str) -> Bool?
   names(shard: Int, identity: Notify, found: Found) -> Names?
 
   // Also starts to fetch what a visit to `upcoming` will read, which a load then has time to hide.
-  visit(shard: Int, key: Key, path: Str, claim: Claim, departed: WorkerId?, upcoming: Key) -> Visit
+  visit(shard: Int, key: Key, path: Str, claim: Claim, abandoned: Claim?, upcoming: Key) -> Visit
   watch(shard: Int, key: Key, path: Str) -> Claim?
-  set_owner(shard: Int, module: Handle, owner: Claim?)
+  release(shard: Int, module: Handle)
   keep_source(shard: Int, module: Handle, take source: Frozen<Source>)
   share_page(shard: Int, number: Int) -> Page
 
@@ -44,15 +46,15 @@ port Evaluator {
   ) -> Published
 
   publish_set(shard: Int, module: Handle, has_default: Bool, set: NameSet, cycle: Page?) -> Bool
+  reveal_record(shard: Int, module: Handle) -> Bool
 
   enter(shard: Int, worker: WorkerId)
   leave(shard: Int, worker: WorkerId)
   note_failure(shard: Int, worker: WorkerId, path: Str)
-  offer(shard: Int, owner: Claim, take source: Frozen<Source>)
-  wake_waiters(shard: Int, owner: Claim)
-  block(shard: Int, worker: WorkerId, claim: Claim, edit stack: Stack) -> Advice
+  offer(shard: Int, owner: Seat, take source: Frozen<Source>)
+  wake_waiters(shard: Int, owner: Seat)
+  block(shard: Int, worker: WorkerId, claim: Claim, is_confirmed: Bool, edit stack: Stack) -> Advice
   resume(shard: Int, worker: WorkerId) -> Stack?
-  hand_over(shard: Int, worker: WorkerId) -> List<(Handle, Claim)>
   handovers(shard: Int) -> Int
 }
 
@@ -61,7 +63,9 @@ pub Shard is Evaluator {
     (try @modules.find(key, path), @identity)
   }
 
-  fn cycle_of(self, _shard: Int, key: Key, path: Str) -> Page? { @modules.cycle_of(key, path) }
+  fn find_solved(self, _shard: Int, key: Key, path: Str) -> (Solved, Notify)? {
+    (try @modules.find_solved(key, path), @identity)
+  }
 
   fn has(self, _shard: Int, identity: Notify, found: Found, name: Str) -> Bool? {
     if identity != @identity { none } else { @modules.has(found, name) }
@@ -77,18 +81,16 @@ pub Shard is Evaluator {
     key: Key,
     path: Str,
     claim: Claim,
-    departed: WorkerId?,
+    abandoned: Claim?,
     upcoming: Key,
   ) -> Visit {
     @modules.prefetch(upcoming)
-    @modules.visit(key, path, claim, departed)
+    @modules.visit(key, path, claim, abandoned)
   }
 
   fn watch(edit self, _shard: Int, key: Key, path: Str) -> Claim? { @modules.watch(key, path) }
 
-  fn set_owner(edit self, _shard: Int, module: Handle, owner: Claim?) {
-    @modules.set_owner(module, owner)
-  }
+  fn release(edit self, _shard: Int, module: Handle) { @modules.release(module) }
 
   fn keep_source(edit self, _shard: Int, module: Handle, take source: Frozen<Source>) {
     @modules.keep_source(module, source)
@@ -118,6 +120,10 @@ pub Shard is Evaluator {
     @modules.publish_set(module, has_default, set, cycle)
   }
 
+  fn reveal_record(edit self, _shard: Int, module: Handle) -> Bool {
+    @modules.reveal_record(module)
+  }
+
   fn enter(edit self, _shard: Int, worker: WorkerId) { @board.enter(worker) }
 
   fn leave(edit self, _shard: Int, worker: WorkerId) uses tasks { @board.leave(worker) }
@@ -126,24 +132,26 @@ pub Shard is Evaluator {
     @board.note_failure(worker, path)
   }
 
-  fn offer(edit self, _shard: Int, owner: Claim, take source: Frozen<Source>) uses tasks {
+  fn offer(edit self, _shard: Int, owner: Seat, take source: Frozen<Source>) uses tasks {
     @board.offer(owner, source)
   }
 
-  fn wake_waiters(edit self, _shard: Int, owner: Claim) uses tasks {
+  fn wake_waiters(edit self, _shard: Int, owner: Seat) uses tasks {
     @board.wake_waiters(owner.worker, owner.position)
   }
 
-  fn block(edit self, _shard: Int, worker: WorkerId, claim: Claim, edit stack: Stack) -> Advice
-      uses tasks {
-    @board.block(worker, claim, edit stack)
+  fn block(
+    edit self,
+    _shard: Int,
+    worker: WorkerId,
+    claim: Claim,
+    is_confirmed: Bool,
+    edit stack: Stack,
+  ) -> Advice uses tasks {
+    @board.block(worker, claim, is_confirmed, edit stack)
   }
 
   fn resume(edit self, _shard: Int, worker: WorkerId) -> Stack? { @board.resume(worker) }
-
-  fn hand_over(edit self, _shard: Int, worker: WorkerId) -> List<(Handle, Claim)> uses tasks {
-    @board.hand_over(worker)
-  }
 
   fn handovers(self, _shard: Int) -> Int { @board.handovers }
 }

@@ -1,5 +1,5 @@
 // One call in progress, on any thread. A worker claims each module that it needs, loads it, and
-// goes on to its dependencies. It comes to the board only if it meets another worker's claim.
+// goes on to its dependencies. It's only blocked if it meets another worker's claim.
 //
 // It moves in steps. Each step makes one change to what the threads share, so that the tests can
 // try them in every order.
@@ -12,9 +12,10 @@ type Step =
   | load(Handle)  // The caller loads `path()`, and then calls `finish_load` or `fail_load`.
   | offer         // Let others help with the top module's dependencies.
   | solve
-  | announce  // Wake those who wait for what has just settled.
-  | block
-  | hand_over
+  | reveal_next         // Reveal the next of a cycle's staged records.
+  | announce            // Wake those who wait for what has just settled.
+  | block(Claim, Bool)  // The Bool says that the claim has just been confirmed.
+  | confirm(Claim)
   | sleep  // The caller calls `resume` until it returns true, and waits on `id` between.
   | done
 
@@ -27,7 +28,10 @@ type Worker {
   busy_goals: List<Size> = [],
   stack: Stack,
   target: Target = :goal(0),
-  departed: WorkerId? = none,  // A worker that's known to have left, so that its claims are free.
+  jobs_started: Int = 0,
+  abandoned: Claim? = none,   // A claim whose owner is known to have left.
+  staged: List<Handle> = [],  // The last of these is the next to be revealed.
+  has_waiters: Bool = false,  // Whether any of those that have been revealed was awaited.
 }
 
 // The worker has to enter the board before its first step, and leave it after its last.
@@ -40,17 +44,20 @@ inline fn Worker.take_step(edit self, step: Step, goals: [Text]) -> Step {
     :follow_lead => @follow_lead(goals)
     :offer => @offer()
     :solve => @solve()
+    :reveal_next => @reveal_next()
     :announce => {
-      Evaluator.wake_waiters(board_shard, @next_claim())
+      Evaluator.wake_waiters(board_shard, @next_claim().seat)
       :choose
     }
-    :block => @block(goals)
-    :hand_over => @hand_over()
+    :block(claim, is_confirmed) => @block(claim, is_confirmed, goals)
+    :confirm(claim) => if @confirm(claim, goals) { :block(claim, true) } else { :choose }
     :load(_) | :sleep | :done => panic("the caller takes these steps")
   }
 }
 
-fn Worker.next_claim(self) -> Claim { Claim { worker: @id, position: @stack.size() } }
+fn Worker.next_claim(self) -> Claim {
+  Claim { seat: Seat { worker: @id, position: @stack.size() }, serial: @jobs_started }
+}
 
 inline fn Worker.path(self, goals: [Text]) -> Str {
   match @target {
@@ -71,14 +78,15 @@ fn Worker.choose(edit self, goals: [Text]) -> Step {
     key,
     path,
     @next_claim(),
-    @departed,
+    @abandoned,
     @stack.key_after(need),
   ) {
     :settled(input) => @stack.meet(need, input)
-    :busy(claim) if claim.worker == @id => @stack.close_cycle(need, claim.position)
-    :busy(_) => if is_last_resort { return :block } else { @stack.defer(need) }
+    :busy(claim) if @stack.holds(claim) => @stack.close_cycle(need, claim.seat.position)
+    :busy(claim) => if is_last_resort { return :block(claim, false) } else { @stack.defer(need) }
     :unloaded(module) => return :load(module)
     :loaded(module, source) => return @start_job(module, source, goals)
+    :staged(module, source, cycle) => return @take_up_staged(module, source, cycle, goals)
   }
 
   :choose
@@ -91,13 +99,14 @@ fn Worker.choose_goal(edit self, goals: [Text]) -> Step {
   @target = :goal(goal)
   match @visit_path(goals[goal]) {
     :settled(_) => if is_last_resort { @busy_goals.pop() } else { @goals_tried += 1 }
-    :busy(_) => {
-      if is_last_resort { return :block }
+    :busy(claim) => {
+      if is_last_resort { return :block(claim, false) }
       @busy_goals.push(goal)
       @goals_tried += 1
     }
     :unloaded(module) => return :load(module)
     :loaded(module, source) => return @start_job(module, source, goals)
+    :staged(module, source, cycle) => return @take_up_staged(module, source, cycle, goals)
   }
 
   :choose
@@ -108,12 +117,13 @@ fn Worker.follow_lead(edit self, goals: [Text]) -> Step {
     :settled(_) | :busy(_) => :choose
     :unloaded(module) => :load(module)
     :loaded(module, source) => @start_job(module, source, goals)
+    :staged(module, source, cycle) => @take_up_staged(module, source, cycle, goals)
   }
 }
 
 fn Worker.visit_path(self, path: Str) -> Visit {
   key = key_of(path)
-  Evaluator.visit(key.shard, key, path, @next_claim(), @departed, key)
+  Evaluator.visit(key.shard, key, path, @next_claim(), @abandoned, key)
 }
 
 // Ends a `load` step. A module with no dependencies and few names settles at once.
@@ -132,55 +142,72 @@ inline fn Worker.finish_load(edit self, module: Handle, source: Source, goals: [
 
 // Ends a `load` step that failed. The worker can then only leave.
 fn Worker.fail_load(self, module: Handle, goals: [Text]) {
-  Evaluator.set_owner(module.shard, module, none)
+  Evaluator.release(module.shard, module)
   if @stack.size() > 0 { Evaluator.note_failure(board_shard, @id, @path(goals)) }
 }
 
 fn Worker.start_job(edit self, handle: Handle, take source: Frozen<Source>, goals: [Text]) -> Step {
   has_leads = source.dependencies.size > 1
-  @stack.push(Claimed { handle, path: @path(goals) }, source)
+  @stack.push(Claimed { handle, claim: @next_claim(), path: @path(goals) }, source)
+  @jobs_started += 1
   if has_leads { :offer } else { :choose }
+}
+
+// Goes on with a module whose last owner was stopped while it was publishing a cycle.
+fn Worker.take_up_staged(
+  edit self,
+  module: Handle,
+  take source: Frozen<Source>,
+  cycle: Page,
+  goals: [Text],
+) -> Step {
+  if not has_settled(cycle) { return @start_job(module, source, goals) }
+  @staged.push(module)
+  :reveal_next
+}
+
+// Returns whether a cycle's first module has been revealed, which settles all of them.
+fn has_settled(cycle: Page) -> Bool {
+  path = string_at(cycle.value, 0)
+  key = key_of(path)
+  Evaluator.find(key.shard, key, path) is not none
 }
 
 fn Worker.offer(self) -> Step {
   position = @stack.size() - 1
-  Evaluator.offer(board_shard, Claim { worker: @id, position }, @stack.members[position].source)
+  Evaluator.offer(board_shard, Seat { worker: @id, position }, @stack.members[position].source)
   :choose
 }
 
-fn Worker.block(edit self, goals: [Text]) -> Step {
-  path = copy @path(goals)
-  key = key_of(path)
-  advice = atomic Evaluator[board_shard, key.shard] {
-    claim = Evaluator.watch(key.shard, key, path) else return :choose
-    (claim.worker, Evaluator.block(board_shard, @id, claim, edit @stack))
-  }
-
-  match advice {
-    (_, :help(lead)) => @go_to(lead)
-    (owner, :take_over(failed)) => {
-      @departed = owner
-      if failed is some(lead) { @go_to(lead) } else { :choose }
+fn Worker.block(edit self, claim: Claim, is_confirmed: Bool, goals: [Text]) -> Step {
+  match Evaluator.block(board_shard, @id, claim, is_confirmed, edit @stack) {
+    :own(position) => {
+      :need(need) = @target else panic("a worker that owns a module has a job")
+      @stack.close_cycle(need, position)
+      :choose
     }
-    (_, :sleep) => :sleep
-    (_, :hand_over) => :hand_over
+    :take_over(failed) => {
+      @abandoned = claim
+
+      // The module may have settled before its owner failed, and then doesn't depend on that.
+      if failed is some(lead) and @confirm(claim, goals) { @go_to(lead) } else { :choose }
+    }
+    :confirm => :confirm(claim)
+    :help(lead) => @go_to(lead)
+    :sleep => :sleep
   }
+}
+
+// Returns whether the target still has this claim, and has its shard note that it's awaited.
+fn Worker.confirm(self, claim: Claim, goals: [Text]) -> Bool {
+  path = @path(goals)
+  key = key_of(path)
+  Evaluator.watch(key.shard, key, path) == claim
 }
 
 fn Worker.go_to(edit self, take lead: Text) -> Step {
   @target = :lead(lead)
   :follow_lead
-}
-
-// Every lock is held, so nobody sees a claim that a handover has made untrue.
-fn Worker.hand_over(self) -> Step {
-  atomic Evaluator {
-    for (module, claim) in Evaluator.hand_over(board_shard, @id) {
-      Evaluator.set_owner(module.shard, module, claim)
-    }
-  }
-
-  :sleep
 }
 
 // Ends a `sleep` step if the worker has been woken. Its next step is then `choose`.
@@ -194,13 +221,26 @@ fn Worker.solve(edit self) -> Step {
   var members = popped
   pages = gather_pages(edit members)
   answers = Job { members, pages }.solve()
-  was_awaited = if modules is [only] {
-    publish(only.handle, answers[0], none)
-  } else {
-    publish_cycle(modules, answers)
+  if modules is [only] {
+    return if publish(only.handle, answers[0], none) { :announce } else { :choose }
   }
 
-  if was_awaited { :announce } else { :choose }
+  var paths = ""
+  for module in modules { add_string(edit paths, module.path) }
+  cycle = Frozen.of(copy paths)
+  for at, module in reverse modules {
+    _ = publish(module.handle, answers[at], cycle)
+    @staged.push(module.handle)
+  }
+
+  :reveal_next
+}
+
+fn Worker.reveal_next(edit self) -> Step {
+  module = @staged.pop() else panic("a record has been staged")
+  if Evaluator.reveal_record(module.shard, module) { @has_waiters = true }
+  if not @staged.is_empty() { return :reveal_next }
+  if replace(edit @has_waiters, false) { :announce } else { :choose }
 }
 
 // Returns the pages that a job's inputs are on, and has each input refer to one by its position.
@@ -229,22 +269,4 @@ fn publish(module: Handle, answer: Answer, cycle: Page?) -> Bool {
     }
     :set(set) => Evaluator.publish_set(module.shard, module, answer.has_default, set, cycle)
   }
-}
-
-// All of a cycle's shards are held at once, so nobody can see some of its answers without the rest.
-fn publish_cycle(modules: [Claimed], answers: [Answer]) -> Bool {
-  var paths = "", shards = List<Int>(), was_awaited = false
-  for module in modules {
-    add_string(edit paths, module.path)
-    shards.push_unique(module.handle.shard)
-  }
-
-  cycle = Frozen.of(copy paths)
-  atomic Evaluator[..shards] {
-    for at, module in modules {
-      if publish(module.handle, answers[at], cycle) { was_awaited = true }
-    }
-  }
-
-  was_awaited
 }

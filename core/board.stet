@@ -5,7 +5,7 @@
 // A worker that's blocked helps before it sleeps, by taking a lead: a module that the one it waits
 // for depends on. All of its jobs need that anyway, so helping never holds up unrelated work.
 
-import ./module_table { Claim, Handle, WorkerId }
+import ./module_table { Claim, Seat, WorkerId }
 import ./source { Source }
 import ./stack { Stack }
 
@@ -13,8 +13,9 @@ import ./stack { Stack }
 // last, so that they seldom meet. Offers are only hints, and no answer depends on them.
 data Offer { position: u32, source: Frozen<Source>, untaken: Size }
 
-// The module that a worker was last blocked on, and the size of its own stack at the time.
-data Wait { claim: Claim, stack_size: u32 }
+// The module that a worker was last blocked on, and the size of its own stack at the time. A claim
+// may be out of date when it's brought here, so a wait leads nowhere until it has been confirmed.
+data Wait { claim: Claim, seat: Seat, stack_size: u32 = 0, is_confirmed: Bool = false }
 
 data Waiter { worker: WorkerId, position: u32 }
 
@@ -29,6 +30,7 @@ type Desk {
 
 pub type Board {
   desks: Map<WorkerId, Desk> = Map(),
+  moved: Map<Claim, Seat> = Map(),  // Where the modules are that handovers have moved.
   // The path that a worker failed to load, which all the modules that it left behind depend on.
   failures: Map<WorkerId, Text> = Map(),
   // How many times waits have formed a cycle, which one worker then took over.
@@ -37,10 +39,11 @@ pub type Board {
 
 // What a worker that's blocked has to do next.
 pub type Advice =
-  | help(Text)        // Visit this lead.
+  | own(u32)  // A handover has given it the module, which is at this position.
   | take_over(Text?)  // The owner has left, and this is the path that it failed to load.
-  | sleep             // Its stack is parked, until it's woken and calls `resume`.
-  | hand_over         // The same, but its wait has closed a cycle, so it calls `hand_over` first.
+  | confirm  // Have the module's shard note the wait, and come back if the claim is still there.
+  | help(Text)  // Visit this lead.
+  | sleep  // Its stack is parked, until it's woken and calls `resume`.
 
 pub fn Board.new() -> Board { Board {} }
 
@@ -56,7 +59,7 @@ pub fn Board.leave(edit self, worker: WorkerId) {
 // Lets the next worker try that module first, and so fail without going through all the others.
 pub fn Board.note_failure(edit self, worker: WorkerId, path: Str) { @failures[worker] = path }
 
-pub fn Board.offer(edit self, owner: Claim, take source: Frozen<Source>) {
+pub fn Board.offer(edit self, owner: Seat, take source: Frozen<Source>) {
   edit desk = @desks[owner.worker]
   desk.drop_offers(owner.position)
   desk.offers.push(Offer {
@@ -99,29 +102,47 @@ fn Board.wake_helper(edit self, owner: WorkerId) {
   }
 }
 
-// Notes that a worker can't go on until a module of another's has settled. The caller holds that
-// module's shard too, so that the claim is still true.
-pub fn Board.block(edit self, worker: WorkerId, claim: Claim, edit stack: Stack) -> Advice {
-  if not @desks.has(claim.worker) { return :take_over(@failures.get(claim.worker)) }
-
-  before = replace(edit @desks[worker].wait, Wait { claim, stack_size: stack.size() })
-  if before?.claim != claim {
-    edit waiters = @desks[claim.worker].waiters
-    at = waiters.partition_point(waiter => waiter.position <= claim.position)
-    waiters.insert(at, Waiter { worker, position: claim.position })
+// Notes that a worker can't go on until a module that somebody has claimed has settled.
+//
+// The worker is listed as a waiter first, and confirms the claim afterward. If the module settles
+// or moves after that, its waiters are woken, which ends the wait. So a wait that's still here when
+// the worker comes back is true, and no wake has been missed.
+pub fn Board.block(
+  edit self,
+  worker: WorkerId,
+  claim: Claim,
+  is_confirmed: Bool,
+  edit stack: Stack,
+) -> Advice {
+  seat = copy (@moved.get(claim) else claim.seat)
+  if seat.worker == worker { return :own(seat.position) }
+  if not @desks.has(seat.worker) { return :take_over(@failures.get(seat.worker)) }
+  if @desks[worker].wait?.claim != claim {
+    @desks[worker].wait = Wait { claim, seat }
+    edit waiters = @desks[seat.worker].waiters
+    at = waiters.partition_point(waiter => waiter.position <= seat.position)
+    waiters.insert(at, Waiter { worker, position: seat.position })
+    return :confirm
   }
 
-  if @find_lead(claim) is some(path) {
+  if not is_confirmed and @desks[worker].confirmed_wait() is none { return :confirm }
+  @desks[worker].wait = Wait { claim, seat, stack_size: stack.size(), is_confirmed: true }
+  if @find_lead(seat) is some(path) {
     // There may be more where this came from, so each helper brings others.
     @wake_helper(worker)
-    @wake_helper(claim.worker)
+    @wake_helper(seat.worker)
     return :help(path)
   }
 
-  @desks[claim.worker].helpers.push(worker)
+  @desks[seat.worker].helpers.push(worker)
   @desks[worker].parked = replace(edit stack, Stack.new())
   @desks[worker].is_asleep = true
-  if @find_cycle(worker) is none { :sleep } else { :hand_over }
+  if @find_cycle(worker) is some(cycle) { @hand_over(cycle) }
+  :sleep
+}
+
+fn Desk.confirmed_wait(self) -> Wait? {
+  if @wait?.is_confirmed == true { @wait } else { none }
 }
 
 pub fn Board.is_asleep(self, worker: WorkerId) -> Bool { @desks[worker].is_asleep }
@@ -132,14 +153,14 @@ pub fn Board.resume(edit self, worker: WorkerId) -> Stack? {
 }
 
 // Returns a lead from the modules that one depends on, following waits from owner to owner.
-fn Board.find_lead(edit self, first: Claim) -> Text? {
-  var claim = first
+fn Board.find_lead(edit self, first: Seat) -> Text? {
+  var seat = first
   for _ in 0..@desks.size {
-    edit desk = @desks[claim.worker]
-    if desk.take_lead(claim.position) is some(path) { return path }
-    wait = try desk.wait
-    if claim.position >= wait.stack_size or wait.claim == first { return none }
-    claim = wait.claim
+    edit desk = @desks[seat.worker]
+    if desk.take_lead(seat.position) is some(path) { return path }
+    wait = try desk.confirmed_wait()
+    if seat.position >= wait.stack_size or wait.seat == first { return none }
+    seat = wait.seat
   }
 
   none
@@ -158,31 +179,28 @@ fn Desk.take_lead(edit self, position: u32) -> Text? {
   path
 }
 
-// Returns the claims that lead from a worker's wait back to it, if all of their owners are parked.
-fn Board.find_cycle(self, worker: WorkerId) -> List<Claim>? {
-  var claims = List<Claim>(), waiter = worker
+// Returns the seats that lead from a worker's wait back to it, if all of their owners are parked.
+fn Board.find_cycle(self, worker: WorkerId) -> List<Seat>? {
+  var seats = List<Seat>(), waiter = worker
   for _ in 0..@desks.size {
     desk = @desks[waiter]
     if desk.parked is none { return none }
-    claim = try desk.wait?.claim
-    claims.push(claim)
-    if claim.worker == worker { return claims }
-    waiter = claim.worker
+    seat = try desk.confirmed_wait()?.seat
+    seats.push(seat)
+    if seat.worker == worker { return seats }
+    waiter = seat.worker
   }
 
   none
 }
 
-// Makes one job of the cycle of waits that a worker is on, if it's still there, and wakes its
-// workers. Returns the modules that moved, with their new claims, which the caller has to record
-// before it lets go of any shard.
+// Makes one job of a cycle of waits, and wakes its workers.
 //
 // Each worker gives up the job that's waited for and those above it. Its lower jobs only depend on
 // the cycle, so it keeps them. The one with the most to give takes over, so that building up a
 // cycle of n modules takes n log n moves at most.
-pub fn Board.hand_over(edit self, worker: WorkerId) -> List<(Handle, Claim)> {
-  cycle = @find_cycle(worker) else return []
-  shares = cycle.map(claim => @share_of(claim))
+fn Board.hand_over(edit self, cycle: [Seat]) {
+  shares = cycle.map(seat => @share_of(seat))
   heir = shares.max_by(share => share.size) else panic("a cycle has a worker")
   var stack = @desks[heir.worker].parked.take() else panic("a worker on a cycle is parked")
   stack.merge_from(heir.start)
@@ -196,21 +214,19 @@ pub fn Board.hand_over(edit self, worker: WorkerId) -> List<(Handle, Claim)> {
     }
   }
 
-  var moved = List<(Handle, Claim)>()
   for position in first_moved..stack.size() {
-    moved.push((stack.modules[position].handle, Claim { worker: heir.worker, position }))
+    @moved[stack.modules[position].claim] = Seat { worker: heir.worker, position }
   }
 
   @desks[heir.worker].parked = stack
   @handovers += 1
-  moved
 }
 
 // The part of a worker's stack that's on a cycle.
 data Share { worker: WorkerId, start: u32, size: u32 }
 
-fn Board.share_of(self, claim: Claim) -> Share {
-  stack = @desks[claim.worker].parked else panic("a worker on a cycle is parked")
-  start = stack.job_start(claim.position)
-  Share { worker: claim.worker, start, size: stack.size() - start }
+fn Board.share_of(self, seat: Seat) -> Share {
+  stack = @desks[seat.worker].parked else panic("a worker on a cycle is parked")
+  start = stack.job_start(seat.position)
+  Share { worker: seat.worker, start, size: stack.size() - start }
 }

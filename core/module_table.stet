@@ -4,6 +4,10 @@
 // A settled module is one record on a page of text: its path, its flags, the number of its cycle if
 // it's on one, and then either a count and that many names, or the number of its set. So most
 // modules allocate nothing, and a lookup reads one slot and one record.
+//
+// A cycle can span shards, and a package can't hold two locks. So a cycle's records are all staged
+// first, and then revealed one by one. The whole cycle settles at the moment that its first module
+// is revealed, and whoever finds a staged record looks at that module to tell whether it counts.
 
 import tasks { Notify }
 import ./packing { add_number, add_string, find_string, next_number, next_string }
@@ -15,16 +19,25 @@ import ./source { NameList, Source, is_default }
 // A worker is one call in progress. It's known by the Notify that wakes it.
 pub type WorkerId = Notify
 
-// Says whose a module is, and where it is on that worker's stack, or will be once it's loaded.
-pub data Claim { worker: WorkerId, position: u32 }
+// A place on a worker's stack.
+pub data Seat { worker: WorkerId, position: u32 }
+
+// Says who claimed a module, and where it went, or will go once it's loaded. If a handover moves
+// the module, the claim stays as it is, and `serial` tells it from those that are made there later.
+pub data Claim { seat: Seat, serial: Int }
 
 // A module that hasn't settled. Its `entry` is used again once it has, but its `serial` isn't.
 pub data Handle { shard: u8, entry: u32, serial: u32 }
 
 pub fn Handle.id(self) -> Int { Int(@serial) * shard_count + @shard }
 
-// What a worker finds when it tries to claim a module. It has succeeded in the last two cases.
-pub type Visit = settled(Input) | busy(Claim) | unloaded(Handle) | loaded(Handle, Frozen<Source>)
+// What a worker finds when it tries to claim a module. It has succeeded in the last three cases.
+pub type Visit =
+  | settled(Input)
+  | busy(Claim)
+  | unloaded(Handle)
+  | loaded(Handle, Frozen<Source>)
+  | staged(Handle, Frozen<Source>, Page)  // The page has the paths of its cycle.
 
 // Where a settled module's names are. `start` is their offset on the page, or the set's number.
 pub data Found { has_default: Bool, count: Size, page: u32?, start: Size }
@@ -36,6 +49,7 @@ type Pending {
   serial: u32 = 0,
   owner: Claim? = none,
   source: Frozen<Source>? = none,
+  staged: Slot? = none,
   is_awaited: Bool = false,
 }
 
@@ -121,7 +135,7 @@ inline fn ModuleTable.found_in(self, slot: Slot) -> Found {
   }
 }
 
-// Returns where a module's names are, if it has settled.
+// Returns where a module's names are, if its record has been revealed.
 pub fn ModuleTable.find(self, key: Key, path: Str) -> Found? {
   // Finding a page's text misses the cache, and so does the slot. A good guess overlaps the two.
   if @likely_pages.get(key.folder) is some(page) and page < @pages.size {
@@ -147,14 +161,22 @@ pub fn ModuleTable.names(self, found: Found) -> Names {
   :list(List.filled_by(found.count, _ => copy next_string(@text_of(page), edit at)))
 }
 
-// Returns the packed paths of the modules that were solved together with a settled one.
-pub fn ModuleTable.cycle_of(self, key: Key, path: Str) -> Page? {
+// A module's answer, and the packed paths of the modules that were solved together with it.
+pub data Solved { found: Found, cycle: Page, is_staged: Bool }
+
+pub fn ModuleTable.find_solved(self, key: Key, path: Str) -> Solved? {
   slot = @slot_of(key, path)
-  if slot.page >= pending_page { return none }
+  if slot.page == no_page { return none }
+  is_staged = slot.page == pending_page
+  record = if is_staged { try @pending[slot.offset].staged } else { slot }
+  Solved { found: @found_in(record), cycle: @cycle_in(record), is_staged }
+}
+
+fn ModuleTable.cycle_in(self, slot: Slot) -> Page {
   (flags, rest) = @flags_in(slot)
   var at = rest, alone = ""
   if flags & has_cycle_flag != 0 { return @cycles[next_number(@text_of(slot.page), edit at)] }
-  add_string(edit alone, path)
+  add_string(edit alone, @path_in(slot))
   Frozen.of(alone)
 }
 
@@ -183,14 +205,8 @@ inline fn ModuleTable.input_of(self, shard: u8, found: Found) -> Input {
 
 pub fn ModuleTable.prefetch(self, key: Key) { @slots.prefetch(Int(key.hash) & (@slots.size - 1)) }
 
-// Claims a module, unless it has settled or has an owner other than `departed`.
-pub fn ModuleTable.visit(
-  edit self,
-  key: Key,
-  path: Str,
-  claim: Claim,
-  departed: WorkerId?,
-) -> Visit {
+// Claims a module, unless it has settled or has a claim other than `abandoned`.
+pub fn ModuleTable.visit(edit self, key: Key, path: Str, claim: Claim, abandoned: Claim?) -> Visit {
   if 4 * Int(@size) >= 3 * @slots.size { @grow_slots() }
   at = @find_slot(key.hash, path)
   if @slots[at].page == no_page {
@@ -200,10 +216,12 @@ pub fn ModuleTable.visit(
   slot = @slots[at]
   if slot.page != pending_page { return :settled(@input_of(key.shard, @found_in(slot))) }
   edit pending = @pending[slot.offset]
-  if pending.owner is some(owner) and owner.worker != departed { return :busy(owner) }
+  if pending.owner is some(owner) and owner != abandoned { return :busy(owner) }
   pending.owner = claim
   handle = Handle { shard: key.shard, entry: slot.offset, serial: pending.serial }
-  if pending.source is some(source) { :loaded(handle, source) } else { :unloaded(handle) }
+  source = copy pending.source else return :unloaded(handle)
+  record = pending.staged else return :loaded(handle, source)
+  :staged(handle, source, @cycle_in(record))
 }
 
 inline fn ModuleTable.add_pending(edit self, key: Key, path: Str) -> u32 {
@@ -230,7 +248,7 @@ fn ModuleTable.grow_slots(edit self) {
   @slots = slots
 }
 
-// Returns a module's owner if it has one, and notes that somebody waits for it.
+// Returns the claim on a module if it has one, and notes that somebody waits for it.
 pub fn ModuleTable.watch(edit self, key: Key, path: Str) -> Claim? {
   slot = @slot_of(key, path)
   if slot.page != pending_page { return none }
@@ -238,9 +256,7 @@ pub fn ModuleTable.watch(edit self, key: Key, path: Str) -> Claim? {
   @pending[slot.offset].owner
 }
 
-pub fn ModuleTable.set_owner(edit self, module: Handle, owner: Claim?) {
-  @pending[module.entry].owner = owner
-}
+pub fn ModuleTable.release(edit self, module: Handle) { @pending[module.entry].owner = none }
 
 // Keeps what was loaded, so that it isn't lost if the module's owner gives up.
 pub fn ModuleTable.keep_source(edit self, module: Handle, take source: Frozen<Source>) {
@@ -250,6 +266,7 @@ pub fn ModuleTable.keep_source(edit self, module: Handle, take source: Frozen<So
 // A module's answer as an input for others, and whether anybody has waited for it.
 pub data Published { input: Input, was_awaited: Bool }
 
+// These two only stage the record of a module that's on a cycle.
 pub fn ModuleTable.publish_list(
   edit self,
   module: Handle,
@@ -278,28 +295,37 @@ pub fn ModuleTable.publish_set(
   was_awaited
 }
 
-// Writes all of a record but its names, and frees the entry. Returns whether that was awaited.
+// Writes all of a record but its names. Returns true if it was revealed, and had been awaited.
 inline fn ModuleTable.begin_record(edit self, module: Handle, flags: Size, cycle: Page?) -> Bool {
   if @open_page.size >= page_size { @seal_page() }
+  edit pending = @pending[module.entry]
+  pending.staged = Slot { hash: pending.hash, page: u32(@pages.size), offset: u32(@open_page.size) }
+  add_string(edit @open_page, pending.path)
+  if cycle is some(paths) {
+    add_number(edit @open_page, flags | has_cycle_flag)
+    add_number(edit @open_page, @cycles.size)
+    @cycles.push(paths)
+    return false
+  }
+
+  add_number(edit @open_page, flags)
+  if flags & has_set_flag == 0 {
+    @likely_pages.grow_to(256, 0)
+    @likely_pages[pending.folder] = u16.wrap(@pages.size)
+  }
+
+  @reveal_record(module)
+}
+
+// Points a module's slot at its staged record, and frees its entry. Returns whether it was awaited.
+pub inline fn ModuleTable.reveal_record(edit self, module: Handle) -> Bool {
   edit pending = @pending[module.entry]
   var at = Int(pending.hash) & (@slots.size - 1)
   while @slots[at].page != pending_page or @slots[at].offset != module.entry {
     at = (at + 1) & (@slots.size - 1)
   }
 
-  @slots[at] = Slot { hash: pending.hash, page: u32(@pages.size), offset: u32(@open_page.size) }
-  if flags & has_set_flag == 0 and cycle is none {
-    @likely_pages.grow_to(256, 0)
-    @likely_pages[pending.folder] = u16.wrap(@pages.size)
-  }
-
-  add_string(edit @open_page, pending.path)
-  add_number(edit @open_page, if cycle is none { flags } else { flags | has_cycle_flag })
-  if cycle is some(paths) {
-    add_number(edit @open_page, @cycles.size)
-    @cycles.push(paths)
-  }
-
+  @slots[at] = pending.staged.take() else panic("a record is staged before it's revealed")
   pending.path.clear()
   pending.owner = none
   pending.source = none

@@ -7,8 +7,12 @@ fn source_of(names: [Text]) -> Source {
   source
 }
 
+fn new_claim() -> Claim {
+  Claim { seat: Seat { worker: Notify.new(), position: 0 }, serial: 0 }
+}
+
 fn ModuleTable.start(edit self, key: Key, path: Str) -> Handle {
-  claimant = Claim { worker: Notify.new(), position: 0 }
+  claimant = new_claim()
   :unloaded(handle) = @visit(key, path, claimant, none) else panic("the module is new")
   handle
 }
@@ -46,22 +50,27 @@ test "modules stay apart as the table grows, even if their paths have the same h
   expect_same_as_map(modules, _ => Key { shard: 1, folder: 0, hash: 0xffff_ffff })
 }
 
-test "a module is busy until its owner has departed, and keeps what was loaded" {
+test "a module is busy until its claim is abandoned, and keeps what was loaded" {
   var table = ModuleTable.new()
   key = key_of("a")
-  first = Claim { worker: Notify.new(), position: 3 }
-  second = Claim { worker: Notify.new(), position: 0 }
+  first = new_claim()
+  second = new_claim()
   :unloaded(handle) = table.visit(key, "a", first, none) else panic("the module is new")
   table.keep_source(handle, Frozen.of(Source.new()))
   expect table.visit(key, "a", second, none) is :busy(owner) and owner == first
-  expect table.visit(key, "a", second, first.worker) is :loaded(same, _) and same == handle
+  expect table.visit(key, "a", second, first) is :loaded(same, _) and same == handle
   expect table.watch(key, "a") == second
 
   var union = Union.new(1)
   union.add("x")
-  expect table.publish_set(handle, true, union.finish([], 0), Frozen.of("paths"))
+  expect not table.publish_set(handle, true, union.finish([], 0), Frozen.of("paths"))
+  expect table.find(key, "a") is none and table.find_solved(key, "a")?.is_staged == true
+  expect table.visit(key, "a", first, second) is :staged(_, _, cycle) and cycle.value == "paths"
+  expect table.reveal_record(handle)
   expect table.visit(key, "a", first, none) is :settled(:set(true, set)) and set.has("x")
-  expect table.watch(key, "a") is none and table.cycle_of(key, "a")?.value == "paths"
+  expect table.watch(key, "a") is none
+    and table.find_solved(key, "a") is some(solved)
+    and solved.cycle.value == "paths"
 }
 
 test "a page that has been shared doesn't change" {

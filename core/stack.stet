@@ -6,7 +6,7 @@
 // become one. A job is solved when all that it needs from outside has settled, which makes it
 // exactly a strongly connected component.
 
-import ./module_table { Handle }
+import ./module_table { Claim, Handle }
 import ./path_key { Key }
 import ./solver { Input, Member }
 import ./source { Source }
@@ -14,7 +14,7 @@ import ./source { Source }
 // One dependency of the module at a position.
 pub data Need { position: u32, dependency: u32 }
 
-pub data Claimed { handle: Handle, path: Text }
+pub data Claimed { handle: Handle, claim: Claim, path: Text }
 
 // In each of these lists, a job's items come after those of the jobs below it.
 pub type Stack {
@@ -28,6 +28,9 @@ pub type Stack {
 pub fn Stack.new() -> Stack { Stack {} }
 
 pub fn Stack.size(self) -> u32 { u32(@members.size) }
+
+// Returns whether a claim is for a module that's still where its worker put it, on this stack.
+pub fn Stack.holds(self, claim: Claim) -> Bool { @modules.get(claim.seat.position)?.claim == claim }
 
 pub inline fn Stack.path_of(self, need: Need) -> Str {
   @members[need.position].source.path_of(need.dependency)
