@@ -17,7 +17,9 @@
 ## Other rules
 - A module depends on every module that it re-exports from, even if no name comes through. So those are loaded, and can put it on a cycle.
 - A caller may be asked to load any module that its request depends on, even one that another caller found. So all callers' loaders have to agree.
+- Dependencies are usually loaded in the order that they're listed, but after a failure the module that failed may be tried first.
 - If a request depends on several modules that fail to load, which failure it gets can differ from run to run.
 - A load that ends after its caller was canceled is thrown away, since it may be incomplete.
+- A caller whose loader never waits offers its core's other tasks a turn before every eighth module that it loads or solves. It checks for a cancel before each one.
 - A canceled caller still gets an answer that has already settled.
 - Any text is a valid name or path, even an empty one.

@@ -49,25 +49,48 @@ fn main() {
 demo/main.stet reads a small JavaScript project. Build it with `stet build demo/main.stet -o tmp/demo`.
 
 ## Speed
-bench/main.stet, which builds in the same way, gave these times on four cores. Each project has 100,000 modules and a million names, and a load is a busy loop.
+bench/builds.stet, which builds in the same way, times cold builds of a monorepo with 315,000 modules and two million names. Each build reads every package's sorted names, and then looks up three names in every module. These times are from four cores, include the benchmark's own loader, and vary by about a fifth. The evaluator takes about 100 MB.
+
+| Build | Argument | Time |
+|-|-|-:|
+| 4 threads | | 0.39 s |
+| 1 thread | `threads=1` | 0.96 s |
+| 4 threads, with the indexes settled as one list | `settle` | 0.42 s |
+| 4 threads, with 20 µs loads | `load_us=20` | 2.1 s |
+| 4 threads, with one folder and a long prefix on every name | `awkward` | 0.67 s |
+
+bench/main.stet settles odder projects, each with 100,000 modules in one folder and a million names.
 
 | Project | Instant loads, 1 thread | 20 µs loads, 1 thread | 20 µs loads, 4 threads |
 |-|-:|-:|-:|
-| 1,000 packages, each a barrel with a small cycle | 0.22 s | 2.3 s | 0.66 s |
-| One barrel | 0.19 s | 2.2 s | 0.68 s |
-| One tangled cycle | 0.46 s | 2.6 s | 0.96 s |
-| One ring | 0.19 s | 2.3 s | 2.0 s |
+| 1,000 packages, each a barrel with a small cycle | 0.13 s | 2.2 s | 0.62 s |
+| One barrel | 0.20 s | 2.1 s | 0.70 s |
+| One tangled cycle | 0.67 s | 2.6 s | 1.5 s |
+| One ring | 0.32 s | 2.2 s | 1.9 s |
 
-The bookkeeping is under one lock, so threads only pay when a load takes more than a few microseconds. A thread that's blocked loads modules that its own module needs, and otherwise sleeps. In a ring or a chain there are none, since each module is only discovered by loading the one before it. Modules with the same names usually share one set, but a chain of `export *` that adds names at each step takes memory that grows with the square of its length.
+- Modules are spread over 127 locks by their folder, which is the path up to its last `/`. If most are in one folder, threads gain little unless a load takes more than a few microseconds.
+- A thread that's blocked works on modules that its own module needs, and otherwise sleeps. In a ring or a chain there are none, since each module is only discovered by loading the one before it.
+- A large set is sorted once, as it settles, so `names()` only has to copy it.
+- Paths and names are hashed with no secret key, so ones that were made to collide would be slow.
+
+package.counts has branch counts, which make callers' builds about 4% faster. After changing the busiest code, take them again with `stet build bench/builds.stet --profile --for-package -- tmp/builds builds=2`.
 
 ## What's checked
 Nothing is proved. The rules in NOTES.md are tested:
 - **The smallest sets.** Random projects are compared with a plain model, from one caller, from tasks, and from simulated threads in many orders.
-- **Merging only real cycles, publishing them whole, doing work once, never hanging, and not waiting for unrelated work.** The scheduler is run through every order of two threads on every graph of three modules, and through random orders of five threads on nine. Each step is judged against the plain graph, and threads give up partway.
+- **Merging only real cycles, publishing them whole, doing work once, never hanging, and not waiting for unrelated work.** Workers are run through every order of two threads' steps on every graph of three modules, and through random orders of five threads on nine. Each step is judged against the plain graph, and threads give up or fail partway.
 - **Failures, panics and cancels** have tests with several callers at once.
-- **Real threads** run projects of up to 100,000 modules in test/real_threads.stet, which checks how many names each module has.
+- **Real threads** run small monorepos in test/monorepos.stet, which compares every answer with a plain model's while some loads fail, and checks the full benchmark by a checksum. test/real_threads.stet checks how many names each module has in the odder projects.
+- **The example above** is built in a project of its own, with only `may use tasks`, by test/as_a_package.sh.
 
-Indexes and sums that the compiler can't show to be safe are checked at run time. If one failed under the evaluator's lock, it would end the process.
+Indexes and sums that the compiler can't show to be safe are checked at run time. If one failed under one of the evaluator's locks, it would end the process.
 
 ## The code
-reexports.stet has the calls, module.stet what a loader records, and state.stet all that's under the lock. In core/, scheduler.stet has the claims on modules, the waits and the handovers, and solver.stet the iteration. name_set.stet and text_table.stet store the names.
+reexports.stet has the calls, module.stet what a loader records, worker.stet the steps of one call, and state.stet all that's under the locks. The rest is in core/.
+
+| Files | What they have |
+|-|-|
+| path_key, module_table | Which shard has a module, and that shard's claims and answers |
+| stack, board | One worker's jobs, and the waits and handovers between workers |
+| source, solver, iteration | A module's statements, and solving a job |
+| sorted_set, union, name_sort, packing | Sets of names, and the text that they share |
