@@ -35,8 +35,15 @@ fn Project.cycle_of(self, module: ModuleId) -> List<ModuleId> {
     .filter(other => @reaches[module][other] and @reaches[other][module])
 }
 
-// Each module is in a folder of its own.
-fn path_of(module: ModuleId) -> Text { "{module}/m" }
+// Module n is in a folder that belongs to shard n + 1.
+const paths: List<Text> = List.filled_by(20, module => {
+  List
+      .filled_by(2000, folder => "{module}/{folder}/m")
+      .first_where(path => key_of(path).shard == module + 1)
+    else panic("every shard gets a folder")
+})
+
+fn path_of(module: ModuleId) -> Text { paths[module] }
 
 fn module_at(path: Str) -> ModuleId { u32(path.cut('/').0.to_int() else panic("it has a number")) }
 
@@ -72,29 +79,31 @@ fn Thread.forget_what_is_spent(edit self) {
   }
 }
 
-// One shard stands for all of them, since workers only meet between steps.
+// Shard numbers wrap around, so the fewer tables a world has, the more modules share each one.
 data World {
-  modules: ModuleTable,
+  tables: List<ModuleTable>,
   board: Board,
   threads: List<Thread>,
   loaded: List<Bool>,
   solved: List<Bool>,
 }
 
-fn World.new(project: Project, requests: [List<ModuleId>]) -> World {
+fn World.new(project: Project, requests: [List<ModuleId>], shards: Size) -> World {
   var board = Board.new()
   threads = requests.map(goals => Thread { goals, worker: Worker.new() })
   for thread in threads { board.enter(thread.worker.id) }
 
   // Adding the modules in one order keeps worlds that differ only in their numbering from arising.
-  var modules = ModuleTable.new()
-  for path in List.filled_by(project.imports.size, module => path_of(u32(module))) {
-    visit = modules.visit(key_of(path), path, threads[0].worker.next_claim(), none)
-    if visit is :unloaded(module) { modules.release(module) }
+  var tables = List.filled(shards, ModuleTable.new())
+  for path in paths[..project.imports.size] {
+    key = key_of(path)
+    edit table = tables[key.shard % shards]
+    visit = table.visit(key, path, threads[0].worker.next_claim(), none)
+    if visit is :unloaded(module) { table.release(module) }
   }
 
   nothing = List.filled(project.imports.size, false)
-  World { modules, board, threads, loaded: nothing, solved: nothing }
+  World { tables, board, threads, loaded: nothing, solved: nothing }
 }
 
 fn World.can_move(self, thread: Thread) -> Bool {
@@ -114,14 +123,12 @@ fn World.advance(
   @expect_step_is_right(project, copy @threads[at], is_taken: not gives_up and not load_fails)
   edit thread = @threads[at]
   goals = thread.goals.map(path_of)
-  var shards: List<Shard> = [
-    Shard {
-      identity: thread.worker.id,
-      modules: replace(edit @modules, ModuleTable.new()),
-      board: replace(edit @board, Board.new()),
-    },
-  ]
+  var shards = List<Shard>()
+  for modules in take replace(edit @tables, []) {
+    shards.push(Shard { identity: thread.worker.id, modules, board: Board.new() })
+  }
 
+  swap(edit @board, edit shards[board_shard].board)
   with Evaluator = edit shards {
     if load_fails and thread.step is :load(module) { thread.worker.fail_load(module, goals) }
     thread.step = match copy thread.step {
@@ -142,8 +149,8 @@ fn World.advance(
   }
 
   thread.forget_what_is_spent()
-  swap(edit @modules, edit shards[0].modules)
-  swap(edit @board, edit shards[0].board)
+  swap(edit @board, edit shards[board_shard].board)
+  for edit shard in shards { @tables.push(replace(edit shard.modules, ModuleTable.new())) }
   @expect_nobody_is_held_up(project)
 }
 
@@ -162,8 +169,7 @@ fn World.expect_step_is_right(edit self, project: Project, thread: Thread, is_ta
       expect not @solved[module]
     }
   } else if thread.step is :reveal_next and is_taken {
-    // The modules were added in order, so a module's serial number is its id.
-    for module in project.cycle_of(thread.worker.staged[thread.worker.staged.size - 1].serial) {
+    for module in project.cycle_of(thread.worker.staged[thread.worker.staged.size - 1].shard - 1) {
       @solved[module] = true
     }
   }
@@ -173,7 +179,7 @@ fn World.expect_step_is_right(edit self, project: Project, thread: Thread, is_ta
 
 fn expect_only_final_answers(project: Project, solved: [Bool]) {
   for module, is_solved in solved {
-    count = settled_exports_of(path_of(u32(module)))?.count()
+    count = settled_exports_of(paths[module])?.count()
     expect if is_solved { count == project.reaches[module].count(it => it) } else { count is none }
   }
 }
@@ -192,11 +198,11 @@ fn World.expect_nobody_is_held_up(self, project: Project) {
 }
 
 // A Board can't be a key, since it holds Maps.
-data Seen { boards: Map<(ModuleTable, List<Thread>), List<Board>> = Map() }
+data Seen { boards: Map<(List<ModuleTable>, List<Thread>), List<Board>> = Map() }
 
 // Returns whether the world is new.
 fn Seen.add(edit self, world: World) -> Bool {
-  edit boards = @boards.get_or_insert((world.modules, world.threads), [])
+  edit boards = @boards.get_or_insert((world.tables, world.threads), [])
   if boards.has(world.board) { return false }
   boards.push(world.board)
   true
@@ -204,9 +210,11 @@ fn Seen.add(edit self, world: World) -> Bool {
 
 // Tries every order of the threads' steps, with the first thread giving up at any point or never.
 // Returns whether any order had a handover.
-fn explore(imports: Imports, requests: [List<ModuleId>]) -> Bool {
+fn explore(imports: Imports, requests: [List<ModuleId>], shards: Size = 3) -> Bool {
   project = Project.new(imports)
-  var seen = Seen {}, todo: List<World> = [World.new(project, requests)], has_handover = false
+  var seen = Seen {}
+  var todo: List<World> = [World.new(project, requests, shards)]
+  var has_handover = false
   while todo.pop() is some(world) {
     has_handover = has_handover or world.board.handovers > 0
     for at, thread in world.threads {
@@ -230,14 +238,16 @@ fn explore(imports: Imports, requests: [List<ModuleId>]) -> Bool {
 }
 
 test "two threads finish every graph of three modules, in every order" {
+  set_time_limit(120s)
   edges = each(0..512)
   imports = List.filled_by(3, from => {
     [u32(0), 1, 2].filter(to => (edges >> (3 * from + Int(to))) % 2 == 1)
   })
 
-  _ = explore(imports, [[0], [0]])
-  _ = explore(imports, [[0], [1]])
-  _ = explore(imports, [[0, 1, 2], [0, 1, 2]])
+  shards = 2  // The first and last modules share a lock, and the other has its own.
+  _ = explore(imports, [[0], [0]], shards)
+  _ = explore(imports, [[0], [1]], shards)
+  _ = explore(imports, [[0, 1, 2], [0, 1, 2]], shards)
 }
 
 test "three threads that wait in a ring hand it to one" {
@@ -273,7 +283,8 @@ test "any order of five threads follows the rules" (seed: u32) {
   var rng = random.new(Int(seed))
   for _ in 0..10 {
     project = Project.new(List.filled_by(module_count, _ => random_modules(edit rng, 3)))
-    var world = World.new(project, List.filled_by(5, _ => random_modules(edit rng, 3)))
+    requests = List.filled_by(5, _ => random_modules(edit rng, 3))
+    var world = World.new(project, requests, 1 + rng.below(module_count + 1))
     for _ in 0..2000 {
       at = rng.below(5)
       if world.threads[at].step is :done { continue }

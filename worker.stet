@@ -12,6 +12,7 @@ type Step =
   | load(Handle)  // The caller loads `path()`, and then calls `finish_load` or `fail_load`.
   | offer         // Let others help with the top module's dependencies.
   | solve
+  | stage_next(Page)    // Stage the next of a cycle's records. The page has the cycle's paths.
   | reveal_next         // Reveal the next of a cycle's staged records.
   | announce            // Wake those who wait for what has just settled.
   | block(Claim, Bool)  // The Bool says that the claim has just been confirmed.
@@ -29,7 +30,8 @@ type Worker {
   stack: Stack,
   target: Target = :goal(0),
   jobs_started: Int = 0,
-  abandoned: Claim? = none,   // A claim whose owner is known to have left.
+  abandoned: Claim? = none,  // A claim whose owner is known to have left.
+  unstaged: List<(Handle, Answer)> = [],  // A cycle's answers. The last is the next to be staged.
   staged: List<Handle> = [],  // The last of these is the next to be revealed.
   has_waiters: Bool = false,  // Whether any of those that have been revealed was awaited.
 }
@@ -44,6 +46,7 @@ inline fn Worker.take_step(edit self, step: Step, goals: [Text]) -> Step {
     :follow_lead => @follow_lead(goals)
     :offer => @offer()
     :solve => @solve()
+    :stage_next(cycle) => @stage_next(cycle)
     :reveal_next => @reveal_next()
     :announce => {
       Evaluator.wake_waiters(board_shard, @next_claim().seat)
@@ -226,14 +229,20 @@ fn Worker.solve(edit self) -> Step {
   }
 
   var paths = ""
-  for module in modules { add_string(edit paths, module.path) }
-  cycle = Frozen.of(copy paths)
-  for at, module in reverse modules {
-    _ = publish(module.handle, answers[at], cycle)
-    @staged.push(module.handle)
+  for at, answer in take answers {
+    add_string(edit paths, modules[at].path)
+    @unstaged.push((modules[at].handle, answer))
   }
 
-  :reveal_next
+  :stage_next(Frozen.of(copy paths))
+}
+
+// The cycle's first module is staged last, and so revealed first.
+fn Worker.stage_next(edit self, cycle: Page) -> Step {
+  (module, answer) = @unstaged.pop() else panic("a cycle has been solved")
+  _ = publish(module, answer, cycle)
+  @staged.push(module)
+  if @unstaged.is_empty() { :reveal_next } else { :stage_next(cycle) }
 }
 
 fn Worker.reveal_next(edit self) -> Step {
