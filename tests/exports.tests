@@ -3,7 +3,7 @@
 import reexports { exports_of, settled_cycle_of, settled_exports_of }
 import sim
 import tasks
-import ./projects { Project }
+import ../test/support/projects { Project }
 
 with reexports.Evaluator = reexports.new()
 

@@ -4,7 +4,7 @@ import cores
 import reexports { Canceled, Module, exports_of, settled_exports_of }
 import sim
 import tasks
-import ./projects { Missing, Project }
+import ../test/support/projects { Missing, Project }
 
 with reexports.Evaluator = reexports.new()
 

@@ -4,7 +4,7 @@ import cores
 import reexports { Module, exports_of, settled_cycle_of, settled_exports_of }
 import sim
 import tasks
-import ./projects { Project }
+import ../test/support/projects { Project }
 
 type LoadLog { paths: List<Text> = [] }
 
