@@ -68,11 +68,11 @@ bench/main.stet settles odder projects, each with 100,000 modules in one folder 
 | One tangled cycle | 0.67 s | 2.6 s | 1.5 s |
 | One ring | 0.32 s | 2.2 s | 1.9 s |
 
-bench/overlaps.stet has large sets meet by `export *`, on one thread with instant loads. This is the evaluator's worst case. Each such module's set is merged and stored as it settles, even if nobody reads it, at about 80 ns and 5 bytes a name.
+bench/overlaps.stet has large sets meet by `export *`, on one thread with instant loads. This is the evaluator's worst case. Each such module's set is merged and stored as it settles, even if nobody reads it, at about 80 ns and 5 bytes a name. Modules that take exactly the same large sets share one union of them, unless they're on a cycle.
 
 | Project | Time | Memory |
 |-|-:|-:|
-| 2,000 modules that each take the same two libraries of 10,000 names | 1.1 s | 235 MB |
+| 2,000 modules that each take the same two libraries of 10,000 names | 0.01 s | 5 MB |
 | 40 layers of 100 modules, which each declare 10 names and take three of the layer below | 5.8 s | 390 MB |
 
 - Modules are spread over 127 locks by their folder, which is the path up to its last `/`. If most are in one folder, threads gain little unless a load takes more than a few microseconds.

@@ -17,7 +17,7 @@ import ./core/module_table {
 import ./core/packing { add_string, next_string, string_at }
 import ./core/path_key { Key, key_of, shard_count }
 import ./core/solver { Answer, Job, Member }
-import ./core/sorted_set { NameSet, Page }
+import ./core/sorted_set { NameSet, Page, Union }
 import ./core/source { NameList, Source, max_listed }
 import ./core/stack { Claimed, Need, Stack }
 import ./module

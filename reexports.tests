@@ -306,7 +306,7 @@ type SlowSolves {}
 SlowSolves is Evaluator {
   forward find, find_solved, has, names, visit, watch, release, keep_source, share_page
   forward publish_list, reveal_record, enter, leave, note_failure, offer, wake_waiters, block
-  forward resume, handovers
+  forward resume, handovers, find_merged, keep_merged
 
   fn publish_set(
     self,

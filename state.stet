@@ -5,13 +5,14 @@
 
 part of reexports
 
-// Only this shard's board is used.
+// Only this shard's board and merged sets are used.
 const board_shard = 0
 
 pub locked type Shard {
   identity: Notify,  // Nothing waits on this. It only differs from every other evaluator's.
   modules: ModuleTable,
   board: Board,
+  merged: Map<List<Int>, NameSet> = Map(),  // Unions of large sets, by those sets' sorted ids.
 }
 
 fn new_shards(count: Size) -> List<Shard> {
@@ -47,6 +48,10 @@ port Evaluator {
 
   publish_set(shard: Int, module: Handle, has_default: Bool, set: NameSet, cycle: Page?) -> Bool
   reveal_record(shard: Int, module: Handle) -> Bool
+
+  // If two workers have merged the same sets, `keep_merged` returns the first one's union to both.
+  find_merged(shard: Int, ids: [Int]) -> NameSet?
+  keep_merged(shard: Int, take ids: List<Int>, take set: NameSet) -> NameSet
 
   enter(shard: Int, worker: WorkerId)
   leave(shard: Int, worker: WorkerId)
@@ -122,6 +127,12 @@ pub Shard is Evaluator {
 
   fn reveal_record(edit self, _shard: Int, module: Handle) -> Bool {
     @modules.reveal_record(module)
+  }
+
+  fn find_merged(self, _shard: Int, ids: [Int]) -> NameSet? { @merged.get(ids) }
+
+  fn keep_merged(edit self, _shard: Int, take ids: List<Int>, take set: NameSet) -> NameSet {
+    @merged.get_or_insert(ids, set)
   }
 
   fn enter(edit self, _shard: Int, worker: WorkerId) { @board.enter(worker) }

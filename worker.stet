@@ -223,7 +223,8 @@ fn Worker.solve(edit self) -> Step {
   (popped, modules) = @stack.pop_job()
   var members = popped
   pages = gather_pages(edit members)
-  answers = Job { members, pages }.solve()
+  merged = if members is [member] { merge_large_sets(member) } else { none }
+  answers = Job { members, pages, merged }.solve()
   if modules is [only] {
     return if publish(only.handle, answers[0], none) { :announce } else { :choose }
   }
@@ -250,6 +251,19 @@ fn Worker.reveal_next(edit self) -> Step {
   if Evaluator.reveal_record(module.shard, module) { @has_waiters = true }
   if not @staged.is_empty() { return :reveal_next }
   if replace(edit @has_waiters, false) { :announce } else { :choose }
+}
+
+// Many modules may take `export *` from the same libraries, so the first one's union is kept for
+// the rest. Returns none if a module has fewer than two large sets.
+fn merge_large_sets(member: Member) -> NameSet? {
+  sets = member.large_sets()
+  if sets.size < 2 { return none }
+  var ids = sets.map(set => set.id).sorted()
+  ids.dedup()
+  if Evaluator.find_merged(board_shard, ids) is some(merged) { return merged }
+
+  // A module's own run has the module's id, which is never negative.
+  Evaluator.keep_merged(board_shard, ids, Union.new(0).finish(sets, -1 - member.id))
 }
 
 // Returns the pages that a job's inputs are on, and has each input refer to one by its position.

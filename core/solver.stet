@@ -25,7 +25,22 @@ pub data StoredList { page: Int, start: Size, count: Size }
 // A module in a job, with an input for each of its dependencies. No other module has its `id`.
 pub data Member { id: Int, source: Frozen<Source>, inputs: List<Input> }
 
-pub data Job { members: [Member], pages: [Page] }
+// If there's a `merged`, it's the union of the `large_sets` of the job's only member.
+pub data Job { members: [Member], pages: [Page], merged: NameSet? = none }
+
+// Merging sets of this size takes far longer than asking whether somebody else has done it.
+const large_set_size = 1024
+
+// Returns the large, settled sets that a member takes `export *` from.
+pub fn Member.large_sets(self) -> List<read NameSet> {
+  var sets = List<read NameSet>()
+  for at, input in @inputs {
+    :set(_, set) = input else continue
+    if set.total >= large_set_size and @source.dependencies[at].is_star { sets.push(set) }
+  }
+
+  sets
+}
 
 // Returns each member's export set.
 pub fn Job.solve(self) -> List<Answer> {
@@ -69,6 +84,7 @@ fn Job.names_of_group(self, group: [u32], progress: Progress, edit has_default: 
   }
 
   var union = Union.new(group.sum(at => expected_names(@members[at]))), sets = List<read NameSet>()
+  if @merged is some(set) { sets.push(set) }
   for at in group {
     member = @members[at]
     has_default[at] = @add_own_names(member, progress.gained.get(at) else [], edit union)
@@ -76,7 +92,7 @@ fn Job.names_of_group(self, group: [u32], progress: Progress, edit has_default: 
       if not dependency.is_star { continue }
       match member.inputs[position] {
         :list(_, list) => union.add_from_page(@pages[list.page], list.page, list.start, list.count)
-        :set(_, set) => sets.push(set)
+        :set(_, set) => if @merged is none or set.total < large_set_size { sets.push(set) }
         :member(target) => match progress.built.get(progress.labels[target]) {
           :list(list) => add_list(list, edit union)
           :set(set) => sets.push(set)

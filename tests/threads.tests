@@ -201,3 +201,31 @@ test "tasks whose loads overlap get the plain model's sets" (seed: u32) {
 
   expect Loads.list().sorted() == expected.keys().sorted()
 }
+
+// Three large libraries that overlap, a small one, and modules that take from some of them.
+fn project_with_libraries() -> Project {
+  var project = Project.of([
+    ("ab", [:star("a"), :star("b"), :declare("own")]),
+    ("ba", [:star("b"), :star("small"), :star("a"), :star("b")]),
+    ("ac", [:star("a"), :star("c"), :forward("b", "name1500", "renamed")]),
+    ("abc", [:star("a"), :star("b"), :star("c"), :forward("c", "default", "default")]),
+    ("all", [:star("ab"), :star("ac")]),
+    ("small", List.filled_by(40, n => :declare("small{n}"))),
+  ])
+
+  for at, library in ["a", "b", "c"] {
+    project.files[library] = List.filled_by(1100, n => :declare("name{1000 * at + n}"))
+    project.files[library].push(:declare("default"))
+  }
+
+  project
+}
+
+test "modules that take the same large sets share one union of them, and keep their own names" {
+  set_time_limit(120s)
+  project = project_with_libraries()
+  expected = project.plain_exports()
+  expect tasks.map(expected.keys(), path => names_of(project, path)) == expected.values()
+  expect reexports.Evaluator.find_merged.calls.size == 5
+  expect reexports.Evaluator.keep_merged.calls.size == 4
+}

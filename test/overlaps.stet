@@ -1,0 +1,17 @@
+// Runs the benchmark's large sets at their real size, within the memory that the README gives.
+
+import reexports
+import tasks { Limits }
+import ../bench/overlaps { Layout, root_names }
+
+fn main() {
+  check(:libraries, 2000, megabytes: 32)
+  check(:layers, 37_520, megabytes: 600)  // The root depends on 3,752 modules.
+}
+
+fn check(layout: Layout, count: Int, megabytes: Int) {
+  with reexports.Evaluator = reexports.new() {
+    names = tasks.isolated(limits: Limits { memory: megabytes << 20 }, () => root_names(layout))
+    if names.size != count or not names.is_sorted() { panic("the root has the wrong exports") }
+  }
+}
