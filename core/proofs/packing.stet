@@ -1,0 +1,57 @@
+// Why what's packed can be read back, however much is added after it.
+
+part of packing
+
+spec fn digits_of(number: Int) -> [u8] {
+  require number >= 0
+  decreases number
+
+  if number < more_digits { return [u8(number)] }
+  [u8(more_digits + number % more_digits)] + digits_of(number / more_digits)
+}
+
+proof fn digits_read_back(before: [u8], number: Int) {
+  require number >= 0
+  decreases number
+
+  spec text = before + digits_of(number)
+  claim number_in(text, before.size) == number and after_number(text, before.size) == text.size
+
+  if number >= more_digits {
+    longer = before + [u8(more_digits + number % more_digits)]
+    digits_read_back(longer, number / more_digits)
+    prove longer + digits_of(number / more_digits) == text
+  }
+}
+
+pub proof fn number_stays(text: [u8], longer: [u8], at: Int) {
+  require text.is_prefix_of(longer), after_number(text, at) <= text.size
+  decreases max(text.size - at, 0)
+  claim number_in(longer, at) == number_in(text, at)
+  claim after_number(longer, at) == after_number(text, at)
+
+  if text[at] >= more_digits { number_stays(text, longer, at + 1) }
+}
+
+pub proof fn string_stays(text: [u8], longer: [u8], at: Int) {
+  require text.is_prefix_of(longer), after_string(text, at) <= text.size
+  claim string_in(longer, at) == string_in(text, at)
+  claim after_string(longer, at) == after_string(text, at)
+
+  number_stays(text, longer, at)
+}
+
+pub proof fn strings_stay(text: [u8], longer: [u8], start: Int, count: Int) {
+  require text.is_prefix_of(longer), after_strings(text, start, count) <= text.size
+  decreases max(count, 0)
+  claim after_strings(longer, start, count) == after_strings(text, start, count)
+  claim every k in 0..count {
+    string_in(longer, after_strings(longer, start, k))
+      == string_in(text, after_strings(text, start, k))
+  }
+
+  if count > 0 {
+    strings_stay(text, longer, start, count - 1)
+    string_stays(text, longer, after_strings(text, start, count - 1))
+  }
+}
