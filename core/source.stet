@@ -1,6 +1,9 @@
 // What one module says about its exports.
 
-import ./packing { add_string, find_string, hash_of, string_at }
+import ./packing {
+  add_string, after_string, after_strings, find_string, hash_of, is_among, string_at, string_in,
+  string_stays, strings_stay,
+}
 import ./path_key { Key, key_of }
 
 // `export *` doesn't pass this name on, so it's kept as a flag and never among the other names.
@@ -15,20 +18,47 @@ pub type NameList {
   pub readonly count: Size = 0,
   seen: [u64; 4] = [0; 4],  // A bit for each name's hash, so that few names need a search.
 }
+  claim after_strings(@text, 0, @count) == @text.size
+  claim every k in 0..@count { is_marked(@seen, hash_of(name_in(@text, k))) }
+  claim every k in 0..min(@count, max_listed) { not is_among(@text, 0, k, name_in(@text, k)) }
 
-pub fn NameList.new() -> NameList { NameList {} }
+spec fn name_in(text: Str, k: Int) -> [u8] {
+  claim result.size <= text.size
+
+  string_in(text, after_strings(text, 0, k))
+}
+
+spec fn is_marked(seen: [u64; 4], hash: u64) -> Bool {
+  seen[hash >> 62] & (u64(1) << (hash % 64)) != 0
+}
+
+pub spec fn NameList.has(self, name: [u8]) -> Bool { is_among(@text, 0, @count, name) }
+
+pub fn NameList.new() -> NameList {
+  claim result.count == 0
+
+  NameList {}
+}
 
 pub inline fn NameList.add(edit self, name: Str) {
+  claim every other: Text { @has(other) == (other == name or (old self).has(other)) }
+  claim old @count <= @count <= old @count + 1
+
   hash = hash_of(name)
   bit = u64(1) << (hash % 64)
   if @seen[hash >> 62] & bit != 0 and @is_listed(name) { return }
   @seen[hash >> 62] |= bit
   add_string(edit @text, name)
+  proof strings_stay(old @text, @text, 0, @count)
+  prove name_in(@text, @count) == name
+  prove every k in 0..@count { name_in(@text, k) == name_in(old @text, k) }
   @count += 1
 }
 
 // Returns whether the list is short, and has this name.
 pub fn NameList.is_listed(self, name: Str) -> Bool {
+  claim result == (@count <= max_listed and @has(name))
+
   @count <= max_listed and find_string(@text, 0, @count, name) is not none
 }
 
@@ -43,22 +73,97 @@ pub type Source {
   pub readonly forwards: List<Forward> = [],
   strings: Text = "",
 }
+  claim not @declared.has("default")
+  claim every dependency in @dependencies {
+    after_string(@strings, dependency.path) <= @strings.size
+  }
+  claim every forward in @forwards {
+    forward.dependency < @dependencies.size
+      and after_string(@strings, forward.name) <= @strings.size
+      and after_string(@strings, forward.alias) <= @strings.size
+  }
+
+pub spec fn Source.spelling(self, position: Int) -> [u8] { string_in(@strings, position) }
+
+// These three say which statements a source has.
+pub spec fn Source.declares(self, name: [u8]) -> Bool {
+  if name == "default" { @has_default } else { @declared.has(name) }
+}
+
+pub spec fn Source.has_star(self, path: [u8]) -> Bool {
+  any dependency in @dependencies { dependency.is_star and @spelling(dependency.path) == path }
+}
+
+pub spec fn Source.has_forward(self, path: [u8], name: [u8], alias: [u8]) -> Bool {
+  any forward in @forwards {
+    @spelling(@dependencies[forward.dependency].path) == path
+      and @spelling(forward.name) == name
+      and @spelling(forward.alias) == alias
+  }
+}
+
+// Every string that the earlier source had is still where it was.
+spec fn keeps_strings(before: [u8], after: [u8]) -> Bool {
+  every at: Size {
+    if after_string(before, at) <= before.size {
+      string_in(after, at) == string_in(before, at) and after_string(after, at) <= after.size
+    }
+  }
+}
 
 pub fn Source.new() -> Source { Source {} }
 
-pub inline fn Source.string(self, position: Size) -> Str { string_at(@strings, position) }
+pub inline fn Source.string(self, position: Size) -> Str {
+  claim result == @spelling(position)
+
+  string_at(@strings, position)
+}
 
 pub inline fn Source.path_of(self, dependency: Int) -> Str {
   @string(@dependencies[dependency].path)
 }
 
 pub inline fn Source.declare(edit self, name: Str) {
+  claim every other: Text {
+    @declares(other) == (other == name or (old self).declares(other))
+  }
+
+  claim identical(self, Source { ..old self, has_default: @has_default, declared: @declared })
+
   if is_default(name) { @has_default = true } else { @declared.add(name) }
 }
 
-pub fn Source.add_star(edit self, path: Str) { @dependencies[@add_dependency(path)].is_star = true }
+pub fn Source.add_star(edit self, path: Str) {
+  claim every other: Text {
+    @has_star(other) == (other == path or (old self).has_star(other))
+  }
+
+  claim every from: Text {
+    every name: Text {
+      every alias: Text {
+        @has_forward(from, name, alias) == (old self).has_forward(from, name, alias)
+      }
+    }
+  }
+
+  claim @has_default == old @has_default and identical(@declared, old @declared)
+
+  @dependencies[@add_dependency(path)].is_star = true
+}
 
 pub fn Source.add_forward(edit self, path: Str, name: Str, alias: Str) {
+  claim every from: Text {
+    every a: Text {
+      every b: Text {
+        @has_forward(from, a, b)
+          == ((from == path and a == name and b == alias) or (old self).has_forward(from, a, b))
+      }
+    }
+  }
+
+  claim every other: Text { @has_star(other) == (old self).has_star(other) }
+  claim @has_default == old @has_default and identical(@declared, old @declared)
+
   dependency = @add_dependency(path)
   name_at = @add(name)
   @forwards.push(Forward {
@@ -70,6 +175,14 @@ pub fn Source.add_forward(edit self, path: Str, name: Str, alias: Str) {
 
 // Statements in a row that name the same module share one dependency.
 inline fn Source.add_dependency(edit self, path: Str) -> u32 {
+  claim result < @dependencies.size and @spelling(@dependencies[result].path) == path
+  claim @dependencies == old @dependencies
+    or (@dependencies == old @dependencies + [@dependencies[result]]
+      and not @dependencies[result].is_star)
+  claim keeps_strings(old @strings, @strings)
+  claim @forwards == old @forwards
+  claim @has_default == old @has_default and identical(@declared, old @declared)
+
   if @dependencies.is_empty() or @path_of(@dependencies.size - 1) != path {
     @dependencies.push(Dependency { path: @add(path), key: key_of(path), is_star: false })
   }
@@ -78,13 +191,28 @@ inline fn Source.add_dependency(edit self, path: Str) -> u32 {
 }
 
 inline fn Source.add(edit self, string: Str) -> Size {
+  claim @spelling(result) == string and after_string(@strings, result) <= @strings.size
+  claim keeps_strings(old @strings, @strings)
+  claim identical(self, Source { ..old self, strings: @strings })
+
   position = @strings.size
   add_string(edit @strings, string)
+  prove every at: Size {
+    if after_string(old @strings, at) <= position {
+      string_in(@strings, at) == string_in(old @strings, at)
+        and after_string(@strings, at) <= @strings.size
+    }
+  } by {
+    string_stays(old @strings, @strings, at)
+  }
+
   position
 }
 
 // Empties the source, and keeps its memory for the next module.
 pub fn Source.clear(edit self) {
+  claim identical(self, Source {})
+
   @has_default = false
   @declared.text.clear()
   @declared.count = 0
