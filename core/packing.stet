@@ -56,7 +56,10 @@ pub spec fn after_strings(text: [u8], start: Int, count: Int) -> Int {
 
 // Whether a string is among `count` in a row.
 pub spec fn is_among(text: [u8], start: Int, count: Int, string: [u8]) -> Bool {
-  any k in 0..count { string_in(text, after_strings(text, start, k)) == string }
+  any k in 0..count {
+    at = after_strings(text, start, k)
+    after_string(text, at) <= text.size and string_in(text, at) == string
+  }
 }
 
 pub inline fn add_number(edit text: Text, number: Size) {
@@ -129,15 +132,16 @@ pub inline fn string_at(text: Str, position: Int) -> Str {
 
 // Returns where `wanted` is among the `count` strings that begin at `start`.
 pub inline fn find_string(text: Str, start: Int, count: Int, wanted: Str) -> Int? {
-  claim if result is some(position) { string_in(text, position) == wanted }
-  claim if after_strings(text, start, count) <= text.size {
-    (result is not none) == is_among(text, start, count, wanted)
+  claim if result is some(position) {
+    string_in(text, position) == wanted and after_string(text, position) <= text.size
   }
+
+  claim (result is not none) == is_among(text, start, count, wanted)
 
   var at = start
   for done in 0..count {
     invariant at == after_strings(text, start, done)
-    invariant at > text.size or not is_among(text, start, done, wanted)
+    invariant not is_among(text, start, done, wanted)
 
     position = at
     size = next_number(text, edit at)

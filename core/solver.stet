@@ -91,7 +91,7 @@ fn Job.names_of_group(self, group: [u32], progress: Progress, edit has_default: 
     for position, dependency in member.source.dependencies {
       if not dependency.is_star { continue }
       match member.inputs[position] {
-        :list(_, list) => union.add_from_page(@pages[list.page], list.page, list.start, list.count)
+        :list(_, list) => union.add_from_page(@pages, list.page, list.start, list.count)
         :set(_, set) => if @merged is none or set.total < large_set_size { sets.push(set) }
         :member(target) => match progress.built.get(progress.labels[target]) {
           :list(list) => add_list(list, edit union)
@@ -146,6 +146,8 @@ fn Job.is_supplied(self, member: Member, forward: Forward) -> Bool {
 // them, and leaves that one out of the union.
 fn Job.add_own_names(self, member: read Member, gained: [Size], edit union: Union) -> Bool {
   from self, member
+  proved require union.is_using(@pages)
+  claim union.is_using(@pages)
 
   source = member.source
   var has_default = source.has_default
@@ -162,9 +164,8 @@ fn Job.add_own_names(self, member: read Member, gained: [Size], edit union: Unio
     if member.inputs[forward.dependency] is :list(_, list)
         and forward.alias == forward.name
         and not is_default(name) {
-      page = @pages[list.page]
-      position = finder.find(page.value, list, name) else continue
-      union.add_from_page(page, list.page, position, 1)
+      position = finder.find(@pages[list.page].value, list, name) else continue
+      union.add_from_page(@pages, list.page, position, 1)
     } else if @is_supplied(member, forward) {
       add_alias(source.string(forward.alias), edit has_default, edit union)
     }

@@ -12,9 +12,9 @@ fn page_of(names: [Text]) -> Page {
 // Adds the union of some earlier sets, some names on a page and some loose names, and expects it to
 // agree with a plain Set.
 fn add_union(edit pairs: List<Pair>, earlier: [Int], paged: [Text], loose: [Text]) {
-  page = page_of(paged)
+  pages = [page_of(paged)]
   var union = Union.new(0), model = Set.of(paged + loose)
-  union.add_from_page(page, 0, 6, paged.size)
+  union.add_from_page(pages, 0, 6, paged.size)
   for name in loose { union.add(name) }
   var sets = List<read NameSet>()
   for at in earlier {

@@ -19,6 +19,9 @@ pub type NameList {
   seen: [u64; 4] = [0; 4],  // A bit for each name's hash, so that few names need a search.
 }
   claim after_strings(@text, 0, @count) == @text.size
+  claim every k in 0..@count {
+    after_string(@text, after_strings(@text, 0, k)) <= @text.size
+  }
   claim every k in 0..@count { is_marked(@seen, hash_of(name_in(@text, k))) }
   claim every k in 0..min(@count, max_listed) { not is_among(@text, 0, k, name_in(@text, k)) }
 
@@ -41,7 +44,7 @@ pub fn NameList.new() -> NameList {
 }
 
 pub inline fn NameList.add(edit self, name: Str) {
-  claim every other: Text { @has(other) == (other == name or (old self).has(other)) }
+  claim every other: List<u8> { @has(other) == (other == name or (old self).has(other)) }
   claim old @count <= @count <= old @count + 1
 
   hash = hash_of(name)
@@ -124,7 +127,7 @@ pub inline fn Source.path_of(self, dependency: Int) -> Str {
 }
 
 pub inline fn Source.declare(edit self, name: Str) {
-  claim every other: Text {
+  claim every other: List<u8> {
     @declares(other) == (other == name or (old self).declares(other))
   }
 
@@ -134,13 +137,13 @@ pub inline fn Source.declare(edit self, name: Str) {
 }
 
 pub fn Source.add_star(edit self, path: Str) {
-  claim every other: Text {
+  claim every other: List<u8> {
     @has_star(other) == (other == path or (old self).has_star(other))
   }
 
-  claim every from: Text {
-    every name: Text {
-      every alias: Text {
+  claim every from: List<u8> {
+    every name: List<u8> {
+      every alias: List<u8> {
         @has_forward(from, name, alias) == (old self).has_forward(from, name, alias)
       }
     }
@@ -152,16 +155,16 @@ pub fn Source.add_star(edit self, path: Str) {
 }
 
 pub fn Source.add_forward(edit self, path: Str, name: Str, alias: Str) {
-  claim every from: Text {
-    every a: Text {
-      every b: Text {
+  claim every from: List<u8> {
+    every a: List<u8> {
+      every b: List<u8> {
         @has_forward(from, a, b)
           == ((from == path and a == name and b == alias) or (old self).has_forward(from, a, b))
       }
     }
   }
 
-  claim every other: Text { @has_star(other) == (old self).has_star(other) }
+  claim every other: List<u8> { @has_star(other) == (old self).has_star(other) }
   claim @has_default == old @has_default and identical(@declared, old @declared)
 
   dependency = @add_dependency(path)

@@ -46,12 +46,26 @@ pub proof fn strings_stay(text: [u8], longer: [u8], start: Int, count: Int) {
   decreases max(count, 0)
   claim after_strings(longer, start, count) == after_strings(text, start, count)
   claim every k in 0..count {
-    string_in(longer, after_strings(longer, start, k))
-      == string_in(text, after_strings(text, start, k))
+    after_string(text, after_strings(text, start, k)) <= text.size
+      and after_string(longer, after_strings(longer, start, k)) <= text.size
+      and string_in(longer, after_strings(longer, start, k))
+        == string_in(text, after_strings(text, start, k))
   }
 
   if count > 0 {
     strings_stay(text, longer, start, count - 1)
     string_stays(text, longer, after_strings(text, start, count - 1))
+  }
+}
+
+pub proof fn all_strings_stay(text: [u8], longer: [u8]) {
+  require text.is_prefix_of(longer)
+  claim every at: Size {
+    if after_string(text, at) <= text.size {
+      string_in(longer, at) == string_in(text, at)
+        and after_string(longer, at) == after_string(text, at)
+    }
+  } by {
+    string_stays(text, longer, at)
   }
 }
