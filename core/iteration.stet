@@ -9,8 +9,6 @@ type Wanted {
   filter: List<u64>,  // A bit for each one's hash, since most names that are looked up aren't here.
 }
 
-const default_number: u32 = 0
-
 fn Wanted.new(capacity: Size) -> Wanted { Wanted { filter: List.filled(max(capacity, 8), 0) } }
 
 inline fn Wanted.bit_of(self, name: Str) -> (Int, u64) {
@@ -32,9 +30,7 @@ inline fn Wanted.number_of(self, name: Str) -> u32? {
   if @filter[word] & bit == 0 { none } else { @numbers.get(name) }
 }
 
-// Says that a name is exported by all of a group. For `default`, `holder` is one member instead.
-data Fact { name: u32, holder: u32 }
-
+// A name's holder is a whole group, except that the holder of `default` is one member.
 fn Wanted.fact_about(self, member: u32, name: Str, groups: Components) -> Fact? {
   if is_default(name) { return Fact { name: default_number, holder: member } }
   Fact { name: try @number_of(name), holder: groups.labels[member] }
@@ -66,38 +62,22 @@ fn plainly_declares(source: Source, name: Str) -> Bool {
 }
 
 fn Job.iterate(self, open: [Link], stars: Graph, groups: Components, edit gained: [List<Size>]) {
-  var wanted = Wanted.new(open.size), waiting = Map<Fact, List<Link>>()
-  var waiting_counts = List.filled(open.size + 1, 0)
+  var wanted = Wanted.new(open.size), rules = List<Rule>()
   for link in open {
     name = wanted.add(@members[link.member].source.string(link.forward.name))
     holder = if name == default_number { link.target } else { groups.labels[link.target] }
-    waiting.get_or_insert(Fact { name, holder }, []).push(link)
-    waiting_counts[name] += 1
+    rules.push(Rule { needs: Fact { name, holder }, gives: none })
   }
 
-  // A group remembers only the last name that passed through it, so facts are taken name by name.
-  var news = @first_facts(wanted, groups, gained), next = 0, reached = List<u32>()
-  var last_names = List.filled(groups.count, default_number)
-  news.sort_by_int(fact => Int(fact.name))
-  importers = star_importers(stars, groups)
-  while next < news.size {
-    name = news[next].name
-    reached.push(news[next].holder)
-    next += 1
-    while reached.pop() is some(holder) {
-      if waiting_counts[name] == 0 { continue }
-      if name != default_number {
-        if replace(edit last_names[holder], name) == name { continue }
-        reached.extend(importers[holder])
-      }
+  for at, link in open {
+    alias = @members[link.member].source.string(link.forward.alias)
+    rules[at].gives = wanted.fact_about(link.member, alias, groups)
+  }
 
-      for link in waiting.swap_remove(Fact { name, holder }) else [] {
-        waiting_counts[name] -= 1
-        gained[link.member].push(link.forward.alias)
-        alias = @members[link.member].source.string(link.forward.alias)
-        if wanted.fact_about(link.member, alias, groups) is some(fact) { news.push(fact) }
-      }
-    }
+  first = @first_facts(wanted, groups, gained)
+  fired = Network { first, rules, importers: star_importers(stars, groups) }.fired_rules()
+  for at, link in open {
+    if fired[at] { gained[link.member].push(link.forward.alias) }
   }
 }
 

@@ -10,6 +10,7 @@ import graph { Components, Graph }
 import ./packing { find_string, hash_of, next_string }
 import ./sorted_set { NameSet, Page, Union }
 import ./source { Forward, NameList, Source, is_default, max_listed }
+import ./spread { Fact, Network, Rule, default_number }
 
 // A module's export set. `default` is kept apart, so that `export *` can share the rest as it is.
 pub data Answer { has_default: Bool, others: Others }
