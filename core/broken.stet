@@ -1,0 +1,18 @@
+// The only panics that can come while one of an evaluator's locks is held to edit, where a panic
+// ends the process. Each is something that the proofs of that code take for granted.
+
+pub fn not_entered() -> never {
+  panic("a worker is on the board from its first step to its last")
+}
+
+pub fn stale_wait() -> never { panic("a wait on a cycle is for a module on a parked stack") }
+
+pub fn stale_handle() -> never {
+  panic("a worker only changes a module that it still has claimed")
+}
+
+pub fn unknown_page() -> never { panic("a page's number comes from the shard that has it") }
+
+pub fn too_many() -> never {
+  panic("there are more modules or pages than a u32 can number")
+}
