@@ -2,7 +2,7 @@
 // ends the process. Each is something that the proofs of that code take for granted.
 
 pub fn not_entered() -> never {
-  panic("a worker is on the board from its first step to its last")
+  panic("a worker that takes a step is on the board, and awake")
 }
 
 pub fn stale_wait() -> never { panic("a wait on a cycle is for a module on a parked stack") }
@@ -14,5 +14,5 @@ pub fn stale_handle() -> never {
 pub fn unknown_page() -> never { panic("a page's number comes from the shard that has it") }
 
 pub fn too_many() -> never {
-  panic("there are more modules or pages than a u32 can number")
+  panic("the counts of modules, pages and handovers fit their types")
 }

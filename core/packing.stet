@@ -46,6 +46,15 @@ pub spec fn string_in(text: [u8], at: Int) -> [u8] {
   }
 }
 
+// Whether a number, or a string, can be read at a position with no panic. Ten digits hold any Size.
+pub spec fn holds_number(text: [u8], at: Int) -> Bool {
+  after_number(text, at) <= min(text.size, at + 10)
+}
+
+pub spec fn holds_string(text: [u8], at: Int) -> Bool {
+  holds_number(text, at) and after_string(text, at) <= text.size and is_utf8(string_in(text, at))
+}
+
 // Where `count` strings in a row end.
 pub spec fn after_strings(text: [u8], start: Int, count: Int) -> Int {
   decreases max(count, 0)
@@ -65,6 +74,7 @@ pub spec fn is_among(text: [u8], start: Int, count: Int, string: [u8]) -> Bool {
 pub inline fn add_number(edit text: Text, number: Size) {
   claim (old text).bytes.is_prefix_of(text.bytes)
   claim number_in(text, old text.size) == number and after_number(text, old text.size) == text.size
+  claim holds_number(text, old text.size)
 
   var rest = number
   while rest >= more_digits {
@@ -76,6 +86,7 @@ pub inline fn add_number(edit text: Text, number: Size) {
 
   text.push(Ascii(rest))
   proof digits_read_back(old text, number)
+  prove digits_of(number).size <= 10 by { unfold digits_of(number) 10 }
 }
 
 // Returns the number at a position, and moves past it.
@@ -86,6 +97,8 @@ pub inline fn next_number(text: Str, edit at: Int) -> Int {
   at += 1
   while digit >= more_digits {
     invariant 0 < at <= text.size and digit == text[at - 1]
+    invariant old at < at and scale > 0 and 0 <= number < more_digits * scale
+    invariant at - old at > 10 or scale == 1 << (6 * (at - old at - 1))
     invariant after_number(text, old at) == after_number(text, at - 1)
     invariant number_in(text, old at)
       == if digit < more_digits {
@@ -106,6 +119,7 @@ pub inline fn next_number(text: Str, edit at: Int) -> Int {
 pub inline fn add_string(edit text: Text, string: Str) {
   claim (old text).bytes.is_prefix_of(text.bytes)
   claim string_in(text, old text.size) == string and after_string(text, old text.size) == text.size
+  claim holds_string(text, old text.size)
 
   add_number(edit text, string.size)
   spec sized = text
@@ -119,6 +133,7 @@ pub inline fn next_string(text: Str, edit at: Int) -> Str {
   claim result == string_in(text, old at) and at == after_string(text, old at) and at <= text.size
 
   size = next_number(text, edit at)
+  proof string_is_whole(text, old at)
   at += size
   text[at - size..at]
 }

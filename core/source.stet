@@ -1,8 +1,8 @@
 // What one module says about its exports.
 
 import ./packing {
-  add_string, after_string, after_strings, find_string, hash_of, is_among, string_at, string_in,
-  string_stays, strings_stay,
+  add_string, after_string, after_strings, find_string, hash_of, holds_string, is_among, string_at,
+  string_in, string_stays, strings_stay,
 }
 import ./path_key { Key, key_of }
 
@@ -77,13 +77,11 @@ pub type Source {
   strings: Text = "",
 }
   claim not @declared.has("default")
-  claim every dependency in @dependencies {
-    after_string(@strings, dependency.path) <= @strings.size
-  }
+  claim every dependency in @dependencies { holds_string(@strings, dependency.path) }
   claim every forward in @forwards {
     forward.dependency < @dependencies.size
-      and after_string(@strings, forward.name) <= @strings.size
-      and after_string(@strings, forward.alias) <= @strings.size
+      and holds_string(@strings, forward.name)
+      and holds_string(@strings, forward.alias)
   }
 
 pub spec fn Source.spelling(self, position: Int) -> [u8] { string_in(@strings, position) }
@@ -108,8 +106,8 @@ pub spec fn Source.has_forward(self, path: [u8], name: [u8], alias: [u8]) -> Boo
 // Every string that the earlier source had is still where it was.
 spec fn keeps_strings(before: [u8], after: [u8]) -> Bool {
   every at: Size {
-    if after_string(before, at) <= before.size {
-      string_in(after, at) == string_in(before, at) and after_string(after, at) <= after.size
+    if holds_string(before, at) {
+      string_in(after, at) == string_in(before, at) and holds_string(after, at)
     }
   }
 }
@@ -194,16 +192,15 @@ inline fn Source.add_dependency(edit self, path: Str) -> u32 {
 }
 
 inline fn Source.add(edit self, string: Str) -> Size {
-  claim @spelling(result) == string and after_string(@strings, result) <= @strings.size
+  claim @spelling(result) == string and holds_string(@strings, result)
   claim keeps_strings(old @strings, @strings)
   claim identical(self, Source { ..old self, strings: @strings })
 
   position = @strings.size
   add_string(edit @strings, string)
   prove every at: Size {
-    if after_string(old @strings, at) <= position {
-      string_in(@strings, at) == string_in(old @strings, at)
-        and after_string(@strings, at) <= @strings.size
+    if holds_string(old @strings, at) {
+      string_in(@strings, at) == string_in(old @strings, at) and holds_string(@strings, at)
     }
   } by {
     string_stays(old @strings, @strings, at)

@@ -24,6 +24,24 @@ proof fn digits_read_back(before: [u8], number: Int) {
   }
 }
 
+proof fn number_ends_in_ascii(text: [u8], at: Int) {
+  decreases max(text.size - at, 0)
+  claim after_number(text, at) > text.size or text[after_number(text, at) - 1] < more_digits
+
+  if 0 <= at < text.size { number_ends_in_ascii(text, at + 1) }
+}
+
+proof fn string_is_whole(text: Str, at: Int) {
+  claim if holds_string(text, at) {
+    text.is_boundary(after_number(text, at)) and text.is_boundary(after_string(text, at))
+  }
+
+  if holds_string(text, at) {
+    number_ends_in_ascii(text, at)
+    utf8_match(text, string_in(text, at), after_number(text, at))
+  }
+}
+
 pub proof fn number_stays(text: [u8], longer: [u8], at: Int) {
   require text.is_prefix_of(longer), after_number(text, at) <= text.size
   decreases max(text.size - at, 0)
@@ -37,6 +55,7 @@ pub proof fn string_stays(text: [u8], longer: [u8], at: Int) {
   require text.is_prefix_of(longer), after_string(text, at) <= text.size
   claim string_in(longer, at) == string_in(text, at)
   claim after_string(longer, at) == after_string(text, at)
+  claim holds_string(longer, at) == holds_string(text, at)
 
   number_stays(text, longer, at)
 }
