@@ -11,11 +11,11 @@ part state, worker
 
 import tasks { Notify }
 import ./core/board { Advice, Board }
-import ./core/module_table {
-  Claim, Found, Handle, ModuleTable, Names, Published, Seat, Solved, Visit, WorkerId,
-}
+import ./core/broken { not_entered, stale_handle, stale_wait, too_many, unknown_page }
+import ./core/module_table { Claim, Handle, ModuleTable, Published, Seat, Solved, Visit, WorkerId }
 import ./core/packing { add_string, next_string, string_at }
 import ./core/path_key { Key, key_of, shard_count }
+import ./core/records { Found, Names }
 import ./core/solver { Answer, Job, Member }
 import ./core/sorted_set { NameSet, Page, Union }
 import ./core/source { NameList, Source, max_listed }

@@ -63,6 +63,7 @@ port Evaluator {
   handovers(shard: Int) -> Int
 }
 
+// A panic in a method that edits would end the caller's process, so each says where it could.
 pub Shard is Evaluator {
   fn find(self, _shard: Int, key: Key, path: Str) -> (Found, Notify)? {
     (try @modules.find(key, path), @identity)
@@ -89,19 +90,35 @@ pub Shard is Evaluator {
     abandoned: Claim?,
     upcoming: Key,
   ) -> Visit {
+    claim never panics except [too_many]
+
     @modules.prefetch(upcoming)
     @modules.visit(key, path, claim, abandoned)
   }
 
-  fn watch(edit self, _shard: Int, key: Key, path: Str) -> Claim? { @modules.watch(key, path) }
+  fn watch(edit self, _shard: Int, key: Key, path: Str) -> Claim? {
+    claim never panics
 
-  fn release(edit self, _shard: Int, module: Handle) { @modules.release(module) }
+    @modules.watch(key, path)
+  }
+
+  fn release(edit self, _shard: Int, module: Handle) {
+    claim never panics except [stale_handle]
+
+    @modules.release(module)
+  }
 
   fn keep_source(edit self, _shard: Int, module: Handle, take source: Frozen<Source>) {
+    claim never panics except [stale_handle]
+
     @modules.keep_source(module, source)
   }
 
-  fn share_page(edit self, _shard: Int, number: Int) -> Page { @modules.share_page(number) }
+  fn share_page(edit self, _shard: Int, number: Int) -> Page {
+    claim never panics except [too_many, unknown_page]
+
+    @modules.share_page(number)
+  }
 
   fn publish_list(
     edit self,
@@ -111,6 +128,8 @@ pub Shard is Evaluator {
     names: NameList,
     cycle: Page?,
   ) -> Published {
+    claim never panics except [stale_handle, too_many]
+
     @modules.publish_list(module, has_default, names, cycle)
   }
 
@@ -122,32 +141,52 @@ pub Shard is Evaluator {
     set: NameSet,
     cycle: Page?,
   ) -> Bool {
+    claim never panics except [stale_handle, too_many]
+
     @modules.publish_set(module, has_default, set, cycle)
   }
 
   fn reveal_record(edit self, _shard: Int, module: Handle) -> Bool {
+    claim never panics except [stale_handle]
+
     @modules.reveal_record(module)
   }
 
   fn find_merged(self, _shard: Int, ids: [Int]) -> NameSet? { @merged.get(ids) }
 
   fn keep_merged(edit self, _shard: Int, take ids: List<Int>, take set: NameSet) -> NameSet {
+    claim never panics
+
     @merged.get_or_insert(ids, set)
   }
 
-  fn enter(edit self, _shard: Int, worker: WorkerId) { @board.enter(worker) }
+  fn enter(edit self, _shard: Int, worker: WorkerId) {
+    claim never panics
 
-  fn leave(edit self, _shard: Int, worker: WorkerId) uses tasks { @board.leave(worker) }
+    @board.enter(worker)
+  }
+
+  fn leave(edit self, _shard: Int, worker: WorkerId) uses tasks {
+    claim never panics except [not_entered]
+
+    @board.leave(worker)
+  }
 
   fn note_failure(edit self, _shard: Int, worker: WorkerId, path: Str) {
+    claim never panics
+
     @board.note_failure(worker, path)
   }
 
   fn offer(edit self, _shard: Int, owner: Seat, take source: Frozen<Source>) uses tasks {
+    claim never panics except [not_entered]
+
     @board.offer(owner, source)
   }
 
   fn wake_waiters(edit self, _shard: Int, owner: Seat) uses tasks {
+    claim never panics except [not_entered]
+
     @board.wake_waiters(owner.worker, owner.position)
   }
 
@@ -159,10 +198,16 @@ pub Shard is Evaluator {
     is_confirmed: Bool,
     edit stack: Stack,
   ) -> Advice uses tasks {
+    claim never panics except [not_entered, stale_wait, too_many]
+
     @board.block(worker, claim, is_confirmed, edit stack)
   }
 
-  fn resume(edit self, _shard: Int, worker: WorkerId) -> Stack? { @board.resume(worker) }
+  fn resume(edit self, _shard: Int, worker: WorkerId) -> Stack? {
+    claim never panics except [not_entered]
+
+    @board.resume(worker)
+  }
 
   fn handovers(self, _shard: Int) -> Int { @board.handovers }
 }

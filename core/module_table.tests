@@ -1,3 +1,6 @@
+import sim
+import tasks
+import ./packing { find_string }
 import ./path_key { key_of }
 import ./sorted_set { Union }
 
@@ -82,4 +85,15 @@ test "a page that has been shared doesn't change" {
   _ = table.publish_list(table.start(key_of("b"), "b"), false, source_of(["y"]).declared, none)
   expect table.share_page(list.page) == page
   expect find_string(page.value, list.start, list.count, "x") == list.start
+}
+
+test "a stale handle can't change the module that has its entry now" {
+  sim.allow_panics(1)
+  expect tasks.isolated(() => {
+    var table = ModuleTable.new()
+    stale = table.start(key_of("a"), "a")
+    _ = table.publish_list(stale, false, NameList.new(), none)
+    _ = table.start(key_of("b"), "b")
+    table.release(stale)
+  }) fails tasks.StopReport { reason: :panic, .. }
 }

@@ -88,3 +88,30 @@ pub proof fn all_strings_stay(text: [u8], longer: [u8]) {
     string_stays(text, longer, at)
   }
 }
+
+proof fn number_moves(before: [u8], text: [u8], at: Int) {
+  require after_number(text, at) <= text.size
+  decreases max(text.size - at, 0)
+  claim number_in(before + text, before.size + at) == number_in(text, at)
+  claim after_number(before + text, before.size + at) == before.size + after_number(text, at)
+
+  if text[at] >= more_digits { number_moves(before, text, at + 1) }
+}
+
+// Strings read the same when they're copied to the end of another text.
+pub proof fn strings_move(before: [u8], text: [u8], count: Int) {
+  require after_strings(text, 0, count) <= text.size
+  decreases max(count, 0)
+  claim after_strings(before + text, before.size, count)
+    == before.size + after_strings(text, 0, count)
+  claim every string: List<u8> {
+    is_among(before + text, before.size, count, string) == is_among(text, 0, count, string)
+  }
+
+  if count > 0 {
+    at = after_strings(text, 0, count - 1)
+    strings_move(before, text, count - 1)
+    number_moves(before, text, at)
+    prove string_in(before + text, before.size + at) == string_in(text, at)
+  }
+}
