@@ -56,6 +56,8 @@ pub fn Job.solve(self) -> List<Answer> {
     }
   }
 
+  claim terminates
+
   if @is_alone() { [@solve_alone()] } else { @solve_groups(@star_groups()) }
 }
 
