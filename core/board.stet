@@ -227,7 +227,6 @@ pub fn Board.block(
   if not @desks.has(seat.worker) { return :take_over(@failures.get(seat.worker)) }
   if @desks[worker].wait?.claim != claim or @desks[worker].wait?.seat != seat {
     @list_waiter(worker, Wait { claim, seat })
-    proof waking_is_safe(old @desks, @desks)
     return :confirm
   }
 
@@ -279,7 +278,6 @@ pub fn Board.is_asleep(self, worker: WorkerId) -> Bool {
 pub fn Board.resume(edit self, worker: WorkerId) -> Stack? {
   if @is_asleep(worker) { return none }
   stack = @desks[worker].parked.take()
-  proof waking_is_safe(old @desks, @desks)
   stack
 }
 

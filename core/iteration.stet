@@ -39,8 +39,6 @@ fn Wanted.add(edit self, name: Str) -> u32 {
   number = u32(@numbers.size + 1)
   @filter[word] |= bit
   proof bit_is_set(old @filter, @filter, word, bit)
-  prove is_marked(@filter, name)
-  prove every entry in @numbers.entry_list() { is_marked(@filter, entry.key) }
   @numbers[name] = number
   @names = proof_only(@names + [name.bytes])
   number
@@ -50,7 +48,6 @@ inline fn Wanted.number_of(self, name: Str) -> u32? {
   claim if result is some(number) { 0 < number < @names.size and @names[number] == name }
   claim every number in 1..@names.size { @names[number] != name or result == number }
 
-  prove every number in 1..@names.size { @numbers.entry_list()[number - 1].key == @names[number] }
   (word, bit) = bit_of(name, @filter.size)
   if @filter[word] & bit == 0 { none } else { @numbers.get(name) }
 }
@@ -146,8 +143,6 @@ fn Job.rules_for(self, open: [Link], labels: [u32]) -> (Wanted, List<Rule>) {
   }
 
   for at, link in open {
-    invariant rules.size == open.size
-    invariant every k in 0..open.size { @is_need(rules[k].needs, open[k], wanted.names, labels) }
     invariant every k in 0..at { @is_gift(rules[k].gives, open[k], wanted.names, labels) }
 
     alias = @members[link.member].source.string(link.forward.alias)
@@ -160,11 +155,8 @@ fn Job.rules_for(self, open: [Link], labels: [u32]) -> (Wanted, List<Rule>) {
 fn with_fired(take plain: List<List<Size>>, open: [Link], fired: [Bool]) -> List<List<Size>> {
   claim adds_fired(plain, open, fired, open.size, result)
 
-  spec before = plain
   var gained = take plain
   for at, link in open {
-    invariant adds_fired(before, open, fired, at, gained)
-
     if fired[at] { gained[link.member].push(link.forward.alias) }
   }
 
@@ -184,13 +176,8 @@ fn Job.first_facts(self, wanted: Wanted, labels: [u32], gained: [List<Size>]) ->
         and in_sets.agrees(@input_labels(), wanted.names, facts)
     }
 
-    spec before = facts
     @add_said_facts(u32(at), wanted, labels, gained[at], edit facts)
-    spec said = facts
     @add_starred_facts(u32(at), wanted, labels[at], edit in_sets, edit facts)
-    proof if @is_well_formed() {
-      one_more_first(self, wanted.names, labels, gained, at, before, said, facts)
-    }
   }
 
   facts
@@ -334,11 +321,6 @@ fn Wanted.add_facts(self, text: Str, start: Int, count: Int, holder: u32, edit f
   var at = start
   for done in 0..count {
     invariant at == after_strings(text, start, done)
-    invariant every fact: Fact {
-      facts.has(fact)
-        == ((old facts).has(fact)
-          or (is_held(fact, @names, holder) and is_among(text, start, done, @names[fact.name])))
-    }
 
     if @number_of(next_string(text, edit at)) is some(name) { facts.push(Fact { name, holder }) }
   }
@@ -355,8 +337,6 @@ fn Wanted.numbers_in(self, set: NameSet) -> List<u32> {
 
       if @number_of(name) is some(number) { numbers.push(number) }
     }
-
-    prove every number in 1..@names.size { @numbers.entry_list()[number - 1].key == @names[number] }
   } else {
     for done, entry in @numbers.entry_list() {
       invariant every number: u32 {

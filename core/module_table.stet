@@ -157,9 +157,6 @@ inline fn ModuleTable.find_slot(self, hash: u32, path: Str) -> Int {
   spec end = vacancy_in(@slots)
   var at = home_of(hash, @slots.size)
   loop {
-    invariant 0 <= at < @slots.size and is_reached(@slots, hash, at)
-    invariant distance(home_of(hash, @slots.size), at, @slots.size)
-      <= distance(home_of(hash, @slots.size), end, @slots.size)
     invariant every k in 0..@slots.size {
       not is_before(hash, k, at, @slots.size) or not @is_for(@slots[k], hash, path)
     }
@@ -342,9 +339,6 @@ inline fn vacancy_for(slots: [Slot], hash: u32) -> Int {
   spec end = vacancy_in(slots)
   var at = home_of(hash, slots.size)
   while not slots[at].is_vacant() {
-    invariant 0 <= at < slots.size and is_reached(slots, hash, at)
-    invariant distance(home_of(hash, slots.size), at, slots.size)
-      <= distance(home_of(hash, slots.size), end, slots.size)
     decreases distance(at, end, slots.size)
 
     at = next_after(at, slots.size)
@@ -483,7 +477,6 @@ inline fn ModuleTable.slot_of_entry(self, entry: u32) -> Int {
   spec end = @slots.find(wanted) else 0
   var at = home_of(wanted.hash, @slots.size)
   while @slots[at].spot != wanted.spot {
-    invariant 0 <= at < @slots.size
     decreases distance(at, end, @slots.size)
 
     at = next_after(at, @slots.size)

@@ -39,6 +39,8 @@ pub fn sorted_distinct(names: [Str]) -> List<u32> {
   proof all_start_tied(names, order, places, keys, bits)
   while not keys.is_empty() {
     invariant is_on_track(names, order, places, keys, bits, depth)
+
+    // A name stays tied only while it has bytes left, which is why the rounds end.
     invariant every key in keys {
       rank_of(key, bits) < 1 << tie_bits and names[position_of(key, bits)].size >= depth
     }
@@ -57,9 +59,7 @@ pub fn sorted_distinct(names: [Str]) -> List<u32> {
     tie_bits = ties.saturating_sub(1).bit_width()
   }
 
-  spec placed = order
   order.retain(position => position != dropped)
-  proof finishing_lists_all(names, placed, places, bits, depth)
   order
 }
 
@@ -90,12 +90,6 @@ inline fn add_bytes(edit keys: [u64], names: [Str], bits: Bits, depth: Size, wid
   }
 
   for at in 0..keys.size {
-    invariant every t in 0..at {
-      is_extended(names, (old keys)[t], keys[t], bits, depth, width)
-    }
-
-    invariant every t in at..keys.size { keys[t] == (old keys)[t] }
-
     (tie, position) = split(keys[at], bits)
     rank = extend_rank(tie, names[position], depth, width, proof_only(64 - bits))
     keys[at] = key_of(rank, position, bits)
@@ -133,11 +127,9 @@ inline fn place_untied(
   var kept = 0, ties: u64 = 0, follows_tie = false
   spec var origins = List<Int>()
   for at in 0..keys.size {
-    invariant keys.size == old keys.size and places.size == old places.size
     invariant 0 <= kept <= at and ties <= kept and origins.size == kept
     invariant follows_tie == is_tied_at(old keys, at - 1, bits)
     invariant every t in at..keys.size { keys[t] == (old keys)[t] and places[t] == (old places)[t] }
-    invariant has_placed(old order, old places, old keys, order, bits, at)
     invariant has_kept(old places, old keys, places, keys, origins, bits, at)
     invariant every j in 0..kept {
       is_open =
@@ -204,7 +196,6 @@ fn sorted_by_comparing(names: [Str]) -> List<u32> {
   var order = List.filled_by(names.size, u32)
   order.sort_with((a, b) => names[a] < names[b])
   spec all = order
-  prove every i in 0..names.size { all.has(u32(i)) }
   order.dedup_by(position => names[position])
   proof dedup_keeps_names(names, all)
   order

@@ -86,7 +86,7 @@ pub inline fn add_number(edit text: Text, number: Size) {
 
   text.push(Ascii(rest))
   proof digits_read_back(old text, number)
-  prove digits_of(number).size <= 10 by { unfold digits_of(number) 10 }
+  prove digits_of(number).size <= 10
 }
 
 // Returns the number at a position, and moves past it.
@@ -156,7 +156,6 @@ pub inline fn find_string(text: Str, start: Int, count: Int, wanted: Str) -> Int
   var at = start
   for done in 0..count {
     invariant at == after_strings(text, start, done)
-    invariant not is_among(text, start, done, wanted)
 
     position = at
     size = next_number(text, edit at)

@@ -179,7 +179,6 @@ pub fn Records.share_page(edit self, page: Int) -> Page {
   claim never panics except [too_many, unknown_page]
 
   if page == @pages.size { @seal_page() }
-  proof growing_keeps_all(old self, self)
   @pages.get(page) else unknown_page()
 }
 

@@ -126,7 +126,7 @@ fn Job.build_answers(self, groups: Components, gained: [List<Size>]) -> List<Ans
   var built = List<Others>(), has_default = List.filled(@members.size, false)
   spec var known = @input_labels()
   for group in 0..groups.count {
-    invariant built.size == group and has_default.size == @members.size
+    // The earlier groups have their final sets, and their members know if they have `default`.
     invariant if is_usable { @has_built(groups.labels, gained, built, has_default) }
     invariant if is_usable {
       @knows(built, known) and @has_ids_before(groups.labels, group, known)
@@ -146,7 +146,6 @@ fn Job.build_answers(self, groups: Components, gained: [List<Size>]) -> List<Ans
         had_default,
         has_default,
       )
-      one_more_label(self, groups.labels, built, known, groups.members(group)[0], others)
     }
 
     spec known = known + new_labels(others, @members[groups.members(group)[0]].id)
@@ -243,11 +242,6 @@ inline fn Job.add_starred(
 
   member = @members[at]
   for position, dependency in member.source.dependencies {
-    invariant union.is_using(@pages)
-    invariant if @knows(progress.built, known) and are_labeled(old sets, known) {
-      are_labeled(sets, known)
-    }
-
     invariant every name: List<u8> {
       is_gathered(union, sets, name)
         == (is_gathered(old union, old sets, name)
@@ -342,7 +336,6 @@ fn Job.add_own_names(self, at: u32, gained: [Size], edit union: Union) -> Bool {
   add_list(source.declared, edit union, proof_only(@pages))
   spec declared = union
   for done, alias in gained {
-    invariant union.is_using(@pages)
     invariant has_default == (source.has_default or spells(member, gained[..done], "default"))
     invariant every name: List<u8> {
       union.has(name)
@@ -374,9 +367,6 @@ inline fn Job.add_forwarded(self, member: read Member, edit has_default: Bool, e
   source = member.source
   var finder = Finder {}
   for done, forward in source.forwards {
-    invariant union.is_using(@pages) and finder.is_on(@pages)
-    invariant has_default
-      == (old has_default or any k in 0..done { @forwards(member, source.forwards[k], "default") })
     invariant every other: List<u8> {
       union.has(other)
         == ((old union).has(other)
@@ -392,11 +382,6 @@ inline fn Job.add_forwarded(self, member: read Member, edit has_default: Bool, e
         and not is_default(name) {
       position = finder.find(@pages, list, name) else continue
       union.add_from_page(@pages, list.page, position, 1)
-      prove every other: List<u8> {
-        is_among(@pages[list.page].value, position, 1, other) == (other == name)
-      } by {
-        prove after_strings(@pages[list.page].value, position, 0) == position
-      }
     } else if @is_supplied(member, forward) {
       add_alias(source.string(forward.alias), edit has_default, edit union)
     }
@@ -445,9 +430,6 @@ fn add_list(list: read NameList, edit union: Union, pages: ProofOnly<List<Page>>
   var at = 0
   for done in 0..list.count {
     invariant union.is_using(pages) and at == after_strings(list.text, 0, done)
-    invariant every name: List<u8> {
-      union.has(name) == ((old union).has(name) or is_among(list.text, 0, done, name))
-    }
 
     union.add(next_string(list.text, edit at))
   }

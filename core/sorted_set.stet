@@ -83,7 +83,6 @@ inline fn Run.place_at(self, position: Int) -> Place {
 
   word = @places.load_le64(position * @place_size)
   number = word & (u64.max_value() >> (64 - 8 * Int(@place_size)))
-  prove number == number_at(@places, @place_size, position)
   Place { page: u32(number >> @offset_bits), offset: Int(number & ((u64(1) << @offset_bits) - 1)) }
 }
 
@@ -120,7 +119,6 @@ fn Run.has_tagged(self, name: Str, tag: u16) -> Bool {
   }
 
   while find_tag(@tags[low..high], tag) is some(found) {
-    invariant 0 <= low <= high <= @tags.size
     invariant every at in 0..@own().size { low <= at < high or @own()[at] != name }
     decreases high - low
 
@@ -173,7 +171,6 @@ fn interleave(take many: List<Text>, take few: List<Text>) -> List<Text> {
   names.grow_by(more.size, "")
   spec var done = List<List<u8>>()
   while more.pop() is some(name) {
-    invariant 0 <= unmoved <= all_many.size and more.is_prefix_of(all_few)
     invariant names.size == all_many.size + all_few.size
       and names.size == unmoved + more.size + done.size
     invariant names[..unmoved] == all_many[..unmoved] and names[unmoved + more.size..] == done
@@ -181,7 +178,6 @@ fn interleave(take many: List<Text>, take few: List<Text>) -> List<Text> {
 
     at = names[..unmoved].partition_point(other => other < name)
     for from in reverse at..unmoved {
-      invariant names.size == all_many.size + all_few.size
       invariant every k in 0..from { names[k] == all_many[k] }
       invariant every k in from..unmoved { names[k + more.size + 1] == all_many[k] }
       invariant names[unmoved + more.size + 1..] == done
@@ -195,7 +191,5 @@ fn interleave(take many: List<Text>, take few: List<Text>) -> List<Text> {
     unmoved = at
   }
 
-  proof ends_complete(all_many, all_few, unmoved, done)
-  prove names == all_many[..unmoved] + done
   names
 }

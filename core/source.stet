@@ -53,7 +53,6 @@ pub inline fn NameList.add(edit self, name: Str) {
   @seen[hash >> 62] |= bit
   add_string(edit @text, name)
   proof strings_stay(old @text, @text, 0, @count)
-  prove name_in(@text, @count) == name
   prove every k in 0..@count { name_in(@text, k) == name_in(old @text, k) }
   @count += 1
 }

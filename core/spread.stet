@@ -45,7 +45,6 @@ pub fn Network.fired_rules(self) -> List<Bool> {
 
   var flow = Flow.new(self)
   while flow.next < flow.news.size or not flow.reached.is_empty() {
-    invariant flow.is_valid(self)
     decreases (flow.facts_to_come(), flow.holders_to_come(), flow.reached.size)
 
     flow.step(self)

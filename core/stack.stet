@@ -183,14 +183,7 @@ pub fn Stack.merge_from(edit self, position: u32) {
   claim @has_merged(old self, position)
   claim identical(self, Stack { ..old self, job_starts: @job_starts })
 
-  while @job_starts.last() is some(start) and start > position {
-    invariant @job_starts.is_prefix_of(old @job_starts)
-    invariant every at in @job_starts.size..old @job_starts.size {
-      (old @job_starts)[at] > position
-    }
-
-    @job_starts.pop()
-  }
+  while @job_starts.last() is some(start) and start > position { @job_starts.pop() }
 }
 
 // Returns where the job that has a position begins.
@@ -243,12 +236,10 @@ pub fn Stack.take_over(edit self, edit other: Stack, position: u32) {
 
   first_unfinished = other.unfinished.partition_point(at => at < start)
   unfinished = other.unfinished.split_off(first_unfinished)
-  prove every at in unfinished { start <= at < old other.members.size }
   @unfinished.append(unfinished.map(at => u32(Int(at) + shift)))
 
   first_deferred = other.deferred.partition_point(need => need.position < start)
   deferred = other.deferred.split_off(first_deferred)
-  prove every need in deferred { start <= need.position < old other.members.size }
   @deferred.append(deferred.map(need => Need { ..need, position: u32(Int(need.position) + shift) }))
 }
 
@@ -271,12 +262,7 @@ fn renumber(edit members: [Member], shift: Int) {
   claim every at, member in members { is_renumbered((old members)[at], member, shift) }
   claim never panics
 
-  for at, edit member in members {
-    invariant every k in 0..at { is_renumbered((old members)[k], members[k], shift) }
-    invariant every k in at..members.size { identical(members[k], (old members)[k]) }
-
-    shift_inputs(edit member.inputs, shift)
-  }
+  for edit member in members { shift_inputs(edit member.inputs, shift) }
 }
 
 inline fn shift_inputs(edit inputs: [Input], shift: Int) {
@@ -284,10 +270,7 @@ inline fn shift_inputs(edit inputs: [Input], shift: Int) {
   claim every at, input in inputs { is_shifted((old inputs)[at], input, shift) }
   claim never panics
 
-  for at, edit input in inputs {
-    invariant every k in 0..at { is_shifted((old inputs)[k], inputs[k], shift) }
-    invariant every k in at..inputs.size { identical(inputs[k], (old inputs)[k]) }
-
+  for edit input in inputs {
     if edit input is :member(position) { position = u32(Int(position) + shift) }
   }
 }

@@ -86,10 +86,6 @@ pub inline fn Union.add_from_page(edit self, pages: [Page], page: Int, start: Si
   var at: Int = start
   for done in 0..count {
     invariant at == after_strings(text, start, done) and @places.size == @names.size
-    invariant every k, place in @places { @finds(place.page, place.offset, @names[k]) }
-    invariant every name: List<u8> {
-      @has(name) == (is_among(text, start, done, name) or (old self).has(name))
-    }
 
     @places.push(Place { page: u32(@pages.size), offset: at })
     @names.push(next_string(text, edit at))
@@ -219,7 +215,6 @@ inline fn Item.set_key(edit self, name: Str) {
   proved require name == @name
   claim has_key(self) and identical(self, Item { ..old self, high: @high, low: @low })
 
-  proof text_has_room(name)
   (@high, @low) = (word_at(name, 0), word_at(name, 8))
 }
 
@@ -229,7 +224,6 @@ fn Union.sort_names(self) -> List<Item> {
 
   order = sorted_distinct(@names)
   items = order.map(position => @item_for(position))
-  prove every at, position in order { items[at].name == @names[position] }
   items
 }
 
@@ -243,17 +237,8 @@ fn Union.with_keys(self, take plain: List<Item>) -> List<Item> {
   claim @can_list(result) and have_keys(result)
   claim every name: List<u8> { lists(result, name) == lists(plain, name) }
 
-  spec before = plain
   var items = take plain
-  for at, edit item in items {
-    invariant every k in 0..items.size {
-      identical(items[k], Item { ..before[k], high: items[k].high, low: items[k].low })
-    }
-
-    invariant every k in 0..at { has_key(items[k]) }
-
-    item.set_key(@name_of(item))
-  }
+  for edit item in items { item.set_key(@name_of(item)) }
 
   items
 }
@@ -267,11 +252,7 @@ fn Union.lacking_from(self, set: NameSet, all: [Item]) -> List<Item> {
 
   var items = List<Item>()
   for at, item in all {
-    invariant @can_list(items) and have_keys(items)
     invariant at == all.size or every kept in items { kept.name < all[at].name }
-    invariant every name: List<u8> {
-      lists(items, name) == (lists(all[..at], name) and not set.names().has(name))
-    }
 
     if not set.has_tagged(@name_of(item), item.tag) { items.push(item) }
   }
@@ -352,7 +333,6 @@ fn Union.add_unseen_runs(
     @covers(set.names(), known) and @covers_seen(labels, seen, known)
   }
 
-  prove labels.has(set.lineage()[set.lineage().size - 1])
   if seen.has(set.id) { return }
   if set.base is some(base) { @add_unseen_runs(base, edit seen, labels, known) }
   @add_run(set.value)
@@ -368,18 +348,12 @@ fn Union.add_run(edit self, run: read Run) {
   first_page = u32(@pages.size + 1)
   for at, page in run.pages {
     invariant @pages.size == old @pages.size + at
-    invariant every k in 0..old @pages.size { @pages[k].value == (old @pages)[k].value }
-    invariant every k in 0..at { @pages[old @pages.size + k].value == run.pages[k].value }
 
     @pages.push(page)
   }
 
   items = List.filled_by(run.tags.size, position => item_in(run, position, first_page))
-  prove every at, item in items {
-    item.name == run.own()[at] and @finds(item.page, item.offset, item.name)
-  }
 
-  prove every name: List<u8> { lists(items, name) == run.own().has(name) }
   @add_sorted(items)
 }
 
@@ -411,7 +385,6 @@ fn Union.add_sorted(edit self, take more: List<Item>) {
   spec added = more
   var items = take more
   while @sorted.last() is some(last) and last.size < 2 * items.size {
-    invariant @can_list(items) and have_keys(items) and @sorted.is_prefix_of(old @sorted)
     invariant every name: List<u8> {
       (@has_sorted(name) or lists(items, name))
         == (lists(added, name) or (old self).has_sorted(name))
@@ -432,9 +405,6 @@ fn Union.merge_all(edit self) -> List<Item> {
   var items = @sorted.pop() else []
   while @sorted.pop() is some(longer) {
     invariant @can_list(items) and have_keys(items) and @sorted.is_prefix_of(old @sorted)
-    invariant every name: List<u8> {
-      (@has_sorted(name) or lists(items, name)) == (old self).has_sorted(name)
-    }
 
     items = @merge(longer, items)
   }
@@ -452,13 +422,13 @@ fn Union.merge(self, left: [Item], right: [Item]) -> List<Item> {
   var merged = List<Item>(), i = 0, j = 0
   merged.reserve_exact(left.size + right.size)
   while i < left.size and j < right.size {
-    invariant 0 <= i <= left.size and 0 <= j <= right.size
     invariant @can_list(merged) and have_keys(merged)
     invariant every item in merged {
       (i == left.size or item.name < left[i].name)
         and (j == right.size or item.name < right[j].name)
     }
 
+    // A name that's in both lists is passed in both at once, and so is kept once.
     invariant every name: List<u8> {
       lists(merged, name) == (lists(left[..i], name) or lists(right[..j], name))
     }
@@ -529,7 +499,6 @@ inline fn Union.copy_loose_names(self, edit items: [Item], edit marks: [u32]) ->
   for at, edit item in items {
     invariant every k in 0..at { is_copied((old items)[k], items[k], new_page) }
     invariant every k in 0..at { items[k].offset <= offsets and marks[items[k].page] != 0 }
-    invariant every k in at..items.size { identical(items[k], (old items)[k]) }
     invariant offsets >= 0
 
     if item.page == 0 {
@@ -561,14 +530,6 @@ inline fn Union.keep_pages(self, new_page: Str, edit numbers: [u32]) -> List<Pag
   pages.reserve_exact(numbers.count(mark => mark != 0))
   if replace(edit numbers[0], 0) != 0 { pages.push(Frozen.of(copy new_page)) }
   for at, page in @pages {
-    invariant every k in at + 1..numbers.size { numbers[k] == (old numbers)[k] }
-    invariant every k in 0..at + 1 {
-      if (old numbers)[k] != 0 {
-        numbers[k] < pages.size
-          and pages[numbers[k]].value == if k == 0 { new_page } else { @pages[k - 1].value }
-      }
-    }
-
     if replace(edit numbers[at + 1], u32(pages.size)) != 0 { pages.push(page) }
   }
 

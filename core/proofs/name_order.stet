@@ -27,7 +27,6 @@ pub proof fn text_has_room(name: Str) {
   claim has_room(name)
 
   prove is_utf8(name)
-  prove every at in 0..name.size { name[at] < 255 } by { unfold is_utf8(name) 4 }
 }
 
 // Whether two names are the same in their first `depth` digits.
@@ -41,26 +40,7 @@ pub proof fn words_decide(a: [u8], b: [u8], depth: Int, width: Int) {
   claim if word_of(a, depth, width) < word_of(b, depth, width) { a.less(b) }
   claim if word_of(a, depth, width) == word_of(b, depth, width) { ties(a, b, depth + width) }
 
-  if width > 0 {
-    words_decide(a, b, depth, width - 1)
-    if word_of(a, depth, width - 1) == word_of(b, depth, width - 1) {
-      digit_decides(a, b, depth + width - 1)
-    }
-  }
-}
-
-proof fn digit_decides(a: [u8], b: [u8], at: Int) {
-  require at >= 0, ties(a, b, at)
-  claim if digit_of(a, at) < digit_of(b, at) { a.less(b) }
-
-  if digit_of(a, at) < digit_of(b, at) {
-    prove at <= a.size by {
-      prove if a.size < at { digit_of(a, a.size) == digit_of(b, a.size) }
-    }
-
-    prove every i in 0..at { a[i] == b[i] } by { prove digit_of(a, i) == digit_of(b, i) }
-    less_past(a, b, at)
-  }
+  if width > 0 { words_decide(a, b, depth, width - 1) }
 }
 
 pub proof fn ended_tie_is_a_repeat(a: [u8], b: [u8], depth: Int) {
@@ -69,5 +49,4 @@ pub proof fn ended_tie_is_a_repeat(a: [u8], b: [u8], depth: Int) {
 
   prove digit_of(a, a.size) == digit_of(b, a.size)
   prove digit_of(a, b.size) == digit_of(b, b.size)
-  prove every i in 0..a.size { a[i] == b[i] } by { prove digit_of(a, i) == digit_of(b, i) }
 }

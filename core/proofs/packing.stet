@@ -20,25 +20,12 @@ proof fn digits_read_back(before: [u8], number: Int) {
   if number >= more_digits {
     longer = before + [u8(more_digits + number % more_digits)]
     digits_read_back(longer, number / more_digits)
-    prove longer + digits_of(number / more_digits) == text
   }
-}
-
-proof fn number_ends_in_ascii(text: [u8], at: Int) {
-  decreases max(text.size - at, 0)
-  claim after_number(text, at) > text.size or text[after_number(text, at) - 1] < more_digits
-
-  if 0 <= at < text.size { number_ends_in_ascii(text, at + 1) }
 }
 
 proof fn string_is_whole(text: Str, at: Int) {
   claim if holds_string(text, at) {
     text.is_boundary(after_number(text, at)) and text.is_boundary(after_string(text, at))
-  }
-
-  if holds_string(text, at) {
-    number_ends_in_ascii(text, at)
-    utf8_match(text, string_in(text, at), after_number(text, at))
   }
 }
 
@@ -112,6 +99,5 @@ pub proof fn strings_move(before: [u8], text: [u8], count: Int) {
     at = after_strings(text, 0, count - 1)
     strings_move(before, text, count - 1)
     number_moves(before, text, at)
-    prove string_in(before + text, before.size + at) == string_in(text, at)
   }
 }

@@ -70,7 +70,6 @@ proof fn record_stays(before: Records, after: Records, spot: Spot) {
   }
 
   if before.found_at(spot) is some(found) {
-    unfold before.found_at(spot)
     (text, longer) = (before.text_at(spot.page), after.text_at(spot.page))
     header_stays(text, longer, spot.offset)
     if found.page is not none { strings_stay(text, longer, found.start, found.count) }

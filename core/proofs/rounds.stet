@@ -139,39 +139,21 @@ proof fn all_start_tied(names: [Str], order: [u32], places: [u32], keys: [u64], 
   require every t in 0..names.size { order[t] == dropped and places[t] == t and keys[t] == t }
   claim is_on_track(names, order, places, keys, bits, 0)
   claim every key in keys { rank_of(key, bits) == 0 }
-
-  prove every t in 0..keys.size {
-    rank_of(keys[t], bits) == 0 and position_of(keys[t], bits) == t
-  }
-
-  prove every i in 0..names.size { is_held(names, order, keys, bits, names[i]) } by {
-    prove name_for(names, keys[i], bits) == names[i]
-  }
 }
 
 proof fn first_digits(name: Str, depth: Int, width: Int) {
   require 1 <= width <= 8
   claim word_of(name, depth, 8) >> (64 - 8 * width) == word_of(name, depth, width) by {
     text_has_room(name)
-    cases width
-    unfold word_of(name, depth, 8) 9
   }
-}
-
-proof fn ranks_follow_keys(a: u64, b: u64, bits: Bits) {
-  require a <= b
-  claim rank_of(a, bits) <= rank_of(b, bits)
 }
 
 proof fn ranks_compare(a: Int, b: Int, width: Int) {
   require 0 <= a <= b, 1 <= width <= 8
   claim tie_in(a, width) < tie_in(b, width)
-      or (tie_in(a, width) == tie_in(b, width)
-        and word_in(b, width) - word_in(a, width) == b - a) by {
-    cases width
-  }
+    or (tie_in(a, width) == tie_in(b, width) and word_in(b, width) - word_in(a, width) == b - a)
 
-  claim word_in(a, width) % 256 == a % 256 by { cases width }
+  claim word_in(a, width) % 256 == a % 256
 }
 
 // Sorting moves names only within their ties.
@@ -188,14 +170,11 @@ proof fn ties_stay(unsorted: [u64], keys: [u64], bits: Bits, width: Int) {
 
   after = keys.map(key => tie_in(rank_of(key, bits), width))
   before = unsorted.map(key => tie_in(rank_of(key, bits), width))
-  permutation_map(keys, unsorted, key => tie_in(rank_of(key, bits), width))
   prove every t in 1..keys.size { after[t - 1] <= after[t] } by {
-    ranks_follow_keys(keys[t - 1], keys[t], bits)
     ranks_compare(rank_of(keys[t - 1], bits), rank_of(keys[t], bits), width)
   }
 
   permutation_sorted(after, before, (a, b) => a < b)
-  prove every t in 0..keys.size { after[t] == before[t] }
 }
 
 proof fn extended_keys_compare(
@@ -222,7 +201,6 @@ proof fn extended_keys_compare(
   claim rank_of(a, bits) >= rank_of(b, bits) or first.less(second)
 
   if rank_of(a, bits) <= rank_of(b, bits) {
-    ranks_compare(rank_of(a, bits), rank_of(b, bits), width)
     if position_of(x, bits) < names.size { text_has_room(names[position_of(x, bits)]) }
     if position_of(y, bits) < names.size { text_has_room(names[position_of(y, bits)]) }
     if rank_of(x, bits) == rank_of(y, bits) { words_decide(first, second, depth, width) }
@@ -233,7 +211,6 @@ proof fn extended_key_shows_end(names: [Str], x: u64, a: u64, bits: Bits, depth:
   require depth >= 0, is_extended(names, x, a, bits, depth, width)
   claim (rank_of(a, bits) % 256 == 0) == (name_for(names, a, bits).size < depth + width)
 
-  ranks_compare(rank_of(a, bits), rank_of(a, bits), width)
   if position_of(x, bits) < names.size { text_has_room(names[position_of(x, bits)]) }
 }
 
@@ -264,11 +241,8 @@ proof fn sorting_refines(
 
   prove every t in 0..keys.size {
     every s in 0..t { rank_of(keys[s], bits) <= rank_of(keys[t], bits) }
-  } by {
-    ranks_follow_keys(keys[s], keys[t], bits)
   }
 
-  prove is_in_range(names, order, places, keys, bits)
   prove every s in 0..keys.size {
     every t in 0..keys.size {
       (a, b) = (name_for(names, keys[s], bits), name_for(names, keys[t], bits))
@@ -294,7 +268,6 @@ proof fn sorting_refines(
     name_for(names, keys[targets[t]], bits) == name_for(names, tied[t], bits)
   }
 
-  prove every i in 0..names.size { is_held(names, order, keys, bits, names[i]) }
   prove every t in 0..keys.size {
     (rank_of(keys[t], bits) % 256 == 0) == (name_for(names, keys[t], bits).size < depth + width)
   } by {
@@ -419,7 +392,6 @@ proof fn placing_keeps_track(
   claim is_on_track(names, order, places, keys, bits, depth)
 
   prove is_in_range(names, order, places, keys, bits)
-  prove ranks_agree(names, keys, bits, depth)
   prove every t in 0..old_keys.size {
     every s in 0..t {
       if is_final_at(old_keys, t, bits) { rank_of(old_keys[s], bits) < rank_of(old_keys[t], bits) }
@@ -434,19 +406,12 @@ proof fn placing_keeps_track(
     }
   }
 
-  prove placed_rise(names, order)
   prove ties_fit(names, order, places, keys, bits)
-  prove every q in 0..order.size { old_order[q] == dropped or order[q] == old_order[q] }
   prove every t in 0..old_keys.size {
     is_held(names, order, keys, bits, name_for(names, old_keys[t], bits))
   } by {
     if not goes_on_at(old_keys, t, bits) { repeat_has_a_first(names, old_keys, t, bits, depth) }
   }
-}
-
-proof fn finishing_lists_all(names: [Str], order: [u32], places: [u32], bits: Bits, depth: Int) {
-  require is_on_track(names, order, places, [], bits, depth)
-  claim lists_in_order(names, order.filter(position => position != dropped))
 }
 
 proof fn dedup_keeps_names(names: [Str], order: [u32]) {

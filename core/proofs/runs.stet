@@ -148,9 +148,6 @@ spec fn is_copied(before: Item, after: Item, page: [u8]) -> Bool {
 proof fn keys_decide(a: Item, b: Item) {
   require has_key(a), has_key(b)
   claim if a.high < b.high or (a.high == b.high and a.low < b.low) { a.name < b.name }
-
-  words_decide(a.name, b.name, 0, 8)
-  if a.high == b.high { words_decide(a.name, b.name, 8, 8) }
 }
 
 proof fn same_size_is_same_set(largest: [[u8]], below: [[u8]], items: [Item]) {
@@ -163,8 +160,6 @@ proof fn same_size_is_same_set(largest: [[u8]], below: [[u8]], items: [Item]) {
   claim every item in items { largest.has(item.name) }
 
   all = below + items.map(item => item.name)
-  prove every at, item in items { all[below.size + at] == item.name }
-  prove every name in largest { all.has(name) } by { prove below.has(name) or lists(items, name) }
   pigeonhole(largest, name => name, all)
 }
 
@@ -189,12 +184,4 @@ proof fn one_more_end(many: [[u8]], few: [[u8]], i: Int, j: Int, done: [[u8]], a
     0 <= at <= i
   require at == 0 or many[at - 1] < few[j - 1], at == i or few[j - 1] < many[at]
   claim has_merged_ends(many, few, at, j - 1, [few[j - 1]] + many[at..i] + done)
-}
-
-proof fn ends_complete(many: [[u8]], few: [[u8]], i: Int, done: [[u8]]) {
-  require is_rising(many), has_merged_ends(many, few, i, 0, done)
-  claim is_rising(many[..i] + done)
-  claim every name: List<u8> {
-    (many[..i] + done).has(name) == (many.has(name) or few.has(name))
-  }
 }

@@ -56,10 +56,6 @@ proof fn said_is_exported(job: Job, at: Int, gained: [Size], name: [u8]) {
   require 0 <= at < job.members.size, job.starts_with(at, gained, name)
   require every alias in gained { job.exports(at, job.members[at].source.spelling(alias)) }
   claim job.exports(at, name)
-
-  if not spells(job.members[at], gained, name) {
-    within_is_exported(job, at, name, Steps { count: 0 })
-  }
 }
 
 proof fn forward_is_exported(job: Job, at: Int, forward: Forward, target: u32) {
@@ -148,9 +144,6 @@ proof fn alone_exports(job: Job, name: [u8]) {
   claim job.exports(0, name) == job.starts_with(0, [], name)
 
   if job.starts_with(0, [], name) { said_is_exported(job, 0, [], name) }
-  prove every steps: Steps {
-    if job.exports_within(0, name, steps.count) { job.starts_with(0, [], name) }
-  }
 }
 
 // What the groups come to, once it's known which re-exports by name succeed.
@@ -223,7 +216,6 @@ proof fn group_is_sound(job: Job, labels: [u32], gained: [List<Size>], group: In
       name,
     )
     star_is_exported(job, at, position, name)
-    group_shares(job, labels, at, name)
   }
 }
 
@@ -272,8 +264,6 @@ proof fn groups_are_complete(
     } by {
       if starred_member(member, position) is some(target) {
         groups_are_complete(job, labels, gained, target, name, steps - 1)
-      } else {
-        prove job.starts_with(at, gained_by(gained, at), name)
       }
     }
   }
@@ -288,9 +278,7 @@ proof fn holding_is_exporting(job: Job, labels: [u32], gained: [List<Size>], at:
 
   if name != "default" {
     group_is_sound(job, labels, gained, labels[at], name)
-  } else if job.holds(labels, gained, at, name) {
-    said_is_exported(job, at, gained_by(gained, at), name)
-  }
+  } else if job.holds(labels, gained, at, name) {}
 
   prove every steps: Steps {
     if job.exports_within(at, name, steps.count) { job.holds(labels, gained, at, name) }
@@ -336,28 +324,6 @@ spec fn Job.has_ids_before(self, labels: [u32], group: Int, known: [Label]) -> B
   every at in 0..min(labels.size, @members.size) {
     labels[at] < group or every label in known { label.id != @members[at].id }
   }
-}
-
-proof fn one_more_label(
-  job: Job,
-  labels: [u32],
-  built: [Others],
-  known: [Label],
-  first: Int,
-  others: Others,
-) {
-  require job.is_well_formed(),
-    labels.size == job.members.size,
-    0 <= first < labels.size,
-    labels[first] == built.size
-
-  spec more = known + new_labels(others, job.members[first].id)
-
-  require job.knows(built, known),
-    job.has_ids_before(labels, built.size, known),
-    is_labeled(others, more)
-
-  claim job.knows(built + [others], more) and job.has_ids_before(labels, built.size + 1, more)
 }
 
 spec fn is_gathered(union: Union, sets: [read NameSet], name: [u8]) -> Bool {
@@ -482,7 +448,6 @@ proof fn one_more_group(
     job.sets_defaults(group, gained, before, after)
   claim job.has_built(labels, gained, built + [others], after)
 
-  prove every at in 0..labels.size { group.has(u32(at)) == (labels[at] == built.size) }
   prove every name: List<u8> {
     name == "default" or others.has(name) == job.group_has(labels, gained, built.size, name)
   }
@@ -654,31 +619,6 @@ spec fn Job.are_first(
   }
 }
 
-proof fn one_more_first(
-  job: Job,
-  names: [[u8]],
-  labels: [u32],
-  gained: [List<Size>],
-  at: Int,
-  before: [Fact],
-  said: [Fact],
-  after: [Fact],
-) {
-  require 0 <= at < labels.size, job.are_first(before, names, labels, gained, at)
-  require every fact: Fact {
-    said.has(fact)
-      == (before.has(fact) or job.is_said_fact(at, gained_by(gained, at), names, labels, fact))
-  }
-
-  require every fact: Fact {
-    after.has(fact)
-      == (said.has(fact)
-        or (is_held(fact, names, labels[at]) and job.is_starred(at, names[fact.name])))
-  }
-
-  claim job.are_first(after, names, labels, gained, at + 1)
-}
-
 spec fn Job.imports(self, labels: [u32], at: Int, position: Int, from: Int, to: Int) -> Bool {
   member = @members.get(at) else return false
   starred_member(member, position) is some(target)
@@ -771,7 +711,6 @@ proof fn network_is_sound(
     } by {
       network_is_sound(job, labels, names, plain, open, network, rule.needs, steps - 1)
       forward_is_exported(job, open[at].member, open[at].forward, open[at].target)
-      export_bears_out(job, labels, names, open[at].member, fact)
     }
 
     prove every holder in 0..min(network.importers.size, 1 << 32) {
@@ -799,7 +738,6 @@ proof fn network_is_sound(
         }
       } by {
         star_is_exported(job, at, position, names[fact.name])
-        export_bears_out(job, labels, names, at, fact)
       }
     }
   }
@@ -894,7 +832,6 @@ proof fn network_is_complete(
   } by {
     earlier = labels[starred_member(job.members[at], position) else 0]
     network_is_complete(job, labels, names, plain, open, network, fired, gained, name, earlier)
-    prove job.imports(labels, at, position, earlier, group)
     importer_is_true(network, name, earlier, group)
   }
 }

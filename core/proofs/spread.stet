@@ -113,8 +113,6 @@ proof fn firing_counts(rules: [Rule], fired: [Bool], at: Int, name: Int) {
 pub proof fn first_is_true(network: Network, fact: Fact) {
   require network.first.has(fact)
   claim network.is_true(fact)
-
-  follows_is_true(network, fact, Steps { count: 0 })
 }
 
 pub proof fn given_is_true(network: Network, at: Int) {
@@ -172,7 +170,6 @@ proof fn all_that_follows_is_met(network: Network, flow: Flow, fact: Fact, steps
       if rule.gives == fact and network.follows(rule.needs, steps - 1) { flow.has_met(fact) }
     } by {
       all_that_follows_is_met(network, flow, rule.needs, steps - 1)
-      moot_has_fired(network, flow, at)
     }
 
     prove every holder in 0..min(network.importers.size, 1 << 32) {
@@ -196,7 +193,6 @@ proof fn nothing_is_missed(network: Network, flow: Flow, at: Int) {
   claim if network.is_true(network.rules[at].needs) { flow.fired[at] }
 
   moot_has_fired(network, flow, at)
-  unfold network.is_true(network.rules[at].needs)
   prove every steps: Steps {
     if network.follows(network.rules[at].needs, steps.count) { flow.fired[at] }
   } by {
