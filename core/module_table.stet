@@ -384,7 +384,13 @@ pub fn ModuleTable.publish_list(
   names: NameList,
   cycle: Page?,
 ) -> Published {
-  claim if cycle is not none { @slots == old @slots }
+  // A cycle's record doesn't show until it's revealed, and any other shows at once.
+  claim if cycle is none {
+    @pending.get(module.entry)?.is_used == false
+  } else {
+    @slots == old @slots
+  }
+
   claim any found: Found {
     @has_published(old self, module, found)
       and found.has_default == has_default
@@ -419,7 +425,13 @@ pub fn ModuleTable.publish_set(
   set: NameSet,
   cycle: Page?,
 ) -> Bool {
-  claim if cycle is not none { @slots == old @slots }
+  // A cycle's record doesn't show until it's revealed, and any other shows at once.
+  claim if cycle is none {
+    @pending.get(module.entry)?.is_used == false
+  } else {
+    @slots == old @slots
+  }
+
   claim any found: Found {
     @has_published(old self, module, found)
       and found.has_default == has_default
@@ -449,6 +461,7 @@ spec fn ModuleTable.has_published(self, before: ModuleTable, module: Handle, fou
 pub inline fn ModuleTable.reveal_record(edit self, module: Handle) -> Bool {
   claim identical(@records, old @records) and module.entry < old @pending.size
   claim result == (old @pending)[module.entry].is_awaited
+  claim @pending.get(module.entry)?.is_used == false
   claim (old @pending)[module.entry].staged is some(spot)
     and @slots.has(Slot { hash: (old @pending)[module.entry].hash, spot })
   claim never panics except [stale_handle]

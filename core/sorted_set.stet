@@ -6,7 +6,7 @@
 
 part union, proofs/runs
 
-import ./name_sort { has_room, sorted_distinct, text_has_room, word_at, word_of, words_decide }
+import ./name_sort { has_room, sorted_distinct, word_at, word_of }
 import ./packing {
   add_string, after_string, after_strings, hash_of, is_among, next_string, string_at, string_in,
   all_strings_stay,
