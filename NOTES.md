@@ -4,6 +4,7 @@
 - **What is a re-export?** SPEC.md doesn't say, so these are JavaScript's two kinds: `export * from`, which passes on every name but `default`, and `export { name as alias } from`. Is another language's kind needed?
 - **Is a name exported if the module that it's re-exported from lacks it?** No, since the smallest set leaves it out. JavaScript lists such a name, and reports an error when it links.
 - **Is a name exported if two `export *` lines supply it from different declarations?** Yes. A set holds only names, so finding that one is ambiguous is left to the linker.
+- **Does "quickly" cover many large sets that all differ?** Each is stored as it settles, so 40 layers of `export *` take seconds (README.md, Speed). Mending that needs another design for sets, such as merging one only when it's read, which would slow other projects.
 
 ## Rules that must always hold
 1. A module exports exactly the names that its declarations and re-exports force it to, whichever threads took part.

@@ -73,7 +73,9 @@ bench/overlaps.stet has large sets meet by `export *`, on one thread with instan
 | Project | Time | Memory |
 |-|-:|-:|
 | 2,000 modules that each take the same two libraries of 10,000 names | 0.01 s | 5 MB |
-| 40 layers of 100 modules, which each declare 10 names and take three of the layer below | 5.8 s | 390 MB |
+| 40 layers of 100 modules, which each declare 10 names and take three of the layer below | 6 to 7 s | 390 MB |
+
+The layers took 60 ms and 45 MB when sets were bits for numbered names, which made the monorepo more than three times as slow.
 
 - Modules are spread over 127 locks by their folder, which is the path up to its last `/`. If most are in one folder, threads gain little unless a load takes more than a few microseconds.
 - A thread that's blocked works on modules that its own module needs, and otherwise sleeps. In a ring or a chain there are none, since each module is only discovered by loading the one before it.
@@ -83,21 +85,40 @@ bench/overlaps.stet has large sets meet by `export *`, on one thread with instan
 package.counts has branch counts, which make callers' builds about 4% faster. After changing the busiest code, take them again with `stet build bench/builds.stet --profile --for-package -- tmp/builds builds=2`.
 
 ## What's checked
-Nothing is proved. The rules in NOTES.md are tested:
-- **The smallest sets.** Random projects are compared with a plain model, from one caller, from tasks, and from simulated threads in many orders.
-- **Merging only real cycles, publishing them whole, doing work once, never hanging, and not waiting for unrelated work.** Workers are run through every order of two threads' steps on every graph of three modules, and through random orders of five threads on nine. Each step is judged against the plain graph, and threads give up or fail partway.
-- **Failures, panics and cancels** have tests with several callers at once.
-- **Real threads** run small monorepos in test/monorepos.stet, which compares every answer with a plain model's while some loads fail, and checks the full benchmark by a checksum. test/real_threads.stet checks how many names each module has in the odder projects.
-- **The example above** is built in a project of its own, with only `may use tasks`, by test/as_a_package.sh.
+The proofs are each about one part: one job, one stack, the board or one shard. How workers put those parts together across locks is only tested, so none of the rules in NOTES.md is proved for a whole run.
 
-Indexes and sums that the compiler can't show to be safe are checked at run time. If one failed under one of the evaluator's locks, it would end the process.
+| Rule | Proved | Only tested |
+|-|-|-|
+| 1. The smallest sets | A module keeps the statements that its loader recorded. Solving a job ends, and gives each member exactly the names that some chain of statements leads to, given its settled inputs. That covers the packed strings, the sort, merged runs and the iteration. A shard stores those names, and its `has` reads them back. | That a worker gives a job the right inputs, and what's assumed below. `Exports.count()` and `names()`, though a large set's own size and sorted list are proved. |
+| 2. No early answer, and none changes | No job is solved while one of its needs is unvisited or put aside, which is checked on every solve. Publishing a cycle's record doesn't reveal it. Once a shard has revealed an answer, it keeps giving the same one. | That all of a cycle's records are staged before the first is revealed, and that readers ask the cycle's first module. |
+| 3. Only real cycles are merged | Closing a cycle merges the jobs from the needed module up, and no others. Taking over a stack's jobs loses and repeats no module, and leaves its lower jobs. | That those jobs really depend on each other. |
+| 4. Every request ends | Workers never sleep in a circle. Each sleeper is listed with a worker that's still there, and ending that worker's waits marks it as awake. | That owners announce what has settled, that the wake arrives, and that a woken worker gets further. |
+| 5. Nothing is loaded twice | A shard has each path once, never forgets that it was loaded, never asks for it again, and doesn't give away a claim unless told that it's abandoned. | That a path always goes to the same shard, that workers report each load, and that nothing is solved twice. |
+| 6. A slow module holds up only its dependents | A lead that's taken from a worker is never from below the position that's asked for. | The rest. |
+| 7. Failures, panics and cancels | Nobody is left asleep for a worker that has left the board. | That a worker always leaves, and the rest. |
+
+The proof of rule 1 assumes three things, which core/meaning.stet states: that ids tell sets and modules apart, that a shared union of large sets is the one for that module, and that std's search for strongly connected components is right.
+
+**Panics.** A panic in a method that edits under a lock would end the process. Those methods are proved to panic only through the five functions in core/broken.stet. Four are checks that a worker has kept to the protocol, which is only tested, and the fifth is a limit of about four billion modules or pages in a shard. Elsewhere, indexes and sums that the compiler can't show to be safe are checked at run time, and one that failed would be an ordinary panic in the caller.
+
+`stet add` counts guards and loops without using the claims, so it still reports about 150 guards and 7 loops. Each of those loops is proved to end. `stet prove deps` proves the package again in your project, in about two minutes, and your own first `stet prove` spends about a minute on it.
+
+**Tests.**
+- Random projects are compared with a plain model, from one caller, from tasks, and from simulated threads in many orders.
+- Workers are run through every order of two threads' steps on every graph of three modules, and through random orders of five threads on nine, across several shards. Each step is judged against the plain graph. Threads give up or fail partway, even between two of a cycle's records.
+- Failures, panics and cancels have tests with several callers at once. Others check the turns that a caller offers, and that it starts no load or solve after a cancel.
+- On real threads, test/rules_on_threads.stet checks each module's names and cycle, that no answer shows early and that nothing is loaded twice, while requests fail, panic and are canceled.
+- test/monorepos.stet compares small monorepos with a plain model on real threads, and checks the full benchmark by a checksum. test/real_threads.stet checks how many names each module has in the odder projects, and test/overlaps.stet limits the memory of the large sets.
+- test/as_a_package.sh builds the example above in a project of its own, with only `may use tasks`.
 
 ## The code
-reexports.stet has the calls, module.stet what a loader records, worker.stet the steps of one call, and state.stet all that's under the locks. The rest is in core/.
+reexports.stet has the calls, module.stet what a loader records, worker.stet the steps of one call, and state.stet all that's under the locks. The rest is in core/, and its lemmas are in core/proofs/. `stet doc FILE --code` prints a file without its proofs.
 
 | Files | What they have |
 |-|-|
-| path_key, module_table | Which shard has a module, and that shard's claims and answers |
+| path_key, module_table, records | Which shard has a module, and that shard's claims and answers |
 | stack, board | One worker's jobs, and the waits and handovers between workers |
-| source, solver, iteration | A module's statements, and solving a job |
+| source, solver, iteration, spread | A module's statements, and solving a job |
+| meaning | What a job's answers have to be |
 | sorted_set, union, name_sort, packing | Sets of names, and the text that they share |
+| broken | The only panics that can come while editing under a lock |
