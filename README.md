@@ -75,7 +75,7 @@ bench/overlaps.stet has large sets meet by `export *`, on one thread with instan
 | 2,000 modules that each take the same two libraries of 10,000 names | 0.01 s | 5 MB |
 | 40 layers of 100 modules, which each declare 10 names and take three of the layer below | 6 to 7 s | 390 MB |
 
-The layers took 60 ms and 45 MB when sets were bits for numbered names, which made the monorepo more than three times as slow.
+The layers took 60 ms and 45 MB when sets were bits for numbered names, in a design that took over three times as long on the monorepo with four threads.
 
 - Modules are spread over 127 locks by their folder, which is the path up to its last `/`. If most are in one folder, threads gain little unless a load takes more than a few microseconds.
 - A thread that's blocked works on modules that its own module needs, and otherwise sleeps. In a ring or a chain there are none, since each module is only discovered by loading the one before it.

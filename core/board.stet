@@ -7,6 +7,7 @@
 
 part proofs/waits
 
+import cost
 import ./broken { not_entered, stale_wait, too_many }
 import ./module_table { Claim, Seat, WorkerId }
 import ./source { Source }
@@ -164,6 +165,8 @@ pub fn Board.wake_waiters(edit self, owner: WorkerId, position: u32) {
 
   claim only_wakes(old @desks, @desks)
   claim never panics except [not_entered]
+  claim terminates
+  claim cost.wait_time() <= 0s
 
   if not @desks.has(owner) { not_entered() }
   while @desks[owner].waiters.last() is some(waiter) and waiter.position >= position {
@@ -196,6 +199,8 @@ fn Board.wake_helper(edit self, owner: WorkerId) {
   proved require @desks.has(owner)
   claim only_wakes(old @desks, @desks)
   claim never panics
+  claim terminates
+  claim cost.wait_time() <= 0s
 
   while @desks[owner].helpers.pop() is some(helper) {
     invariant only_wakes(old @desks, @desks) and @desks.has(owner) and are_listed(@desks)
