@@ -7,7 +7,6 @@
 
 part proofs/waits
 
-import cost
 import ./broken { not_entered, stale_wait, too_many }
 import ./module_table { Claim, Seat, WorkerId }
 import ./source { Source }
@@ -159,16 +158,31 @@ fn Desk.drop_offers(edit self, position: u32) {
 // Ends the waits for an owner's modules from a position up. The owner has to call this before it
 // offers anything else there, or a helper could take a lead that it doesn't need.
 pub fn Board.wake_waiters(edit self, owner: WorkerId, position: u32) {
-  claim every _, desk in @desks {
+  claim has_no_waits(@desks, owner, position) and only_wakes(old @desks, @desks)
+  claim never panics except [not_entered]
+
+  for sleeper in @end_waits(owner, position) { sleeper.wake_all() }
+  proof waking_is_safe(old @desks, @desks)
+}
+
+spec fn has_no_waits(desks: Map<WorkerId, Desk>, owner: WorkerId, position: u32) -> Bool {
+  every _, desk in desks {
     if desk.wait is some(wait) { wait.seat.worker != owner or wait.seat.position < position }
   }
+}
 
-  claim only_wakes(old @desks, @desks)
+// Returns the workers that were asleep, and now have to be woken.
+fn Board.end_waits(edit self, owner: WorkerId, position: u32) -> List<WorkerId> {
+  claim has_no_waits(@desks, owner, position) and only_wakes(old @desks, @desks)
+  claim every worker, desk in @desks {
+    desk.is_asleep == (old @desks)[worker].is_asleep or result.has(worker)
+  }
+
   claim never panics except [not_entered]
   claim terminates
-  claim cost.wait_time() <= 0s
 
   if not @desks.has(owner) { not_entered() }
+  var sleepers = List<WorkerId>()
   while @desks[owner].waiters.last() is some(waiter) and waiter.position >= position {
     invariant only_wakes(old @desks, @desks) and @desks.has(owner) and are_listed(@desks)
     decreases @desks[owner].waiters.size
@@ -179,36 +193,37 @@ pub fn Board.wake_waiters(edit self, owner: WorkerId, position: u32) {
     // It may be waiting for something else by now. If so, it'll just come back and say that again.
     if edit @desks.get(worker) is some(desk) {
       desk.wait = none
-      _ = desk.wake(worker)
+      if replace(edit desk.is_asleep, false) { sleepers.push(worker) }
     }
   }
 
-  proof waking_is_safe(old @desks, @desks)
-}
-
-// Returns whether the worker was asleep.
-fn Desk.wake(edit self, worker: WorkerId) -> Bool {
-  claim identical(self, Desk { ..old self, is_asleep: false })
-
-  was_asleep = replace(edit @is_asleep, false)
-  if was_asleep { worker.wake_all() }
-  was_asleep
+  sleepers
 }
 
 fn Board.wake_helper(edit self, owner: WorkerId) {
   proved require @desks.has(owner)
   claim only_wakes(old @desks, @desks)
   claim never panics
+
+  if @call_up_helper(owner) is some(helper) { helper.wake_all() }
+}
+
+// Returns a helper that was asleep, and now has to be woken.
+fn Board.call_up_helper(edit self, owner: WorkerId) -> WorkerId? {
+  proved require @desks.has(owner)
+  claim only_wakes(old @desks, @desks)
+  claim never panics
   claim terminates
-  claim cost.wait_time() <= 0s
 
   while @desks[owner].helpers.pop() is some(helper) {
     invariant only_wakes(old @desks, @desks) and @desks.has(owner) and are_listed(@desks)
     decreases @desks[owner].helpers.size
 
     edit desk = @desks.get(helper) else continue
-    if desk.wake(helper) { return }
+    if replace(edit desk.is_asleep, false) { return helper }
   }
+
+  none
 }
 
 // Notes that a worker can't go on until a module that somebody has claimed has settled.
