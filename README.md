@@ -44,7 +44,7 @@ fn main() {
 - Paths are compared byte for byte, so resolve each to one spelling before you record it.
 - `load` runs with no lock held, and may wait. It mustn't call `exports_of` or `settle` on the same evaluator, which could hang.
 - If `load` fails, the call fails with that failure, and the next caller who needs the module tries it again. A canceled call fails with `Canceled`.
-- An evaluator never forgets an answer, so make a new one when files change.
+- An evaluator never forgets an answer, so make a new one when files change. It can't be copied.
 
 demo/main.stet reads a small JavaScript project. Build it with `stet build demo/main.stet -o tmp/demo`.
 
@@ -109,7 +109,7 @@ The proof of rule 1 assumes three things, which core/meaning.stet states: that i
 - Failures, panics and cancels have tests with several callers at once. Others check the turns that a caller offers, and that it starts no load or solve after a cancel.
 - On real threads, test/rules_on_threads.stet checks each module's names and cycle, that no answer shows early and that nothing is loaded twice, while requests fail, panic and are canceled.
 - test/monorepos.stet compares small monorepos with a plain model on real threads, and checks the full benchmark by a checksum. test/real_threads.stet checks how many names each module has in the odder projects, and test/overlaps.stet limits the memory of the large sets.
-- test/as_a_package.sh builds the example above in a project of its own, with only `may use tasks`.
+- test/as_a_package.sh builds the example above in a project of its own, with only `may use tasks`, and test/copied_evaluator.sh checks that a copy is refused there.
 
 ## The code
 reexports.stet has the calls, module.stet what a loader records, worker.stet the steps of one call, and state.stet all that's under the locks. The rest is in core/, and its lemmas are in core/proofs/. `stet doc FILE --code` prints a file without its proofs.

@@ -125,7 +125,7 @@ fn World.advance(
   goals = thread.goals.map(path_of)
   var shards = List<Shard>()
   for modules in take replace(edit @tables, []) {
-    shards.push(Shard { identity: thread.worker.id, modules, board: Board.new() })
+    shards.push(Shard { identity: Identity { key: thread.worker.id }, modules, board: Board.new() })
   }
 
   swap(edit @board, edit shards[board_shard].board)

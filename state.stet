@@ -8,16 +8,24 @@ part of reexports
 // Only this shard's board and merged sets are used.
 const board_shard = 0
 
+// Tells one evaluator from every other. It's unique so that an evaluator can't be copied, since
+// the two would then read each other's Exports. Nothing waits on the key.
+unique type Identity { key: Notify }
+
 pub locked type Shard {
-  identity: Notify,  // Nothing waits on this. It only differs from every other evaluator's.
+  identity: Identity,
   modules: ModuleTable,
   board: Board,
   merged: Map<List<Int>, NameSet> = Map(),  // Unions of large sets, by those sets' sorted ids.
 }
 
 fn new_shards(count: Size) -> List<Shard> {
-  identity = Notify.new()
-  List.filled_by(count, _ => Shard { identity, modules: ModuleTable.new(), board: Board.new() })
+  key = Notify.new()
+  List.filled_by(count, _ => Shard {
+    identity: Identity { key },
+    modules: ModuleTable.new(),
+    board: Board.new(),
+  })
 }
 
 // Other packages can provide this port, but can't call it. Each operation's first argument picks
@@ -66,19 +74,19 @@ port Evaluator {
 // A panic in a method that edits would end the caller's process, so each says where it could.
 pub Shard is Evaluator {
   fn find(self, _shard: Int, key: Key, path: Str) -> (Found, Notify)? {
-    (try @modules.find(key, path), @identity)
+    (try @modules.find(key, path), @identity.key)
   }
 
   fn find_solved(self, _shard: Int, key: Key, path: Str) -> (Solved, Notify)? {
-    (try @modules.find_solved(key, path), @identity)
+    (try @modules.find_solved(key, path), @identity.key)
   }
 
   fn has(self, _shard: Int, identity: Notify, found: Found, name: Str) -> Bool? {
-    if identity != @identity { none } else { @modules.has(found, name) }
+    if identity != @identity.key { none } else { @modules.has(found, name) }
   }
 
   fn names(self, _shard: Int, identity: Notify, found: Found) -> Names? {
-    if identity != @identity { none } else { @modules.names(found) }
+    if identity != @identity.key { none } else { @modules.names(found) }
   }
 
   fn visit(

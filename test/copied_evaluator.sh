@@ -42,4 +42,4 @@ if stet build main.stet --dev -o example > build.log 2>&1; then
   exit 1
 fi
 
-grep -q 'unique' build.log
+grep -q "can't be copied" build.log
