@@ -51,6 +51,26 @@ test "a request for a broken cycle tries the module that failed, and doesn't go 
   expect reexports.Evaluator.visit.calls.size <= 4 * 50
 }
 
+// Has some callers share out requests that all depend on "lost", which takes a second to fail.
+fn ask_for_broken(project: Project, paths: [Text], callers: Int) {
+  _ = tasks.map(paths, max_tasks: callers, path => {
+    expect exports_of(path, (file, edit module) => {
+      if file == "lost" { _ = tasks.sleep(1s) }
+      project.load(file, edit module)
+    }) fails Missing { path: "lost" }
+  })
+}
+
+test "two callers who need a broken barrel don't go through it for each request" {
+  leaves = List.filled_by(100, n => "leaf{n}")
+  entries = List.filled_by(100, n => "entry{n}")
+  var broken = Project.of([("barrel", (leaves + ["lost"]).map(path => :star(path)))])
+  for leaf in leaves { broken.files[leaf] = [] }
+  for entry in entries { broken.files[entry] = [:star("barrel")] }
+  ask_for_broken(broken, entries, 2)
+  expect reexports.Evaluator.visit.calls.size <= 20 * 100
+}
+
 test "what a loader recorded before it failed is forgotten" {
   expect exports_of("a", (_, edit module) => {
     module.declare("half")
