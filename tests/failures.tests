@@ -71,6 +71,21 @@ test "two callers who need a broken barrel don't go through it for each request"
   expect reexports.Evaluator.visit.calls.size <= 20 * 100
 }
 
+test "a request that fails costs only a few visits, whatever the project and the callers" {
+  (seed, callers) = (each(0..10), each(1..=4))
+  var broken = Project.random(seed, 200)
+  modules = broken.files.keys()
+  broken.files[modules[17 * seed]].push(:star("lost"))
+  broken.files["index"] = modules.map(path => :star(path))
+  entries = List.filled_by(100, n => "entry{n}")
+  for entry in entries { broken.files[entry] = [:star("index")] }
+  ask_for_broken(broken, entries, callers)
+
+  // Each failure wakes all the callers who were waiting for that load.
+  statements = broken.files.values().sum(file => file.size)
+  expect reexports.Evaluator.visit.calls.size <= 3 * statements + 4 * callers * entries.size
+}
+
 test "what a loader recorded before it failed is forgotten" {
   expect exports_of("a", (_, edit module) => {
     module.declare("half")
