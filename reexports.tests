@@ -74,7 +74,7 @@ fn Thread.top_job(self) -> List<ModuleId> {
 // Clears what no later step reads, so that worlds which will behave alike are equal.
 fn Thread.forget_what_is_spent(edit self) {
   if @step is :done { @worker = Worker { id: @worker.id, stack: Stack.new() } }
-  if @step is not (:load(_) | :block(_, _) | :confirm(_) | :follow_lead) {
+  if @step is not (:load(_) | :block(_, _) | :confirm(_) | :follow_lead | :retry) {
     @worker.target = :goal(0)
   }
 }
@@ -294,6 +294,21 @@ test "any order of five threads follows the rules" (seed: u32) {
 
     expect world.threads.all(thread => thread.step is :done)
   }
+}
+
+// One failure leads to another here, and a thread can meet the claims of several that have left.
+test "eight threads whose loads often fail follow the rules" (seed: u32) {
+  var rng = random.new(Int(seed))
+  project = Project.new(List.filled_by(module_count, _ => random_modules(edit rng, 3)))
+  requests = List.filled_by(8, _ => random_modules(edit rng, 2))
+  var world = World.new(project, requests, 1 + rng.below(module_count + 1))
+  for step in 0..4000 {
+    at = rng.below(min(2 + step / 20, 8))  // The threads start one after another.
+    is_loading = world.threads[at].step is :load(_)
+    world.advance(project, at, load_fails: is_loading and rng.chance(0.3))
+  }
+
+  expect world.threads.all(thread => thread.step is :done)
 }
 
 fn random_modules(edit rng: random.Rng, max_count: Int) -> List<ModuleId> {

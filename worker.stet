@@ -9,6 +9,7 @@ part of reexports
 type Step =
   | choose  // Visit what the top job needs next, or with no job, a goal.
   | follow_lead
+  | retry         // Visit a module that failed to load, before taking over any that need it.
   | load(Handle)  // The caller loads `path()`, and then calls `finish_load` or `fail_load`.
   | offer         // Let others help with the top module's dependencies.
   | solve
@@ -20,8 +21,8 @@ type Step =
   | sleep  // The caller calls `resume` until it returns true, and waits on `id` between.
   | done
 
-// The module that's being visited.
-type Target = need(Need) | goal(Size) | lead(Text)
+// The module that's being visited. A failure has the claim that its last owner left behind.
+type Target = need(Need) | goal(Size) | lead(Text) | failure(Text, Claim)
 
 type Worker {
   id: WorkerId,
@@ -44,6 +45,7 @@ inline fn Worker.take_step(edit self, step: Step, goals: [Text]) -> Step {
   match step {
     :choose => @choose(goals)
     :follow_lead => @follow_lead(goals)
+    :retry => @retry(goals)
     :offer => @offer()
     :solve => @solve()
     :stage_next(cycle) => @stage_next(cycle)
@@ -66,7 +68,7 @@ inline fn Worker.path(self, goals: [Text]) -> Str {
   match @target {
     :need(need) => @stack.path_of(need)
     :goal(goal) => goals[goal]
-    :lead(path) => path
+    :lead(path) | :failure(path, _) => path
   }
 }
 
@@ -122,6 +124,25 @@ fn Worker.follow_lead(edit self, goals: [Text]) -> Step {
     :loaded(module, source) => @start_job(module, source, goals)
     :staged(module, source, cycle) => @take_up_staged(module, source, cycle, goals)
   }
+}
+
+// If another worker is trying the module already, this one waits. Taking over what needs the module
+// would mean visiting all of that again, for each request that fails.
+fn Worker.retry(edit self, goals: [Text]) -> Step {
+  match @visit_path(@path(goals)) {
+    :busy(claim) if not @stack.holds(claim) => :block(claim, false)
+    :settled(_) | :busy(_) => @pass_failure()
+    :unloaded(module) => :load(module)
+    :loaded(module, source) => @start_job(module, source, goals)
+    :staged(module, source, cycle) => @take_up_staged(module, source, cycle, goals)
+  }
+}
+
+// The module that failed has settled or is on this stack, so what needs it can be taken over.
+fn Worker.pass_failure(edit self) -> Step {
+  :failure(_, left_behind) = @target else panic("a failure is being retried")
+  @abandoned = left_behind
+  :choose
 }
 
 fn Worker.visit_path(self, path: Str) -> Visit {
@@ -184,19 +205,27 @@ fn Worker.offer(self) -> Step {
 
 fn Worker.block(edit self, claim: Claim, is_confirmed: Bool, goals: [Text]) -> Step {
   match Evaluator.block(board_shard, @id, claim, is_confirmed, edit @stack) {
+    :own(_) if @target is :failure(_, _) => @pass_failure()
     :own(position) => {
       :need(need) = @target else panic("a worker that owns a module has a job")
       @stack.close_cycle(need, position)
       :choose
     }
     :take_over(failed) => {
-      @abandoned = claim
-
       // The module may have settled before its owner failed, and then doesn't depend on that.
-      if failed is some(lead) and @confirm(claim, goals) { @go_to(lead) } else { :choose }
+      if failed is some(path) and @confirm(claim, goals) {
+        @target = :failure(path, claim)
+        return :retry
+      }
+
+      @abandoned = claim
+      :choose
     }
     :confirm => :confirm(claim)
-    :help(lead) => @go_to(lead)
+    :help(lead) => {
+      @target = :lead(lead)
+      :follow_lead
+    }
     :sleep => :sleep
   }
 }
@@ -206,11 +235,6 @@ fn Worker.confirm(self, claim: Claim, goals: [Text]) -> Bool {
   path = @path(goals)
   key = key_of(path)
   Evaluator.watch(key.shard, key, path) == claim
-}
-
-fn Worker.go_to(edit self, take lead: Text) -> Step {
-  @target = :lead(lead)
-  :follow_lead
 }
 
 // Ends a `sleep` step if the worker has been woken. Its next step is then `choose`.
