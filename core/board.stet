@@ -301,6 +301,9 @@ pub fn Board.resume(edit self, worker: WorkerId) -> Stack? {
   stack
 }
 
+// Leads are only hints, so a long line of waits isn't searched to its end by each who joins it.
+const max_owners_to_ask = 64
+
 // Returns a lead from the modules that one depends on, following waits from owner to owner.
 fn Board.find_lead(edit self, first: Seat) -> Text? {
   proved require @desks.has(first.worker)
@@ -308,7 +311,7 @@ fn Board.find_lead(edit self, first: Seat) -> Text? {
   claim never panics
 
   var seat = first
-  for _ in 0..@desks.size {
+  for _ in 0..min(@desks.size, max_owners_to_ask) {
     invariant only_takes_leads(old @desks, @desks)
       and @desks.has(seat.worker)
       and are_listed(@desks)
@@ -357,6 +360,8 @@ fn Board.find_cycle(self, worker: WorkerId) -> List<Seat>? {
 
   claim never panics
 
+  // This saves a walk along the whole line, for each worker who joins the back of one.
+  if @desks[worker].waiters.is_empty() { return none }
   var seats = List<Seat>(), waiter = worker
   for hops in 0..@desks.size {
     invariant @desks.has(waiter) and seats.size == hops
