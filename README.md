@@ -91,7 +91,7 @@ The proofs are each about one part: one job, one stack, the board or one shard. 
 |-|-|-|
 | 1. The smallest sets | A module keeps the statements that its loader recorded. Solving a job ends, and gives each member exactly the names that some chain of statements leads to, given its settled inputs. That covers the packed strings, the sort, merged runs and the iteration. A shard stores those names, and its `has` reads them back. | That a worker gives a job the right inputs, and what's assumed below. `Exports.count()` and `names()`, though a large set's own size and sorted list are proved. |
 | 2. No early answer, and none changes | No job is solved while one of its needs is unvisited or put aside, which is checked on every solve. Publishing a cycle's record doesn't reveal it. Once a shard has revealed an answer, it keeps giving the same one. | That all of a cycle's records are staged before the first is revealed, and that readers ask the cycle's first module. |
-| 3. Only real cycles are merged | Closing a cycle merges the jobs from the needed module up, and no others. Taking over a stack's jobs loses and repeats no module, and leaves its lower jobs. | That those jobs really depend on each other. |
+| 3. Only real cycles are merged | Closing a cycle merges the jobs from the needed module up, and no others. Taking over a stack's jobs loses and repeats no module, and leaves its lower jobs. | That those jobs really depend on each other, and that each share of a handover reaches its heir. |
 | 4. Every request ends | Workers never sleep in a circle. Each sleeper is listed with a worker that's still there, and ending that worker's waits marks it as awake. | That owners announce what has settled, that the wake arrives, and that a woken worker gets further. |
 | 5. Nothing is loaded twice | A shard has each path once, never forgets that it was loaded, never asks for it again, and doesn't give away a claim unless told that it's abandoned. | That a path always goes to the same shard, that workers report each load, and that nothing is solved twice. |
 | 6. A slow module holds up only its dependents | A lead that's taken from a worker is never from below the position that's asked for. | The rest. |
@@ -99,7 +99,7 @@ The proofs are each about one part: one job, one stack, the board or one shard. 
 
 The proof of rule 1 assumes three things, which core/meaning.stet states: that ids tell sets and modules apart, that a shared union of large sets is the one for that module, and that std's search for strongly connected components is right.
 
-**Panics.** A panic in a method that edits under a lock would end the process. Those methods are proved to panic only through the five functions in core/broken.stet. Four are checks that a worker has kept to the protocol, which is only tested, and the fifth is a limit of about four billion modules or pages in a shard. Elsewhere, indexes and sums that the compiler can't show to be safe are checked at run time, and one that failed would be an ordinary panic in the caller.
+**Panics.** A panic in a method that edits under a lock would end the process. Those methods are proved to panic only through the four functions in core/broken.stet. Three are checks that a worker has kept to the protocol, which is only tested, and the fourth is a limit of about four billion modules or pages in a shard. Elsewhere, indexes and sums that the compiler can't show to be safe are checked at run time, and one that failed would be an ordinary panic in the caller.
 
 `stet add` counts guards and loops without using the claims, so it still reports about 150 guards and 7 loops. Each of those loops is proved to end. `stet prove deps` proves the package again in your project, in about two minutes, and your own first `stet prove` spends about a minute on it.
 
@@ -109,6 +109,7 @@ The proof of rule 1 assumes three things, which core/meaning.stet states: that i
 - Failures, panics and cancels have tests with several callers at once. Others check the turns that a caller offers, and that it starts no load or solve after a cancel.
 - On real threads, test/rules_on_threads.stet checks each module's names and cycle, that no answer shows early and that nothing is loaded twice, while requests fail, panic and are canceled.
 - test/monorepos.stet compares small monorepos with a plain model on real threads, and checks the full benchmark by a checksum. test/real_threads.stet checks how many names each module has in the odder projects, and test/overlaps.stet limits the memory of the large sets.
+- test/isolated_callers.stet limits the time of callers inside `tasks.isolated`, and test/many_callers.stet that of 40,000 tasks on one ring.
 - test/as_a_package.sh builds the example above in a project of its own, with only `may use tasks`, and test/copied_evaluator.sh checks that a copy is refused there.
 
 ## The code

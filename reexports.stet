@@ -10,8 +10,8 @@ pub module
 part state, worker
 
 import tasks { Notify }
-import ./core/board { Advice, Board }
-import ./core/broken { not_entered, stale_handle, stale_wait, too_many, unknown_page }
+import ./core/board { Advice, Board, Errand, Waking }
+import ./core/broken { not_entered, stale_handle, too_many, unknown_page }
 import ./core/module_table { Claim, Handle, ModuleTable, Published, Seat, Solved, Visit, WorkerId }
 import ./core/packing { add_string, next_string, string_at }
 import ./core/path_key { Key, key_of, shard_count }
@@ -108,8 +108,12 @@ pub fn settle<E>(paths: [Text], load: fn(Str, edit Module) fails E) fails E | Ca
       }
       :sleep => {
         waker = worker.id
-        if not waker.wait_until(() => worker.resume()) { fail Canceled {} }
-        step = :choose
+        is_awake = waker.wait_until(() => {
+          step = worker.resume()
+          step is not :sleep
+        })
+
+        if not is_awake { fail Canceled {} }
       }
       :solve => {
         if not may_go_on(edit steps_since_yield) { fail Canceled {} }

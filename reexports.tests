@@ -136,7 +136,7 @@ fn World.advance(
       :load(module) => {
         thread.worker.finish_load(module, project.source_of(thread.loading()), goals)
       }
-      :sleep => if thread.worker.resume() { :choose } else { :sleep }
+      :sleep => thread.worker.resume()
       step => thread.worker.take_step(step, goals)
     }
 
@@ -321,7 +321,7 @@ type SlowSolves {}
 SlowSolves is Evaluator {
   forward find, find_solved, has, names, visit, watch, release, keep_source, share_page
   forward publish_list, reveal_record, enter, leave, note_failure, offer, wake_waiters, block
-  forward resume, handovers, find_merged, keep_merged
+  forward resume, give, handovers, find_merged, keep_merged
 
   fn publish_set(
     self,

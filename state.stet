@@ -66,8 +66,9 @@ port Evaluator {
   note_failure(shard: Int, worker: WorkerId, path: Str)
   offer(shard: Int, owner: Seat, take source: Frozen<Source>)
   wake_waiters(shard: Int, owner: Seat)
-  block(shard: Int, worker: WorkerId, claim: Claim, is_confirmed: Bool, edit stack: Stack) -> Advice
-  resume(shard: Int, worker: WorkerId) -> Stack?
+  block(shard: Int, worker: WorkerId, claim: Claim, is_confirmed: Bool, stack_size: u32) -> Advice
+  resume(shard: Int, worker: WorkerId) -> Waking?
+  give(shard: Int, giver: Seat, errand: Errand, take share: Stack) -> Stack?
   handovers(shard: Int) -> Int
 }
 
@@ -204,17 +205,24 @@ pub Shard is Evaluator {
     worker: WorkerId,
     claim: Claim,
     is_confirmed: Bool,
-    edit stack: Stack,
+    stack_size: u32,
   ) -> Advice uses tasks {
-    claim never panics except [not_entered, stale_wait, too_many]
+    claim never panics except [not_entered, too_many]
 
-    @board.block(worker, claim, is_confirmed, edit stack)
+    @board.block(worker, claim, is_confirmed, stack_size)
   }
 
-  fn resume(edit self, _shard: Int, worker: WorkerId) -> Stack? {
+  fn resume(edit self, _shard: Int, worker: WorkerId) -> Waking? {
     claim never panics except [not_entered]
 
     @board.resume(worker)
+  }
+
+  fn give(edit self, _shard: Int, giver: Seat, errand: Errand, take share: Stack) -> Stack?
+      uses tasks {
+    claim never panics except [not_entered, too_many]
+
+    @board.give(giver, errand, share)
   }
 
   fn handovers(self, _shard: Int) -> Int { @board.handovers }

@@ -18,7 +18,8 @@ type Step =
   | announce            // Wake those who wait for what has just settled.
   | block(Claim, Bool)  // The Bool says that the claim has just been confirmed.
   | confirm(Claim)
-  | sleep  // The caller calls `resume` until it returns true, and waits on `id` between.
+  | sleep  // The caller calls `resume` until it returns another step, and waits on `id` between.
+  | give(Errand)
   | done
 
 // The module that's being visited. A failure has the claim that its last owner left behind.
@@ -56,6 +57,7 @@ inline fn Worker.take_step(edit self, step: Step, goals: [Text]) -> Step {
     }
     :block(claim, is_confirmed) => @block(claim, is_confirmed, goals)
     :confirm(claim) => if @confirm(claim, goals) { :block(claim, true) } else { :choose }
+    :give(errand) => @give(errand)
     :load(_) | :sleep | :done => panic("the caller takes these steps")
   }
 }
@@ -204,7 +206,7 @@ fn Worker.offer(self) -> Step {
 }
 
 fn Worker.block(edit self, claim: Claim, is_confirmed: Bool, goals: [Text]) -> Step {
-  match Evaluator.block(board_shard, @id, claim, is_confirmed, edit @stack) {
+  match Evaluator.block(board_shard, @id, claim, is_confirmed, @stack.size()) {
     :own(_) if @target is :failure(_, _) => @pass_failure()
     :own(position) => {
       :need(need) = @target else panic("a worker that owns a module has a job")
@@ -237,10 +239,33 @@ fn Worker.confirm(self, claim: Claim, goals: [Text]) -> Bool {
   Evaluator.watch(key.shard, key, path) == claim
 }
 
-// Ends a `sleep` step if the worker has been woken. Its next step is then `choose`.
-fn Worker.resume(edit self) -> Bool {
-  @stack = Evaluator.resume(board_shard, @id) else return false
-  true
+// Ends a `sleep` step if the worker has been woken.
+fn Worker.resume(edit self) -> Step {
+  match take Evaluator.resume(board_shard, @id) {
+    none => :sleep
+    :go_on => :choose
+    :give(errand) => :give(errand)
+    :inherit(position, shares) => {
+      for share in take shares { @add_share(share) }
+      @stack.merge_from(position)
+      :choose
+    }
+  }
+}
+
+fn Worker.give(edit self, errand: Errand) -> Step {
+  var share = Stack.new()
+  share.take_over(edit @stack, errand.position)
+  if Evaluator.give(board_shard, @next_claim().seat, errand, share) is some(refused) {
+    @add_share(refused)
+  }
+
+  :choose
+}
+
+fn Worker.add_share(edit self, take share: Stack) {
+  var rest = take share
+  @stack.take_over(edit rest, 0)
 }
 
 fn Worker.solve(edit self) -> Step {

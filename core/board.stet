@@ -4,10 +4,13 @@
 //
 // A worker that's blocked helps before it sleeps, by taking a lead: a module that the one it waits
 // for depends on. All of its jobs need that anyway, so helping never holds up unrelated work.
+//
+// A worker keeps its stack even while it sleeps, since a caller in a unit of work has to copy
+// whatever it passes here. So in a handover, each of the others is woken to bring its share.
 
 part proofs/waits
 
-import ./broken { not_entered, stale_wait, too_many }
+import ./broken { not_entered, too_many }
 import ./module_table { Claim, Seat, WorkerId }
 import ./source { Source }
 import ./stack { Stack }
@@ -23,12 +26,19 @@ data Wait { claim: Claim, seat: Seat, stack_size: u32 = 0, is_confirmed: Bool = 
 
 data Waiter { worker: WorkerId, position: u32 }
 
+// Tells a worker to give the heir its jobs, from the one that has a position up.
+pub data Errand { position: u32, heir: WorkerId, handover: Int }
+
+// What an heir has been given since it went to sleep. `size` is its stack's, with those on top.
+type Estate { handover: Int, position: u32, size: u32, shares: List<Stack> = [] }
+
 type Desk {
   offers: List<Offer> = [],  // Their positions rise, and so do the waiters'.
   waiters: List<Waiter> = [],
   helpers: List<WorkerId> = [],  // Sleepers who'd like a lead.
   wait: Wait? = none,  // This stays while the worker helps, so that others can help through it.
-  parked: Stack? = none,
+  errand: Errand? = none,
+  estate: Estate? = none,
   is_asleep: Bool = false,
 }
   claim every j in 0..@offers.size {
@@ -57,7 +67,7 @@ pub type Board {
 spec fn are_listed(desks: Map<WorkerId, Desk>) -> Bool {
   every worker, desk in desks {
     if desk.wait is some(wait) {
-      (not desk.is_asleep or (wait.is_confirmed and desk.parked is not none))
+      (not desk.is_asleep or wait.is_confirmed)
         and desks.get(wait.seat.worker) is some(owner)
         and owner.waiters.has(Waiter { worker, position: wait.seat.position })
     } else {
@@ -99,7 +109,13 @@ pub type Advice =
   | take_over(Text?)  // The owner has left, and this is the path that it failed to load.
   | confirm  // Have the module's shard note the wait, and come back if the claim is still there.
   | help(Text)  // Visit this lead.
-  | sleep  // Its stack is parked, until it's woken and calls `resume`.
+  | sleep  // Leave the stack as it is, until `resume` says what to do.
+
+// What a worker that has been woken has to do next.
+pub type Waking =
+  | go_on
+  | give(Errand)
+  | inherit(u32, List<Stack>)  // Make one job of these, and of its own from that position up.
 
 pub fn Board.new() -> Board {
   claim not has_deadlock(result.desks)
@@ -236,10 +252,10 @@ pub fn Board.block(
   worker: WorkerId,
   claim: Claim,
   is_confirmed: Bool,
-  edit stack: Stack,
+  stack_size: u32,
 ) -> Advice {
   claim if result is :sleep { (old @desks).get(worker)?.wait?.claim == claim }
-  claim never panics except [not_entered, stale_wait, too_many]
+  claim never panics except [not_entered, too_many]
 
   @expect_at_work(worker)
   seat = copy (@moved.get(claim) else claim.seat)
@@ -251,7 +267,7 @@ pub fn Board.block(
   }
 
   if not is_confirmed and @desks[worker].confirmed_wait() is none { return :confirm }
-  @desks[worker].wait = Wait { claim, seat, stack_size: stack.size(), is_confirmed: true }
+  @desks[worker].wait = Wait { claim, seat, stack_size, is_confirmed: true }
   if @find_lead(seat) is some(path) {
     // There may be more where this came from, so each helper brings others.
     @wake_helper(worker)
@@ -261,16 +277,14 @@ pub fn Board.block(
   }
 
   @desks[seat.worker].helpers.push(worker)
-  @desks[worker].parked = replace(edit stack, Stack.new())
   @desks[worker].is_asleep = true
   if @find_cycle(worker) is some(cycle) {
+    spec closed = @desks
     @hand_over(cycle)
-    prove awaited_by(@desks, worker) is none
-    proof waking_is_safe(old @desks, @desks)
-  } else {
-    proof sleeping_is_safe(old @desks, @desks, worker)
+    proof circle_is_broken(closed, @desks, worker, cycle)
   }
 
+  proof sleeping_is_safe(old @desks, @desks, worker)
   :sleep
 }
 
@@ -294,11 +308,19 @@ pub fn Board.is_asleep(self, worker: WorkerId) -> Bool {
   desk.is_asleep
 }
 
-// Returns a worker's stack, which a handover may have changed, or none if it has to sleep on.
-pub fn Board.resume(edit self, worker: WorkerId) -> Stack? {
+// Returns none if the worker has to sleep on. An heir gets no more shares after this.
+pub fn Board.resume(edit self, worker: WorkerId) -> Waking? {
+  claim never panics except [not_entered]
+
   if @is_asleep(worker) { return none }
-  stack = @desks[worker].parked.take()
-  stack
+  (errand, estate) = (@desks[worker].errand.take(), @desks[worker].estate.take())
+  proof waking_is_safe(old @desks, @desks)
+  if take estate is some(mine) { return :inherit(mine.position, mine.shares) }
+  if errand is some(due) and @is_expected(due) { :give(due) } else { :go_on }
+}
+
+inline fn Board.is_expected(self, errand: Errand) -> Bool {
+  @desks.get(errand.heir)?.estate?.handover == errand.handover
 }
 
 // Leads are only hints, so a long line of waits isn't searched to its end by each who joins it.
@@ -349,11 +371,11 @@ fn Desk.take_lead(edit self, position: u32) -> Text? {
   path
 }
 
-// Returns the seats that lead from a worker's wait back to it, if all of their owners are parked.
+// Returns the seats that lead from a worker's wait back to it, if all of their owners are asleep.
 fn Board.find_cycle(self, worker: WorkerId) -> List<Seat>? {
   proved require @desks.has(worker)
   claim if result is some(seats) {
-    seats.size > 0 and @desks[worker].wait?.seat == seats[0] and are_parked(@desks, seats)
+    seats.size > 0 and is_trail(@desks, worker, seats) and are_asleep(@desks, seats)
   } else {
     every hops in 1..@desks.size + 1 { follow(@desks, worker, hops) != worker }
   }
@@ -364,81 +386,87 @@ fn Board.find_cycle(self, worker: WorkerId) -> List<Seat>? {
   if @desks[worker].waiters.is_empty() { return none }
   var seats = List<Seat>(), waiter = worker
   for hops in 0..@desks.size {
-    invariant @desks.has(waiter) and seats.size == hops
-    invariant follow(@desks, worker, hops) is none or follow(@desks, worker, hops) == waiter
+    invariant @desks.has(waiter) and seats.size == hops and follow(@desks, worker, hops) == waiter
     invariant every earlier in 1..hops + 1 { follow(@desks, worker, earlier) != worker }
-    invariant if hops == 0 {
-      waiter == worker
-    } else {
-      @desks[worker].parked is not none
-        and @desks[worker].wait?.seat == seats[0]
+    invariant is_trail(@desks, worker, seats)
+    invariant hops == 0
+      or (@desks[worker].is_asleep
         and seats[hops - 1].worker == waiter
-        and are_parked(@desks, seats[..hops - 1])
-    }
+        and are_asleep(@desks, seats[..hops - 1]))
 
     desk = @desks[waiter]
     proof chain_stays_ended(@desks, worker, hops + 1, @desks.size)
-    if desk.parked is none { return none }
-    seat = try desk.confirmed_wait()?.seat
-    seats.push(seat)
-    if seat.worker == worker { return seats }
-    waiter = seat.worker
+    if not desk.is_asleep { return none }
+    wait = desk.wait else never
+    seats.push(wait.seat)
+    if wait.seat.worker == worker { return seats }
+    waiter = wait.seat.worker
   }
 
   none
 }
 
-// Makes one job of a cycle of waits, and wakes its workers.
+// Starts to make one job of a cycle of waits. The worker with the largest stack is the heir, so
+// that a large job seldom moves.
 //
-// Each worker gives up the job that's waited for and those above it. Its lower jobs only depend on
-// the cycle, so it keeps them. The one with the most to give takes over, so that building up a
-// cycle of n modules takes n log n moves at most.
+// Each of the others gives up the job that's waited for and those above it. Its lower jobs only
+// depend on the cycle, so it keeps them. The one that waits for the heir goes first, and each wakes
+// the one that waits for it, by giving or by leaving. So the heir is woken last.
 fn Board.hand_over(edit self, cycle: [Seat]) {
-  proved require cycle.size > 0, are_parked(@desks, cycle)
-  claim only_wakes(old @desks, @desks) and every seat in cycle { is_unawaited(@desks, seat) }
-  claim never panics except [not_entered, stale_wait, too_many]
+  proved require cycle.size > 0, are_asleep(@desks, cycle)
+  claim only_wakes(old @desks, @desks) and any seat in cycle { is_unawaited(@desks, seat) }
+  claim never panics except [not_entered, too_many]
 
-  shares = cycle.map(seat => @share_of(seat))
-  heir = shares.max_by(share => share.size) else never
-  var stack = Stack.new()
-  @swap_parked(heir.worker, edit stack)
-  stack.merge_from(heir.start)
-  first_moved = stack.size()
-  for at, share in shares {
+  handover = @handovers.checked_add(1) else too_many()
+  @handovers = handover
+  sizes = cycle.map(seat => @stack_size_of(seat.worker))
+  largest = sizes.find_max_by(size => size) else never
+  heir = cycle[largest]
+  @desks[heir.worker].estate = Estate { handover, position: heir.position, size: sizes[largest] }
+  for seat in cycle {
     invariant only_wakes(old @desks, @desks) and are_listed(@desks)
-    invariant every k in 0..at { is_unawaited(@desks, cycle[k]) }
 
-    @wake_waiters(share.worker, share.start)
-    edit desk = @desks[share.worker]
-    if share.worker != heir.worker and edit desk.parked is some(other) {
-      stack.take_over(edit other, share.start)
-      desk.drop_offers(share.start)
+    if seat.worker != heir.worker {
+      @desks[seat.worker].errand = Errand { position: seat.position, heir: heir.worker, handover }
     }
   }
 
-  for position in first_moved..stack.size() {
-    @moved[stack.modules[position].claim] = Seat { worker: heir.worker, position }
+  @wake_waiters(heir.worker, heir.position)
+}
+
+inline fn Board.stack_size_of(self, sleeper: WorkerId) -> u32 {
+  proved require @desks.get(sleeper)?.is_asleep == true
+
+  wait = @desks[sleeper].wait else never
+  wait.stack_size
+}
+
+// Leaves an heir the jobs that a worker had from a seat up. Returns them if the heir has left, or
+// was woken early and has gone on. What's left of the cycle is then found again.
+pub fn Board.give(edit self, giver: Seat, errand: Errand, take share: Stack) -> Stack? {
+  // Unless the share is given back as it is, nobody is left waiting for the giver to solve it.
+  claim if (old self).is_expected(errand) {
+    result is none and has_no_waits(@desks, giver.worker, giver.position)
+  } else {
+    identical(result, share) and identical(self, old self)
   }
 
-  @swap_parked(heir.worker, edit stack)
-  @handovers = @handovers.checked_add(1) else too_many()
-}
+  claim never panics except [not_entered, too_many]
 
-inline fn Board.swap_parked(edit self, worker: WorkerId, edit stack: Stack) {
-  proved require @desks.get(worker) is some(desk) and desk.parked is not none
+  @expect_at_work(giver.worker)
+  if not @is_expected(errand) { return share }
+  edit estate = @desks[errand.heir].estate else never
+  first = estate.size
+  estate.size = u32.of(Int(first) + share.modules.size) else too_many()
+  for at, module in share.modules {
+    @moved[module.claim] = Seat { worker: errand.heir, position: u32(Int(first) + at) }
+  }
 
-  edit parked = @desks[worker].parked else never
-  swap(edit parked, edit stack)
-}
-
-// The part of a worker's stack that's on a cycle.
-data Share { worker: WorkerId, start: u32, size: u32 }
-
-inline fn Board.share_of(self, seat: Seat) -> Share {
-  proved require @desks.get(seat.worker) is some(desk) and desk.parked is not none
-  claim result.worker == seat.worker and result.start <= seat.position
-
-  stack = @desks[seat.worker].parked else never
-  start = stack.job_start(seat.position)
-  Share { worker: seat.worker, start, size: stack.size() - start }
+  estate.shares.push(share)
+  edit desk = @desks[giver.worker]
+  desk.wait = none
+  desk.drop_offers(giver.position)
+  @wake_waiters(giver.worker, giver.position)
+  proof waking_is_safe(old @desks, @desks)
+  none
 }

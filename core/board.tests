@@ -31,10 +31,24 @@ fn Board.add_worker(edit self) -> WorkerId {
   worker
 }
 
-fn Board.block_on(edit self, worker: WorkerId, serials: [u32], owner: WorkerId, at: u32) -> Advice {
-  var stack = stack_of(worker, serials)
-  advice = @block(worker, claim_at(owner, at), false, edit stack)
-  if advice is :confirm { @block(worker, claim_at(owner, at), true, edit stack) } else { advice }
+fn Board.block_on(edit self, worker: WorkerId, size: u32, owner: WorkerId, at: u32) -> Advice {
+  advice = @block(worker, claim_at(owner, at), false, size)
+  if advice is :confirm { @block(worker, claim_at(owner, at), true, size) } else { advice }
+}
+
+// Has a worker with these modules do the errand that it's woken for. Returns those that it keeps.
+fn Board.run_errand(edit self, worker: WorkerId, serials: [u32]) -> List<u32> {
+  :give(errand) = @resume(worker) else panic("the worker has been woken for an errand")
+  var stack = stack_of(worker, serials), share = Stack.new()
+  share.take_over(edit stack, errand.position)
+  expect @give(Seat { worker, position: stack.size() }, errand, share) is none
+  serials_in(stack)
+}
+
+// Returns where an heir's job begins, and the modules that it has been given.
+fn Board.inherit(edit self, heir: WorkerId) -> (u32, List<u32>) {
+  :inherit(position, shares) = @resume(heir) else panic("the worker has been woken as an heir")
+  (position, shares.flat_map(serials_in))
 }
 
 test "a helper takes only the leads of what it waits for, and then sleeps until that settles" {
@@ -42,40 +56,70 @@ test "a helper takes only the leads of what it waits for, and then sleeps until 
   (owner, helper) = (board.add_worker(), board.add_worker())
   board.offer(Seat { worker: owner, position: 0 }, source_of(["a", "unrelated"]))
   board.offer(Seat { worker: owner, position: 1 }, source_of(["b", "c", "d"]))
-  expect board.block_on(helper, [7], owner, 1) == :help("d")
-  expect board.block_on(helper, [7], owner, 1) == :help("c")
-  expect board.block_on(helper, [7], owner, 1) == :sleep
+  expect board.block_on(helper, 1, owner, 1) == :help("d")
+  expect board.block_on(helper, 1, owner, 1) == :help("c")
+  expect board.block_on(helper, 1, owner, 1) == :sleep
   board.wake_waiters(owner, 2)
   expect board.resume(helper) is none
   board.wake_waiters(owner, 1)
-  expect serials_in(try board.resume(helper)) == [7]
+  expect board.resume(helper) is :go_on
 }
 
-test "a cycle goes to the worker with the most of it, and lower jobs stay where they are" {
+test "a cycle goes to the worker with the largest stack, and lower jobs stay where they are" {
   var board = Board.new()
   (large, small) = (board.add_worker(), board.add_worker())
-  expect board.block_on(large, [1, 2, 3], small, 1) == :sleep
-  expect board.block_on(small, [4, 5], large, 1) == :sleep
-  merged = try board.resume(large)
-  expect serials_in(merged) == [1, 2, 3, 5] and merged.job_starts == [0, 1]
-  expect serials_in(try board.resume(small)) == [4] and board.handovers == 1
-  expect board.block_on(large, [], small, 1) == :own(3)
+  expect board.block_on(large, 3, small, 1) == :sleep
+  expect board.block_on(small, 2, large, 1) == :sleep
+  expect board.resume(large) is none
+  expect board.run_errand(small, [4, 5]) == [4]
+  expect board.inherit(large) == (1, [5]) and board.handovers == 1
+  expect board.block_on(large, 4, small, 1) == :own(3)
+}
+
+// Returns an heir with two modules, who waits for the second worker, who waits for the third.
+fn Board.add_ring(edit self) -> (WorkerId, WorkerId, WorkerId) {
+  (heir, second, third) = (@add_worker(), @add_worker(), @add_worker())
+  expect @block_on(heir, 2, second, 0) == :sleep and @block_on(second, 1, third, 0) == :sleep
+  expect @block_on(third, 1, heir, 0) == :sleep
+  (heir, second, third)
+}
+
+test "each giver wakes the next, even by leaving, and the last wakes the heir" {
+  var board = Board.new()
+  (heir, second, third) = board.add_ring()
+  expect board.resume(second) is none
+  leaves = each(false, true)
+  if leaves { board.leave(third) } else { expect board.run_errand(third, [3]) == [] }
+  expect board.resume(heir) is none
+  expect board.run_errand(second, [2]) == []
+  expect board.inherit(heir) == (0, if leaves { [2] } else { [3, 2] })
+}
+
+test "a share that comes after the heir has gone on is given back" {
+  var board = Board.new()
+  (heir, second, third) = board.add_ring()
+  :give(errand) = board.resume(third) else panic("the third worker goes first")
+  board.leave(second)
+  expect board.inherit(heir) == (0, [])
+  refused = board.give(Seat { worker: third, position: 0 }, errand, stack_of(third, [3]))
+  expect serials_in(try refused) == [3]
+  expect board.block_on(heir, 2, third, 0) == :sleep
 }
 
 test "a wake that comes while a claim is being confirmed isn't missed" {
-  var board = Board.new(), stack = Stack.new()
+  var board = Board.new()
   (owner, waiter) = (board.add_worker(), board.add_worker())
-  expect board.block(waiter, claim_at(owner, 0), false, edit stack) == :confirm
+  expect board.block(waiter, claim_at(owner, 0), false, 0) == :confirm
   board.wake_waiters(owner, 0)
-  expect board.block(waiter, claim_at(owner, 0), true, edit stack) == :confirm
+  expect board.block(waiter, claim_at(owner, 0), true, 0) == :confirm
 }
 
 test "a worker who leaves wakes its waiters, who are told what it failed to load" {
   var board = Board.new()
   (owner, waiter) = (board.add_worker(), board.add_worker())
-  expect board.block_on(waiter, [], owner, 0) == :sleep
+  expect board.block_on(waiter, 0, owner, 0) == :sleep
   board.note_failure(owner, "broken")
   board.leave(owner)
   expect board.resume(waiter) is not none
-  expect board.block_on(waiter, [], owner, 0) == :take_over("broken")
+  expect board.block_on(waiter, 0, owner, 0) == :take_over("broken")
 }

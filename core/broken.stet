@@ -5,8 +5,6 @@ pub fn not_entered() -> never {
   panic("a worker that takes a step is on the board, and awake")
 }
 
-pub fn stale_wait() -> never { panic("a wait on a cycle is for a module on a parked stack") }
-
 pub fn stale_handle() -> never {
   panic("a worker only changes a module that it still has claimed")
 }

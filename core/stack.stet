@@ -1,12 +1,11 @@
-// The loaded modules that one worker has claimed. Only that worker uses its stack, with no lock,
-// except while it's asleep and has left the stack on the board.
+// The loaded modules that one worker has claimed. Only that worker uses its stack, with no lock.
 //
 // The stack is divided into jobs, at first one for each module, and each job depends on the one
 // above it. So a job that needs a module lower down has found a cycle, and the jobs from there up
 // become one. A job is solved when all that it needs from outside has settled, which makes it
 // exactly a strongly connected component.
 
-import ./broken { stale_wait, too_many }
+import ./broken { too_many }
 import ./module_table { Claim, Handle }
 import ./path_key { Key }
 import ./solver { Input, Member }
@@ -188,11 +187,11 @@ pub fn Stack.merge_from(edit self, position: u32) {
 
 // Returns where the job that has a position begins.
 pub fn Stack.job_start(self, position: u32) -> u32 {
-  claim @job_starts.has(result) and result <= position < @members.size
+  require position < @members.size
+  claim @job_starts.has(result) and result <= position
   claim every start in @job_starts { start <= result or start > position }
-  claim never panics except [stale_wait]
+  claim never panics
 
-  if position >= @members.size { stale_wait() }
   @job_starts[@job_starts.partition_point(start => start <= position) - 1]
 }
 
@@ -214,20 +213,23 @@ pub fn Stack.pop_job(edit self) -> (List<Member>, List<Claimed>) {
   (members, @modules.split_off(start))
 }
 
-// Moves another stack's jobs, from the one that has a position up, into this one's top job.
+// Moves another stack's jobs, from the one that has a position up, onto this one as one job.
 pub fn Stack.take_over(edit self, edit other: Stack, position: u32) {
+  require position < other.members.size
+
   // No module is lost or repeated, and the other keeps its lower jobs.
   claim other.size() == (old other).job_start(position)
     and other.job_starts.is_prefix_of(old other.job_starts)
-  claim other.modules.is_prefix_of(old other.modules) and @job_starts == old @job_starts
+  claim other.modules.is_prefix_of(old other.modules)
+  claim @job_starts == old @job_starts + [(old self).size()]
   claim @modules == old @modules + (old other.modules)[other.modules.size..]
-  claim never panics except [stale_wait, too_many]
+  claim never panics except [too_many]
   claim terminates
 
   start = other.job_start(position)
-  if @members.is_empty() { stale_wait() }
   if @members.size + other.members.size > u32.max_value() { too_many() }
   shift = @members.size - start
+  @job_starts.push(@size())
   var members = other.members.split_off(start)
   renumber(edit members, shift)
   @members.append(members)

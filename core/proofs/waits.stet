@@ -10,13 +10,12 @@ spec fn adds_no_sleeper(before: Desks, after: Desks) -> Bool {
   }
 }
 
-// The same workers are here and parked, and none has started to wait or to sleep.
+// The same workers are here, and none has started to wait or to sleep.
 spec fn only_wakes(before: Desks, after: Desks) -> Bool {
   (every worker, _ in before { after.has(worker) }) and every worker, desk in after {
     before.get(worker) is some(earlier)
       and (earlier.is_asleep or not desk.is_asleep)
       and (desk.wait is none or desk.wait == earlier.wait)
-      and (desk.parked is none) == (earlier.parked is none)
   }
 }
 
@@ -26,9 +25,16 @@ spec fn only_takes_leads(before: Desks, after: Desks) -> Bool {
   }
 }
 
-spec fn are_parked(desks: Desks, seats: [Seat]) -> Bool {
-  every seat in seats {
-    desks.get(seat.worker) is some(desk) and desk.parked is not none
+spec fn are_asleep(desks: Desks, seats: [Seat]) -> Bool {
+  every seat in seats { desks.get(seat.worker)?.is_asleep == true }
+}
+
+// Whether these are the waits that lead on from a worker, without passing it again.
+spec fn is_trail(desks: Desks, from: WorkerId, seats: [Seat]) -> Bool {
+  every hops, seat in seats {
+    follow(desks, from, hops) is some(waiter)
+      and desks.get(waiter)?.wait?.seat == seat
+      and (hops == 0 or waiter != from)
   }
 }
 
@@ -113,9 +119,26 @@ proof fn circle_is_short(desks: Desks, worker: WorkerId, hops: Int) {
   }
 }
 
+// Once one of a trail's waits has ended, the trail can't lead back to where it began.
+proof fn circle_is_broken(before: Desks, after: Desks, from: WorkerId, seats: [Seat]) {
+  require adds_no_sleeper(before, after), is_trail(before, from, seats)
+  require any seat in seats { is_unawaited(after, seat) }
+  require only_wakes(before, after)
+  claim every hops in 1..after.size + 1 { follow(after, from, hops) != from }
+
+  last = seats.find_where(seat => is_unawaited(after, seat)) else 0
+  chain_is_old(before, after, from, last, none)
+  chain_stays_ended(after, from, last + 1, after.size)
+  prove every hops in 1..last + 1 { follow(after, from, hops) != from } by {
+    chain_is_old(before, after, from, hops, none)
+  }
+}
+
 proof fn sleeping_is_safe(before: Desks, after: Desks, sleeper: WorkerId) {
   require every worker, _ in after {
-    worker == sleeper or awaited_by(after, worker) == awaited_by(before, worker)
+    worker == sleeper
+      or awaited_by(after, worker) is none
+      or awaited_by(after, worker) == awaited_by(before, worker)
   }
 
   require every hops in 1..after.size + 1 { follow(after, sleeper, hops) != sleeper }
