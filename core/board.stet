@@ -304,12 +304,15 @@ fn Desk.confirmed_wait(self) -> Wait? {
 }
 
 pub fn Board.is_asleep(self, worker: WorkerId) -> Bool {
+  claim @desks.get(worker)?.is_asleep == result
+
   desk = @desks.get(worker) else not_entered()
   desk.is_asleep
 }
 
 // Returns none if the worker has to sleep on. An heir gets no more shares after this.
 pub fn Board.resume(edit self, worker: WorkerId) -> Waking? {
+  claim (result is none) == (old @desks)[worker].is_asleep
   claim never panics except [not_entered]
 
   if @is_asleep(worker) { return none }

@@ -83,6 +83,19 @@ pub type ModuleTable {
   // A module that has settled keeps its answer, and one that has been loaded stays so.
   claim every pub method { @keeps_all_of(old self) }
 
+  // Until a module settles, only a visit or a release changes its claim, and it stays awaited.
+  claim every pub method except [visit, release] { @keeps_claims_of(old self, none) }
+
+spec fn ModuleTable.keeps_claims_of(self, before: ModuleTable, changed: u32?) -> Bool {
+  every entry, earlier in before.pending {
+    not earlier.is_used
+      or (@pending.get(entry) is some(now)
+        and (not now.is_used
+          or ((changed == u32(entry) or now.owner == earlier.owner)
+            and (now.is_awaited or not earlier.is_awaited))))
+  }
+}
+
 spec fn ModuleTable.keeps_all_of(self, before: ModuleTable) -> Bool {
   @records.keeps_all_of(before.records) and every slot in before.slots {
     (not slot.is_settled() or @slots.has(slot))
@@ -257,6 +270,17 @@ pub fn ModuleTable.visit(edit self, key: Key, path: Str, claim: Claim, abandoned
     }
   }
 
+  // Whoever is given a module has the claim on it from then on, and no other claim changes.
+  claim if result is :unloaded(module) | :loaded(module, _) | :staged(module, _, _) {
+    @pending.get(module.entry) is some(pending)
+      and pending.is_used
+      and pending.path == path
+      and pending.owner == claim
+      and @keeps_claims_of(old self, module.entry)
+  } else {
+    @keeps_claims_of(old self, none)
+  }
+
   claim never panics except [too_many]
   claim terminates
 
@@ -349,6 +373,12 @@ inline fn vacancy_for(slots: [Slot], hash: u32) -> Int {
 
 // Returns the claim on a module if it has one, and notes that somebody waits for it.
 pub fn ModuleTable.watch(edit self, key: Key, path: Str) -> Claim? {
+  claim every slot in @slots {
+    if slot.is_pending() and @is_for(slot, key.hash, path) {
+      result == @pending[slot.spot.offset].owner and @pending[slot.spot.offset].is_awaited
+    }
+  }
+
   slot = @slot_of(key, path)
   if not slot.is_pending() { return none }
   @pending[slot.spot.offset].is_awaited = true
@@ -364,7 +394,11 @@ inline fn ModuleTable.entry_of(self, module: Handle) -> u32 {
   module.entry
 }
 
-pub fn ModuleTable.release(edit self, module: Handle) { @pending[@entry_of(module)].owner = none }
+pub fn ModuleTable.release(edit self, module: Handle) {
+  claim @keeps_claims_of(old self, module.entry) and @pending[module.entry].owner is none
+
+  @pending[@entry_of(module)].owner = none
+}
 
 // Keeps what was loaded, so that it isn't lost if the module's owner gives up.
 pub fn ModuleTable.keep_source(edit self, module: Handle, take source: Frozen<Source>) {
