@@ -68,12 +68,13 @@ bench/main.stet settles odder projects, each with 100,000 modules in one folder 
 | One tangled cycle | 0.67 s | 2.6 s | 1.5 s |
 | One ring | 0.32 s | 2.2 s | 1.9 s |
 
-bench/overlaps.stet has large sets meet by `export *`, on one thread with instant loads. This is the evaluator's worst case. Each such module's set is merged and stored as it settles, even if nobody reads it, at about 80 ns and 5 bytes a name. Modules that take exactly the same large sets share one union of them, unless they're on a cycle.
+bench/overlaps.stet has large sets meet by `export *`, on one thread with instant loads. These are the costliest layouts that are known. Each such module's set is merged and stored as it settles, even if nobody reads it, at about 80 ns and 5 bytes a name. Modules that take exactly the same large sets share one union of them, unless they're on a cycle. A name that's re-exported by name within a cycle also takes about 24 bytes for each member that takes it by `export *` from outside, while the cycle is solved.
 
 | Project | Time | Memory |
 |-|-:|-:|
 | 2,000 modules that each take the same two libraries of 10,000 names | 0.01 s | 5 MB |
-| 40 layers of 100 modules, which each declare 10 names and take three of the layer below | 6 to 7 s | 390 MB |
+| 40 layers of 100 modules, which each declare 10 names and take three of the layer below | 3 to 7 s | 390 MB |
+| A cycle of 2,000 modules that each take one library, and one that takes its 10,000 names from them by name | 0.5 s | 480 MB |
 
 The layers took 60 ms and 45 MB when sets were bits for numbered names, in a design that took over three times as long on the monorepo with four threads.
 

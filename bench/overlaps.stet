@@ -7,6 +7,7 @@ import splitmix
 pub type Layout =
   | libraries  // Many modules take all of the same two libraries. The root takes one name of each.
   | layers     // Each module takes all of three in the layer below, and the root of the top layer.
+  | cycle      // The root takes a library's names one by one, through modules on a cycle with it.
 
 const user_count = 2000
 const library_size = 10_000
@@ -30,6 +31,7 @@ pub fn root_names(layout: Layout) -> List<Text> {
   exports = reexports.exports_of("root", (path, edit module) => match layout {
     :libraries => load_with_libraries(path, edit module)
     :layers => load_in_layers(path, edit module)
+    :cycle => load_in_cycle(path, edit module)
   })
 
   exports.names()
@@ -59,5 +61,16 @@ fn load_in_layers(path: Str, edit module: Module) {
   below = number - number % layer_size - layer_size
   for n in 0..3 {
     module.reexport_all("{below + Int(splitmix.mix(u64(3 * number + n)) % layer_size)}")
+  }
+}
+
+fn load_in_cycle(path: Str, edit module: Module) {
+  if path == "root" {
+    for n in 0..library_size { module.reexport("users/{n % user_count}", "name_{n}") }
+  } else if path == "library" {
+    for n in 0..library_size { module.declare("name_{n}") }
+  } else {
+    module.reexport_all("library")
+    module.reexport("root", "name_0")
   }
 }

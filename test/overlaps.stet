@@ -7,6 +7,7 @@ import ../bench/overlaps { Layout, root_names }
 fn main() {
   check(:libraries, 2000, megabytes: 32)
   check(:layers, 37_520, megabytes: 600)  // The root depends on 3,752 modules.
+  check(:cycle, 10_000, megabytes: 750)
 }
 
 fn check(layout: Layout, count: Int, megabytes: Int) {
