@@ -81,7 +81,8 @@ The layers took 60 ms and 45 MB when sets were bits for numbered names, in a des
 - Modules are spread over 127 locks by their folder, which is the path up to its last `/`. If most are in one folder, threads gain little unless a load takes more than a few microseconds.
 - A thread that's blocked works on modules that its own module needs, and otherwise sleeps. In a ring or a chain there are none, since each module is only discovered by loading the one before it.
 - A large set is sorted once, as it settles, so `names()` only has to copy it.
-- Paths and names are hashed with no secret key, so ones that were made to collide would be slow.
+- Paths and names are hashed with no secret key, so ones that were made to collide are slow. 100,000 such paths take 10 s, where others take 11 ms.
+- It's made for a caller on each core, and thousands of tasks at once can take quadratic time. A failed load wakes all who wait for it, so 10,000 tasks that need one missing file take 12 s. Pass `max_tasks` to limit them.
 
 package.counts has branch counts, which make callers' builds about 4% faster. After changing the busiest code, take them again with `stet build bench/builds.stet --profile --for-package -- tmp/builds builds=2`.
 
@@ -90,15 +91,15 @@ The proofs are each about one part: one job, one stack, the board or one shard. 
 
 | Rule | Proved | Only tested |
 |-|-|-|
-| 1. The smallest sets | A module keeps the statements that its loader recorded. Solving a job ends, and gives each member exactly the names that some chain of statements leads to, given its settled inputs. That covers the packed strings, the sort, merged runs and the iteration. A shard stores those names, and its `has` reads them back. | That a worker gives a job the right inputs, and what's assumed below. `Exports.count()` and `names()`, though a large set's own size and sorted list are proved. |
+| 1. The smallest sets | A module keeps the statements that its loader recorded. Solving a job ends, and gives each member exactly the names that some chain of statements leads to, given its settled inputs. That covers the packed strings, the sort, merged runs and the iteration. A shard stores those names, and its `has` reads them back. | That a worker gives a job the right inputs and stores its answers, and what's assumed below. A short module with no dependencies, which is stored without being solved. `Exports.count()` and `names()`, though a large set's own size and sorted list are proved. |
 | 2. No early answer, and none changes | No job is solved while one of its needs is unvisited or put aside, which is checked on every solve. Publishing a cycle's record doesn't reveal it. Once a shard has revealed an answer, it keeps giving the same one. | That all of a cycle's records are staged before the first is revealed, and that readers ask the cycle's first module. |
 | 3. Only real cycles are merged | Closing a cycle merges the jobs from the needed module up, and no others. Taking over a stack's jobs loses and repeats no module, and leaves its lower jobs. | That those jobs really depend on each other, and that each share of a handover reaches its heir. |
-| 4. Every request ends | Workers never sleep in a circle. Each sleeper is listed with a worker that's still there, and ending that worker's waits marks it as awake. | That owners announce what has settled, that the wake arrives, and that a woken worker gets further. |
-| 5. Nothing is loaded twice | A shard has each path once, never forgets that it was loaded, never asks for it again, and doesn't give away a claim unless told that it's abandoned. | That a path always goes to the same shard, that workers report each load, and that nothing is solved twice. |
+| 4. Every request ends | Workers never sleep in a circle. Each sleeper is listed with a worker that's still there, and ending that worker's waits marks it as awake. One that's awake is never told to sleep on. A shard keeps its note that a module is awaited until that's revealed. | That owners announce what has settled, that the wake arrives, and that a woken worker gets further. |
+| 5. Nothing is loaded twice | A shard has each path once, never forgets that it was loaded, never asks for it again, records each claim, and doesn't give one away unless it's released or said to be abandoned. | That a path always goes to the same shard, that workers report each load, and that nothing is solved twice. |
 | 6. A slow module holds up only its dependents | A lead that's taken from a worker is never from below the position that's asked for. | The rest. |
 | 7. Failures, panics and cancels | Nobody is left asleep for a worker that has left the board. | That a worker always leaves, and the rest. |
 
-The proof of rule 1 assumes three things, which core/meaning.stet states: that ids tell sets and modules apart, that a shared union of large sets is the one for that module, and that std's search for strongly connected components is right.
+The proof of rule 1 assumes three things, which core/meaning.stet states: that ids tell sets and modules apart, that a shared union of large sets is the one for that module, and that std's search for strongly connected components ends and is right.
 
 **Panics.** A panic in a method that edits under a lock would end the process. Those methods are proved to panic only through the four functions in core/broken.stet. Three are checks that a worker has kept to the protocol, which is only tested, and the fourth is a limit of about four billion modules or pages in a shard. Elsewhere, indexes and sums that the compiler can't show to be safe are checked at run time, and one that failed would be an ordinary panic in the caller.
 
@@ -106,8 +107,8 @@ The proof of rule 1 assumes three things, which core/meaning.stet states: that i
 
 **Tests.**
 - Random projects are compared with a plain model, from one caller, from tasks, and from simulated threads in many orders.
-- Workers are run through every order of two threads' steps on every graph of three modules, and through random orders of five threads on nine, across several shards. Each step is judged against the plain graph. Threads give up or fail partway, even between two of a cycle's records.
-- Failures, panics and cancels have tests with several callers at once. Others check the turns that a caller offers, and that it starts no load or solve after a cancel.
+- Workers are run through every order of two threads' steps on every graph of three modules, and through random orders of five threads on nine, across several shards. Each step is judged against the plain graph. Threads give up or fail partway, even between two of a cycle's records, and another test has eight whose loads often fail.
+- Failures, panics and cancels have tests with several callers at once, and two limit the work that a failing request does. Others check the turns that a caller offers, and that it starts no load or solve after a cancel.
 - On real threads, test/rules_on_threads.stet checks each module's names and cycle, that no answer shows early and that nothing is loaded twice, while requests fail, panic and are canceled.
 - test/monorepos.stet compares small monorepos with a plain model on real threads, and checks the full benchmark by a checksum. test/real_threads.stet checks how many names each module has in the odder projects, and test/overlaps.stet limits the memory of the large sets.
 - test/isolated_callers.stet limits the time of callers inside `tasks.isolated`, and test/many_callers.stet that of 40,000 tasks on one ring.
