@@ -38,6 +38,7 @@ pub fn sorted_distinct(names: [Str]) -> List<u32> {
   var places = List.filled_by(names.size, u32), keys = List.filled_by(names.size, u64)
   proof all_start_tied(names, order, places, keys, bits)
   while not keys.is_empty() {
+    // What the rounds so far have found out about the order is right.
     invariant is_on_track(names, order, places, keys, bits, depth)
 
     // A name stays tied only while it has bytes left, which is why the rounds end.

@@ -143,6 +143,7 @@ proof fn alone_exports(job: Job, name: [u8]) {
   require job.is_alone()
   claim job.exports(0, name) == job.starts_with(0, [], name)
 
+  // With no other member, every chain of statements is one step long.
   if job.starts_with(0, [], name) { said_is_exported(job, 0, [], name) }
 }
 
