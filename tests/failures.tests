@@ -170,3 +170,38 @@ test "threads that retry failed loads get the plain model's sets" {
     )
   })
 }
+
+// The caller for "top" hands b and c to the caller for "p", and then starts x where they were.
+test "a caller that helps is given no lead from a module that has been handed over" {
+  sim.set_max_delay(0ms)
+  project = Project.of([
+    ("p", [:star("q")]),
+    ("q", [:star("r")]),
+    ("r", [:star("s")]),
+    ("s", [:star("a")]),
+    ("a", [:star("c")]),
+    ("top", [:star("b"), :star("x")]),
+    ("b", [:star("c"), :star("lost")]),
+    ("c", [:star("b"), :star("d")]),
+    ("d", [:star("a")]),
+    ("x", [:star("y")]),
+    ("y", [:declare("n")]),
+  ])
+
+  _ = tasks.map([("p", 0s), ("top", 1s), ("x", 3s)], ((path, delay)) => {
+    _ = tasks.sleep(delay)
+    names = exports_of(path, (file, edit module) => {
+      expect project.reached_from(path).has(file)
+      if file is "a" | "y" {
+        _ = tasks.sleep(if file == "a" { 2s } else { 5s })
+      }
+
+      project.load(file, edit module)
+    }).names() catch Missing { path: "lost" } {
+      expect path != "x"
+      return
+    }
+
+    expect path == "x" and names == ["n"]
+  })
+}
