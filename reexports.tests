@@ -197,6 +197,34 @@ fn World.expect_nobody_is_held_up(self, project: Project) {
   }
 }
 
+// Returns all the leads that a new worker would be given, if it came to wait at a seat.
+fn World.leads_at(self, seat: Seat) -> List<ModuleId> {
+  var board = copy @board, leads = List<ModuleId>()
+  helper = Notify.new()
+  board.enter(helper)
+  loop {
+    match board.block(helper, Claim { seat, serial: -1 }, true, 0) {
+      :confirm => {}
+      :help(lead) => leads.push(module_at(lead))
+      else => return leads
+    }
+  }
+}
+
+// A wrong lead only does harm if somebody waits for it at the right moment, so this tries every
+// seat. The one above the stack may be used for any module, and so can only lead to settled ones.
+fn World.expect_only_needed_leads(self, project: Project, thread: Thread) {
+  // A cycle leaves the stack before it has settled, and its seats aren't used again until it has.
+  if thread.step is :stage_next(_) | :reveal_next { return }
+  claimed = thread.claimed()
+  for position in 0..=claimed.size {
+    for lead in @leads_at(Seat { worker: thread.worker.id, position: u32(position) }) {
+      expect @solved[lead]
+        or (claimed.get(position) is some(module) and project.reaches[module][lead])
+    }
+  }
+}
+
 // A Board can't be a key, since it holds Maps.
 data Seen { boards: Map<(List<ModuleTable>, List<Thread>), List<Board>> = Map() }
 
@@ -309,6 +337,22 @@ test "eight threads whose loads often fail follow the rules" (seed: u32) {
   }
 
   expect world.threads.all(thread => thread.step is :done)
+}
+
+test "whoever came to wait for any module would be led only to what that depends on" (seed: u32) {
+  var rng = random.new(Int(seed))
+  for _ in 0..40 {
+    project = Project.new(List.filled_by(module_count, _ => random_modules(edit rng, 4)))
+    var world = World.new(project, List.filled_by(4, _ => random_modules(edit rng, 2)), 1)
+    while world.threads.any(thread => thread.step is not :done) {
+      at = rng.below(4)
+      for _ in 0..rng.below(10) {
+        if not world.can_move(world.threads[at]) { break }
+        world.advance(project, at, gives_up: rng.below(300) == 0, load_fails: rng.below(300) == 0)
+        world.expect_only_needed_leads(project, world.threads[at])
+      }
+    }
+  }
 }
 
 fn random_modules(edit rng: random.Rng, max_count: Int) -> List<ModuleId> {

@@ -454,6 +454,13 @@ pub fn Board.give(edit self, giver: Seat, errand: Errand, take share: Stack) -> 
     identical(result, share) and identical(self, old self)
   }
 
+  // Whatever the giver starts there next needn't depend on the cycle, so no lead may come from that.
+  claim if result is none {
+    @desks.get(giver.worker) is some(desk)
+      and desk.wait is none
+      and every offer in desk.offers { offer.position < giver.position }
+  }
+
   claim never panics except [not_entered, too_many]
 
   @expect_at_work(giver.worker)
