@@ -303,6 +303,39 @@ test "a helper can be on a cycle" {
   expect explore([[1, 2, 3], [0, 4], [], [1], []], [[0], [1], [1]])
 }
 
+// Has some threads take steps in turn, until each is asleep, done or at a point where it has to
+// stop.
+fn World.run(edit self, project: Project, threads: [Int], stops: fn(Thread) -> Bool) {
+  while threads.first_where(at => @can_move(@threads[at]) and not stops(@threads[at])) is some(at) {
+    @advance(project, at)
+  }
+}
+
+fn Thread.is_giving(self) -> Bool { @step is :give(_) }
+
+test "a share that comes late isn't taken for part of the heir's next cycle" {
+  [p, q, r, a, b, c, d, e, u, v] = List.filled_by(10, u32) else panic("there are ten modules")
+  project = Project.new([[q], [r], [a], [b], [e, d], [a], [b, u], [c], [v], [u]])
+  var world = World.new(project, [[p], [d], [c], [v]], 10)
+  (for_p, for_d, for_c, for_v) = (0, 1, 2, 3)
+  world.run(project, [for_v], thread => thread.step is :load(_))
+  world.run(project, [for_p], thread => thread.claimed() == [p, q, r, a])
+  world.run(project, [for_d], thread => thread.claimed() == [d, b, e])
+  world.run(project, [for_c], thread => thread.claimed() == [c])
+  world.run(project, [for_p, for_d, for_c], Thread.is_giving)
+  expect world.threads[for_c].step is :give(first) and first.heir == world.threads[for_p].worker.id
+
+  world.advance(project, for_d, gives_up: true)
+  world.run(project, [for_p, for_v], Thread.is_giving)
+  expect world.threads[for_v].step is :give(second)
+    and second.heir == world.threads[for_p].worker.id
+
+  // Each solve is checked against these cycles, and each answer against what its module reaches.
+  expect project.cycle_of(v) == [u, v] and project.cycle_of(c) == [a, b, c, d, e]
+  world.run(project, [for_c, for_v, for_p], _ => false)
+  expect world.threads.all(thread => thread.step is :done) and world.solved.all(it => it)
+}
+
 const module_count = 9
 
 // Runs five threads on a random graph, in a random order. A thread may give up, and a sleeper may
