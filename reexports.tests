@@ -71,6 +71,15 @@ fn Thread.top_job(self) -> List<ModuleId> {
   copy @claimed()[(@worker.stack.job_starts.last() else 0)..]
 }
 
+// A wrong merge shows here at once, even if the job is never solved.
+fn Thread.expect_jobs_are_cycles(self, project: Project) {
+  claimed = @claimed()
+  for at, module in claimed {
+    first = claimed[@worker.stack.job_start(u32(at))]
+    expect project.reaches[first][module] and project.reaches[module][first]
+  }
+}
+
 // Clears what no later step reads, so that worlds which will behave alike are equal.
 fn Thread.forget_what_is_spent(edit self) {
   if @step is :done { @worker = Worker { id: @worker.id, stack: Stack.new() } }
@@ -148,6 +157,7 @@ fn World.advance(
     expect_only_final_answers(project, @solved)
   }
 
+  thread.expect_jobs_are_cycles(project)
   thread.forget_what_is_spent()
   swap(edit @board, edit shards[board_shard].board)
   for edit shard in shards { @tables.push(replace(edit shard.modules, ModuleTable.new())) }

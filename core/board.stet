@@ -447,14 +447,20 @@ inline fn Board.stack_size_of(self, sleeper: WorkerId) -> u32 {
 // Leaves an heir the jobs that a worker had from a seat up. Returns them if the heir has left, or
 // was woken early and has gone on. What's left of the cycle is then found again.
 pub fn Board.give(edit self, giver: Seat, errand: Errand, take share: Stack) -> Stack? {
-  // Unless the share is given back as it is, nobody is left waiting for the giver to solve it.
-  claim if (old self).is_expected(errand) {
-    result is none and has_no_waits(@desks, giver.worker, giver.position)
+  // A share only joins those of the handover that asked for it, and nobody is then left waiting for
+  // the giver to solve it. Any other share is given back as it is.
+  claim if (old @desks).get(errand.heir)?.estate is some(before)
+      and before.handover == errand.handover {
+    result is none
+      and @desks.get(errand.heir)?.estate is some(after)
+      and identical(after.shares, before.shares + [share])
+      and has_no_waits(@desks, giver.worker, giver.position)
   } else {
     identical(result, share) and identical(self, old self)
   }
 
-  // Whatever the giver starts there next needn't depend on the cycle, so no lead may come from that.
+  // Whatever the giver starts there next needn't depend on the cycle, so no lead may come from
+  // that.
   claim if result is none {
     @desks.get(giver.worker) is some(desk)
       and desk.wait is none

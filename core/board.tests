@@ -1,3 +1,4 @@
+import random
 import tasks { Notify }
 import ./module_table { Handle }
 import ./stack { Claimed }
@@ -104,6 +105,74 @@ test "a share that comes after the heir has gone on is given back" {
   refused = board.give(Seat { worker: third, position: 0 }, errand, stack_of(third, [3]))
   expect serials_in(try refused) == [3]
   expect board.block_on(heir, 2, third, 0) == :sleep
+}
+
+// What a plain account says of a worker that has one module, and of the last cycle that it was on.
+data Party {
+  id: WorkerId,
+  awaits: Int? = none,  // The party that it's asleep for.
+  cycle: u32 = 0,
+  errand: Errand? = none,
+  owed: List<u32> = [],
+}
+
+// Returns the parties on the circle of waits that passes through one, if there is such a circle.
+fn circle_through(parties: [Party], first: Int) -> List<Int>? {
+  var circle: List<Int> = [first], at = first
+  for _ in parties {
+    at = try parties[at].awaits
+    if at == first { return circle }
+    circle.push(at)
+  }
+
+  none
+}
+
+// Workers wait for each other at random, and bring their shares late, or leave. Each share is
+// marked with the cycle that it's from.
+test "an heir gets each share that's accepted, and only from its own cycle" (seed: u32) {
+  var rng = random.new(Int(seed)), board = Board.new()
+  var parties = List.filled_by(4, _ => Party { id: board.add_worker() })
+  for step in 1..3000 {
+    at = rng.below(parties.size)
+    id = copy parties[at].id
+    if rng.chance(0.1) {
+      board.leave(id)
+      parties[at] = Party { id: board.add_worker() }
+    } else if parties[at].errand is some(errand) {
+      if rng.chance(0.7) { continue }
+      share = stack_of(id, [parties[at].cycle])
+      heir = parties.find_where(party => party.id == errand.heir)
+      if board.give(Seat { worker: id, position: 0 }, errand, share) is none {
+        parties[heir else panic("the heir is here")].owed.push(parties[at].cycle)
+      }
+
+      parties[at].errand = none
+    } else if board.resume(id) is some(waking) {
+      shares = if waking is :inherit(_, stacks) { stacks.flat_map(serials_in) } else { [] }
+      expect shares == replace(edit parties[at].owed, [])
+      expect shares.all(cycle => cycle == parties[at].cycle)
+      if waking is :give(errand) {
+        parties[at].errand = errand
+        continue
+      }
+
+      // A new serial keeps the board from taking this for a module that has moved.
+      other = (at + 1 + rng.below(parties.size - 1)) % parties.size
+      module = Claim { seat: Seat { worker: parties[other].id, position: 0 }, serial: step }
+      expect board.block(id, module, false, 1) == :confirm
+      handovers = board.handovers
+      expect board.block(id, module, true, 1) == :sleep
+      parties[at].awaits = other
+      circle = circle_through(parties, at)
+      expect board.handovers == handovers + Int(circle is not none)
+      for member in circle else [] { parties[member].cycle = u32(step) }
+    }
+
+    for edit party in parties {
+      if not board.is_asleep(party.id) { party.awaits = none }
+    }
+  }
 }
 
 test "a wake that comes while a claim is being confirmed isn't missed" {
