@@ -24,8 +24,6 @@ type Offer { position: u32, source: Frozen<Source>, untaken: Size }
 // may be out of date when it's brought here, so a wait leads nowhere until it has been confirmed.
 data Wait { claim: Claim, seat: Seat, stack_size: u32 = 0, is_confirmed: Bool = false }
 
-data Waiter { worker: WorkerId, position: u32 }
-
 // Tells a worker to give the heir its jobs, from the one that has a position up.
 pub data Errand { position: u32, heir: WorkerId, handover: Int }
 
@@ -33,8 +31,8 @@ pub data Errand { position: u32, heir: WorkerId, handover: Int }
 type Estate { handover: Int, position: u32, size: u32, shares: List<Stack> = [] }
 
 type Desk {
-  offers: List<Offer> = [],  // Their positions rise, and so do the waiters'.
-  waiters: List<Waiter> = [],
+  offers: List<Offer> = [],  // Their positions rise.
+  waiters: List<List<WorkerId>> = [],  // Those who wait for each position.
   helpers: List<WorkerId> = [],  // Sleepers who'd like a lead.
   wait: Wait? = none,  // This stays while the worker helps, so that others can help through it.
   errand: Errand? = none,
@@ -43,9 +41,6 @@ type Desk {
 }
   claim every j in 0..@offers.size {
     every i in 0..j { @offers[i].position < @offers[j].position }
-  }
-  claim every j in 0..@waiters.size {
-    every i in 0..j { @waiters[i].position <= @waiters[j].position }
   }
 
 pub type Board {
@@ -69,7 +64,8 @@ spec fn are_listed(desks: Map<WorkerId, Desk>) -> Bool {
     if desk.wait is some(wait) {
       (not desk.is_asleep or wait.is_confirmed)
         and desks.get(wait.seat.worker) is some(owner)
-        and owner.waiters.has(Waiter { worker, position: wait.seat.position })
+        and owner.waiters.get(wait.seat.position) is some(waiters)
+        and waiters.has(worker)
     } else {
       not desk.is_asleep
     }
@@ -199,13 +195,8 @@ fn Board.end_waits(edit self, owner: WorkerId, position: u32) -> List<WorkerId> 
 
   if not @desks.has(owner) { not_entered() }
   var sleepers = List<WorkerId>()
-  while @desks[owner].waiters.last() is some(waiter) and waiter.position >= position {
-    invariant only_wakes(old @desks, @desks) and @desks.has(owner) and are_listed(@desks)
-    decreases @desks[owner].waiters.size
-
-    worker = waiter.worker
-    @desks[owner].waiters.pop()
-
+  ended = @desks[owner].remove_waiters(position)
+  for worker in ended {
     // It may be waiting for something else by now. If so, it'll just come back and say that again.
     if edit @desks.get(worker) is some(desk) {
       desk.wait = none
@@ -214,6 +205,10 @@ fn Board.end_waits(edit self, owner: WorkerId, position: u32) -> List<WorkerId> 
   }
 
   sleepers
+}
+
+fn Desk.remove_waiters(edit self, position: u32) -> List<WorkerId> {
+  @waiters.split_off(min(Int(position), @waiters.size)).flat_map(waiters => waiters)
 }
 
 fn Board.wake_helper(edit self, owner: WorkerId) {
@@ -295,8 +290,8 @@ inline fn Board.list_waiter(edit self, worker: WorkerId, wait: Wait) {
 
   @desks[worker].wait = wait
   edit waiters = @desks[wait.seat.worker].waiters
-  at = waiters.partition_point(waiter => waiter.position <= wait.seat.position)
-  waiters.insert(at, Waiter { worker, position: wait.seat.position })
+  waiters.grow_to(Int(wait.seat.position) + 1, [])
+  waiters[wait.seat.position].push(worker)
 }
 
 fn Desk.confirmed_wait(self) -> Wait? {
