@@ -370,6 +370,9 @@ fn Desk.take_lead(edit self, position: u32) -> Text? {
 }
 
 // Returns the seats that lead from a worker's wait back to it, if all of their owners are asleep.
+//
+// A cycle is both ahead of the worker and behind it, so the search stops when either side runs out.
+// Joining two lines of waits then costs about as much as the shorter one.
 fn Board.find_cycle(self, worker: WorkerId) -> List<Seat>? {
   proved require @desks.has(worker)
   claim if result is some(seats) {
@@ -380,8 +383,6 @@ fn Board.find_cycle(self, worker: WorkerId) -> List<Seat>? {
 
   claim never panics
 
-  // This saves a walk along the whole line, for each worker who joins the back of one.
-  if @desks[worker].waiters.is_empty() { return none }
   var seats = List<Seat>(), waiter = worker
   for hops in 0..@desks.size {
     invariant @desks.has(waiter) and seats.size == hops and follow(@desks, worker, hops) == waiter
@@ -395,6 +396,7 @@ fn Board.find_cycle(self, worker: WorkerId) -> List<Seat>? {
     desk = @desks[waiter]
     proof chain_stays_ended(@desks, worker, hops + 1, @desks.size)
     if not desk.is_asleep { return none }
+    if hops.is_power_of_two() and @is_surely_not_behind(waiter, worker, hops) { return none }
     wait = desk.wait else never
     seats.push(wait.seat)
     if wait.seat.worker == worker { return seats }
@@ -402,6 +404,30 @@ fn Board.find_cycle(self, worker: WorkerId) -> List<Seat>? {
   }
 
   none
+}
+
+// Gathers all whose waits lead to a worker, and returns true if `other` isn't among them. It gives
+// up and returns false if that would take more than a number of steps.
+fn Board.is_surely_not_behind(self, other: WorkerId, worker: WorkerId, max_steps: Size) -> Bool {
+  var behind = Set.of([worker]), steps = 0
+  for searched in 0..max_steps {
+    owner = copy behind.key_at(searched)
+    for waiters in @desks[owner].waiters {
+      steps += 1 + waiters.size
+      if steps > max_steps { return false }
+      for waiter in waiters {
+        if @sleeps_for(waiter, owner) { behind.add(waiter) }
+      }
+    }
+
+    if searched + 1 == behind.size { return not behind.has(other) }
+  }
+
+  false
+}
+
+inline fn Board.sleeps_for(self, worker: WorkerId, owner: WorkerId) -> Bool {
+  @desks.get(worker) is some(desk) and desk.is_asleep and desk.wait?.seat.worker == owner
 }
 
 // Starts to make one job of a cycle of waits. The worker with the largest stack is the heir, so
