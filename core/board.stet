@@ -435,10 +435,11 @@ inline fn Board.sleeps_for(self, worker: WorkerId, owner: WorkerId) -> Bool {
 //
 // Each of the others gives up the job that's waited for and those above it. Its lower jobs only
 // depend on the cycle, so it keeps them. The one that waits for the heir goes first, and each wakes
-// the one that waits for it, by giving or by leaving. So the heir is woken last.
+// the one that waits for it, by giving or by leaving. So the heir is woken last. Its other waiters
+// sleep on, since what they wait for stays where it is.
 fn Board.hand_over(edit self, cycle: [Seat]) {
   proved require cycle.size > 0, are_asleep(@desks, cycle)
-  claim only_wakes(old @desks, @desks) and any seat in cycle { is_unawaited(@desks, seat) }
+  claim only_wakes(old @desks, @desks) and not are_asleep(@desks, cycle)
   claim never panics except [not_entered, too_many]
 
   handover = @handovers.checked_add(1) else too_many()
@@ -455,7 +456,14 @@ fn Board.hand_over(edit self, cycle: [Seat]) {
     }
   }
 
-  @wake_waiters(heir.worker, heir.position)
+  @wake_before(cycle, largest)
+}
+
+// Wakes the worker on a cycle that waits for one of its seats.
+inline fn Board.wake_before(edit self, cycle: [Seat], at: Int) {
+  waiter = cycle[if at == 0 { cycle.size - 1 } else { at - 1 }].worker
+  @desks[waiter].is_asleep = false
+  waiter.wake_all()
 }
 
 inline fn Board.stack_size_of(self, sleeper: WorkerId) -> u32 {
