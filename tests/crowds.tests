@@ -4,6 +4,7 @@ import random
 import reexports { Canceled, Module, exports_of }
 import sim
 import tasks { StopReport }
+import ../test/support/projects { Project, Statement }
 
 with reexports.Evaluator = reexports.new()
 
@@ -66,4 +67,96 @@ test "each of a thousand callers ends in its own way, whichever others are cance
   })
 
   expect exports.names() == ["app/f0", "util"]
+}
+
+type Trouble = fails_load | panics | times_out
+
+// Some modules are broken for their first so many tries, and "slow" takes an hour to load.
+data Build { project: Project, bad_tries: Map<Text, Int>, troubles: List<Trouble> }
+
+type TryLog { tries: Map<Text, Int> = Map() }
+
+fn TryLog.add(edit self, path: Str) -> Int {
+  @tries.increment(path)
+  @tries[path]
+}
+
+shared port Tries = TryLog { add }
+
+// Each caller has a file of its own, which takes one or two of the others.
+fn Build.random(edit rng: random.Rng, callers: Size) -> Build {
+  var project = Project.random(rng.below(1000), 8), bad_tries = Map<Text, Int>()
+  shared = project.files.keys()
+  for _ in 0..=rng.below(3) { bad_tries[shared[rng.below(8)]] = 1 + rng.below(2 * callers) }
+  project.files["slow"] = []
+  for caller in 0..callers {
+    var statements: List<Statement> = [:star(shared[rng.below(8)])]
+    if rng.chance(0.1) { statements.push(:star("slow")) }
+    project.files["app/f{caller}"] = statements
+  }
+
+  troubles = List.filled_by(1 + rng.below(3), _ => Trouble.all[rng.below(Trouble.all.size)])
+  Build { project, bad_tries, troubles }
+}
+
+// Returns the names, or none if the caller's own try of a broken module stopped it.
+fn Build.ask(self, wanted: Str, trouble: Trouble) -> List<Text>? {
+  needed = @project.reached_from(wanted)
+  stop = tasks.Notify.new()
+  tasks.isolated(() => tasks.cancel_on_wake(stop, () => {
+    exports_of(wanted, (path, edit module) => {
+      expect needed.has(path)
+      _ = tasks.sleep(if path == "slow" { 1h } else { 1ms })
+      bad_tries_left = (@bad_tries.get(path) else 0) - Tries.add(path)
+      expect bad_tries_left >= -1
+      if bad_tries_left == -1 {
+        return @project.load(path, edit module) catch _ { panic("no file is missing") }
+      }
+
+      match trouble {
+        :fails_load => fail Lost { caller: 0 }
+        :panics => panic("a bug in the loader")
+        :times_out => {
+          stop.wake_all()
+          _ = tasks.sleep(1h)
+        }
+      }
+    }).names()
+  })) catch _ {
+    none
+  }
+}
+
+const crowd_size = 300
+
+test "a caller is woken only a few times, however many others are stopped before it" (seed: u32)
+    with Tries = TryLog {} {
+  sim.set_max_delay(0ms)
+  sim.allow_panics(crowd_size)
+  var rng = random.new(Int(seed))
+  build = Build.random(edit rng, crowd_size)
+  expected = build.project.plain_exports()
+
+  // They come all at once, or at up to ten in the time of one try.
+  gap = 100us * rng.below(3)
+  requests = List.filled_by(crowd_size, caller => {
+    if rng.chance(0.7) { "app/f{caller}" } else { build.project.files.keys()[rng.below(20)] }
+  })
+
+  start = Clock.monotonic()
+  tasks.each_index(crowd_size, caller => {
+    _ = tasks.sleep(gap * caller)
+    wanted = requests[caller]
+    names = build.ask(wanted, build.troubles[caller % build.troubles.size])
+    needed = build.project.reached_from(wanted)
+    expect if names is none {
+      needed.any(path => build.bad_tries.has(path))
+    } else {
+      names == expected[wanted]
+    }
+
+    expect Clock.monotonic() - start < 1h or needed.has("slow")
+  })
+
+  expect reexports.Evaluator.resume.calls.size <= 20 * crowd_size
 }
