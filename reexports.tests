@@ -3,6 +3,7 @@
 
 import random
 import sim
+import ./core/board { forget_last_sleep }
 
 type ModuleId = u32
 
@@ -83,7 +84,7 @@ fn Thread.expect_jobs_are_cycles(self, project: Project) {
 // Clears what no later step reads, so that worlds which will behave alike are equal.
 fn Thread.forget_what_is_spent(edit self) {
   if @step is :done { @worker = Worker { id: @worker.id, stack: Stack.new() } }
-  if @step is not (:load(_) | :block(_, _) | :confirm(_) | :follow_lead | :retry) {
+  if @step is not (:load(_) | :block(_, _) | :confirm(_) | :follow_lead | :retry | :sleep) {
     @worker.target = :goal(0)
   }
 }
@@ -160,6 +161,7 @@ fn World.advance(
   thread.expect_jobs_are_cycles(project)
   thread.forget_what_is_spent()
   swap(edit @board, edit shards[board_shard].board)
+  if thread.step is not :sleep { forget_last_sleep(edit @board, thread.worker.id) }
   for edit shard in shards { @tables.push(replace(edit shard.modules, ModuleTable.new())) }
   @expect_nobody_is_held_up(project)
 }
@@ -213,7 +215,7 @@ fn World.leads_at(self, seat: Seat) -> List<ModuleId> {
   helper = Notify.new()
   board.enter(helper)
   loop {
-    match board.block(helper, Claim { seat, serial: -1 }, true, 0) {
+    match board.block(helper, Claim { seat, serial: -1 }, true, 0, "") {
       :confirm => {}
       :help(lead) => leads.push(module_at(lead))
       else => return leads

@@ -66,7 +66,16 @@ port Evaluator {
   note_failure(shard: Int, worker: WorkerId, path: Str)
   offer(shard: Int, owner: Seat, take source: Frozen<Source>)
   wake_waiters(shard: Int, owner: Seat)
-  block(shard: Int, worker: WorkerId, claim: Claim, is_confirmed: Bool, stack_size: u32) -> Advice
+
+  block(
+    shard: Int,
+    worker: WorkerId,
+    claim: Claim,
+    is_confirmed: Bool,
+    stack_size: u32,
+    path: Str,
+  ) -> Advice
+
   resume(shard: Int, worker: WorkerId) -> Waking?
   give(shard: Int, giver: Seat, errand: Errand, take share: Stack) -> Stack?
   handovers(shard: Int) -> Int
@@ -206,10 +215,11 @@ pub Shard is Evaluator {
     claim: Claim,
     is_confirmed: Bool,
     stack_size: u32,
+    path: Str,
   ) -> Advice uses tasks {
     claim never panics except [not_entered, too_many]
 
-    @board.block(worker, claim, is_confirmed, stack_size)
+    @board.block(worker, claim, is_confirmed, stack_size, path)
   }
 
   fn resume(edit self, _shard: Int, worker: WorkerId) -> Waking? {

@@ -9,13 +9,13 @@ part of reexports
 type Step =
   | choose  // Visit what the top job needs next, or with no job, a goal.
   | follow_lead
-  | retry         // Visit a module that failed to load, before taking over any that need it.
+  | retry         // Visit the target again, or a module that failed to load.
   | load(Handle)  // The caller loads `path()`, and then calls `finish_load` or `fail_load`.
   | offer         // Let others help with the top module's dependencies.
   | solve
   | stage_next(Page)    // Stage the next of a cycle's records. The page has the cycle's paths.
   | reveal_next         // Reveal the next of a cycle's staged records.
-  | announce            // Wake those who wait for what has just settled.
+  | announce            // Wake those who wait for what has settled, or are queued for it.
   | block(Claim, Bool)  // The Bool says that the claim has just been confirmed.
   | confirm(Claim)
   | sleep  // The caller calls `resume` until it returns another step, and waits on `id` between.
@@ -33,6 +33,7 @@ type Worker {
   target: Target = :goal(0),
   jobs_started: Int = 0,
   abandoned: Claim? = none,  // A claim whose owner is known to have left.
+  queues: List<u32> = [],  // The positions that others are queued for, behind this worker.
   unstaged: List<(Handle, Answer)> = [],  // A cycle's answers. The last is the next to be staged.
   staged: List<Handle> = [],  // The last of these is the next to be revealed.
   has_waiters: Bool = false,  // Whether any of those that have been revealed was awaited.
@@ -51,12 +52,9 @@ inline fn Worker.take_step(edit self, step: Step, goals: [Text]) -> Step {
     :solve => @solve()
     :stage_next(cycle) => @stage_next(cycle)
     :reveal_next => @reveal_next()
-    :announce => {
-      Evaluator.wake_waiters(board_shard, @next_claim().seat)
-      :choose
-    }
+    :announce => @announce()
     :block(claim, is_confirmed) => @block(claim, is_confirmed, goals)
-    :confirm(claim) => if @confirm(claim, goals) { :block(claim, true) } else { :choose }
+    :confirm(claim) => if @confirm(claim, goals) { :block(claim, true) } else { :retry }
     :give(errand) => @give(errand)
     :load(_) | :sleep | :done => panic("the caller takes these steps")
   }
@@ -74,7 +72,20 @@ inline fn Worker.path(self, goals: [Text]) -> Str {
   }
 }
 
+// Those who are queued behind this worker depend on its target, but maybe not on what comes next.
+// So `choose` wakes them first, and the way back to the target that leaves them asleep is `retry`.
+inline fn Worker.has_queue(self) -> Bool {
+  @queues.last() is some(position) and position >= @stack.size()
+}
+
+fn Worker.announce(edit self) -> Step {
+  while @has_queue() { @queues.pop() }
+  Evaluator.wake_waiters(board_shard, @next_claim().seat)
+  :choose
+}
+
 fn Worker.choose(edit self, goals: [Text]) -> Step {
+  if @has_queue() { return :announce }
   if @stack.size() == 0 { return @choose_goal(goals) }
   (need, is_last_resort) = @stack.next_need() else return :solve
   @target = :need(need)
@@ -128,22 +139,21 @@ fn Worker.follow_lead(edit self, goals: [Text]) -> Step {
   }
 }
 
-// If another worker is trying the module already, this one waits. Taking over what needs the module
-// would mean visiting all of that again, for each request that fails.
+// This waits even for a failed module that another worker is trying already. Taking over what needs
+// that module would mean visiting all of it again, for each request that fails.
 fn Worker.retry(edit self, goals: [Text]) -> Step {
   match @visit_path(@path(goals)) {
     :busy(claim) if not @stack.holds(claim) => :block(claim, false)
-    :settled(_) | :busy(_) => @pass_failure()
+    :settled(_) | :busy(_) => @pass_target()
     :unloaded(module) => :load(module)
     :loaded(module, source) => @start_job(module, source, goals)
     :staged(module, source, cycle) => @take_up_staged(module, source, cycle, goals)
   }
 }
 
-// The module that failed has settled or is on this stack, so what needs it can be taken over.
-fn Worker.pass_failure(edit self) -> Step {
-  :failure(_, left_behind) = @target else panic("a failure is being retried")
-  @abandoned = left_behind
+// The target has settled or is on this stack. If it had failed, what needs it can be taken over.
+fn Worker.pass_target(edit self) -> Step {
+  if @target is :failure(_, left_behind) { @abandoned = left_behind }
   :choose
 }
 
@@ -206,8 +216,8 @@ fn Worker.offer(self) -> Step {
 }
 
 fn Worker.block(edit self, claim: Claim, is_confirmed: Bool, goals: [Text]) -> Step {
-  match Evaluator.block(board_shard, @id, claim, is_confirmed, @stack.size()) {
-    :own(_) if @target is :failure(_, _) => @pass_failure()
+  match Evaluator.block(board_shard, @id, claim, is_confirmed, @stack.size(), @path(goals)) {
+    :own(_) if @target is :failure(_, _) => @pass_target()
     :own(position) => {
       :need(need) = @target else panic("a worker that owns a module has a job")
       @stack.close_cycle(need, position)
@@ -217,11 +227,11 @@ fn Worker.block(edit self, claim: Claim, is_confirmed: Bool, goals: [Text]) -> S
       // The module may have settled before its owner failed, and then doesn't depend on that.
       if failed is some(path) and @confirm(claim, goals) {
         @target = :failure(path, claim)
-        return :retry
+      } else {
+        @abandoned = claim
       }
 
-      @abandoned = claim
-      :choose
+      :retry
     }
     :confirm => :confirm(claim)
     :help(lead) => {
@@ -244,6 +254,10 @@ fn Worker.resume(edit self) -> Step {
   match take Evaluator.resume(board_shard, @id) {
     none => :sleep
     :go_on => :choose
+    :go_first => {
+      if not @has_queue() { @queues.push(@stack.size()) }
+      :retry
+    }
     :give(errand) => :give(errand)
     :inherit(position, shares) => {
       for share in take shares { @add_share(share) }

@@ -5,6 +5,9 @@
 // A worker that's blocked helps before it sleeps, by taking a lead: a module that the one it waits
 // for depends on. All of its jobs need that anyway, so helping never holds up unrelated work.
 //
+// When a worker leaves, only one of those who wait for a module can take it over. So the rest are
+// put in a queue, where each sleeps until the one in front has got past that module or has left.
+//
 // A worker keeps its stack even while it sleeps, since a caller in a unit of work has to copy
 // whatever it passes here. So in a handover, each of the others is woken to bring its share.
 
@@ -20,9 +23,10 @@ import ./stack { Stack }
 type Offer { position: u32, source: Frozen<Source>, untaken: Size }
   claim 0 < @untaken < @source.dependencies.size
 
-// The module that a worker was last blocked on, and the size of its own stack at the time. A claim
-// may be out of date when it's brought here, so a wait leads nowhere until it has been confirmed.
-data Wait { claim: Claim, seat: Seat, stack_size: u32 = 0, is_confirmed: Bool = false }
+// The module that a worker was last blocked on. A claim may be out of date when it's brought here,
+// so a wait leads nowhere until it has been confirmed. A wait in a queue has no claim, and its seat
+// is where the worker in front would put the module.
+data Wait { claim: Claim?, seat: Seat, is_confirmed: Bool = false }
 
 // Tells a worker to give the heir its jobs, from the one that has a position up.
 pub data Errand { position: u32, heir: WorkerId, handover: Int }
@@ -35,6 +39,8 @@ type Desk {
   waiters: List<List<WorkerId>> = [],  // Those who wait for each position.
   helpers: List<WorkerId> = [],  // Sleepers who'd like a lead.
   wait: Wait? = none,  // This stays while the worker helps, so that others can help through it.
+  stack_size: u32 = 0,  // As it was when its wait was confirmed.
+  wanted: Text = "",  // The path that it last went to sleep for.
   errand: Errand? = none,
   estate: Estate? = none,
   is_asleep: Bool = false,
@@ -110,6 +116,7 @@ pub type Advice =
 // What a worker that has been woken has to do next.
 pub type Waking =
   | go_on
+  | go_first  // Others are queued behind it, for the module that it slept for.
   | give(Errand)
   | inherit(u32, List<Stack>)  // Make one job of these, and of its own from that position up.
 
@@ -134,9 +141,36 @@ pub fn Board.leave(edit self, worker: WorkerId) {
   claim never panics except [not_entered]
 
   if not @desks.has(worker) { return }
-  @wake_waiters(worker, 0)
+  sleepers = @end_waits(worker, 0)
   @desks.swap_remove(worker)
   proof waking_is_safe(old @desks, @desks)
+  for first in @form_queues(sleepers) { first.wake_all() }
+}
+
+// Puts workers whose waits have ended back to sleep, in one queue for each path that they want.
+// Returns the first of each queue, and any that a handover is counting on.
+fn Board.form_queues(edit self, workers: [WorkerId]) -> List<WorkerId> {
+  var fronts = Map<Text, WorkerId>(), in_handovers = List<WorkerId>()
+  for worker in reverse workers {
+    desk = @desks.get(worker) else continue
+    if desk.errand is not none or desk.estate is not none {
+      in_handovers.push(worker)
+      continue
+    }
+
+    seat = Seat { worker, position: desk.stack_size }
+    if fronts.put(desk.wanted, worker) is some(next) {
+      @list_waiter(next, Wait { claim: none, seat, is_confirmed: true })
+      @put_to_sleep(next, worker)
+    }
+  }
+
+  in_handovers + fronts.values()
+}
+
+inline fn Board.put_to_sleep(edit self, worker: WorkerId, owner: WorkerId) {
+  @desks[owner].helpers.push(worker)
+  @desks[worker].is_asleep = true
 }
 
 // Lets the next worker try that module first, and so fail without going through all the others.
@@ -248,6 +282,7 @@ pub fn Board.block(
   claim: Claim,
   is_confirmed: Bool,
   stack_size: u32,
+  path: Str,
 ) -> Advice {
   claim if result is :sleep { (old @desks).get(worker)?.wait?.claim == claim }
   claim never panics except [not_entered, too_many]
@@ -262,20 +297,21 @@ pub fn Board.block(
   }
 
   if not is_confirmed and @desks[worker].confirmed_wait() is none { return :confirm }
-  @desks[worker].wait = Wait { claim, seat, stack_size, is_confirmed: true }
-  if @find_lead(seat) is some(path) {
+  @desks[worker].wait = Wait { claim, seat, is_confirmed: true }
+  @desks[worker].stack_size = stack_size
+  if @find_lead(seat) is some(lead) {
     // There may be more where this came from, so each helper brings others.
     @wake_helper(worker)
     @wake_helper(seat.worker)
     proof waking_is_safe(old @desks, @desks)
-    return :help(path)
+    return :help(lead)
   }
 
-  @desks[seat.worker].helpers.push(worker)
-  @desks[worker].is_asleep = true
+  @desks[worker].wanted = path
+  @put_to_sleep(worker, seat.worker)
   if @find_cycle(worker) is some(cycle) {
     spec closed = @desks
-    @hand_over(cycle)
+    @break_cycle(cycle)
     proof circle_is_broken(closed, @desks, worker, cycle)
   }
 
@@ -314,7 +350,8 @@ pub fn Board.resume(edit self, worker: WorkerId) -> Waking? {
   (errand, estate) = (@desks[worker].errand.take(), @desks[worker].estate.take())
   proof waking_is_safe(old @desks, @desks)
   if take estate is some(mine) { return :inherit(mine.position, mine.shares) }
-  if errand is some(due) and @is_expected(due) { :give(due) } else { :go_on }
+  if errand is some(due) and @is_expected(due) { return :give(due) }
+  if @desks[worker].waiters.size > @desks[worker].stack_size { :go_first } else { :go_on }
 }
 
 inline fn Board.is_expected(self, errand: Errand) -> Bool {
@@ -339,7 +376,7 @@ fn Board.find_lead(edit self, first: Seat) -> Text? {
     edit desk = @desks[seat.worker]
     if desk.take_lead(seat.position) is some(path) { return path }
     wait = try desk.confirmed_wait()
-    if seat.position >= wait.stack_size or wait.seat == first { return none }
+    if seat.position >= desk.stack_size or wait.seat == first { return none }
     seat = wait.seat
   }
 
@@ -430,6 +467,20 @@ inline fn Board.sleeps_for(self, worker: WorkerId, owner: WorkerId) -> Bool {
   @desks.get(worker) is some(desk) and desk.is_asleep and desk.wait?.seat.worker == owner
 }
 
+// Nobody depends on the worker in front of them in a queue, so a cycle that passes through one
+// can't be merged as it is. Those workers are woken to wait for their modules' owners, and find it
+// again.
+fn Board.break_cycle(edit self, cycle: [Seat]) {
+  queued = cycle.filter(seat => @desks[seat.worker].wait?.claim is none)
+  if queued.is_empty() { return @hand_over(cycle) }
+  for seat in queued { @wake(seat.worker) }
+}
+
+inline fn Board.wake(edit self, sleeper: WorkerId) {
+  @desks[sleeper].is_asleep = false
+  sleeper.wake_all()
+}
+
 // Starts to make one job of a cycle of waits. The worker with the largest stack is the heir, so
 // that a large job seldom moves.
 //
@@ -444,7 +495,7 @@ fn Board.hand_over(edit self, cycle: [Seat]) {
 
   handover = @handovers.checked_add(1) else too_many()
   @handovers = handover
-  sizes = cycle.map(seat => @stack_size_of(seat.worker))
+  sizes = cycle.map(seat => @desks[seat.worker].stack_size)
   largest = sizes.find_max_by(size => size) else never
   heir = cycle[largest]
   @desks[heir.worker].estate = Estate { handover, position: heir.position, size: sizes[largest] }
@@ -456,21 +507,7 @@ fn Board.hand_over(edit self, cycle: [Seat]) {
     }
   }
 
-  @wake_before(cycle, largest)
-}
-
-// Wakes the worker on a cycle that waits for one of its seats.
-inline fn Board.wake_before(edit self, cycle: [Seat], at: Int) {
-  waiter = cycle[if at == 0 { cycle.size - 1 } else { at - 1 }].worker
-  @desks[waiter].is_asleep = false
-  waiter.wake_all()
-}
-
-inline fn Board.stack_size_of(self, sleeper: WorkerId) -> u32 {
-  proved require @desks.get(sleeper)?.is_asleep == true
-
-  wait = @desks[sleeper].wait else never
-  wait.stack_size
+  @wake(cycle[if largest == 0 { cycle.size - 1 } else { largest - 1 }].worker)
 }
 
 // Leaves an heir the jobs that a worker had from a seat up. Returns them if the heir has left, or

@@ -33,8 +33,8 @@ fn Board.add_worker(edit self) -> WorkerId {
 }
 
 fn Board.block_on(edit self, worker: WorkerId, size: u32, owner: WorkerId, at: u32) -> Advice {
-  advice = @block(worker, claim_at(owner, at), false, size)
-  if advice is :confirm { @block(worker, claim_at(owner, at), true, size) } else { advice }
+  advice = @block(worker, claim_at(owner, at), false, size, "{at}")
+  if advice is :confirm { @block(worker, claim_at(owner, at), true, size, "{at}") } else { advice }
 }
 
 // Has a worker with these modules do the errand that it's woken for. Returns those that it keeps.
@@ -160,9 +160,9 @@ test "an heir gets each share that's accepted, and only from its own cycle" (see
       // A new serial keeps the board from taking this for a module that has moved.
       other = (at + 1 + rng.below(parties.size - 1)) % parties.size
       module = Claim { seat: Seat { worker: parties[other].id, position: 0 }, serial: step }
-      expect board.block(id, module, false, 1) == :confirm
+      expect board.block(id, module, false, 1, "{step}") == :confirm
       handovers = board.handovers
-      expect board.block(id, module, true, 1) == :sleep
+      expect board.block(id, module, true, 1, "{step}") == :sleep
       parties[at].awaits = other
       circle = circle_through(parties, at)
       expect board.handovers == handovers + Int(circle is not none)
@@ -178,9 +178,56 @@ test "an heir gets each share that's accepted, and only from its own cycle" (see
 test "a wake that comes while a claim is being confirmed isn't missed" {
   var board = Board.new()
   (owner, waiter) = (board.add_worker(), board.add_worker())
-  expect board.block(waiter, claim_at(owner, 0), false, 0) == :confirm
+  expect board.block(waiter, claim_at(owner, 0), false, 0, "") == :confirm
   board.wake_waiters(owner, 0)
-  expect board.block(waiter, claim_at(owner, 0), true, 0) == :confirm
+  expect board.block(waiter, claim_at(owner, 0), true, 0, "") == :confirm
+}
+
+// Returns three workers with a module each, who were waiting for one that has left.
+fn Board.add_queue(edit self) -> (WorkerId, WorkerId, WorkerId) {
+  (owner, first, second, third) = (@add_worker(), @add_worker(), @add_worker(), @add_worker())
+  for waiter in [first, second, third] { expect @block_on(waiter, 1, owner, 0) == :sleep }
+  @leave(owner)
+  (first, second, third)
+}
+
+test "those who wait for one module take turns when its owner leaves" {
+  var board = Board.new()
+  (first, second, third) = board.add_queue()
+  expect board.resume(first) is :go_first and board.resume(second) is none
+  if each(false, true) { board.leave(first) } else { board.wake_waiters(first, 1) }
+  expect board.resume(second) is :go_first and board.resume(third) is none
+  board.leave(second)
+  expect board.resume(third) is :go_on
+}
+
+test "nobody is queued behind a worker who wants another module" {
+  var board = Board.new()
+  (owner, first, second) = (board.add_worker(), board.add_worker(), board.add_worker())
+  expect board.block_on(first, 0, owner, 0) == :sleep
+    and board.block_on(second, 0, owner, 1) == :sleep
+  board.leave(owner)
+  expect board.resume(first) is :go_on and board.resume(second) is :go_on
+}
+
+test "a queue is woken to help" {
+  var board = Board.new()
+  (first, second, third) = board.add_queue()
+  expect board.resume(first) is :go_first
+  board.offer(Seat { worker: first, position: 1 }, source_of(["a", "b", "c"]))
+  expect board.resume(second) is :go_first and board.block_on(second, 1, first, 1) == :help("c")
+  expect board.resume(third) is :go_on
+}
+
+test "a cycle that passes through a queue is merged without those who are only in front" {
+  var board = Board.new()
+  (first, second, third) = board.add_queue()
+  owner = board.add_worker()
+  expect board.resume(first) is :go_first and board.block_on(first, 1, owner, 0) == :sleep
+  expect board.block_on(owner, 2, third, 0) == :sleep and board.handovers == 0
+  expect board.resume(third) is :go_on and board.block_on(third, 1, owner, 0) == :sleep
+  expect board.run_errand(third, [3]) == [] and board.inherit(owner) == (0, [3])
+  expect board.resume(first) is none and board.resume(second) is not none
 }
 
 test "a worker who leaves wakes its waiters, who are told what it failed to load" {

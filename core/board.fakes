@@ -1,0 +1,7 @@
+// Clears what no later step reads, for a worker that isn't sleeping, so that boards which will
+// behave alike are equal.
+pub fn forget_last_sleep(edit board: Board, worker: WorkerId) {
+  edit desk = board.desks.get(worker) else return
+  desk.wanted.clear()
+  if desk.confirmed_wait() is none { desk.stack_size = 0 }
+}
