@@ -1,8 +1,8 @@
-// Times builds that start a task for each module, or several, all on one core. Every load waits, so
+// Times builds that start a task for each module, or two, all on one core. Every load waits, so
 // thousands of them come to wait for each other. The argument is the number of modules.
 
 import random
-import reexports { Module }
+import reexports
 import splitmix
 import tasks { Notify }
 
@@ -18,22 +18,26 @@ pub type Shape =
 
 pub type Order = rising | falling | shuffled
 
-// With a head start, one caller loads all that the last module needs before the others come.
 pub data Crowd {
   shape: Shape,
   size: Int,
   order: Order,
-  tasks_per_module: Int,
-  has_head_start: Bool,
+  tasks_per_module: Int = 1,
+  // One caller goes from the last module to the first before the rest come.
+  has_head_start: Bool = false,
+  is_broken: Bool = false,  // Module 0 also takes one that's missing.
 }
+
+data Missing {}
 
 pub fn Crowd.all(size: Int) -> List<Crowd> {
   var crowds = List<Crowd>()
   for shape in Shape.all {
     for order in Order.all {
-      for (tasks_per_module, has_head_start) in [(1, false), (2, false), (2, true)] {
-        crowds.push(Crowd { shape, size, order, tasks_per_module, has_head_start })
-      }
+      crowds.push(Crowd { shape, size, order })
+      crowds.push(Crowd { shape, size, order, tasks_per_module: 2 })
+      crowds.push(Crowd { shape, size, order, tasks_per_module: 2, has_head_start: true })
+      crowds.push(Crowd { shape, size, order, tasks_per_module: 2, is_broken: true })
     }
   }
 
@@ -62,7 +66,7 @@ fn Crowd.dependencies_of(self, number: Int) -> List<Int> {
   }
 }
 
-// Panics unless every request gets the one name that's declared, which is module 0's.
+// Panics if a request gets anything but the one name that's declared, or any answer if it's broken.
 pub fn Crowd.build(self) {
   var requests = List.filled_by(@tasks_per_module * @size, at => at % @size), rng = random.new(1)
   if @order is :falling { requests.reverse() }
@@ -89,13 +93,16 @@ pub fn Crowd.build(self) {
 fn Crowd.ask(self, wanted: Int, on_reaching_first: fn()) {
   exports = reexports.exports_of("{wanted}", (path, edit module) => {
     _ = tasks.sleep(0s)
-    number = path.to_int() else panic("a path is a number")
+    number = path.to_int() else fail Missing {}
+    if number == 0 and @is_broken { module.reexport_all("missing") }
     for other in @dependencies_of(number) { module.reexport_all("{other}") }
     if number == 0 {
       module.declare("first")
       on_reaching_first()
     }
-  })
+  }) catch Missing {} {
+    return
+  }
 
-  if exports.count() != 1 { panic("a caller got a wrong answer") }
+  if @is_broken or exports.count() != 1 { panic("a caller got a wrong answer") }
 }
