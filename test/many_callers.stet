@@ -1,10 +1,13 @@
-// Has each module of a ring asked for by one task or by two, so that they all wait in one line.
+// Has each module of a ring or a chain asked for by one task or two, so that all wait in one line.
 
 import random
 import reexports
-import tasks { Limits }
+import tasks { Limits, Notify }
 
 const size = 40_000
+
+// The slowest takes about a second, and CPU time is only sampled, with other scripts running.
+const limits = Limits { cpu: :total(5s) }
 
 shared type Tally { loads: Int = 0 }
 
@@ -26,10 +29,12 @@ fn main() {
     ask_all(twice, stride)
     ask_all(shuffled, stride)
   }
+
+  tasks.isolated(limits: limits, wait_beside_busy_caller)
 }
 
 fn ask_all(requests: [Int], stride: Int) {
-  tasks.isolated(limits: Limits { cpu: :total(2s) }, () => {
+  tasks.isolated(limits: limits, () => {
     with reexports.Evaluator = reexports.new(), Loads = Tally {} {
       tasks.each_index(requests.size, at => ask(requests[at], stride))
       if Loads.count() != size { panic("a module was loaded twice") }
@@ -47,4 +52,38 @@ fn ask(wanted: Int, stride: Int) {
   })
 
   if exports.count() != size { panic("a caller got a wrong answer") }
+}
+
+// Everybody in a line first waited for a library. Its loader then spends a long time on a tree that
+// they don't need, and offers two dependencies for each module of that.
+fn wait_beside_busy_caller() {
+  finished = Notify.new()
+  with reexports.Evaluator = reexports.new() {
+    _ = tasks.all(
+      () => {
+        reexports.settle(["library", "1"], (path, edit module) => {
+          _ = tasks.sleep(if path == "library" { 1s } else { 0s })
+          number = path.to_int() else return
+          if number < size {
+            for child in 0..2 { module.reexport_all("{2 * number + child}") }
+          }
+        })
+
+        finished.wake_all()
+      },
+      () => tasks.each_index(size, wanted => {
+        _ = reexports.exports_of("line/{wanted}", (path, edit module) => {
+          number = path.trim_prefix("line/").to_int() else panic("a path has a number")
+          if number == 0 {
+            _ = finished.wait()
+            return
+          }
+
+          _ = tasks.sleep(0s)
+          module.reexport_all("line/{number - 1}")
+          module.reexport_all("library")
+        })
+      }),
+    )
+  }
 }
