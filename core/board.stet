@@ -217,9 +217,22 @@ spec fn has_no_waits(desks: Map<WorkerId, Desk>, owner: WorkerId, position: u32)
   }
 }
 
+// An owner's lists still have workers who have gone on to wait for others. Waking one of those in
+// the middle of a long line would have it search the line again.
+spec fn wakes_only_waiters_of(
+  before: Map<WorkerId, Desk>,
+  after: Map<WorkerId, Desk>,
+  owner: WorkerId,
+) -> Bool {
+  every worker, desk in after {
+    desk.is_asleep or awaited_by(before, worker) is none or awaited_by(before, worker) == owner
+  }
+}
+
 // Returns the workers that were asleep, and now have to be woken.
 fn Board.end_waits(edit self, owner: WorkerId, position: u32) -> List<WorkerId> {
   claim has_no_waits(@desks, owner, position) and only_wakes(old @desks, @desks)
+  claim wakes_only_waiters_of(old @desks, @desks, owner)
   claim every worker, desk in @desks {
     desk.is_asleep == (old @desks)[worker].is_asleep or result.has(worker)
   }
@@ -256,7 +269,7 @@ fn Board.wake_helper(edit self, owner: WorkerId) {
 // Returns a helper that was asleep, and now has to be woken.
 fn Board.call_up_helper(edit self, owner: WorkerId) -> WorkerId? {
   proved require @desks.has(owner)
-  claim only_wakes(old @desks, @desks)
+  claim only_wakes(old @desks, @desks) and wakes_only_waiters_of(old @desks, @desks, owner)
   claim never panics
   claim terminates
 
