@@ -244,8 +244,7 @@ fn Board.end_waits(edit self, owner: WorkerId, position: u32) -> List<WorkerId> 
   var sleepers = List<WorkerId>()
   ended = @desks[owner].remove_waiters(position)
   for worker in ended {
-    // It may be waiting for something else by now. If so, it'll just come back and say that again.
-    if edit @desks.get(worker) is some(desk) {
+    if edit @desks.get(worker) is some(desk) and desk.wait?.seat.worker == owner {
       desk.wait = none
       if replace(edit desk.is_asleep, false) { sleepers.push(worker) }
     }
@@ -277,8 +276,10 @@ fn Board.call_up_helper(edit self, owner: WorkerId) -> WorkerId? {
     invariant only_wakes(old @desks, @desks) and @desks.has(owner) and are_listed(@desks)
     decreases @desks[owner].helpers.size
 
-    edit desk = @desks.get(helper) else continue
-    if replace(edit desk.is_asleep, false) { return helper }
+    if @sleeps_for(helper, owner) {
+      @desks[helper].is_asleep = false
+      return helper
+    }
   }
 
   none
