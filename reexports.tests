@@ -3,7 +3,7 @@
 
 import random
 import sim
-import ./core/board { forget_last_sleep }
+import ./core/board { forget_last_sleep, owner_slept_for }
 
 type ModuleId = u32
 
@@ -62,7 +62,7 @@ fn Thread.needs(self, project: Project, module: ModuleId) -> Bool {
   @goals.any(goal => project.reaches[goal][module])
 }
 
-fn Thread.loading(self) -> ModuleId { module_at(@worker.path(@goals.map(path_of))) }
+fn Thread.target(self) -> ModuleId { module_at(@worker.path(@goals.map(path_of))) }
 
 fn Thread.claimed(self) -> List<ModuleId> {
   @worker.stack.modules.map(module => module_at(module.path))
@@ -144,7 +144,7 @@ fn World.advance(
     thread.step = match copy thread.step {
       _ if gives_up or load_fails => :done
       :load(module) => {
-        thread.worker.finish_load(module, project.source_of(thread.loading()), goals)
+        thread.worker.finish_load(module, project.source_of(thread.target()), goals)
       }
       :sleep => thread.worker.resume()
       step => thread.worker.take_step(step, goals)
@@ -164,11 +164,12 @@ fn World.advance(
   if thread.step is not :sleep { forget_last_sleep(edit @board, thread.worker.id) }
   for edit shard in shards { @tables.push(replace(edit shard.modules, ModuleTable.new())) }
   @expect_nobody_is_held_up(project)
+  @expect_waits_are_needed(project)
 }
 
 fn World.expect_step_is_right(edit self, project: Project, thread: Thread, is_taken: Bool) {
   if thread.step is :load(_) {
-    module = thread.loading()
+    module = thread.target()
     expect thread.needs(project, module) and not @loaded[module]
     expect thread.claimed().all(other => project.reaches[other][module])
     @loaded[module] = is_taken
@@ -202,10 +203,22 @@ fn World.expect_nobody_is_held_up(self, project: Project) {
   for sleeper in @threads {
     if sleeper.step is not :sleep { continue }
     expect @threads.any(thread => match thread.step {
-      :load(_) => sleeper.needs(project, thread.loading())
+      :load(_) => sleeper.needs(project, thread.target())
       :solve => sleeper.needs(project, thread.top_job()[0])
       else => false
     })
+  }
+}
+
+// Whatever a thread loads, solves or sleeps for, so does everybody who's asleep for that thread.
+fn World.expect_waits_are_needed(self, project: Project) {
+  for sleeper in @threads {
+    id = owner_slept_for(@board, sleeper.worker.id) else continue
+    owner =
+      @threads.first_where(thread => thread.worker.id == id) else panic("an owner is a thread")
+    reached = project.reaches[sleeper.target()]
+    if owner.step is :load(_) or @board.is_asleep(id) { expect reached[owner.target()] }
+    if owner.step is :solve { expect reached[owner.top_job()[0]] }
   }
 }
 
@@ -396,6 +409,28 @@ test "whoever came to wait for any module would be led only to what that depends
         world.advance(project, at, gives_up: rng.below(300) == 0, load_fails: rng.below(300) == 0)
         world.expect_only_needed_leads(project, world.threads[at])
       }
+    }
+  }
+}
+
+// The threads crowd on a few modules, so that those who leave have several waiters to queue. Loads
+// are slow, and so are shares. A few threads come late, and may get ahead of a queue.
+test "a crowd whose owners keep leaving follows the rules" (seed: u32) {
+  var rng = random.new(Int(seed))
+  for _ in 0..10 {
+    project = Project.new(List.filled_by(module_count, _ => {
+      random_modules(edit rng, 2).map(module => module % 6)
+    }))
+
+    var world = World.new(project, List.filled_by(12, _ => [u32(rng.below(module_count))]), 1)
+    var step = 0
+    while world.threads.any(thread => thread.step is not :done) {
+      step += 1
+      at = rng.below(min(8 + step / 200, 12))
+      if world.threads[at].step is :load(_) | :give(_) and rng.chance(0.9) { continue }
+      load_fails = world.threads[at].step is :load(_) and rng.chance(0.3)
+      odds = if world.threads[at].step is :load(_) | :give(_) { 0.1 } else { 0.003 }
+      world.advance(project, at, gives_up: rng.chance(odds), load_fails: load_fails)
     }
   }
 }

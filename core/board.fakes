@@ -5,3 +5,8 @@ pub fn forget_last_sleep(edit board: Board, worker: WorkerId) {
   desk.wanted.clear()
   if desk.confirmed_wait() is none { desk.stack_size = 0 }
 }
+
+pub fn owner_slept_for(board: Board, worker: WorkerId) -> WorkerId? {
+  desk = try board.desks.get(worker)
+  if desk.is_asleep { desk.wait?.seat.worker } else { none }
+}

@@ -210,6 +210,22 @@ test "nobody is queued behind a worker who wants another module" {
   expect board.resume(first) is :go_on and board.resume(second) is :go_on
 }
 
+test "neither a giver nor an heir is queued, since each has more to do than visit its module" {
+  var board = Board.new()
+  (heir, second, third) = (board.add_worker(), board.add_worker(), board.add_worker())
+  for owner in [second, third] {
+    expect board.block_on(board.add_worker(), 0, owner, 0) == :sleep
+  }
+
+  expect board.block_on(heir, 2, second, 0) == :sleep
+  expect board.block_on(second, 1, third, 0) == :sleep
+  expect board.block_on(third, 1, heir, 0) == :sleep
+  board.leave(third)
+  expect board.resume(second) is :give(_)
+  board.leave(second)
+  expect board.inherit(heir) == (0, [])
+}
+
 test "a queue is woken to help" {
   var board = Board.new()
   (first, second, third) = board.add_queue()
