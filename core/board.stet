@@ -150,25 +150,101 @@ pub fn Board.leave(edit self, worker: WorkerId) {
 // Puts workers whose waits have ended back to sleep, in one queue for each path that they want.
 // Returns the first of each queue, and any that a handover is counting on.
 fn Board.form_queues(edit self, workers: [WorkerId]) -> List<WorkerId> {
+  proved require are_awake_and_distinct(@desks, workers)
+  claim keeps_requests(old @desks, @desks) and only_queues(old @desks, @desks)
+  claim has_deadlock(old @desks) or not has_deadlock(@desks)
+
+  // All who aren't queued get woken, and that's only one for each path, apart from handovers.
+  claim every worker in workers { @desks.get(worker)?.is_asleep != false or result.has(worker) }
+  claim every one in result {
+    @desks.get(one) is some(desk) and every other in result {
+      one == other
+        or desk.is_in_handover()
+        or @desks.get(other) is some(rival)
+          and (rival.is_in_handover() or rival.wanted != desk.wanted)
+    }
+  }
+
+  claim never panics
+
   var fronts = Map<Text, WorkerId>(), in_handovers = List<WorkerId>()
-  for worker in reverse workers {
+  for at, worker in reverse workers {
+    invariant are_listed(@desks) and keeps_requests(old @desks, @desks)
+    invariant only_queues(old @desks, @desks)
+    invariant has_deadlock(old @desks) or not has_deadlock(@desks)
+    invariant every k in 0..at { @desks.get(workers[k])?.is_asleep != true }
+    invariant every other in in_handovers {
+      @desks.get(other) is some(desk) and desk.is_in_handover()
+    }
+
+    invariant every path, front in fronts {
+      workers[at..].has(front)
+        and @desks.get(front) is some(desk)
+        and desk.wanted == path
+        and not desk.is_asleep
+        and not desk.is_in_handover()
+    }
+
+    invariant every k in at..workers.size {
+      if @desks.get(workers[k]) is some(desk) {
+        desk.is_asleep or in_handovers.has(workers[k]) or fronts.get(desk.wanted) == workers[k]
+      }
+    }
+
     desk = @desks.get(worker) else continue
-    if desk.errand is not none or desk.estate is not none {
+    if desk.is_in_handover() {
       in_handovers.push(worker)
       continue
     }
 
-    seat = Seat { worker, position: desk.stack_size }
-    if fronts.put(desk.wanted, worker) is some(next) {
-      @list_waiter(next, Wait { claim: none, seat, is_confirmed: true })
-      @put_to_sleep(next, worker)
-    }
+    if fronts.put(desk.wanted, worker) is some(next) { @queue_behind(next, worker) }
   }
 
   in_handovers + fronts.values()
 }
 
+// Whoever has been put to sleep is in no handover, and is behind a worker that wants the same path.
+spec fn only_queues(before: Map<WorkerId, Desk>, after: Map<WorkerId, Desk>) -> Bool {
+  every worker, desk in after {
+    before.get(worker) is some(earlier)
+      and ((desk.is_asleep == earlier.is_asleep and desk.wait == earlier.wait)
+        or (desk.is_asleep
+          and not earlier.is_in_handover()
+          and desk.wait is some(wait)
+          and before.get(wait.seat.worker) is some(front)
+          and front.wanted == earlier.wanted
+          and front.stack_size == wait.seat.position))
+  }
+}
+
+inline fn Desk.is_in_handover(self) -> Bool { @errand is not none or @estate is not none }
+
+fn Board.queue_behind(edit self, worker: WorkerId, front: WorkerId) {
+  proved require worker != front
+  proved require @desks.get(worker)?.is_asleep == false, @desks.get(front)?.is_asleep == false
+  claim has_deadlock(old @desks) or not has_deadlock(@desks)
+  claim keeps_requests(old @desks, @desks) and @desks[worker].is_asleep
+  claim @desks[worker].wait?.seat == Seat { worker: front, position: @desks[front].stack_size }
+  claim every other, desk in @desks {
+    other == worker
+      or (desk.is_asleep == (old @desks)[other].is_asleep and desk.wait == (old @desks)[other].wait)
+  }
+
+  claim never panics
+
+  seat = Seat { worker: front, position: @desks[front].stack_size }
+  @list_waiter(worker, Wait { claim: none, seat, is_confirmed: true })
+  @put_to_sleep(worker, front)
+  proof chain_stays_ended(@desks, worker, 2, @desks.size)
+  proof sleeping_is_safe(old @desks, @desks, worker)
+}
+
 inline fn Board.put_to_sleep(edit self, worker: WorkerId, owner: WorkerId) {
+  proved require @desks.has(owner), @desks.get(worker)?.wait?.is_confirmed == true
+  claim every other, _ in @desks {
+    other == worker or awaited_by(@desks, other) == awaited_by(old @desks, other)
+  }
+
   @desks[owner].helpers.push(worker)
   @desks[worker].is_asleep = true
 }
@@ -237,13 +313,21 @@ fn Board.end_waits(edit self, owner: WorkerId, position: u32) -> List<WorkerId> 
     desk.is_asleep == (old @desks)[worker].is_asleep or result.has(worker)
   }
 
+  claim are_awake_and_distinct(@desks, result)
   claim never panics except [not_entered]
   claim terminates
 
   if not @desks.has(owner) { not_entered() }
   var sleepers = List<WorkerId>()
   ended = @desks[owner].remove_waiters(position)
-  for worker in ended {
+  spec removed = @desks
+  for at, worker in ended {
+    invariant only_ends_waits(removed, @desks, owner) and are_awake_and_distinct(@desks, sleepers)
+    invariant every other in ended[..at] { @desks.get(other)?.wait?.seat.worker != owner }
+    invariant every other, desk in @desks {
+      desk.is_asleep == removed[other].is_asleep or sleepers.has(other)
+    }
+
     if edit @desks.get(worker) is some(desk) and desk.wait?.seat.worker == owner {
       desk.wait = none
       if replace(edit desk.is_asleep, false) { sleepers.push(worker) }
@@ -254,6 +338,14 @@ fn Board.end_waits(edit self, owner: WorkerId, position: u32) -> List<WorkerId> 
 }
 
 fn Desk.remove_waiters(edit self, position: u32) -> List<WorkerId> {
+  claim identical(self, Desk { ..old self, waiters: @waiters })
+  claim @waiters == (old @waiters).first_items(position)
+  claim every at, waiters in old @waiters {
+    at < position or every waiter in waiters { result.has(waiter) }
+  }
+
+  claim never panics
+
   @waiters.split_off(min(Int(position), @waiters.size)).flat_map(waiters => waiters)
 }
 
@@ -274,6 +366,10 @@ fn Board.call_up_helper(edit self, owner: WorkerId) -> WorkerId? {
 
   while @desks[owner].helpers.pop() is some(helper) {
     invariant only_wakes(old @desks, @desks) and @desks.has(owner) and are_listed(@desks)
+    invariant every worker, _ in @desks {
+      awaited_by(@desks, worker) == awaited_by(old @desks, worker)
+    }
+
     decreases @desks[owner].helpers.size
 
     if @sleeps_for(helper, owner) {
@@ -321,6 +417,7 @@ pub fn Board.block(
     return :help(lead)
   }
 
+  prove adds_no_sleeper(old @desks, @desks)
   @desks[worker].wanted = path
   @put_to_sleep(worker, seat.worker)
   if @find_cycle(worker) is some(cycle) {
@@ -427,7 +524,7 @@ fn Desk.take_lead(edit self, position: u32) -> Text? {
 fn Board.find_cycle(self, worker: WorkerId) -> List<Seat>? {
   proved require @desks.has(worker)
   claim if result is some(seats) {
-    seats.size > 0 and is_trail(@desks, worker, seats) and are_asleep(@desks, seats)
+    seats.last()?.worker == worker and is_trail(@desks, worker, seats) and are_asleep(@desks, seats)
   } else {
     every hops in 1..@desks.size + 1 { follow(@desks, worker, hops) != worker }
   }
@@ -447,7 +544,14 @@ fn Board.find_cycle(self, worker: WorkerId) -> List<Seat>? {
     desk = @desks[waiter]
     proof chain_stays_ended(@desks, worker, hops + 1, @desks.size)
     if not desk.is_asleep { return none }
-    if hops.is_power_of_two() and @is_surely_not_behind(waiter, worker, hops) { return none }
+    if hops.is_power_of_two() and @is_surely_not_behind(waiter, worker, hops) {
+      prove every more in hops..@desks.size + 1 { follow(@desks, worker, more) != worker } by {
+        hops_add(@desks, worker, hops, more - hops)
+      }
+
+      return none
+    }
+
     wait = desk.wait else never
     seats.push(wait.seat)
     if wait.seat.worker == worker { return seats }
@@ -460,18 +564,42 @@ fn Board.find_cycle(self, worker: WorkerId) -> List<Seat>? {
 // Gathers all whose waits lead to a worker, and returns true if `other` isn't among them. It gives
 // up and returns false if that would take more than a number of steps.
 fn Board.is_surely_not_behind(self, other: WorkerId, worker: WorkerId, max_steps: Size) -> Bool {
+  proved require @desks.has(worker)
+  claim if result {
+    every hops in 0..@desks.size + 1 { follow(@desks, other, hops) != worker }
+  }
+
+  claim never panics
+
   var behind = Set.of([worker]), steps = 0
   for searched in 0..max_steps {
+    invariant searched < behind.size and behind.has(worker) and 0 <= steps <= max_steps
+    invariant every member in behind { @desks.has(member) }
+    invariant every k in 0..searched { has_sleepers_for(behind, @desks, behind.key_at(k)) }
+
     owner = copy behind.key_at(searched)
-    for waiters in @desks[owner].waiters {
+    spec before = behind
+    for position, waiters in @desks[owner].waiters {
+      invariant before.keys().is_prefix_of(behind.keys()) and 0 <= steps <= max_steps
+      invariant every member in behind { @desks.has(member) }
+      invariant every earlier in @desks[owner].waiters[..position] {
+        every waiter in earlier { awaited_by(@desks, waiter) != owner or behind.has(waiter) }
+      }
+
       steps += 1 + waiters.size
       if steps > max_steps { return false }
-      for waiter in waiters {
-        if @sleeps_for(waiter, owner) { behind.add(waiter) }
-      }
+      behind.extend(waiters.filter(waiter => @sleeps_for(waiter, owner)))
     }
 
-    if searched + 1 == behind.size { return not behind.has(other) }
+    if searched + 1 == behind.size {
+      prove every hops in 0..@desks.size + 1 {
+        behind.has(other) or follow(@desks, other, hops) != worker
+      } by {
+        chain_stays_outside(@desks, behind, other, hops)
+      }
+
+      return not behind.has(other)
+    }
   }
 
   false
@@ -485,9 +613,18 @@ inline fn Board.sleeps_for(self, worker: WorkerId, owner: WorkerId) -> Bool {
 // can't be merged as it is. Those workers are woken to wait for their modules' owners, and find it
 // again.
 fn Board.break_cycle(edit self, cycle: [Seat]) {
+  proved require cycle.size > 0, are_asleep(@desks, cycle)
+  claim only_wakes(old @desks, @desks) and not are_asleep(@desks, cycle)
+  claim never panics except [too_many]
+
   queued = cycle.filter(seat => @desks[seat.worker].wait?.claim is none)
   if queued.is_empty() { return @hand_over(cycle) }
-  for seat in queued { @wake(seat.worker) }
+  for at, seat in queued {
+    invariant only_wakes(old @desks, @desks) and are_listed(@desks)
+    invariant at == 0 or not @desks[queued[0].worker].is_asleep
+
+    @wake(seat.worker)
+  }
 }
 
 inline fn Board.wake(edit self, sleeper: WorkerId) {
@@ -505,7 +642,7 @@ inline fn Board.wake(edit self, sleeper: WorkerId) {
 fn Board.hand_over(edit self, cycle: [Seat]) {
   proved require cycle.size > 0, are_asleep(@desks, cycle)
   claim only_wakes(old @desks, @desks) and not are_asleep(@desks, cycle)
-  claim never panics except [not_entered, too_many]
+  claim never panics except [too_many]
 
   handover = @handovers.checked_add(1) else too_many()
   @handovers = handover

@@ -25,6 +25,34 @@ spec fn only_takes_leads(before: Desks, after: Desks) -> Bool {
   }
 }
 
+spec fn only_ends_waits(before: Desks, after: Desks, owner: WorkerId) -> Bool {
+  (every worker, _ in before { after.has(worker) }) and every worker, desk in after {
+    before.get(worker) is some(earlier)
+      and desk.waiters == earlier.waiters
+      and ((desk.wait == earlier.wait and desk.is_asleep == earlier.is_asleep)
+        or (desk.wait is none and not desk.is_asleep and earlier.wait?.seat.worker == owner))
+  }
+}
+
+spec fn keeps_requests(before: Desks, after: Desks) -> Bool {
+  (every worker, _ in before { after.has(worker) }) and every worker, desk in after {
+    before.get(worker) is some(earlier)
+      and desk.wanted == earlier.wanted
+      and desk.stack_size == earlier.stack_size
+      and desk.is_in_handover() == earlier.is_in_handover()
+  }
+}
+
+spec fn are_awake_and_distinct(desks: Desks, workers: [WorkerId]) -> Bool {
+  every j, worker in workers {
+    desks.get(worker)?.is_asleep != true and every i in 0..j { workers[i] != worker }
+  }
+}
+
+spec fn has_sleepers_for(workers: Set<WorkerId>, desks: Desks, owner: WorkerId) -> Bool {
+  every worker, _ in desks { awaited_by(desks, worker) != owner or workers.has(worker) }
+}
+
 spec fn are_asleep(desks: Desks, seats: [Seat]) -> Bool {
   every seat in seats { desks.get(seat.worker)?.is_asleep == true }
 }
@@ -38,10 +66,6 @@ spec fn is_trail(desks: Desks, from: WorkerId, seats: [Seat]) -> Bool {
   }
 }
 
-spec fn is_unawaited(desks: Desks, seat: Seat) -> Bool {
-  every _, desk in desks { desk.wait?.seat != seat }
-}
-
 proof fn chain_stays_ended(desks: Desks, from: WorkerId, hops: Int, limit: Int) {
   decreases max(limit, 0)
   claim if follow(desks, from, hops) is none {
@@ -49,6 +73,15 @@ proof fn chain_stays_ended(desks: Desks, from: WorkerId, hops: Int, limit: Int) 
   }
 
   if limit > 0 { chain_stays_ended(desks, from, hops, limit - 1) }
+}
+
+// No waits lead into a group that has all who sleep for its members.
+proof fn chain_stays_outside(desks: Desks, group: Set<WorkerId>, from: WorkerId, hops: Int) {
+  require every member in group { has_sleepers_for(group, desks, member) }
+  decreases max(hops, 0)
+  claim if follow(desks, from, hops) is some(end) and group.has(end) { group.has(from) }
+
+  if hops > 0 { chain_stays_outside(desks, group, from, hops - 1) }
 }
 
 proof fn hops_add(desks: Desks, from: WorkerId, first: Int, second: Int) {
@@ -119,14 +152,17 @@ proof fn circle_is_short(desks: Desks, worker: WorkerId, hops: Int) {
   }
 }
 
-// Once one of a trail's waits has ended, the trail can't lead back to where it began.
+// Once one of a trail's workers is awake, the trail can't lead back to where it began.
 proof fn circle_is_broken(before: Desks, after: Desks, from: WorkerId, seats: [Seat]) {
   require adds_no_sleeper(before, after), is_trail(before, from, seats)
-  require any seat in seats { is_unawaited(after, seat) }
+  require are_asleep(before, seats), not are_asleep(after, seats)
+  require seats.last()?.worker == from
   require only_wakes(before, after)
   claim every hops in 1..after.size + 1 { follow(after, from, hops) != from }
 
-  last = seats.find_where(seat => is_unawaited(after, seat)) else 0
+  woken = seats.find_where(seat => after.get(seat.worker)?.is_asleep != true) else 0
+  last = if woken + 1 == seats.size { 0 } else { woken + 1 }
+  prove follow(before, from, last) == seats[woken].worker
   chain_is_old(before, after, from, last, none)
   chain_stays_ended(after, from, last + 1, after.size)
   prove every hops in 1..last + 1 { follow(after, from, hops) != from } by {
