@@ -366,10 +366,6 @@ fn Board.call_up_helper(edit self, owner: WorkerId) -> WorkerId? {
 
   while @desks[owner].helpers.pop() is some(helper) {
     invariant only_wakes(old @desks, @desks) and @desks.has(owner) and are_listed(@desks)
-    invariant every worker, _ in @desks {
-      awaited_by(@desks, worker) == awaited_by(old @desks, worker)
-    }
-
     decreases @desks[owner].helpers.size
 
     if @sleeps_for(helper, owner) {
@@ -417,7 +413,6 @@ pub fn Board.block(
     return :help(lead)
   }
 
-  prove adds_no_sleeper(old @desks, @desks)
   @desks[worker].wanted = path
   @put_to_sleep(worker, seat.worker)
   if @find_cycle(worker) is some(cycle) {

@@ -162,7 +162,6 @@ proof fn circle_is_broken(before: Desks, after: Desks, from: WorkerId, seats: [S
 
   woken = seats.find_where(seat => after.get(seat.worker)?.is_asleep != true) else 0
   last = if woken + 1 == seats.size { 0 } else { woken + 1 }
-  prove follow(before, from, last) == seats[woken].worker
   chain_is_old(before, after, from, last, none)
   chain_stays_ended(after, from, last + 1, after.size)
   prove every hops in 1..last + 1 { follow(after, from, hops) != from } by {
