@@ -83,14 +83,19 @@ fn TryLog.add(edit self, path: Str) -> Int {
 
 shared port Tries = TryLog { add }
 
-// Each caller has a file of its own, which takes one or two of the others.
+const shared_count = 8
+
+// Each caller has a file of its own, which takes a shared module, and for a few, "slow" too.
 fn Build.random(edit rng: random.Rng, callers: Size) -> Build {
-  var project = Project.random(rng.below(1000), 8), bad_tries = Map<Text, Int>()
+  var project = Project.random(rng.below(1000), shared_count), bad_tries = Map<Text, Int>()
   shared = project.files.keys()
-  for _ in 0..=rng.below(3) { bad_tries[shared[rng.below(8)]] = 1 + rng.below(2 * callers) }
+  for _ in 0..=rng.below(3) {
+    bad_tries[shared[rng.below(shared_count)]] = 1 + rng.below(2 * callers)
+  }
+
   project.files["slow"] = []
   for caller in 0..callers {
-    var statements: List<Statement> = [:star(shared[rng.below(8)])]
+    var statements: List<Statement> = [:star(shared[rng.below(shared_count)])]
     if rng.chance(0.1) { statements.push(:star("slow")) }
     project.files["app/f{caller}"] = statements
   }
@@ -131,6 +136,15 @@ const crowd_size = 300
 
 test "a caller is woken only a few times, however many others are stopped before it" (seed: u32)
     with Tries = TryLog {} {
+  run_crowd(seed)
+}
+
+test "that holds for a cycle of seven, whose one other dependency always panics or times out"
+    with Tries = TryLog {} {
+  run_crowd(1_048_831)
+}
+
+fn run_crowd(seed: u32) {
   sim.set_max_delay(0ms)
   sim.allow_panics(crowd_size)
   var rng = random.new(Int(seed))
@@ -158,5 +172,6 @@ test "a caller is woken only a few times, however many others are stopped before
     expect Clock.monotonic() - start < 1h or needed.has("slow")
   })
 
-  expect reexports.Evaluator.resume.calls.size <= 20 * crowd_size
+  // After a panic or a cancel, a caller may take over or help with each of the shared modules.
+  expect reexports.Evaluator.resume.calls.size <= 5 * shared_count * crowd_size
 }
