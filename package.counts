@@ -14,43 +14,46 @@
 =Monorepo_load#7c21a351 312671e4 524288 abc3800001801b7487000487585b86585b7f585b82bb3487000001000080000001
 =Monorepo_new#30e70597 460b7fa1 1 0aa3801b748fc6418f0001801b7497c641975d20801b7497c64197000080
 @./core/board
-=Board_block#329f259e 0886b8f8 16384 abc38000018000010110dd8010dd80abc38000017b0001803e808000007aabc380abc38000018010dd8000018000017610dd80585b80000280abc37f00017f10dd7f00017f00010110dd7f585b7f00027f00027fabc37f00017fabc37f000001abc37f00017fabc37f30fd7fabc3770001778d26770001778d2677585b73000177000077abc37a00017aabc37a00017a988c7a1b74808ea27f37767e00017f00007aabc3630001010001630000632a3201
-=Board_call_up_helper#f3bd823b c11cb6ff 65536 000180abc380000180447980f0807400018010dd80abc374000274000071000173000080
-=Board_end_waits#94edeec2 8cf66b16 4096 abc380000180abc38100018144798170f67eabc37e00017e1b747ef0807e000101abc37e00027e00017a00017e00017e0000802a3201
+=Board_block#329f259e 635297cf 16384 abc38000018000010110dd8010dd80abc3800001730001803e8080000071abc380abc38000018010dd8010dd8000018000017410dd80585b80000280abc38000018010dd8000018000010110dd80585b80000280000280abc380000180abc380000001abc380000180abc3800001808d268030fd80abc3770001778d26770001778d26770001778d2677585b6f000176000077abc374000174abc374000174742b74d46d733f5274abc3010001010001010000012a3201
+=Board_break_cycle#6303a9e3 33584ed7 32 0001801b7483abc3820001829e658210dd820001820001828e5282000101bb348210dd802a32800001011b7401abc30100010110df01000001
+=Board_call_up_helper#f3bd823b 9e0785cf 65536 000180abc380000180447980f0807200018010dd80abc37200027210dd7200017200010110dd72585b7200017200016f000272abc372000172000072000080
+=Board_end_waits#94edeec2 af4b7c93 4096 abc380abc380000180585b801b7480abc37810dd7800017700017310dd783e8077000277000177000177bb34780000802a3201
 =Board_enter#3c1f9c0f ddc0d5c0 4096 abc380585b80000080
-=Board_find_cycle#9f3a9646 31c3aae1 1024 abc3800001809e658000007e00017e1b7480abc380000180174f8010dd7f3e807f00007bbb347e00000100007c000001
-=Board_find_lead#5b20f7f9 0bacf3c3 16384 1030801b7481abc3810001818d2681000080abc37ccb107c3e807c000074bb347c00007700006e
-=Board_give#5b8d20c9 fdfe2075 128 abc38000018000010110dd8010dd80abc38010dd8000018000010110dd80253e80000280abc38000018010dd80e12680cb108000018000010110dd80c93b8000010110dd800001801b7487c16087abc380000180dc0d802a32010000010000012a3201
-=Board_hand_over#22f55a18 08863f2d 128 dee280bb348000010110dd800001801b7483abc3820001829e6582bb348200000110dd800001010001801b7482000280000280cdcb017d978000028000027dbb348000018010dd80abc380000180988c801b74833e8082abc380000180988c80bb34822a32800000012a3201
-=Board_is_asleep#fd4f3780 28170a05 2048 abc3800000802a3201
-=Board_leave#d2a12458 6f62fd25 4096 abc38030fd80000001
+=Board_find_cycle#9f3a9646 d45aca82 512 0001801b7482abc382000182174f821b7480e034790001800002803e807900007210dd803e8080000078bb3480000001000080000001
+=Board_find_lead#5b20f7f9 0bacf3c3 16384 1030801b7480abc3800001808d2680000080abc379cb10773e8077000071bb3477000076000063
+=Board_form_queues#e2fe7ab2 c0af7b9b 4096 585b801b74808ef60110dd01253e01000201000101abc301585b0100010100010130fd80
+=Board_give#5b8d20c9 fdfe2075 32 abc38000018000010110dd8010dd80abc38010dd8000018000010110dd80253e80000280abc38000018010dd80e12680cb108000018000010110dd80c93b8000010110dd800001801b7484c16083abc380000180dc0d802a32010000010000012a3201
+=Board_hand_over#22f55a18 0c45d3ff 32 dee280bb348000010110dd800001801b7483abc38200018290418210dd800001010001801b7482000280000280cdcb017d978000028000027fbb348000018010dd80abc380000180988c801b74833e8082abc380000180988c80bb348210dd80f0807ff0807dabc380000180ce7f800000012a3201
+=Board_is_asleep#fd4f3780 28170a05 1024 abc3800000802a3201
+=Board_leave#d2a12458 3d9f76f4 4096 abc380ba8a801b7480c64101000080000001
 =Board_offer#6a447971 7f054c0a 16384 abc38000018000010110dd8010dd80abc380000180121680f080800001012a32802a3201
-=Board_resume#119afa45 12ebfa4f 2048 3e808000007eabc37e00017e8d267e00017e9e657e00007910dd7dabc37910dd7900017900010110dd79253e7900027900007900007d
-=Board_wake_helper#6c1b1fbe 22515b8b 65536 abc380585b71000080
-=Board_wake_waiters#5ae05683 30ee5a9c 4096 585b801b7480c6417a000080
-=Desk_confirmed_wait#11d07f34 c67f89f8 16384 10dd8000018000017710dd8010dd80000080000077
+=Board_resume#119afa45 c8682e4e 1024 3e808000007eabc37e00017e8d267e00017e9e657e00007610dd7eabc37610dd7600017600010110dd76253e76000276000076abc37e00017e8d267e00017ef84c7e00007100007e
+=Board_wake_helper#6c1b1fbe 22515b8b 65536 abc380585b72000080
+=Board_wake_waiters#5ae05683 30ee5a9c 128 585b801b7482c64180000080
+=Desk_confirmed_wait#11d07f34 c67f89f8 16384 10dd8000018000017610dd8010dd80000080000076
 =Desk_drop_offers#c7f1f22f a3527d55 16384 0001801b748170f6801b747df0807d00010100017d000080
-=Desk_take_lead#d9080a57 4216b311 16384 0001801b74845334833776810001830364801b7480f8f07fcb107f7c510154957f1b7401cb10012e1601253e013e807f1b7401cb10012e1601253e0110dd7f00017870f67fcdcb7f00007f00000100007c
+=Desk_remove_waiters#df2aa694 3cd5e557 4096 2afd801b7481bb347c000080
+=Desk_take_lead#d9080a57 4216b311 16384 0001801b74855334843776820001840364801b7480f8f080cb10807c51015495801b7401cb10012e1601253e013e80801b7401cb10012e1601253e0110dd8000017870f680cdcb80000080000001000079
 @./core/module_table
 =Handle_id#75833d7a f5c137e4 65536 1ad280
-=ModuleTable_find#00fc6b31 559ec08b 524288 909d801b74805283809e0e8000018010dd8000016520c18010dd8210dd8210dd80403963af2080c93b80000173c93b801b7483735f830d4d80cb10807c51015495801b7401cb10012e1601253e013e80801b7401cb10012e1601253e010001800002800001801b7480af2080c93b7f0001732ae780cb10807c5101ec3d7fcb107f7c5101fc477f0d4d79cb107b7c51790001790d4d7fcb10807c5178c31d7fcb107fcdcb7f000001988c7900007f00007346ba80000168bb3480000180
-=ModuleTable_find_solved#b2453779 bccfe14b 4096 10dd8000017320c18010dd8310dd8210dd71403971af2001c93b01000101c93b011b7401735f010d4d01cb10017c51015495011b7401cb10012e1601253e013e80011b7401cb10012e1601253e0100010100027100018010dd8000008010dd71cad971000101000071000101af2001c93b01000101c09201cb10017c5101ec3d01cb10017c5101fc47010d4d01cb10017c51010001010d4d01cb10017c5101c31d01cb1001cdcb01000001988c011a700146ba82000170bb3482000182
+=ModuleTable_find#00fc6b31 559ec08b 524288 909d801b74805283809e0e8000018010dd8000016520c18010dd8210dd8210dd80403965af2080c93b80000173c93b801b7484735f830d4d80cb10807c51015495801b7401cb10012e1601253e013e80801b7401cb10012e1601253e010001800002800001801b7480af2080c93b800001732ae780cb10807c5101ec3d80cb10807c5101fc47800d4d79cb107b7c51780001790d4d80cb10807c5178c31d80cb1080cdcb80000001988c7900008000007246ba7f000168bb347f00017f
+=ModuleTable_find_solved#b2453779 bccfe14b 4096 10dd8000017320c18010dd8310dd8210dd73403973af2001c93b01000101c93b011b7401735f010d4d01cb10017c51015495011b7401cb10012e1601253e013e80011b7401cb10012e1601253e0100010100027300018010dd8000008010dd73cad973000101000073000101af2001c93b01000101c09201cb10017c5101ec3d01cb10017c5101fc47010d4d01cb10017c51010001010d4d01cb10017c5101c31d01cb1001cdcb01000001988c011a700146ba82000170bb3482000182
 =ModuleTable_grow_slots#d5d5e386 e81c9dcb 2048 4cb0801b749210dd9220c19110dd92000191bb349246ba8d00017abb348d00018d000080
 =ModuleTable_has#f72a33d3 4f99c18e 1048576 2a3280
 =ModuleTable_keep_source#1fba2cf9 3a5a3d97 65536 909d801b7480000280a3b8803f52802a32012a3201
 =ModuleTable_names#b6cffdc0 4f99c18e 4096 2a3280
 =ModuleTable_prefetch#b73076f9 af648061 524288 d7ff80
-=ModuleTable_publish_list#828d12a2 d834789b 524288 909d801b7480000280a3b8802bdd80585b01c7ed80000180000176000180cb1080c83201cad980bb3476000180cb1080c83201cad980000176cb1078c83275c93b76000180cb1080c83201cad980000176cad980ed308000010110dd800000761b7480725d6a4642801b7480000280a3b8803dd3809f8c83cad9800000802a320146ba8200016fbb34820001822a32012a32012a32012a3201
-=ModuleTable_publish_set#20904173 28f042fa 32768 909d801b7480000280a3b8804d8980909d7a1b747a00027aa3b87a3dd37a9f8c7ecad97a00017a2a320146ba7c000167bb347c00017c2a32012a32010000802a32012a3201
+=ModuleTable_publish_list#828d12a2 d834789b 524288 909d801b7480000280a3b8802bdd80585b01c7ed80000180000176000180cb1080c83201cad980bb3476000180cb1080c83201cad980000176cb1077c83275c93b76000180cb1080c83201cad980000176cad980ed308000010110dd800000761b7480725d6a4642801b7480000280a3b8803dd3809f8c83cad9800000802a320146ba8200016fbb34820001822a32012a32012a32012a3201
+=ModuleTable_publish_set#20904173 28f042fa 32768 909d801b7480000280a3b8804d8980909d7a1b747a00027aa3b87a3dd37a9f8c7ecad97a00017a2a320146ba7c000168bb347c00017c2a32012a32010000802a32012a3201
 =ModuleTable_share_page#bc77208b 206093ad 16384 1c1080
-=ModuleTable_visit#ad7ad9e7 dfc02eed 524288 87c680585b6f20c1809e658310dd8310dd7c40397aaf207ac93b77000178c93b7a1b747e735f7d0d4d7acb107a7c510154957a1b7401cb10012e1601253e013e807a1b7401cb10012e1601253e0100017a00027c10dd8010dd7f2a32011b747ff0807f00017210dd7f00017ffc7272cad97f000172ccc07f1b7480af207ac93b770001782ae77acb107a7c5101ec3d7acb107a7c5101fc477a0d4d77cb10787c51750001770d4d7acb107a7c5175c31d7acb1077cdcb77000001988c7810dd7aed307700017800007acad98010dd7a585b5b00027a00007a10dd7f10dd012a320100000100007f46ba8200016fbb3482000182
-=ModuleTable_watch#17180abd 0fa3dbfd 2048 10dd8000010120c18010dd8410dd8410dd80403980af206bc93b0100016bc93b6b1b746f735f6e0d4d6bcb106b7c510154956b1b7401cb10012e1601253e013e806b1b7401cb10012e1601253e0100016b00028000018010dd803f528000006b46ba8300016dbb3483000183
+=ModuleTable_visit#ad7ad9e7 dfc02eed 524288 87c680585b6f20c1809e658310dd8310dd7c40397aaf207ac93b77000178c93b7a1b747e735f7d0d4d7acb107a7c510154957a1b7401cb10012e1601253e013e807a1b7401cb10012e1601253e0100017a00027c10dd8010dd7f2a32011b747ff0807f00017210dd7f00017ffc7272cad97f000172ccc07f1b7480af207ac93b770001782ae77acb107a7c5101ec3d7acb107a7c5101fc477a0d4d77cb10787c51750001770d4d7acb107a7c5175c31d7acb1077cdcb77000001988c7810dd7aed307700017800007acad98010dd7a585b0100027a00007a10dd7f10dd012a320100000100007f46ba8200016fbb3482000182
+=ModuleTable_watch#17180abd 0fa3dbfd 256 10dd8000010120c18010dd8210dd8210dd80403980af2074c93b01000174c93b741b7478735f770d4d74cb10747c51015495741b7401cb10012e1601253e013e80741b7401cb10012e1601253e0100017400028000018010dd803f528000007446ba80000172bb3480000180
 @./core/name_sort
 =sorted_by_comparing#64de700b 67b62ebb 2048 0001801b748257257fabc38000017f00017d1b747ff09b7d1b747d000101bb347dbb347d00017d000080
-=sorted_distinct#2ac99741 533194b3 16384 1b74801b74802a327a75d9801b748e27898e0001801b748e27898e00018010dd840001801b748da3b88dbb348d10dd8000017ebb347d1b748b4eae8b00017d00008012ea831b749002d58f0001011b7401a2240100010104fe8f38878f7e3483f13e831b74909a678f73b38fc1778fc93b8e972f8fcb1083000183585b01a6ff83000001
+=sorted_distinct#2ac99741 533194b3 16384 1b74801b74802a327a75d9801b748e27898e0001801b748e27898e00018010dd840001801b748da3b88dbb348d10dd8000017ebb347d1b748b4eae8b00017d00008012ea831b749002d58f0001011b7401a2240100010104fe8f38878f7e3483f13e831b748f9a678f73b38fc1778fc93b8e972f8fcb1083000183585b01a6ff83000001
 @./core/records
 =Records_add_set#44502fef c663d21f 32768 c82c80585b01c7ed8000017a000180000180cb1080c83201cad980bb3480000180cb1080c83201cad980000180cb1081c8327fc93b80000180cb1081c8327fcad980000180000080
-=Records_has#c57c4d81 90a6cd76 1048576 00028000007d10dd7faf207fc93b7f00016800017f1b74830d4d83cb10837c510110dd833c3a7f00017deddc8300017dfcdf7fce7f78
+=Records_has#c57c4d81 90a6cd76 1048576 00028000007d10dd7faf207fc93b7f00016700017f1b74830d4d83cb10837c510110dd833c3a7f00017deddc8300017dfcdf7fce7f78
 =Records_names#091d0e4b dd77996a 4096 10dd800001011b7401af2001c93b010001010d4d01cb10017c51015495011b7401cb10012e1601253e013e80011b7401cb10012e1601253e01bb3401000001cacd80
 =Records_seal_page#a36f69d8 52a0584b 16384 10dd802a3201000080
 =Records_share_page#d6bdb10e 31a21cae 16384 10dd80585b80cb10801b74800000802a3201
@@ -103,7 +106,7 @@
 =Union_sort_names#0fcb5ba0 a7828515 16384 585b801b748ea84e8e47fa0154c88e84867ffef78e25c18e000080
 =Union_with_keys#29330be0 93f9cd58 8192 0001801b748d10dd8d988c88f51b8ccb108c7c510154958c1b7401cb10012e1601253e013e808c1b7401cb10012e1601253e0100018c1b748d0001011b7401a2240100010104fe8d1b748d0001011b7401096a0100010104fe8dbb348d000080
 =base_of#316f2810 59304aae 4096 10dd80000001000080
-=find_tag#67613e46 bbc53896 131072 0001801b749110dd9100007fbb349100007d
+=find_tag#67613e46 bbc53896 131072 0001801b749010dd9000007fbb349000007d
 =mark_runs#2ef71f93 68e3f27b 4096 10dd80585b012a3280
 @./core/source
 =NameList_is_listed#b6bb6e32 a41a47ce 131072 cb10800001801b74850d4d84cb10847c510110dd843c3a8000017eeddc8400017efcdf80000001
@@ -115,17 +118,15 @@
 =Flow_new#c594a857 da9032a7 8192 c641801b7483ecbd8230fd80
 =Network_fired_rules#ccd7d211 deee2b05 8192 585b801b748e10dd820000801b748ef0808e00018310dd8e6e578e00018ea3b8836e5783000170c93b83abc3830001810001800001831b7484761a8200016dbb3482585b83bb348300018e
 @./core/stack
-=Stack_close_cycle#23a6134f 68fd2f96 65536 d1a2800001805de078f08078000101000178000080
-=Stack_defer#a4c306dc aa687522 4096 3f5280
-=Stack_holds#b9d92f47 08354294 65536 909d801b748000018000017710dd80585b80000080
-=Stack_is_next#7b0be10f 25dff842 524288 909d801b7480cad980475a801b748070f6800002801b747277b472000172000080000001000001
-=Stack_job_start#10c3a748 057c1119 256 0001801b74848ea283377683000183901080
+=Stack_close_cycle#23a6134f 68fd2f96 65536 d1a2800001805de06ef0806e00010100016e000080
+=Stack_holds#b9d92f47 08354294 65536 909d801b748000018000017410dd80585b80000080
+=Stack_is_next#7b0be10f 25dff842 524288 909d801b7480cad980475a801b748070f6800002801b746a77b46a00016a000080000001000001
 =Stack_merge_from#1c4fc147 343387fb 65536 0001801b748154c8811b747ef0807e00010100017e000080
 =Stack_new#56dface5 00000000 4096 000080
-=Stack_pop_job#ca722d8b ae6b30e6 32768 1b7480f080801b748070f6805de001fc72011b7401f080010001010001011b748070f67200010100018000010110dd800000011b7480f0808000010110dd80909d80ae0880b78280000001000001000001
+=Stack_pop_job#ca722d8b ae6b30e6 32768 1b7480f080801b748070f6805de001fc72011b7401f080010001010001011b748070f67100010100018000010110dd800000011b7480f0808000010110dd80909d80ae0880b78280000001000001000001
 =Stack_push#bca1fe60 4e4f9c88 65536 cad9802a320130fd80
 =Stack_size#c0d4dcd9 b735604d 1048576 6c3f80
-=Stack_take_over#999b2635 0f6c62de 256 f7c3802a32015a3780cdcb801b7484533483377682000183cb1080000180585b010001801b74835334813776810001810001801b74825961800001801b74855334843776820001840001801b7487596187000080000001
+=Stack_take_over#999b2635 0f6c62de 64 f7c3802a32015a3780cdcb801b748253348137767a000181cb1080000180585b010001801b748153347e37767a00017e0001801b748159617d0001801b74835334813776780001810001801b7483596182000080000001
 =renumber#21b136b4 fac64d74 32768 0001801b74830001821b748810dd88a9fc82bb3488bb3482000080
 @./module
 =Module_declare#8d4ef378 03706487 4194304 00028000017ae5eb8047fa0154c880848671fef780f6ed803e8073000167419680cb1080c83201e12680cdcb80000180000080000001
@@ -149,17 +150,16 @@
 =Shard_Evaluator_offer#eaacc705 4f99c18e 16384 2a3280
 =Shard_Evaluator_publish_list#59e1c260 4f99c18e 524288 2a3280
 =Shard_Evaluator_publish_set#17b7d99c 4f99c18e 32768 2a3280
-=Shard_Evaluator_resume#80fdc16d 4f99c18e 2048 2a3280
+=Shard_Evaluator_resume#80fdc16d 4f99c18e 1024 2a3280
 =Shard_Evaluator_reveal_record#e97baf41 4f99c18e 32768 2a3280
 =Shard_Evaluator_share_page#875b6ee3 4f99c18e 16384 2a3280
 =Shard_Evaluator_visit#f005a4ca 4f99c18e 524288 2a3280
-=Shard_Evaluator_watch#6e52dcf5 4f99c18e 2048 2a3280
 =Shard_block#0e978b8f 2cf0ee33 16384 a70480
 =Shard_block#96cd241f 4f99c18e 16384 2a3280
 =Shard_enter#0e978b8f 2cf0ee33 4096 a70480
 =Shard_enter#305bea76 4f99c18e 4096 2a3280
 =Shard_find#0e978b8f 2cf0ee33 524288 a70480
-=Shard_find#67be6b97 226fa55c 524288 abc38000007f000073
+=Shard_find#67be6b97 226fa55c 524288 abc380000080000072
 =Shard_find_solved#0e978b8f 2cf0ee33 4096 a70480
 =Shard_find_solved#74726c07 226fa55c 4096 abc380000001000080
 =Shard_has#0e978b8f 2cf0ee33 1048576 a70480
@@ -176,35 +176,34 @@
 =Shard_publish_list#693e2881 4f99c18e 524288 2a3280
 =Shard_publish_set#0e978b8f 2cf0ee33 32768 a70480
 =Shard_publish_set#7a3ba4ec 4f99c18e 32768 2a3280
-=Shard_resume#0e978b8f 2cf0ee33 2048 a70480
-=Shard_resume#d68f3b50 4f99c18e 2048 2a3280
+=Shard_resume#0e978b8f 2cf0ee33 1024 a70480
+=Shard_resume#d68f3b50 4f99c18e 1024 2a3280
 =Shard_reveal_record#0e978b8f 2cf0ee33 32768 a70480
 =Shard_reveal_record#ad63c4f2 3cdb5bed 32768 909d801b7480000280a3b8803dd3809f8c83cad9800000802a320146ba8200016dbb34820001822a32012a3201
 =Shard_share_page#0e978b8f 2cf0ee33 16384 a70480
 =Shard_share_page#dce7b1b7 4f99c18e 16384 2a3280
 =Shard_visit#0e978b8f 2cf0ee33 524288 a70480
 =Shard_visit#b38b51a5 62aef67a 524288 30fd80
-=Shard_watch#0e978b8f 2cf0ee33 2048 a70480
-=Shard_watch#319f8308 4f99c18e 2048 2a3280
-=Worker_block#05092182 4b965ffd 16384 82518010dd7a2a320110dd8010dd7a249d7a00000110dd8010dd633e800100000100010100016300006310dd8000007a10dd7f00007f10dd77000077000001
-=Worker_choose#6213dd1a ce38292d 524288 abc3802a32751b7480f080801b748070f6805de080fc72801b747af0807a00010100017a1b747970f67600017600017800010110dd80d8a480cb10807c51015495801b7401cb10012e1601253e013e80801b7401cb10012e1601253e0141b08076a4790001795de068f0806800010100016800017910dd7f3e807a25e57910dd7f000276000075585b7100017900007b10dd7f00007f10dd012a320110dd012a3201000001000078
-=Worker_choose_goal#b609f6fd 94c5cd4d 16384 10dd801b747df0807800007d00017fde907f00027d1b7470f08070000101000170bb347d00017d000278000078bb347000007d00007d2a32012a3201000001
-=Worker_confirm#9421c0c6 4b3f7566 2048 0005806d2d80cb10807c51015495801b7401cb10012e1601253e013e80801b7401cb10012e1601253e01000180988c7610dd01000101000101000101abc380000180e5eb8047fa0154c880848679fef780e8d78047fa0154c880848601fef780242180585b80000080000001
-=Worker_follow_lead#c724bffe b45cc483 16384 0005806d2d01cb10017c51015495011b7401cb10012e1601253e013e80011b7401cb10012e1601253e01000101988c0110dd8000018000010100018014648000007f00007d2a32012a3201000001000001
+=Worker_announce#f9ff9919 e26a9a30 128 0001801b7480127e770001800002801b7477f0807700010100017730fd80
+=Worker_block#05092182 18a4a890 16384 60d7806d2d7dcb107d7c510154957d1b7401cb10012e1601253e013e807d1b7401cb10012e1601253e0100017d988c7e10dd01000101000101000101abc38010dd712a320110dd8010dd71249d7100000110dd8010dd013e800100010100010100010100010100000110dd8000007410dd8000008010dd77000077000001000001
+=Worker_choose#6213dd1a 8e4d3160 524288 1b7480127e5f00018000028000005fabc3802a32761b7480f080801b748070f6805de080fc72801b747af0807a00010100017a1b747870f67300017300017800010110dd80d8a480cb10807c51015495801b7401cb10012e1601253e013e80801b7401cb10012e1601253e0141b08076a4790001795de068f0806800010100016800017910dd7f3e807a25e57910dd7f000273000073585b6a00017900007b10dd7f00007f10dd012a320110dd012a3201000001000078
+=Worker_choose_goal#b609f6fd 94c5cd4d 16384 10dd801b747ff0807e00007b00017dde907f00027b1b746ff0806f00010100016fbb347b00017b00027e00007ebb346f00007b00007b2a32012a3201000001
+=Worker_confirm#9421c0c6 4b3f7566 256 0005806d2d7fcb107f7c510154957f1b7401cb10012e1601253e013e807f1b7401cb10012e1601253e0100017f988c7c10dd01000101000101000101abc380000180e5eb8047fa0154c88184867cfef780e8d78047fa0154c880848601fef780242180585b80000080000001
+=Worker_follow_lead#c724bffe b45cc483 16384 0005806d2d01cb10017c51015495011b7401cb10012e1601253e013e80011b7401cb10012e1601253e01000101988c0110dd800001800001010001801464800000800000782a32012a3201000001000001
 =Worker_new#70fb0ae9 62aef67a 4096 30fd80
 =Worker_next_claim#7ca3acc1 4f99c18e 524288 2a3280
 =Worker_offer#971d55c6 447396a3 16384 de8c80
-=Worker_resume#eddc096a af0f4afb 2048 abc38000007e10dd7e10dd7e00007d10dd7b10dd7b00007910dd7910dd79dbd3791b74792273690001791b747b36e3792a3279000001
-=Worker_reveal_next#c554fe6f 9a6bb4c9 32768 1b7480f0808000010110dd80599b8000017210dd8000027b00006e00007b00007f000001
+=Worker_resume#eddc096a 43718968 1024 abc38000007e10dd7e10dd7e00007e10dd7810dd781b7471127e6b000171000271585b7100007110dd7810dd7800007610dd7610dd76dbd3761b74762273010001761b747836e3762a3276000001
+=Worker_reveal_next#c554fe6f 9a6bb4c9 32768 1b7480f0808000010110dd80599b8000017010dd8000027b00006f00007b00007f000001
 =Worker_solve#2d990017 4770be8b 32768 825180585b7f00017cabc3809f8c7f00006b00007fdbd37c1b747f22737e00017c1b748116ec81cb1081c8320127898100007c
 =Worker_stage_next#e11adb47 00a872ca 32768 1b7480f0808000010110dd80abc38000007b00007f000001
-=Worker_start_job#c8b5ff8a 996c3b68 65536 bb07806d2d80cb10807c51015495801b7401cb10012e1601253e013e80801b7401cb10012e1601253e01000180988c7810dd7600017600010100017695658000007d00007f000001
-=Worker_visit_path#f3468ad4 7b7042d2 16384 abc380000180e5eb8047fa0154c88184867efef780e8d78047fa0154c880848601fef780626580
-=exports_of#171d5490 222df958 4096 abc380000077abc380abc380000080000001000001
+=Worker_start_job#c8b5ff8a 996c3b68 65536 bb07806d2d80cb10807c51015495801b7401cb10012e1601253e013e80801b7401cb10012e1601253e01000180988c7810dd6e00016e00010100016e95658000007d00007f000001
+=Worker_visit_path#f3468ad4 7b7042d2 32768 abc380000180e5eb8047fa0154c88184867efef780e8d78047fa0154c880848601fef780626580
+=exports_of#171d5490 222df958 4096 abc380000078abc380abc380000080000001000001
 =exports_of#e130ab58 222df958 524288 abc380000080abc301abc301000001000001000001
 =find_settled#616e0c7d dba7aa2e 4096 514c800002013e8001000001000001000080
 =gather_pages#8f716d12 51784243 32768 0001801b74830001821b748810dd8810dd8710dd878fe67ef08087bb3488bb3482000080
 =merge_large_sets#ca12693a fc077662 32768 1216800000800001011b7401bb3401fd09010000011ec901
 =publish#d99d7997 636d7372 65536 000380baeb7ebaeb7e000001
-=settle#9142b263 3b403c95 4096 300980abc301000101000101585b01585b8000059041308e585b88bb018d00028e60d78e6d2d8dcb108d7c510154958d1b7401cb10012e1601253e013e808d1b7401cb10012e1601253e0100018d988c8010dd8000018000010100018075c28e2a320110dd8d1b748d514c8d76a48d00018d5de001f0800100010100010100018d00017e00028d00016900018d4f398800018e0000012a32013e807c2a3201413086585b80bb0186000286585b862a32012a3280000f8f585b8e585b83585b01585b85585b01585b87585b8743af76585b843e807e00017e000169585b7700018f000190000001000001
-=settled_exports_of#d4bc770c 4da8f662 524288 abc380000180e5eb8047fa0154c882848680fef780e8d78047fa0154c880848601fef780242180000180abc373000101000080000073
+=settle#9142b263 c5e0febc 4096 300980abc301000101000101585b01585b8000059141308e585b88bb018d00028e60d78e6d2d8ecb108e7c510154958e1b7401cb10012e1601253e013e808e1b7401cb10012e1601253e0100018e988c8010dd7c00017c00010100017c75c28e2a320110dd8e1b748d514c8d76a48d00018d5de001f0800100010100010100018d00017b00028d00010100018d4f398800018e0000012a32013e807a2a3201413086585b80bb0186000286585b862a32012a3280000f8f585b8f585b84585b6f585b85585b01585b87585b87585b76585b843e807800017800016c585b7200018f000191000001000001
+=settled_exports_of#d4bc770c 4da8f662 524288 abc380000180e5eb8047fa0154c882848680fef780e8d78047fa0154c880848601fef780242180000180abc372000101000080000072
