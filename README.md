@@ -42,8 +42,10 @@ fn main() {
 
 - `export *` passes on every name but `default`. A re-export by name counts only if its source has that name.
 - Paths are compared byte for byte, so resolve each to one spelling before you record it.
-- `load` runs with no lock held, and may wait. It mustn't call `exports_of` or `settle` on the same evaluator, which could hang.
-- If `load` fails, the call fails with that failure, and the next caller who needs the module tries it again. A canceled call fails with `Canceled`.
+- `load` runs with no lock held, and may wait. It mustn't call `exports_of` or `settle` on the same evaluator. Nothing detects that, and the request can hang.
+- Thousands of callers may wait at once, so a build can start a task for each file.
+- If `load` fails, the call fails with that failure. Failures aren't shared or remembered, so each request that fails has tried the file itself. Those tries come one after another: if 10,000 requests need a file that takes a millisecond to fail, the last hears after ten seconds.
+- A canceled call fails with `Canceled`.
 - An evaluator never forgets an answer, so make a new one when files change. It can't be copied.
 
 demo/main.stet reads a small JavaScript project. Build it with `stet build demo/main.stet -o tmp/demo`.
@@ -68,7 +70,7 @@ bench/main.stet settles odder projects, each with 100,000 modules in one folder 
 | One tangled cycle | 0.67 s | 2.6 s | 1.5 s |
 | One ring | 0.32 s | 2.2 s | 1.9 s |
 
-bench/overlaps.stet has large sets meet by `export *`, on one thread with instant loads. These are the costliest layouts that are known. Each such module's set is merged and stored as it settles, even if nobody reads it, at about 80 ns and 5 bytes a name. Modules that take exactly the same large sets share one union of them, unless they're on a cycle. A name that's re-exported by name within a cycle also takes about 24 bytes for each member that takes it by `export *` from outside, while the cycle is solved.
+bench/overlaps.stet has large sets meet by `export *`, on one thread with instant loads. These are the costliest layouts that are known. Time and memory grow with the total size of the sets that settle, since each such module's set is merged and stored, even if nobody reads it, at about 80 ns and 5 bytes a name. Modules that take exactly the same large sets share one union of them, unless they're on a cycle. A name that's re-exported by name within a cycle also takes about 24 bytes for each member that takes it by `export *` from outside, while the cycle is solved.
 
 | Project | Time | Memory |
 |-|-:|-:|
@@ -78,11 +80,22 @@ bench/overlaps.stet has large sets meet by `export *`, on one thread with instan
 
 The layers took 60 ms and 45 MB when sets were bits for numbered names, in a design that took over three times as long on the monorepo with four threads.
 
+bench/crowds.stet starts one task or two for each of 40,000 modules, on one core, with loads that only yield. The time grows about in proportion to the tasks, in any order. The last two rows are the builds in test/missing_file.stet.
+
+| Crowd | Time |
+|-|-:|
+| 80,000 tasks on a ring, in order | 0.6 s |
+| The same, shuffled | 1.1 s |
+| Any of the other shapes and orders, with or without a missing file | 0.1 to 1.4 s |
+| 10,000 tasks that need one missing file | 0.04 s |
+| The same on 4 threads, where each try has to wake the next thread | 0.4 s |
+
 - Modules are spread over 127 locks by their folder, which is the path up to its last `/`. If most are in one folder, threads gain little unless a load takes more than a few microseconds.
 - A thread that's blocked works on modules that its own module needs, and otherwise sleeps. In a ring or a chain there are none, since each module is only discovered by loading the one before it.
 - A large set is sorted once, as it settles, so `names()` only has to copy it.
-- Paths and names are hashed with no secret key, so ones that were made to collide are slow. 100,000 such paths take 10 s, where others take 11 ms.
-- It's made for a caller on each core, and thousands of tasks at once can take quadratic time. A failed load wakes all who wait for it, so 10,000 tasks that need one missing file take 12 s. Pass `max_tasks` to limit them.
+- Paths and names are trusted. They're hashed with no secret key, so ones that were made to collide are slow. 100,000 such paths take 10 s, where others take 11 ms.
+- Once a module's owner has failed or given up, its waiters are woken one by one, even after the module has loaded. So a task that keeps its thread busy delays that thread's waiters, and any behind them.
+- A panic or a cancel costs more than a failed load. The next caller goes through the modules that were left behind, and if it's in the middle of a long line of waits, may search the shorter end of that.
 
 package.counts has branch counts, which make callers' builds about 4% faster. After changing the busiest code, take them again with `stet build bench/builds.stet --profile --for-package -- tmp/builds builds=2`.
 
@@ -93,25 +106,26 @@ The proofs are each about one part: one job, one stack, the board or one shard. 
 |-|-|-|
 | 1. The smallest sets | A module keeps the statements that its loader recorded. Solving a job ends, and gives each member exactly the names that some chain of statements leads to, given its settled inputs. That covers the packed strings, the sort, merged runs and the iteration. A shard stores those names, and its `has` reads them back. | That a worker gives a job the right inputs and stores its answers, and what's assumed below. A short module with no dependencies, which is stored without being solved. `Exports.count()` and `names()`, though a large set's own size and sorted list are proved. |
 | 2. No early answer, and none changes | No job is solved while one of its needs is unvisited or put aside, which is checked on every solve. Publishing a cycle's record doesn't reveal it. Once a shard has revealed an answer, it keeps giving the same one. | That all of a cycle's records are staged before the first is revealed, and that readers ask the cycle's first module. |
-| 3. Only real cycles are merged | Closing a cycle merges the jobs from the needed module up, and no others. Taking over a stack's jobs loses and repeats no module, and leaves its lower jobs. | That those jobs really depend on each other, and that each share of a handover reaches its heir. |
-| 4. Every request ends | Workers never sleep in a circle. Each sleeper is listed with a worker that's still there, and ending that worker's waits marks it as awake. One that's awake is never told to sleep on. A shard keeps its note that a module is awaited until that's revealed. | That owners announce what has settled, that the wake arrives, and that a woken worker gets further. |
+| 3. Only real cycles are merged | Closing a cycle merges the jobs from the needed module up, and no others. Taking over a stack's jobs loses and repeats no module, and leaves its lower jobs. The board only accepts a share with the number of its heir's current handover, and then adds it to the heir's. | That those jobs really depend on each other, that handovers have different numbers, and that the heir collects each share. |
+| 4. Every request ends | Workers never sleep in a circle. Each sleeper is listed with a worker that's still there, and ending that worker's waits marks it as awake, unless it's then put in a queue. One that's awake is never told to sleep on. A shard keeps its note that a module is awaited until that's revealed. | That owners announce what has settled, that each worker in a queue wakes the next, that the wake arrives, and that a woken worker gets further. |
 | 5. Nothing is loaded twice | A shard has each path once, never forgets that it was loaded, never asks for it again, records each claim, and doesn't give one away unless it's released or said to be abandoned. | That a path always goes to the same shard, that workers report each load, and that nothing is solved twice. |
-| 6. A slow module holds up only its dependents | A lead that's taken from a worker is never from below the position that's asked for. | The rest. |
-| 7. Failures, panics and cancels | Nobody is left asleep for a worker that has left the board. | That a worker always leaves, and the rest. |
+| 6. A request only loads and waits for what it needs | A lead that's taken from a worker is never from below the position that's asked for. A giver is left with no wait, and no offer from its share's position up. A worker is only queued behind one that's noted as wanting the same path. | That the right path is noted, and the rest. |
+| 7. Failures, panics and cancels | Nobody is left asleep for a worker that has left the board. Forming queues picks only one waiter for each path to be woken, besides any in a handover, and queues all the others. | That a worker always leaves, that leaving forms the queues and wakes those picked, and the rest. |
 
 The proof of rule 1 assumes three things, which core/meaning.stet states: that ids tell sets and modules apart, that a shared union of large sets is the one for that module, and that std's search for strongly connected components ends and is right.
 
 **Panics.** A panic in a method that edits under a lock would end the process. Those methods are proved to panic only through the four functions in core/broken.stet. Three are checks that a worker has kept to the protocol, which is only tested, and the fourth is a limit of about four billion modules or pages in a shard. Elsewhere, indexes and sums that the compiler can't show to be safe are checked at run time, and one that failed would be an ordinary panic in the caller.
 
-`stet add` counts guards and loops without using the claims, so it still reports about 150 guards and 7 loops. Each of those loops is proved to end. `stet prove deps` proves the package again in your project, in about two minutes, and your own first `stet prove` spends about a minute on it.
+`stet add` counts guards and loops without using the claims, so it still reports about 160 guards and 6 loops. Each of those loops is proved to end. `stet prove deps` proves the package again in your project, in about two minutes, and your own first `stet prove` spends about a minute on it.
 
 **Tests.**
 - Random projects are compared with a plain model, from one caller, from tasks, and from simulated threads in many orders.
-- Workers are run through every order of two threads' steps on every graph of three modules, and through random orders of five threads on nine, across several shards. Each step is judged against the plain graph. Threads give up or fail partway, even between two of a cycle's records, and another test has eight whose loads often fail.
-- Failures, panics and cancels have tests with several callers at once, and two limit the work that a failing request does. Others check the turns that a caller offers, and that it starts no load or solve after a cancel.
+- Workers are run through every order of two threads' steps on every graph of three modules, and through random orders of five threads on nine, across several shards. Each step is judged against the plain graph. Threads give up or fail partway, even between two of a cycle's records, and other tests have up to twelve whose loads often fail. One asks after each step for every lead that a newcomer could be given.
+- On the board alone, workers meet in cycle after cycle and bring their shares late, and each heir has to get just those of its own cycle.
+- Failures, panics and cancels have tests with several callers at once, and two limit the work that a failing request does. With 300 callers on random projects, another limits how often each is woken. Others check the turns that a caller offers, and that it starts no load or solve after a cancel.
 - On real threads, test/rules_on_threads.stet checks each module's names and cycle, that no answer shows early and that nothing is loaded twice, while requests fail, panic and are canceled.
 - test/monorepos.stet compares small monorepos with a plain model on real threads, and checks the full benchmark by a checksum. test/real_threads.stet checks how many names each module has in the odder projects, and test/overlaps.stet limits the memory of the large sets.
-- test/isolated_callers.stet limits the time of callers inside `tasks.isolated`, and test/many_callers.stet that of 40,000 tasks on one ring.
+- Speed is only tested. test/isolated_callers.stet limits the CPU time of callers inside `tasks.isolated`, test/many_callers.stet that of up to 80,000 tasks in one line, test/missing_file.stet that of 20,000 who need a missing file, and test/crowds.stet that of the benchmark's crowds, at half their size.
 - test/as_a_package.sh builds the example above in a project of its own, with only `may use tasks`, and test/copied_evaluator.sh checks that a copy is refused there.
 
 ## The code
@@ -120,7 +134,7 @@ reexports.stet has the calls, module.stet what a loader records, worker.stet the
 | Files | What they have |
 |-|-|
 | path_key, module_table, records | Which shard has a module, and that shard's claims and answers |
-| stack, board | One worker's jobs, and the waits and handovers between workers |
+| stack, board | One worker's jobs, and the waits, queues and handovers between workers |
 | source, solver, iteration, spread | A module's statements, and solving a job |
 | meaning | What a job's answers have to be |
 | sorted_set, union, name_sort, packing | Sets of names, and the text that they share |

@@ -72,8 +72,8 @@ pub fn Exports.names(self) -> List<Text> uses Evaluator {
 // record each in one spelling. It mustn't ask this evaluator to work out a module, since a cycle
 // through that call would never be seen.
 //
-// If `load` fails, so does this call. The failure isn't remembered, so the next caller who needs
-// that module loads it again. All that was loaded or settled before then is kept.
+// If `load` fails, so does this call. The failure isn't remembered, so the other callers who need
+// that module try it in turn. All that was loaded or settled before then is kept.
 pub fn exports_of<E>(path: Str, load: fn(Str, edit Module) fails E) -> Exports fails E | Canceled
     uses Evaluator, tasks {
   if settled_exports_of(path) is some(exports) { return exports }

@@ -604,9 +604,8 @@ inline fn Board.sleeps_for(self, worker: WorkerId, owner: WorkerId) -> Bool {
   @desks.get(worker) is some(desk) and desk.is_asleep and desk.wait?.seat.worker == owner
 }
 
-// Nobody depends on the worker in front of them in a queue, so a cycle that passes through one
-// can't be merged as it is. Those workers are woken to wait for their modules' owners, and find it
-// again.
+// A worker needn't depend on the one in front of it in a queue, so a cycle through a queue can't be
+// merged. Those workers are woken to wait for their modules' owners, and so find the real cycle.
 fn Board.break_cycle(edit self, cycle: [Seat]) {
   proved require cycle.size > 0, are_asleep(@desks, cycle)
   claim only_wakes(old @desks, @desks) and not are_asleep(@desks, cycle)
