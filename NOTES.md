@@ -1,16 +1,20 @@
 # Notes
 
 ## Open questions
-None.
+- Should a request fail on a file that it needed only before a report that overlaps it? The ticket allows that, and it does: a loader's failure is never swallowed.
 
 ## Rules that must always hold
-1. A module exports exactly the names that its declarations and re-exports force it to, whichever threads took part.
-2. Nobody gets an answer for a module on a cycle until the whole cycle has settled, and an answer never changes.
+1. A module exports exactly the names that its declarations and re-exports force it to, whichever threads took part. Once every edit is reported, each new request gets the names and the cycle that a new evaluator would give.
+2. Nobody gets an answer for a module on a cycle until the whole cycle has settled. An answer that has been handed out never changes, however many reports follow.
 3. Modules are solved together only if each of them depends on all the others.
-4. Every request ends, however many wait beside it, and whichever of those fail, panic or are canceled. Threads that wait for each other never hang, and nobody sleeps through an answer.
-5. No module is loaded or solved again once that has succeeded.
-6. A request never loads, waits for or fails because of a module that it doesn't depend on.
+4. Every request ends, however many wait beside it, and whichever of those fail, panic or are canceled. Threads that wait for each other never hang, and nobody sleeps through an answer. A request ends once its own modules stop changing, however often others are reported.
+5. A module that has loaded is loaded again only if it was reported. It's solved again only if it, or something that it depends on, was.
+6. A request never loads, waits for or fails because of a module that it doesn't depend on. If it overlaps a report, that means either before or after the report.
 7. A request that fails, panics or is canceled leaves no wrong answer behind, and nobody waiting for it.
+8. No answer mixes what was so before a report with what's so after it. Nothing from a load that began before its file was reported reaches a request that starts after the report has returned.
+9. A report withdraws the answers of its modules and of all that depend on them, and no others. Each withdrawn answer is listed by just one report.
+10. A report loads nothing, never waits for a loader, can't fail, and takes full effect even if its caller is canceled.
+11. A report, and the requests that follow it, take time in proportion to the modules withdrawn, their statements and their sets. Memory doesn't grow with the number of edits.
 
 ## Other rules
 - JavaScript's two kinds of re-export are the only ones: `export * from` and `export { name as alias } from`.
@@ -21,5 +25,8 @@ None.
 - If a request depends on several modules that fail to load, which failure it gets can differ from run to run.
 - A load that ends after its caller was canceled hasn't succeeded. It's thrown away, since it may be incomplete.
 - A caller whose loader never waits offers its core's other tasks a turn before every eighth module that it loads or solves. It checks for a cancel before each one.
+- A load that ends after its file was reported is thrown away too, and its caller goes on with the new text. Another caller may be loading that already, so two loads of one file can overlap.
+- If reports overlap, all of a cycle's modules are listed by the same one.
+- A goal of `settle` that has settled isn't worked out again in that call, even if a report withdraws it before the call returns.
 - A canceled caller still gets an answer that has already settled.
 - Any text is a valid name or path, even an empty one.
