@@ -12,10 +12,11 @@ part state, worker
 import tasks { Notify }
 import ./core/board { Advice, Board, Errand, Waking }
 import ./core/broken { not_entered, stale_handle, too_many, unknown_page }
-import ./core/module_table { Claim, Handle, ModuleTable, Published, Seat, Solved, Visit, WorkerId }
+import ./core/module_table {
+  Claim, Exported, Handle, ModuleTable, Names, Published, Seat, Solved, Visit, WorkerId,
+}
 import ./core/packing { add_string, next_string, string_at }
 import ./core/path_key { Key, key_of, shard_count }
-import ./core/records { Found, Names }
 import ./core/solver { Answer, Job, Member }
 import ./core/sorted_set { NameSet, Page, Union }
 import ./core/source { NameList, Source, max_listed }
@@ -38,18 +39,23 @@ Canceled is Shown {
 
 // The settled set of names that a module exports. It's cheap to copy. Its names are kept by the
 // evaluator that it came from, so asking for them under another one panics.
-pub type Exports { found: Found, shard: u8, evaluator: Notify }
+pub type Exports { exported: Exported, shard: u8, evaluator: Notify }
 
-pub fn Exports.count(self) -> Int { Int(@found.has_default) + @found.count }
+pub fn Exports.count(self) -> Int {
+  match @exported {
+    :list(found) => Int(found.has_default) + found.count
+    :set(has_default, set) => Int(has_default) + set.total
+  }
+}
 
 pub fn Exports.has(self, name: Str) -> Bool uses Evaluator {
-  Evaluator.has(@shard, @evaluator, @found, name)
+  Evaluator.has(@shard, @evaluator, @exported, name)
     else panic("these Exports are another evaluator's")
 }
 
 // Returns the names in ascending order of their bytes.
 pub fn Exports.names(self) -> List<Text> uses Evaluator {
-  others = Evaluator.names(@shard, @evaluator, @found) else {
+  others = Evaluator.names(@shard, @evaluator, @exported) else {
     panic("these Exports are another evaluator's")
   }
 
@@ -58,7 +64,7 @@ pub fn Exports.names(self) -> List<Text> uses Evaluator {
     :set(set) => set.list()
   }
 
-  if @found.has_default {
+  if @exported.has_default() {
     names.insert(names.partition_point(name => name < "default"), "default")
   }
 
@@ -139,27 +145,31 @@ inline fn may_go_on(edit steps_since_yield: Int) -> Bool {
 // Returns what a module exports if that has settled, without loading anything or waiting.
 pub fn settled_exports_of(path: Str) -> Exports? uses Evaluator {
   key = key_of(path)
-  (found, evaluator) = Evaluator.find(key.shard, key, path) else {
+  (exported, evaluator) = Evaluator.find(key.shard, key, path) else {
     (solved, identity) = try find_settled(key, path)
-    (solved.found, identity)
+    (solved.exported, identity)
   }
 
-  Exports { found, shard: key.shard, evaluator }
+  Exports { exported, shard: key.shard, evaluator }
 }
 
-// This is slower than `find`, but also sees a cycle's records that have yet to be revealed.
+// This is slower than `find`, but also sees a cycle's answers that have yet to be revealed.
 fn find_settled(key: Key, path: Str) -> (Solved, Notify)? {
-  (solved, evaluator) = try Evaluator.find_solved(key.shard, key, path)
-  if solved.is_staged and not has_settled(solved.cycle) { none } else { (solved, evaluator) }
+  (solved, staged, evaluator) = try Evaluator.find_solved(key.shard, key, path)
+  if staged is not none and not has_settled(try solved.cycle) { none } else { (solved, evaluator) }
 }
 
 // Returns the paths of the modules that were solved together with a settled one, in ascending
 // order. They're the module itself, and those that it depends on and that depend on it.
 pub fn settled_cycle_of(path: Str) -> List<Text>? uses Evaluator {
-  packed = (try find_settled(key_of(path), path)).0.cycle
+  (solved, _) = try find_settled(key_of(path), path)
+  if solved.cycle is some(cycle) { paths_in(cycle).sorted() } else { [path] }
+}
+
+fn paths_in(cycle: Page) -> List<Text> {
   var paths = List<Text>(), at = 0
-  while at < packed.size { paths.push(next_string(packed.value, edit at)) }
-  paths.sorted()
+  while at < cycle.size { paths.push(next_string(cycle.value, edit at)) }
+  paths
 }
 
 // Returns how many times callers have waited for each other in a cycle, and one has taken it over.

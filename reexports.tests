@@ -444,8 +444,8 @@ type SlowSolves {}
 
 SlowSolves is Evaluator {
   forward find, find_solved, has, names, visit, watch, release, keep_source, share_page
-  forward publish_list, reveal_record, enter, leave, note_failure, offer, wake_waiters, block
-  forward resume, give, handovers, find_merged, keep_merged
+  forward publish_leaf, publish_list, reveal_answer, enter, leave, note_failure, offer
+  forward wake_waiters, block, resume, give, handovers, find_merged, keep_merged
 
   fn publish_set(
     self,

@@ -32,12 +32,12 @@ fn new_shards(count: Size) -> List<Shard> {
 // the shard, and ModuleTable and Board say what the operations do.
 port Evaluator {
   // Also returns which evaluator the names are kept by.
-  find(shard: Int, key: Key, path: Str) -> (Found, Notify)?
-  find_solved(shard: Int, key: Key, path: Str) -> (Solved, Notify)?
+  find(shard: Int, key: Key, path: Str) -> (Exported, Notify)?
+  find_solved(shard: Int, key: Key, path: Str) -> (Solved, Handle?, Notify)?
 
   // These return none if this isn't the evaluator with that identity, and so can't read the names.
-  has(shard: Int, identity: Notify, found: Found, name: Str) -> Bool?
-  names(shard: Int, identity: Notify, found: Found) -> Names?
+  has(shard: Int, identity: Notify, exported: Exported, name: Str) -> Bool?
+  names(shard: Int, identity: Notify, exported: Exported) -> Names?
 
   // Also starts to fetch what a visit to `upcoming` will read, which a load then has time to hide.
   visit(shard: Int, key: Key, path: Str, claim: Claim, abandoned: Claim?, upcoming: Key) -> Visit
@@ -45,17 +45,10 @@ port Evaluator {
   release(shard: Int, module: Handle)
   keep_source(shard: Int, module: Handle, take source: Frozen<Source>)
   share_page(shard: Int, number: Int) -> Page
-
-  publish_list(
-    shard: Int,
-    module: Handle,
-    has_default: Bool,
-    names: NameList,
-    cycle: Page?,
-  ) -> Published
-
+  publish_leaf(shard: Int, module: Handle, has_default: Bool, names: NameList) -> Published
+  publish_list(shard: Int, module: Handle, has_default: Bool, names: NameList, cycle: Page?) -> Bool
   publish_set(shard: Int, module: Handle, has_default: Bool, set: NameSet, cycle: Page?) -> Bool
-  reveal_record(shard: Int, module: Handle) -> Bool
+  reveal_answer(shard: Int, module: Handle) -> Bool
 
   // If two workers have merged the same sets, `keep_merged` returns the first one's union to both.
   find_merged(shard: Int, ids: [Int]) -> NameSet?
@@ -83,20 +76,21 @@ port Evaluator {
 
 // A panic in a method that edits would end the caller's process, so each says where it could.
 pub Shard is Evaluator {
-  fn find(self, _shard: Int, key: Key, path: Str) -> (Found, Notify)? {
+  fn find(self, _shard: Int, key: Key, path: Str) -> (Exported, Notify)? {
     (try @modules.find(key, path), @identity.key)
   }
 
-  fn find_solved(self, _shard: Int, key: Key, path: Str) -> (Solved, Notify)? {
-    (try @modules.find_solved(key, path), @identity.key)
+  fn find_solved(self, _shard: Int, key: Key, path: Str) -> (Solved, Handle?, Notify)? {
+    (solved, staged) = try @modules.find_solved(key, path)
+    (solved, staged, @identity.key)
   }
 
-  fn has(self, _shard: Int, identity: Notify, found: Found, name: Str) -> Bool? {
-    if identity != @identity.key { none } else { @modules.has(found, name) }
+  fn has(self, _shard: Int, identity: Notify, exported: Exported, name: Str) -> Bool? {
+    if identity != @identity.key { none } else { @modules.has(exported, name) }
   }
 
-  fn names(self, _shard: Int, identity: Notify, found: Found) -> Names? {
-    if identity != @identity.key { none } else { @modules.names(found) }
+  fn names(self, _shard: Int, identity: Notify, exported: Exported) -> Names? {
+    if identity != @identity.key { none } else { @modules.names(exported) }
   }
 
   fn visit(
@@ -138,6 +132,18 @@ pub Shard is Evaluator {
     @modules.share_page(number)
   }
 
+  fn publish_leaf(
+    edit self,
+    _shard: Int,
+    module: Handle,
+    has_default: Bool,
+    names: NameList,
+  ) -> Published {
+    claim never panics except [stale_handle, too_many]
+
+    @modules.publish_leaf(module, has_default, names)
+  }
+
   fn publish_list(
     edit self,
     _shard: Int,
@@ -145,7 +151,7 @@ pub Shard is Evaluator {
     has_default: Bool,
     names: NameList,
     cycle: Page?,
-  ) -> Published {
+  ) -> Bool {
     claim never panics except [stale_handle, too_many]
 
     @modules.publish_list(module, has_default, names, cycle)
@@ -159,15 +165,15 @@ pub Shard is Evaluator {
     set: NameSet,
     cycle: Page?,
   ) -> Bool {
-    claim never panics except [stale_handle, too_many]
+    claim never panics except [stale_handle]
 
     @modules.publish_set(module, has_default, set, cycle)
   }
 
-  fn reveal_record(edit self, _shard: Int, module: Handle) -> Bool {
+  fn reveal_answer(edit self, _shard: Int, module: Handle) -> Bool {
     claim never panics except [stale_handle]
 
-    @modules.reveal_record(module)
+    @modules.reveal_answer(module)
   }
 
   fn find_merged(self, _shard: Int, ids: [Int]) -> NameSet? { @merged.get(ids) }

@@ -13,8 +13,8 @@ type Step =
   | load(Handle)  // The caller loads `path()`, and then calls `finish_load` or `fail_load`.
   | offer         // Let others help with the top module's dependencies.
   | solve
-  | stage_next(Page)    // Stage the next of a cycle's records. The page has the cycle's paths.
-  | reveal_next         // Reveal the next of a cycle's staged records.
+  | stage_next(Page)    // Stage the next of a cycle's answers. The page has the cycle's paths.
+  | reveal_next         // Reveal the next of a cycle's staged answers.
   | announce            // Wake those who wait for what has settled, or are queued for it.
   | block(Claim, Bool)  // The Bool says that the claim has just been confirmed.
   | confirm(Claim)
@@ -170,8 +170,7 @@ inline fn Worker.finish_load(edit self, module: Handle, source: Source, goals: [
     return @start_job(module, kept, goals)
   }
 
-  published =
-    Evaluator.publish_list(module.shard, module, source.has_default, source.declared, none)
+  published = Evaluator.publish_leaf(module.shard, module, source.has_default, source.declared)
   if @target is :need(need) { @stack.meet(need, published.input) }
   if published.was_awaited { :announce } else { :choose }
 }
@@ -310,8 +309,8 @@ fn Worker.stage_next(edit self, cycle: Page) -> Step {
 }
 
 fn Worker.reveal_next(edit self) -> Step {
-  module = @staged.pop() else panic("a record has been staged")
-  if Evaluator.reveal_record(module.shard, module) { @has_waiters = true }
+  module = @staged.pop() else panic("an answer has been staged")
+  if Evaluator.reveal_answer(module.shard, module) { @has_waiters = true }
   if not @staged.is_empty() { return :reveal_next }
   if replace(edit @has_waiters, false) { :announce } else { :choose }
 }
@@ -350,9 +349,7 @@ fn gather_pages(edit members: [Member]) -> List<Page> {
 // Returns whether anybody has waited for the module.
 fn publish(module: Handle, answer: Answer, cycle: Page?) -> Bool {
   match answer.others {
-    :list(names) => {
-      Evaluator.publish_list(module.shard, module, answer.has_default, names, cycle).was_awaited
-    }
+    :list(names) => Evaluator.publish_list(module.shard, module, answer.has_default, names, cycle)
     :set(set) => Evaluator.publish_set(module.shard, module, answer.has_default, set, cycle)
   }
 }

@@ -1,21 +1,22 @@
 // The modules of one shard, found by their paths. This is plain state, which the evaluator keeps
 // under that shard's lock.
 //
-// A settled module is one slot and one record, so a lookup reads little else.
+// A settled leaf, which is a module with few names and no dependencies, is one slot and one record,
+// so a lookup reads little else. Any other module has an entry.
 //
-// A cycle can span shards, and a package can't hold two locks. So a cycle's records are all staged
+// A cycle can span shards, and a package can't hold two locks. So a cycle's answers are all staged
 // first, and then revealed one by one. The whole cycle settles at the moment that its first module
-// is revealed, and whoever finds a staged record looks at that module to tell whether it counts.
+// is revealed, and whoever finds a staged answer looks at that module to tell whether it counts.
 
 part proofs/slots
 
 import tasks { Notify }
 import ./broken { stale_handle, too_many }
 import ./path_key { Key, shard_count }
-import ./records { Found, Names, Records, Spot }
+import ./records { Found, Records, Spot }
 import ./solver { Input, StoredList }
 import ./sorted_set { NameSet, Page }
-import ./source { NameList, Source }
+import ./source { NameList, Source, is_default }
 
 // A worker is one call in progress. It's known by the Notify that wakes it.
 pub type WorkerId = Notify
@@ -27,7 +28,7 @@ pub data Seat { worker: WorkerId, position: u32 }
 // the module, the claim stays as it is, and `serial` tells it from those that are made there later.
 pub data Claim { seat: Seat, serial: Int }
 
-// A module that hasn't settled. Its `entry` is used again once it has, but its `serial` isn't.
+// A module that hasn't settled. A leaf's `entry` is used again once it has, but its `serial` isn't.
 pub data Handle { shard: u8, entry: u32, serial: u32 }
 
 pub fn Handle.id(self) -> Int { Int(@serial) * shard_count + @shard }
@@ -40,7 +41,20 @@ pub type Visit =
   | loaded(Handle, Frozen<Source>)
   | staged(Handle, Frozen<Source>, Page)  // The page has the paths of its cycle.
 
-type Pending {
+// A module's names. The Bool says whether it has `default`.
+pub type Exported = list(Found) | set(Bool, NameSet)
+
+pub fn Exported.has_default(self) -> Bool {
+  match self {
+    :list(found) => found.has_default
+    :set(has_default, _) => has_default
+  }
+}
+
+// A module's answer, and the packed paths of the cycle that it was solved in, if it has others.
+pub data Solved { exported: Exported, cycle: Page? }
+
+type Entry {
   is_used: Bool = false,
   path: Text = "",
   hash: u32 = 0,
@@ -48,23 +62,26 @@ type Pending {
   serial: u32 = 0,
   owner: Claim? = none,
   source: Frozen<Source>? = none,
-  staged: Spot? = none,
+  solved: Solved? = none,  // It's only staged until the module has settled.
+  is_settled: Bool = false,
   is_awaited: Bool = false,
 }
 
+inline fn Entry.is_open(self) -> Bool { @is_used and not @is_settled }
+
 // A slot keeps the hash, so that neither a miss nor growing the table has to read any text. For a
-// module that hasn't settled, the spot's `offset` is its entry.
+// module with an entry, the spot's `offset` is that.
 data Slot { hash: u32, spot: Spot }
 
 const no_page: u32 = 0xffff_ffff
-const pending_page: u32 = 0xffff_fffe
+const entry_page: u32 = 0xffff_fffe
 const vacant = Slot { hash: 0, spot: Spot { page: no_page, offset: 0 } }
 
 inline fn Slot.is_vacant(self) -> Bool { @spot.page == no_page }
 
-inline fn Slot.is_pending(self) -> Bool { @spot.page == pending_page }
+inline fn Slot.has_entry(self) -> Bool { @spot.page == entry_page }
 
-inline fn Slot.is_settled(self) -> Bool { @spot.page < pending_page }
+inline fn Slot.is_leaf(self) -> Bool { @spot.page < entry_page }
 
 // The slots are probed linearly. Their count is a power of two, and at least a quarter are vacant.
 pub type ModuleTable {
@@ -72,10 +89,10 @@ pub type ModuleTable {
   size: u32 = 0,
   records: Records = Records.new(),
   likely_pages: List<u16> = [],  // For each Key's `folder`, a guess at the page of its records.
-  pending: List<Pending> = [],
+  entries: List<Entry> = [],
   vacant_entries: List<u32> = [],
 }
-  claim @size == @slots.count(slot => not slot.is_vacant()) and @pending.size <= @size
+  claim @size == @slots.count(slot => not slot.is_vacant()) and @entries.size <= @size
   claim @slots.is_empty() or (@size < @slots.size and 16 <= @slots.size <= 1 << 34)
   claim can_be_probed(@slots) and has_no_repeats(@slots)
   claim @has_whole_slots() and @has_whole_entries() and @has_each_module_once()
@@ -87,25 +104,35 @@ pub type ModuleTable {
   claim every pub method except [visit, release] { @keeps_claims_of(old self, none) }
 
 spec fn ModuleTable.keeps_claims_of(self, before: ModuleTable, changed: u32?) -> Bool {
-  every entry, earlier in before.pending {
-    not earlier.is_used
-      or (@pending.get(entry) is some(now)
-        and (not now.is_used
-          or ((changed == u32(entry) or now.owner == earlier.owner)
+  every at, earlier in before.entries {
+    not earlier.is_open()
+      or (@entries.get(at) is some(now)
+        and (not now.is_open()
+          or ((changed == u32(at) or now.owner == earlier.owner)
             and (now.is_awaited or not earlier.is_awaited))))
   }
 }
 
 spec fn ModuleTable.keeps_all_of(self, before: ModuleTable) -> Bool {
   @records.keeps_all_of(before.records) and every slot in before.slots {
-    (not slot.is_settled() or @slots.has(slot))
+    (before.answer_at(slot) is none
+        or (@slots.has(slot)
+          and @path_at(slot) == before.path_at(slot)
+          and identical(@answer_at(slot), before.answer_at(slot))))
       and (not before.is_loaded(slot) or @has_loaded(slot.hash, before.path_at(slot)))
   }
 }
 
 spec fn ModuleTable.path_at(self, slot: Slot) -> [u8] {
-  if slot.is_settled() { return @records.path_at(slot.spot) }
-  if @pending.get(slot.spot.offset) is some(pending) { pending.path } else { [] }
+  if slot.is_leaf() { return @records.path_at(slot.spot) }
+  if @entries.get(slot.spot.offset) is some(entry) { entry.path } else { [] }
+}
+
+// The answer that has been revealed for a slot's module.
+spec fn ModuleTable.answer_at(self, slot: Slot) -> Exported? {
+  if slot.is_leaf() { return :list(try @records.found_at(slot.spot)) }
+  entry = try @entries.get(slot.spot.offset)
+  if slot.has_entry() and entry.is_settled { (try entry.solved).exported } else { none }
 }
 
 spec fn ModuleTable.is_for(self, slot: Slot, hash: u32, path: [u8]) -> Bool {
@@ -113,19 +140,26 @@ spec fn ModuleTable.is_for(self, slot: Slot, hash: u32, path: [u8]) -> Bool {
 }
 
 spec fn ModuleTable.is_loaded(self, slot: Slot) -> Bool {
-  slot.is_settled()
-    or (slot.is_pending()
-      and @pending.get(slot.spot.offset) is some(pending)
-      and pending.source is not none)
+  slot.is_leaf()
+    or (slot.has_entry()
+      and @entries.get(slot.spot.offset) is some(entry)
+      and (entry.is_settled or entry.source is not none))
 }
 
 spec fn ModuleTable.has_loaded(self, hash: u32, path: [u8]) -> Bool {
   any slot in @slots { @is_for(slot, hash, path) and @is_loaded(slot) }
 }
 
-spec fn ModuleTable.has_answer(self, hash: u32, path: [u8], found: Found) -> Bool {
+spec fn ModuleTable.has_answer(self, hash: u32, path: [u8], exported: Exported) -> Bool {
   any slot in @slots {
-    slot.is_settled() and @is_for(slot, hash, path) and @records.found_at(slot.spot) == found
+    @is_for(slot, hash, path) and identical(@answer_at(slot), exported)
+  }
+}
+
+spec fn ModuleTable.exports(self, exported: Exported, name: [u8]) -> Bool {
+  match exported {
+    :list(found) => @records.exports(found, name)
+    :set(has_default, set) => if name == "default" { has_default } else { set.names().has(name) }
   }
 }
 
@@ -138,12 +172,12 @@ pub proof fn answers_never_change(
   name: Str,
 ) {
   require after.keeps_all_of(before)
-  claim if before.find(key, path) is some(found) {
-    after.find(key, path) == found
-      and after.records.exports(found, name) == before.records.exports(found, name)
+  claim if before.find(key, path) is some(exported) {
+    identical(after.find(key, path), exported)
+      and after.exports(exported, name) == before.exports(exported, name)
   }
 
-  if before.find(key, path) is some(found) { prove after.has_answer(key.hash, path, found) }
+  if before.find(key, path) is some(exported) { prove after.has_answer(key.hash, path, exported) }
 }
 
 pub fn ModuleTable.new() -> ModuleTable { ModuleTable {} }
@@ -187,7 +221,7 @@ inline fn ModuleTable.path_in(self, slot: Slot) -> Str {
   claim result == @path_at(slot)
   claim never panics
 
-  if slot.is_pending() { @pending[slot.spot.offset].path } else { @records.path_in(slot.spot) }
+  if slot.has_entry() { @entries[slot.spot.offset].path } else { @records.path_in(slot.spot) }
 }
 
 inline fn ModuleTable.slot_of(self, key: Key, path: Str) -> Slot {
@@ -197,40 +231,53 @@ inline fn ModuleTable.slot_of(self, key: Key, path: Str) -> Slot {
   if @slots.is_empty() { vacant } else { @slots[@find_slot(key.hash, path)] }
 }
 
-// Returns where a module's names are, if its record has been revealed.
-pub fn ModuleTable.find(self, key: Key, path: Str) -> Found? {
-  claim every found: Found { (result == found) == @has_answer(key.hash, path, found) }
+// Returns a module's answer, if that has been revealed.
+pub fn ModuleTable.find(self, key: Key, path: Str) -> Exported? {
+  claim every exported: Exported {
+    identical(result, exported) == @has_answer(key.hash, path, exported)
+  }
 
   // Finding a page's text misses the cache, and so does the slot. A good guess overlaps the two.
   if @likely_pages.get(key.folder) is some(page) { @records.prefetch(page) }
   slot = @slot_of(key, path)
-  if slot.is_settled() { @records.found_in(slot.spot) } else { none }
+  if slot.is_leaf() { return :list(@records.found_in(slot.spot)) }
+  if slot.is_vacant() { return none }
+  entry = @entries[slot.spot.offset]
+  if entry.is_settled { (try entry.solved).exported } else { none }
 }
 
-pub fn ModuleTable.has(self, found: Found, name: Str) -> Bool {
-  claim result == @records.exports(found, name)
+pub fn ModuleTable.has(self, exported: Exported, name: Str) -> Bool {
+  claim result == @exports(exported, name)
 
-  @records.has(found, name)
-}
-
-pub fn ModuleTable.names(self, found: Found) -> Names { @records.names(found) }
-
-// A module's answer, and the packed paths of the modules that were solved together with it.
-pub data Solved { found: Found, cycle: Page, is_staged: Bool }
-
-pub fn ModuleTable.find_solved(self, key: Key, path: Str) -> Solved? {
-  claim if result is some(solved) and not solved.is_staged {
-    @has_answer(key.hash, path, solved.found)
+  match exported {
+    :list(found) => @records.has(found, name)
+    :set(has_default, set) => if is_default(name) { has_default } else { set.has(name) }
   }
+}
+
+// A settled module's names other than `default`, in a form that can be read with no lock.
+pub type Names = list(List<Text>) | set(NameSet)
+
+pub fn ModuleTable.names(self, exported: Exported) -> Names {
+  match exported {
+    :list(found) => :list(@records.names(found))
+    :set(_, set) => :set(set)
+  }
+}
+
+// Also returns the module's handle, if its answer is only staged.
+pub fn ModuleTable.find_solved(self, key: Key, path: Str) -> (Solved, Handle?)? {
+  claim if result is some((solved, none)) { @has_answer(key.hash, path, solved.exported) }
 
   slot = @slot_of(key, path)
   if slot.is_vacant() { return none }
-  spot = if slot.is_pending() { try @pending[slot.spot.offset].staged } else { slot.spot }
-  Solved {
-    found: @records.found_in(spot),
-    cycle: @records.cycle_in(spot),
-    is_staged: slot.is_pending(),
+  if slot.is_leaf() {
+    return (Solved { exported: :list(@records.found_in(slot.spot)), cycle: none }, none)
   }
+
+  entry = @entries[slot.spot.offset]
+  handle = Handle { shard: key.shard, entry: slot.spot.offset, serial: entry.serial }
+  (try entry.solved, if entry.is_settled { none } else { handle })
 }
 
 // Returns a page by the number in a StoredList, which also tells its shard.
@@ -238,15 +285,15 @@ pub fn ModuleTable.share_page(edit self, number: Int) -> Page {
   @records.share_page(number / shard_count)
 }
 
-inline fn ModuleTable.input_of(self, shard: u8, found: Found) -> Input {
-  page = found.page else return :set(found.has_default, @records.set_of(found))
-  list = StoredList {
-    page: Int(page) * shard_count + shard,
-    start: found.start,
-    count: found.count,
+inline fn input_of(shard: u8, exported: Exported) -> Input {
+  match exported {
+    :list(found) => :list(found.has_default, StoredList {
+      page: Int(found.page) * shard_count + shard,
+      start: found.start,
+      count: found.count,
+    })
+    :set(has_default, set) => :set(has_default, set)
   }
-
-  :list(found.has_default, list)
 }
 
 pub fn ModuleTable.prefetch(self, key: Key) { @slots.prefetch(home_of(key.hash, @slots.size)) }
@@ -257,10 +304,10 @@ pub fn ModuleTable.visit(edit self, key: Key, path: Str, claim: Claim, abandoned
   claim if result is :unloaded(_) { not (old self).has_loaded(key.hash, path) }
   claim every slot in old @slots {
     if (old self).is_for(slot, key.hash, path) {
-      if slot.is_settled() {
+      if (old self).answer_at(slot) is not none {
         result is :settled(_)
       } else {
-        owner = (old @pending)[slot.spot.offset].owner
+        owner = (old @entries)[slot.spot.offset].owner
         if owner is some(other) and other != abandoned {
           result is :busy(said) and said == other
         } else {
@@ -272,10 +319,10 @@ pub fn ModuleTable.visit(edit self, key: Key, path: Str, claim: Claim, abandoned
 
   // Whoever is given a module has the claim on it from then on, and no other claim changes.
   claim if result is :unloaded(module) | :loaded(module, _) | :staged(module, _, _) {
-    @pending.get(module.entry) is some(pending)
-      and pending.is_used
-      and pending.path == path
-      and pending.owner == claim
+    @entries.get(module.entry) is some(entry)
+      and entry.is_open()
+      and entry.path == path
+      and entry.owner == claim
       and @keeps_claims_of(old self, module.entry)
   } else {
     @keeps_claims_of(old self, none)
@@ -286,45 +333,49 @@ pub fn ModuleTable.visit(edit self, key: Key, path: Str, claim: Claim, abandoned
 
   if 4 * Int(@size) >= 3 * @slots.size { @grow_slots() }
   at = @find_slot(key.hash, path)
-  if @slots[at].is_vacant() { @add_pending(key, path, at) }
+  if @slots[at].is_vacant() { @add_entry(key, path, at) }
   slot = @slots[at]
-  if slot.is_settled() {
-    return :settled(@input_of(key.shard, @records.found_in(slot.spot)))
+  if slot.is_leaf() {
+    return :settled(input_of(key.shard, :list(@records.found_in(slot.spot))))
   }
 
-  edit pending = @pending[slot.spot.offset]
-  if pending.owner is some(owner) and owner != abandoned { return :busy(owner) }
-  pending.owner = claim
-  handle = Handle { shard: key.shard, entry: slot.spot.offset, serial: pending.serial }
-  source = copy pending.source else return :unloaded(handle)
-  spot = pending.staged else return :loaded(handle, source)
-  :staged(handle, source, @records.cycle_in(spot))
+  edit entry = @entries[slot.spot.offset]
+  if entry.is_settled and entry.solved is some(solved) {
+    return :settled(input_of(key.shard, solved.exported))
+  }
+
+  if entry.owner is some(owner) and owner != abandoned { return :busy(owner) }
+  entry.owner = claim
+  handle = Handle { shard: key.shard, entry: slot.spot.offset, serial: entry.serial }
+  source = copy entry.source else return :unloaded(handle)
+  cycle = copy entry.solved?.cycle else return :loaded(handle, source)
+  :staged(handle, source, cycle)
 }
 
-inline fn ModuleTable.add_pending(edit self, key: Key, path: Str, at: Int) {
+inline fn ModuleTable.add_entry(edit self, key: Key, path: Str, at: Int) {
   proved require 0 <= at < @slots.size, @slots[at].is_vacant(), is_reached(@slots, key.hash, at)
   proved require @size + 1 < @slots.size, every slot in @slots { not @is_for(slot, key.hash, path) }
   claim @slots == (old @slots).with_item_at(at, @slots[at]) and identical(@records, old @records)
-  claim @slots[at].is_pending()
+  claim @slots[at].has_entry()
     and @is_for(@slots[at], key.hash, path)
     and not @is_loaded(@slots[at])
-  claim every entry, pending in old @pending {
-    not pending.is_used or identical(@pending[entry], pending)
+  claim every number, entry in old @entries {
+    not entry.is_used or identical(@entries[number], entry)
   }
 
   claim never panics except [too_many]
 
   if @size == u32.max_value() { too_many() }
-  entry = @vacant_entries.pop() else u32(@pending.size)
-  if entry == @pending.size { @pending.push(Pending {}) }
-  edit pending = @pending[entry]
-  pending.is_used = true
-  pending.path.add(path)
-  pending.hash = key.hash
-  pending.folder = key.folder
-  pending.serial = @size
+  number = @vacant_entries.pop() else u32(@entries.size)
+  if number == @entries.size { @entries.push(Entry {}) }
+  edit entry = @entries[number]
+  entry.is_used = true
+  entry.path.add(path)
+  entry.hash = key.hash
+  entry.folder = key.folder
+  entry.serial = @size
   @size += 1
-  @slots[at] = Slot { hash: key.hash, spot: Spot { page: pending_page, offset: entry } }
+  @slots[at] = Slot { hash: key.hash, spot: Spot { page: entry_page, offset: number } }
 }
 
 fn ModuleTable.grow_slots(edit self) {
@@ -374,84 +425,96 @@ inline fn vacancy_for(slots: [Slot], hash: u32) -> Int {
 // Returns the claim on a module if it has one, and notes that somebody waits for it.
 pub fn ModuleTable.watch(edit self, key: Key, path: Str) -> Claim? {
   claim every slot in @slots {
-    if slot.is_pending() and @is_for(slot, key.hash, path) {
-      result == @pending[slot.spot.offset].owner and @pending[slot.spot.offset].is_awaited
+    if @is_for(slot, key.hash, path) and @answer_at(slot) is none {
+      result == @entries[slot.spot.offset].owner and @entries[slot.spot.offset].is_awaited
     }
   }
 
   slot = @slot_of(key, path)
-  if not slot.is_pending() { return none }
-  @pending[slot.spot.offset].is_awaited = true
-  @pending[slot.spot.offset].owner
+  if not slot.has_entry() or @entries[slot.spot.offset].is_settled { return none }
+  @entries[slot.spot.offset].is_awaited = true
+  @entries[slot.spot.offset].owner
 }
 
 // An entry is used again, so a handle that had gone stale would change some other module.
 inline fn ModuleTable.entry_of(self, module: Handle) -> u32 {
-  claim result == module.entry and result < @pending.size and @pending[result].is_used
+  claim result == module.entry and result < @entries.size and @entries[result].is_open()
 
-  pending = @pending.get(module.entry) else stale_handle()
-  if not pending.is_used or pending.serial != module.serial { stale_handle() }
+  entry = @entries.get(module.entry) else stale_handle()
+  if not entry.is_open() or entry.serial != module.serial { stale_handle() }
   module.entry
 }
 
 pub fn ModuleTable.release(edit self, module: Handle) {
-  claim @keeps_claims_of(old self, module.entry) and @pending[module.entry].owner is none
+  claim @keeps_claims_of(old self, module.entry) and @entries[module.entry].owner is none
 
-  @pending[@entry_of(module)].owner = none
+  @entries[@entry_of(module)].owner = none
 }
 
 // Keeps what was loaded, so that it isn't lost if the module's owner gives up.
 pub fn ModuleTable.keep_source(edit self, module: Handle, take source: Frozen<Source>) {
-  claim @has_loaded(@pending[module.entry].hash, @pending[module.entry].path)
+  claim @has_loaded(@entries[module.entry].hash, @entries[module.entry].path)
 
-  @pending[@entry_of(module)].source = source
+  @entries[@entry_of(module)].source = source
 }
 
 // A module's answer as an input for others, and whether anybody has waited for it.
 pub data Published { input: Input, was_awaited: Bool }
 
-// These two only stage the record of a module that's on a cycle.
+// Settles a module that has no dependencies, and frees its entry.
+pub fn ModuleTable.publish_leaf(
+  edit self,
+  module: Handle,
+  has_default: Bool,
+  names: NameList,
+) -> Published {
+  claim (old @entries).get(module.entry) is some(entry) and any found: Found {
+    @has_answer(entry.hash, entry.path, :list(found)) and @lists(found, has_default, names)
+  }
+
+  claim never panics except [stale_handle, too_many]
+
+  number = @entry_of(module)
+  at = @slot_of_entry(number)
+  (spot, found) = @records.add_list(@entries[number].path, has_default, names)
+  @slots[at].spot = spot
+  edit entry = @entries[number]
+  @likely_pages.grow_to(256, 0)
+  @likely_pages[entry.folder] = u16.wrap(spot.page)
+  entry.is_used = false
+  entry.path.clear()
+  entry.owner = none
+  entry.source = none
+  entry.solved = none
+  @vacant_entries.push(number)
+  was_awaited = replace(edit entry.is_awaited, false)
+  Published { input: input_of(module.shard, :list(found)), was_awaited }
+}
+
+spec fn ModuleTable.lists(self, found: Found, has_default: Bool, names: NameList) -> Bool {
+  found.has_default == has_default and every name: List<u8> {
+    name == "default" or @records.exports(found, name) == names.has(name)
+  }
+}
+
+// These two only stage the answer of a module that's on a cycle. They return whether anybody has
+// waited for a module that has now settled.
 pub fn ModuleTable.publish_list(
   edit self,
   module: Handle,
   has_default: Bool,
   names: NameList,
   cycle: Page?,
-) -> Published {
-  // A cycle's record doesn't show until it's revealed, and any other shows at once.
-  claim if cycle is none {
-    @pending.get(module.entry)?.is_used == false
-  } else {
-    @slots == old @slots
-  }
-
-  claim any found: Found {
-    @has_published(old self, module, found)
-      and found.has_default == has_default
-      and every name: List<u8> {
-        name == "default" or @records.exports(found, name) == names.has(name)
-      }
-  }
-
+) -> Bool {
+  claim @entries.get(module.entry)?.solved?.exported is some(:list(found))
+    and @lists(found, has_default, names)
+    and @has_published(module, :list(found), cycle)
   claim never panics except [stale_handle, too_many]
 
-  entry = @entry_of(module)
-  (spot, found) = @records.add_list(@pending[entry].path, has_default, names, cycle)
-  @pending[entry].staged = spot
-  input = @input_of(module.shard, found)
-  if cycle is not none {
-    prove @has_published(old self, module, found)
-    return Published { input, was_awaited: false }
-  }
-
-  @likely_pages.grow_to(256, 0)
-  @likely_pages[@pending[entry].folder] = u16.wrap(spot.page)
-  was_awaited = @reveal_record(module)
-  prove @has_published(old self, module, found)
-  Published { input, was_awaited }
+  (_, found) = @records.add_list(@entries[@entry_of(module)].path, has_default, names)
+  @publish(module, Solved { exported: :list(found), cycle })
 }
 
-// Returns whether anybody has waited for the module.
 pub fn ModuleTable.publish_set(
   edit self,
   module: Handle,
@@ -459,68 +522,51 @@ pub fn ModuleTable.publish_set(
   set: NameSet,
   cycle: Page?,
 ) -> Bool {
-  // A cycle's record doesn't show until it's revealed, and any other shows at once.
-  claim if cycle is none {
-    @pending.get(module.entry)?.is_used == false
-  } else {
-    @slots == old @slots
-  }
-
-  claim any found: Found {
-    @has_published(old self, module, found)
-      and found.has_default == has_default
-      and every name: List<u8> {
-        name == "default" or @records.exports(found, name) == set.names().has(name)
-      }
-  }
-
-  claim never panics except [stale_handle, too_many]
-
-  entry = @entry_of(module)
-  spot = @records.add_set(@pending[entry].path, has_default, set, cycle)
-  @pending[entry].staged = spot
-  was_awaited = cycle is none and @reveal_record(module)
-  prove @records.found_at(spot) is some(found) and @has_published(old self, module, found)
-  was_awaited
-}
-
-// Whether a module has this answer, or has it staged.
-spec fn ModuleTable.has_published(self, before: ModuleTable, module: Handle, found: Found) -> Bool {
-  pending = before.pending.get(module.entry) else return false
-  @has_answer(pending.hash, pending.path, found)
-    or (@pending.get(module.entry)?.staged is some(spot) and @records.found_at(spot) == found)
-}
-
-// Points a module's slot at its staged record, and frees its entry. Returns whether it was awaited.
-pub inline fn ModuleTable.reveal_record(edit self, module: Handle) -> Bool {
-  claim identical(@records, old @records) and module.entry < old @pending.size
-  claim result == (old @pending)[module.entry].is_awaited
-  claim @pending.get(module.entry)?.is_used == false
-  claim (old @pending)[module.entry].staged is some(spot)
-    and @slots.has(Slot { hash: (old @pending)[module.entry].hash, spot })
+  claim @has_published(module, :set(has_default, set), cycle)
   claim never panics except [stale_handle]
-  claim terminates
 
-  entry = @entry_of(module)
-  at = @slot_of_entry(entry)
-  edit pending = @pending[entry]
-  @slots[at].spot = pending.staged.take() else stale_handle()
-  pending.is_used = false
-  pending.path.clear()
-  pending.owner = none
-  pending.source = none
-  @vacant_entries.push(entry)
-  replace(edit pending.is_awaited, false)
+  @publish(module, Solved { exported: :set(has_default, set), cycle })
+}
+
+inline fn ModuleTable.publish(edit self, module: Handle, take solved: Solved) -> Bool {
+  proved require @can_read(solved.exported)
+
+  is_alone = solved.cycle is none
+  @entries[@entry_of(module)].solved = solved
+  is_alone and @reveal_answer(module)
+}
+
+// A cycle's answer doesn't show until it's revealed, and any other shows at once.
+spec fn ModuleTable.has_published(self, module: Handle, exported: Exported, cycle: Page?) -> Bool {
+  @entries.get(module.entry) is some(entry)
+    and identical(entry.solved, Solved { exported, cycle })
+    and entry.is_settled == (cycle is none)
+}
+
+// Shows a module's staged answer. Returns whether it was awaited.
+pub inline fn ModuleTable.reveal_answer(edit self, module: Handle) -> Bool {
+  claim identical(@records, old @records) and module.entry < old @entries.size
+  claim result == (old @entries)[module.entry].is_awaited
+  claim @entries[module.entry].is_settled
+    and identical(@entries[module.entry].solved, (old @entries)[module.entry].solved)
+  claim never panics except [stale_handle]
+
+  edit entry = @entries[@entry_of(module)]
+  if entry.solved is none { stale_handle() }
+  entry.is_settled = true
+  entry.owner = none
+  entry.source = none
+  replace(edit entry.is_awaited, false)
 }
 
 inline fn ModuleTable.slot_of_entry(self, entry: u32) -> Int {
-  proved require entry < @pending.size, @pending[entry].is_used
+  proved require entry < @entries.size, @entries[entry].is_used
   claim 0 <= result < @slots.size
-    and @slots[result].spot == Spot { page: pending_page, offset: entry }
+    and @slots[result].spot == Spot { page: entry_page, offset: entry }
   claim never panics
   claim terminates
 
-  wanted = Slot { hash: @pending[entry].hash, spot: Spot { page: pending_page, offset: entry } }
+  wanted = Slot { hash: @entries[entry].hash, spot: Spot { page: entry_page, offset: entry } }
   spec end = @slots.find(wanted) else 0
   var at = home_of(wanted.hash, @slots.size)
   while @slots[at].spot != wanted.spot {

@@ -28,13 +28,14 @@ fn expect_same_as_map(modules: Map<Text, List<Text>>, key_for: fn(Str) -> Key) {
   for at, path in modules.keys() {
     expect table.find(key_for(path), path) is none
     source = source_of(modules[path])
-    _ = table.publish_list(handles[at], source.has_default, source.declared, none)
+    _ = table.publish_leaf(handles[at], source.has_default, source.declared)
   }
 
   for path, declared in modules {
     found = table.find(key_for(path), path) else panic("the module has settled")
     others = Set.of(declared).keys().filter(name => name != "default")
-    expect found.count == others.size and table.names(found) is :list(names) and names == others
+    expect found is :list(list) and list.count == others.size
+    expect table.names(found) is :list(names) and names == others
     expect (declared + ["default", "other"]).all(
       name => table.has(found, name) == declared.has(name)
     )
@@ -67,22 +68,23 @@ test "a module is busy until its claim is abandoned, and keeps what was loaded" 
   var union = Union.new(1)
   union.add("x")
   expect not table.publish_set(handle, true, union.finish([], 0), Frozen.of("paths"))
-  expect table.find(key, "a") is none and table.find_solved(key, "a")?.is_staged == true
+  expect table.find(key, "a") is none
+    and table.find_solved(key, "a") is some((_, staged))
+    and staged == handle
   expect table.visit(key, "a", first, second) is :staged(_, _, cycle) and cycle.value == "paths"
-  expect table.reveal_record(handle)
+  expect table.reveal_answer(handle)
   expect table.visit(key, "a", first, none) is :settled(:set(true, set)) and set.has("x")
   expect table.watch(key, "a") is none
-    and table.find_solved(key, "a") is some(solved)
-    and solved.cycle.value == "paths"
+    and table.find_solved(key, "a") is some((solved, none))
+    and solved.cycle == Frozen.of("paths")
 }
 
 test "a page that has been shared doesn't change" {
   var table = ModuleTable.new()
-  published =
-    table.publish_list(table.start(key_of("a"), "a"), false, source_of(["x"]).declared, none)
+  published = table.publish_leaf(table.start(key_of("a"), "a"), false, source_of(["x"]).declared)
   :list(_, list) = published.input else panic("a list was published")
   page = table.share_page(list.page)
-  _ = table.publish_list(table.start(key_of("b"), "b"), false, source_of(["y"]).declared, none)
+  _ = table.publish_leaf(table.start(key_of("b"), "b"), false, source_of(["y"]).declared)
   expect table.share_page(list.page) == page
   expect find_string(page.value, list.start, list.count, "x") == list.start
 }
@@ -92,7 +94,7 @@ test "a stale handle can't change the module that has its entry now" {
   expect tasks.isolated(() => {
     var table = ModuleTable.new()
     stale = table.start(key_of("a"), "a")
-    _ = table.publish_list(stale, false, NameList.new(), none)
+    _ = table.publish_leaf(stale, false, NameList.new())
     _ = table.start(key_of("b"), "b")
     table.release(stale)
   }) fails tasks.StopReport { reason: :panic, .. }

@@ -2,7 +2,7 @@
 
 part of records
 
-spec data Header { path: List<u8>, flags: Size, cycle: Size?, number: Size, end: Size }
+spec data Header { path: List<u8>, flag: Size, count: Size, end: Size }
 
 spec fn size_in(text: [u8], at: Int) -> Size? {
   if holds_number(text, at) and number_in(text, at) <= Size.largest() {
@@ -14,13 +14,11 @@ spec fn size_in(text: [u8], at: Int) -> Size? {
 
 spec fn header_in(text: [u8], offset: Int) -> Header? {
   if not holds_string(text, offset) { return none }
-  flags = try size_in(text, after_string(text, offset))
-  rest = after_number(text, after_string(text, offset))
-  cycle: Size? = if flags & has_cycle_flag != 0 { try size_in(text, rest) } else { none }
-  last = if cycle is none { rest } else { after_number(text, rest) }
-  number = try size_in(text, last)
+  flag = try size_in(text, after_string(text, offset))
+  last = after_number(text, after_string(text, offset))
+  count = try size_in(text, last)
   if after_number(text, last) > Size.largest() { return none }
-  Header { path: string_in(text, offset), flags, cycle, number, end: after_number(text, last) }
+  Header { path: string_in(text, offset), flag, count, end: after_number(text, last) }
 }
 
 spec fn Records.text_at(self, page: Int) -> [u8] {
@@ -29,23 +27,17 @@ spec fn Records.text_at(self, page: Int) -> [u8] {
 
 spec fn Records.header_at(self, spot: Spot) -> Header? {
   header = try header_in(@text_at(spot.page), spot.offset)
-  if spot.page > @pages.size or (header.cycle else -1) >= @cycles.size { none } else { header }
+  if spot.page > @pages.size { none } else { header }
 }
 
 pub spec fn Records.can_read(self, found: Found) -> Bool {
-  page = found.page else return found.start < @sets.size
-  page <= @pages.size
-    and after_strings(@text_at(page), found.start, found.count) <= @text_at(page).size
+  found.page <= @pages.size
+    and after_strings(@text_at(found.page), found.start, found.count) <= @text_at(found.page).size
 }
 
 spec fn Records.has_grown_from(self, before: Records) -> Bool {
   @pages.size >= before.pages.size
-    and (every page in 0..before.pages.size + 1 {
-      before.text_at(page).is_prefix_of(@text_at(page))
-    })
-    and @cycles.size >= before.cycles.size
-    and @sets.size >= before.sets.size
-    and every at, set in before.sets { identical(@sets[at], set) }
+    and every page in 0..before.pages.size + 1 { before.text_at(page).is_prefix_of(@text_at(page)) }
 }
 
 proof fn header_stays(text: [u8], longer: [u8], offset: Int) {
@@ -56,23 +48,29 @@ proof fn header_stays(text: [u8], longer: [u8], offset: Int) {
   string_stays(text, longer, offset)
   number_stays(text, longer, after_string(text, offset))
   number_stays(text, longer, rest)
-  if number_in(text, after_string(text, offset)) & has_cycle_flag != 0 {
-    number_stays(text, longer, after_number(text, rest))
+}
+
+proof fn names_stay(before: Records, after: Records, found: Found) {
+  require after.has_grown_from(before)
+  claim if before.can_read(found) {
+    after.can_read(found)
+      and every name: List<u8> { after.exports(found, name) == before.exports(found, name) }
+  }
+
+  if before.can_read(found) {
+    strings_stay(before.text_at(found.page), after.text_at(found.page), found.start, found.count)
   }
 }
 
 proof fn record_stays(before: Records, after: Records, spot: Spot) {
   require after.has_grown_from(before)
   claim if before.found_at(spot) is some(found) {
-    after.found_at(spot) == found
-      and after.path_at(spot) == before.path_at(spot)
-      and every name: List<u8> { after.exports(found, name) == before.exports(found, name) }
+    after.found_at(spot) == found and after.path_at(spot) == before.path_at(spot)
   }
 
   if before.found_at(spot) is some(found) {
-    (text, longer) = (before.text_at(spot.page), after.text_at(spot.page))
-    header_stays(text, longer, spot.offset)
-    if found.page is not none { strings_stay(text, longer, found.start, found.count) }
+    header_stays(before.text_at(spot.page), after.text_at(spot.page), spot.offset)
+    names_stay(before, after, found)
   }
 }
 
@@ -82,11 +80,18 @@ proof fn growing_keeps_all(before: Records, after: Records) {
 
   prove every spot: Spot {
     if before.found_at(spot) is some(found) {
-      after.found_at(spot) == found
-        and after.path_at(spot) == before.path_at(spot)
-        and every name: List<u8> { after.exports(found, name) == before.exports(found, name) }
+      after.found_at(spot) == found and after.path_at(spot) == before.path_at(spot)
     }
   } by {
     record_stays(before, after, spot)
+  }
+
+  prove every found: Found {
+    if before.can_read(found) {
+      after.can_read(found)
+        and every name: List<u8> { after.exports(found, name) == before.exports(found, name) }
+    }
+  } by {
+    names_stay(before, after, found)
   }
 }
