@@ -1,0 +1,47 @@
+type Word = u8 where it < 9
+
+// Some begin alike, and "é" and "è" even share the first byte of a character.
+const words: List<Text> = [
+  "", "default", "a", "src/é", "src/è", "src/è/a", "a/long/folder/one", "a/long/folder/two", "src",
+]
+
+type Line = declare(Word) | star(Word) | forward(Word, Word, Word)
+
+fn expect_round_trip(source: Source, path: Str) {
+  var scratch = "left from another module"
+  expect pack(source, path, edit scratch).unpack(path) == source
+}
+
+test "any statements come back as they were, in the same order" (lines: List<Line>, own: Word) {
+  var source = Source.new()
+  for line in lines {
+    match line {
+      :declare(name) => source.declare(words[name])
+      :star(path) => source.add_star(words[path])
+      :forward(path, name, alias) => source.add_forward(words[path], words[name], words[alias])
+    }
+  }
+
+  expect_round_trip(source, words[own])
+}
+
+test "so do any paths and names" (own: Text, paths: List<Text>, names: List<Text>) {
+  var source = Source.new()
+  for name in names { source.declare(name) }
+  for path in paths {
+    source.add_star(own + path)
+    for name in names { source.add_forward(path, name, path) }
+  }
+
+  expect_round_trip(source, own)
+}
+
+test "so do long lists, with repeats" {
+  var source = Source.new()
+  for n in 0..5000 {
+    source.declare("name{n % 100}")
+    source.add_forward("{"folder/".repeat(20)}{n / 1000}", "name{n}", "name{n}")
+  }
+
+  expect_round_trip(source, "folder/".repeat(30))
+}
