@@ -11,13 +11,13 @@ part state, worker
 
 import tasks { Notify }
 import ./core/board { Advice, Board, Errand, Waking }
-import ./core/broken { not_entered, stale_handle, too_many, unknown_page }
+import ./core/broken { not_entered, not_staged, too_many, unknown_page }
 import ./core/module_table {
   Claim, Exported, Handle, ModuleTable, Names, Published, Seat, Solved, Visit, WorkerId,
 }
 import ./core/packing { add_string, next_string, string_at }
 import ./core/path_key { Key, key_of, shard_count }
-import ./core/solver { Answer, Job, Member }
+import ./core/solver { Answer, Job, Member, set_of }
 import ./core/sorted_set { NameSet, Page, Union }
 import ./core/source { NameList, Source, max_listed }
 import ./core/stack { Claimed, Need, Stack }
@@ -94,8 +94,18 @@ unique type Presence { id: WorkerId } cleanup Evaluator.leave(board_shard, id)
 // this with the same paths share the work, whether it's under many modules or only one.
 pub fn settle<E>(paths: [Text], load: fn(Str, edit Module) fails E) fails E | Canceled
     uses Evaluator, tasks {
-  var worker = Worker.new(), step = Step.choose, loaded = Module.new()
-  var steps_since_yield = 0
+  var progress = Progress {}
+  loop {
+    var worker = Worker.new(progress)
+    if work(edit worker, paths, load) { return }
+    progress = worker.progress
+  }
+}
+
+// Returns false if a report has withdrawn what the worker was doing, so that another has to go on.
+fn work<E>(edit worker: Worker, paths: [Text], load: fn(Str, edit Module) fails E) -> Bool
+    fails E | Canceled uses Evaluator, tasks {
+  var step = Step.choose, loaded = Module.new(), steps_since_yield = 0
   _presence = Presence { id: worker.id }
   Evaluator.enter(board_shard, worker.id)
   loop {
@@ -125,7 +135,8 @@ pub fn settle<E>(paths: [Text], load: fn(Str, edit Module) fails E) fails E | Ca
         if not may_go_on(edit steps_since_yield) { fail Canceled {} }
         step = worker.solve()
       }
-      :done => return
+      :done => return true
+      :start_over => return false
       else => step = worker.take_step(step, paths)
     }
   }

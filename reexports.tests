@@ -454,7 +454,7 @@ SlowSolves is Evaluator {
     has_default: Bool,
     set: NameSet,
     cycle: Page?,
-  ) -> Bool {
+  ) -> Bool? {
     sim.block_core(1s)
     Evaluator.publish_set(shard, module, has_default, set, cycle)
   }

@@ -43,12 +43,20 @@ port Evaluator {
   visit(shard: Int, key: Key, path: Str, claim: Claim, abandoned: Claim?, upcoming: Key) -> Visit
   watch(shard: Int, key: Key, path: Str) -> Claim?
   release(shard: Int, module: Handle)
-  keep_source(shard: Int, module: Handle, take source: Frozen<Source>)
+  keep_source(shard: Int, module: Handle, take source: Frozen<Source>) -> Bool
   share_page(shard: Int, number: Int) -> Page
-  publish_leaf(shard: Int, module: Handle, has_default: Bool, names: NameList) -> Published
-  publish_list(shard: Int, module: Handle, has_default: Bool, names: NameList, cycle: Page?) -> Bool
-  publish_set(shard: Int, module: Handle, has_default: Bool, set: NameSet, cycle: Page?) -> Bool
-  reveal_answer(shard: Int, module: Handle) -> Bool
+  publish_leaf(shard: Int, module: Handle, has_default: Bool, names: NameList) -> Published?
+
+  publish_list(
+    shard: Int,
+    module: Handle,
+    has_default: Bool,
+    names: NameList,
+    cycle: Page?,
+  ) -> Bool?
+
+  publish_set(shard: Int, module: Handle, has_default: Bool, set: NameSet, cycle: Page?) -> Bool?
+  reveal_answer(shard: Int, module: Handle) -> Bool?
 
   // If two workers have merged the same sets, `keep_merged` returns the first one's union to both.
   find_merged(shard: Int, ids: [Int]) -> NameSet?
@@ -115,13 +123,13 @@ pub Shard is Evaluator {
   }
 
   fn release(edit self, _shard: Int, module: Handle) {
-    claim never panics except [stale_handle]
+    claim never panics
 
     @modules.release(module)
   }
 
-  fn keep_source(edit self, _shard: Int, module: Handle, take source: Frozen<Source>) {
-    claim never panics except [stale_handle]
+  fn keep_source(edit self, _shard: Int, module: Handle, take source: Frozen<Source>) -> Bool {
+    claim never panics
 
     @modules.keep_source(module, source)
   }
@@ -138,8 +146,8 @@ pub Shard is Evaluator {
     module: Handle,
     has_default: Bool,
     names: NameList,
-  ) -> Published {
-    claim never panics except [stale_handle, too_many]
+  ) -> Published? {
+    claim never panics except [too_many]
 
     @modules.publish_leaf(module, has_default, names)
   }
@@ -151,8 +159,8 @@ pub Shard is Evaluator {
     has_default: Bool,
     names: NameList,
     cycle: Page?,
-  ) -> Bool {
-    claim never panics except [stale_handle, too_many]
+  ) -> Bool? {
+    claim never panics except [too_many]
 
     @modules.publish_list(module, has_default, names, cycle)
   }
@@ -164,14 +172,14 @@ pub Shard is Evaluator {
     has_default: Bool,
     set: NameSet,
     cycle: Page?,
-  ) -> Bool {
-    claim never panics except [stale_handle]
+  ) -> Bool? {
+    claim never panics
 
     @modules.publish_set(module, has_default, set, cycle)
   }
 
-  fn reveal_answer(edit self, _shard: Int, module: Handle) -> Bool {
-    claim never panics except [stale_handle]
+  fn reveal_answer(edit self, _shard: Int, module: Handle) -> Bool? {
+    claim never panics except [not_staged]
 
     @modules.reveal_answer(module)
   }

@@ -20,15 +20,18 @@ type Step =
   | confirm(Claim)
   | sleep  // The caller calls `resume` until it returns another step, and waits on `id` between.
   | give(Errand)
+  | start_over  // A report has withdrawn its work. It leaves, and a new worker takes its goals.
   | done
 
 // The module that's being visited. A failure has the claim that its last owner left behind.
 type Target = need(Need) | goal(Size) | lead(Text) | failure(Text, Claim)
 
+// The goals before `tried` have settled, or were busy when a worker came to them.
+data Progress { tried: Size = 0, busy: List<Size> = [] }
+
 type Worker {
   id: WorkerId,
-  goals_tried: Size = 0,  // The goals before this have settled, or were busy when it came to them.
-  busy_goals: List<Size> = [],
+  progress: Progress = Progress {},
   stack: Stack,
   target: Target = :goal(0),
   jobs_started: Int = 0,
@@ -40,9 +43,11 @@ type Worker {
 }
 
 // The worker has to enter the board before its first step, and leave it after its last.
-fn Worker.new() -> Worker { Worker { id: Notify.new(), stack: Stack.new() } }
+fn Worker.new(take progress: Progress = Progress {}) -> Worker {
+  Worker { id: Notify.new(), progress, stack: Stack.new() }
+}
 
-// Takes any step but `load`, `sleep` or `done`, and returns the next.
+// Takes any step but `load`, `sleep`, `start_over` or `done`, and returns the next.
 inline fn Worker.take_step(edit self, step: Step, goals: [Text]) -> Step {
   match step {
     :choose => @choose(goals)
@@ -56,7 +61,7 @@ inline fn Worker.take_step(edit self, step: Step, goals: [Text]) -> Step {
     :block(claim, is_confirmed) => @block(claim, is_confirmed, goals)
     :confirm(claim) => if @confirm(claim, goals) { :block(claim, true) } else { :retry }
     :give(errand) => @give(errand)
-    :load(_) | :sleep | :done => panic("the caller takes these steps")
+    :load(_) | :sleep | :start_over | :done => panic("the caller takes these steps")
   }
 }
 
@@ -112,15 +117,15 @@ fn Worker.choose(edit self, goals: [Text]) -> Step {
 
 // Workers with the same goals share them out, since each waits for one only when none is free.
 fn Worker.choose_goal(edit self, goals: [Text]) -> Step {
-  is_last_resort = @goals_tried == goals.size
-  goal = if is_last_resort { @busy_goals.last() else return :done } else { @goals_tried }
+  is_last_resort = @progress.tried == goals.size
+  goal = if is_last_resort { @progress.busy.last() else return :done } else { @progress.tried }
   @target = :goal(goal)
   match @visit_path(goals[goal]) {
-    :settled(_) => if is_last_resort { @busy_goals.pop() } else { @goals_tried += 1 }
+    :settled(_) => if is_last_resort { @progress.busy.pop() } else { @progress.tried += 1 }
     :busy(claim) => {
       if is_last_resort { return :block(claim, false) }
-      @busy_goals.push(goal)
-      @goals_tried += 1
+      @progress.busy.push(goal)
+      @progress.tried += 1
     }
     :unloaded(module) => return :load(module)
     :loaded(module, source) => return @start_job(module, source, goals)
@@ -162,15 +167,18 @@ fn Worker.visit_path(self, path: Str) -> Visit {
   Evaluator.visit(key.shard, key, path, @next_claim(), @abandoned, key)
 }
 
-// Ends a `load` step. A module with no dependencies and few names settles at once.
+// Ends a `load` step. A module with no dependencies and few names settles at once, the first time.
 inline fn Worker.finish_load(edit self, module: Handle, source: Source, goals: [Text]) -> Step {
-  if not source.dependencies.is_empty() or source.declared.count > max_listed {
+  is_leaf = source.dependencies.is_empty() and source.declared.count <= max_listed
+  if not is_leaf or module.was_withdrawn {
     kept = Frozen.of(copy source)
-    Evaluator.keep_source(module.shard, module, kept)
+    if not Evaluator.keep_source(module.shard, module, kept) { return :start_over }
     return @start_job(module, kept, goals)
   }
 
   published = Evaluator.publish_leaf(module.shard, module, source.has_default, source.declared)
+    else return :start_over
+
   if @target is :need(need) { @stack.meet(need, published.input) }
   if published.was_awaited { :announce } else { :choose }
 }
@@ -288,7 +296,8 @@ fn Worker.solve(edit self) -> Step {
   merged = if members is [member] { merge_large_sets(member) } else { none }
   answers = Job { members, pages, merged }.solve()
   if modules is [only] {
-    return if publish(only.handle, answers[0], none) { :announce } else { :choose }
+    was_awaited = publish(only.handle, answers[0], none) else return :start_over
+    return if was_awaited { :announce } else { :choose }
   }
 
   var paths = ""
@@ -303,14 +312,15 @@ fn Worker.solve(edit self) -> Step {
 // The cycle's first module is staged last, and so revealed first.
 fn Worker.stage_next(edit self, cycle: Page) -> Step {
   (module, answer) = @unstaged.pop() else panic("a cycle has been solved")
-  _ = publish(module, answer, cycle)
+  if publish(module, answer, cycle) is none { return :start_over }
   @staged.push(module)
   if @unstaged.is_empty() { :reveal_next } else { :stage_next(cycle) }
 }
 
 fn Worker.reveal_next(edit self) -> Step {
   module = @staged.pop() else panic("an answer has been staged")
-  if Evaluator.reveal_answer(module.shard, module) { @has_waiters = true }
+  was_awaited = Evaluator.reveal_answer(module.shard, module) else return :start_over
+  if was_awaited { @has_waiters = true }
   if not @staged.is_empty() { return :reveal_next }
   if replace(edit @has_waiters, false) { :announce } else { :choose }
 }
@@ -346,10 +356,15 @@ fn gather_pages(edit members: [Member]) -> List<Page> {
   pages
 }
 
-// Returns whether anybody has waited for the module.
-fn publish(module: Handle, answer: Answer, cycle: Page?) -> Bool {
-  match answer.others {
-    :list(names) => Evaluator.publish_list(module.shard, module, answer.has_default, names, cycle)
-    :set(set) => Evaluator.publish_set(module.shard, module, answer.has_default, set, cycle)
+// Returns whether anybody has waited for the module, or none if a report has withdrawn it.
+fn publish(module: Handle, answer: Answer, cycle: Page?) -> Bool? {
+  set = match answer.others {
+    :list(names) if module.was_withdrawn => set_of(names, module.id())
+    :list(names) => {
+      return Evaluator.publish_list(module.shard, module, answer.has_default, names, cycle)
+    }
+    :set(set) => set
   }
+
+  Evaluator.publish_set(module.shard, module, answer.has_default, set, cycle)
 }

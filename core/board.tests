@@ -24,7 +24,7 @@ fn stack_of(worker: WorkerId, serials: [u32]) -> Stack {
   stack
 }
 
-fn serials_in(stack: Stack) -> List<u32> { stack.modules.map(module => module.handle.serial) }
+fn serials_in(stack: Stack) -> List<u32> { stack.modules.map(module => u32(module.handle.serial)) }
 
 fn Board.add_worker(edit self) -> WorkerId {
   worker = Notify.new()

@@ -5,12 +5,12 @@ pub fn not_entered() -> never {
   panic("a worker that takes a step is on the board, and awake")
 }
 
-pub fn stale_handle() -> never {
-  panic("a worker only changes a module that it still has claimed")
+pub fn not_staged() -> never {
+  panic("a worker only reveals an answer that has been staged")
 }
 
 pub fn unknown_page() -> never { panic("a page's number comes from the shard that has it") }
 
 pub fn too_many() -> never {
-  panic("the counts of modules, pages and handovers fit their types")
+  panic("the counts of modules, pages, answers and handovers fit their types")
 }

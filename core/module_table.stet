@@ -11,7 +11,7 @@
 part proofs/slots
 
 import tasks { Notify }
-import ./broken { stale_handle, too_many }
+import ./broken { not_staged, too_many }
 import ./path_key { Key, shard_count }
 import ./records { Found, Records, Spot }
 import ./solver { Input, StoredList }
@@ -28,10 +28,13 @@ pub data Seat { worker: WorkerId, position: u32 }
 // the module, the claim stays as it is, and `serial` tells it from those that are made there later.
 pub data Claim { seat: Seat, serial: Int }
 
-// A module that hasn't settled. A leaf's `entry` is used again once it has, but its `serial` isn't.
-pub data Handle { shard: u8, entry: u32, serial: u32 }
+// A module, from when it's first visited until a report withdraws it. It then gets another
+// `serial`, which makes this handle stale. A leaf's `entry` is used again once it has settled.
+//
+// Pages are never freed, so a module that `was_withdrawn` has to be published as a set.
+pub data Handle { shard: u8, entry: u32, serial: Size, was_withdrawn: Bool = false }
 
-pub fn Handle.id(self) -> Int { Int(@serial) * shard_count + @shard }
+pub fn Handle.id(self) -> Int { @serial * shard_count + @shard }
 
 // What a worker finds when it tries to claim a module. It has succeeded in the last three cases.
 pub type Visit =
@@ -59,7 +62,8 @@ type Entry {
   path: Text = "",
   hash: u32 = 0,
   folder: u8 = 0,
-  serial: u32 = 0,
+  serial: Size = 0,
+  was_withdrawn: Bool = false,
   owner: Claim? = none,
   source: Frozen<Source>? = none,
   solved: Solved? = none,  // It's only staged until the module has settled.
@@ -68,6 +72,10 @@ type Entry {
 }
 
 inline fn Entry.is_open(self) -> Bool { @is_used and not @is_settled }
+
+inline fn Entry.handle(self, shard: u8, number: u32) -> Handle {
+  Handle { shard, entry: number, serial: @serial, was_withdrawn: @was_withdrawn }
+}
 
 // A slot keeps the hash, so that neither a miss nor growing the table has to read any text. For a
 // module with an entry, the spot's `offset` is that.
@@ -91,17 +99,25 @@ pub type ModuleTable {
   likely_pages: List<u16> = [],  // For each Key's `folder`, a guess at the page of its records.
   entries: List<Entry> = [],
   vacant_entries: List<u32> = [],
+  last_serial: Size = 0,
 }
-  claim @size == @slots.count(slot => not slot.is_vacant()) and @entries.size <= @size
+  claim @size == @slots.count(slot => not slot.is_vacant()) and @entries.size <= u32.max_value()
   claim @slots.is_empty() or (@size < @slots.size and 16 <= @slots.size <= 1 << 34)
   claim can_be_probed(@slots) and has_no_repeats(@slots)
   claim @has_whole_slots() and @has_whole_entries() and @has_each_module_once()
+  claim every entry in @entries { entry.serial <= @last_serial }
 
-  // A module that has settled keeps its answer, and one that has been loaded stays so.
-  claim every pub method { @keeps_all_of(old self) }
+  // Only a report takes a module's answer away, or has it loaded again.
+  claim every pub method except [withdraw, unload] { @keeps_all_of(old self) }
 
-  // Until a module settles, only a visit or a release changes its claim, and it stays awaited.
-  claim every pub method except [visit, release] { @keeps_claims_of(old self, none) }
+  // Not even that changes the names in an answer that has been handed out.
+  claim every pub method { @records.keeps_all_of(old @records) }
+
+  // Until a module settles, only a visit, a release or a report changes its claim, and it stays
+  // awaited.
+  claim every pub method except [visit, release, withdraw, unload] {
+    @keeps_claims_of(old self, none)
+  }
 
 spec fn ModuleTable.keeps_claims_of(self, before: ModuleTable, changed: u32?) -> Bool {
   every at, earlier in before.entries {
@@ -114,13 +130,15 @@ spec fn ModuleTable.keeps_claims_of(self, before: ModuleTable, changed: u32?) ->
 }
 
 spec fn ModuleTable.keeps_all_of(self, before: ModuleTable) -> Bool {
-  @records.keeps_all_of(before.records) and every slot in before.slots {
-    (before.answer_at(slot) is none
-        or (@slots.has(slot)
-          and @path_at(slot) == before.path_at(slot)
-          and identical(@answer_at(slot), before.answer_at(slot))))
-      and (not before.is_loaded(slot) or @has_loaded(slot.hash, before.path_at(slot)))
-  }
+  @records.keeps_all_of(before.records) and every slot in before.slots { @keeps(before, slot) }
+}
+
+spec fn ModuleTable.keeps(self, before: ModuleTable, slot: Slot) -> Bool {
+  (before.answer_at(slot) is none
+      or (@slots.has(slot)
+        and @path_at(slot) == before.path_at(slot)
+        and identical(@answer_at(slot), before.answer_at(slot))))
+    and (not before.is_loaded(slot) or @has_loaded(slot.hash, before.path_at(slot)))
 }
 
 spec fn ModuleTable.path_at(self, slot: Slot) -> [u8] {
@@ -163,7 +181,8 @@ spec fn ModuleTable.exports(self, exported: Exported, name: [u8]) -> Bool {
   }
 }
 
-// Whatever has been done to a table since, it gives the answers that it gave before.
+// Whatever has been done to a table since, short of a report, it gives the answers that it gave
+// before.
 pub proof fn answers_never_change(
   before: ModuleTable,
   after: ModuleTable,
@@ -276,7 +295,7 @@ pub fn ModuleTable.find_solved(self, key: Key, path: Str) -> (Solved, Handle?)? 
   }
 
   entry = @entries[slot.spot.offset]
-  handle = Handle { shard: key.shard, entry: slot.spot.offset, serial: entry.serial }
+  handle = entry.handle(key.shard, slot.spot.offset)
   (try entry.solved, if entry.is_settled { none } else { handle })
 }
 
@@ -346,7 +365,7 @@ pub fn ModuleTable.visit(edit self, key: Key, path: Str, claim: Claim, abandoned
 
   if entry.owner is some(owner) and owner != abandoned { return :busy(owner) }
   entry.owner = claim
-  handle = Handle { shard: key.shard, entry: slot.spot.offset, serial: entry.serial }
+  handle = entry.handle(key.shard, slot.spot.offset)
   source = copy entry.source else return :unloaded(handle)
   cycle = copy entry.solved?.cycle else return :loaded(handle, source)
   :staged(handle, source, cycle)
@@ -366,16 +385,35 @@ inline fn ModuleTable.add_entry(edit self, key: Key, path: Str, at: Int) {
   claim never panics except [too_many]
 
   if @size == u32.max_value() { too_many() }
-  number = @vacant_entries.pop() else u32(@entries.size)
-  if number == @entries.size { @entries.push(Entry {}) }
-  edit entry = @entries[number]
+  serial = next_serial(edit @last_serial)
+  number = open_entry(edit @entries, edit @vacant_entries, key, path, serial)
+  @size += 1
+  @slots[at] = Slot { hash: key.hash, spot: Spot { page: entry_page, offset: number } }
+}
+
+inline fn next_serial(edit last: Size) -> Size {
+  last = Size.of(last + 1) else too_many()
+  last
+}
+
+// Returns the number of an entry that's now in use. The caller has to point a slot at it.
+inline fn open_entry(
+  edit entries: List<Entry>,
+  edit vacant_entries: List<u32>,
+  key: Key,
+  path: Str,
+  serial: Size,
+) -> u32 {
+  if entries.size >= u32.max_value() { too_many() }
+  number = vacant_entries.pop() else u32(entries.size)
+  if number == entries.size { entries.push(Entry {}) }
+  edit entry = entries[number]
   entry.is_used = true
   entry.path.add(path)
   entry.hash = key.hash
   entry.folder = key.folder
-  entry.serial = @size
-  @size += 1
-  @slots[at] = Slot { hash: key.hash, spot: Spot { page: entry_page, offset: number } }
+  entry.serial = serial
+  number
 }
 
 fn ModuleTable.grow_slots(edit self) {
@@ -436,26 +474,34 @@ pub fn ModuleTable.watch(edit self, key: Key, path: Str) -> Claim? {
   @entries[slot.spot.offset].owner
 }
 
-// An entry is used again, so a handle that had gone stale would change some other module.
-inline fn ModuleTable.entry_of(self, module: Handle) -> u32 {
-  claim result == module.entry and result < @entries.size and @entries[result].is_open()
-
-  entry = @entries.get(module.entry) else stale_handle()
-  if not entry.is_open() or entry.serial != module.serial { stale_handle() }
-  module.entry
+// A report may have withdrawn a module since it was claimed. So each call that takes a handle
+// checks this first, and if it's false, changes nothing and returns none or false.
+inline fn ModuleTable.is_open(self, module: Handle) -> Bool {
+  @entries.get(module.entry) is some(entry) and entry.is_open() and entry.serial == module.serial
 }
 
 pub fn ModuleTable.release(edit self, module: Handle) {
-  claim @keeps_claims_of(old self, module.entry) and @entries[module.entry].owner is none
+  claim if (old self).is_open(module) {
+    @keeps_claims_of(old self, module.entry) and @entries[module.entry].owner is none
+  } else {
+    identical(self, old self)
+  }
 
-  @entries[@entry_of(module)].owner = none
+  if @is_open(module) { @entries[module.entry].owner = none }
 }
 
 // Keeps what was loaded, so that it isn't lost if the module's owner gives up.
-pub fn ModuleTable.keep_source(edit self, module: Handle, take source: Frozen<Source>) {
-  claim @has_loaded(@entries[module.entry].hash, @entries[module.entry].path)
+pub fn ModuleTable.keep_source(edit self, module: Handle, take source: Frozen<Source>) -> Bool {
+  claim result == (old self).is_open(module)
+  claim if result {
+    @has_loaded(@entries[module.entry].hash, @entries[module.entry].path)
+  } else {
+    identical(self, old self)
+  }
 
-  @entries[@entry_of(module)].source = source
+  if not @is_open(module) { return false }
+  @entries[module.entry].source = source
+  true
 }
 
 // A module's answer as an input for others, and whether anybody has waited for it.
@@ -467,14 +513,20 @@ pub fn ModuleTable.publish_leaf(
   module: Handle,
   has_default: Bool,
   names: NameList,
-) -> Published {
-  claim (old @entries).get(module.entry) is some(entry) and any found: Found {
-    @has_answer(entry.hash, entry.path, :list(found)) and @lists(found, has_default, names)
+) -> Published? {
+  claim (result is not none) == (old self).is_open(module)
+  claim if result is none {
+    identical(self, old self)
+  } else {
+    (old @entries).get(module.entry) is some(entry) and any found: Found {
+      @has_answer(entry.hash, entry.path, :list(found)) and @lists(found, has_default, names)
+    }
   }
 
-  claim never panics except [stale_handle, too_many]
+  claim never panics except [too_many]
 
-  number = @entry_of(module)
+  if not @is_open(module) { return none }
+  number = module.entry
   at = @slot_of_entry(number)
   (spot, found) = @records.add_list(@entries[number].path, has_default, names)
   @slots[at].spot = spot
@@ -482,6 +534,7 @@ pub fn ModuleTable.publish_leaf(
   @likely_pages.grow_to(256, 0)
   @likely_pages[entry.folder] = u16.wrap(spot.page)
   entry.is_used = false
+  entry.was_withdrawn = false
   entry.path.clear()
   entry.owner = none
   entry.source = none
@@ -505,13 +558,20 @@ pub fn ModuleTable.publish_list(
   has_default: Bool,
   names: NameList,
   cycle: Page?,
-) -> Bool {
-  claim @entries.get(module.entry)?.solved?.exported is some(:list(found))
-    and @lists(found, has_default, names)
-    and @has_published(module, :list(found), cycle)
-  claim never panics except [stale_handle, too_many]
+) -> Bool? {
+  claim (result is not none) == (old self).is_open(module)
+  claim if result is none {
+    identical(self, old self)
+  } else {
+    @entries.get(module.entry)?.solved?.exported is some(:list(found))
+      and @lists(found, has_default, names)
+      and @has_published(module, :list(found), cycle)
+  }
 
-  (_, found) = @records.add_list(@entries[@entry_of(module)].path, has_default, names)
+  claim never panics except [too_many]
+
+  if not @is_open(module) { return none }
+  (_, found) = @records.add_list(@entries[module.entry].path, has_default, names)
   @publish(module, Solved { exported: :list(found), cycle })
 }
 
@@ -521,19 +581,35 @@ pub fn ModuleTable.publish_set(
   has_default: Bool,
   set: NameSet,
   cycle: Page?,
-) -> Bool {
-  claim @has_published(module, :set(has_default, set), cycle)
-  claim never panics except [stale_handle]
+) -> Bool? {
+  claim (result is not none) == (old self).is_open(module)
+  claim if result is none {
+    identical(self, old self)
+  } else {
+    @has_published(module, :set(has_default, set), cycle)
+  }
 
+  claim never panics
+
+  if not @is_open(module) { return none }
   @publish(module, Solved { exported: :set(has_default, set), cycle })
 }
 
 inline fn ModuleTable.publish(edit self, module: Handle, take solved: Solved) -> Bool {
-  proved require @can_read(solved.exported)
+  proved require @is_open(module), @can_read(solved.exported)
 
   is_alone = solved.cycle is none
-  @entries[@entry_of(module)].solved = solved
-  is_alone and @reveal_answer(module)
+  edit entry = @entries[module.entry]
+  entry.solved = solved
+  is_alone and entry.settle()
+}
+
+// Returns whether the module was awaited.
+inline fn Entry.settle(edit self) -> Bool {
+  @is_settled = true
+  @owner = none
+  @source = none
+  replace(edit @is_awaited, false)
 }
 
 // A cycle's answer doesn't show until it's revealed, and any other shows at once.
@@ -544,20 +620,97 @@ spec fn ModuleTable.has_published(self, module: Handle, exported: Exported, cycl
 }
 
 // Shows a module's staged answer. Returns whether it was awaited.
-pub inline fn ModuleTable.reveal_answer(edit self, module: Handle) -> Bool {
-  claim identical(@records, old @records) and module.entry < old @entries.size
-  claim result == (old @entries)[module.entry].is_awaited
-  claim @entries[module.entry].is_settled
-    and identical(@entries[module.entry].solved, (old @entries)[module.entry].solved)
-  claim never panics except [stale_handle]
+pub fn ModuleTable.reveal_answer(edit self, module: Handle) -> Bool? {
+  claim (result is not none) == (old self).is_open(module)
+  claim if result is some(was_awaited) {
+    was_awaited == (old @entries)[module.entry].is_awaited
+      and @entries[module.entry].is_settled
+      and identical(@entries[module.entry].solved, (old @entries)[module.entry].solved)
+  } else {
+    identical(self, old self)
+  }
 
-  edit entry = @entries[@entry_of(module)]
-  if entry.solved is none { stale_handle() }
-  entry.is_settled = true
-  entry.owner = none
-  entry.source = none
-  replace(edit entry.is_awaited, false)
+  claim never panics except [not_staged]
+
+  if not @is_open(module) { return none }
+  edit entry = @entries[module.entry]
+  if entry.solved is none { not_staged() }
+  entry.settle()
 }
+
+// What a report took from a module: somebody's claim, or an answer that had been revealed.
+pub data Withdrawn { owner: Claim? = none, solved: Solved? = none }
+
+// Has a module solved again from these statements, unless it has been withdrawn already.
+pub fn ModuleTable.withdraw(edit self, module: Handle, take source: Frozen<Source>) -> Withdrawn {
+  // It's left with no answer, and stays loaded. No other module loses anything.
+  claim if (old @entries).get(module.entry) is some(entry)
+      and entry.is_used
+      and entry.serial == module.serial {
+    @entries[module.entry].is_clear() and identical(@entries[module.entry].source, source)
+  } else {
+    identical(self, old self)
+  }
+
+  claim every slot in old @slots {
+    (slot.has_entry() and slot.spot.offset == module.entry) or @keeps(old self, slot)
+  }
+
+  claim @keeps_claims_of(old self, module.entry)
+  claim never panics except [too_many]
+
+  edit entry = @entries.get(module.entry) else return Withdrawn {}
+  if not entry.is_used or entry.serial != module.serial { return Withdrawn {} }
+  entry.source = source
+  entry.clear(next_serial(edit @last_serial))
+}
+
+// Has a module loaded again, whatever state it's in.
+pub fn ModuleTable.unload(edit self, key: Key, path: Str) -> Withdrawn {
+  // Nothing of it is left, and no load that's under way can put it back.
+  claim not @has_loaded(key.hash, path)
+  claim every module: Handle {
+    if (old self).is_open(module) and (old @entries)[module.entry].is_for(key, path) {
+      not @is_open(module)
+    }
+  }
+
+  // No other module loses anything.
+  claim every slot in old @slots {
+    (old self).is_for(slot, key.hash, path) or @keeps(old self, slot)
+  }
+
+  claim never panics except [too_many]
+
+  if @slots.is_empty() { return Withdrawn {} }
+  at = @find_slot(key.hash, path)
+  slot = @slots[at]
+  if slot.is_vacant() { return Withdrawn {} }
+  serial = next_serial(edit @last_serial)
+  if slot.has_entry() {
+    edit entry = @entries[slot.spot.offset]
+    entry.source = none
+    return entry.clear(serial)
+  }
+
+  solved = Solved { exported: :list(@records.found_in(slot.spot)), cycle: none }
+  number = open_entry(edit @entries, edit @vacant_entries, key, path, serial)
+  @entries[number].was_withdrawn = true
+  @slots[at].spot = Spot { page: entry_page, offset: number }
+  Withdrawn { solved }
+}
+
+inline fn Entry.clear(edit self, serial: Size) -> Withdrawn {
+  @serial = serial
+  @was_withdrawn = true
+  solved = @solved.take()
+  was_settled = replace(edit @is_settled, false)
+  Withdrawn { owner: @owner.take(), solved: if was_settled { solved } else { none } }
+}
+
+spec fn Entry.is_clear(self) -> Bool { @is_open() and @solved is none and @owner is none }
+
+spec fn Entry.is_for(self, key: Key, path: [u8]) -> Bool { @hash == key.hash and @path == path }
 
 inline fn ModuleTable.slot_of_entry(self, entry: u32) -> Int {
   proved require entry < @entries.size, @entries[entry].is_used

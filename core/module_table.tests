@@ -1,5 +1,3 @@
-import sim
-import tasks
 import ./packing { find_string }
 import ./path_key { key_of }
 import ./sorted_set { Union }
@@ -60,19 +58,19 @@ test "a module is busy until its claim is abandoned, and keeps what was loaded" 
   first = new_claim()
   second = new_claim()
   :unloaded(handle) = table.visit(key, "a", first, none) else panic("the module is new")
-  table.keep_source(handle, Frozen.of(Source.new()))
+  expect table.keep_source(handle, Frozen.of(Source.new()))
   expect table.visit(key, "a", second, none) is :busy(owner) and owner == first
   expect table.visit(key, "a", second, first) is :loaded(same, _) and same == handle
   expect table.watch(key, "a") == second
 
   var union = Union.new(1)
   union.add("x")
-  expect not table.publish_set(handle, true, union.finish([], 0), Frozen.of("paths"))
+  expect table.publish_set(handle, true, union.finish([], 0), Frozen.of("paths")) == false
   expect table.find(key, "a") is none
     and table.find_solved(key, "a") is some((_, staged))
     and staged == handle
   expect table.visit(key, "a", first, second) is :staged(_, _, cycle) and cycle.value == "paths"
-  expect table.reveal_answer(handle)
+  expect table.reveal_answer(handle) == true
   expect table.visit(key, "a", first, none) is :settled(:set(true, set)) and set.has("x")
   expect table.watch(key, "a") is none
     and table.find_solved(key, "a") is some((solved, none))
@@ -82,20 +80,66 @@ test "a module is busy until its claim is abandoned, and keeps what was loaded" 
 test "a page that has been shared doesn't change" {
   var table = ModuleTable.new()
   published = table.publish_leaf(table.start(key_of("a"), "a"), false, source_of(["x"]).declared)
-  :list(_, list) = published.input else panic("a list was published")
+  :list(_, list) = (try published).input else panic("a list was published")
   page = table.share_page(list.page)
   _ = table.publish_leaf(table.start(key_of("b"), "b"), false, source_of(["y"]).declared)
   expect table.share_page(list.page) == page
   expect find_string(page.value, list.start, list.count, "x") == list.start
 }
 
+fn ModuleTable.expect_refuses(edit self, stale: Handle) {
+  before = copy self
+  @release(stale)
+  expect not @keep_source(stale, Frozen.of(Source.new()))
+  expect @publish_leaf(stale, false, NameList.new()) is none
+  expect @publish_list(stale, false, NameList.new(), none) is none
+  expect @publish_set(stale, false, Union.new(0).finish([], 0), none) is none
+  expect @reveal_answer(stale) is none
+  expect @withdraw(stale, Frozen.of(Source.new())) == Withdrawn {}
+  expect self == before
+}
+
 test "a stale handle can't change the module that has its entry now" {
-  sim.allow_panics(1)
-  expect tasks.isolated(() => {
-    var table = ModuleTable.new()
-    stale = table.start(key_of("a"), "a")
-    _ = table.publish_leaf(stale, false, NameList.new())
-    _ = table.start(key_of("b"), "b")
-    table.release(stale)
-  }) fails tasks.StopReport { reason: :panic, .. }
+  var table = ModuleTable.new()
+  stale = table.start(key_of("a"), "a")
+  _ = table.publish_leaf(stale, false, NameList.new())
+  _ = table.start(key_of("b"), "b")
+  table.expect_refuses(stale)
+}
+
+test "a load that began before its module was unloaded is refused" {
+  var table = ModuleTable.new()
+  stale = table.start(key_of("a"), "a")
+  owner = table.watch(key_of("a"), "a")
+  expect table.unload(key_of("a"), "a") == Withdrawn { owner }
+  table.expect_refuses(stale)
+  fresh = table.start(key_of("a"), "a")
+  expect fresh.was_withdrawn and fresh.id() != stale.id()
+  table.expect_refuses(stale)
+}
+
+test "a leaf that's unloaded has no answer, but one that was handed out can still be read" {
+  var table = ModuleTable.new()
+  expect table.unload(key_of("a"), "a") == Withdrawn {}
+  _ = table.publish_leaf(table.start(key_of("a"), "a"), false, source_of(["x"]).declared)
+  held = try table.find(key_of("a"), "a")
+  expect table.unload(key_of("unknown"), "unknown") == Withdrawn {}
+  expect table.unload(key_of("a"), "a").solved?.exported == held
+  expect table.unload(key_of("a"), "a") == Withdrawn {}
+  expect table.find(key_of("a"), "a") is none and table.has(held, "x")
+  expect table.start(key_of("a"), "a").was_withdrawn
+}
+
+test "a module that's withdrawn is given out again with its statements" {
+  var table = ModuleTable.new()
+  (key, source) = (key_of("a"), Frozen.of(source_of(["x"])))
+  handle = table.start(key, "a")
+  _ = table.publish_list(handle, false, source.declared, Frozen.of("paths"))
+  is_revealed = each(false, true)
+  if is_revealed { _ = table.reveal_answer(handle) }
+  withdrawn = table.withdraw(handle, source)
+  expect (withdrawn.solved is not none) == is_revealed and (withdrawn.owner is none) == is_revealed
+  expect table.find_solved(key, "a") is none
+  table.expect_refuses(handle)
+  expect table.visit(key, "a", new_claim(), none) is :loaded(_, kept) and kept == source
 }

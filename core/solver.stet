@@ -434,3 +434,12 @@ fn add_list(list: read NameList, edit union: Union, pages: ProofOnly<List<Page>>
     union.add(next_string(list.text, edit at))
   }
 }
+
+// Returns a set with a list's names. `id` is that of the member whose answer the list is.
+pub fn set_of(list: NameList, id: Int) -> NameSet {
+  claim every name: List<u8> { result.names().has(name) == list.has(name) }
+
+  var union = Union.new(list.count)
+  add_list(list, edit union, proof_only([]))
+  union.finish([], id)
+}
