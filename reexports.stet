@@ -15,6 +15,7 @@ import ./core/broken { not_entered, not_staged, too_many, unknown_page }
 import ./core/module_table {
   Claim, Exported, Handle, ModuleTable, Names, Published, Seat, Solved, Visit, WorkerId,
 }
+import ./core/packed_source { PackedSource, pack }
 import ./core/packing { add_string, next_string, string_at }
 import ./core/path_key { Key, key_of, shard_count }
 import ./core/solver { Answer, Job, Member, set_of }

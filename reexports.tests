@@ -83,6 +83,7 @@ fn Thread.expect_jobs_are_cycles(self, project: Project) {
 
 // Clears what no later step reads, so that worlds which will behave alike are equal.
 fn Thread.forget_what_is_spent(edit self) {
+  @worker.scratch.clear()
   if @step is :done { @worker = Worker { id: @worker.id, stack: Stack.new() } }
   if @step is not (:load(_) | :block(_, _) | :confirm(_) | :follow_lead | :retry | :sleep) {
     @worker.target = :goal(0)
@@ -454,9 +455,10 @@ SlowSolves is Evaluator {
     has_default: Bool,
     set: NameSet,
     cycle: Page?,
+    take packed: PackedSource?,
   ) -> Bool? {
     sim.block_core(1s)
-    Evaluator.publish_set(shard, module, has_default, set, cycle)
+    Evaluator.publish_set(shard, module, has_default, set, cycle, packed)
   }
 }
 

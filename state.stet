@@ -53,9 +53,18 @@ port Evaluator {
     has_default: Bool,
     names: NameList,
     cycle: Page?,
+    take packed: PackedSource?,
   ) -> Bool?
 
-  publish_set(shard: Int, module: Handle, has_default: Bool, set: NameSet, cycle: Page?) -> Bool?
+  publish_set(
+    shard: Int,
+    module: Handle,
+    has_default: Bool,
+    set: NameSet,
+    cycle: Page?,
+    take packed: PackedSource?,
+  ) -> Bool?
+
   reveal_answer(shard: Int, module: Handle) -> Bool?
 
   // If two workers have merged the same sets, `keep_merged` returns the first one's union to both.
@@ -159,10 +168,11 @@ pub Shard is Evaluator {
     has_default: Bool,
     names: NameList,
     cycle: Page?,
+    take packed: PackedSource?,
   ) -> Bool? {
     claim never panics except [too_many]
 
-    @modules.publish_list(module, has_default, names, cycle)
+    @modules.publish_list(module, has_default, names, cycle, packed)
   }
 
   fn publish_set(
@@ -172,10 +182,11 @@ pub Shard is Evaluator {
     has_default: Bool,
     set: NameSet,
     cycle: Page?,
+    take packed: PackedSource?,
   ) -> Bool? {
     claim never panics
 
-    @modules.publish_set(module, has_default, set, cycle)
+    @modules.publish_set(module, has_default, set, cycle, packed)
   }
 
   fn reveal_answer(edit self, _shard: Int, module: Handle) -> Bool? {

@@ -26,6 +26,9 @@ type Step =
 // The module that's being visited. A failure has the claim that its last owner left behind.
 type Target = need(Need) | goal(Size) | lead(Text) | failure(Text, Claim)
 
+// What a module that has been solved leaves with its shard.
+data Outcome { module: Handle, answer: Answer, packed: PackedSource? }
+
 // The goals before `tried` have settled, or were busy when a worker came to them.
 data Progress { tried: Size = 0, busy: List<Size> = [] }
 
@@ -35,11 +38,12 @@ type Worker {
   stack: Stack,
   target: Target = :goal(0),
   jobs_started: Int = 0,
-  abandoned: Claim? = none,  // A claim whose owner is known to have left.
-  queues: List<u32> = [],  // The positions that others are queued for, behind this worker.
-  unstaged: List<(Handle, Answer)> = [],  // A cycle's answers. The last is the next to be staged.
-  staged: List<Handle> = [],  // The last of these is the next to be revealed.
-  has_waiters: Bool = false,  // Whether any of those that have been revealed was awaited.
+  abandoned: Claim? = none,      // A claim whose owner is known to have left.
+  queues: List<u32> = [],        // The positions that others are queued for, behind this worker.
+  unstaged: List<Outcome> = [],  // A cycle's answers. The last is the next to be staged.
+  staged: List<Handle> = [],     // The last of these is the next to be revealed.
+  has_waiters: Bool = false,     // Whether any of those that have been revealed was awaited.
+  scratch: Text = "",
 }
 
 // The worker has to enter the board before its first step, and leave it after its last.
@@ -295,25 +299,32 @@ fn Worker.solve(edit self) -> Step {
   pages = gather_pages(edit members)
   merged = if members is [member] { merge_large_sets(member) } else { none }
   answers = Job { members, pages, merged }.solve()
-  if modules is [only] {
-    was_awaited = publish(only.handle, answers[0], none) else return :start_over
-    return if was_awaited { :announce } else { :choose }
+  for at, answer in take answers {
+    packed = pack_statements(members[at].source.value, modules[at].path, answer, edit @scratch)
+    outcome = Outcome { module: modules[at].handle, answer, packed }
+    if modules.size == 1 {
+      was_awaited = publish(outcome, none) else return :start_over
+      return if was_awaited { :announce } else { :choose }
+    }
+
+    @unstaged.push(outcome)
   }
 
   var paths = ""
-  for at, answer in take answers {
-    add_string(edit paths, modules[at].path)
-    @unstaged.push((modules[at].handle, answer))
-  }
-
+  for module in modules { add_string(edit paths, module.path) }
   :stage_next(Frozen.of(copy paths))
+}
+
+fn pack_statements(source: Source, path: Str, answer: Answer, edit scratch: Text) -> PackedSource? {
+  if source.dependencies.is_empty() { return none }
+  pack(source, path, if answer.others is :set(set) { set } else { none }, edit scratch)
 }
 
 // The cycle's first module is staged last, and so revealed first.
 fn Worker.stage_next(edit self, cycle: Page) -> Step {
-  (module, answer) = @unstaged.pop() else panic("a cycle has been solved")
-  if publish(module, answer, cycle) is none { return :start_over }
-  @staged.push(module)
+  outcome = @unstaged.pop() else panic("a cycle has been solved")
+  @staged.push(outcome.module)
+  if publish(outcome, cycle) is none { return :start_over }
   if @unstaged.is_empty() { :reveal_next } else { :stage_next(cycle) }
 }
 
@@ -357,14 +368,15 @@ fn gather_pages(edit members: [Member]) -> List<Page> {
 }
 
 // Returns whether anybody has waited for the module, or none if a report has withdrawn it.
-fn publish(module: Handle, answer: Answer, cycle: Page?) -> Bool? {
+fn publish(take outcome: Outcome, cycle: Page?) -> Bool? {
+  Outcome { module, answer, packed } = take outcome
   set = match answer.others {
     :list(names) if module.was_withdrawn => set_of(names, module.id())
     :list(names) => {
-      return Evaluator.publish_list(module.shard, module, answer.has_default, names, cycle)
+      return Evaluator.publish_list(module.shard, module, answer.has_default, names, cycle, packed)
     }
     :set(set) => set
   }
 
-  Evaluator.publish_set(module.shard, module, answer.has_default, set, cycle)
+  Evaluator.publish_set(module.shard, module, answer.has_default, set, cycle, packed)
 }

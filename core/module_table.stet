@@ -12,6 +12,7 @@ part proofs/slots
 
 import tasks { Notify }
 import ./broken { not_staged, too_many }
+import ./packed_source { PackedSource }
 import ./path_key { Key, shard_count }
 import ./records { Found, Records, Spot }
 import ./solver { Input, StoredList }
@@ -65,7 +66,8 @@ type Entry {
   serial: Size = 0,
   was_withdrawn: Bool = false,
   owner: Claim? = none,
-  source: Frozen<Source>? = none,
+  source: Frozen<Source>? = none,  // Once the module has settled, there's only `packed`.
+  packed: PackedSource? = none,
   solved: Solved? = none,  // It's only staged until the module has settled.
   is_settled: Bool = false,
   is_awaited: Bool = false,
@@ -551,13 +553,15 @@ spec fn ModuleTable.lists(self, found: Found, has_default: Bool, names: NameList
 }
 
 // These two only stage the answer of a module that's on a cycle. They return whether anybody has
-// waited for a module that has now settled.
+// waited for a module that has now settled. `packed` is none for one with no dependencies, since
+// that's never solved again from the same statements.
 pub fn ModuleTable.publish_list(
   edit self,
   module: Handle,
   has_default: Bool,
   names: NameList,
   cycle: Page?,
+  take packed: PackedSource?,
 ) -> Bool? {
   claim (result is not none) == (old self).is_open(module)
   claim if result is none {
@@ -571,8 +575,8 @@ pub fn ModuleTable.publish_list(
   claim never panics except [too_many]
 
   if not @is_open(module) { return none }
-  (_, found) = @records.add_list(@entries[module.entry].path, has_default, names)
-  @publish(module, Solved { exported: :list(found), cycle })
+  (_, found) = @records.add_list("", has_default, names)  // The entry has the path.
+  @publish(module, Solved { exported: :list(found), cycle }, packed)
 }
 
 pub fn ModuleTable.publish_set(
@@ -581,6 +585,7 @@ pub fn ModuleTable.publish_set(
   has_default: Bool,
   set: NameSet,
   cycle: Page?,
+  take packed: PackedSource?,
 ) -> Bool? {
   claim (result is not none) == (old self).is_open(module)
   claim if result is none {
@@ -592,15 +597,21 @@ pub fn ModuleTable.publish_set(
   claim never panics
 
   if not @is_open(module) { return none }
-  @publish(module, Solved { exported: :set(has_default, set), cycle })
+  @publish(module, Solved { exported: :set(has_default, set), cycle }, packed)
 }
 
-inline fn ModuleTable.publish(edit self, module: Handle, take solved: Solved) -> Bool {
+inline fn ModuleTable.publish(
+  edit self,
+  module: Handle,
+  take solved: Solved,
+  take packed: PackedSource?,
+) -> Bool {
   proved require @is_open(module), @can_read(solved.exported)
 
   is_alone = solved.cycle is none
   edit entry = @entries[module.entry]
   entry.solved = solved
+  entry.packed = packed
   is_alone and entry.settle()
 }
 
@@ -636,6 +647,17 @@ pub fn ModuleTable.reveal_answer(edit self, module: Handle) -> Bool? {
   edit entry = @entries[module.entry]
   if entry.solved is none { not_staged() }
   entry.settle()
+}
+
+pub type Statements = whole(Frozen<Source>) | packed(PackedSource)
+
+// Returns a module's statements, if it has been loaded and they've been kept.
+pub fn ModuleTable.statements_of(self, key: Key, path: Str) -> (Handle, Statements)? {
+  slot = @slot_of(key, path)
+  if not slot.has_entry() { return none }
+  entry = @entries[slot.spot.offset]
+  handle = entry.handle(key.shard, slot.spot.offset)
+  (handle, if entry.source is some(source) { :whole(source) } else { :packed(try entry.packed) })
 }
 
 // What a report took from a module: somebody's claim, or an answer that had been revealed.
@@ -703,6 +725,7 @@ pub fn ModuleTable.unload(edit self, key: Key, path: Str) -> Withdrawn {
 inline fn Entry.clear(edit self, serial: Size) -> Withdrawn {
   @serial = serial
   @was_withdrawn = true
+  @packed = none
   solved = @solved.take()
   was_settled = replace(edit @is_settled, false)
   Withdrawn { owner: @owner.take(), solved: if was_settled { solved } else { none } }

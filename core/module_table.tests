@@ -1,3 +1,4 @@
+import ./packed_source { pack }
 import ./packing { find_string }
 import ./path_key { key_of }
 import ./sorted_set { Union }
@@ -65,7 +66,7 @@ test "a module is busy until its claim is abandoned, and keeps what was loaded" 
 
   var union = Union.new(1)
   union.add("x")
-  expect table.publish_set(handle, true, union.finish([], 0), Frozen.of("paths")) == false
+  expect table.publish_set(handle, true, union.finish([], 0), Frozen.of("paths"), none) == false
   expect table.find(key, "a") is none
     and table.find_solved(key, "a") is some((_, staged))
     and staged == handle
@@ -92,8 +93,8 @@ fn ModuleTable.expect_refuses(edit self, stale: Handle) {
   @release(stale)
   expect not @keep_source(stale, Frozen.of(Source.new()))
   expect @publish_leaf(stale, false, NameList.new()) is none
-  expect @publish_list(stale, false, NameList.new(), none) is none
-  expect @publish_set(stale, false, Union.new(0).finish([], 0), none) is none
+  expect @publish_list(stale, false, NameList.new(), none, none) is none
+  expect @publish_set(stale, false, Union.new(0).finish([], 0), none, none) is none
   expect @reveal_answer(stale) is none
   expect @withdraw(stale, Frozen.of(Source.new())) == Withdrawn {}
   expect self == before
@@ -134,9 +135,14 @@ test "a module that's withdrawn is given out again with its statements" {
   var table = ModuleTable.new()
   (key, source) = (key_of("a"), Frozen.of(source_of(["x"])))
   handle = table.start(key, "a")
-  _ = table.publish_list(handle, false, source.declared, Frozen.of("paths"))
+  var scratch = ""
+  packed = pack(source.value, "a", none, edit scratch)
+  expect table.statements_of(key, "a") is none and table.keep_source(handle, source)
+  _ = table.publish_list(handle, false, source.declared, Frozen.of("paths"), packed)
   is_revealed = each(false, true)
   if is_revealed { _ = table.reveal_answer(handle) }
+  expect table.statements_of(key, "a")
+    == (handle, if is_revealed { :packed(packed) } else { :whole(source) })
   withdrawn = table.withdraw(handle, source)
   expect (withdrawn.solved is not none) == is_revealed and (withdrawn.owner is none) == is_revealed
   expect table.find_solved(key, "a") is none

@@ -1,18 +1,23 @@
 // A module's statements as one text, which is how they're kept once the module has been solved.
-// That takes less than half the memory of a Source.
+// Most of the names in them are in the module's answer too, and are stored as positions in that.
 
 import ./packing { add_number, add_string, next_number, next_string }
+import ./sorted_set { NameSet }
 import ./source { Source }
 
-pub type PackedSource { text: Text }
+pub type PackedSource { text: Text, answer: NameSet? }
 
 // The text has the declarations, and then each dependency with the names that are taken from it. A
 // path is stored as how many bytes it shares with the one before, and the rest. The first is
 // compared with the module's own path.
-pub fn pack(source: Source, path: Str, edit scratch: Text) -> PackedSource {
+pub fn pack(source: Source, path: Str, take answer: NameSet?, edit scratch: Text) -> PackedSource {
   scratch.clear()
   add_number(edit scratch, 2 * source.declared.count + Int(source.has_default))
-  scratch.add(source.declared.text)
+  var next = 0
+  for _ in 0..source.declared.count {
+    add_name(edit scratch, next_string(source.declared.text, edit next), answer)
+  }
+
   var previous = path, rest = source.forwards[..]
   for at, dependency in source.dependencies {
     current = source.path_of(at)
@@ -26,14 +31,33 @@ pub fn pack(source: Source, path: Str, edit scratch: Text) -> PackedSource {
     for forward in rest[..count] {
       is_renamed = forward.alias != forward.name
       add_number(edit scratch, Int(is_renamed))
-      add_string(edit scratch, source.string(forward.name))
-      if is_renamed { add_string(edit scratch, source.string(forward.alias)) }
+      add_name(edit scratch, source.string(forward.name), answer)
+      if is_renamed { add_name(edit scratch, source.string(forward.alias), answer) }
     }
 
     rest = rest[count..]
   }
 
-  PackedSource { text: scratch }
+  PackedSource { text: scratch, answer }
+}
+
+// A name is a position and a set flag, or a size, a clear flag and that many bytes.
+inline fn add_name(edit text: Text, name: Str, answer: NameSet?) {
+  if answer is some(set) and set.quick_position_of(name) is some(position) {
+    add_number(edit text, 2 * position + 1)
+  } else {
+    add_number(edit text, 2 * name.size)
+    text.add(name)
+  }
+}
+
+fn PackedSource.next_name(self, edit at: Int) -> Str {
+  from self
+
+  (number, is_position) = next_count_and_flag(@text, edit at)
+  if is_position and @answer is some(set) { return set.own_name(number) }
+  at += number
+  @text[at - number..at]
 }
 
 // Returns the size of the longest text that both begin with.
@@ -50,7 +74,7 @@ pub fn PackedSource.unpack(self, path: Str) -> Source {
   var source = Source.new(), at = 0
   (declared_count, has_default) = next_count_and_flag(@text, edit at)
   if has_default { source.declare("default") }
-  for _ in 0..declared_count { source.declare(next_string(@text, edit at)) }
+  for _ in 0..declared_count { source.declare(@next_name(edit at)) }
 
   var current = copy path
   while at < @text.size {
@@ -60,8 +84,8 @@ pub fn PackedSource.unpack(self, path: Str) -> Source {
     if is_star { source.add_star(current) }
     for _ in 0..forward_count {
       is_renamed = next_number(@text, edit at) != 0
-      name = next_string(@text, edit at)
-      source.add_forward(current, name, if is_renamed { next_string(@text, edit at) } else { name })
+      name = @next_name(edit at)
+      source.add_forward(current, name, if is_renamed { @next_name(edit at) } else { name })
     }
   }
 

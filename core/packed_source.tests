@@ -1,3 +1,5 @@
+import ./sorted_set { Union }
+
 type Word = u8 where it < 9
 
 // Some begin alike, and "é" and "è" even share the first byte of a character.
@@ -7,12 +9,19 @@ const words: List<Text> = [
 
 type Line = declare(Word) | star(Word) | forward(Word, Word, Word)
 
-fn expect_round_trip(source: Source, path: Str) {
-  var scratch = "left from another module"
-  expect pack(source, path, edit scratch).unpack(path) == source
+// Packs a source with no answer, and with one that has these names.
+fn expect_round_trip(source: Source, path: Str, names: [Text]) {
+  var scratch = "left from another module", union = Union.new(names.size)
+  for name in names { union.add(name) }
+  expect pack(source, path, none, edit scratch).unpack(path) == source
+  expect pack(source, path, union.finish([], 0), edit scratch).unpack(path) == source
 }
 
-test "any statements come back as they were, in the same order" (lines: List<Line>, own: Word) {
+test "any statements come back as they were, in the same order" (
+  lines: List<Line>,
+  own: Word,
+  answer: List<Word>,
+) {
   var source = Source.new()
   for line in lines {
     match line {
@@ -22,7 +31,7 @@ test "any statements come back as they were, in the same order" (lines: List<Lin
     }
   }
 
-  expect_round_trip(source, words[own])
+  expect_round_trip(source, words[own], answer.map(name => words[name]))
 }
 
 test "so do any paths and names" (own: Text, paths: List<Text>, names: List<Text>) {
@@ -33,7 +42,7 @@ test "so do any paths and names" (own: Text, paths: List<Text>, names: List<Text
     for name in names { source.add_forward(path, name, path) }
   }
 
-  expect_round_trip(source, own)
+  expect_round_trip(source, own, names)
 }
 
 test "so do long lists, with repeats" {
@@ -43,5 +52,5 @@ test "so do long lists, with repeats" {
     source.add_forward("{"folder/".repeat(20)}{n / 1000}", "name{n}", "name{n}")
   }
 
-  expect_round_trip(source, "folder/".repeat(30))
+  expect_round_trip(source, "folder/".repeat(30), List.filled_by(each(2048, 2049), n => "name{n}"))
 }

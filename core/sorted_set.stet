@@ -129,6 +129,22 @@ fn Run.has_tagged(self, name: Str, tag: u16) -> Bool {
   @base is some(base) and base.has_tagged(name, tag)
 }
 
+// Returns where a name is in this run, but not its base. It doesn't look if that would be slow.
+pub fn Run.quick_position_of(self, name: Str) -> Size? {
+  claim if result is some(position) { @own().get(position) == name }
+
+  if @tags.size > max_tags_to_scan { return none }
+  position = try find_tag(@tags, tag_of(name))
+  if @name_at(position) == name { position } else { none }
+}
+
+pub fn Run.own_name(self, position: Int) -> Str {
+  require 0 <= position < @tags.size
+  claim result == @own()[position]
+
+  @name_at(position)
+}
+
 simd fn find_tag(tags: [u16], wanted: u16) -> Int? {
   claim if result is some(found) { 0 <= found < tags.size }
   claim every at in 0..(result else tags.size) { tags[at] != wanted }
