@@ -12,8 +12,9 @@ part state, worker
 import tasks { Notify }
 import ./core/board { Advice, Board, Errand, Waking }
 import ./core/broken { not_entered, not_staged, too_many, unknown_page }
+import ./core/links { Links }
 import ./core/module_table {
-  Claim, Exported, Handle, ModuleTable, Names, Published, Seat, Solved, Visit, WorkerId,
+  Claim, Exported, Handle, ModuleTable, Names, Place, Published, Seat, Solved, Visit, WorkerId,
 }
 import ./core/packed_source { PackedSource, pack }
 import ./core/packing { add_string, next_string, string_at }

@@ -238,15 +238,12 @@ fn World.leads_at(self, seat: Seat) -> List<ModuleId> {
 }
 
 // A wrong lead only does harm if somebody waits for it at the right moment, so this tries every
-// seat. The one above the stack may be used for any module, and so can only lead to settled ones.
+// seat. The one above the stack may be used for any module, and so can't have any.
 fn World.expect_only_needed_leads(self, project: Project, thread: Thread) {
-  // A cycle leaves the stack before it has settled, and its seats aren't used again until it has.
-  if thread.step is :stage_next(_) | :reveal_next { return }
   claimed = thread.claimed()
   for position in 0..=claimed.size {
     for lead in @leads_at(Seat { worker: thread.worker.id, position: u32(position) }) {
-      expect @solved[lead]
-        or (claimed.get(position) is some(module) and project.reaches[module][lead])
+      expect claimed.get(position) is some(module) and project.reaches[module][lead]
     }
   }
 }
@@ -447,6 +444,7 @@ SlowSolves is Evaluator {
   forward find, find_solved, has, names, visit, watch, release, keep_source, share_page
   forward publish_leaf, publish_list, reveal_answer, enter, leave, note_failure, offer
   forward wake_waiters, block, resume, give, handovers, find_merged, keep_merged
+  forward link, drop_offers
 
   fn publish_set(
     self,

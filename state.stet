@@ -15,6 +15,7 @@ unique type Identity { key: Notify }
 pub locked type Shard {
   identity: Identity,
   modules: ModuleTable,
+  links: Links = Links.new(),
   board: Board,
   merged: Map<List<Int>, NameSet> = Map(),  // Unions of large sets, by those sets' sorted ids.
 }
@@ -67,6 +68,10 @@ port Evaluator {
 
   reveal_answer(shard: Int, module: Handle) -> Bool?
 
+  // Links a module to its dependencies from `first` on, for as long as they're in the same shard.
+  // Returns the position of the next.
+  link(shard: Int, dependent: Place, source: Frozen<Source>, first: Size) -> Size
+
   // If two workers have merged the same sets, `keep_merged` returns the first one's union to both.
   find_merged(shard: Int, ids: [Int]) -> NameSet?
   keep_merged(shard: Int, take ids: List<Int>, take set: NameSet) -> NameSet
@@ -75,6 +80,7 @@ port Evaluator {
   leave(shard: Int, worker: WorkerId)
   note_failure(shard: Int, worker: WorkerId, path: Str)
   offer(shard: Int, owner: Seat, take source: Frozen<Source>)
+  drop_offers(shard: Int, owner: Seat)
   wake_waiters(shard: Int, owner: Seat)
 
   block(
@@ -195,6 +201,19 @@ pub Shard is Evaluator {
     @modules.reveal_answer(module)
   }
 
+  fn link(edit self, _shard: Int, dependent: Place, source: Frozen<Source>, first: Size) -> Size {
+    claim never panics except [too_many]
+
+    dependencies = source.dependencies
+    for at in first..dependencies.size {
+      key = dependencies[at].key
+      if key.shard != dependencies[first].key.shard { return at }
+      @links.add(key.hash, dependent)
+    }
+
+    dependencies.size
+  }
+
   fn find_merged(self, _shard: Int, ids: [Int]) -> NameSet? { @merged.get(ids) }
 
   fn keep_merged(edit self, _shard: Int, take ids: List<Int>, take set: NameSet) -> NameSet {
@@ -225,6 +244,12 @@ pub Shard is Evaluator {
     claim never panics except [not_entered]
 
     @board.offer(owner, source)
+  }
+
+  fn drop_offers(edit self, _shard: Int, owner: Seat) {
+    claim never panics
+
+    @board.drop_offers(owner)
   }
 
   fn wake_waiters(edit self, _shard: Int, owner: Seat) uses tasks {

@@ -11,7 +11,7 @@ type Step =
   | follow_lead
   | retry         // Visit the target again, or a module that failed to load.
   | load(Handle)  // The caller loads `path()`, and then calls `finish_load` or `fail_load`.
-  | offer         // Let others help with the top module's dependencies.
+  | link          // Record the top module's dependencies, and let others help with them.
   | solve
   | stage_next(Page)    // Stage the next of a cycle's answers. The page has the cycle's paths.
   | reveal_next         // Reveal the next of a cycle's staged answers.
@@ -57,7 +57,7 @@ inline fn Worker.take_step(edit self, step: Step, goals: [Text]) -> Step {
     :choose => @choose(goals)
     :follow_lead => @follow_lead(goals)
     :retry => @retry(goals)
-    :offer => @offer()
+    :link => @link()
     :solve => @solve()
     :stage_next(cycle) => @stage_next(cycle)
     :reveal_next => @reveal_next()
@@ -194,10 +194,10 @@ fn Worker.fail_load(self, module: Handle, goals: [Text]) {
 }
 
 fn Worker.start_job(edit self, handle: Handle, take source: Frozen<Source>, goals: [Text]) -> Step {
-  has_leads = source.dependencies.size > 1
+  has_dependencies = not source.dependencies.is_empty()
   @stack.push(Claimed { handle, claim: @next_claim(), path: @path(goals) }, source)
   @jobs_started += 1
-  if has_leads { :offer } else { :choose }
+  if has_dependencies { :link } else { :choose }
 }
 
 // Goes on with a module whose last owner was stopped while it was publishing a cycle.
@@ -220,9 +220,15 @@ fn has_settled(cycle: Page) -> Bool {
   Evaluator.find(key.shard, key, path) is not none
 }
 
-fn Worker.offer(self) -> Step {
-  position = @stack.size() - 1
-  Evaluator.offer(board_shard, Seat { worker: @id, position }, @stack.members[position].source)
+fn Worker.link(self) -> Step {
+  top = @stack.size() - 1
+  (module, source) = (@stack.modules[top], @stack.members[top].source)
+  var next = 0
+  while source.dependencies.get(next) is some(dependency) {
+    next = Evaluator.link(dependency.key.shard, module.handle.place(), source, next)
+  }
+
+  if source.has_leads() { Evaluator.offer(board_shard, module.claim.seat, source) }
   :choose
 }
 
@@ -296,6 +302,10 @@ fn Worker.add_share(edit self, take share: Stack) {
 fn Worker.solve(edit self) -> Step {
   (popped, modules) = @stack.pop_job()
   var members = popped
+  if members.any(member => member.source.has_leads()) {
+    Evaluator.drop_offers(board_shard, @next_claim().seat)
+  }
+
   pages = gather_pages(edit members)
   merged = if members is [member] { merge_large_sets(member) } else { none }
   answers = Job { members, pages, merged }.solve()

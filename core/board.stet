@@ -1,6 +1,6 @@
 // Keeps track of who waits for whom, and hands a cycle of waits to one worker. This is plain state,
 // which the evaluator keeps under one lock. A worker that meets nobody only comes here to offer the
-// dependencies of a module that has several.
+// dependencies of a module that has several, and to drop that offer.
 //
 // A worker that's blocked helps before it sleeps, by taking a lead: a module that the one it waits
 // for depends on. All of its jobs need that anyway, so helping never holds up unrelated work.
@@ -267,6 +267,18 @@ pub fn Board.offer(edit self, owner: Seat, take source: Frozen<Source>) {
   }
 
   @wake_helper(owner.worker)
+  proof waking_is_safe(old @desks, @desks)
+}
+
+// A settled module's leads could be withdrawn by a report, and a helper would then load them.
+pub fn Board.drop_offers(edit self, owner: Seat) {
+  claim if @desks.get(owner.worker) is some(desk) {
+    every offer in desk.offers { offer.position < owner.position }
+  }
+
+  claim never panics
+
+  if edit @desks.get(owner.worker) is some(desk) { desk.drop_offers(owner.position) }
   proof waking_is_safe(old @desks, @desks)
 }
 

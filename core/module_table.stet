@@ -37,6 +37,11 @@ pub data Handle { shard: u8, entry: u32, serial: Size, was_withdrawn: Bool = fal
 
 pub fn Handle.id(self) -> Int { @serial * shard_count + @shard }
 
+// Where a module with dependencies is. Unlike a handle, this outlasts reports.
+pub data Place { shard: u8, entry: u32 }
+
+pub fn Handle.place(self) -> Place { Place { shard: @shard, entry: @entry } }
+
 // What a worker finds when it tries to claim a module. It has succeeded in the last three cases.
 pub type Visit =
   | settled(Input)

@@ -123,6 +123,9 @@ pub inline fn Source.path_of(self, dependency: Int) -> Str {
   @string(@dependencies[dependency].path)
 }
 
+// Whether there are dependencies that other workers could help with.
+pub inline fn Source.has_leads(self) -> Bool { @dependencies.size > 1 }
+
 pub inline fn Source.declare(edit self, name: Str) {
   claim every other: List<u8> {
     @declares(other) == (other == name or (old self).declares(other))
