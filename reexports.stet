@@ -7,14 +7,16 @@
 
 pub module
 
-part state, worker
+part report, state, worker
 
 import tasks { Notify }
 import ./core/board { Advice, Board, Errand, Waking }
 import ./core/broken { not_entered, not_staged, too_many, unknown_page }
+import ./core/holds { Holds, ReportId }
 import ./core/links { Links }
 import ./core/module_table {
-  Claim, Exported, Handle, ModuleTable, Names, Place, Published, Seat, Solved, Visit, WorkerId,
+  Claim, Exported, Handle, ModuleTable, Names, Place, Published, Seat, Solved, Statements, Visit,
+  Withdrawn, WorkerId,
 }
 import ./core/packed_source { PackedSource, pack }
 import ./core/packing { add_string, next_string, string_at }
@@ -84,9 +86,11 @@ pub fn Exports.names(self) -> List<Text> uses Evaluator {
 // that module try it in turn. All that was loaded or settled before then is kept.
 pub fn exports_of<E>(path: Str, load: fn(Str, edit Module) fails E) -> Exports fails E | Canceled
     uses Evaluator, tasks {
-  if settled_exports_of(path) is some(exports) { return exports }
-  settle([path], load)
-  settled_exports_of(path) else panic("a module that has settled stays so")
+  // A report may withdraw the answer before it has been read.
+  loop {
+    if settled_exports_of(path) is some(exports) { return exports }
+    settle([path], load)
+  }
 }
 
 // A worker leaves however its call ends, even by a panic, so that nobody is left waiting for it.
@@ -133,6 +137,14 @@ fn work<E>(edit worker: Worker, paths: [Text], load: fn(Str, edit Module) fails 
 
         if not is_awake { fail Canceled {} }
       }
+      :pause(report) => {
+        is_over = report.wait_until(() => {
+          step = worker.link()
+          step != :pause(report)
+        })
+
+        if not is_over { fail Canceled {} }
+      }
       :solve => {
         if not may_go_on(edit steps_since_yield) { fail Canceled {} }
         step = worker.solve()
@@ -155,6 +167,23 @@ inline fn may_go_on(edit steps_since_yield: Int) -> Bool {
   if is_due { tasks.yield_now() } else { not tasks.is_canceled() }
 }
 
+// Tells the evaluator that these files have been edited, created or deleted. It withdraws the
+// answers of their modules, and of all that depend on those. Returns the paths whose settled
+// answers it withdrew, once each, in ascending order of their bytes.
+//
+// The files are loaded again when a request needs them, and the other modules are solved again from
+// the statements that they gave before. Answers that have been handed out don't change.
+//
+// This loads nothing and never waits, so a loader may call it, and a cancel makes no difference.
+pub fn report_changes(paths: [Text]) -> List<Text> uses Evaluator, tasks {
+  var withdrawn = apply_report(Notify.new(), paths)
+  withdrawn.sort()
+
+  // A file with no dependencies can settle again while it's held, and so be withdrawn twice.
+  withdrawn.dedup()
+  withdrawn
+}
+
 // Returns what a module exports if that has settled, without loading anything or waiting.
 pub fn settled_exports_of(path: Str) -> Exports? uses Evaluator {
   key = key_of(path)
@@ -169,7 +198,12 @@ pub fn settled_exports_of(path: Str) -> Exports? uses Evaluator {
 // This is slower than `find`, but also sees a cycle's answers that have yet to be revealed.
 fn find_settled(key: Key, path: Str) -> (Solved, Notify)? {
   (solved, staged, evaluator) = try Evaluator.find_solved(key.shard, key, path)
-  if staged is not none and not has_settled(try solved.cycle) { none } else { (solved, evaluator) }
+  module = staged else return (solved, evaluator)
+  if not has_settled(try solved.cycle) { return none }
+
+  // That could have been a later answer for the cycle's first module, if a report came between.
+  (latest, still_staged, _) = try Evaluator.find_solved(key.shard, key, path)
+  if still_staged is none or still_staged == module { (latest, evaluator) } else { none }
 }
 
 // Returns the paths of the modules that were solved together with a settled one, in ascending

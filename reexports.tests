@@ -444,7 +444,8 @@ SlowSolves is Evaluator {
   forward find, find_solved, has, names, visit, watch, release, keep_source, share_page
   forward publish_leaf, publish_list, reveal_answer, enter, leave, note_failure, offer
   forward wake_waiters, block, resume, give, handovers, find_merged, keep_merged
-  forward link, drop_offers
+  forward link, drop_offers, unlink, dependents_of, hold, holder_of, end_holds, path_of
+  forward statements_of, withdraw, unload, outdate, is_outdated
 
   fn publish_set(
     self,

@@ -16,6 +16,7 @@ pub locked type Shard {
   identity: Identity,
   modules: ModuleTable,
   links: Links = Links.new(),
+  holds: Holds = Holds.new(),
   board: Board,
   merged: Map<List<Int>, NameSet> = Map(),  // Unions of large sets, by those sets' sorted ids.
 }
@@ -29,8 +30,11 @@ fn new_shards(count: Size) -> List<Shard> {
   })
 }
 
+// How far a module's links have got. The Size is the position of the next dependency.
+type Linking = reached(Size) | held(ReportId)
+
 // Other packages can provide this port, but can't call it. Each operation's first argument picks
-// the shard, and ModuleTable and Board say what the operations do.
+// the shard, and ModuleTable, Links, Holds and Board say what the operations do.
 port Evaluator {
   // Also returns which evaluator the names are kept by.
   find(shard: Int, key: Key, path: Str) -> (Exported, Notify)?
@@ -69,8 +73,18 @@ port Evaluator {
   reveal_answer(shard: Int, module: Handle) -> Bool?
 
   // Links a module to its dependencies from `first` on, for as long as they're in the same shard.
-  // Returns the position of the next.
-  link(shard: Int, dependent: Place, source: Frozen<Source>, first: Size) -> Size
+  link(shard: Int, dependent: Place, source: Frozen<Source>, first: Size) -> Linking
+  unlink(shard: Int, hash: u32, dependent: Place)
+  dependents_of(shard: Int, hash: u32) -> List<Place>
+
+  hold(shard: Int, report: ReportId, path: Str)
+  holder_of(shard: Int, path: Str) -> ReportId?
+  end_holds(shard: Int, report: ReportId)
+
+  path_of(shard: Int, place: Place) -> Text
+  statements_of(shard: Int, key: Key, path: Str) -> (Handle, Statements)?
+  withdraw(shard: Int, module: Handle, take source: Frozen<Source>) -> Withdrawn
+  unload(shard: Int, key: Key, path: Str) -> Withdrawn
 
   // If two workers have merged the same sets, `keep_merged` returns the first one's union to both.
   find_merged(shard: Int, ids: [Int]) -> NameSet?
@@ -95,6 +109,10 @@ port Evaluator {
   resume(shard: Int, worker: WorkerId) -> Waking?
   give(shard: Int, giver: Seat, errand: Errand, take share: Stack) -> Stack?
   handovers(shard: Int) -> Int
+
+  // Has the workers that have these claims start over.
+  outdate(shard: Int, claims: [Claim])
+  is_outdated(shard: Int, worker: WorkerId) -> Bool
 }
 
 // A panic in a method that edits would end the caller's process, so each says where it could.
@@ -201,17 +219,64 @@ pub Shard is Evaluator {
     @modules.reveal_answer(module)
   }
 
-  fn link(edit self, _shard: Int, dependent: Place, source: Frozen<Source>, first: Size) -> Size {
+  fn link(
+    edit self,
+    _shard: Int,
+    dependent: Place,
+    source: Frozen<Source>,
+    first: Size,
+  ) -> Linking {
     claim never panics except [too_many]
 
     dependencies = source.dependencies
     for at in first..dependencies.size {
       key = dependencies[at].key
-      if key.shard != dependencies[first].key.shard { return at }
+      if key.shard != dependencies[first].key.shard { return :reached(at) }
+      if @holds.holder_of(source.path_of(at)) is some(report) { return :held(report) }
       @links.add(key.hash, dependent)
     }
 
-    dependencies.size
+    :reached(dependencies.size)
+  }
+
+  fn unlink(edit self, _shard: Int, hash: u32, dependent: Place) {
+    claim never panics
+
+    @links.remove(hash, dependent)
+  }
+
+  fn dependents_of(self, _shard: Int, hash: u32) -> List<Place> { @links.dependents_of(hash) }
+
+  fn hold(edit self, _shard: Int, report: ReportId, path: Str) {
+    claim never panics
+
+    @holds.add(report, path)
+  }
+
+  fn holder_of(self, _shard: Int, path: Str) -> ReportId? { @holds.holder_of(path) }
+
+  fn end_holds(edit self, _shard: Int, report: ReportId) {
+    claim never panics
+
+    @holds.release(report)
+  }
+
+  fn path_of(self, _shard: Int, place: Place) -> Text { @modules.path_of(place) }
+
+  fn statements_of(self, _shard: Int, key: Key, path: Str) -> (Handle, Statements)? {
+    @modules.statements_of(key, path)
+  }
+
+  fn withdraw(edit self, _shard: Int, module: Handle, take source: Frozen<Source>) -> Withdrawn {
+    claim never panics except [too_many]
+
+    @modules.withdraw(module, source)
+  }
+
+  fn unload(edit self, _shard: Int, key: Key, path: Str) -> Withdrawn {
+    claim never panics except [too_many]
+
+    @modules.unload(key, path)
   }
 
   fn find_merged(self, _shard: Int, ids: [Int]) -> NameSet? { @merged.get(ids) }
@@ -286,4 +351,12 @@ pub Shard is Evaluator {
   }
 
   fn handovers(self, _shard: Int) -> Int { @board.handovers }
+
+  fn outdate(edit self, _shard: Int, claims: [Claim]) uses tasks {
+    claim never panics except [not_entered]
+
+    for claim in claims { @board.outdate(@board.seat_of(claim).worker) }
+  }
+
+  fn is_outdated(self, _shard: Int, worker: WorkerId) -> Bool { @board.is_outdated(worker) }
 }

@@ -9,9 +9,10 @@ part of reexports
 type Step =
   | choose  // Visit what the top job needs next, or with no job, a goal.
   | follow_lead
-  | retry         // Visit the target again, or a module that failed to load.
-  | load(Handle)  // The caller loads `path()`, and then calls `finish_load` or `fail_load`.
-  | link          // Record the top module's dependencies, and let others help with them.
+  | retry            // Visit the target again, or a module that failed to load.
+  | load(Handle)     // The caller loads `path()`, and then calls `finish_load` or `fail_load`.
+  | link             // Record the top module's dependencies, and let others help with them.
+  | pause(ReportId)  // The caller calls `link` until it returns another step, and waits between.
   | solve
   | stage_next(Page)    // Stage the next of a cycle's answers. The page has the cycle's paths.
   | reveal_next         // Reveal the next of a cycle's staged answers.
@@ -51,7 +52,7 @@ fn Worker.new(take progress: Progress = Progress {}) -> Worker {
   Worker { id: Notify.new(), progress, stack: Stack.new() }
 }
 
-// Takes any step but `load`, `sleep`, `start_over` or `done`, and returns the next.
+// Takes any step but `load`, `pause`, `sleep`, `start_over` or `done`, and returns the next.
 inline fn Worker.take_step(edit self, step: Step, goals: [Text]) -> Step {
   match step {
     :choose => @choose(goals)
@@ -65,7 +66,7 @@ inline fn Worker.take_step(edit self, step: Step, goals: [Text]) -> Step {
     :block(claim, is_confirmed) => @block(claim, is_confirmed, goals)
     :confirm(claim) => if @confirm(claim, goals) { :block(claim, true) } else { :retry }
     :give(errand) => @give(errand)
-    :load(_) | :sleep | :start_over | :done => panic("the caller takes these steps")
+    :load(_) | :pause(_) | :sleep | :start_over | :done => panic("the caller takes these steps")
   }
 }
 
@@ -220,12 +221,19 @@ fn has_settled(cycle: Page) -> Bool {
   Evaluator.find(key.shard, key, path) is not none
 }
 
+// A worker that's outdated stops here, since the top module's statements may be from after the
+// report. Its goals would then never have depended on what those name.
 fn Worker.link(self) -> Step {
+  if Evaluator.is_outdated(board_shard, @id) { return :start_over }
   top = @stack.size() - 1
   (module, source) = (@stack.modules[top], @stack.members[top].source)
+  if Evaluator.holder_of(module.handle.shard, module.path) is some(report) { return :pause(report) }
   var next = 0
   while source.dependencies.get(next) is some(dependency) {
-    next = Evaluator.link(dependency.key.shard, module.handle.place(), source, next)
+    match Evaluator.link(dependency.key.shard, module.handle.place(), source, next) {
+      :reached(position) => next = position
+      :held(report) => return :pause(report)
+    }
   }
 
   if source.has_leads() { Evaluator.offer(board_shard, module.claim.seat, source) }
@@ -256,6 +264,7 @@ fn Worker.block(edit self, claim: Claim, is_confirmed: Bool, goals: [Text]) -> S
       :follow_lead
     }
     :sleep => :sleep
+    :start_over => :start_over
   }
 }
 
@@ -271,6 +280,7 @@ fn Worker.resume(edit self) -> Step {
   match take Evaluator.resume(board_shard, @id) {
     none => :sleep
     :go_on => :choose
+    :start_over => :start_over
     :go_first => {
       if not @has_queue() { @queues.push(@stack.size()) }
       :retry

@@ -54,6 +54,7 @@ pub type Board {
   moved: Map<Claim, Seat> = Map(),  // Where the modules are that handovers have moved.
   // The path that a worker failed to load, which all the modules that it left behind depend on.
   failures: Map<WorkerId, Text> = Map(),
+  outdated: Set<WorkerId> = Set(),  // Those who have to start over, because of a report.
   // How many times waits have formed a cycle, which one worker then took over.
   pub readonly handovers: Int = 0,
 }
@@ -112,6 +113,7 @@ pub type Advice =
   | confirm  // Have the module's shard note the wait, and come back if the claim is still there.
   | help(Text)  // Visit this lead.
   | sleep  // Leave the stack as it is, until `resume` says what to do.
+  | start_over
 
 // What a worker that has been woken has to do next.
 pub type Waking =
@@ -119,6 +121,7 @@ pub type Waking =
   | go_first  // Others are queued behind it, for the module that it slept for.
   | give(Errand)
   | inherit(u32, List<Stack>)  // Make one job of these, and of its own from that position up.
+  | start_over
 
 pub fn Board.new() -> Board {
   claim not has_deadlock(result.desks)
@@ -143,6 +146,7 @@ pub fn Board.leave(edit self, worker: WorkerId) {
   if not @desks.has(worker) { return }
   sleepers = @end_waits(worker, 0)
   @desks.swap_remove(worker)
+  @outdated.swap_remove(worker)
   proof waking_is_safe(old @desks, @desks)
   for first in @form_queues(sleepers) { first.wake_all() }
 }
@@ -247,6 +251,24 @@ inline fn Board.put_to_sleep(edit self, worker: WorkerId, owner: WorkerId) {
 
   @desks[owner].helpers.push(worker)
   @desks[worker].is_asleep = true
+}
+
+// Returns where a module is that was given this claim.
+pub inline fn Board.seat_of(self, claim: Claim) -> Seat { @moved.get(claim) else claim.seat }
+
+pub inline fn Board.is_outdated(self, worker: WorkerId) -> Bool { @outdated.has(worker) }
+
+// Has a worker start over as soon as it next comes here. It may be in a long load until then, so
+// those who wait for it are woken too, and see for themselves whether they still have to.
+pub fn Board.outdate(edit self, worker: WorkerId) {
+  claim not @desks.has(worker) or @is_outdated(worker)
+  claim only_wakes(old @desks, @desks)
+  claim never panics except [not_entered]
+
+  if not @desks.has(worker) or not @outdated.add(worker) { return }
+  if @desks[worker].is_asleep { @wake(worker) }
+  @wake_waiters(worker, 0)
+  proof waking_is_safe(old @desks, @desks)
 }
 
 // Lets the next worker try that module first, and so fail without going through all the others.
@@ -406,7 +428,8 @@ pub fn Board.block(
   claim never panics except [not_entered, too_many]
 
   @expect_at_work(worker)
-  seat = copy (@moved.get(claim) else claim.seat)
+  if @is_outdated(worker) { return :start_over }
+  seat = @seat_of(claim)
   if seat.worker == worker { return :own(seat.position) }
   if not @desks.has(seat.worker) { return :take_over(@failures.get(seat.worker)) }
   if @desks[worker].wait?.claim != claim or @desks[worker].wait?.seat != seat {
@@ -465,6 +488,7 @@ pub fn Board.resume(edit self, worker: WorkerId) -> Waking? {
   claim never panics except [not_entered]
 
   if @is_asleep(worker) { return none }
+  if @is_outdated(worker) { return :start_over }
   (errand, estate) = (@desks[worker].errand.take(), @desks[worker].estate.take())
   proof waking_is_safe(old @desks, @desks)
   if take estate is some(mine) { return :inherit(mine.position, mine.shares) }

@@ -654,6 +654,8 @@ pub fn ModuleTable.reveal_answer(edit self, module: Handle) -> Bool? {
   entry.settle()
 }
 
+pub fn ModuleTable.path_of(self, place: Place) -> Text { @entries[place.entry].path }
+
 pub type Statements = whole(Frozen<Source>) | packed(PackedSource)
 
 // Returns a module's statements, if it has been loaded and they've been kept.

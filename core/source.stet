@@ -123,6 +123,14 @@ pub inline fn Source.path_of(self, dependency: Int) -> Str {
   @string(@dependencies[dependency].path)
 }
 
+pub fn Source.depends_on(self, path: Str) -> Bool {
+  @dependencies.any(dependency => @string(dependency.path) == path)
+}
+
+pub fn Source.depends_on_hash(self, hash: u32) -> Bool {
+  @dependencies.any(dependency => dependency.key.hash == hash)
+}
+
 // Whether there are dependencies that other workers could help with.
 pub inline fn Source.has_leads(self) -> Bool { @dependencies.size > 1 }
 

@@ -1,0 +1,94 @@
+// One report of changed files, on any thread. It never waits, and goes through four phases:
+//
+// 1. It holds the files' modules, and each that's linked to one that it holds. No new link can be
+//    made to or from those, so it finds all that could have read one of them.
+// 2. It withdraws them, and only then unloads the files. So nothing that has read an old answer can
+//    still be published by the time that there's a new one.
+// 3. It tells the workers whose claims it took to start over.
+// 4. It unlinks the modules and lets them go, and the workers that it had paused go on.
+//
+// Reports that overlap each do all of this, so none relies on another to finish.
+
+part of reexports
+
+data Loaded { path: Text, module: Handle, source: Frozen<Source> }
+
+type Report {
+  id: ReportId,
+  shards: Set<u8> = Set(),             // Those where it holds a module.
+  loaded: Map<Place, Loaded> = Map(),  // The modules that are to be withdrawn and unlinked.
+}
+
+// What a report has taken from the modules: workers' claims, and the answers of these paths.
+data Taken { claims: List<Claim> = [], paths: List<Text> = [] }
+
+// Returns the paths whose settled answers were withdrawn.
+fn apply_report(id: ReportId, paths: [Text]) -> List<Text> {
+  var report = Report { id }, taken = Taken {}
+  changed = Set.of(paths)
+  report.hold_all(changed)
+  for _, Loaded { path, module, source } in report.loaded {
+    taken.add(path, Evaluator.withdraw(module.shard, module, source))
+  }
+
+  for path in changed {
+    key = key_of(path)
+    taken.add(path, Evaluator.unload(key.shard, key, path))
+  }
+
+  Evaluator.outdate(board_shard, taken.claims)
+  for place, loaded in report.loaded {
+    for dependency in loaded.source.dependencies {
+      Evaluator.unlink(dependency.key.shard, dependency.key.hash, place)
+    }
+  }
+
+  for shard in report.shards { Evaluator.end_holds(shard, id) }
+  id.wake_all()
+  taken.paths
+}
+
+fn Report.hold_all(edit self, changed: Set<Text>) {
+  var unsearched = changed.keys()
+  for path in changed {
+    if @hold(path) is some(own) { @loaded[own.module.place()] = own }
+  }
+
+  while unsearched.pop() is some(path) {
+    key = key_of(path)
+    for place in Evaluator.dependents_of(key.shard, key.hash) {
+      if @loaded.has(place) { continue }
+      other = @hold(Evaluator.path_of(place.shard, place))
+      if other is some(dependent) and dependent.source.depends_on(path) {
+        unsearched.push(dependent.path)
+        @loaded[place] = dependent
+      } else if other?.source.depends_on_hash(key.hash) != true {
+        // A worker that had yet to start over made this link, from statements that have gone.
+        Evaluator.unlink(key.shard, key.hash, place)
+      }
+    }
+  }
+}
+
+// Returns the module's statements if they've been kept. Until the hold ends, no others are linked.
+fn Report.hold(edit self, path: Str) -> Loaded? {
+  key = key_of(path)
+  @shards.add(key.shard)
+  Evaluator.hold(key.shard, @id, path)
+  (module, statements) = try Evaluator.statements_of(key.shard, key, path)
+  source = match take statements {
+    :whole(source) => source
+    :packed(packed) => Frozen.of(packed.unpack(path))
+  }
+
+  Loaded { path, module, source }
+}
+
+// A cycle has settled if its first module has been revealed. So whichever report withdraws that
+// one lists them all, even those that were only staged.
+fn Taken.add(edit self, path: Str, withdrawn: Withdrawn) {
+  if withdrawn.owner is some(claim) { @claims.push(claim) }
+  solved = withdrawn.solved else return
+  cycle = solved.cycle else return @paths.push(path)
+  if string_at(cycle.value, 0) == path { @paths.append(paths_in(cycle)) }
+}
