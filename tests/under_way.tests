@@ -1,0 +1,160 @@
+// What happens to requests that are under way when a report comes.
+
+import reexports { Canceled, exports_of, report_changes, settled_exports_of }
+import sim
+import tasks
+import ../test/support/files { Files, Folder, load, names_of, save_all }
+
+with reexports.Evaluator = reexports.new(), Files = Folder.new()
+
+// A file is read at once. Its load then takes 2 s if its path starts with "slow", and an hour if
+// that starts with "stuck".
+fn slow_names_of(wanted: Str) -> List<Text> {
+  exports_of(wanted, (path, edit module) => {
+    load(path, edit module)
+    if path.starts_with("slow") { _ = tasks.sleep(2s) }
+    if path.starts_with("stuck") { _ = tasks.sleep(1h) }
+  }).names()
+}
+
+// Runs something after a second, and returns how long it took as well.
+fn after_a_second<T: Owned, E>(action: fn() -> T fails E) -> (T, Duration) fails E {
+  sim.set_max_delay(0ms)
+  _ = tasks.sleep(1s)
+  start = Clock.monotonic()
+  (action(), Clock.monotonic() - start)
+}
+
+test "a load that began before its file was reported reaches no later request" {
+  Files.save("slow", [:declare("old")])
+  (first, (second, _)) = tasks.all(
+    () => slow_names_of("slow"),
+    () => after_a_second(() => {
+      Files.save("slow", [:declare("new")])
+      start = Clock.monotonic()
+      expect report_changes(["slow"]) == [] and Clock.monotonic() == start
+      slow_names_of("slow")
+    }),
+  )
+
+  expect (first == ["old"] or first == ["new"]) and second == ["new"]
+  expect settled_exports_of("slow")?.names() == ["new"] and Files.take_loads() == ["slow", "slow"]
+}
+
+test "that holds when the load itself makes the edit and the report" {
+  Files.save("slow", [:declare("old")])
+  var is_first = true
+  (first, (second, _)) = tasks.all(
+    () => exports_of("slow", (path, edit module) => {
+      load(path, edit module)
+      if replace(edit is_first, false) {
+        Files.save("slow", [:declare("new")])
+        expect report_changes(["slow"]) == []
+      }
+
+      _ = tasks.sleep(2s)
+    }).names(),
+    () => after_a_second(() => slow_names_of("slow")),
+  )
+
+  expect (first == ["old"] or first == ["new"]) and second == ["new"]
+  expect settled_exports_of("slow")?.names() == ["new"] and Files.take_loads() == ["slow", "slow"]
+}
+
+test "a request that has read an old answer doesn't mix it with a new one" {
+  (is_cycle, is_canceled) = (each(false, true), each(false, true))
+  save_all([
+    ("top", [:star("left"), :star("slow"), :star("right")]),
+    ("left", [:star("base")]),
+    ("right", [:star("base")]),
+    ("base", [:declare("old")]),
+    ("slow", if is_cycle { [:declare("s"), :star("top")] } else { [:declare("s")] }),
+  ])
+
+  stop = tasks.Notify.new()
+  (_, (second, _)) = tasks.all(
+    () => {
+      first = tasks.cancel_on_wake(stop, () => slow_names_of("top")) catch Canceled {} {
+        expect is_canceled
+        return
+      }
+
+      expect not is_canceled and (first == ["new", "s"] or first == ["old", "s"])
+    },
+    () => after_a_second(() => {
+      Files.save("base", [:declare("new")])
+      expect report_changes(["base"]) == ["base", "left"]
+      if is_canceled { stop.wake_all() }
+      slow_names_of("top")
+    }),
+  )
+
+  expect second == ["new", "s"] and settled_exports_of("top")?.names() == second
+  once = Files.snapshot().files.keys()
+  again: List<Text> = if is_canceled { ["base", "slow"] } else { ["base"] }
+  expect Files.take_loads() == (once + again).sorted()
+}
+
+test "nobody waits for a dependency that an edit has removed, once that's reported" {
+  save_all([("app", [:star("middle")]), ("middle", [:star("stuck")]), ("stuck", [])])
+  (_, waiter, later) = tasks.all(
+    () => slow_names_of("app"),
+    () => after_a_second(() => slow_names_of("app")),
+    () => {
+      _ = tasks.sleep(1s)
+      after_a_second(() => {
+        Files.save("middle", [:declare("m")])
+        _ = report_changes(["middle"])
+        slow_names_of("app")
+      })
+    },
+  )
+
+  expect waiter == (["m"], 1s) and later == (["m"], 0s)
+}
+
+// The edit takes "middle" away from "app", and gives it a dependency that's missing.
+fn cut_off_middle() {
+  save_all([("app", [:declare("new")]), ("middle", [:star("missing")])])
+  _ = report_changes(["app", "middle"])
+}
+
+test "a request doesn't fail on a file that it needed neither before nor after a report" {
+  save_all([("app", [:star("slow"), :star("middle")]), ("slow", []), ("middle", [])])
+  (names, _) = tasks.all(() => slow_names_of("app"), () => after_a_second(cut_off_middle))
+  expect names == ["new"] and not Files.take_loads().has("missing")
+}
+
+test "reports of other files don't disturb a request" {
+  sim.set_max_delay(0ms)
+  Files.save("app", List.filled_by(10, n => :star("slow{n}")))
+  for n in 0..10 { Files.save("slow{n}", [:declare("x")]) }
+  save_all([("other", [:star("busy")]), ("busy", [])])
+  start = Clock.monotonic()
+  tasks.cancel_when(
+    () => expect slow_names_of("app") == ["x"],
+    () => while tasks.sleep(100ms) is :woke {
+      _ = names_of("other")
+      expect report_changes(["busy"]) == ["busy", "other"]
+    },
+  )
+
+  expect Clock.monotonic() - start == 20s
+  expect Files.take_loads().count(path => path != "busy") == 12
+  expect reexports.Evaluator.enter.calls.size == 1 + reexports.Evaluator.outdate.calls.size
+}
+
+test "a helper isn't led to what has been withdrawn from its owner's earlier goal" {
+  save_all([("barrel", [:star("a"), :star("b")]), ("a", []), ("b", []), ("slow", [])])
+  _ = tasks.all(
+    () => reexports.settle(["barrel", "slow"], (path, edit module) => {
+      load(path, edit module)
+      if path == "slow" { _ = tasks.sleep(2s) }
+    }),
+    () => after_a_second(() => {
+      Files.delete("b")
+      expect report_changes(["b"]) == ["b", "barrel"]
+      expect names_of("slow") == []
+    }),
+  )
+}
