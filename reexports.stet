@@ -12,7 +12,7 @@ part report, state, worker
 import tasks { Notify }
 import ./core/board { Advice, Board, Errand, Waking }
 import ./core/broken { not_entered, not_staged, too_many, unknown_page }
-import ./core/holds { Holds, ReportId }
+import ./core/holds { Holds }
 import ./core/links { Links }
 import ./core/module_table {
   Claim, Exported, Handle, ModuleTable, Names, Place, Published, Seat, Solved, Statements, Visit,

@@ -4,12 +4,15 @@
 //    made to or from those, so it finds all that could have read one of them.
 // 2. It withdraws them, and only then unloads the files. So nothing that has read an old answer can
 //    still be published by the time that there's a new one.
-// 3. It tells the workers whose claims it took to start over.
+// 3. It tells the workers whose claims it took to start over, and those who were helping them.
 // 4. It unlinks the modules and lets them go, and the workers that it had paused go on.
 //
 // Reports that overlap each do all of this, so none relies on another to finish.
 
 part of reexports
+
+// A report is known by the Notify that it wakes when it's over.
+type ReportId = Notify
 
 data Loaded { path: Text, module: Handle, source: Frozen<Source> }
 
@@ -36,7 +39,8 @@ fn apply_report(id: ReportId, paths: [Text]) -> List<Text> {
     taken.add(path, Evaluator.unload(key.shard, key, path))
   }
 
-  Evaluator.outdate(board_shard, taken.claims)
+  affected = changed.keys() + report.loaded.map((_, loaded) => loaded.path)
+  Evaluator.outdate(board_shard, taken.claims, affected)
   for place, loaded in report.loaded {
     for dependency in loaded.source.dependencies {
       Evaluator.unlink(dependency.key.shard, dependency.key.hash, place)

@@ -5,7 +5,7 @@
 
 part of reexports
 
-// Only this shard's board and merged sets are used.
+// Only this shard's board, goals and merged sets are used.
 const board_shard = 0
 
 // Tells one evaluator from every other. It's unique so that an evaluator can't be copied, since
@@ -16,8 +16,9 @@ pub locked type Shard {
   identity: Identity,
   modules: ModuleTable,
   links: Links = Links.new(),
-  holds: Holds = Holds.new(),
+  holds: Holds = Holds.new(),  // Nothing can be linked to or from a module that a report holds.
   board: Board,
+  goals: Holds = Holds.new(),  // What workers have worked toward without having claimed it.
   merged: Map<List<Int>, NameSet> = Map(),  // Unions of large sets, by those sets' sorted ids.
 }
 
@@ -110,8 +111,8 @@ port Evaluator {
   give(shard: Int, giver: Seat, errand: Errand, take share: Stack) -> Stack?
   handovers(shard: Int) -> Int
 
-  // Has the workers that have these claims start over.
-  outdate(shard: Int, claims: [Claim])
+  // Has the workers that have these claims start over, and those with these paths as goals.
+  outdate(shard: Int, claims: [Claim], paths: [Text])
   is_outdated(shard: Int, worker: WorkerId) -> Bool
 }
 
@@ -297,6 +298,7 @@ pub Shard is Evaluator {
     claim never panics except [not_entered]
 
     @board.leave(worker)
+    @goals.release(worker)
   }
 
   fn note_failure(edit self, _shard: Int, worker: WorkerId, path: Str) {
@@ -334,7 +336,11 @@ pub Shard is Evaluator {
   ) -> Advice uses tasks {
     claim never panics except [not_entered, too_many]
 
-    @board.block(worker, claim, is_confirmed, stack_size, path)
+    advice = @board.block(worker, claim, is_confirmed, stack_size, path)
+
+    // A report finds other helpers by the claims on their own stacks.
+    if stack_size == 0 and advice is :help(_) | :take_over(some(_)) { @goals.add(worker, path) }
+    advice
   }
 
   fn resume(edit self, _shard: Int, worker: WorkerId) -> Waking? {
@@ -352,10 +358,13 @@ pub Shard is Evaluator {
 
   fn handovers(self, _shard: Int) -> Int { @board.handovers }
 
-  fn outdate(edit self, _shard: Int, claims: [Claim]) uses tasks {
+  fn outdate(edit self, _shard: Int, claims: [Claim], paths: [Text]) uses tasks {
     claim never panics except [not_entered]
 
     for claim in claims { @board.outdate(@board.seat_of(claim).worker) }
+    for path in paths {
+      for helper in @goals.holders_of(path) { @board.outdate(helper) }
+    }
   }
 
   fn is_outdated(self, _shard: Int, worker: WorkerId) -> Bool { @board.is_outdated(worker) }

@@ -260,6 +260,8 @@ fn Worker.block(edit self, claim: Claim, is_confirmed: Bool, goals: [Text]) -> S
     }
     :confirm => :confirm(claim)
     :help(lead) => {
+      // A report that came before its goal was noted has missed this worker.
+      if @stack.size() == 0 and not @confirm(claim, goals) { return :retry }
       @target = :lead(lead)
       :follow_lead
     }

@@ -1,35 +1,28 @@
-// The modules of one shard that reports are working on. This is plain state, which the evaluator
-// keeps under that shard's lock.
-//
-// Nothing can be linked to or from a module that's held. Several reports can hold the same one, so
-// they never wait for each other.
+// Which paths each report, or each worker, has a hold on. Several can hold the same one, so they
+// never wait for each other. This is plain state, which the evaluator keeps under a shard's lock.
 
 import tasks { Notify }
 
-// A report is known by the Notify that it wakes when it's over.
-pub type ReportId = Notify
+pub type Holder = Notify
 
-pub type Holds {
-  holders: Map<Text, Set<ReportId>> = Map(),
-  paths: Map<ReportId, List<Text>> = Map(),
-}
-  claim every path, reports in @holders {
-    not reports.is_empty()
-      and every report in reports { @paths.get(report) is some(paths) and paths.has(path) }
+pub type Holds { holders: Map<Text, Set<Holder>> = Map(), paths: Map<Holder, List<Text>> = Map() }
+  claim every path, holders in @holders {
+    not holders.is_empty()
+      and every holder in holders { @paths.get(holder) is some(paths) and paths.has(path) }
   }
 
-pub spec fn Holds.has(self, report: ReportId, path: Text) -> Bool {
-  @holders.get(path) is some(reports) and reports.has(report)
+pub spec fn Holds.has(self, holder: Holder, path: Text) -> Bool {
+  @holders.get(path) is some(holders) and holders.has(holder)
 }
 
 pub fn Holds.new() -> Holds { Holds {} }
 
-// Returns a report that holds a module, if there is one.
-pub inline fn Holds.holder_of(self, path: Str) -> ReportId? {
-  claim if result is some(report) {
-    @has(report, path)
+// Returns any one of a path's holders.
+pub inline fn Holds.holder_of(self, path: Str) -> Holder? {
+  claim if result is some(holder) {
+    @has(holder, path)
   } else {
-    every report: ReportId { not @has(report, path) }
+    every holder: Holder { not @has(holder, path) }
   }
 
   claim never panics
@@ -37,31 +30,38 @@ pub inline fn Holds.holder_of(self, path: Str) -> ReportId? {
   if @holders.is_empty() { none } else { (try @holders.get(path)).key_at(0) }
 }
 
-pub fn Holds.add(edit self, report: ReportId, path: Str) {
-  claim every holder: ReportId {
-    every held: Text {
-      @has(holder, held) == ((old self).has(holder, held) or (holder == report and held == path))
-    }
-  }
-
+pub fn Holds.holders_of(self, path: Str) -> List<Holder> {
+  claim every holder: Holder { result.has(holder) == @has(holder, path) }
   claim never panics
 
-  if @holders.get_or_insert(path, Set()).add(report) { @paths.get_or_insert(report, []).push(path) }
+  if @holders.get(path) is some(holders) { holders.keys() } else { [] }
 }
 
-// Ends all of a report's holds, and no other's.
-pub fn Holds.release(edit self, report: ReportId) {
-  claim every holder: ReportId {
+pub fn Holds.add(edit self, holder: Holder, path: Str) {
+  claim every other: Holder {
     every held: Text {
-      @has(holder, held) == ((old self).has(holder, held) and holder != report)
+      @has(other, held) == ((old self).has(other, held) or (other == holder and held == path))
     }
   }
 
   claim never panics
 
-  for path in @paths.swap_remove(report) else [] {
-    edit reports = @holders.get(path) else continue
-    reports.swap_remove(report)
-    if reports.is_empty() { @holders.swap_remove(path) }
+  if @holders.get_or_insert(path, Set()).add(holder) { @paths.get_or_insert(holder, []).push(path) }
+}
+
+// Ends all of a holder's holds, and no other's.
+pub fn Holds.release(edit self, holder: Holder) {
+  claim every other: Holder {
+    every held: Text {
+      @has(other, held) == ((old self).has(other, held) and other != holder)
+    }
+  }
+
+  claim never panics
+
+  for path in @paths.swap_remove(holder) else [] {
+    edit holders = @holders.get(path) else continue
+    holders.swap_remove(holder)
+    if holders.is_empty() { @holders.swap_remove(path) }
   }
 }

@@ -125,6 +125,28 @@ test "a request doesn't fail on a file that it needed neither before nor after a
   expect names == ["new"] and not Files.take_loads().has("missing")
 }
 
+test "nor does one that has no module of its own, and is only helping another" {
+  save_all([
+    ("app", [:star("stuck"), :star("helped")]),
+    ("helped", [:star("slow"), :star("next")]),
+    ("next", [:star("middle")]),
+    ("stuck", []),
+    ("slow", []),
+    ("middle", []),
+  ])
+
+  (_, helper, _) = tasks.all(
+    () => slow_names_of("app"),
+    () => after_a_second(() => slow_names_of("app")),
+    () => {
+      _ = tasks.sleep(1s)
+      after_a_second(cut_off_middle)
+    },
+  )
+
+  expect helper == (["new"], 2s) and not Files.take_loads().has("missing")
+}
+
 test "reports of other files don't disturb a request" {
   sim.set_max_delay(0ms)
   Files.save("app", List.filled_by(10, n => :star("slow{n}")))
