@@ -25,6 +25,7 @@ import ./core/solver { Answer, Job, Member, set_of }
 import ./core/sorted_set { NameSet, Page, Union }
 import ./core/source { NameList, Source, max_listed }
 import ./core/stack { Claimed, Need, Stack }
+import ./core/unions { Unions }
 import ./module
 
 pub type State = List<Shard>

@@ -19,7 +19,7 @@ pub locked type Shard {
   holds: Holds = Holds.new(),  // Nothing can be linked to or from a module that a report holds.
   board: Board,
   goals: Holds = Holds.new(),  // What workers have worked toward without having claimed it.
-  merged: Map<List<Int>, NameSet> = Map(),  // Unions of large sets, by those sets' sorted ids.
+  merged: Unions = Unions.new(),
 }
 
 fn new_shards(count: Size) -> List<Shard> {
@@ -30,6 +30,9 @@ fn new_shards(count: Size) -> List<Shard> {
     board: Board.new(),
   })
 }
+
+// A module that takes large sets, and the worker that's solving it.
+data User { worker: WorkerId, path: Text }
 
 // How far a module's links have got. The Size is the position of the next dependency.
 type Linking = reached(Size) | held(ReportId)
@@ -88,12 +91,13 @@ port Evaluator {
   unload(shard: Int, key: Key, path: Str) -> Withdrawn
 
   // If two workers have merged the same sets, `keep_merged` returns the first one's union to both.
-  find_merged(shard: Int, ids: [Int]) -> NameSet?
-  keep_merged(shard: Int, take ids: List<Int>, take set: NameSet) -> NameSet
+  // An outdated worker gets none, since the report that would release its use may be over.
+  find_merged(shard: Int, user: User, ids: [Int]) -> NameSet?
+  keep_merged(shard: Int, user: User, ids: [Int], take set: NameSet) -> NameSet?
 
   enter(shard: Int, worker: WorkerId)
   leave(shard: Int, worker: WorkerId)
-  note_failure(shard: Int, worker: WorkerId, path: Str)
+  note_failure(shard: Int, worker: WorkerId, left_behind: [(Place, Claim)], path: Str)
   offer(shard: Int, owner: Seat, take source: Frozen<Source>)
   drop_offers(shard: Int, owner: Seat)
   wake_waiters(shard: Int, owner: Seat)
@@ -112,6 +116,7 @@ port Evaluator {
   handovers(shard: Int) -> Int
 
   // Has the workers that have these claims start over, and those with these paths as goals.
+  // Also releases the unions that those paths' modules were using.
   outdate(shard: Int, claims: [Claim], paths: [Text])
   is_outdated(shard: Int, worker: WorkerId) -> Bool
 }
@@ -280,12 +285,16 @@ pub Shard is Evaluator {
     @modules.unload(key, path)
   }
 
-  fn find_merged(self, _shard: Int, ids: [Int]) -> NameSet? { @merged.get(ids) }
-
-  fn keep_merged(edit self, _shard: Int, take ids: List<Int>, take set: NameSet) -> NameSet {
+  fn find_merged(edit self, _shard: Int, user: User, ids: [Int]) -> NameSet? {
     claim never panics
 
-    @merged.get_or_insert(ids, set)
+    if @board.is_outdated(user.worker) { none } else { @merged.share(user.path, ids, none) }
+  }
+
+  fn keep_merged(edit self, _shard: Int, user: User, ids: [Int], take set: NameSet) -> NameSet? {
+    claim never panics
+
+    if @board.is_outdated(user.worker) { none } else { @merged.share(user.path, ids, set) }
   }
 
   fn enter(edit self, _shard: Int, worker: WorkerId) {
@@ -301,10 +310,16 @@ pub Shard is Evaluator {
     @goals.release(worker)
   }
 
-  fn note_failure(edit self, _shard: Int, worker: WorkerId, path: Str) {
+  fn note_failure(
+    edit self,
+    _shard: Int,
+    worker: WorkerId,
+    left_behind: [(Place, Claim)],
+    path: Str,
+  ) {
     claim never panics
 
-    @board.note_failure(worker, path)
+    @board.note_failure(worker, left_behind, path)
   }
 
   fn offer(edit self, _shard: Int, owner: Seat, take source: Frozen<Source>) uses tasks {
@@ -363,6 +378,7 @@ pub Shard is Evaluator {
 
     for claim in claims { @board.outdate(@board.seat_of(claim).worker) }
     for path in paths {
+      @merged.release(path)
       for helper in @goals.holders_of(path) { @board.outdate(helper) }
     }
   }

@@ -191,7 +191,9 @@ inline fn Worker.finish_load(edit self, module: Handle, source: Source, goals: [
 // Ends a `load` step that failed. The worker can then only leave.
 fn Worker.fail_load(self, module: Handle, goals: [Text]) {
   Evaluator.release(module.shard, module)
-  if @stack.size() > 0 { Evaluator.note_failure(board_shard, @id, @path(goals)) }
+  if @stack.size() == 0 { return }
+  left_behind = @stack.modules.map(claimed => (claimed.handle.place(), claimed.claim))
+  Evaluator.note_failure(board_shard, @id, left_behind, @path(goals))
 }
 
 fn Worker.start_job(edit self, handle: Handle, take source: Frozen<Source>, goals: [Text]) -> Step {
@@ -319,7 +321,7 @@ fn Worker.solve(edit self) -> Step {
   }
 
   pages = gather_pages(edit members)
-  merged = if members is [member] { merge_large_sets(member) } else { none }
+  merged = if members is [member] { @merge_large_sets(member, modules[0].path) } else { none }
   answers = Job { members, pages, merged }.solve()
   for at, answer in take answers {
     packed = pack_statements(members[at].source.value, modules[at].path, answer, edit @scratch)
@@ -360,15 +362,16 @@ fn Worker.reveal_next(edit self) -> Step {
 
 // Many modules may take `export *` from the same libraries, so the first one's union is kept for
 // the rest. Returns none if a module has fewer than two large sets.
-fn merge_large_sets(member: Member) -> NameSet? {
+fn Worker.merge_large_sets(self, member: Member, path: Str) -> NameSet? {
   sets = member.large_sets()
   if sets.size < 2 { return none }
   var ids = sets.map(set => set.id).sorted()
   ids.dedup()
-  if Evaluator.find_merged(board_shard, ids) is some(merged) { return merged }
+  user = User { worker: @id, path }
+  if Evaluator.find_merged(board_shard, user, ids) is some(merged) { return merged }
 
   // A module's own run has the module's id, which is never negative.
-  Evaluator.keep_merged(board_shard, ids, Union.new(0).finish(sets, -1 - member.id))
+  Evaluator.keep_merged(board_shard, user, ids, Union.new(0).finish(sets, -1 - member.id))
 }
 
 // Returns the pages that a job's inputs are on, and has each input refer to one by its position.

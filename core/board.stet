@@ -14,7 +14,7 @@
 part proofs/waits
 
 import ./broken { not_entered, too_many }
-import ./module_table { Claim, Seat, WorkerId }
+import ./module_table { Claim, Place, Seat, WorkerId }
 import ./source { Source }
 import ./stack { Stack }
 
@@ -49,11 +49,24 @@ type Desk {
     every i in 0..j { @offers[i].position < @offers[j].position }
   }
 
+// What has become of claims. Only each module's latest is kept, so this doesn't grow with edits.
+type History {
+  latest: Map<Place, Claim> = Map(),
+  moved: Map<Claim, Seat> = Map(),  // Where the modules are that handovers have moved.
+  // For a module that was left behind, the path that its owner failed to load. It depends on that.
+  failures: Map<Claim, Frozen<Text>> = Map(),
+}
+
+inline fn History.forget_earlier(edit self, module: Place, claim: Claim) {
+  if @latest.put(module, claim) is some(earlier) and earlier != claim {
+    @moved.swap_remove(earlier)
+    @failures.swap_remove(earlier)
+  }
+}
+
 pub type Board {
   desks: Map<WorkerId, Desk> = Map(),
-  moved: Map<Claim, Seat> = Map(),  // Where the modules are that handovers have moved.
-  // The path that a worker failed to load, which all the modules that it left behind depend on.
-  failures: Map<WorkerId, Text> = Map(),
+  history: History = History {},
   outdated: Set<WorkerId> = Set(),  // Those who have to start over, because of a report.
   // How many times waits have formed a cycle, which one worker then took over.
   pub readonly handovers: Int = 0,
@@ -254,7 +267,9 @@ inline fn Board.put_to_sleep(edit self, worker: WorkerId, owner: WorkerId) {
 }
 
 // Returns where a module is that was given this claim.
-pub inline fn Board.seat_of(self, claim: Claim) -> Seat { @moved.get(claim) else claim.seat }
+pub inline fn Board.seat_of(self, claim: Claim) -> Seat {
+  @history.moved.get(claim) else claim.seat
+}
 
 pub inline fn Board.is_outdated(self, worker: WorkerId) -> Bool { @outdated.has(worker) }
 
@@ -272,7 +287,18 @@ pub fn Board.outdate(edit self, worker: WorkerId) {
 }
 
 // Lets the next worker try that module first, and so fail without going through all the others.
-pub fn Board.note_failure(edit self, worker: WorkerId, path: Str) { @failures[worker] = path }
+pub fn Board.note_failure(edit self, worker: WorkerId, left_behind: [(Place, Claim)], path: Str) {
+  claim identical(self, Board { ..old self, history: @history })
+  claim never panics
+
+  // An outdated worker's claims may be older than those that have been noted.
+  if @is_outdated(worker) { return }
+  failed = Frozen.of(copy path)
+  for (module, claim) in left_behind {
+    @history.forget_earlier(module, claim)
+    @history.failures[claim] = failed
+  }
+}
 
 pub fn Board.offer(edit self, owner: Seat, take source: Frozen<Source>) {
   claim never panics except [not_entered]
@@ -430,8 +456,12 @@ pub fn Board.block(
   @expect_at_work(worker)
   if @is_outdated(worker) { return :start_over }
   seat = @seat_of(claim)
-  if seat.worker == worker { return :own(seat.position) }
-  if not @desks.has(seat.worker) { return :take_over(@failures.get(seat.worker)) }
+  if seat.worker == worker {
+    // If the move has been forgotten, the module has had a later claim since it was visited.
+    return if @history.moved.has(claim) { :own(seat.position) } else { :take_over(none) }
+  }
+
+  if not @desks.has(seat.worker) { return :take_over(@history.failures.get(claim)?.value) }
   if @desks[worker].wait?.claim != claim or @desks[worker].wait?.seat != seat {
     @list_waiter(worker, Wait { claim, seat })
     return :confirm
@@ -692,12 +722,14 @@ fn Board.hand_over(edit self, cycle: [Seat]) {
 }
 
 // Leaves an heir the jobs that a worker had from a seat up. Returns them if the heir has left, or
-// was woken early and has gone on. What's left of the cycle is then found again.
+// was woken early and has gone on, or if the giver is outdated. What's left of the cycle is then
+// found again.
 pub fn Board.give(edit self, giver: Seat, errand: Errand, take share: Stack) -> Stack? {
   // A share only joins those of the handover that asked for it, and nobody is then left waiting for
   // the giver to solve it. Any other share is given back as it is.
   claim if (old @desks).get(errand.heir)?.estate is some(before)
-      and before.handover == errand.handover {
+      and before.handover == errand.handover
+      and not (old self).is_outdated(giver.worker) {
     result is none
       and @desks.get(errand.heir)?.estate is some(after)
       and identical(after.shares, before.shares + [share])
@@ -717,12 +749,13 @@ pub fn Board.give(edit self, giver: Seat, errand: Errand, take share: Stack) -> 
   claim never panics except [not_entered, too_many]
 
   @expect_at_work(giver.worker)
-  if not @is_expected(errand) { return share }
+  if not @is_expected(errand) or @is_outdated(giver.worker) { return share }
   edit estate = @desks[errand.heir].estate else never
   first = estate.size
   estate.size = u32.of(Int(first) + share.modules.size) else too_many()
   for at, module in share.modules {
-    @moved[module.claim] = Seat { worker: errand.heir, position: u32(Int(first) + at) }
+    @history.forget_earlier(module.handle.place(), module.claim)
+    @history.moved[module.claim] = Seat { worker: errand.heir, position: u32(Int(first) + at) }
   }
 
   estate.shares.push(share)

@@ -17,7 +17,7 @@ fn claim_at(worker: WorkerId, position: u32) -> Claim {
 fn stack_of(worker: WorkerId, serials: [u32]) -> Stack {
   var stack = Stack.new()
   for serial in serials {
-    handle = Handle { shard: 1, entry: 0, serial }
+    handle = Handle { shard: 1, entry: serial, serial }
     stack.push(Claimed { handle, claim: claim_at(worker, stack.size()), path: "" }, source_of([]))
   }
 
@@ -250,8 +250,53 @@ test "a worker who leaves wakes its waiters, who are told what it failed to load
   var board = Board.new()
   (owner, waiter) = (board.add_worker(), board.add_worker())
   expect board.block_on(waiter, 0, owner, 0) == :sleep
-  board.note_failure(owner, "broken")
+  board.note_failure(owner, [(Place { shard: 1, entry: 0 }, claim_at(owner, 0))], "broken")
   board.leave(owner)
   expect board.resume(waiter) is not none
   expect board.block_on(waiter, 0, owner, 0) == :take_over("broken")
+}
+
+test "only a module's latest claim is remembered" {
+  var board = Board.new()
+  waiter = board.add_worker()
+  owners = List.filled_by(3, _ => board.add_worker())
+  for owner in owners {
+    board.note_failure(owner, [(Place { shard: 1, entry: 0 }, claim_at(owner, 0))], "broken")
+    board.leave(owner)
+  }
+
+  advice = owners.map(owner => board.block_on(waiter, 0, owner, 0))
+  expect advice == [:take_over(none), :take_over(none), :take_over("broken")]
+}
+
+test "a worker isn't told that it owns a module whose move has been forgotten" {
+  var board = Board.new()
+  (large, small, later) = (board.add_worker(), board.add_worker(), board.add_worker())
+  expect board.block_on(large, 3, small, 0) == :sleep
+    and board.block_on(small, 1, large, 1) == :sleep
+  expect board.run_errand(small, [5]) == []
+  board.note_failure(later, [(Place { shard: 1, entry: 5 }, claim_at(later, 0))], "broken")
+  expect board.block_on(small, 0, small, 0) == :take_over(none)
+}
+
+test "an outdated worker is woken to start over, and so are its waiters, to look again" {
+  var board = Board.new()
+  (owner, outdated, waiter) = (board.add_worker(), board.add_worker(), board.add_worker())
+  expect board.block_on(outdated, 2, owner, 0) == :sleep
+  expect board.block_on(waiter, 0, outdated, 1) == :sleep
+  board.outdate(outdated)
+  expect board.resume(outdated) is :start_over and board.resume(waiter) is :go_on
+  expect board.block_on(outdated, 2, owner, 0) == :start_over
+  board.leave(outdated)
+  board.outdate(outdated)
+  expect board.outdated.is_empty()
+}
+
+test "an outdated giver keeps its share" {
+  var board = Board.new()
+  (_, _, third) = board.add_ring()
+  :give(errand) = board.resume(third) else panic("the third worker goes first")
+  board.outdate(third)
+  refused = board.give(Seat { worker: third, position: 0 }, errand, stack_of(third, [3]))
+  expect serials_in(try refused) == [3] and board.history.moved.is_empty()
 }

@@ -1,0 +1,158 @@
+// Limits the time and the memory of thousands of edits.
+
+import reexports { Exports, Module, exports_of, report_changes }
+import runtime
+import tasks { Limits }
+
+data Missing {}
+
+fn main() {
+  with reexports.Evaluator = reexports.new() { edit_many_packages() }
+  with reexports.Evaluator = reexports.new() { edit_under_large_sets() }
+  with reexports.Evaluator = reexports.new() { edit_lone_file() }
+  with reexports.Evaluator = reexports.new() { edit_under_many_dependents() }
+  with reexports.Evaluator = reexports.new() { edit_cycle_and_broken_file() }
+}
+
+fn expect_that(is_so: Bool, rule: Str) {
+  if not is_so {
+    Log.line("expected: {rule}")
+    panic("a session went wrong")
+  }
+}
+
+// Declares some names, of which the first is new in each version of the file.
+fn declare_names(edit module: Module, file: Str, count: Int, version: Int) {
+  module.declare("{file}_v{version}")
+  for n in 1..count { module.declare("{file}_{n}") }
+}
+
+const package_count = 3000
+
+fn load_package(path: Str, edit module: Module, version: Int) {
+  package = path.strip_suffix("/index") else return declare_names(edit module, path, 5, version)
+  for n in 0..100 { module.reexport_all("{package}/{n}") }
+}
+
+fn edit_many_packages() {
+  indexes = List.filled_by(package_count, package => "{package}/index")
+  reexports.settle(indexes, (path, edit module) => load_package(path, edit module, 0))
+  tasks.isolated(
+    limits: Limits { cpu: :total(1s) },
+    () => for round in 1..=1000 {
+      package = 7 * round % package_count
+      file = "{package}/{round % 100}"
+      expect_that(report_changes([file]) == [file, indexes[package]], "a report returns two paths")
+      var loads = List<Text>()
+      exports = exports_of(indexes[package], (path, edit module) => {
+        loads.push(path)
+        load_package(path, edit module, round)
+      })
+
+      expect_that(loads == [file] and exports.count() == 500, "a round loads one file")
+      expect_that(
+        exports.has("{file}_v{round}") and not exports.has("{file}_v0"),
+        "a name is renamed",
+      )
+    },
+  )
+}
+
+// The runtime's count is a sample, which takes a moment to catch up.
+fn memory_used() -> Int {
+  _ = tasks.sleep(50ms)
+  runtime.read(:memory) else panic("a native program has this metric")
+}
+
+fn expect_steady_memory(rounds: Int, megabytes: Int, play: fn(Int)) {
+  for round in 1..=100 { play(round) }
+  before = memory_used()
+  for round in 101..=rounds { play(round) }
+  growth = (memory_used() - before) >> 20
+  expect_that(growth < megabytes, "{rounds} rounds add under {megabytes} MB, and not {growth}")
+}
+
+// A file is only loaded in the first round and in those that edit it.
+fn ask_for_app(version: Int) -> Exports {
+  exports_of("app", (path, edit module) => match path {
+    "app" => for part in ["one", "two"] { module.reexport_all(part) }
+    "one" => for n in 0..100 { module.reexport_all("file{n}") }
+    "two" => declare_names(edit module, path, 2000, version)
+    else => declare_names(edit module, path, 20, version)
+  }) catch reexports.Canceled {} {
+    panic("nothing cancels this")
+  }
+}
+
+fn edit_under_large_sets() {
+  held = ask_for_app(0)
+  first_names = held.names()
+  expect_steady_memory(5000, 20, round => {
+    file = "file{round % 100}"
+    _ = report_changes([file])
+    exports = ask_for_app(round)
+    expect_that(exports.count() == 4000 and exports.has("{file}_v{round}"), "app has the new name")
+  })
+
+  expect_that(held.names() == first_names and held.count() == 4000, "a held answer stays")
+  expect_that(held.has("file1_v0") and not held.has("file1_v1"), "a held answer's lookups stay")
+}
+
+fn edit_lone_file() {
+  expect_steady_memory(500_000, 20, round => {
+    _ = report_changes(["lone", "unknown{round}"])
+    exports = exports_of("lone", (path, edit module) => {
+      declare_names(edit module, path, 20, round)
+    }) catch reexports.Canceled {} {
+      panic("nothing cancels this")
+    }
+
+    expect_that(exports.count() == 20 and exports.has("lone_v{round}"), "the file has the new name")
+  })
+}
+
+fn load_user(path: Str, edit module: Module) {
+  if path == "library" { module.declare("x") } else { module.reexport_all("library") }
+}
+
+// Once a library's users have been withdrawn, its next report only pays for those that came back.
+fn edit_under_many_dependents() {
+  users = List.filled_by(100_000, n => "users/{n}")
+  reexports.settle(users, load_user)
+  expect_that(report_changes(["library"]).size == users.size + 1, "every user is withdrawn")
+  tasks.isolated(
+    limits: Limits { cpu: :total(1s) },
+    () => for user in users[..5000] {
+      _ = exports_of(user, load_user)
+      expect_that(report_changes(["library"]) == ["library", user], "one user is withdrawn")
+    },
+  )
+}
+
+// In each round two callers meet in a cycle and hand it over, and a third fails on a missing file.
+fn edit_cycle_and_broken_file() {
+  rounds = 100_000
+  expect_steady_memory(rounds, 3, _ => {
+    _ = report_changes(["a", "b"])
+    _ = tasks.map(["a", "b"], wanted => {
+      _ = exports_of(wanted, (path, edit module) => {
+        _ = tasks.sleep(0s)
+        module.reexport_all(if path == "a" { "b" } else { "a" })
+      }) catch _ {
+        panic("nothing cancels this")
+      }
+    })
+
+    _ = report_changes(["broken"])
+    _ = exports_of("broken", (path, edit module) => {
+      if path == "missing" { fail Missing {} }
+      module.reexport_all("missing")
+    }) catch _ {
+      return
+    }
+
+    panic("a file is missing")
+  })
+
+  expect_that(reexports.handover_count() == rounds, "each round has a handover")
+}
