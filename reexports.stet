@@ -177,7 +177,9 @@ inline fn may_go_on(edit steps_since_yield: Int) -> Bool {
 //
 // This loads nothing and never waits, so a loader may call it, and a cancel makes no difference.
 pub fn report_changes(paths: [Text]) -> List<Text> uses Evaluator, tasks {
-  var withdrawn = apply_report(Notify.new(), paths)
+  unfinished = Unfinished { id: Notify.new(), paths }
+  var withdrawn = apply_report(unfinished.id, paths)
+  unfinished.cancel_cleanup()
   withdrawn.sort()
 
   // A file with no dependencies can settle again while it's held, and so be withdrawn twice.

@@ -445,7 +445,7 @@ SlowSolves is Evaluator {
   forward publish_leaf, publish_list, reveal_answer, enter, leave, note_failure, offer
   forward wake_waiters, block, resume, give, handovers, find_merged, keep_merged
   forward link, drop_offers, unlink, dependents_of, hold, holder_of, end_holds, path_of
-  forward statements_of, withdraw, unload, outdate, is_outdated
+  forward statements_of, withdraw, unload, outdate, outdate_all, is_outdated
 
   fn publish_set(
     self,
@@ -498,4 +498,88 @@ test "a caller that never waits starts no load or solve after its deadline" with
   start = Clock.monotonic()
   expect tasks.limit_waits(1s * steps - 500ms, settle_slow_chain) fails Canceled {}
   expect (Clock.monotonic() - start).seconds() == steps
+}
+
+type Countdown { left: Int }
+
+fn Countdown.tick(edit self) -> Bool {
+  @left -= 1
+  @left == 0
+}
+
+shared port Fuse = Countdown { tick }
+
+// Stops the unit of work that it's in, as a limit would, just after one of a report's changes.
+type StoppedReports {}
+
+fn stop_if_due() {
+  if Fuse.tick() { panic("this report is meant to be stopped") }
+}
+
+StoppedReports is Evaluator {
+  forward find, find_solved, has, names, visit, watch, release, keep_source, share_page, link
+  forward publish_leaf, publish_list, publish_set, reveal_answer, enter, leave, note_failure, offer
+  forward wake_waiters, block, resume, give, handovers, find_merged, keep_merged, drop_offers
+  forward dependents_of, holder_of, path_of, statements_of, outdate, outdate_all, is_outdated
+
+  fn hold(self, shard: Int, report: ReportId, path: Str) {
+    Evaluator.hold(shard, report, path)
+    stop_if_due()
+  }
+
+  fn withdraw(self, shard: Int, module: Handle, take source: Frozen<Source>) -> Withdrawn {
+    withdrawn = Evaluator.withdraw(shard, module, source)
+    stop_if_due()
+    withdrawn
+  }
+
+  fn unload(self, shard: Int, key: Key, path: Str) -> Withdrawn {
+    withdrawn = Evaluator.unload(shard, key, path)
+    stop_if_due()
+    withdrawn
+  }
+
+  fn unlink(self, shard: Int, hash: u32, dependent: Place) {
+    Evaluator.unlink(shard, hash, dependent)
+    stop_if_due()
+  }
+
+  fn end_holds(self, shard: Int, report: ReportId) {
+    Evaluator.end_holds(shard, report)
+    stop_if_due()
+  }
+}
+
+// Module 0 takes 1 and 3, and 1 takes 2. Module 3 takes an hour to load, and after the edit, 0 no
+// longer takes it.
+fn names_in_version(version: Int) -> List<Text> {
+  exports_of(path_of(0), (path, edit module) => match module_at(path) {
+    0 => for other in if version == 0 { [u32(1), 3].list() } else { [u32(1)].list() } {
+      module.reexport_all(path_of(other))
+    }
+    1 => module.reexport_all(path_of(2))
+    2 => module.declare("v{version}")
+    else => _ = tasks.sleep(1h)
+  }).names()
+}
+
+test "a report that's stopped partway is finished, and leaves nobody waiting"
+    with Evaluator = new(), Fuse = Countdown { left: each(1..=13) } {
+  sim.set_max_delay(0ms)
+  sim.allow_panics(1)
+  start = Clock.monotonic()
+  _ = tasks.all(
+    () => names_in_version(0),
+    () => {
+      _ = tasks.sleep(1s)
+      expect names_in_version(1) == ["v1"] and Clock.monotonic() - start == 2s
+    },
+    () => with Evaluator = StoppedReports {} {
+      _ = tasks.sleep(2s)
+      expect tasks.isolated(() => report_changes([path_of(0), path_of(2)])) fails tasks.StopReport {
+        reason: :panic,
+        ..,
+      }
+    },
+  )
 }

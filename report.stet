@@ -25,6 +25,16 @@ type Report {
 // What a report has taken from the modules: workers' claims, and the answers of these paths.
 data Taken { claims: List<Claim> = [], paths: List<Text> = [] }
 
+// A limit on its caller's time or memory can stop a report anywhere, with modules still held.
+unique type Unfinished { id: ReportId, paths: List<Text> } cleanup finish_stopped_report(id, paths)
+
+fn finish_stopped_report(id: ReportId, paths: [Text]) {
+  Evaluator.outdate_all(board_shard)  // There's no telling whose claims it had taken.
+  _ = apply_report(id, paths)
+  for shard in 0..shard_count { Evaluator.end_holds(shard, id) }
+  id.wake_all()
+}
+
 // Returns the paths whose settled answers were withdrawn.
 fn apply_report(id: ReportId, paths: [Text]) -> List<Text> {
   var report = Report { id }, taken = Taken {}

@@ -118,6 +118,7 @@ port Evaluator {
   // Has the workers that have these claims start over, and those with these paths as goals.
   // Also releases the unions that those paths' modules were using.
   outdate(shard: Int, claims: [Claim], paths: [Text])
+  outdate_all(shard: Int)
   is_outdated(shard: Int, worker: WorkerId) -> Bool
 }
 
@@ -381,6 +382,12 @@ pub Shard is Evaluator {
       @merged.release(path)
       for helper in @goals.holders_of(path) { @board.outdate(helper) }
     }
+  }
+
+  fn outdate_all(edit self, _shard: Int) uses tasks {
+    claim never panics except [not_entered]
+
+    for worker in @board.workers() { @board.outdate(worker) }
   }
 
   fn is_outdated(self, _shard: Int, worker: WorkerId) -> Bool { @board.is_outdated(worker) }

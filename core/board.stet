@@ -271,6 +271,8 @@ pub inline fn Board.seat_of(self, claim: Claim) -> Seat {
   @history.moved.get(claim) else claim.seat
 }
 
+pub fn Board.workers(self) -> List<WorkerId> { @desks.keys() }
+
 pub inline fn Board.is_outdated(self, worker: WorkerId) -> Bool { @outdated.has(worker) }
 
 // Has a worker start over as soon as it next comes here. It may be in a long load until then, so
