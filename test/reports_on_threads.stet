@@ -1,0 +1,104 @@
+// Checks reports on real threads, while others keep asking.
+
+import cores
+import random
+import reexports { Canceled, exports_of, report_changes }
+import tasks
+import ./support/editing { Edits, Journal, Script, ask_during_edits, make_edits }
+import ./support/files { Files, Folder, names_of, save_all }
+
+type Flag { is_set: Bool = false }
+
+fn Flag.set(edit self) { @is_set = true }
+
+fn Flag.get(self) -> Bool { @is_set }
+
+locked port Done = Flag { set, get }
+
+fn main() {
+  with reexports.Evaluator = reexports.new(), Files = Folder.new(), Done = Flag {} {
+    edit_under_ring()
+  }
+
+  with reexports.Evaluator = reexports.new(), Done = Flag {} { ask_beside_endless_reports() }
+  for seed in 0..300 {
+    script = Script.random(seed, modules: 6 + 2 * (seed % 4), edits: 6)
+    for round in 0..4 {
+      with reexports.Evaluator = reexports.new(), Files = Folder.new(), Edits = Journal {} {
+        race(script, 4 * seed + round)
+      }
+    }
+  }
+}
+
+fn edit_under_ring() {
+  for n in 0..50 { Files.save("{n}/m", [:star("{(n + 1) % 50}/m")]) }
+  save_all([("0/m", [:star("1/m"), :star("p")]), ("25/m", [:star("26/m"), :star("q")])])
+  save_all([("p", [:declare("p0")]), ("q", [:declare("q0")])])
+  _ = names_of("0/m")
+  cores.each(4, thread => {
+    var rng = random.new(thread)
+    while thread > 0 and not Done.get() {
+      [p, q] = names_of("{rng.below(50)}/m") else panic("an answer has two names")
+      if p[1..] != q[1..] { panic("an answer mixes two rounds") }
+    }
+
+    if thread > 0 { return }
+    for round in 1..=1000 {
+      save_all([("p", [:declare("p{round}")]), ("q", [:declare("q{round}")])])
+      if report_changes(["p", "q"]).size != 52 { panic("a report lists all that had settled") }
+      if names_of("10/m") != ["p{round}", "q{round}"] { panic("a request got an old answer") }
+    }
+
+    Done.set()
+  })
+
+  loads = Files.take_loads()
+  is_right =
+    loads.size == 50 + 2002 and ["p", "q"].all(path => loads.count(it => it == path) == 1001)
+  if not is_right { panic("only reported files are loaded again, once each") }
+}
+
+// Three threads do nothing but report and ask for other modules, in the same folder.
+fn ask_beside_endless_reports() {
+  size = 20_000
+  cores.each(4, thread => {
+    start = Clock.monotonic()
+    while thread > 0 and not Done.get() {
+      if Clock.monotonic() - start > 1m { panic("a request was held up by other modules' reports") }
+      _ = exports_of("user{thread}", (path, edit module) => {
+        if path != "busy{thread}" { module.reexport_all("busy{thread}") }
+      })
+
+      _ = report_changes(["busy{thread}"])
+    }
+
+    if thread > 0 { return }
+    var loads = 0
+    exports = exports_of("0", (path, edit module) => {
+      loads += 1
+      module.declare(path)
+      module.reexport_all("{((path.to_int() else panic("a path is a number")) + 1) % size}")
+    })
+
+    if exports.count() != size or loads != size { panic("a ring is loaded once") }
+    Done.set()
+  })
+}
+
+// Two threads edit. Four ask until they've finished, and now and then one is canceled.
+fn race(script: Script, seed: Int) {
+  script.save_first_files()
+  cores.each(6, thread => {
+    if thread < 2 { return make_edits(script, thread, pause: 20us * (seed % 4)) }
+    var rng = random.stream(seed, thread)
+    while Edits.counts().0 != [6, 6] {
+      (wanted, load_time) = (script.paths[rng.below(script.paths.size)], 10us * rng.below(2))
+      tasks.limit_waits(if rng.chance(0.2) { 1us * rng.below(100) } else { 1m }, () => {
+        ask_during_edits(script, wanted, load_time)
+      }) catch Canceled {} {}
+    }
+  })
+
+  script.check_end()
+}

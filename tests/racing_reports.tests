@@ -1,0 +1,110 @@
+// Threads report, load and ask at once, in many orders of their calls on the shards.
+
+import cores
+import random
+import reexports { exports_of, report_changes, settled_cycle_of, settled_exports_of }
+import sim
+import ../test/support/files { Files, Folder, load, names_of, save_all }
+import ../test/support/editing { Edits, Journal, Script, ask_during_edits, make_edits }
+
+with reexports.Evaluator = reexports.new(), Files = Folder.new(), Edits = Journal {}
+
+// Two threads edit, and three ask.
+fn race(script: Script, seed: Int) {
+  script.save_first_files()
+  simulate(only: [], () => cores.each(5, thread => {
+    if thread < 2 { return make_edits(script, thread) }
+    var rng = random.stream(seed, thread)
+    for _ in 0..3 {
+      ask_during_edits(script, script.paths[rng.below(script.paths.size)])
+    }
+  }))
+
+  script.check_end()
+}
+
+test "requests that race with two editors get a state that the files have been in" {
+  set_time_limit(120s)
+  seed = each(0..24)
+  race(Script.random(seed, modules: 6, edits: 3), seed)
+}
+
+test "files that are reported together change together" {
+  save_all([
+    ("ring/a", [:star("other/b"), :star("p")]),
+    ("other/b", [:star("ring/a"), :star("lib/q")]),
+    ("p", [:declare("p0")]),
+    ("lib/q", [:declare("q0")]),
+  ])
+
+  _ = names_of("ring/a")
+  simulate(
+    only: [],
+    () => cores.each(
+      3,
+      thread => for round in 1..=3 {
+        if thread == 0 {
+          save_all([("p", [:declare("p{round}")]), ("lib/q", [:declare("q{round}")])])
+          expect report_changes(["p", "lib/q"]) == ["lib/q", "other/b", "p", "ring/a"]
+          expect names_of("ring/a") == ["p{round}", "q{round}"]
+        } else {
+          names = names_of(if thread == 1 { "ring/a" } else { "other/b" })
+          expect names is [p, q] and p[1..] == q[1..]
+        }
+      },
+    ),
+  )
+
+  loads = Files.take_loads()
+  expect loads.size == 10 and loads.count(path => path == "p") == 4
+}
+
+test "reports that overlap list each answer once, and each has taken effect when it returns" {
+  save_all([
+    ("top", [:star("a/a")]),
+    ("a/a", [:star("b/b"), :star("p/p")]),
+    ("b/b", [:star("a/a"), :star("q/q")]),
+    ("p/p", []),
+    ("q/q", []),
+  ])
+
+  _ = names_of("top")
+  reported: List<Text> = ["p/p", "q/q", each("p/p", "b/b")]
+  simulate(only: [], () => {
+    lists = cores.map(reported, path => {
+      withdrawn = report_changes([path])
+      expect [path, "top", "a/a", "b/b"].all(other => settled_exports_of(other) is none)
+      withdrawn
+    })
+
+    expect lists.flat_map(list => list).sorted() == ["a/a", "b/b", "p/p", "q/q", "top"]
+  })
+}
+
+test "a cycle that settles during a report is listed whole, or was never seen" {
+  ring: List<Text> = ["a/a", "b/b", "c/c"]
+  for at, path in ring { Files.save(path, [:star(ring[(at + 1) % 3])]) }
+  head_start = each(0, 20, 40)
+  simulate(only: [], () => {
+    lists = cores.map([0, 1, 2], thread => {
+      // These calls only let the request get further first.
+      if thread > 0 {
+        for _ in 0..head_start { _ = reexports.handover_count() }
+      }
+
+      match thread {
+        0 => {
+          reexports.settle(["a/a"], load)
+          List<Text>()
+        }
+        1 => report_changes(["b/b"])
+        else => ring.filter(path => settled_cycle_of(path) is not none)
+      }
+    })
+
+    expect lists[1] == [] or lists[1] == ring
+    is_settled = settled_exports_of("a/a") is not none
+    expect ring.all(path => (settled_exports_of(path) is not none) == is_settled)
+    expect lists[2] == [] or lists[1] == ring or is_settled
+  })
+}
