@@ -236,6 +236,11 @@ pub Shard is Evaluator {
     claim never panics except [too_many]
 
     dependencies = source.dependencies
+    for upcoming in dependencies[min(first, dependencies.size)..].first_items(32) {
+      if upcoming.key.shard != dependencies[first].key.shard { break }
+      @links.prefetch(upcoming.key.hash)
+    }
+
     for at in first..dependencies.size {
       key = dependencies[at].key
       if key.shard != dependencies[first].key.shard { return :reached(at) }

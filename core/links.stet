@@ -22,7 +22,7 @@ pub type Links {
   claim @buckets.size > 0 and are_in_place(@buckets)
   claim @bucketed_count == @buckets.sum(bucket => bucket.size)
 
-const links_per_bucket = 24
+const links_per_bucket = 12
 
 spec fn are_in_place(buckets: [List<Link>]) -> Bool {
   every at, bucket in buckets {
@@ -51,6 +51,12 @@ pub fn Links.dependents_of(self, hash: u32) -> List<Place> {
   }
 
   dependents
+}
+
+pub inline fn Links.prefetch(self, hash: u32) {
+  bucket = @buckets[Int(hash) % @buckets.size]
+  bucket.prefetch(0)
+  bucket.prefetch(bucket.size - 1)
 }
 
 pub fn Links.add(edit self, hash: u32, dependent: Place) {

@@ -38,5 +38,5 @@ test "links are still found once there are many buckets, and those are used agai
     for n in 0..1000 { links.remove(u32(7 * n + round), place(u32(n))) }
   }
 
-  expect links.buckets.size == 64 and links.buckets.all(bucket => bucket.is_empty())
+  expect links.buckets.size == 128 and links.buckets.all(bucket => bucket.is_empty())
 }
