@@ -233,7 +233,7 @@ pub Shard is Evaluator {
     source: Frozen<Source>,
     first: Size,
   ) -> Linking {
-    claim never panics except [too_many]
+    claim never panics
 
     dependencies = source.dependencies
     for upcoming in dependencies[min(first, dependencies.size)..].first_items(32) {

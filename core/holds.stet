@@ -59,7 +59,18 @@ pub fn Holds.release(edit self, holder: Holder) {
 
   claim never panics
 
-  for path in @paths.swap_remove(holder) else [] {
+  paths = @paths.swap_remove(holder) else return
+  for at, path in paths {
+    invariant every held, holders in @holders {
+      not holders.is_empty() and every other in holders {
+        (old self).has(other, held) and not (other == holder and paths[..at].has(held))
+      }
+    }
+
+    invariant every held, holders in old @holders {
+      every other in holders { other == holder or (@holders.get(held) is some(now) and now.has(other)) }
+    }
+
     edit holders = @holders.get(path) else continue
     holders.swap_remove(holder)
     if holders.is_empty() { @holders.swap_remove(path) }

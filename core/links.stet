@@ -7,7 +7,6 @@
 // A dependency is known here only by its path's hash, since the path would take four times the
 // memory. Whoever asks for a path's dependents has to check their statements.
 
-import ./broken { too_many }
 import ./module_table { Place }
 
 data Link { hash: u32, dependent: Place }
@@ -16,11 +15,10 @@ data Link { hash: u32, dependent: Place }
 // that a Map would.
 pub type Links {
   buckets: List<List<Link>> = [[]],
-  bucketed_count: Size = 0,
+  adds_until_check: Size = 0,  // Of whether there are enough buckets.
   others: Map<u32, Set<Place>> = Map(),
 }
   claim @buckets.size > 0 and are_in_place(@buckets)
-  claim @bucketed_count == @buckets.sum(bucket => bucket.size)
 
 const links_per_bucket = 12
 
@@ -67,9 +65,15 @@ pub fn Links.add(edit self, hash: u32, dependent: Place) {
     }
   }
 
-  claim never panics except [too_many]
+  claim never panics
 
-  if @bucketed_count / links_per_bucket >= @buckets.size { @buckets = doubled(@buckets) }
+  if @adds_until_check == 0 {
+    is_crowded = 2 * @buckets.count(bucket => bucket.size > links_per_bucket) > @buckets.size
+    if is_crowded { @buckets = doubled(@buckets) }
+    @adds_until_check = @buckets.size
+  }
+
+  @adds_until_check -= 1
   edit bucket = @buckets[Int(hash) % @buckets.size]
   if bucket.first_where(link => link.hash == hash) is some(first) {
     if first.dependent != dependent { @others.get_or_insert(hash, Set()).add(dependent) }
@@ -77,7 +81,6 @@ pub fn Links.add(edit self, hash: u32, dependent: Place) {
   }
 
   bucket.push(Link { hash, dependent })
-  @bucketed_count = Size.of(@bucketed_count + 1) else too_many()
 }
 
 fn doubled(buckets: [List<Link>]) -> List<List<Link>> {
@@ -100,10 +103,7 @@ pub fn Links.remove(edit self, hash: u32, dependent: Place) {
 
   claim never panics
 
-  edit bucket = @buckets[Int(hash) % @buckets.size]
-  size_before = bucket.size
-  bucket.retain(link => link != Link { hash, dependent })
-  @bucketed_count -= size_before - bucket.size
+  @buckets[Int(hash) % @buckets.size].retain(link => link != Link { hash, dependent })
   edit others = @others.get(hash) else return
   others.swap_remove(dependent)
   if others.is_empty() { @others.swap_remove(hash) }
