@@ -139,12 +139,15 @@ fn work<E>(edit worker: Worker, paths: [Text], load: fn(Str, edit Module) fails 
         if not is_awake { fail Canceled {} }
       }
       :pause(report) => {
+        var stopped: List<Text>? = none
         is_over = report.wait_until(() => {
+          stopped = Evaluator.stopped_paths(board_shard, report)
           step = worker.link()
-          step != :pause(report)
+          stopped is not none or step != :pause(report)
         })
 
         if not is_over { fail Canceled {} }
+        if stopped is some(changed) { finish_stopped_report(report, changed) }
       }
       :solve => {
         if not may_go_on(edit steps_since_yield) { fail Canceled {} }

@@ -445,7 +445,8 @@ SlowSolves is Evaluator {
   forward publish_leaf, publish_list, reveal_answer, enter, leave, note_failure, offer
   forward wake_waiters, block, resume, give, handovers, find_merged, keep_merged
   forward link, drop_offers, unlink, dependents_of, hold, holder_of, end_holds, path_of
-  forward statements_of, withdraw, unload, outdate, outdate_all, is_outdated
+  forward statements_of, withdraw, unload, outdate, is_outdated
+  forward note_stopped, stopped_paths, forget_stopped
 
   fn publish_set(
     self,
@@ -520,7 +521,8 @@ StoppedReports is Evaluator {
   forward find, find_solved, has, names, visit, watch, release, keep_source, share_page, link
   forward publish_leaf, publish_list, publish_set, reveal_answer, enter, leave, note_failure, offer
   forward wake_waiters, block, resume, give, handovers, find_merged, keep_merged, drop_offers
-  forward dependents_of, holder_of, path_of, statements_of, outdate, outdate_all, is_outdated
+  forward dependents_of, holder_of, path_of, statements_of, outdate, is_outdated
+  forward note_stopped, stopped_paths, forget_stopped
 
   fn hold(self, shard: Int, report: ReportId, path: Str) {
     Evaluator.hold(shard, report, path)
@@ -563,23 +565,86 @@ fn names_in_version(version: Int) -> List<Text> {
   }).names()
 }
 
-test "a report that's stopped partway is finished, and leaves nobody waiting"
+test "a report that's stopped partway holds nobody up"
     with Evaluator = new(), Fuse = Countdown { left: each(1..=13) } {
   sim.set_max_delay(0ms)
   sim.allow_panics(1)
   start = Clock.monotonic()
+  changed = [path_of(0), path_of(2)]
   _ = tasks.all(
     () => names_in_version(0),
     () => {
       _ = tasks.sleep(1s)
-      expect names_in_version(1) == ["v1"] and Clock.monotonic() - start == 2s
-    },
-    () => with Evaluator = StoppedReports {} {
-      _ = tasks.sleep(2s)
-      expect tasks.isolated(() => report_changes([path_of(0), path_of(2)])) fails tasks.StopReport {
-        reason: :panic,
-        ..,
+      with Evaluator = StoppedReports {} {
+        expect tasks.isolated(() => report_changes(changed)) fails tasks.StopReport { .. }
       }
+
+      _ = report_changes(changed)
+      expect names_in_version(1) == ["v1"] and Clock.monotonic() - start == 1s
     },
   )
+
+  expect report_changes([path_of(2)]) == [path_of(0), path_of(1), path_of(2)]
+}
+
+// Takes a new worker's steps by hand, up to the first that passes a test. It never has to wait.
+fn work_until(project: Project, goal: ModuleId, stops: fn(Step) -> Bool) -> Step {
+  var worker = Worker.new(), step = Step.choose
+  goals = [path_of(goal)]
+  Evaluator.enter(board_shard, worker.id)
+  while not stops(step) {
+    step = match copy step {
+      :load(module) => {
+        worker.finish_load(module, project.source_of(module_at(worker.path(goals))), goals)
+      }
+      other => worker.take_step(other, goals)
+    }
+  }
+
+  Evaluator.leave(board_shard, worker.id)
+  step
+}
+
+test "nothing is linked to or from a module that a report holds" with Evaluator = new() {
+  (report, held) = (Notify.new(), path_of(each(0, 1)))
+  Evaluator.hold(key_of(held).shard, report, held)
+  expect work_until(Project.new([[1], []]), 0, step => step is :pause(_) | :done) == :pause(report)
+  expect Evaluator.dependents_of(key_of(path_of(1)).shard, key_of(path_of(1)).hash) == []
+}
+
+// Just before a reader asks for module 0, that's edited to have no dependencies, and settles.
+type EditedMeanwhile {}
+
+EditedMeanwhile is Evaluator {
+  forward find_solved, has, names, visit, watch, release, keep_source, share_page, link, unlink
+  forward publish_leaf, publish_list, publish_set, reveal_answer, enter, leave, note_failure, offer
+  forward wake_waiters, block, resume, give, handovers, find_merged, keep_merged, drop_offers
+  forward dependents_of, holder_of, path_of, statements_of, outdate, is_outdated, hold, end_holds
+  forward withdraw, unload, note_stopped, stopped_paths, forget_stopped
+
+  fn find(self, shard: Int, key: Key, path: Str) -> (Exported, Notify)? {
+    if path == path_of(0) {
+      expect apply_report(Notify.new(), [path_of(0)]) == []
+      _ = work_until(Project.new([[]]), 0, step => step is :done)
+    }
+
+    Evaluator.find(shard, key, path)
+  }
+}
+
+test "a staged answer doesn't show because its cycle's first module has a later one"
+    with Evaluator = new() {
+  _ = work_until(Project.new([[1], [0]]), 0, step => step is :reveal_next)
+  with Evaluator = EditedMeanwhile {} { expect settled_exports_of(path_of(1)) is none }
+  expect settled_exports_of(path_of(0))?.names() == ["name0"]
+}
+
+test "a link from statements that have gone withdraws nothing, and is removed"
+    with Evaluator = new() {
+  _ = work_until(Project.new([[1], []]), 0, step => step is :done)
+  (real, gone) = (key_of(path_of(1)), key_of(path_of(2)))
+  [place] = Evaluator.dependents_of(real.shard, real.hash) else panic("there's one dependent")
+  _ = Evaluator.link(gone.shard, place, Frozen.of(Project.new([[2], [], []]).source_of(0)), 0)
+  expect report_changes([path_of(2)]) == [] and Evaluator.dependents_of(gone.shard, gone.hash) == []
+  expect report_changes([path_of(1)]) == [path_of(0), path_of(1)]
 }

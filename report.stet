@@ -25,14 +25,16 @@ type Report {
 // What a report has taken from the modules: workers' claims, and the answers of these paths.
 data Taken { claims: List<Claim> = [], paths: List<Text> = [] }
 
-// A limit on its caller's time or memory can stop a report anywhere, with modules still held.
-unique type Unfinished { id: ReportId, paths: List<Text> } cleanup finish_stopped_report(id, paths)
+// A limit on its caller's time or memory can stop a report anywhere, with modules still held. The
+// cleanup has the same limit, so it leaves the rest to whichever worker the holds pause.
+unique type Unfinished { id: ReportId, paths: List<Text> }
+  cleanup Evaluator.note_stopped(board_shard, id, paths)
 
+// Makes a stopped report again, and then lets go of what it was holding.
 fn finish_stopped_report(id: ReportId, paths: [Text]) {
-  Evaluator.outdate_all(board_shard)  // There's no telling whose claims it had taken.
-  _ = apply_report(id, paths)
+  _ = report_changes(paths)
   for shard in 0..shard_count { Evaluator.end_holds(shard, id) }
-  id.wake_all()
+  Evaluator.forget_stopped(board_shard, id)
 }
 
 // Returns the paths whose settled answers were withdrawn.

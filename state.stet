@@ -5,7 +5,7 @@
 
 part of reexports
 
-// Only this shard's board, goals and merged sets are used.
+// Only this shard's board, and the fields that follow it, are used.
 const board_shard = 0
 
 // Tells one evaluator from every other. It's unique so that an evaluator can't be copied, since
@@ -20,6 +20,7 @@ pub locked type Shard {
   board: Board,
   goals: Holds = Holds.new(),  // What workers have worked toward without having claimed it.
   merged: Unions = Unions.new(),
+  stopped: Map<ReportId, List<Text>> = Map(),  // The paths of reports that have to be finished.
 }
 
 fn new_shards(count: Size) -> List<Shard> {
@@ -118,8 +119,11 @@ port Evaluator {
   // Has the workers that have these claims start over, and those with these paths as goals.
   // Also releases the unions that those paths' modules were using.
   outdate(shard: Int, claims: [Claim], paths: [Text])
-  outdate_all(shard: Int)
   is_outdated(shard: Int, worker: WorkerId) -> Bool
+
+  note_stopped(shard: Int, report: ReportId, paths: [Text])
+  stopped_paths(shard: Int, report: ReportId) -> List<Text>?
+  forget_stopped(shard: Int, report: ReportId)
 }
 
 // A panic in a method that edits would end the caller's process, so each says where it could.
@@ -389,11 +393,22 @@ pub Shard is Evaluator {
     }
   }
 
-  fn outdate_all(edit self, _shard: Int) uses tasks {
+  fn is_outdated(self, _shard: Int, worker: WorkerId) -> Bool { @board.is_outdated(worker) }
+
+  fn note_stopped(edit self, _shard: Int, report: ReportId, paths: [Text]) uses tasks {
     claim never panics except [not_entered]
 
+    // There's no telling whose claims it had taken.
     for worker in @board.workers() { @board.outdate(worker) }
+    @stopped[report] = paths
+    report.wake_all()
   }
 
-  fn is_outdated(self, _shard: Int, worker: WorkerId) -> Bool { @board.is_outdated(worker) }
+  fn stopped_paths(self, _shard: Int, report: ReportId) -> List<Text>? { @stopped.get(report) }
+
+  fn forget_stopped(edit self, _shard: Int, report: ReportId) {
+    claim never panics
+
+    @stopped.swap_remove(report)
+  }
 }

@@ -68,7 +68,9 @@ pub fn Holds.release(edit self, holder: Holder) {
     }
 
     invariant every held, holders in old @holders {
-      every other in holders { other == holder or (@holders.get(held) is some(now) and now.has(other)) }
+      every other in holders {
+        other == holder or (@holders.get(held) is some(now) and now.has(other))
+      }
     }
 
     edit holders = @holders.get(path) else continue

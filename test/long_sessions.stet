@@ -12,6 +12,7 @@ fn main() {
   with reexports.Evaluator = reexports.new() { edit_lone_file() }
   with reexports.Evaluator = reexports.new() { edit_under_many_dependents() }
   with reexports.Evaluator = reexports.new() { edit_cycle_and_broken_file() }
+  with reexports.Evaluator = reexports.new() { stop_large_report() }
 }
 
 fn expect_that(is_so: Bool, rule: Str) {
@@ -155,4 +156,20 @@ fn edit_cycle_and_broken_file() {
   })
 
   expect_that(reexports.handover_count() == rounds, "each round has a handover")
+}
+
+// A limit that stops a report would stop its cleanup too, if that had as much to do.
+fn stop_large_report() {
+  users = List.filled_by(300_000, n => "users/{n}")
+  reexports.settle(users, load_user)
+  was_stopped = tasks.isolated(limits: Limits { cpu: :total(50ms) }, () => {
+    _ = report_changes(["library"])
+    false
+  }) catch tasks.StopReport(_) {
+    true
+  }
+
+  expect_that(was_stopped, "a report is too large for its limit")
+  _ = report_changes(["library"])
+  tasks.limit_waits(1m, () => reexports.settle(users, load_user))
 }
