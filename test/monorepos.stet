@@ -14,7 +14,7 @@ fn main() {
   for spelling in [Spelling.usual, :awkward] {
     repo = Monorepo.new(40, spelling)
     expected = plain_exports(repo)
-    for seed in 0..10 { build_and_compare(repo, expected, seed) }
+    for seed in 0..10 { build_twice(repo, expected, seed) }
   }
 
   // This is the checksum that the evaluator gave when it had one lock and numbered its names.
@@ -24,25 +24,35 @@ fn main() {
   }
 }
 
+// Builds a monorepo, and builds it again after some of its files have been reported unchanged.
+fn build_twice(repo: Monorepo, expected: Map<Text, Set<Text>>, seed: Int) {
+  var rng = random.new(seed)
+  with reexports.Evaluator = reexports.new() {
+    build_and_compare(repo, expected, seed)
+    withdrawn = reexports.report_changes(repo.files.keys().filter(_ => rng.chance(0.02)))
+    unsettled = repo.files.keys().filter(path => reexports.settled_exports_of(path) is none)
+    if withdrawn.is_empty() or withdrawn != unsettled.sorted() { panic("a report's list is wrong") }
+    build_and_compare(repo, expected, seed)
+  }
+}
+
 // Each thread asks for every index and then a share of all the modules, in an order of its own.
 // With an odd seed, some loads fail and are tried again.
 fn build_and_compare(repo: Monorepo, expected: Map<Text, Set<Text>>, seed: Int) {
-  with reexports.Evaluator = reexports.new() {
-    cores.each(threads, thread => {
-      var rng = random.stream(seed, thread), indexes = copy repo.indexes
-      rng.shuffle(edit indexes)
-      for index in indexes { _ = ask(repo, index, edit rng, may_fail: seed % 2 == 1) }
-      for at, query in repo.queries {
-        if at % threads != thread { continue }
-        exports = reexports.settled_exports_of(query.path) else panic("an index needs every module")
-        names = expected[query.path]
-        is_right = exports.count() == names.size
-          and exports.names() == names.keys().sorted()
-          and query.names.all(name => exports.has(name) == names.has(name))
-        if not is_right { panic("a module has the wrong exports") }
-      }
-    })
-  }
+  cores.each(threads, thread => {
+    var rng = random.stream(seed, thread), indexes = copy repo.indexes
+    rng.shuffle(edit indexes)
+    for index in indexes { _ = ask(repo, index, edit rng, may_fail: seed % 2 == 1) }
+    for at, query in repo.queries {
+      if at % threads != thread { continue }
+      exports = reexports.settled_exports_of(query.path) else panic("an index needs every module")
+      names = expected[query.path]
+      is_right = exports.count() == names.size
+        and exports.names() == names.keys().sorted()
+        and query.names.all(name => exports.has(name) == names.has(name))
+      if not is_right { panic("a module has the wrong exports") }
+    }
+  })
 }
 
 fn ask(repo: Monorepo, wanted: Str, edit rng: random.Rng, may_fail: Bool) -> reexports.Exports {

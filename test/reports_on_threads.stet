@@ -94,9 +94,14 @@ fn race(script: Script, seed: Int) {
     var rng = random.stream(seed, thread)
     while Edits.counts().0 != [6, 6] {
       (wanted, load_time) = (script.paths[rng.below(script.paths.size)], 10us * rng.below(2))
-      tasks.limit_waits(if rng.chance(0.2) { 1us * rng.below(100) } else { 1m }, () => {
-        ask_during_edits(script, wanted, load_time)
-      }) catch Canceled {} {}
+      patience = if rng.chance(0.2) { 1us * rng.below(100) } else { 1m }
+
+      // A deadline could pass between a loader's count of its load and the evaluator's check. A
+      // cancel by another task only comes at a wait.
+      tasks.cancel_when(
+        () => ask_during_edits(script, wanted, load_time),
+        () => { _ = tasks.sleep(patience) },
+      ) catch Canceled {} {}
     }
   })
 

@@ -123,4 +123,17 @@ pub fn Script.check_end(self) {
     reports = @edits.sum(edits => edits.count(made => made.path == path))
     insist(Edits.load_count(path) <= 1 + reports, "a file is only loaded again if it's reported")
   }
+
+  // No link has been lost or left over.
+  for changed in @paths {
+    for path in @paths {
+      _ = names_of(path) catch Missing(_) {}
+    }
+
+    dependents = @paths.filter(path => {
+      settled_cycle_of(path) is not none and project.reached_from(path).has(changed)
+    })
+
+    insist(report_changes([changed]) == dependents.sorted(), "a report withdraws the dependents")
+  }
 }
