@@ -1,7 +1,7 @@
 # Notes
 
 ## Open questions
-- Should a request fail on a file that it needed only before a report that overlaps it? The ticket allows that, and it does: a loader's failure is never swallowed.
+None.
 
 ## Rules that must always hold
 1. A module exports exactly the names that its declarations and re-exports force it to, whichever threads took part. Once every edit is reported, each new request gets the names and the cycle that a new evaluator would give.
@@ -27,6 +27,8 @@
 - A caller whose loader never waits offers its core's other tasks a turn before every eighth module that it loads or solves. It checks for a cancel before each one.
 - A load that ends after its file was reported is thrown away too, and its caller goes on with the new text. Another caller may be loading that already, so two loads of one file can overlap.
 - If reports overlap, all of a cycle's modules are listed by the same one.
-- A goal of `settle` that has settled isn't worked out again in that call, even if a report withdraws it before the call returns.
+- A loader's failure is passed on even if a report has since made that load needless or out of date.
+- `settle` may return with one of its modules unsettled, if a report withdrew that during the call.
+- If a limit on time or memory stops a report, the first request that it's holding up makes it again. What that withdraws isn't listed to anybody.
 - A canceled caller still gets an answer that has already settled.
 - Any text is a valid name or path, even an empty one.

@@ -1,7 +1,7 @@
 # reexports
 Works out which names each module exports, on demand and from any number of threads, even when modules re-export one another in circles. It's a Stet package for build tools.
 
-A thread claims each module that it needs, and waits for those that others have claimed. When the waits form a cycle, one thread takes over all of the partial work on it, iterates until nothing changes, and wakes the rest. Answers are kept, so each module is loaded and solved once.
+A thread claims each module that it needs, and waits for those that others have claimed. When the waits form a cycle, one thread takes over all of the partial work on it, iterates until nothing changes, and wakes the rest. Answers are kept, so each module is loaded and solved once, until you report that a file has changed.
 
 ## Using it
 Add it with `stet add PATH/TO/reexports local/reexports`, and grant it `may use tasks` in your package.stet. You supply the threads, and a function that reports one module's export statements.
@@ -38,6 +38,7 @@ fn main() {
 | `settle(paths, load)` | Works out a list of modules. `cores.each(cores.count(), _ => reexports.settle(entries, load))` shares that among all cores, even for one entry. |
 | `settled_exports_of(path)` | Returns an answer if there is one, without loading or waiting. |
 | `settled_cycle_of(path)` | Returns the modules that were solved together with a settled one. |
+| `report_changes(paths)` | Withdraws the answers of files that were edited, created or deleted, and of all that depend on them. Returns the paths whose settled answers it withdrew, in ascending order. |
 | `handover_count()` | Counts the cycles of waits that were handed to one thread. |
 
 - `export *` passes on every name but `default`. A re-export by name counts only if its source has that name.
@@ -46,29 +47,48 @@ fn main() {
 - Thousands of callers may wait at once, so a build can start a task for each file.
 - If `load` fails, the call fails with that failure. Failures aren't shared or remembered, so each request that fails has tried the file itself. Those tries come one after another: if 10,000 requests need a file that takes a millisecond to fail, the last hears after ten seconds.
 - A canceled call fails with `Canceled`.
-- An evaluator never forgets an answer, so make a new one when files change. It can't be copied.
+- An evaluator can't be copied.
 
 demo/main.stet reads a small JavaScript project. Build it with `stet build demo/main.stet -o tmp/demo`.
 
+## When files change
+Keep the evaluator, and call `report_changes` with the paths that your watcher gives you. It returns what has to be linked again. **The evaluator only knows what it's told, so an edit may or may not show until it's reported.** Report files that belong together in one call.
+
+- Only the reported files are loaded again, once each, when a request needs them. Their dependents are solved again from the statements that they gave before. A deleted file is an ordinary failed load.
+- Any thread may report at any time, even from inside a loader. A report loads nothing, never waits for a loader and can't fail, and a cancel makes no difference to it. Repeated and unknown paths are harmless. If reports overlap, each withdrawn answer is listed by just one.
+- An `Exports` that you hold never changes, so you can compare it with the new one.
+- A request that overlaps a report gets the answer from before it or from after it, and may load, wait for or fail on what it depended on at either time. It pauses only while a report is working on modules that it needs, and ends once those stop changing.
+- A report that's stopped by a limit of `tasks.isolated` may have had only part of its effect, so make it again.
+
 ## Speed
-bench/builds.stet, which builds in the same way, times cold builds of a monorepo with 315,000 modules and two million names. Each build reads every package's sorted names, and then looks up three names in every module. These times are from four cores, include the benchmark's own loader, and vary by about a fifth. The evaluator takes about 100 MB.
+bench/builds.stet, which builds in the same way, times cold builds of a monorepo with 315,000 modules and two million names. Each build reads every package's sorted names, and then looks up three names in every module. These times are from four cores, include the benchmark's own loader, and vary by about a fifth. The evaluator takes about 130 MB. Being ready for reports accounts for 35 MB of that, and makes a build about a fifth slower.
 
 | Build | Argument | Time |
 |-|-|-:|
-| 4 threads | | 0.39 s |
-| 1 thread | `threads=1` | 0.96 s |
-| 4 threads, with the indexes settled as one list | `settle` | 0.42 s |
-| 4 threads, with 20 µs loads | `load_us=20` | 2.1 s |
-| 4 threads, with one folder and a long prefix on every name | `awkward` | 0.67 s |
+| 4 threads | | 0.32 s |
+| 1 thread | `threads=1` | 1.0 s |
+| 4 threads, with the indexes settled as one list | `settle` | 0.31 s |
+| 4 threads, with 20 µs loads | `load_us=20` | 1.9 s |
+| 4 threads, with one folder and a long prefix on every name | `awkward` | 0.66 s |
+
+A report, and the requests that follow it, take time in proportion to the modules withdrawn, their statements and their sets. The first three rows are from test/long_sessions.stet. Memory doesn't grow with the number of edits, but a module that has been withdrawn takes more from then on. After all of its files have been reported, the monorepo takes about 460 MB, and stays there.
+
+| Edit | Time to report it and ask again |
+|-|-:|
+| A lone file of 20 names | 4 µs |
+| One of an index's 100 files, in a project of 300,000 | 65 µs |
+| One of 100 files under a module with 4,000 names | 0.23 ms |
+| A file that 44,000 of the monorepo's modules depend on | 0.65 s |
+| All of the monorepo's files | 1.5 s |
 
 bench/main.stet settles odder projects, each with 100,000 modules in one folder and a million names.
 
 | Project | Instant loads, 1 thread | 20 µs loads, 1 thread | 20 µs loads, 4 threads |
 |-|-:|-:|-:|
-| 1,000 packages, each a barrel with a small cycle | 0.13 s | 2.2 s | 0.62 s |
-| One barrel | 0.20 s | 2.1 s | 0.70 s |
-| One tangled cycle | 0.67 s | 2.6 s | 1.5 s |
-| One ring | 0.32 s | 2.2 s | 1.9 s |
+| 1,000 packages, each a barrel with a small cycle | 0.16 s | 2.2 s | 0.72 s |
+| One barrel | 0.19 s | 2.2 s | 0.9 s |
+| One tangled cycle | 0.67 s | 2.8 s | 2.3 s |
+| One ring | 0.32 s | 2.4 s | 2.2 s |
 
 bench/overlaps.stet has large sets meet by `export *`, on one thread with instant loads. These are the costliest layouts that are known. Time and memory grow with the total size of the sets that settle, since each such module's set is merged and stored, even if nobody reads it, at about 80 ns and 5 bytes a name. Modules that take exactly the same large sets share one union of them, unless they're on a cycle. A name that's re-exported by name within a cycle also takes about 24 bytes for each member that takes it by `export *` from outside, while the cycle is solved.
 
@@ -104,38 +124,46 @@ The proofs are each about one part: one job, one stack, the board or one shard. 
 
 | Rule | Proved | Only tested |
 |-|-|-|
-| 1. The smallest sets | A module keeps the statements that its loader recorded. Solving a job ends, and gives each member exactly the names that some chain of statements leads to, given its settled inputs. That covers the packed strings, the sort, merged runs and the iteration. A shard stores those names, and its `has` reads them back. | That a worker gives a job the right inputs and stores its answers, and what's assumed below. A short module with no dependencies, which is stored without being solved. `Exports.count()` and `names()`, though a large set's own size and sorted list are proved. |
-| 2. No early answer, and none changes | No job is solved while one of its needs is unvisited or put aside, which is checked on every solve. Publishing a cycle's record doesn't reveal it. Once a shard has revealed an answer, it keeps giving the same one. | That all of a cycle's records are staged before the first is revealed, and that readers ask the cycle's first module. |
+| 1. The smallest sets | A module's source has the statements that its loader recorded. Solving a job ends, and gives each member exactly the names that some chain of statements leads to, given its settled inputs. That covers the packed strings, the sort, merged runs and the iteration. A shard stores those names, and its `has` reads them back. | That a worker gives a job the right inputs and stores its answers, and what's assumed below. That statements are kept, packed and unpacked unchanged for solving again. A short module with no dependencies, which is stored without being solved. `Exports.count()` and `names()`, though a large set's own size and sorted list are proved. |
+| 2. No early answer, and none changes | No job is solved while one of its needs is unvisited or put aside, which is checked on every solve. Publishing a cycle's answer doesn't reveal it. Once a shard has revealed an answer, it keeps giving the same one until a report withdraws it. Even then, the names on its pages stay as they were, and a set can't be edited at all. | That all of a cycle's answers are staged before the first is revealed, and that readers ask the cycle's first module. |
 | 3. Only real cycles are merged | Closing a cycle merges the jobs from the needed module up, and no others. Taking over a stack's jobs loses and repeats no module, and leaves its lower jobs. The board only accepts a share with the number of its heir's current handover, and then adds it to the heir's. | That those jobs really depend on each other, that handovers have different numbers, and that the heir collects each share. |
-| 4. Every request ends | Workers never sleep in a circle. Each sleeper is listed with a worker that's still there, and ending that worker's waits marks it as awake, unless it's then put in a queue. One that's awake is never told to sleep on. A shard keeps its note that a module is awaited until that's revealed. | That owners announce what has settled, that each worker in a queue wakes the next, that the wake arrives, and that a woken worker gets further. |
-| 5. Nothing is loaded twice | A shard has each path once, never forgets that it was loaded, never asks for it again, records each claim, and doesn't give one away unless it's released or said to be abandoned. | That a path always goes to the same shard, that workers report each load, and that nothing is solved twice. |
+| 4. Every request ends | Workers never sleep in a circle. Each sleeper is listed with a worker that's still there, and ending that worker's waits marks it as awake, unless it's then put in a queue. One that's awake is never told to sleep on. A shard keeps its note that a module is awaited until that's revealed. | That owners announce what has settled, that each worker in a queue wakes the next, that the wake arrives, and that a woken worker gets further. That a report lets the workers that it paused go on, and doesn't hold up others. |
+| 5. Nothing is loaded twice unless it's reported | A shard has each path once, and only forgets that it was loaded, or asks for it again, once it's told to unload that path. It records each claim, and doesn't give one away unless it's released, withdrawn or said to be abandoned. | That a path always goes to the same shard, that workers record each load, that only reported files are unloaded, and that nothing else is solved twice. |
 | 6. A request only loads and waits for what it needs | A lead that's taken from a worker is never from below the position that's asked for. A giver is left with no wait, and no offer from its share's position up. A worker is only queued behind one that's noted as wanting the same path. | That the right path is noted, and the rest. |
 | 7. Failures, panics and cancels | Nobody is left asleep for a worker that has left the board. Forming queues picks only one waiter for each path to be woken, besides any in a handover, and queues all the others. | That a worker always leaves, that leaving forms the queues and wakes those picked, and the rest. |
+| 8. No mixture, and no stale load | Unloading a file leaves its shard with nothing of it, and makes the handle of a load that's under way stale. A call with a stale handle changes nothing. A shard's holds are exactly those that were added and not released. | That a report holds, withdraws and unloads in an order that allows no mixture, and that workers start over. |
+| 9. A report withdraws just the dependents | A shard's links are exactly those that were added and not removed, and it returns all of those for a hash. Withdrawing or unloading a module leaves every other module's answer. | That each module is linked, that a report follows the links, and the list that it returns. |
+| 10 and 11. What a report does and costs | Nothing. | All of it. |
 
 The proof of rule 1 assumes three things, which core/meaning.stet states: that ids tell sets and modules apart, that a shared union of large sets is the one for that module, and that std's search for strongly connected components ends and is right.
 
 **Panics.** A panic in a method that edits under a lock would end the process. Those methods are proved to panic only through the four functions in core/broken.stet. Three are checks that a worker has kept to the protocol, which is only tested, and the fourth is a limit of about four billion modules or pages in a shard. Elsewhere, indexes and sums that the compiler can't show to be safe are checked at run time, and one that failed would be an ordinary panic in the caller.
 
-`stet add` counts guards and loops without using the claims, so it still reports about 160 guards and 6 loops. Each of those loops is proved to end. `stet prove deps` proves the package again in your project, in about two minutes, and your own first `stet prove` spends about a minute on it.
+`stet add` counts guards and loops without using the claims, so it still reports about 170 guards and 9 loops. Six of those loops are proved to end, and the three that came with reports are only tested. `stet prove deps` proves the package again in your project, in about two minutes, and your own first `stet prove` spends about a minute on it.
 
 **Tests.**
 - Random projects are compared with a plain model, from one caller, from tasks, and from simulated threads in many orders.
-- Workers are run through every order of two threads' steps on every graph of three modules, and through random orders of five threads on nine, across several shards. Each step is judged against the plain graph. Threads give up or fail partway, even between two of a cycle's records, and other tests have up to twelve whose loads often fail. One asks after each step for every lead that a newcomer could be given.
+- Workers are run through every order of two threads' steps on every graph of three modules, and through random orders of five threads on nine, across several shards. Each step is judged against the plain graph. Threads give up or fail partway, even between two of a cycle's answers, and other tests have up to twelve whose loads often fail. One asks after each step for every lead that a newcomer could be given.
 - On the board alone, workers meet in cycle after cycle and bring their shares late, and each heir has to get just those of its own cycle.
 - Failures, panics and cancels have tests with several callers at once, and two limit the work that a failing request does. With 300 callers on random projects, another limits how often each is woken. Others check the turns that a caller offers, and that it starts no load or solve after a cancel.
+- Random edits are compared with the plain model: what each report lists, what's loaded afterward, and every module's names and cycle. Two editors race with several callers, in simulated orders and on real threads, and each answer, load and failure has to fit a state that the files were in during its request. Reports aren't part of the runs through every order.
+- test/reports_on_threads.stet also edits two files under a ring that three threads keep asking for, and has a request end beside endless reports of other files. test/long_sessions.stet limits the time and memory of up to 500,000 edits. The cold build's time and memory were compared by hand.
 - On real threads, test/rules_on_threads.stet checks each module's names and cycle, that no answer shows early and that nothing is loaded twice, while requests fail, panic and are canceled.
-- test/monorepos.stet compares small monorepos with a plain model on real threads, and checks the full benchmark by a checksum. test/real_threads.stet checks how many names each module has in the odder projects, and test/overlaps.stet limits the memory of the large sets.
+- test/monorepos.stet compares small monorepos with a plain model on real threads, before and after a report, and checks the full benchmark by a checksum. test/real_threads.stet checks how many names each module has in the odder projects, and test/overlaps.stet limits the memory of the large sets.
 - Speed is only tested. test/isolated_callers.stet limits the CPU time of callers inside `tasks.isolated`, test/many_callers.stet that of up to 80,000 tasks in one line, test/missing_file.stet that of 20,000 who need a missing file, and test/crowds.stet that of the benchmark's crowds, at half their size.
 - test/as_a_package.sh builds the example above in a project of its own, with only `may use tasks`, and test/copied_evaluator.sh checks that a copy is refused there.
 
 ## The code
-reexports.stet has the calls, module.stet what a loader records, worker.stet the steps of one call, and state.stet all that's under the locks. The rest is in core/, and its lemmas are in core/proofs/. `stet doc FILE --code` prints a file without its proofs.
+reexports.stet has the calls, module.stet what a loader records, worker.stet the steps of one request, report.stet the phases of one report, and state.stet all that's under the locks. The rest is in core/, and its lemmas are in core/proofs/. `stet doc FILE --code` prints a file without its proofs.
 
 | Files | What they have |
 |-|-|
 | path_key, module_table, records | Which shard has a module, and that shard's claims and answers |
 | stack, board | One worker's jobs, and the waits, queues and handovers between workers |
-| source, solver, iteration, spread | A module's statements, and solving a job |
+| links, holds | Which modules depend on which, and those that reports are working on |
+| source, packed_source | A module's statements, as they're loaded and as they're kept |
+| solver, iteration, spread | Solving a job |
 | meaning | What a job's answers have to be |
 | sorted_set, union, name_sort, packing | Sets of names, and the text that they share |
+| unions | The unions of large sets that modules share |
 | broken | The only panics that can come while editing under a lock |
