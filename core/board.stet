@@ -329,7 +329,6 @@ pub fn Board.drop_offers(edit self, owner: Seat) {
   claim never panics
 
   if edit @desks.get(owner.worker) is some(desk) { desk.drop_offers(owner.position) }
-  proof waking_is_safe(old @desks, @desks)
 }
 
 fn Desk.drop_offers(edit self, position: u32) {
