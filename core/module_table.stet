@@ -676,7 +676,9 @@ pub fn ModuleTable.withdraw(edit self, module: Handle, take source: Frozen<Sourc
   claim if (old @entries).get(module.entry) is some(entry)
       and entry.is_used
       and entry.serial == module.serial {
-    @entries[module.entry].is_clear() and identical(@entries[module.entry].source, source)
+    @entries[module.entry].is_clear()
+      and identical(@entries[module.entry].source, source)
+      and @has_loaded(entry.hash, entry.path)
   } else {
     identical(self, old self)
   }
@@ -707,6 +709,10 @@ pub fn ModuleTable.unload(edit self, key: Key, path: Str) -> Withdrawn {
   // No other module loses anything.
   claim every slot in old @slots {
     (old self).is_for(slot, key.hash, path) or @keeps(old self, slot)
+  }
+
+  claim every number, entry in old @entries {
+    not entry.is_used or entry.is_for(key, path) or identical(@entries[number], entry)
   }
 
   claim never panics except [too_many]
