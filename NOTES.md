@@ -4,17 +4,22 @@
 None.
 
 ## Rules that must always hold
+A save is a call of `report_saves`. It compares first, and then makes one report of the files that changed. In rules 1 and 8, a file that has been saved counts as reported even if it hadn't changed.
+
 1. A module exports exactly the names that its declarations and re-exports force it to, whichever threads took part. Once every edit is reported, each new request gets the names and the cycle that a new evaluator would give.
 2. Nobody gets an answer for a module on a cycle until the whole cycle has settled. An answer that has been handed out never changes, however many reports follow.
 3. Modules are solved together only if each of them depends on all the others.
 4. Every request ends, however many wait beside it, and whichever of those fail, panic or are canceled. Threads that wait for each other never hang, and nobody sleeps through an answer. A request ends once its own modules stop changing, however often others are reported.
-5. A module that has loaded is loaded again only if it was reported. It's solved again only if it, or something that it depends on, was.
+5. A module that has loaded is loaded again only by a save that lists it, or after it was reported. It's solved again only if it, or something that it depends on, was reported.
 6. A request never loads, waits for or fails because of a module that it doesn't depend on. If it overlaps a report, that means either before or after the report.
 7. A request that fails, panics or is canceled leaves no wrong answer behind, and nobody waiting for it.
 8. No answer mixes what was so before a report with what's so after it. Nothing from a load that began before its file was reported reaches a request that starts after the report has returned.
 9. A report withdraws the answers of its modules and of all that depend on them, and no others. Each withdrawn answer is listed by just one report.
 10. A report loads nothing, never waits for a loader, can't fail, and takes full effect even if its caller is canceled.
 11. A report, and the requests that follow it, take time in proportion to the modules withdrawn, their statements and their sets. Memory doesn't grow with the number of edits.
+12. A save that leaves a file's statements as they were withdraws nothing. Their order and repeats don't count.
+13. A save that changes them withdraws just what `report_changes` would. The new statements are kept, so the next request doesn't load that file.
+14. A save loads each listed file whose statements the evaluator has, once, and no other. It can't fail. A file counts as changed if its load fails, or if the caller is canceled before it has been compared.
 
 ## Other rules
 - JavaScript's two kinds of re-export are the only ones: `export * from` and `export { name as alias } from`.
@@ -32,3 +37,5 @@ None.
 - If a limit on time or memory stops a report, the first request that it's holding up makes it again. What that withdraws isn't listed to anybody.
 - A canceled caller still gets an answer that has already settled.
 - Any text is a valid name or path, even an empty one.
+- A save doesn't load a file that a request is still loading. That load may be from before the edit, so it's thrown away as after a report, even if the file hasn't changed.
+- If saves of one file overlap, the load that began last counts. A save's load is also thrown away if the file is reported after it began.
