@@ -1,8 +1,8 @@
 // What one module says about its exports.
 
 import ./packing {
-  add_string, after_string, after_strings, find_string, hash_of, holds_string, is_among, string_at,
-  string_in, string_stays, strings_stay,
+  add_string, after_string, after_strings, find_string, hash_of, holds_string, is_among,
+  next_string, string_at, string_in, string_stays, strings_stay,
 }
 import ./path_key { Key, key_of }
 
@@ -129,6 +129,39 @@ pub fn Source.depends_on(self, path: Str) -> Bool {
 
 pub fn Source.depends_on_hash(self, hash: u32) -> Bool {
   @dependencies.any(dependency => dependency.key.hash == hash)
+}
+
+// Returns whether two sources have the same statements, whatever their order and repeats.
+pub fn Source.says_same_as(self, other: Source) -> Bool {
+  @has_default == other.has_default
+    and @declared.as_set() == other.declared.as_set()
+    and @star_set() == other.star_set()
+    and @forward_set() == other.forward_set()
+}
+
+fn NameList.as_set(self) -> Set<Str> {
+  var names = Set<Str>(), at = 0
+  for _ in 0..@count { names.add(next_string(@text, edit at)) }
+  names
+}
+
+fn Source.star_set(self) -> Set<Str> {
+  var paths = Set<Str>()
+  for dependency in @dependencies {
+    if dependency.is_star { paths.add(@string(dependency.path)) }
+  }
+
+  paths
+}
+
+// Each has a path, a name and an alias.
+fn Source.forward_set(self) -> Set<(Str, Str, Str)> {
+  var forwards = Set<(Str, Str, Str)>()
+  for forward in @forwards {
+    forwards.add((@path_of(forward.dependency), @string(forward.name), @string(forward.alias)))
+  }
+
+  forwards
 }
 
 // Whether there are dependencies that other workers could help with.
