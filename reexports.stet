@@ -7,7 +7,7 @@
 
 pub module
 
-part report, state, worker
+part report, save, state, worker
 
 import tasks { Notify }
 import ./core/board { Advice, Board, Errand, Waking }
@@ -188,6 +188,19 @@ pub fn report_changes(paths: [Text]) -> List<Text> uses Evaluator, tasks {
   // A file with no dependencies can settle again while it's held, and so be withdrawn twice.
   withdrawn.dedup()
   withdrawn
+}
+
+// Like `report_changes`, but it first loads each of these files whose statements the evaluator has,
+// once, and leaves out those whose statements are the same. Their order and repeats don't count.
+// `load` is as in `exports_of`.
+//
+// This can't fail. A file counts as changed if its load fails, or if the caller is canceled before
+// it has been compared. If `load` panics, report the files again.
+pub fn report_saves<E>(paths: [Text], load: fn(Str, edit Module) fails E) -> List<Text>
+    uses Evaluator, tasks {
+  var save = Save {}
+  for path in Set.of(paths) { save.compare(path, load) }
+  report_changes(save.changed)
 }
 
 // Returns what a module exports if that has settled, without loading anything or waiting.

@@ -92,12 +92,7 @@ fn Report.hold(edit self, path: Str) -> Loaded? {
   @shards.add(key.shard)
   Evaluator.hold(key.shard, @id, path)
   (module, statements) = try Evaluator.statements_of(key.shard, key, path)
-  source = match take statements {
-    :whole(source) => source
-    :packed(packed) => Frozen.of(packed.unpack(path))
-  }
-
-  Loaded { path, module, source }
+  Loaded { path, module, source: statements.unpack(path) }
 }
 
 // A cycle has settled if its first module has been revealed. So whichever report withdraws that

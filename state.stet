@@ -91,6 +91,8 @@ port Evaluator {
   withdraw(shard: Int, module: Handle, take source: Frozen<Source>) -> Withdrawn
   unload(shard: Int, key: Key, path: Str) -> Withdrawn
 
+  kept(shard: Int, key: Key, path: Str) -> Kept?
+
   // If two workers have merged the same sets, `keep_merged` returns the first one's union to both.
   // An outdated worker gets none, since the report that would release its use may be over.
   find_merged(shard: Int, user: User, ids: [Int]) -> NameSet?
@@ -293,6 +295,12 @@ pub Shard is Evaluator {
     claim never panics except [too_many]
 
     @modules.unload(key, path)
+  }
+
+  fn kept(self, _shard: Int, key: Key, path: Str) -> Kept? {
+    if @modules.statements_of(key, path) is some((_, statements)) { return :statements(statements) }
+    exported = try @modules.find(key, path)
+    :answer(exported.has_default(), @modules.names(exported))
   }
 
   fn find_merged(edit self, _shard: Int, user: User, ids: [Int]) -> NameSet? {

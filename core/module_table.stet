@@ -284,6 +284,13 @@ pub fn ModuleTable.has(self, exported: Exported, name: Str) -> Bool {
 // A settled module's names other than `default`, in a form that can be read with no lock.
 pub type Names = list(List<Text>) | set(NameSet)
 
+pub fn Names.into_list(take self) -> List<Text> {
+  match take self {
+    :list(list) => list
+    :set(set) => set.list()
+  }
+}
+
 pub fn ModuleTable.names(self, exported: Exported) -> Names {
   match exported {
     :list(found) => :list(@records.names(found))
@@ -657,6 +664,13 @@ pub fn ModuleTable.reveal_answer(edit self, module: Handle) -> Bool? {
 pub fn ModuleTable.path_of(self, place: Place) -> Text { @entries[place.entry].path }
 
 pub type Statements = whole(Frozen<Source>) | packed(PackedSource)
+
+pub fn Statements.unpack(self, path: Str) -> Frozen<Source> {
+  match self {
+    :whole(source) => source
+    :packed(packed) => Frozen.of(packed.unpack(path))
+  }
+}
 
 // Returns a module's statements, if it has been loaded and they've been kept.
 pub fn ModuleTable.statements_of(self, key: Key, path: Str) -> (Handle, Statements)? {

@@ -35,4 +35,6 @@ pub fn load(path: Str, edit module: Module) fails Missing {
   Project.of([(path, statements)]).load(path, edit module)
 }
 
+pub fn saving(paths: [Text]) -> List<Text> { reexports.report_saves(paths, load) }
+
 pub fn names_of(path: Str) -> List<Text> { reexports.exports_of(path, load).names() }

@@ -1,0 +1,101 @@
+// What one caller sees when it has the evaluator compare the files that were saved.
+
+import reexports { report_saves, settled_cycle_of, settled_exports_of }
+import sim
+import tasks
+import ../test/support/files { Files, Folder, load, names_of, save_all, saving }
+import ../test/support/projects { Missing, Statement }
+
+with reexports.Evaluator = reexports.new(), Files = Folder.new()
+
+fn settle_index() {
+  save_all([
+    ("index", [:star("a"), :star("b")]),
+    ("a", [:declare("x"), :declare("y")]),
+    ("b", [:declare("z")]),
+  ])
+
+  expect names_of("index") == ["x", "y", "z"] and Files.take_loads().size == 3
+}
+
+fn is_settled(path: Str) -> Bool { settled_exports_of(path) is not none }
+
+test "a save that only reorders and repeats statements withdraws nothing" {
+  settle_index()
+  Files.save("a", [:declare("y"), :declare("x"), :declare("x")])
+  Files.save("index", [:star("b"), :star("a")])
+  expect saving(["a", "unknown", "index", "a"]) == [] and Files.take_loads() == ["a", "index"]
+  expect saving([]) == [] and ["a", "b", "index"].all(path => is_settled(path))
+  expect names_of("index") == ["x", "y", "z"] and Files.take_loads() == []
+}
+
+test "a module is compared by its statements, whether its answer is a list or a set, old or new" {
+  (size, has_default, is_alone) = (each(0, 1, 32, 33, 3000), each(false, true), each(false, true))
+  var statements = List.filled_by(size, n => Statement.declare("n{n}"))
+  if has_default { statements.push(:declare("default")) }
+  if not is_alone { statements.push(:forward("empty", "absent", "absent")) }
+  Files.save("empty", [])
+  for extra in [Statement.declare("more"), :star("empty"), :forward("empty", "absent", "other")] {
+    Files.save("a", statements)
+    _ = saving(["a"])
+    _ = names_of("a")
+    Files.save("a", statements.reversed() + statements)
+    expect saving(["a"]) == [] and is_settled("a")
+    Files.save("a", statements + [extra])
+    expect saving(["a"]) == ["a"]
+  }
+}
+
+test "a file whose load fails counts as changed, even if it had recorded the same statements" {
+  save_all([("app", [:star("util")]), ("util", [:declare("u")])])
+  expect names_of("app") == ["u"]
+  expect report_saves(["util"], (path, edit module) => {
+    load(path, edit module)
+    fail Missing { path }
+  }) == ["app", "util"]
+
+  Files.delete("util")
+  expect names_of("app") fails Missing { path: "util" }
+  Files.save("util", [:declare("v")])
+  _ = Files.take_loads()
+  expect saving(["util"]) == [] and Files.take_loads() == []
+  expect names_of("app") == ["v"] and Files.take_loads() == ["util"]
+}
+
+test "a caller that has been canceled loads nothing, and reports what it saves" {
+  settle_index()
+  tasks.limit_waits(1s, () => {
+    _ = tasks.sleep(1m)
+    expect tasks.is_canceled() and saving(["a"]) == ["a", "index"] and Files.take_loads() == []
+  })
+
+  expect names_of("index") == ["x", "y", "z"] and Files.take_loads() == ["a"]
+}
+
+test "a cancel during a load counts for that file and the rest, but not for those before" {
+  sim.set_max_delay(0ms)
+  paths: List<Text> = ["a", "b", "c"]
+  for path in paths { Files.save(path, [:declare("x")]) }
+  reexports.settle(paths, load)
+  _ = Files.take_loads()
+  expect tasks.limit_waits(1500ms, () => report_saves(paths, (path, edit module) => {
+    load(path, edit module)
+    _ = tasks.sleep(1s)
+  })) == ["b", "c"]
+
+  expect Files.take_loads() == ["a", "b"]
+  expect paths.all(path => names_of(path) == ["x"]) and Files.take_loads() == ["b", "c"]
+}
+
+test "a panic in the loader passes on, and the files can be reported again" {
+  sim.allow_panics(1)
+  settle_index()
+  Files.save("a", [:declare("w")])
+  expect tasks.isolated(() => report_saves(["a", "b"], (path, edit module) => {
+    if path == "b" { panic("this load is meant to panic") }
+    load(path, edit module)
+  })) fails tasks.StopReport { .. }
+
+  again = if each(false, true) { saving(["a", "b"]) } else { reexports.report_changes(["a"]) }
+  expect again == ["a", "index"] and names_of("index") == ["w", "z"]
+}
