@@ -15,8 +15,8 @@ import ./core/broken { not_entered, not_staged, too_many, unknown_page }
 import ./core/holds { Holds }
 import ./core/links { Links }
 import ./core/module_table {
-  Claim, Exported, Handle, ModuleTable, Names, Place, Published, Seat, Solved, Statements, Visit,
-  Withdrawn, WorkerId,
+  Claim, Exported, Handle, LoadState, ModuleTable, Names, Place, Published, Seat, Solved,
+  Statements, Visit, Withdrawn, WorkerId,
 }
 import ./core/packed_source { PackedSource, pack }
 import ./core/packing { add_string, next_string, string_at }
@@ -198,9 +198,14 @@ pub fn report_changes(paths: [Text]) -> List<Text> uses Evaluator, tasks {
 // it has been compared. If `load` panics, report the files again.
 pub fn report_saves<E>(paths: [Text], load: fn(Str, edit Module) fails E) -> List<Text>
     uses Evaluator, tasks {
-  var save = Save {}
-  for path in Set.of(paths) { save.compare(path, load) }
-  report_changes(save.changed)
+  var save = Save {}, unread = Set.of(paths).keys()
+
+  // A request that's loading one of the files may finish while this loads another.
+  loop {
+    count = unread.size
+    unread.retain(path => not save.look_at(path, load))
+    if unread.size == count and save.report(unread) is some(withdrawn) { return withdrawn }
+  }
 }
 
 // Returns what a module exports if that has settled, without loading anything or waiting.

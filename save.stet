@@ -5,13 +5,19 @@ part of reexports
 
 type Save { changed: List<Text> = [], loaded: Module = Module.new(), steps_since_yield: Int = 0 }
 
-fn Save.compare<E>(edit self, path: Str, load: fn(Str, edit Module) fails E) {
+// Returns false if a request is loading the file, so that there's nothing to compare it with yet.
+fn Save.look_at<E>(edit self, path: Str, load: fn(Str, edit Module) fails E) -> Bool {
   key = key_of(path)
-  if Evaluator.kept(key.shard, key, path) is none or not @load(path, load) {
-    return @changed.push(path)
-  }
+  state = Evaluator.load_state(key.shard, key, path)
+  if state is :loaded { @compare(key, path, load) }
+  state is not :loading(_)
+}
 
-  kept = Evaluator.kept(key.shard, key, path) else return @changed.push(path)
+fn Save.compare<E>(edit self, key: Key, path: Str, load: fn(Str, edit Module) fails E) {
+  if not @load(path, load) { return @changed.push(path) }
+
+  // If the statements have gone, a report has dealt with the file since this save began.
+  kept = Evaluator.kept(key.shard, key, path) else return
   if not source_of(kept, path).says_same_as(@loaded.source) { @changed.push(path) }
 }
 
@@ -23,6 +29,38 @@ fn Save.load<E>(edit self, path: Str, load: fn(Str, edit Module) fails E) -> Boo
 
   // A cancel cuts the loader's waits short, so it may have recorded only part of the module.
   not tasks.is_canceled()
+}
+
+// Reports the changed files, and those that requests are loading, since they may have read the old
+// text. Returns none instead if one of those loads has finished, and so has to be compared.
+//
+// Each of those modules is seized first. It then can't settle before the report, and nor can any
+// that depends on it, so no answer is withdrawn for its sake.
+fn Save.report(self, loading: [Text]) -> List<Text>? {
+  presence = Presence { id: Notify.new() }
+  Evaluator.enter(board_shard, presence.id)
+  claim = Claim { seat: Seat { worker: presence.id, position: 0 }, serial: seizing_serial }
+  var paths = copy @changed
+  for path in loading {
+    key = key_of(path)
+    match Evaluator.seize(key.shard, key, path, claim) {
+      :unloaded => {}
+      :loading(owner) => {
+        Evaluator.outdate(board_shard, [owner], [])
+        paths.push(path)
+      }
+      :loaded => return none
+    }
+  }
+
+  report_changes(paths)
+}
+
+// A worker's claims count up from zero.
+const seizing_serial = -1
+
+fn unless_seized(state: LoadState) -> LoadState {
+  if state is :loading(owner) and owner.serial == seizing_serial { :unloaded } else { state }
 }
 
 // A settled module with no dependencies keeps only its answer, which is just what it declares. The

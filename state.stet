@@ -91,6 +91,10 @@ port Evaluator {
   withdraw(shard: Int, module: Handle, take source: Frozen<Source>) -> Withdrawn
   unload(shard: Int, key: Key, path: Str) -> Withdrawn
 
+  // These two count a module that a save has seized as unloaded. `seize` throws away a load that's
+  // under way, if there is one, and gives the module a save's claim. It returns what it found.
+  load_state(shard: Int, key: Key, path: Str) -> LoadState
+  seize(shard: Int, key: Key, path: Str, claim: Claim) -> LoadState
   kept(shard: Int, key: Key, path: Str) -> Kept?
 
   // If two workers have merged the same sets, `keep_merged` returns the first one's union to both.
@@ -295,6 +299,22 @@ pub Shard is Evaluator {
     claim never panics except [too_many]
 
     @modules.unload(key, path)
+  }
+
+  fn load_state(self, _shard: Int, key: Key, path: Str) -> LoadState {
+    unless_seized(@modules.load_state(key, path))
+  }
+
+  fn seize(edit self, _shard: Int, key: Key, path: Str, claim: Claim) -> LoadState {
+    claim never panics except [too_many]
+
+    state = unless_seized(@modules.load_state(key, path))
+    if state is :loading(_) {
+      _ = @modules.unload(key, path)
+      _ = @modules.visit(key, path, claim, none)
+    }
+
+    state
   }
 
   fn kept(self, _shard: Int, key: Key, path: Str) -> Kept? {

@@ -663,6 +663,18 @@ pub fn ModuleTable.reveal_answer(edit self, module: Handle) -> Bool? {
 
 pub fn ModuleTable.path_of(self, place: Place) -> Text { @entries[place.entry].path }
 
+// A module is `loading` while somebody has a claim on it, even one that has been abandoned.
+pub type LoadState = unloaded | loading(Claim) | loaded
+
+pub fn ModuleTable.load_state(self, key: Key, path: Str) -> LoadState {
+  slot = @slot_of(key, path)
+  if slot.is_vacant() { return :unloaded }
+  if slot.is_leaf() { return :loaded }
+  entry = @entries[slot.spot.offset]
+  if entry.is_settled or entry.source is not none { return :loaded }
+  if entry.owner is some(owner) { :loading(owner) } else { :unloaded }
+}
+
 pub type Statements = whole(Frozen<Source>) | packed(PackedSource)
 
 pub fn Statements.unpack(self, path: Str) -> Frozen<Source> {

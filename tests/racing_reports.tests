@@ -4,7 +4,7 @@ import cores
 import random
 import reexports { exports_of, report_changes, settled_cycle_of, settled_exports_of }
 import sim
-import ../test/support/files { Files, Folder, load, names_of, save_all }
+import ../test/support/files { Files, Folder, load, names_of, save_all, saving }
 import ../test/support/editing { Edits, Journal, Script, ask_during_edits, make_edits }
 
 with reexports.Evaluator = reexports.new(), Files = Folder.new(), Edits = Journal {}
@@ -107,4 +107,25 @@ test "a cycle that settles during a report is listed whole, or was never seen" {
     expect ring.all(path => (settled_exports_of(path) is not none) == is_settled)
     expect lists[2] == [] or lists[1] == ring or is_settled
   })
+}
+
+test "saves that change nothing withdraw nothing, however far a first request has got" {
+  save_all([
+    ("top", [:star("a/a"), :star("q/q")]),
+    ("a/a", [:star("top"), :star("p/p")]),
+    ("p/p", [:declare("p")]),
+    ("q/q", [:declare("q")]),
+  ])
+
+  head_start = each(0, 5, 10, 20, 30)
+  simulate(only: [], () => cores.each(4, thread => {
+    if thread < 2 {
+      expect names_of("top") == ["p", "q"]
+    } else {
+      for _ in 0..head_start { _ = reexports.handover_count() }
+      for _ in 0..2 { expect saving(["p/p", "q/q", "a/a", "top"]) == [] }
+    }
+  }))
+
+  expect settled_cycle_of("top") == ["a/a", "top"]
 }

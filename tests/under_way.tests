@@ -1,9 +1,9 @@
-// What happens to requests that are under way when a report comes.
+// What happens to requests that are under way when a report or a save comes.
 
-import reexports { Canceled, exports_of, report_changes, settled_exports_of }
+import reexports { Canceled, exports_of, report_changes, report_saves, settled_exports_of }
 import sim
 import tasks
-import ../test/support/files { Files, Folder, load, names_of, save_all }
+import ../test/support/files { Files, Folder, load, names_of, save_all, saving }
 
 with reexports.Evaluator = reexports.new(), Files = Folder.new()
 
@@ -179,4 +179,60 @@ test "a helper isn't led to what has been withdrawn from its owner's earlier goa
       expect names_of("slow") == []
     }),
   )
+}
+
+test "a save doesn't load a file that's being loaded, and nobody gets or waits for that load" {
+  wanted = each("slow", "app")
+  save_all([("app", [:star("slow")]), ("slow", [:declare("old")])])
+  (first, waiter, later) = tasks.all(
+    () => slow_names_of(wanted),
+    () => after_a_second(() => names_of(wanted)),
+    () => after_a_second(() => {
+      _ = tasks.sleep(500ms)
+      Files.save("slow", [:declare("new")])
+      _ = Files.take_loads()
+      expect saving(["slow"]) == [] and Files.take_loads() == []
+      names_of(wanted)
+    }),
+  )
+
+  expect first == ["new"] and waiter == (["new"], 500ms) and later == (["new"], 500ms)
+  expect Files.take_loads() == ["slow"]
+}
+
+// Each of its loads reads the file at once, and then takes 10 s.
+fn slow_saving(paths: [Text]) -> List<Text> {
+  report_saves(paths, (path, edit module) => {
+    load(path, edit module)
+    _ = tasks.sleep(10s)
+  })
+}
+
+test "a load that ends during a save is compared, and changes along with the other files" {
+  save_all([("app", [:star("p"), :star("slow")]), ("p", [:declare("p0")])])
+  Files.save("slow", [:declare("s0")])
+  is_edited = each(false, true)
+  (first, (withdrawn, time)) = tasks.all(
+    () => slow_names_of("app"),
+    () => after_a_second(() => {
+      if is_edited {
+        save_all([("p", [:declare("p1")]), ("slow", [:declare("s1")])])
+      }
+
+      slow_saving(["slow", "p"])
+    }),
+  )
+
+  expect first == ["p0", "s0"] and time == 20s
+  expect withdrawn == if is_edited { ["app", "p", "slow"] } else { [] }
+  expect names_of("app") == if is_edited { ["p1", "s1"] } else { first }
+}
+
+test "no request waits for a save's loader, and a file that's first loaded meanwhile is left alone" {
+  save_all([("app", [:star("a"), :star("b")]), ("a", [:declare("x")]), ("b", [])])
+  _ = names_of("a")
+  (withdrawn, asked) =
+    tasks.all(() => slow_saving(["b", "a"]), () => after_a_second(() => names_of("app")))
+
+  expect withdrawn == [] and asked == (["x"], 0s) and Files.take_loads() == ["a", "a", "app", "b"]
 }
