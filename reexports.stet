@@ -12,6 +12,7 @@ part report, save, state, worker
 import tasks { Notify }
 import ./core/board { Advice, Board, Errand, Waking }
 import ./core/broken { not_entered, not_staged, too_many, unknown_page }
+import ./core/freshness { Freshness, Time }
 import ./core/holds { Holds }
 import ./core/links { Links }
 import ./core/module_table {
@@ -180,19 +181,12 @@ inline fn may_go_on(edit steps_since_yield: Int) -> Bool {
 //
 // This loads nothing and never waits, so a loader may call it, and a cancel makes no difference.
 pub fn report_changes(paths: [Text]) -> List<Text> uses Evaluator, tasks {
-  unfinished = Unfinished { id: Notify.new(), paths }
-  var withdrawn = apply_report(unfinished.id, paths)
-  unfinished.cancel_cleanup()
-  withdrawn.sort()
-
-  // A file with no dependencies can settle again while it's held, and so be withdrawn twice.
-  withdrawn.dedup()
-  withdrawn
+  make_report(paths, Map())
 }
 
 // Like `report_changes`, but it first loads each of these files whose statements the evaluator has,
 // once, and leaves out those whose statements are the same. Their order and repeats don't count.
-// `load` is as in `exports_of`.
+// The others' new statements are kept, so requests needn't load them. `load` is as in `exports_of`.
 //
 // This can't fail. A file counts as changed if its load fails, or if the caller is canceled before
 // it has been compared. If `load` panics, report the files again.

@@ -447,7 +447,7 @@ SlowSolves is Evaluator {
   forward link, drop_offers, unlink, dependents_of, hold, holder_of, end_holds, path_of
   forward statements_of, withdraw, unload, outdate, is_outdated
   forward note_stopped, stopped_paths, forget_stopped
-  forward load_state, seize, kept
+  forward load_state, seize, begin_load, kept, vouch, reload
 
   fn publish_set(
     self,
@@ -524,7 +524,7 @@ StoppedReports is Evaluator {
   forward wake_waiters, block, resume, give, handovers, find_merged, keep_merged, drop_offers
   forward dependents_of, holder_of, path_of, statements_of, outdate, is_outdated
   forward note_stopped, stopped_paths, forget_stopped
-  forward load_state, seize, kept
+  forward load_state, seize, begin_load, kept, vouch, reload
 
   fn hold(self, shard: Int, report: ReportId, path: Str) {
     Evaluator.hold(shard, report, path)
@@ -623,11 +623,11 @@ EditedMeanwhile is Evaluator {
   forward wake_waiters, block, resume, give, handovers, find_merged, keep_merged, drop_offers
   forward dependents_of, holder_of, path_of, statements_of, outdate, is_outdated, hold, end_holds
   forward withdraw, unload, note_stopped, stopped_paths, forget_stopped
-  forward load_state, seize, kept
+  forward load_state, seize, begin_load, kept, vouch, reload
 
   fn find(self, shard: Int, key: Key, path: Str) -> (Exported, Notify)? {
     if path == path_of(0) {
-      expect apply_report(Notify.new(), [path_of(0)]) == []
+      expect report_changes([path_of(0)]) == []
       _ = work_until(Project.new([[]]), 0, step => step is :done)
     }
 

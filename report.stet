@@ -37,8 +37,20 @@ fn finish_stopped_report(id: ReportId, paths: [Text]) {
   Evaluator.forget_stopped(board_shard, id)
 }
 
+// A file that has a reading is given those statements, and any other has to be loaded again.
+fn make_report(paths: [Text], readings: Map<Text, Reading>) -> List<Text> {
+  unfinished = Unfinished { id: Notify.new(), paths }
+  var withdrawn = apply_report(unfinished.id, paths, readings)
+  unfinished.cancel_cleanup()
+  withdrawn.sort()
+
+  // A file with no dependencies can settle again while it's held, and so be withdrawn twice.
+  withdrawn.dedup()
+  withdrawn
+}
+
 // Returns the paths whose settled answers were withdrawn.
-fn apply_report(id: ReportId, paths: [Text]) -> List<Text> {
+fn apply_report(id: ReportId, paths: [Text], readings: Map<Text, Reading>) -> List<Text> {
   var report = Report { id }, taken = Taken {}
   changed = Set.of(paths)
   report.hold_all(changed)
@@ -48,7 +60,14 @@ fn apply_report(id: ReportId, paths: [Text]) -> List<Text> {
 
   for path in changed {
     key = key_of(path)
-    taken.add(path, Evaluator.unload(key.shard, key, path))
+    taken.add(
+      path,
+      if readings.get(path) is some(reading) {
+        Evaluator.reload(key.shard, key, path, reading)
+      } else {
+        Evaluator.unload(key.shard, key, path)
+      },
+    )
   }
 
   affected = changed.keys() + report.loaded.map((_, loaded) => loaded.path)

@@ -3,32 +3,51 @@
 
 part of reexports
 
-type Save { changed: List<Text> = [], loaded: Module = Module.new(), steps_since_yield: Int = 0 }
+// The statements that one of a save's loads recorded.
+data Reading { source: Frozen<Source>, began: Time }
+
+type Save {
+  readings: Map<Text, Reading> = Map(),  // Only those that differed from what was kept.
+  unreadable: List<Text> = [],           // These failed to load, or a cancel came first.
+  loaded: Module = Module.new(),
+  steps_since_yield: Int = 0,
+}
 
 // Returns false if a request is loading the file, so that there's nothing to compare it with yet.
 fn Save.look_at<E>(edit self, path: Str, load: fn(Str, edit Module) fails E) -> Bool {
   key = key_of(path)
   state = Evaluator.load_state(key.shard, key, path)
-  if state is :loaded { @compare(key, path, load) }
+  if state is :loaded { @compare(path, load) }
   state is not :loading(_)
 }
 
-fn Save.compare<E>(edit self, key: Key, path: Str, load: fn(Str, edit Module) fails E) {
-  if not @load(path, load) { return @changed.push(path) }
-
-  // If the statements have gone, a report has dealt with the file since this save began.
-  kept = Evaluator.kept(key.shard, key, path) else return
-  if not source_of(kept, path).says_same_as(@loaded.source) { @changed.push(path) }
+fn Save.compare<E>(edit self, path: Str, load: fn(Str, edit Module) fails E) {
+  reading = @read(path, load) else return @unreadable.push(path)
+  if reading.is_news(path) { @readings[path] = reading }
 }
 
-// Returns whether `loaded` now has all of a file's statements.
-fn Save.load<E>(edit self, path: Str, load: fn(Str, edit Module) fails E) -> Bool {
-  if not may_go_on(edit @steps_since_yield) { return false }
+fn Save.read<E>(edit self, path: Str, load: fn(Str, edit Module) fails E) -> Reading? {
+  if not may_go_on(edit @steps_since_yield) { return none }
+  began = Evaluator.begin_load(key_of(path).shard, path)
   @loaded.source.clear()
-  load(path, edit @loaded) catch _ { return false }
+  load(path, edit @loaded) catch _ { return none }
 
   // A cancel cuts the loader's waits short, so it may have recorded only part of the module.
-  not tasks.is_canceled()
+  if tasks.is_canceled() { return none }
+  Reading { source: Frozen.of(copy @loaded.source), began }
+}
+
+// Returns whether this differs from a file's statements, and is more recent than they are. If it's
+// the same, it vouches for them, so that no save that began earlier can replace them afterward.
+fn Reading.is_news(self, path: Str) -> Bool {
+  key = key_of(path)
+  loop {
+    // If the statements have gone, a report has dealt with the file since this save began.
+    (kept, time) = Evaluator.kept(key.shard, key, path) else return false
+    if time > @began { return false }
+    if not source_of(kept, path).says_same_as(@source.value) { return true }
+    if Evaluator.vouch(key.shard, path, @began, seen: time) { return false }
+  }
 }
 
 // Reports the changed files, and those that requests are loading, since they may have read the old
@@ -36,11 +55,13 @@ fn Save.load<E>(edit self, path: Str, load: fn(Str, edit Module) fails E) -> Boo
 //
 // Each of those modules is seized first. It then can't settle before the report, and nor can any
 // that depends on it, so no answer is withdrawn for its sake.
-fn Save.report(self, loading: [Text]) -> List<Text>? {
+fn Save.report(edit self, loading: [Text]) -> List<Text>? {
+  // Another call may have brought a file up to date while this one was loading others.
+  @readings.retain((path, reading) => reading.is_news(path))
   presence = Presence { id: Notify.new() }
   Evaluator.enter(board_shard, presence.id)
   claim = Claim { seat: Seat { worker: presence.id, position: 0 }, serial: seizing_serial }
-  var paths = copy @changed
+  var paths = @readings.keys() + @unreadable
   for path in loading {
     key = key_of(path)
     match Evaluator.seize(key.shard, key, path, claim) {
@@ -53,7 +74,7 @@ fn Save.report(self, loading: [Text]) -> List<Text>? {
     }
   }
 
-  report_changes(paths)
+  make_report(paths, @readings)
 }
 
 // A worker's claims count up from zero.

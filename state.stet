@@ -17,6 +17,7 @@ pub locked type Shard {
   modules: ModuleTable,
   links: Links = Links.new(),
   holds: Holds = Holds.new(),  // Nothing can be linked to or from a module that a report holds.
+  freshness: Freshness = Freshness.new(),
   board: Board,
   goals: Holds = Holds.new(),  // What workers have worked toward without having claimed it.
   merged: Unions = Unions.new(),
@@ -39,7 +40,7 @@ data User { worker: WorkerId, path: Text }
 type Linking = reached(Size) | held(ReportId)
 
 // Other packages can provide this port, but can't call it. Each operation's first argument picks
-// the shard, and ModuleTable, Links, Holds and Board say what the operations do.
+// the shard, and ModuleTable, Links, Holds, Freshness and Board say what the operations do.
 port Evaluator {
   // Also returns which evaluator the names are kept by.
   find(shard: Int, key: Key, path: Str) -> (Exported, Notify)?
@@ -95,7 +96,13 @@ port Evaluator {
   // under way, if there is one, and gives the module a save's claim. It returns what it found.
   load_state(shard: Int, key: Key, path: Str) -> LoadState
   seize(shard: Int, key: Key, path: Str, claim: Claim) -> LoadState
-  kept(shard: Int, key: Key, path: Str) -> Kept?
+
+  begin_load(shard: Int, path: Str) -> Time
+  kept(shard: Int, key: Key, path: Str) -> (Kept, Time)?
+  vouch(shard: Int, path: Str, began: Time, seen: Time) -> Bool
+
+  // Does nothing if the reading has been overtaken.
+  reload(shard: Int, key: Key, path: Str, take reading: Reading) -> Withdrawn
 
   // If two workers have merged the same sets, `keep_merged` returns the first one's union to both.
   // An outdated worker gets none, since the report that would release its use may be over.
@@ -298,6 +305,7 @@ pub Shard is Evaluator {
   fn unload(edit self, _shard: Int, key: Key, path: Str) -> Withdrawn {
     claim never panics except [too_many]
 
+    @freshness.note_unload(path)
     @modules.unload(key, path)
   }
 
@@ -317,10 +325,33 @@ pub Shard is Evaluator {
     state
   }
 
-  fn kept(self, _shard: Int, key: Key, path: Str) -> Kept? {
-    if @modules.statements_of(key, path) is some((_, statements)) { return :statements(statements) }
+  fn begin_load(edit self, _shard: Int, path: Str) -> Time {
+    claim never panics except [too_many]
+
+    @freshness.begin_load(path)
+  }
+
+  fn kept(self, _shard: Int, key: Key, path: Str) -> (Kept, Time)? {
+    time = @freshness.time_of(path)
+    if @modules.statements_of(key, path) is some((_, statements)) {
+      return (:statements(statements), time)
+    }
+
     exported = try @modules.find(key, path)
-    :answer(exported.has_default(), @modules.names(exported))
+    (:answer(exported.has_default(), @modules.names(exported)), time)
+  }
+
+  fn vouch(edit self, _shard: Int, path: Str, began: Time, seen: Time) -> Bool {
+    claim never panics
+
+    @freshness.vouch(path, began, seen)
+  }
+
+  fn reload(edit self, _shard: Int, key: Key, path: Str, take reading: Reading) -> Withdrawn {
+    claim never panics except [too_many]
+
+    if not @freshness.vouch(path, reading.began, seen: reading.began) { return Withdrawn {} }
+    @modules.reload(key, path, reading.source)
   }
 
   fn find_merged(edit self, _shard: Int, user: User, ids: [Int]) -> NameSet? {

@@ -12,5 +12,5 @@ pub fn not_staged() -> never {
 pub fn unknown_page() -> never { panic("a page's number comes from the shard that has it") }
 
 pub fn too_many() -> never {
-  panic("the counts of modules, pages, answers and handovers fit their types")
+  panic("the counts of modules, pages, answers, handovers and saves fit their types")
 }

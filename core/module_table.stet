@@ -115,14 +115,14 @@ pub type ModuleTable {
   claim every entry in @entries { entry.serial <= @last_serial }
 
   // Only a report takes a module's answer away, or has it loaded again.
-  claim every pub method except [withdraw, unload] { @keeps_all_of(old self) }
+  claim every pub method except [withdraw, unload, reload] { @keeps_all_of(old self) }
 
   // Not even that changes the names in an answer that has been handed out.
   claim every pub method { @records.keeps_all_of(old @records) }
 
   // Until a module settles, only a visit, a release or a report changes its claim, and it stays
   // awaited.
-  claim every pub method except [visit, release, withdraw, unload] {
+  claim every pub method except [visit, release, withdraw, unload, reload] {
     @keeps_claims_of(old self, none)
   }
 
@@ -759,6 +759,19 @@ pub fn ModuleTable.unload(edit self, key: Key, path: Str) -> Withdrawn {
   @entries[number].was_withdrawn = true
   @slots[at].spot = Spot { page: entry_page, offset: number }
   Withdrawn { solved }
+}
+
+// Has a module solved again from new statements, which a save has loaded.
+pub fn ModuleTable.reload(
+  edit self,
+  key: Key,
+  path: Str,
+  take source: Frozen<Source>,
+) -> Withdrawn {
+  withdrawn = @unload(key, path)
+  slot = @slot_of(key, path)
+  if slot.has_entry() { @entries[slot.spot.offset].source = source }
+  withdrawn
 }
 
 inline fn Entry.clear(edit self, serial: Size) -> Withdrawn {

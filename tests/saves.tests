@@ -3,7 +3,7 @@
 import reexports { report_saves, settled_cycle_of, settled_exports_of }
 import sim
 import tasks
-import ../test/support/files { Files, Folder, load, names_of, save_all, saving }
+import ../test/support/files { Files, Folder, load, names_of, save_all, saving, slow_saving }
 import ../test/support/projects { Missing, Statement }
 
 with reexports.Evaluator = reexports.new(), Files = Folder.new()
@@ -27,6 +27,52 @@ test "a save that only reorders and repeats statements withdraws nothing" {
   expect saving(["a", "unknown", "index", "a"]) == [] and Files.take_loads() == ["a", "index"]
   expect saving([]) == [] and ["a", "b", "index"].all(path => is_settled(path))
   expect names_of("index") == ["x", "y", "z"] and Files.take_loads() == []
+}
+
+test "a save that changes a file withdraws what a report would, and its statements are kept" {
+  settle_index()
+  Files.save("a", [:declare("w")])
+  expect saving(["a", "b", "index"]) == ["a", "index"] and Files.take_loads() == ["a", "b", "index"]
+  expect is_settled("b") and saving(["a"]) == [] and Files.take_loads() == ["a"]
+  expect names_of("index") == ["w", "z"] and Files.take_loads() == []
+  expect reexports.report_changes(["a"]) == ["a", "index"]
+  expect names_of("index") == ["w", "z"] and Files.take_loads() == ["a"]
+}
+
+fn expect_change_of_b(statements: [Statement], names: [Text]) {
+  Files.save("b", statements)
+  expect saving(["b"]) == ["b"] and Files.take_loads() == ["b"]
+  expect names_of("b") == names and Files.take_loads() == []
+}
+
+test "an alias, a kind of statement and `default` all count, even if the names stay the same" {
+  save_all([("a", [:declare("x")]), ("b", [:forward("a", "x", "y")])])
+  expect names_of("b") == ["y"] and Files.take_loads() == ["a", "b"]
+  expect_change_of_b([:forward("a", "x", "z")], ["z"])
+  expect_change_of_b([:star("a")], ["x"])
+  expect_change_of_b([:declare("x")], ["x"])
+  expect_change_of_b([:declare("x"), :declare("default")], ["default", "x"])
+}
+
+test "a cycle outlasts saves that change nothing, and splits when one of its files changes" {
+  ring: List<Text> = ["a", "b", "c"]
+  save_all([("a", [:star("b"), :declare("x")]), ("b", [:star("c")]), ("c", [:star("a")])])
+  expect names_of("a") == ["x"] and Files.take_loads() == ring
+  expect saving(ring) == [] and Files.take_loads() == ring
+  expect ring.all(path => settled_cycle_of(path) == ring)
+  save_all([("c", [:star("d")]), ("d", [:declare("n")])])
+  expect saving(["c", "d"]) == ring and Files.take_loads() == ["c"]
+  expect names_of("a") == ["n", "x"] and Files.take_loads() == ["d"]
+  expect settled_exports_of("b")?.names() == ["n"] and settled_cycle_of("b") == ["b"]
+}
+
+test "a broken import can be removed from a module that never settled" {
+  save_all([("app", [:star("util"), :star("typo")]), ("util", [:declare("u")])])
+  expect names_of("app") fails Missing { path: "typo" }
+  _ = Files.take_loads()
+  Files.save("app", [:star("util")])
+  expect saving(["app"]) == [] and Files.take_loads() == ["app"]
+  expect names_of("app") == ["u"] and Files.take_loads() == []
 }
 
 test "a module is compared by its statements, whether its answer is a list or a set, old or new" {
@@ -78,13 +124,18 @@ test "a cancel during a load counts for that file and the rest, but not for thos
   for path in paths { Files.save(path, [:declare("x")]) }
   reexports.settle(paths, load)
   _ = Files.take_loads()
-  expect tasks.limit_waits(1500ms, () => report_saves(paths, (path, edit module) => {
-    load(path, edit module)
-    _ = tasks.sleep(1s)
-  })) == ["b", "c"]
-
+  expect tasks.limit_waits(1500ms, () => slow_saving(paths, 1s)) == ["b", "c"]
   expect Files.take_loads() == ["a", "b"]
   expect paths.all(path => names_of(path) == ["x"]) and Files.take_loads() == ["b", "c"]
+}
+
+test "a file that changed before a cancel keeps its new statements" {
+  sim.set_max_delay(0ms)
+  settle_index()
+  Files.save("a", [:declare("w")])
+  expect tasks.limit_waits(1500ms, () => slow_saving(["a", "b"], 1s)) == ["a", "b", "index"]
+  _ = Files.take_loads()
+  expect names_of("index") == ["w", "z"] and Files.take_loads() == ["b"]
 }
 
 test "a panic in the loader passes on, and the files can be reported again" {

@@ -1,9 +1,9 @@
 // What happens to requests that are under way when a report or a save comes.
 
-import reexports { Canceled, exports_of, report_changes, report_saves, settled_exports_of }
+import reexports { Canceled, exports_of, report_changes, settled_exports_of }
 import sim
 import tasks
-import ../test/support/files { Files, Folder, load, names_of, save_all, saving }
+import ../test/support/files { Files, Folder, load, names_of, save_all, saving, slow_saving }
 
 with reexports.Evaluator = reexports.new(), Files = Folder.new()
 
@@ -200,14 +200,6 @@ test "a save doesn't load a file that's being loaded, and nobody gets or waits f
   expect Files.take_loads() == ["slow"]
 }
 
-// Each of its loads reads the file at once, and then takes 10 s.
-fn slow_saving(paths: [Text]) -> List<Text> {
-  report_saves(paths, (path, edit module) => {
-    load(path, edit module)
-    _ = tasks.sleep(10s)
-  })
-}
-
 test "a load that ends during a save is compared, and changes along with the other files" {
   save_all([("app", [:star("p"), :star("slow")]), ("p", [:declare("p0")])])
   Files.save("slow", [:declare("s0")])
@@ -219,7 +211,7 @@ test "a load that ends during a save is compared, and changes along with the oth
         save_all([("p", [:declare("p1")]), ("slow", [:declare("s1")])])
       }
 
-      slow_saving(["slow", "p"])
+      slow_saving(["slow", "p"], 10s)
     }),
   )
 
@@ -232,7 +224,56 @@ test "no request waits for a save's loader, and a file that's first loaded meanw
   save_all([("app", [:star("a"), :star("b")]), ("a", [:declare("x")]), ("b", [])])
   _ = names_of("a")
   (withdrawn, asked) =
-    tasks.all(() => slow_saving(["b", "a"]), () => after_a_second(() => names_of("app")))
+    tasks.all(() => slow_saving(["b", "a"], 10s), () => after_a_second(() => names_of("app")))
 
   expect withdrawn == [] and asked == (["x"], 0s) and Files.take_loads() == ["a", "a", "app", "b"]
+}
+
+test "a save's load is thrown away if a report or a later save overtakes it" {
+  (latest, is_report) = (each("first", "second", "third"), each(false, true))
+  save_all([("app", [:star("a")]), ("a", [:declare("first")])])
+  _ = names_of("app")
+  Files.save("a", [:declare("second")])
+  (withdrawn, (names, _)) = tasks.all(
+    () => slow_saving(["a"], 10s),
+    () => after_a_second(() => {
+      Files.save("a", [:declare(latest)])
+      _ = if is_report { report_changes(["a"]) } else { saving(["a"]) }
+      names_of("app")
+    }),
+  )
+
+  expect withdrawn == [] and names == [latest] and settled_exports_of("app")?.names() == names
+}
+
+test "that holds if it's overtaken while the save is loading another file" {
+  save_all([("app", [:star("a"), :star("b")]), ("a", [:declare("first")]), ("b", [])])
+  _ = names_of("app")
+  Files.save("a", [:declare("second")])
+  (withdrawn, _) = tasks.all(
+    () => slow_saving(["a", "b"], 700ms),
+    () => after_a_second(() => {
+      Files.save("a", [:declare("first")])
+      expect saving(["a"]) == []
+    }),
+  )
+
+  expect withdrawn == [] and settled_exports_of("app")?.names() == ["first"]
+}
+
+test "a save is compared with what an earlier one has kept in the meantime" {
+  latest = each("first", "second")
+  save_all([("app", [:star("a")]), ("a", [:declare("first")])])
+  _ = names_of("app")
+  Files.save("a", [:declare("second")])
+  (_, (withdrawn, _)) = tasks.all(
+    () => expect slow_saving(["a"], 2s) == ["a", "app"] and names_of("app") == ["second"],
+    () => after_a_second(() => {
+      Files.save("a", [:declare(latest)])
+      slow_saving(["a"], 2s)
+    }),
+  )
+
+  expect withdrawn == if latest == "second" { [] } else { ["a", "app"] }
+  expect names_of("app") == [latest] and Files.take_loads() == ["a", "a", "a", "app"]
 }

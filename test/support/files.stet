@@ -1,6 +1,7 @@
 // A project whose files can be edited while threads load them.
 
 import reexports { Module }
+import tasks
 import ./projects { Missing, Project, Statement }
 
 pub type Folder { project: Project, loads: List<Text> = [] }
@@ -36,5 +37,13 @@ pub fn load(path: Str, edit module: Module) fails Missing {
 }
 
 pub fn saving(paths: [Text]) -> List<Text> { reexports.report_saves(paths, load) }
+
+// Each of its loads reads the file at once, and then takes its time.
+pub fn slow_saving(paths: [Text], load_time: Duration) -> List<Text> {
+  reexports.report_saves(paths, (path, edit module) => {
+    load(path, edit module)
+    _ = tasks.sleep(load_time)
+  })
+}
 
 pub fn names_of(path: Str) -> List<Text> { reexports.exports_of(path, load).names() }
