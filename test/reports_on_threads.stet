@@ -1,10 +1,10 @@
-// Checks reports on real threads, while others keep asking.
+// Checks reports and saves on real threads, while others keep asking.
 
 import cores
 import random
 import reexports { Canceled, exports_of, report_changes }
 import tasks
-import ./support/editing { Edits, Journal, Script, ask_during_edits, make_edits }
+import ./support/editing { Edits, Journal, Script, ask_during_edits, make_edits, save_during_edits }
 import ./support/files { Files, Folder, names_of, save_all }
 
 type Flag { is_set: Bool = false }
@@ -23,9 +23,9 @@ fn main() {
   with reexports.Evaluator = reexports.new(), Done = Flag {} { ask_beside_endless_reports() }
   for seed in 0..300 {
     script = Script.random(seed, modules: 6 + 2 * (seed % 4), edits: 6)
-    for round in 0..4 {
+    for round in 0..8 {
       with reexports.Evaluator = reexports.new(), Files = Folder.new(), Edits = Journal {} {
-        race(script, 4 * seed + round)
+        race(script, 4 * seed + round % 4, has_saves: round >= 4)
       }
     }
   }
@@ -86,11 +86,16 @@ fn ask_beside_endless_reports() {
   })
 }
 
-// Two threads edit. Four ask until they've finished, and now and then one is canceled.
-fn race(script: Script, seed: Int) {
+// Two threads edit. Four ask until they've finished, and now and then one is canceled. With
+// `has_saves`, one editor or both compare first, and a seventh thread saves any of the files.
+fn race(script: Script, seed: Int, has_saves: Bool) {
   script.save_first_files()
-  cores.each(6, thread => {
-    if thread < 2 { return make_edits(script, thread, pause: 20us * (seed % 4)) }
+  cores.each(6 + Int(has_saves), thread => {
+    compares = has_saves and (thread == 0 or seed % 3 != 0)
+    if thread < 2 {
+      return make_edits(script, thread, pause: 20us * (seed % 4), compares: compares)
+    }
+
     var rng = random.stream(seed, thread)
     while Edits.counts().0 != [6, 6] {
       (wanted, load_time) = (script.paths[rng.below(script.paths.size)], 10us * rng.below(2))
@@ -99,7 +104,11 @@ fn race(script: Script, seed: Int) {
       // A deadline could pass between a loader's count of its load and the evaluator's check. A
       // cancel by another task only comes at a wait.
       tasks.cancel_when(
-        () => ask_during_edits(script, wanted, load_time),
+        () => if thread == 6 {
+          save_during_edits(script, edit rng, load_time)
+        } else {
+          ask_during_edits(script, wanted, load_time)
+        },
         () => { _ = tasks.sleep(patience) },
       ) catch Canceled {} {}
     }

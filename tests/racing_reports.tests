@@ -5,18 +5,26 @@ import random
 import reexports { exports_of, report_changes, settled_cycle_of, settled_exports_of }
 import sim
 import ../test/support/files { Files, Folder, load, names_of, save_all, saving }
-import ../test/support/editing { Edits, Journal, Script, ask_during_edits, make_edits }
+import ../test/support/editing {
+  Edits, Journal, Script, ask_during_edits, make_edits, save_during_edits,
+}
 
 with reexports.Evaluator = reexports.new(), Files = Folder.new(), Edits = Journal {}
 
-// Two threads edit, and three ask.
-fn race(script: Script, seed: Int) {
+// Two threads edit, and three ask. With `has_saves`, one editor or both compare first, and a sixth
+// thread saves any of the files.
+fn race(script: Script, seed: Int, has_saves: Bool = false) {
   script.save_first_files()
-  simulate(only: [], () => cores.each(5, thread => {
-    if thread < 2 { return make_edits(script, thread) }
+  simulate(only: [], () => cores.each(5 + Int(has_saves), thread => {
+    compares = has_saves and (thread == 0 or seed % 3 != 0)
+    if thread < 2 { return make_edits(script, thread, compares: compares) }
     var rng = random.stream(seed, thread)
     for _ in 0..3 {
-      ask_during_edits(script, script.paths[rng.below(script.paths.size)])
+      if thread == 5 {
+        save_during_edits(script, edit rng)
+      } else {
+        ask_during_edits(script, script.paths[rng.below(script.paths.size)])
+      }
     }
   }))
 
@@ -29,7 +37,14 @@ test "requests that race with two editors get a state that the files have been i
   race(Script.random(seed, modules: 6, edits: 3), seed)
 }
 
-test "files that are reported together change together" {
+test "so do requests that race with saves, even of the same files" {
+  set_time_limit(120s)
+  seed = each(0..24)
+  race(Script.random(seed, modules: 4, edits: 3), seed, has_saves: true)
+}
+
+test "files that are reported or saved together change together" {
+  compares = each(false, true)
   save_all([
     ("ring/a", [:star("other/b"), :star("p")]),
     ("other/b", [:star("ring/a"), :star("lib/q")]),
@@ -45,7 +60,9 @@ test "files that are reported together change together" {
       thread => for round in 1..=3 {
         if thread == 0 {
           save_all([("p", [:declare("p{round}")]), ("lib/q", [:declare("q{round}")])])
-          expect report_changes(["p", "lib/q"]) == ["lib/q", "other/b", "p", "ring/a"]
+          paths: List<Text> = ["p", "lib/q"]
+          withdrawn = if compares { saving(paths) } else { report_changes(paths) }
+          expect withdrawn == ["lib/q", "other/b", "p", "ring/a"]
           expect names_of("ring/a") == ["p{round}", "q{round}"]
         } else {
           names = names_of(if thread == 1 { "ring/a" } else { "other/b" })
@@ -79,6 +96,24 @@ test "reports that overlap list each answer once, and each has taken effect when
 
     expect lists.flat_map(list => list).sorted() == ["a/a", "b/b", "p/p", "q/q", "top"]
   })
+}
+
+test "saves of one edit that overlap list each answer once, and leave nothing to load" {
+  save_all([("top", [:star("p/p"), :star("q/q")]), ("p/p", []), ("q/q", [])])
+  _ = names_of("top")
+  save_all([("p/p", [:declare("p")]), ("q/q", [:declare("q")])])
+  _ = Files.take_loads()
+  simulate(only: [], () => {
+    lists = cores.map([0, 1, 2], _ => {
+      withdrawn = saving(["p/p", "q/q"])
+      expect ["top", "p/p", "q/q"].all(path => settled_exports_of(path) is none)
+      withdrawn
+    })
+
+    expect lists.flat_map(list => list).sorted() == ["p/p", "q/q", "top"]
+  })
+
+  expect names_of("top") == ["p", "q"] and Files.take_loads().size == 6
 }
 
 test "a cycle that settles during a report is listed whole, or was never seen" {

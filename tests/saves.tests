@@ -1,10 +1,11 @@
 // What one caller sees when it has the evaluator compare the files that were saved.
 
+import random
 import reexports { report_saves, settled_cycle_of, settled_exports_of }
 import sim
 import tasks
 import ../test/support/files { Files, Folder, load, names_of, save_all, saving, slow_saving }
-import ../test/support/projects { Missing, Statement }
+import ../test/support/projects { Missing, Project, Statement }
 
 with reexports.Evaluator = reexports.new(), Files = Folder.new()
 
@@ -149,4 +150,51 @@ test "a panic in the loader passes on, and the files can be reported again" {
 
   again = if each(false, true) { saving(["a", "b"]) } else { reexports.report_changes(["a"]) }
   expect again == ["a", "index"] and names_of("index") == ["w", "z"]
+}
+
+// Each round saves some files, of which a few have new statements, or the same ones in another
+// order. It then asks for some of the modules.
+test "any saves give the plain model's answers, and cost only what they should" (seed: u32) {
+  var rng = random.new(Int(seed))
+  random_project = if seed % 8 == 0 { Project.random_and_wide } else { Project.random }
+  first = random_project(Int(seed), 8)
+  paths = first.files.keys()
+  for path, statements in first.files { Files.save(path, statements) }
+  var settled = Set<Text>(), loaded = Set<Text>()
+  for _ in 0..12 {
+    (before, others) = (Files.snapshot(), random_project(rng.below(1000), 8))
+    saved = paths.filter(_ => rng.chance(0.5))
+    for path in saved {
+      var statements = copy before.files[path]
+      rng.shuffle(edit statements)
+      Files.save(path, match rng.below(6) {
+        0 => others.files[path]
+        1 => statements + others.files[path].first_items(1)
+        2 => copy statements.last_items(max(statements.size - 1, 0))
+        else => statements + statements.first_items(2)
+      })
+    }
+
+    project = Files.snapshot()
+    changed = saved.filter(path => Set.of(project.files[path]) != Set.of(before.files[path]))
+    stale = settled.keys().filter(path => before.reached_from(path).any(it => changed.has(it)))
+    expect saving(saved) == stale.sorted()
+    expect Files.take_loads() == saved.filter(path => loaded.has(path)).sorted()
+    settled.remove_all(Set.of(stale))
+
+    expected = project.plain_exports()
+    for path in paths.filter(_ => rng.chance(0.2)) {
+      needed = project.reached_from(path)
+      expect names_of(path) == expected[path]
+      expect Files.take_loads() == needed.filter(it => not loaded.has(it))
+      loaded.extend(needed)
+      settled.extend(needed)
+    }
+
+    for path in paths {
+      is_kept = settled.has(path)
+      expect settled_exports_of(path)?.names() == if is_kept { expected[path] } else { none }
+      expect settled_cycle_of(path) == if is_kept { project.plain_cycle_of(path) } else { none }
+    }
+  }
 }

@@ -2,9 +2,9 @@
 // overlap them. A request has to match how the files were at some point in each editor's work.
 
 import random
-import reexports { exports_of, report_changes, settled_cycle_of }
+import reexports { exports_of, report_changes, report_saves, settled_cycle_of }
 import tasks
-import ./files { Files, load, names_of }
+import ./files { Files, load, names_of, saving }
 import ./projects { Missing, Project, Statement }
 
 // An edit with no statements deletes its file.
@@ -50,7 +50,12 @@ pub fn Script.save_first_files(self) {
 }
 
 // How many edits each editor has begun, and how many of those it has finished reporting.
-pub data Journal { begun: [Int; 2] = [0, 0], reported: [Int; 2] = [0, 0], loads: List<Text> = [] }
+pub data Journal {
+  begun: [Int; 2] = [0, 0],
+  reported: [Int; 2] = [0, 0],
+  loads: List<Text> = [],
+  extra_saves: List<Text> = [],  // Those that no editor made.
+}
 
 pub fn Journal.begin(edit self, editor: Int) { @begun[editor] += 1 }
 
@@ -62,7 +67,19 @@ pub fn Journal.note_load(edit self, path: Str) { @loads.push(path) }
 
 pub fn Journal.load_count(self, path: Str) -> Int { @loads.count(loaded => loaded == path) }
 
-pub locked port Edits = Journal { begin, finish, counts, note_load, load_count }
+pub fn Journal.note_saves(edit self, paths: [Text]) { @extra_saves.extend(paths) }
+
+pub fn Journal.save_count(self, path: Str) -> Int { @extra_saves.count(saved => saved == path) }
+
+pub locked port Edits = Journal {
+  begin,
+  finish,
+  counts,
+  note_load,
+  load_count,
+  note_saves,
+  save_count,
+}
 
 fn insist(is_so: Bool, rule: Str) {
   if not is_so {
@@ -71,15 +88,28 @@ fn insist(is_so: Bool, rule: Str) {
   }
 }
 
-pub fn make_edits(script: Script, editor: Int, pause: Duration = 0s) {
+pub fn make_edits(script: Script, editor: Int, pause: Duration = 0s, compares: Bool = false) {
   for Edit { path, statements } in script.edits[editor] {
     if pause > 0s { _ = tasks.sleep(pause) }
     Edits.begin(editor)
     if statements is some(saved) { Files.save(path, saved) } else { Files.delete(path) }
-    withdrawn = report_changes([path])
+    withdrawn = if compares { saving([path]) } else { report_changes([path]) }
     Edits.finish(editor)
     insist(withdrawn.is_sorted() and Set.of(withdrawn).size == withdrawn.size, "a sorted list")
   }
+}
+
+// Saves some of the files, as a second watcher would, whether or not they've been edited.
+pub fn save_during_edits(script: Script, edit rng: random.Rng, load_time: Duration = 0s) {
+  paths = script.paths.filter(_ => rng.chance(0.5))
+  Edits.note_saves(paths)
+  var unloaded = Set.of(paths)
+  _ = report_saves(paths, (path, edit module) => {
+    insist(unloaded.has(path), "a save only loads its own files, once each")
+    unloaded.swap_remove(path)
+    load(path, edit module)
+    if load_time > 0s { _ = tasks.sleep(load_time) }
+  })
 }
 
 // Returns whether a test holds of some state from the given counts of reported edits until now.
@@ -120,7 +150,7 @@ pub fn Script.check_end(self) {
       insist((names_of(path) catch Missing(_) { none }) is none, "a new evaluator's failure")
     }
 
-    reports = @edits.sum(edits => edits.count(made => made.path == path))
+    reports = @edits.sum(edits => edits.count(made => made.path == path)) + Edits.save_count(path)
     insist(Edits.load_count(path) <= 1 + reports, "a file is only loaded again if it's reported")
   }
 
