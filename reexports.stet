@@ -198,7 +198,7 @@ pub fn report_saves<E>(paths: [Text], load: fn(Str, edit Module) fails E) -> Lis
   loop {
     count = unread.size
     unread.retain(path => not save.look_at(path, load))
-    if unread.size == count and save.report(unread) is some(withdrawn) { return withdrawn }
+    if unread.size == count and save.report(edit unread) is some(withdrawn) { return withdrawn }
   }
 }
 

@@ -651,3 +651,71 @@ test "a link from statements that have gone withdraws nothing, and is removed"
   expect report_changes([path_of(2)]) == [] and Evaluator.dependents_of(gone.shard, gone.hash) == []
   expect report_changes([path_of(1)]) == [path_of(0), path_of(1)]
 }
+
+fn declaring(name: Str) -> Source {
+  var source = Source.new()
+  source.declare(name)
+  source
+}
+
+// Just before a save vouches for a file's statements, one that began earlier replaces them. Just
+// before it seizes module 0, that module's load ends.
+type OvertakenSaves { earlier: Time = 0, loading: Handle? = none }
+
+OvertakenSaves is Evaluator {
+  forward find, find_solved, has, names, visit, watch, release, keep_source, share_page, link
+  forward publish_leaf, publish_list, publish_set, reveal_answer, enter, leave, note_failure, offer
+  forward wake_waiters, block, resume, give, handovers, find_merged, keep_merged, drop_offers
+  forward dependents_of, holder_of, path_of, statements_of, outdate, is_outdated, hold, end_holds
+  forward withdraw, unload, unlink, note_stopped, stopped_paths, forget_stopped
+  forward load_state, begin_load, kept, reload
+
+  fn vouch(self, shard: Int, path: Str, began: Time, seen: Time) -> Bool {
+    reading = Reading { source: Frozen.of(declaring("undone")), began: @earlier }
+    _ = make_report([path], Map.of_pairs([(copy path, reading)]))
+    Evaluator.vouch(shard, path, began, seen)
+  }
+
+  fn seize(self, shard: Int, key: Key, path: Str, claim: Claim) -> LoadState {
+    if path == path_of(0) and @loading is some(module) {
+      _ = Evaluator.publish_leaf(shard, module, false, declaring("old").declared)
+    }
+
+    Evaluator.seize(shard, key, path, claim)
+  }
+}
+
+test "a save compares again if an earlier one replaces the statements that it found the same"
+    with Evaluator = new() {
+  path = path_of(0)
+  _ = work_until(Project.new([[]]), 0, step => step is :done)
+  earlier = Evaluator.begin_load(key_of(path).shard, path)
+  with Evaluator = OvertakenSaves { earlier } {
+    _ = report_saves([path], (_, edit module) => module.declare("name0"))
+  }
+
+  expect exports_of(path, (_, edit _module) => panic("nothing is loaded")).names() == ["name0"]
+}
+
+test "a load that ends just before it would be thrown away is compared instead"
+    with Evaluator = new() {
+  (name, saved) = (each("old", "new"), [path_of(0), path_of(1)])
+  project = Project.new([[], []])
+  :load(loading) = work_until(project, 0, step => step is :load(_)) else panic("it stops there")
+  :load(other) = work_until(project, 1, step => step is :load(_)) else panic("it stops there")
+  var loads = List<Text>()
+  with Evaluator = OvertakenSaves { loading } {
+    withdrawn = report_saves(saved, (path, edit module) => {
+      loads.push(path)
+      module.declare(name)
+
+      // The other load has been thrown away, and one that begins now is left alone.
+      expect Evaluator.publish_leaf(other.shard, other, false, NameList.new()) is none
+      _ = work_until(project, 1, step => step is :done)
+    })
+
+    expect withdrawn == if name == "new" { [path_of(0)] } else { [] }
+  }
+
+  expect loads == [path_of(0)] and settled_exports_of(path_of(1)) is not none
+}

@@ -51,18 +51,19 @@ fn Reading.is_news(self, path: Str) -> Bool {
 }
 
 // Reports the changed files, and those that requests are loading, since they may have read the old
-// text. Returns none instead if one of those loads has finished, and so has to be compared.
+// text. If one of those loads has finished and has to be compared, this returns none instead, and
+// leaves in `loading` the files whose loads it has yet to throw away.
 //
 // Each of those modules is seized first. It then can't settle before the report, and nor can any
 // that depends on it, so no answer is withdrawn for its sake.
-fn Save.report(edit self, loading: [Text]) -> List<Text>? {
+fn Save.report(edit self, edit loading: List<Text>) -> List<Text>? {
   // Another call may have brought a file up to date while this one was loading others.
   @readings.retain((path, reading) => reading.is_news(path))
   presence = Presence { id: Notify.new() }
   Evaluator.enter(board_shard, presence.id)
   claim = Claim { seat: Seat { worker: presence.id, position: 0 }, serial: seizing_serial }
   var paths = @readings.keys() + @unreadable
-  for path in loading {
+  while loading.pop() is some(path) {
     key = key_of(path)
     match Evaluator.seize(key.shard, key, path, claim) {
       :unloaded => {}
@@ -70,7 +71,10 @@ fn Save.report(edit self, loading: [Text]) -> List<Text>? {
         Evaluator.outdate(board_shard, [owner], [])
         paths.push(path)
       }
-      :loaded => return none
+      :loaded => {
+        loading.push(path)
+        return none
+      }
     }
   }
 
