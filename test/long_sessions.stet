@@ -1,6 +1,6 @@
 // Limits the time and the memory of thousands of edits.
 
-import reexports { Exports, Module, exports_of, report_changes }
+import reexports { Exports, Module, exports_of, report_changes, report_saves }
 import runtime
 import tasks { Limits }
 
@@ -13,6 +13,8 @@ fn main() {
   with reexports.Evaluator = reexports.new() { edit_under_many_dependents() }
   with reexports.Evaluator = reexports.new() { edit_cycle_and_broken_file() }
   with reexports.Evaluator = reexports.new() { stop_large_report() }
+  with reexports.Evaluator = reexports.new() { save_under_many_dependents() }
+  with reexports.Evaluator = reexports.new() { save_lone_file() }
 }
 
 fn expect_that(is_so: Bool, rule: Str) {
@@ -172,4 +174,54 @@ fn stop_large_report() {
   expect_that(was_stopped, "a report is too large for its limit")
   _ = report_changes(["library"])
   tasks.limit_waits(1m, () => reexports.settle(users, load_user))
+}
+
+fn load_base(path: Str, edit module: Module, version: Int) {
+  if path == "base" {
+    declare_names(edit module, path, 500, version)
+  } else {
+    module.reexport_all("base")
+  }
+}
+
+fn save_under_many_dependents() {
+  users = List.filled_by(30_000, n => "users/{n}")
+  reexports.settle(users, (path, edit module) => load_base(path, edit module, 0))
+  tasks.isolated(
+    limits: Limits { cpu: :total(1s) },
+    () => for _ in 0..1000 {
+      var loads = List<Text>()
+      withdrawn = report_saves(["base"], (path, edit module) => {
+        loads.push(path)
+        load_base(path, edit module, 0)
+      })
+
+      expect_that(withdrawn.is_empty() and loads == ["base"], "a save only loads its file")
+    },
+  )
+
+  withdrawn = report_saves(["base"], (path, edit module) => load_base(path, edit module, 1))
+  expect_that(withdrawn.size == users.size + 1, "a change withdraws every user")
+  reexports.settle(users, (_, edit _module) => panic("nothing is loaded again"))
+}
+
+// Every other save changes the file.
+fn save_lone_file() {
+  _ = exports_of("lone", (path, edit module) => declare_names(edit module, path, 20, 0))
+  expect_steady_memory(500_000, 20, round => {
+    version = round / 2
+    withdrawn = report_saves(["lone", "unknown{round}"], (path, edit module) => {
+      declare_names(edit module, path, 20, version)
+    })
+
+    exports = exports_of(
+      "lone",
+      (_, edit _module) => panic("nothing is loaded again"),
+    ) catch reexports.Canceled {} {
+      panic("nothing cancels this")
+    }
+
+    expect_that(withdrawn.size == 1 - round % 2, "only a change withdraws the file")
+    expect_that(exports.count() == 20 and exports.has("lone_v{version}"), "it has the new name")
+  })
 }

@@ -25,10 +25,16 @@ fn main() {
 }
 
 // Builds a monorepo, and builds it again after some of its files have been reported unchanged.
+// Saving all of them withdraws nothing.
 fn build_twice(repo: Monorepo, expected: Map<Text, Set<Text>>, seed: Int) {
   var rng = random.new(seed)
   with reexports.Evaluator = reexports.new() {
     build_and_compare(repo, expected, seed)
+    saved = reexports.report_saves(repo.files.keys(), (path, edit module) => {
+      repo.load(path, edit module)
+    })
+
+    if not saved.is_empty() { panic("a save withdrew an answer") }
     withdrawn = reexports.report_changes(repo.files.keys().filter(_ => rng.chance(0.02)))
     unsettled = repo.files.keys().filter(path => reexports.settled_exports_of(path) is none)
     if withdrawn.is_empty() or withdrawn != unsettled.sorted() { panic("a report's list is wrong") }
