@@ -348,6 +348,8 @@ pub Shard is Evaluator {
   }
 
   fn reload(edit self, _shard: Int, key: Key, path: Str, take reading: Reading) -> Withdrawn {
+    // A load that has been overtaken changes no module.
+    claim if (old @freshness).time_of(path) > reading.began { identical(@modules, old @modules) }
     claim never panics except [too_many]
 
     if not @freshness.vouch(path, reading.began, seen: reading.began) { return Withdrawn {} }

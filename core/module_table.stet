@@ -667,6 +667,14 @@ pub fn ModuleTable.path_of(self, place: Place) -> Text { @entries[place.entry].p
 pub type LoadState = unloaded | loading(Claim) | loaded
 
 pub fn ModuleTable.load_state(self, key: Key, path: Str) -> LoadState {
+  claim (result is :loaded) == @has_loaded(key.hash, path)
+  claim every slot in @slots {
+    if @is_for(slot, key.hash, path) and not @is_loaded(slot) {
+      owner = @entries[slot.spot.offset].owner
+      result == if owner is some(loader) { LoadState.loading(loader) } else { :unloaded }
+    }
+  }
+
   slot = @slot_of(key, path)
   if slot.is_vacant() { return :unloaded }
   if slot.is_leaf() { return :loaded }
@@ -768,6 +776,31 @@ pub fn ModuleTable.reload(
   path: Str,
   take source: Frozen<Source>,
 ) -> Withdrawn {
+  // It's left with those and no answer, and no load that's under way can replace them.
+  claim if (old self).has_loaded(key.hash, path) { @has_loaded(key.hash, path) }
+  claim every entry in @entries {
+    if entry.is_used and entry.is_for(key, path) {
+      entry.is_clear() and identical(entry.source, source)
+    }
+  }
+
+  claim every module: Handle {
+    if (old self).is_open(module) and (old @entries)[module.entry].is_for(key, path) {
+      not @is_open(module)
+    }
+  }
+
+  // No other module loses anything.
+  claim every slot in old @slots {
+    (old self).is_for(slot, key.hash, path) or @keeps(old self, slot)
+  }
+
+  claim every number, entry in old @entries {
+    not entry.is_used or entry.is_for(key, path) or identical(@entries[number], entry)
+  }
+
+  claim never panics except [too_many]
+
   withdrawn = @unload(key, path)
   slot = @slot_of(key, path)
   if slot.has_entry() { @entries[slot.spot.offset].source = source }

@@ -102,6 +102,18 @@ pub spec fn Source.has_forward(self, path: [u8], name: [u8], alias: [u8]) -> Boo
   }
 }
 
+spec fn Source.has_all_of(self, other: Source) -> Bool {
+  (every name: List<u8> { not other.declares(name) or @declares(name) })
+    and (every path: List<u8> { not other.has_star(path) or @has_star(path) })
+    and every path: List<u8> {
+      every name: List<u8> {
+        every alias: List<u8> {
+          not other.has_forward(path, name, alias) or @has_forward(path, name, alias)
+        }
+      }
+    }
+}
+
 // Every string that the earlier source had is still where it was.
 spec fn keeps_strings(before: [u8], after: [u8]) -> Bool {
   every at: Size {
@@ -133,19 +145,46 @@ pub fn Source.depends_on_hash(self, hash: u32) -> Bool {
 
 // Returns whether two sources have the same statements, whatever their order and repeats.
 pub fn Source.says_same_as(self, other: Source) -> Bool {
+  claim result == (@has_all_of(other) and other.has_all_of(self))
+
   @has_default == other.has_default
-    and @declared.as_set() == other.declared.as_set()
-    and @star_set() == other.star_set()
-    and @forward_set() == other.forward_set()
+    and are_same_strings(@declared.as_set(), other.declared.as_set())
+    and are_same_strings(@star_set(), other.star_set())
+    and are_same_forwards(@forward_set(), other.forward_set())
+}
+
+// These two claim what `==` means for sets, in the terms that the proof above needs.
+fn are_same_strings(one: Set<Str>, other: Set<Str>) -> Bool {
+  claim result == every string: List<u8> { one.keys().has(string) == other.keys().has(string) }
+
+  one == other
+}
+
+fn are_same_forwards(one: Set<(Str, Str, Str)>, other: Set<(Str, Str, Str)>) -> Bool {
+  claim result == every forward: (List<u8>, List<u8>, List<u8>) {
+    one.keys().has(forward) == other.keys().has(forward)
+  }
+
+  one == other
 }
 
 fn NameList.as_set(self) -> Set<Str> {
+  claim every name: List<u8> { result.keys().has(name) == @has(name) }
+
   var names = Set<Str>(), at = 0
-  for _ in 0..@count { names.add(next_string(@text, edit at)) }
+  for done in 0..@count {
+    invariant at == after_strings(@text, 0, done)
+    invariant every name: List<u8> { names.keys().has(name) == is_among(@text, 0, done, name) }
+
+    names.add(next_string(@text, edit at))
+  }
+
   names
 }
 
 fn Source.star_set(self) -> Set<Str> {
+  claim every path: List<u8> { result.keys().has(path) == @has_star(path) }
+
   var paths = Set<Str>()
   for dependency in @dependencies {
     if dependency.is_star { paths.add(@string(dependency.path)) }
@@ -154,10 +193,27 @@ fn Source.star_set(self) -> Set<Str> {
   paths
 }
 
+spec fn Source.spelled(self, forward: Forward) -> ([u8], [u8], [u8]) {
+  path = @dependencies.get(forward.dependency)?.path else 0
+  (@spelling(path), @spelling(forward.name), @spelling(forward.alias))
+}
+
 // Each has a path, a name and an alias.
 fn Source.forward_set(self) -> Set<(Str, Str, Str)> {
+  claim every path: List<u8> {
+    every name: List<u8> {
+      every alias: List<u8> {
+        result.keys().has((path, name, alias)) == @has_forward(path, name, alias)
+      }
+    }
+  }
+
   var forwards = Set<(Str, Str, Str)>()
-  for forward in @forwards {
+  for done, forward in @forwards {
+    invariant every statement: (List<u8>, List<u8>, List<u8>) {
+      forwards.keys().has(statement) == any at in 0..done { @spelled(@forwards[at]) == statement }
+    }
+
     forwards.add((@path_of(forward.dependency), @string(forward.name), @string(forward.alias)))
   }
 
