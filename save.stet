@@ -27,7 +27,8 @@ fn Save.compare<E>(edit self, path: Str, load: fn(Str, edit Module) fails E) {
 }
 
 fn Save.read<E>(edit self, path: Str, load: fn(Str, edit Module) fails E) -> Reading? {
-  if not may_go_on(edit @steps_since_yield) { return none }
+  // A save goes on after a cancel, and a unit of work that keeps yielding then may be stopped.
+  if tasks.is_canceled() or not may_go_on(edit @steps_since_yield) { return none }
   began = Evaluator.begin_load(key_of(path).shard, path)
   @loaded.source.clear()
   load(path, edit @loaded) catch _ { return none }

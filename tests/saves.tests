@@ -119,6 +119,17 @@ test "a caller that has been canceled loads nothing, and reports what it saves" 
   expect names_of("index") == ["x", "y", "z"] and Files.take_loads() == ["a"]
 }
 
+test "so does one in a unit of work, however many files it saves" {
+  paths = List.filled_by(10_000, n => "{n}").sorted()
+  reexports.settle(paths, (_, edit _module) => {})
+  withdrawn = tasks.limit_waits(1s, () => tasks.isolated(() => {
+    _ = tasks.sleep(1m)
+    saving(paths)
+  }))
+
+  expect withdrawn == paths and Files.take_loads() == []
+}
+
 test "a cancel during a load counts for that file and the rest, but not for those before" {
   sim.set_max_delay(0ms)
   paths: List<Text> = ["a", "b", "c"]
