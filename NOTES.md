@@ -37,5 +37,5 @@ A save is a call of `report_saves`. It compares first, and then makes one report
 - If a limit on time or memory stops a report, the first request that it's holding up makes it again. What that withdraws isn't listed to anybody.
 - A canceled caller still gets an answer that has already settled.
 - Any text is a valid name or path, even an empty one.
-- A save doesn't load a file that a request is still loading. That load may be from before the edit, so it's thrown away as after a report, even if the file hasn't changed.
-- If saves of one file overlap, the load that began last counts. A save's load is also thrown away if the file is reported after it began.
+- A save doesn't load a file that a request is still loading. That load may be from before the edit, so it's thrown away as after a report, even if the file hasn't changed. So a request for a slow file only ends once saves of that file pause for as long as a load takes.
+- If saves of one file overlap, the load that began last counts. A save's load is also thrown away if the file is reported after it began. The save then withdraws and lists nothing for that file, since the other call has dealt with it.

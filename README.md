@@ -39,6 +39,7 @@ fn main() {
 | `settled_exports_of(path)` | Returns an answer if there is one, without loading or waiting. |
 | `settled_cycle_of(path)` | Returns the modules that were solved together with a settled one. |
 | `report_changes(paths)` | Withdraws the answers of files that were edited, created or deleted, and of all that depend on them. Returns the paths whose settled answers it withdrew, in ascending order. |
+| `report_saves(paths, load)` | Loads the files first, and reports only those whose export statements changed. Returns the same kind of list. |
 | `handover_count()` | Counts the cycles of waits that were handed to one thread. |
 
 - `export *` passes on every name but `default`. A re-export by name counts only if its source has that name.
@@ -52,13 +53,23 @@ fn main() {
 demo/main.stet reads a small JavaScript project. Build it with `stet build demo/main.stet -o tmp/demo`.
 
 ## When files change
-Keep the evaluator, and call `report_changes` with the paths that your watcher gives you. It returns what has to be linked again. **The evaluator only knows what it's told, so an edit may or may not show until it's reported.** Report files that belong together in one call.
+Keep the evaluator, and pass the paths that your watcher gives you to one of two calls. Each returns what has to be linked again. **The evaluator only knows what it's told, so an edit may or may not show until it's reported or saved.** Pass files that belong together in one call.
 
+- **Use `report_saves` for ordinary saves,** since most of them change no export statement, and those withdraw nothing. It runs your loader, so it takes as long as the loads do.
+- **Use `report_changes` if the caller can't wait for loads,** or if looking first would be wasted, as for deleted files, or many that no request may need again. Use it too if you need a file's dependents listed whether or not its exports changed.
+
+With `report_changes`:
 - Only the reported files are loaded again, once each, when a request needs them. Their dependents are solved again from the statements that they gave before. A deleted file is an ordinary failed load.
 - Any thread may report at any time, even from inside a loader. A report loads nothing, never waits for a loader and can't fail, and a cancel makes no difference to it. Repeated and unknown paths are harmless. If reports overlap, each withdrawn answer is listed by just one.
 - An `Exports` that you hold never changes, so you can compare it with the new one.
 - A request that overlaps a report gets the answer from before it or from after it, and may load, wait for or fail on what it depended on at either time. It pauses only while a report is working on modules that it needs, and ends once those stop changing.
 - A report that's stopped by a limit of `tasks.isolated` may have had only part of its effect, so make it again.
+
+With `report_saves`:
+- It loads each listed file whose statements the evaluator has, once, and no other. Statements are the same if they have the same declared names, `export *` sources and re-exports by name, whatever their order and repeats.
+- The files that changed are reported together, as above. Their new statements are kept, so the next request doesn't load them.
+- It can't fail. A file counts as changed if its load fails, or if the caller is canceled before it has been compared, and is then loaded when a request needs it. If the loader panics, or a limit stops the call, report those files again.
+- Any thread may save at any time, and no request waits for a save's loader. A request that's still loading one of the files has that load thrown away, since it may have read the old text.
 
 ## Speed
 bench/builds.stet, which builds in the same way, times cold builds of a monorepo with 315,000 modules and two million names. Each build reads every package's sorted names, and then looks up three names in every module. These times are from four cores, include the benchmark's own loader, and vary by about a fifth. The evaluator takes about 130 MB. Being ready for reports accounts for 35 MB of that, and makes a build about a fifth slower.
@@ -80,6 +91,8 @@ A report, and the requests that follow it, take time in proportion to the module
 | One of 100 files under a module with 4,000 names | 0.23 ms |
 | A file that 44,000 of the monorepo's modules depend on | 0.65 s |
 | All of the monorepo's files | 1.5 s |
+
+A save that changes nothing costs a load and a comparison for each file, however many modules depend on it. That's 30 µs for a file of 500 names, and 0.7 s for all of the monorepo's files. Saving all of them with changes takes 2 s, and building again 0.6 s. Each file that has been saved takes about 150 bytes more from then on.
 
 bench/main.stet settles odder projects, each with 100,000 modules in one folder and a million names.
 
@@ -134,12 +147,14 @@ The proofs are each about one part: one job, one stack, the board or one shard. 
 | 8. No mixture, and no stale load | Unloading a file leaves its shard with nothing of it, and makes the handle of a load that's under way stale. A call with a stale handle changes nothing. A shard's holds are exactly those that were added and not released. | That a report holds, withdraws and unloads in an order that allows no mixture, and that workers start over. |
 | 9. A report withdraws just the dependents | A shard's links are exactly those that were added and not removed, and it returns all of those for a hash. Withdrawing or unloading a module leaves every other module's answer. | That each module is linked, that a report follows the links, and the list that it returns. |
 | 10 and 11. What a report does and costs | Nothing. | All of it. |
+| 12 and 13. A save withdraws just what changed | Two lists of statements compare as the same exactly when each has all of the other's, whatever their order and repeats. Giving a module new statements leaves it with those and no answer, makes the handle of a load that's under way stale, and leaves every other module's answer. A shard changes no module for a load whose time is earlier than the one that it has for that file. | That the statements that a save compares with are those that were last loaded, that reports and saves record the right times, that only changed files are reported, and that no answer is withdrawn for a file that's still loading. |
+| 14. What a save loads | A shard says that a module is loaded exactly when it has its statements or its answer. | That a save loads just those, once each, and what failures, cancels and panics do. |
 
 The proof of rule 1 assumes three things, which core/meaning.stet states: that ids tell sets and modules apart, that a shared union of large sets is the one for that module, and that std's search for strongly connected components ends and is right.
 
 **Panics.** A panic in a method that edits under a lock would end the process. Those methods are proved to panic only through the four functions in core/broken.stet. Three are checks that a worker has kept to the protocol, which is only tested, and the fourth is a limit of about four billion modules or pages in a shard. Elsewhere, indexes and sums that the compiler can't show to be safe are checked at run time, and one that failed would be an ordinary panic in the caller.
 
-`stet add` counts guards and loops without using the claims, so it still reports about 170 guards and 9 loops. Six of those loops are proved to end, and the three that came with reports are only tested. `stet prove deps` proves the package again in your project, in about two minutes, and your own first `stet prove` spends about a minute on it.
+`stet add` counts guards and loops without using the claims, so it still reports about 170 guards and 10 loops. Six of those loops are proved to end, and those that came with reports and saves are only tested. `stet prove deps` proves the package again in your project, in about two minutes, and your own first `stet prove` spends about a minute on it.
 
 **Tests.**
 - Random projects are compared with a plain model, from one caller, from tasks, and from simulated threads in many orders.
@@ -147,20 +162,22 @@ The proof of rule 1 assumes three things, which core/meaning.stet states: that i
 - On the board alone, workers meet in cycle after cycle and bring their shares late, and each heir has to get just those of its own cycle.
 - Failures, panics and cancels have tests with several callers at once, and two limit the work that a failing request does. With 300 callers on random projects, another limits how often each is woken. Others check the turns that a caller offers, and that it starts no load or solve after a cancel.
 - Random edits are compared with the plain model: what each report lists, what's loaded afterward, and every module's names and cycle. Two editors race with several callers, in simulated orders and on real threads, and each answer, load and failure has to fit a state that the files were in during its request. Reports aren't part of the runs through every order.
-- test/reports_on_threads.stet also edits two files under a ring that three threads keep asking for, and has a request end beside endless reports of other files. test/long_sessions.stet limits the time and memory of up to 500,000 edits. The cold build's time and memory were compared by hand.
+- Saves are compared with the plain model in the same way, and take part in the same races, with one more thread that saves any of the files. Other tests have a save overtaken by a report or another save at chosen moments, and have saves that change nothing race with a first request. Saves aren't part of the runs through every order either.
+- test/reports_on_threads.stet also edits two files under a ring that three threads keep asking for, and has a request end beside endless reports of other files. test/long_sessions.stet limits the time and memory of up to 500,000 edits or saves. The cold build's time and memory were compared by hand.
 - On real threads, test/rules_on_threads.stet checks each module's names and cycle, that no answer shows early and that nothing is loaded twice, while requests fail, panic and are canceled.
 - test/monorepos.stet compares small monorepos with a plain model on real threads, before and after a report, and checks the full benchmark by a checksum. test/real_threads.stet checks how many names each module has in the odder projects, and test/overlaps.stet limits the memory of the large sets.
 - Speed is only tested. test/isolated_callers.stet limits the CPU time of callers inside `tasks.isolated`, test/many_callers.stet that of up to 80,000 tasks in one line, test/missing_file.stet that of 20,000 who need a missing file, and test/crowds.stet that of the benchmark's crowds, at half their size.
 - test/as_a_package.sh builds the example above in a project of its own, with only `may use tasks`, and test/copied_evaluator.sh checks that a copy is refused there.
 
 ## The code
-reexports.stet has the calls, module.stet what a loader records, worker.stet the steps of one request, report.stet the phases of one report, and state.stet all that's under the locks. The rest is in core/, and its lemmas are in core/proofs/. `stet doc FILE --code` prints a file without its proofs.
+reexports.stet has the calls, module.stet what a loader records, worker.stet the steps of one request, report.stet the phases of one report, save.stet how a save compares, and state.stet all that's under the locks. The rest is in core/, and its lemmas are in core/proofs/. `stet doc FILE --code` prints a file without its proofs.
 
 | Files | What they have |
 |-|-|
 | path_key, module_table, records | Which shard has a module, and that shard's claims and answers |
 | stack, board | One worker's jobs, and the waits, queues and handovers between workers |
 | links, holds | Which modules depend on which, and those that reports are working on |
+| freshness | Whether a save's load has been overtaken |
 | source, packed_source | A module's statements, as they're loaded and as they're kept |
 | solver, iteration, spread | Solving a job |
 | meaning | What a job's answers have to be |
