@@ -778,6 +778,7 @@ pub fn ModuleTable.reload(
 ) -> Withdrawn {
   // It's left with those and no answer, and no load that's under way can replace them.
   claim if (old self).has_loaded(key.hash, path) { @has_loaded(key.hash, path) }
+  claim every slot in @slots { not @is_for(slot, key.hash, path) or slot.has_entry() }
   claim every entry in @entries {
     if entry.is_used and entry.is_for(key, path) {
       entry.is_clear() and identical(entry.source, source)
