@@ -133,24 +133,29 @@ bench/crowds.stet starts one task or two for each of 40,000 modules, on one core
 package.counts has branch counts, which make callers' builds about 4% faster. After changing the busiest code, take them again with `stet build bench/builds.stet --profile --for-package -- tmp/builds builds=2`.
 
 ## What's checked
-The proofs are each about one part: one job, one stack, the board or one shard. How workers put those parts together across locks is only tested, so none of the rules in NOTES.md is proved for a whole run.
+None of the rules in NOTES.md is proved for a whole run. Each proof is about one of the parts below. How the parts are put together, under a lock and across locks, is only tested. REVIEWS.md has a known case where a save breaks rules 1 and 8.
+
+- A *worker* is one request in progress. It *claims* each module that it works on, and keeps those on a stack.
+- A *job* is a module, or a cycle of them, that's solved as one.
+- A *shard* has the modules that share a lock, with their claims, statements and answers.
+- The *board* records which workers wait for which. When they wait in a circle, it starts a *handover*, in which they give their jobs to one of them.
 
 | Rule | Proved | Only tested |
 |-|-|-|
-| 1. The smallest sets | A module's source has the statements that its loader recorded. Solving a job ends, and gives each member exactly the names that some chain of statements leads to, given its settled inputs. That covers the packed strings, the sort, merged runs and the iteration. A shard stores those names, and its `has` reads them back. | That a worker gives a job the right inputs and stores its answers, and what's assumed below. That statements are kept, packed and unpacked unchanged for solving again. A short module with no dependencies, which is stored without being solved. `Exports.count()` and `names()`, though a large set's own size and sorted list are proved. |
-| 2. No early answer, and none changes | No job is solved while one of its needs is unvisited or put aside, which is checked on every solve. Publishing a cycle's answer doesn't reveal it. Once a shard has revealed an answer, it keeps giving the same one until a report withdraws it. Even then, the names on its pages stay as they were, and a set can't be edited at all. | That all of a cycle's answers are staged before the first is revealed, and that readers ask the cycle's first module. |
-| 3. Only real cycles are merged | Closing a cycle merges the jobs from the needed module up, and no others. Taking over a stack's jobs loses and repeats no module, and leaves its lower jobs. The board only accepts a share with the number of its heir's current handover, and then adds it to the heir's. | That those jobs really depend on each other, that handovers have different numbers, and that the heir collects each share. |
-| 4. Every request ends | Workers never sleep in a circle. Each sleeper is listed with a worker that's still there, and ending that worker's waits marks it as awake, unless it's then put in a queue. One that's awake is never told to sleep on. A shard keeps its note that a module is awaited until that's revealed. | That owners announce what has settled, that each worker in a queue wakes the next, that the wake arrives, and that a woken worker gets further. That a report lets the workers that it paused go on, and doesn't hold up others. |
-| 5. Nothing is loaded twice unless it's reported | A shard has each path once, and only forgets that it was loaded, or asks for it again, once it's told to unload that path. It records each claim, and doesn't give one away unless it's released, withdrawn or said to be abandoned. | That a path always goes to the same shard, that workers record each load, that only reported files are unloaded, and that nothing else is solved twice. |
-| 6. A request only loads and waits for what it needs | A lead that's taken from a worker is never from below the position that's asked for. A giver is left with no wait, and no offer from its share's position up. A worker is only queued behind one that's noted as wanting the same path. | That the right path is noted, and the rest. |
-| 7. Failures, panics and cancels | Nobody is left asleep for a worker that has left the board. Forming queues picks only one waiter for each path to be woken, besides any in a handover, and queues all the others. | That a worker always leaves, that leaving forms the queues and wakes those picked, and the rest. |
-| 8. No mixture, and no stale load | Unloading a file leaves its shard with nothing of it, and makes the handle of a load that's under way stale. A call with a stale handle changes nothing. A shard's holds are exactly those that were added and not released. | That a report holds, withdraws and unloads in an order that allows no mixture, and that workers start over. |
-| 9. A report withdraws just the dependents | A shard's links are exactly those that were added and not removed, and it returns all of those for a hash. Withdrawing or unloading a module leaves every other module's answer. | That each module is linked, that a report follows the links, and the list that it returns. |
+| 1. Each export set is the smallest that fits | A loader's statements are recorded as it gave them. Solving a job ends, and gives each module exactly the names that its statements lead to, if the job was given the right answers for its dependencies. A shard stores those names, and says correctly whether one is among them. | That a job is given those answers, and that its own are stored. That statements are kept unchanged for solving again. A module with few names and no dependencies, which is stored without being solved. `Exports.count()` and `names()`. |
+| 2. No answer comes early, or changes | A job isn't solved until all of its dependencies have been dealt with, which is checked on every solve. Storing a cycle's answer doesn't yet show it. Once a shard shows an answer, it gives the same one until that's withdrawn. Even then, the names in it don't change. | That a cycle's answers are all stored before any is shown, and that callers then see the whole cycle as settled. |
+| 3. Only real cycles are merged | A worker that finds a cycle merges its jobs from the needed module up, and no others. Moving jobs between workers loses and repeats no module. The board only accepts jobs that carry the number of the current handover. | That the merged jobs really depend on each other, that handovers have different numbers, and that all the jobs handed over are collected. |
+| 4. Every request ends | Workers never sleep in a circle. Each sleeper waits for a worker that's still there. When that wait is ended, the sleeper is marked as awake, or put in a queue for the module. A shard remembers that a module is awaited until it shows the answer. | That a wait is ended when its module settles, that the sleeper really wakes and gets further, and that each in a queue wakes the next. That a report lets the requests that it paused go on, and holds up no others. |
+| 5. A file is only loaded again if it's reported or saved | A shard has each path once, and doesn't ask for it again until it's told to unload it. It gives nobody a module that another has claimed, unless that claim was released, withdrawn or said to be abandoned. | That a path always goes to the same shard, that each load is recorded, that only reported or saved files are unloaded, and that nothing else is solved twice. |
+| 6. A request only loads and waits for what it needs | A waiting worker that helps another is only given work from the awaited module's place on that one's stack, or above it. Workers only share a queue if the board has them down as wanting the same path. | The rule itself: that the request really depends on that work and that path. |
+| 7. Failures, panics and cancels leave nobody stuck | Nobody is left asleep for a worker that has left the board. Of its waiters that want the same path, one is picked to be woken and the rest are queued, apart from any in a handover. | That a worker always leaves, that those picked are woken, and that no wrong answer is left behind. |
+| 8. No answer mixes old and new, or uses a stale load | Once a file is unloaded, its shard has neither its statements nor its answer, and a request's load that was under way can't put them back. A shard records exactly which modules each report is working on. | That requests keep off those modules, that a report takes its steps in an order that allows no mixture, and that the requests that it affects start over. For a save's loads, see rules 12 and 13. |
+| 9. A report withdraws just the dependents | A shard returns exactly the dependents that have been recorded for a path's hash. Withdrawing or unloading a module leaves every other module's answer. | That every dependent is recorded, that a report follows just the right ones, and the list that it returns. |
 | 10 and 11. What a report does and costs | Nothing. | All of it. |
-| 12 and 13. A save withdraws just what changed | Two lists of statements compare as the same exactly when each has all of the other's, whatever their order and repeats. Giving a module new statements leaves it with those and no answer, makes the handle of a load that's under way stale, and leaves every other module's answer. A shard changes no module for a load whose time is earlier than the one that it has for that file. | That the statements that a save compares with are those that were last loaded, that reports and saves record the right times, that only changed files are reported, and that no answer is withdrawn for a file that's still loading. |
-| 14. What a save loads | A shard says that a module is loaded exactly when it has its statements or its answer. | That a save loads just those, once each, and what failures, cancels and panics do. |
+| 12 and 13. A save withdraws just what changed | Two lists of statements compare as the same exactly when they have the same statements, whatever their order and repeats. Giving a module new statements leaves it with those and no answer, and leaves every other module's answer. A request's load that was under way can't replace them. A shard refuses a save's load that's older than the time that it has recorded for that file. | That the recorded time is the right one, and so that an out-of-date load is refused. It isn't always, as REVIEWS.md shows. That a save compares with the statements that were last loaded, reports only the files that changed, and withdraws no answer for a file that's still loading. |
+| 14. A save loads only the files that the evaluator has | A shard says that a module is loaded exactly when it has its statements or its answer. | That a save loads just those, once each, and what failures, cancels and panics do. |
 
-The proof of rule 1 assumes three things, which core/meaning.stet states: that ids tell sets and modules apart, that a shared union of large sets is the one for that module, and that std's search for strongly connected components ends and is right.
+The proof of rule 1 assumes three things, which are only tested, and which core/meaning.stet states. Different sets and modules have different ids. A union of large sets that modules share is the right one for each. And std's search for cycles (strongly connected components) ends and is right.
 
 **Panics.** A panic in a method that edits under a lock would end the process. Those methods are proved to panic only through the four functions in core/broken.stet. Three are checks that a worker has kept to the protocol, which is only tested, and the fourth is a limit of about four billion modules or pages in a shard. Elsewhere, indexes and sums that the compiler can't show to be safe are checked at run time, and one that failed would be an ordinary panic in the caller.
 
