@@ -1,9 +1,10 @@
 // What happens to requests that are under way when a report or a save comes.
 
-import reexports { Canceled, exports_of, report_changes, settled_exports_of }
+import reexports { Canceled, exports_of, report_changes, report_saves, settled_exports_of }
 import sim
 import tasks
 import ../test/support/files { Files, Folder, load, names_of, save_all, saving, slow_saving }
+import ../test/support/projects { Missing }
 
 with reexports.Evaluator = reexports.new(), Files = Folder.new()
 
@@ -276,4 +277,37 @@ test "a save is compared with what an earlier one has kept in the meantime" {
 
   expect withdrawn == if latest == "second" { [] } else { ["a", "app"] }
   expect names_of("app") == [latest] and Files.take_loads() == ["a", "a", "a", "app"]
+}
+
+test "a save doesn't undo a later edit if its file was reported just before its load" {
+  sim.set_max_delay(0ms)
+  is_report = each(true, false)
+  others = List.filled_by(8, n => "other{n}")
+  for path in others { Files.save(path, []) }
+  save_all([("app", [:star("a")]), ("a", [:declare("v1")])])
+  reexports.settle(others + ["app"], load)
+  Files.save("a", [:declare("v2")])
+  last_began = tasks.Notify.new()
+  (_, withdrawn) = tasks.all(
+    () => {
+      _ = last_began.wait()
+      listed = if is_report {
+        report_changes(["a"])
+      } else {
+        report_saves(["a"], (path, edit _module) => fail Missing { path })
+      }
+
+      expect listed == ["a", "app"]
+      _ = tasks.sleep(100ms)
+      Files.save("a", [:declare("v3")])
+      expect saving(["a"]) == [] and names_of("app") == ["v3"]
+    },
+    () => report_saves(others + ["a"], (path, edit module) => {
+      if path == "other7" { last_began.wake_all() }
+      load(path, edit module)
+      if path == "a" { _ = tasks.sleep(200ms) } else { sim.block_core(1ms) }
+    }),
+  )
+
+  expect withdrawn == [] and settled_exports_of("app")?.names() == ["v3"]
 }
