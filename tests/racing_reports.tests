@@ -4,10 +4,12 @@ import cores
 import random
 import reexports { exports_of, report_changes, settled_cycle_of, settled_exports_of }
 import sim
-import ../test/support/files { Files, Folder, load, names_of, save_all, saving }
+import tasks
+import ../test/support/files { Files, Folder, load, names_of, save_all, saving, slow_saving }
 import ../test/support/editing {
   Edits, Journal, Script, ask_during_edits, make_edits, save_during_edits,
 }
+import ../test/support/projects { Missing }
 
 with reexports.Evaluator = reexports.new(), Files = Folder.new(), Edits = Journal {}
 
@@ -163,4 +165,43 @@ test "saves that change nothing withdraw nothing, however far a first request ha
   }))
 
   expect settled_cycle_of("top") == ["a/a", "top"]
+}
+
+// Each thread edits or deletes any file, and then reports it or saves it. Most of them act at the
+// same moments, so that the simulator can put their steps in any order.
+test "once every edit has been reported or saved, the names are right, however those overlapped" {
+  set_time_limit(120s)
+  sim.set_max_delay(0ms)
+  seed = each(0..40)
+  paths: List<Text> = ["app", "a/a", "b/b"]
+  save_all([("app", [:star("a/a"), :star("b/b")]), ("a/a", []), ("b/b", [:star("app")])])
+  _ = names_of("app")
+  simulate(only: [], () => cores.each(3, thread => {
+    var rng = random.stream(seed, thread)
+    for round in 0..=thread {
+      path = paths[1 + (seed + Int(rng.chance(0.2))) % 2]
+      if rng.chance(0.2) {
+        Files.delete(path)
+        _ = saving([path])
+      }
+
+      Files.save(path, [:declare("{thread}.{round}")] + paths[..rng.below(2)].map(to => :star(to)))
+      _ = if rng.chance(0.3) {
+        report_changes([path])
+      } else {
+        slow_saving([path], if thread == 0 { 1h } else { 1s * rng.below(2) })
+      }
+
+      if round == thread or rng.chance(0.3) {
+        _ = names_of("app") catch Missing(_) {}
+      }
+
+      _ = tasks.sleep(1s * rng.below(3))
+    }
+  }))
+
+  project = Files.snapshot()
+  for path, names in project.plain_exports() {
+    expect names_of(path) == names and settled_cycle_of(path) == project.plain_cycle_of(path)
+  }
 }
