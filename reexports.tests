@@ -447,7 +447,7 @@ SlowSolves is Evaluator {
   forward link, drop_offers, unlink, dependents_of, hold, holder_of, end_holds, path_of
   forward statements_of, withdraw, unload, outdate, is_outdated
   forward note_stopped, stopped_paths, forget_stopped
-  forward load_state, seize, begin_load, kept, vouch, reload
+  forward seize, begin_load, kept, vouch, reload
 
   fn publish_set(
     self,
@@ -524,7 +524,7 @@ StoppedReports is Evaluator {
   forward wake_waiters, block, resume, give, handovers, find_merged, keep_merged, drop_offers
   forward dependents_of, holder_of, path_of, statements_of, outdate, is_outdated
   forward note_stopped, stopped_paths, forget_stopped
-  forward load_state, seize, begin_load, kept, vouch, reload
+  forward seize, begin_load, kept, vouch, reload
 
   fn hold(self, shard: Int, report: ReportId, path: Str) {
     Evaluator.hold(shard, report, path)
@@ -623,7 +623,7 @@ EditedMeanwhile is Evaluator {
   forward wake_waiters, block, resume, give, handovers, find_merged, keep_merged, drop_offers
   forward dependents_of, holder_of, path_of, statements_of, outdate, is_outdated, hold, end_holds
   forward withdraw, unload, note_stopped, stopped_paths, forget_stopped
-  forward load_state, seize, begin_load, kept, vouch, reload
+  forward seize, begin_load, kept, vouch, reload
 
   fn find(self, shard: Int, key: Key, path: Str) -> (Exported, Notify)? {
     if path == path_of(0) {
@@ -668,7 +668,7 @@ OvertakenSaves is Evaluator {
   forward wake_waiters, block, resume, give, handovers, find_merged, keep_merged, drop_offers
   forward dependents_of, holder_of, path_of, statements_of, outdate, is_outdated, hold, end_holds
   forward withdraw, unload, unlink, note_stopped, stopped_paths, forget_stopped
-  forward load_state, begin_load, kept, reload
+  forward begin_load, kept, reload
 
   fn vouch(self, shard: Int, path: Str, began: Time, seen: Time) -> Bool {
     reading = Reading { source: Frozen.of(declaring("undone")), began: @earlier }
@@ -689,7 +689,7 @@ test "a save compares again if an earlier one replaces the statements that it fo
     with Evaluator = new() {
   path = path_of(0)
   _ = work_until(Project.new([[]]), 0, step => step is :done)
-  earlier = Evaluator.begin_load(key_of(path).shard, path)
+  earlier = Evaluator.begin_load(key_of(path).shard, key_of(path), path).1 else panic("it's loaded")
   with Evaluator = OvertakenSaves { earlier } {
     _ = report_saves([path], (_, edit module) => module.declare("name0"))
   }

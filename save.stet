@@ -16,26 +16,26 @@ type Save {
 // Returns false if a request is loading the file, so that there's nothing to compare it with yet.
 fn Save.look_at<E>(edit self, path: Str, load: fn(Str, edit Module) fails E) -> Bool {
   key = key_of(path)
-  state = Evaluator.load_state(key.shard, key, path)
-  if state is :loaded { @compare(path, load) }
+  (state, began) = Evaluator.begin_load(key.shard, key, path)
+  if began is some(time) { @compare(path, time, load) }
   state is not :loading(_)
 }
 
-fn Save.compare<E>(edit self, path: Str, load: fn(Str, edit Module) fails E) {
-  reading = @read(path, load) else return @unreadable.push(path)
+fn Save.compare<E>(edit self, path: Str, began: Time, load: fn(Str, edit Module) fails E) {
+  source = @read(path, load) else return @unreadable.push(path)
+  reading = Reading { source, began }
   if reading.is_news(path) { @readings[path] = reading }
 }
 
-fn Save.read<E>(edit self, path: Str, load: fn(Str, edit Module) fails E) -> Reading? {
+fn Save.read<E>(edit self, path: Str, load: fn(Str, edit Module) fails E) -> Frozen<Source>? {
   // A save goes on after a cancel, and a unit of work that keeps yielding then may be stopped.
   if tasks.is_canceled() or not may_go_on(edit @steps_since_yield) { return none }
-  began = Evaluator.begin_load(key_of(path).shard, path)
   @loaded.source.clear()
   load(path, edit @loaded) catch _ { return none }
 
   // A cancel cuts the loader's waits short, so it may have recorded only part of the module.
   if tasks.is_canceled() { return none }
-  Reading { source: Frozen.of(copy @loaded.source), began }
+  Frozen.of(copy @loaded.source)
 }
 
 // Returns whether this differs from a file's statements, and is more recent than they are. If it's

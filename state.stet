@@ -92,12 +92,12 @@ port Evaluator {
   withdraw(shard: Int, module: Handle, take source: Frozen<Source>) -> Withdrawn
   unload(shard: Int, key: Key, path: Str) -> Withdrawn
 
-  // These two count a module that a save has seized as unloaded. `seize` throws away a load that's
-  // under way, if there is one, and gives the module a save's claim. It returns what it found.
-  load_state(shard: Int, key: Key, path: Str) -> LoadState
+  // These two return what they found, and count a module that a save has seized as unloaded.
+  // `begin_load` gives a save's load its time, if the module is loaded. `seize` throws away a load
+  // that's under way, if there is one, and gives the module a save's claim.
+  begin_load(shard: Int, key: Key, path: Str) -> (LoadState, Time?)
   seize(shard: Int, key: Key, path: Str, claim: Claim) -> LoadState
 
-  begin_load(shard: Int, path: Str) -> Time
   kept(shard: Int, key: Key, path: Str) -> (Kept, Time)?
   vouch(shard: Int, path: Str, began: Time, seen: Time) -> Bool
 
@@ -309,8 +309,13 @@ pub Shard is Evaluator {
     @modules.unload(key, path)
   }
 
-  fn load_state(self, _shard: Int, key: Key, path: Str) -> LoadState {
-    unless_seized(@modules.load_state(key, path))
+  fn begin_load(edit self, _shard: Int, key: Key, path: Str) -> (LoadState, Time?) {
+    // A save leaves no trace on a file that isn't loaded, so it couldn't overtake a load of one.
+    claim (result.1 is not none) == ((old @modules).load_state(key, path) is :loaded)
+    claim never panics except [too_many]
+
+    state = unless_seized(@modules.load_state(key, path))
+    (state, if state is :loaded { @freshness.begin_load(path) } else { none })
   }
 
   fn seize(edit self, _shard: Int, key: Key, path: Str, claim: Claim) -> LoadState {
@@ -323,12 +328,6 @@ pub Shard is Evaluator {
     }
 
     state
-  }
-
-  fn begin_load(edit self, _shard: Int, path: Str) -> Time {
-    claim never panics except [too_many]
-
-    @freshness.begin_load(path)
   }
 
   fn kept(self, _shard: Int, key: Key, path: Str) -> (Kept, Time)? {

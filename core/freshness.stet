@@ -2,7 +2,8 @@
 // which the evaluator keeps under that shard's lock.
 //
 // A save loads with nothing held, so a report or another save can overtake it. Each of its loads is
-// given a time as it begins, and counts only if nothing later is known about that file.
+// given a time as the save finds the file loaded, and counts only if nothing later is known about
+// that file. So whenever a file isn't loaded, all the saves' loads of it have been overtaken.
 
 import ./broken { too_many }
 
