@@ -1,5 +1,6 @@
 // What happens to requests that are under way when a report or a save comes.
 
+import cores
 import reexports { Canceled, exports_of, report_changes, report_saves, settled_exports_of }
 import sim
 import tasks
@@ -310,4 +311,36 @@ test "a save doesn't undo a later edit if its file was reported just before its 
   )
 
   expect withdrawn == [] and settled_exports_of("app")?.names() == ["v3"]
+}
+
+// The first caller's load of "a" takes 5 s, and the others each edit a file while it's under way.
+fn call_beside_slow_load(caller: Int, compares: Bool) -> (List<Text>, Duration) {
+  start = Clock.monotonic()
+  names = if caller == 0 {
+    exports_of("app", (path, edit module) => {
+      load(path, edit module)
+      if path == "a" { _ = tasks.sleep(5s) }
+    }).names()
+  } else {
+    _ = tasks.sleep(100ms * caller)
+    path = if caller == 1 { "app" } else { "a" }
+    Files.save(path, if caller == 1 { [:star("a"), :declare("main")] } else { [:declare("new")] })
+    _ = if compares { saving([path]) } else { report_changes([path]) }
+    names_of("a")
+  }
+
+  (names, Clock.monotonic() - start)
+}
+
+test "nobody waits for a load that's thrown away, even if its caller had to start over already" {
+  sim.set_max_delay(0ms)
+  (compares, has_threads) = (each(false, true), each(false, true))
+  save_all([("app", [:star("a")]), ("a", [:declare("old")])])
+  answers = if has_threads {
+    cores.map([0, 1, 2], caller => call_beside_slow_load(caller, compares))
+  } else {
+    tasks.map([0, 1, 2], caller => call_beside_slow_load(caller, compares))
+  }
+
+  expect answers == [(["main", "new"], 5s), (["new"], 200ms), (["new"], 200ms)]
 }
