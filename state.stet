@@ -129,7 +129,7 @@ port Evaluator {
   give(shard: Int, giver: Seat, errand: Errand, take share: Stack) -> Stack?
   handovers(shard: Int) -> Int
 
-  // Has the workers that have these claims start over, and those with these paths as goals.
+  // Has the workers start over that have or wait for these claims, or have these paths as goals.
   // Also releases the unions that those paths' modules were using.
   outdate(shard: Int, claims: [Claim], paths: [Text])
   is_outdated(shard: Int, worker: WorkerId) -> Bool
@@ -446,7 +446,11 @@ pub Shard is Evaluator {
   fn outdate(edit self, _shard: Int, claims: [Claim], paths: [Text]) uses tasks {
     claim never panics except [not_entered]
 
-    for claim in claims { @board.outdate(@board.seat_of(claim).worker) }
+    for claim in claims {
+      for waiter in @board.waiters_for(claim) { @board.outdate(waiter) }
+      @board.outdate(@board.seat_of(claim).worker)
+    }
+
     for path in paths {
       @merged.release(path)
       for helper in @goals.holders_of(path) { @board.outdate(helper) }

@@ -28,6 +28,10 @@ type Offer { position: u32, source: Frozen<Source>, untaken: Size }
 // is where the worker in front would put the module.
 data Wait { claim: Claim?, seat: Seat, is_confirmed: Bool = false }
 
+inline fn Wait.is_for(self, claim: Claim, seat: Seat) -> Bool {
+  @seat == seat and (@claim is none or @claim == claim)
+}
+
 // Tells a worker to give the heir its jobs, from the one that has a position up.
 pub data Errand { position: u32, heir: WorkerId, handover: Int }
 
@@ -269,6 +273,22 @@ inline fn Board.put_to_sleep(edit self, worker: WorkerId, owner: WorkerId) {
 // Returns where a module is that was given this claim.
 pub inline fn Board.seat_of(self, claim: Claim) -> Seat {
   @history.moved.get(claim) else claim.seat
+}
+
+// Returns those who wait for the module that was given this claim, or are queued for its seat.
+pub fn Board.waiters_for(self, claim: Claim) -> List<WorkerId> {
+  spec there = @seat_of(claim)
+
+  claim every worker: WorkerId {
+    result.has(worker) == (@desks.get(worker)?.wait is some(wait) and wait.is_for(claim, there))
+  }
+
+  claim never panics
+
+  seat = @seat_of(claim)
+  owner = @desks.get(seat.worker) else return []
+  listed = owner.waiters.get(seat.position) else return []
+  listed.filter(worker => @desks.get(worker)?.wait is some(wait) and wait.is_for(claim, seat))
 }
 
 pub fn Board.workers(self) -> List<WorkerId> { @desks.keys() }
