@@ -1,0 +1,81 @@
+// Has real limits stop a large report or save, which is then made again.
+
+import reexports { Module, report_changes, report_saves, settled_exports_of }
+import tasks { Limits }
+
+fn main() {
+  users = List.filled_by(300_000, n => "users/{n}")
+  for is_save in [false, true] {
+    with reexports.Evaluator = reexports.new() { save_after_stop(users, is_save) }
+  }
+
+  cpu_limits = [50ms, 200ms, 350ms, 500ms].map(time => Limits { cpu: :total(time) })
+  memory_limits = [1, 30, 100, 200].map(megabytes => Limits { memory: megabytes << 20 })
+  for limits in cpu_limits + memory_limits {
+    with reexports.Evaluator = reexports.new() { build_after_stop(users, limits) }
+  }
+}
+
+fn expect_that(is_so: Bool, rule: Str) {
+  if not is_so {
+    Log.line("expected: {rule}")
+    panic("a stopped call left something behind")
+  }
+}
+
+const both: List<Text> = ["base", "leaf"]
+
+fn load(path: Str, edit module: Module, name: Str) {
+  if both.has(path) { module.declare(name) } else { module.reexport_all("base") }
+}
+
+// Returns the paths that were loaded.
+fn settle(paths: [Text], name: Str) -> List<Text> {
+  var loads = List<Text>()
+  reexports.settle(paths, (path, edit module) => {
+    loads.push(path)
+    load(path, edit module, name)
+  })
+
+  loads
+}
+
+fn save(paths: [Text], name: Str) -> List<Text> {
+  report_saves(paths, (path, edit module) => load(path, edit module, name))
+}
+
+fn is_stopped(limits: Limits, is_save: Bool) -> Bool {
+  tasks.isolated(limits: limits, () => {
+    _ = if is_save { save(both, "old") } else { report_changes(both) }
+    false
+  }) catch tasks.StopReport(_) {
+    true
+  }
+}
+
+fn save_after_stop(users: [Text], is_save: Bool) {
+  _ = settle(users + both, if is_save { "first" } else { "old" })
+  expect_that(
+    is_stopped(Limits { cpu: :total(50ms) }, is_save),
+    "a call is too large for its limit",
+  )
+  _ = report_changes(both)
+  expect_that(settle(["leaf"], "old") == ["leaf"], "leaf is loaded again")
+  expect_that(settle(users[..1], "old") == ["base"], "only base is loaded for a user")
+  expect_that(settled_exports_of("leaf")?.names() == ["old"], "leaf is still settled")
+  expect_that(save(["leaf"], "new") == ["leaf"], "a save lists leaf")
+  expect_that(settle(["leaf"], "new") == [], "its new statements are kept")
+  expect_that(settled_exports_of("leaf")?.names() == ["new"], "leaf has its new name")
+}
+
+// On a fast machine, the highest limits may stop nothing.
+fn build_after_stop(users: [Text], limits: Limits) {
+  all = users + both
+  _ = settle(all, "old")
+  _ = is_stopped(limits, is_save: false)
+  _ = report_changes(both)
+  loads = settle(["leaf"], "old") + settle(users, "old")
+  expect_that(loads == ["leaf", "base"], "only the two files are loaded, once each")
+  expect_that(all.all(path => settled_exports_of(path) is not none), "everything is settled")
+  expect_that(report_changes(["base"]) == (users + ["base"]).sorted(), "all but leaf are listed")
+}
