@@ -4,6 +4,8 @@
 import random
 import sim
 import ./core/board { forget_last_sleep, owner_slept_for }
+import ./test/support/files { Files, Folder, names_of, saving }
+import ./test/support/projects
 
 type ModuleId = u32
 
@@ -509,7 +511,9 @@ fn Countdown.tick(edit self) -> Bool {
   @left == 0
 }
 
-shared port Fuse = Countdown { tick }
+fn Countdown.set(edit self, left: Int) { @left = left }
+
+shared port Fuse = Countdown { tick, set }
 
 // Stops the unit of work that it's in, as a limit would, just after one of a report's changes.
 type StoppedReports {}
@@ -524,7 +528,7 @@ StoppedReports is Evaluator {
   forward wake_waiters, block, resume, give, handovers, find_merged, keep_merged, drop_offers
   forward dependents_of, holder_of, path_of, statements_of, outdate, is_outdated
   forward note_stopped, stopped_paths, forget_stopped
-  forward seize, begin_load, kept, vouch, reload
+  forward seize, begin_load, kept, vouch
 
   fn hold(self, shard: Int, report: ReportId, path: Str) {
     Evaluator.hold(shard, report, path)
@@ -539,6 +543,12 @@ StoppedReports is Evaluator {
 
   fn unload(self, shard: Int, key: Key, path: Str) -> Withdrawn {
     withdrawn = Evaluator.unload(shard, key, path)
+    stop_if_due()
+    withdrawn
+  }
+
+  fn reload(self, shard: Int, key: Key, path: Str, take reading: Reading) -> Withdrawn {
+    withdrawn = Evaluator.reload(shard, key, path, reading)
     stop_if_due()
     withdrawn
   }
@@ -587,6 +597,60 @@ test "a report that's stopped partway holds nobody up"
   )
 
   expect report_changes([path_of(2)]) == [path_of(0), path_of(1), path_of(2)]
+}
+
+type Call = report(List<Text>) | save(List<Text>) | request(Text)
+
+fn Call.make(self) {
+  _ = match self {
+    :report(changed) => report_changes(changed)
+    :save(changed) => saving(changed)
+    :request(path) => names_of(path)
+  }
+}
+
+fn Call.stop_after(self, changes: Int) {
+  Fuse.set(changes)
+  with Evaluator = StoppedReports {} {
+    tasks.isolated(() => @make()) catch tasks.StopReport(_) {}
+  }
+}
+
+fn report_or_save(edit rng: random.Rng, changed: [Text]) -> Call {
+  if rng.chance(0.5) { :report(changed) } else { :save(changed) }
+}
+
+// A report or a save is stopped, and so may be a second try, or a request that's finishing it. Its
+// files are then reported or saved, together or one by one.
+test "once a stopped call has been made again, no request withdraws an answer" (seed: u32)
+    with Evaluator = new(), Files = Folder.new(), Fuse = Countdown { left: 0 } {
+  sim.allow_panics(30)
+  var rng = random.new(Int(seed))
+  all = projects.Project.random(0, 6).files.keys()
+  for round in 0..10 {
+    changed = all.filter(_ => round == 0 or rng.chance(0.4))
+    edits = projects.Project.random(rng.below(1000), 6)
+    for path in changed {
+      if round == 0 or rng.chance(0.8) { Files.save(path, edits.files[path]) }
+    }
+
+    report_or_save(edit rng, changed).stop_after(1 + rng.below(30))
+    for _ in 0..rng.below(3) {
+      request = Call.request(all[rng.below(all.size)])
+      call = if rng.chance(0.5) { request } else { report_or_save(edit rng, changed) }
+      call.stop_after(1 + rng.below([20, 200][rng.below(2)]))
+    }
+
+    for part in changed.chunks(1 + rng.below(4)) { report_or_save(edit rng, part).make() }
+    project = Files.snapshot()
+    var unasked = project.plain_exports().entry_list()
+    rng.shuffle(edit unasked)
+    for MapEntry { key: path, value: names } in unasked {
+      settled = all.filter(other => settled_exports_of(other) is not none)
+      expect names_of(path) == names and settled_cycle_of(path) == project.plain_cycle_of(path)
+      expect settled.filter(other => settled_exports_of(other) is none) == []
+    }
+  }
 }
 
 // Takes a new worker's steps by hand, up to the first that passes a test. It never has to wait.
