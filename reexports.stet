@@ -26,6 +26,7 @@ import ./core/solver { Answer, Job, Member, set_of }
 import ./core/sorted_set { NameSet, Page, Union }
 import ./core/source { NameList, Source, max_listed }
 import ./core/stack { Claimed, Need, Stack }
+import ./core/stops { Attempt, ReportId, Stops }
 import ./core/unions { Unions }
 import ./module
 
@@ -181,7 +182,7 @@ inline fn may_go_on(edit steps_since_yield: Int) -> Bool {
 //
 // This loads nothing and never waits, so a loader may call it, and a cancel makes no difference.
 pub fn report_changes(paths: [Text]) -> List<Text> uses Evaluator, tasks {
-  make_report(paths, Map())
+  conclude(paths, make_report(paths, Map()))
 }
 
 // Like `report_changes`, but it first loads each of these files whose statements the evaluator has,
@@ -198,7 +199,9 @@ pub fn report_saves<E>(paths: [Text], load: fn(Str, edit Module) fails E) -> Lis
   loop {
     count = unread.size
     unread.retain(path => not save.look_at(path, load))
-    if unread.size == count and save.report(edit unread) is some(withdrawn) { return withdrawn }
+    if unread.size == count and save.report(edit unread) is some(withdrawn) {
+      return conclude(paths, withdrawn)
+    }
   }
 }
 

@@ -4,7 +4,7 @@
 import random
 import sim
 import ./core/board { forget_last_sleep, owner_slept_for }
-import ./test/support/files { Files, Folder, names_of, saving }
+import ./test/support/files { Files, Folder, names_of, save_all, saving }
 import ./test/support/projects
 
 type ModuleId = u32
@@ -448,7 +448,7 @@ SlowSolves is Evaluator {
   forward wake_waiters, block, resume, give, handovers, find_merged, keep_merged
   forward link, drop_offers, unlink, dependents_of, hold, holder_of, end_holds, path_of
   forward statements_of, withdraw, unload, outdate, is_outdated
-  forward note_stopped, stopped_paths, forget_stopped
+  forward note_stopped, stopped_paths, cross_off, forget_stopped
   forward seize, begin_load, kept, vouch, reload
 
   fn publish_set(
@@ -527,7 +527,7 @@ StoppedReports is Evaluator {
   forward publish_leaf, publish_list, publish_set, reveal_answer, enter, leave, note_failure, offer
   forward wake_waiters, block, resume, give, handovers, find_merged, keep_merged, drop_offers
   forward dependents_of, holder_of, path_of, statements_of, outdate, is_outdated
-  forward note_stopped, stopped_paths, forget_stopped
+  forward note_stopped, stopped_paths, cross_off, forget_stopped
   forward seize, begin_load, kept, vouch
 
   fn hold(self, shard: Int, report: ReportId, path: Str) {
@@ -653,6 +653,39 @@ test "once a stopped call has been made again, no request withdraws an answer" (
   }
 }
 
+fn settle_ring_and_leaf() {
+  save_all([("a", [:star("b")]), ("b", [:star("a")]), ("leaf", [])])
+  expect names_of("a") == [] and names_of("leaf") == []
+}
+
+test "a save that changes nothing lets go of a stopped report, and withdraws nothing more"
+    with Evaluator = new(), Files = Folder.new(), Fuse = Countdown { left: 0 } {
+  sim.allow_panics(1)
+  settle_ring_and_leaf()
+  Call.report(["a", "leaf"]).stop_after(each(1..=3))
+  expect saving(["a", "leaf"]) == []
+  Files.save("app", [:star("a")])
+  _ = Files.take_loads()
+  expect names_of("app") == [] and Files.take_loads() == ["app"]
+}
+
+test "a request that was finishing a report leaves no file to report, once that's been made again"
+    with Evaluator = new(), Files = Folder.new(), Fuse = Countdown { left: 0 } {
+  sim.allow_panics(2)
+  settle_ring_and_leaf()
+  Call.report(["a", "leaf"]).stop_after(1)
+  stopped = Evaluator.holder_of(key_of("a").shard, "a") else panic("the report holds its file")
+  _ = report_changes(["a", "leaf"])
+  Fuse.set(each(1..=5))
+  with Evaluator = StoppedReports {} {
+    expect tasks.isolated(() => finish_stopped_report(stopped, [
+      "a", "leaf",
+    ])) fails tasks.StopReport { .. }
+  }
+
+  expect names_of("leaf") == [] and names_of("a") == [] and settled_exports_of("leaf") is not none
+}
+
 // Takes a new worker's steps by hand, up to the first that passes a test. It never has to wait.
 fn work_until(project: Project, goal: ModuleId, stops: fn(Step) -> Bool) -> Step {
   var worker = Worker.new(), step = Step.choose
@@ -686,7 +719,7 @@ EditedMeanwhile is Evaluator {
   forward publish_leaf, publish_list, publish_set, reveal_answer, enter, leave, note_failure, offer
   forward wake_waiters, block, resume, give, handovers, find_merged, keep_merged, drop_offers
   forward dependents_of, holder_of, path_of, statements_of, outdate, is_outdated, hold, end_holds
-  forward withdraw, unload, note_stopped, stopped_paths, forget_stopped
+  forward withdraw, unload, note_stopped, stopped_paths, cross_off, forget_stopped
   forward seize, begin_load, kept, vouch, reload
 
   fn find(self, shard: Int, key: Key, path: Str) -> (Exported, Notify)? {
@@ -731,7 +764,7 @@ OvertakenSaves is Evaluator {
   forward publish_leaf, publish_list, publish_set, reveal_answer, enter, leave, note_failure, offer
   forward wake_waiters, block, resume, give, handovers, find_merged, keep_merged, drop_offers
   forward dependents_of, holder_of, path_of, statements_of, outdate, is_outdated, hold, end_holds
-  forward withdraw, unload, unlink, note_stopped, stopped_paths, forget_stopped
+  forward withdraw, unload, unlink, note_stopped, stopped_paths, cross_off, forget_stopped
   forward begin_load, kept, reload
 
   fn vouch(self, shard: Int, path: Str, began: Time, seen: Time) -> Bool {

@@ -11,9 +11,6 @@
 
 part of reexports
 
-// A report is known by the Notify that it wakes when it's over.
-type ReportId = Notify
-
 data Loaded { path: Text, module: Handle, source: Frozen<Source> }
 
 type Report {
@@ -26,22 +23,26 @@ type Report {
 data Taken { claims: List<Claim> = [], paths: List<Text> = [] }
 
 // A limit on its caller's time or memory can stop a report anywhere, with modules still held. The
-// cleanup has the same limit, so it leaves the rest to whichever worker the holds pause.
-unique type Unfinished { id: ReportId, paths: List<Text> }
-  cleanup Evaluator.note_stopped(board_shard, id, paths)
+// cleanup has the same limit, so it leaves the rest to whoever reports or saves those files next,
+// or else to a worker that the holds pause.
+unique type Unfinished { attempt: Attempt } cleanup Evaluator.note_stopped(board_shard, attempt)
 
-// Makes a stopped report again, and then lets go of what it was holding.
-fn finish_stopped_report(id: ReportId, paths: [Text]) {
-  _ = report_changes(paths)
-  for shard in 0..shard_count { Evaluator.end_holds(shard, id) }
-  Evaluator.forget_stopped(board_shard, id)
+// Makes a stopped report again, for the files that nobody else has reported since.
+fn finish_stopped_report(id: ReportId, unreported: [Text]) {
+  _ = conclude(unreported, make_report(unreported, Map(), finishing: id))
 }
 
-// A file that has a reading is given those statements, and any other has to be loaded again.
-fn make_report(paths: [Text], readings: Map<Text, Reading>) -> List<Text> {
-  unfinished = Unfinished { id: Notify.new(), paths }
-  var withdrawn = apply_report(unfinished.id, paths, readings)
-  unfinished.cancel_cleanup()
+// Ends a call that has reported or saved these files, and returns all that it has withdrawn. It
+// lets go of each stopped report that has no other files left.
+fn conclude(paths: [Text], take listed: List<Text>) -> List<Text> {
+  var withdrawn = take listed
+  for (id, withdrawing) in Evaluator.cross_off(board_shard, paths) {
+    // If a save has found these files unchanged, a cycle may still be half withdrawn.
+    withdrawn.append(make_report(withdrawing, Map(), finishing: id, are_changed: false))
+    for shard in 0..shard_count { Evaluator.end_holds(shard, id) }
+    Evaluator.forget_stopped(board_shard, id)
+  }
+
   withdrawn.sort()
 
   // A file with no dependencies can settle again while it's held, and so be withdrawn twice.
@@ -49,28 +50,30 @@ fn make_report(paths: [Text], readings: Map<Text, Reading>) -> List<Text> {
   withdrawn
 }
 
-// Returns the paths whose settled answers were withdrawn.
-fn apply_report(id: ReportId, paths: [Text], readings: Map<Text, Reading>) -> List<Text> {
+// Returns the paths whose settled answers were withdrawn. A changed file that has a reading is
+// given those statements, and any other has to be loaded again.
+fn make_report(
+  paths: [Text],
+  readings: Map<Text, Reading>,
+  finishing: ReportId? = none,
+  are_changed: Bool = true,
+) -> List<Text> {
+  id = Notify.new()
+  unfinished = Unfinished { attempt: Attempt { id, paths, finishing, is_withdrawing: false } }
   var report = Report { id }, taken = Taken {}
-  changed = Set.of(paths)
-  report.hold_all(changed)
+  files = Set.of(paths)
+  report.hold_all(files)
+  halfway = Unfinished { attempt: Attempt { id, paths, finishing, is_withdrawing: true } }
   for _, Loaded { path, module, source } in report.loaded {
     taken.add(path, Evaluator.withdraw(module.shard, module, source))
   }
 
-  for path in changed {
-    key = key_of(path)
-    taken.add(
-      path,
-      if readings.get(path) is some(reading) {
-        Evaluator.reload(key.shard, key, path, reading)
-      } else {
-        Evaluator.unload(key.shard, key, path)
-      },
-    )
+  halfway.cancel_cleanup()
+  if are_changed {
+    for path in files { taken.add(path, renew(path, readings)) }
   }
 
-  affected = changed.keys() + report.loaded.map((_, loaded) => loaded.path)
+  affected = files.keys() + report.loaded.map((_, loaded) => loaded.path)
   Evaluator.outdate(board_shard, taken.claims, affected)
   for place, loaded in report.loaded {
     for dependency in loaded.source.dependencies {
@@ -80,7 +83,14 @@ fn apply_report(id: ReportId, paths: [Text], readings: Map<Text, Reading>) -> Li
 
   for shard in report.shards { Evaluator.end_holds(shard, id) }
   id.wake_all()
+  unfinished.cancel_cleanup()
   taken.paths
+}
+
+fn renew(path: Str, readings: Map<Text, Reading>) -> Withdrawn {
+  key = key_of(path)
+  reading = readings.get(path) else return Evaluator.unload(key.shard, key, path)
+  Evaluator.reload(key.shard, key, path, reading)
 }
 
 fn Report.hold_all(edit self, changed: Set<Text>) {

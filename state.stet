@@ -21,7 +21,7 @@ pub locked type Shard {
   board: Board,
   goals: Holds = Holds.new(),  // What workers have worked toward without having claimed it.
   merged: Unions = Unions.new(),
-  stopped: Map<ReportId, List<Text>> = Map(),  // The paths of reports that have to be finished.
+  stops: Stops = Stops.new(),
 }
 
 fn new_shards(count: Size) -> List<Shard> {
@@ -40,7 +40,7 @@ data User { worker: WorkerId, path: Text }
 type Linking = reached(Size) | held(ReportId)
 
 // Other packages can provide this port, but can't call it. Each operation's first argument picks
-// the shard, and ModuleTable, Links, Holds, Freshness and Board say what the operations do.
+// the shard, and ModuleTable, Links, Holds, Freshness, Board and Stops say what the operations do.
 port Evaluator {
   // Also returns which evaluator the names are kept by.
   find(shard: Int, key: Key, path: Str) -> (Exported, Notify)?
@@ -134,8 +134,9 @@ port Evaluator {
   outdate(shard: Int, claims: [Claim], paths: [Text])
   is_outdated(shard: Int, worker: WorkerId) -> Bool
 
-  note_stopped(shard: Int, report: ReportId, paths: [Text])
+  note_stopped(shard: Int, attempt: Attempt)
   stopped_paths(shard: Int, report: ReportId) -> List<Text>?
+  cross_off(shard: Int, paths: [Text]) -> List<(ReportId, List<Text>)>
   forget_stopped(shard: Int, report: ReportId)
 }
 
@@ -459,20 +460,26 @@ pub Shard is Evaluator {
 
   fn is_outdated(self, _shard: Int, worker: WorkerId) -> Bool { @board.is_outdated(worker) }
 
-  fn note_stopped(edit self, _shard: Int, report: ReportId, paths: [Text]) uses tasks {
+  fn note_stopped(edit self, _shard: Int, attempt: Attempt) uses tasks {
     claim never panics except [not_entered]
 
     // There's no telling whose claims it had taken.
     for worker in @board.workers() { @board.outdate(worker) }
-    @stopped[report] = paths
-    report.wake_all()
+    @stops.add(attempt)
+    attempt.id.wake_all()
   }
 
-  fn stopped_paths(self, _shard: Int, report: ReportId) -> List<Text>? { @stopped.get(report) }
+  fn stopped_paths(self, _shard: Int, report: ReportId) -> List<Text>? { @stops.unreported(report) }
+
+  fn cross_off(edit self, _shard: Int, paths: [Text]) -> List<(ReportId, List<Text>)> {
+    claim never panics
+
+    @stops.cross_off(paths)
+  }
 
   fn forget_stopped(edit self, _shard: Int, report: ReportId) {
     claim never panics
 
-    @stopped.swap_remove(report)
+    @stops.forget(report)
   }
 }

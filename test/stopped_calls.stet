@@ -9,8 +9,9 @@ fn main() {
     with reexports.Evaluator = reexports.new() { save_after_stop(users, is_save) }
   }
 
-  cpu_limits = [50ms, 200ms, 350ms, 500ms].map(time => Limits { cpu: :total(time) })
-  memory_limits = [1, 30, 100, 200].map(megabytes => Limits { memory: megabytes << 20 })
+  time = with reexports.Evaluator = reexports.new() { time_to_report(users) }
+  cpu_limits = [50, 70, 80, 90, 95].map(percent => Limits { cpu: :total(time * percent / 100) })
+  memory_limits = [1, 30, 120, 140, 160].map(megabytes => Limits { memory: megabytes << 20 })
   for limits in cpu_limits + memory_limits {
     with reexports.Evaluator = reexports.new() { build_after_stop(users, limits) }
   }
@@ -68,7 +69,14 @@ fn save_after_stop(users: [Text], is_save: Bool) {
   expect_that(settled_exports_of("leaf")?.names() == ["new"], "leaf has its new name")
 }
 
-// On a fast machine, the highest limits may stop nothing.
+fn time_to_report(users: [Text]) -> Duration {
+  _ = settle(users + both, "old")
+  start = Clock.monotonic()
+  _ = is_stopped(Limits {}, is_save: false)
+  Clock.monotonic() - start
+}
+
+// The highest limits may stop nothing.
 fn build_after_stop(users: [Text], limits: Limits) {
   all = users + both
   _ = settle(all, "old")

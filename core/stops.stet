@@ -1,0 +1,82 @@
+// The reports that a limit has stopped, and that may still hold modules. This is plain state, which
+// the evaluator keeps under the board's lock.
+
+import tasks { Notify }
+
+// A report is known by the Notify that it wakes when it's over.
+pub type ReportId = Notify
+
+// How far a report has got. It may be `finishing` one that was stopped.
+pub data Attempt { id: ReportId, paths: List<Text>, finishing: ReportId?, is_withdrawing: Bool }
+
+data Stopped {
+  unreported: Set<Text>,    // Its files that nobody has reported or saved since.
+  withdrawing: List<Text>,  // Those whose dependents it had begun to withdraw.
+}
+
+pub type Stops { reports: Map<ReportId, Stopped> = Map() }
+
+// Whether a request that a stopped report holds up would report this file again.
+pub spec fn Stops.owes(self, report: ReportId, path: Text) -> Bool {
+  @reports.get(report) is some(stopped) and stopped.unreported.has(path)
+}
+
+pub fn Stops.new() -> Stops { Stops {} }
+
+// Returns none if the report hasn't been stopped, or has been forgotten.
+pub fn Stops.unreported(self, report: ReportId) -> List<Text>? {
+  claim every path: Text {
+    @owes(report, path) == (result is some(paths) and paths.has(path))
+  }
+
+  claim never panics
+
+  @reports.get(report)?.unreported.keys()
+}
+
+// Only the first attempt that's added for a report counts.
+pub fn Stops.add(edit self, attempt: Attempt) {
+  // One that was finishing another doesn't bring back a file that has been crossed off.
+  claim (old @reports).has(attempt.id) or every path: Text {
+    @owes(attempt.id, path)
+      == if attempt.finishing is some(first) {
+        (old self).owes(first, path)
+      } else {
+        attempt.paths.has(path)
+      }
+  }
+
+  claim never panics
+
+  if @reports.has(attempt.id) { return }
+  unreported = if attempt.finishing is some(first) {
+    @unreported(first) else []
+  } else {
+    attempt.paths
+  }
+
+  withdrawing = if attempt.is_withdrawing { attempt.paths } else { [] }
+  @reports[attempt.id] = Stopped { unreported: Set.of(unreported), withdrawing }
+}
+
+// Notes that these files have been reported or saved. Returns the reports that have none left, each
+// with the files whose dependents it had begun to withdraw.
+pub fn Stops.cross_off(edit self, paths: [Text]) -> List<(ReportId, List<Text>)> {
+  claim every report: ReportId {
+    every path: Text {
+      @owes(report, path) == ((old self).owes(report, path) and not paths.has(path))
+    }
+  }
+
+  claim never panics
+
+  var finished = List<(ReportId, List<Text>)>()
+  for report, edit stopped in @reports {
+    for path in paths { stopped.unreported.swap_remove(path) }
+    if stopped.unreported.is_empty() { finished.push((report, stopped.withdrawing)) }
+  }
+
+  finished
+}
+
+pub fn Stops.forget(edit self, report: ReportId) { @reports.swap_remove(report) }
