@@ -686,6 +686,20 @@ test "a request that was finishing a report leaves no file to report, once that'
   expect names_of("leaf") == [] and names_of("a") == [] and settled_exports_of("leaf") is not none
 }
 
+test "a request doesn't start over for a file that it doesn't need, even if the report is stopped"
+    with Evaluator = new(), Files = Folder.new(), Fuse = Countdown { left: 0 } {
+  sim.allow_panics(1)
+  settle_ring_and_leaf()
+  (workers, changes) = (Evaluator.enter.calls.size, each(1..=12))
+  _ = exports_of("app", (path, edit module) => {
+    if path != "app" { return }
+    Call.report(["a"]).stop_after(changes)
+    module.reexport_all("leaf")
+  })
+
+  expect Evaluator.enter.calls.size == workers + 1
+}
+
 // Takes a new worker's steps by hand, up to the first that passes a test. It never has to wait.
 fn work_until(project: Project, goal: ModuleId, stops: fn(Step) -> Bool) -> Step {
   var worker = Worker.new(), step = Step.choose

@@ -1,12 +1,26 @@
-// Limits the time of a request for module 0, while others ask for an app that needs it too, and a
-// file that only the app needs is reported every 10 ms.
+// Limits the time of a request for module 0, while others ask for an app that needs it too, and
+// have to start again every 10 ms.
 
-import reexports { Module, exports_of, report_changes }
+import cores
+import reexports { Canceled, Module, exports_of, report_changes }
 import tasks
 
 type Shape = ring | barrel
 
-data Session { shape: Shape, size: Int, limit: Duration }
+// What the app takes, besides `config`. A detour is a ring of its own, and then module 0.
+type App = module_0 | middle_module | many_modules | detour
+
+type Trouble = config_is_reported | app_is_reported | app_is_canceled
+
+data Session {
+  shape: Shape,
+  size: Int,
+  limit: Duration,
+  app: App = :module_0,
+  trouble: Trouble = :config_is_reported,
+  app_callers: Int = 1,
+  has_threads: Bool = false,
+}
 
 type Tally { loads: Int = 0, is_over: Bool = false }
 
@@ -23,33 +37,62 @@ locked port Progress = Tally { note_load, load_count, end, has_ended }
 fn main() {
   ring = Session { shape: :ring, size: 100_000, limit: 2s }
   barrel = Session { shape: :barrel, size: 300_000, limit: 5s }
-  slow = [ring, barrel].filter(session => not session.ends_in_time())
+  var sessions: List<Session> = [ring, barrel]
+  for first in [Session { ..ring, limit: 5s }, Session { ..barrel, limit: 10s }] {
+    for app in App.all[1..] { sessions.push(Session { ..first, app }) }
+    for trouble in Trouble.all {
+      sessions.push(Session { ..first, trouble, app_callers: 3 })
+      sessions.push(Session { ..first, trouble, has_threads: true })
+    }
+  }
+
+  slow = sessions.filter(session => session.time() >= session.limit)
   for session in slow { Log.line("too slow: {session}") }
-  if not slow.is_empty() {
-    panic("a request was held up by a file that it doesn't need")
+  if not slow.is_empty() { panic("a request was held up by what it doesn't need") }
+}
+
+fn Session.time(self) -> Duration {
+  with reexports.Evaluator = reexports.new(), Progress = Tally {} {
+    callers = List.filled_by(@app_callers + 2, caller => caller)
+    times = if @has_threads {
+      cores.map(callers, caller => @play(caller))
+    } else {
+      tasks.map(callers, caller => @play(caller))
+    }
+
+    if Progress.load_count() != @size and @trouble is not :app_is_canceled {
+      panic("a module was loaded twice")
+    }
+
+    Log.line("{times[@app_callers]} {self}")
+    times[@app_callers]
   }
 }
 
-fn Session.ends_in_time(self) -> Bool {
-  with reexports.Evaluator = reexports.new(), Progress = Tally {} {
-    start = Clock.monotonic()
-    (_, time, _) = tasks.all(
-      () => @ask("app"),
-      () => {
-        _ = tasks.sleep(1ms)
-        @ask("0")
-        Progress.end()
-        Clock.monotonic() - start
-      },
-      () => while not Progress.has_ended() and Clock.monotonic() - start < @limit {
-        if tasks.sleep(10ms) is not :woke { return }
-        _ = report_changes(["config"])
-      },
-    )
+// After the app's callers, one asks for module 0, and the last reports. Returns how long it took.
+fn Session.play(self, caller: Int) -> Duration {
+  start = Clock.monotonic()
+  if caller < @app_callers {
+    while @trouble is :app_is_canceled and @goes_on(start) {
+      tasks.limit_waits(10ms, () => @ask("app")) catch Canceled {} {}
+    }
 
-    if Progress.load_count() != @size { panic("a module was loaded twice") }
-    time < @limit
+    @ask("app")
+  } else if caller == @app_callers {
+    _ = tasks.sleep(1ms)
+    @ask("0")
+    Progress.end()
+  } else if @trouble is not :app_is_canceled {
+    while tasks.sleep(10ms) is :woke and @goes_on(start) {
+      _ = report_changes([if @trouble is :app_is_reported { "app" } else { "config" }])
+    }
   }
+
+  Clock.monotonic() - start
+}
+
+fn Session.goes_on(self, start: MonotonicTime) -> Bool {
+  not Progress.has_ended() and Clock.monotonic() - start < @limit
 }
 
 fn Session.ask(self, wanted: Str) {
@@ -59,8 +102,18 @@ fn Session.ask(self, wanted: Str) {
 
 fn Session.load(self, path: Str, edit module: Module) {
   if path == "app" {
-    module.reexport_all("0")
+    match @app {
+      :module_0 => module.reexport_all("0")
+      :middle_module => module.reexport_all("{@size / 2}")
+      :many_modules => for number in 0..1000 { module.reexport_all("{number}") }
+      :detour => for first in ["detour/0", "0"] { module.reexport_all(first) }
+    }
+
     module.reexport_all("config")
+  }
+
+  if path.strip_prefix("detour/")?.to_int() is some(step) {
+    module.reexport_all("detour/{(step + 1) % @size}")
   }
 
   number = path.to_int() else return

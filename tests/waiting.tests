@@ -1,11 +1,12 @@
 // How long a request waits, whatever other callers ask for or report.
 
+import cores
 import random
 import reexports { Canceled, exports_of, report_changes, settled_exports_of }
 import sim
 import tasks
-import ../test/support/files { Files, Folder, load, saving }
-import ../test/support/projects { Project }
+import ../test/support/files { Files, Folder, load, save_all, saving }
+import ../test/support/projects { Missing, Project }
 
 // What each caller has asked for, unless it has its answer or is in its own loader.
 type Callers { wanted: Map<Int, Text> = Map() }
@@ -64,4 +65,46 @@ test "nobody sleeps through an answer, whatever is asked for, canceled or edited
       ask_with_slow_loads(caller, paths[rng.below(paths.size)], edit rng)
     }),
   )
+}
+
+type Trouble = is_canceled | fails_to_load
+
+// The others ask for a module that needs "slow" again and again, and never get it. Each of their
+// tries takes a second, and the patient caller's takes two.
+fn ask_beside_retries(caller: Int, patient: Int, trouble: Trouble, wanted: [Text]) {
+  start = Clock.monotonic()
+  if caller == patient {
+    _ = tasks.sleep(100ms)
+    _ = exports_of(wanted[caller], (path, edit module) => {
+      load(path, edit module)
+      if path == "slow" { _ = tasks.sleep(2s) }
+    })
+
+    expect Clock.monotonic() - start <= 1s * wanted.size + 2s
+    return
+  }
+
+  while Clock.monotonic() - start < 1m and settled_exports_of("slow") is none {
+    tasks.limit_waits(if trouble is :is_canceled { 1s } else { 1m }, () => {
+      reexports.settle([wanted[caller]], (path, edit module) => {
+        load(path, edit module)
+        if path != "slow" { return }
+        _ = tasks.sleep(if trouble is :is_canceled { 2s } else { 1s })
+        fail Missing { path }
+      })
+    }) catch _ {}
+  }
+}
+
+test "a waiting request gets its turn, however often others give up and ask again" (seed: u32) {
+  sim.set_max_delay(0ms)
+  var rng = random.new(Int(seed))
+  save_all([("app", [:star("lib")]), ("lib", [:star("slow")]), ("slow", [])])
+  wanted = List.filled_by(2 + rng.below(4), _ => Files.snapshot().files.keys()[rng.below(3)])
+  (patient, trouble) = (rng.below(wanted.size), Trouble.all[rng.below(2)])
+  if rng.chance(0.5) {
+    cores.each(wanted.size, caller => ask_beside_retries(caller, patient, trouble, wanted))
+  } else {
+    tasks.each_index(wanted.size, caller => ask_beside_retries(caller, patient, trouble, wanted))
+  }
 }
