@@ -19,7 +19,7 @@ pub locked type Shard {
   holds: Holds = Holds.new(),  // Nothing can be linked to or from a module that a report holds.
   freshness: Freshness = Freshness.new(),
   board: Board,
-  goals: Holds = Holds.new(),  // What workers have worked toward without having claimed it.
+  goals: Holds = Holds.new(),  // What workers with no claims have waited for or worked toward.
   merged: Unions = Unions.new(),
   stops: Stops = Stops.new(),
 }
@@ -424,8 +424,11 @@ pub Shard is Evaluator {
 
     advice = @board.block(worker, claim, is_confirmed, stack_size, path)
 
-    // A report finds other helpers by the claims on their own stacks.
-    if stack_size == 0 and advice is :help(_) | :take_over(some(_)) { @goals.add(worker, path) }
+    // A report finds the others by the claims on their own stacks.
+    if stack_size == 0 and advice is :help(_) | :take_over(some(_)) | :sleep {
+      @goals.add(worker, path)
+    }
+
     advice
   }
 
@@ -445,7 +448,7 @@ pub Shard is Evaluator {
   fn handovers(self, _shard: Int) -> Int { @board.handovers }
 
   fn outdate(edit self, _shard: Int, claims: [Claim], paths: [Text]) uses tasks {
-    claim never panics except [not_entered]
+    claim never panics
 
     for claim in claims {
       for waiter in @board.waiters_for(claim) { @board.outdate(waiter) }

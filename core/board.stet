@@ -295,16 +295,15 @@ pub fn Board.workers(self) -> List<WorkerId> { @desks.keys() }
 
 pub inline fn Board.is_outdated(self, worker: WorkerId) -> Bool { @outdated.has(worker) }
 
-// Has a worker start over as soon as it next comes here. It may be in a long load until then, so
-// those who wait for it are woken too, and see for themselves whether they still have to.
+// Has a worker start over as soon as it next comes here. Those who wait for it keep their places.
 pub fn Board.outdate(edit self, worker: WorkerId) {
   claim not @desks.has(worker) or @is_outdated(worker)
-  claim only_wakes(old @desks, @desks)
-  claim never panics except [not_entered]
+  claim only_wakes(old @desks, @desks) and @desks.get(worker)?.is_asleep != true
+  claim never panics
 
-  if not @desks.has(worker) or not @outdated.add(worker) { return }
+  if not @desks.has(worker) { return }
+  @outdated.add(worker)
   if @desks[worker].is_asleep { @wake(worker) }
-  @wake_waiters(worker, 0)
   proof waking_is_safe(old @desks, @desks)
 }
 

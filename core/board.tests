@@ -279,15 +279,16 @@ test "a worker isn't told that it owns a module whose move has been forgotten" {
   expect board.block_on(small, 0, small, 0) == :take_over(none)
 }
 
-test "an outdated worker is woken to start over, and so are its waiters, to look again" {
+test "an outdated worker is woken to start over, and its waiters sleep until it has left" {
   var board = Board.new()
   (owner, outdated, waiter) = (board.add_worker(), board.add_worker(), board.add_worker())
   expect board.block_on(outdated, 2, owner, 0) == :sleep
   expect board.block_on(waiter, 0, outdated, 1) == :sleep
   board.outdate(outdated)
-  expect board.resume(outdated) is :start_over and board.resume(waiter) is :go_on
+  expect board.resume(outdated) is :start_over and board.resume(waiter) is none
   expect board.block_on(outdated, 2, owner, 0) == :start_over
   board.leave(outdated)
+  expect board.resume(waiter) is :go_on
   board.outdate(outdated)
   expect board.outdated.is_empty()
 }
