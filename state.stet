@@ -111,7 +111,10 @@ port Evaluator {
 
   enter(shard: Int, worker: WorkerId)
   leave(shard: Int, worker: WorkerId)
-  note_failure(shard: Int, worker: WorkerId, left_behind: [(Place, Claim)], path: Str)
+
+  // Returns whether anybody waits for the module that failed to load, which has this claim.
+  note_failure(shard: Int, failed: Claim, left_behind: [(Place, Claim)], path: Str) -> Bool
+
   offer(shard: Int, owner: Seat, take source: Frozen<Source>)
   drop_offers(shard: Int, owner: Seat)
   wake_waiters(shard: Int, owner: Seat)
@@ -384,13 +387,14 @@ pub Shard is Evaluator {
   fn note_failure(
     edit self,
     _shard: Int,
-    worker: WorkerId,
+    failed: Claim,
     left_behind: [(Place, Claim)],
     path: Str,
-  ) {
+  ) -> Bool {
     claim never panics
 
-    @board.note_failure(worker, left_behind, path)
+    @board.note_failure(failed.seat.worker, left_behind, path)
+    not @board.waiters_for(failed).is_empty()
   }
 
   fn offer(edit self, _shard: Int, owner: Seat, take source: Frozen<Source>) uses tasks {

@@ -188,12 +188,12 @@ inline fn Worker.finish_load(edit self, module: Handle, source: Source, goals: [
   if published.was_awaited { :announce } else { :choose }
 }
 
-// Ends a `load` step that failed. The worker can then only leave.
+// Ends a `load` step that failed. The worker can then only leave. If others wait for the module,
+// its claim stays, so that newcomers have to come to the board and take their turns.
 fn Worker.fail_load(self, module: Handle, goals: [Text]) {
-  Evaluator.release(module.shard, module)
-  if @stack.size() == 0 { return }
   left_behind = @stack.modules.map(claimed => (claimed.handle.place(), claimed.claim))
-  Evaluator.note_failure(board_shard, @id, left_behind, @path(goals))
+  is_awaited = Evaluator.note_failure(board_shard, @next_claim(), left_behind, @path(goals))
+  if not is_awaited { Evaluator.release(module.shard, module) }
 }
 
 fn Worker.start_job(edit self, handle: Handle, take source: Frozen<Source>, goals: [Text]) -> Step {

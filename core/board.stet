@@ -7,6 +7,8 @@
 //
 // When a worker leaves, only one of those who wait for a module can take it over. So the rest are
 // put in a queue, where each sleeps until the one in front has got past that module or has left.
+// Whoever has been left waiting most often goes first, so workers that keep starting again can't
+// take a module away from one that stays.
 //
 // A worker keeps its stack even while it sleeps, since a caller in a unit of work has to copy
 // whatever it passes here. So in a handover, each of the others is woken to bring its share.
@@ -48,6 +50,7 @@ type Desk {
   errand: Errand? = none,
   estate: Estate? = none,
   is_asleep: Bool = false,
+  setbacks: u32 = 0,  // How many owners have left while it slept. This is only used as a rank.
 }
   claim every j in 0..@offers.size {
     every i in 0..j { @offers[i].position < @offers[j].position }
@@ -71,7 +74,8 @@ inline fn History.forget_earlier(edit self, module: Place, claim: Claim) {
 pub type Board {
   desks: Map<WorkerId, Desk> = Map(),
   history: History = History {},
-  outdated: Set<WorkerId> = Set(),  // Those who have to start over, because of a report.
+  outdated: Set<WorkerId> = Set(),     // Those who have to start over, because of a report.
+  turns: Map<Text, WorkerId> = Map(),  // Who has been woken to take a path over, until it resumes.
   // How many times waits have formed a cycle, which one worker then took over.
   pub readonly handovers: Int = 0,
 }
@@ -161,11 +165,57 @@ pub fn Board.leave(edit self, worker: WorkerId) {
   claim never panics except [not_entered]
 
   if not @desks.has(worker) { return }
+  @end_turn(worker)
   sleepers = @end_waits(worker, 0)
   @desks.swap_remove(worker)
   @outdated.swap_remove(worker)
+  ranked = @set_back(sleepers)
   proof waking_is_safe(old @desks, @desks)
-  for first in @form_queues(sleepers) { first.wake_all() }
+  @give_turns(@form_queues(ranked))
+}
+
+// Counts a setback for each of these workers, and returns them with the highest counts first.
+fn Board.set_back(edit self, workers: [WorkerId]) -> List<WorkerId> {
+  proved require are_awake_and_distinct(@desks, workers)
+  claim only_wakes(old @desks, @desks) and are_awake_and_distinct(@desks, result)
+  claim every worker in workers { result.has(worker) }
+  claim never panics
+
+  for worker in workers {
+    if edit @desks.get(worker) is some(desk) { desk.setbacks = desk.setbacks.saturating_add(1) }
+  }
+
+  workers.sorted_by(worker => -Int(@setbacks_of(worker)))
+}
+
+inline fn Board.setbacks_of(self, worker: WorkerId) -> u32 { @desks.get(worker)?.setbacks else 0 }
+
+fn Board.give_turns(edit self, workers: [WorkerId]) {
+  claim identical(self, Board { ..old self, turns: @turns })
+  claim never panics
+
+  for worker in workers {
+    worker.wake_all()
+    desk = @desks.get(worker) else continue
+    if not desk.is_in_handover() and @turn_before(worker, desk.wanted) is none {
+      @turns[desk.wanted] = worker
+    }
+  }
+}
+
+// Returns the worker that has been woken to take a path over, if it comes before this one.
+fn Board.turn_before(self, worker: WorkerId, path: Str) -> WorkerId? {
+  claim if result is some(first) { first != worker and @desks.get(first)?.is_asleep == false }
+
+  first = try @turns.get(path)
+  desk = try @desks.get(first)
+  if desk.is_asleep or desk.setbacks <= @setbacks_of(worker) { none } else { first }
+}
+
+inline fn Board.end_turn(edit self, worker: WorkerId) {
+  if @turns.is_empty() { return }
+  wanted = @desks[worker].wanted
+  if @turns.get(wanted) == worker { @turns.swap_remove(wanted) }
 }
 
 // Puts workers whose waits have ended back to sleep, in one queue for each path that they want.
@@ -470,7 +520,16 @@ pub fn Board.block(
   stack_size: u32,
   path: Str,
 ) -> Advice {
-  claim if result is :sleep { (old @desks).get(worker)?.wait?.claim == claim }
+  spec is_abandoned = not (old @desks).has((old self).seat_of(claim).worker)
+  spec first = (old self).turn_before(worker, path)
+
+  claim if result is :sleep {
+    (old @desks).get(worker)?.wait?.claim == claim
+      or (is_abandoned and first is not none and awaited_by(@desks, worker) == first)
+  }
+
+  // Nobody takes a module over ahead of one who has been left waiting for it more often.
+  claim if is_abandoned and first is not none { result is :sleep | :start_over }
   claim never panics except [not_entered, too_many]
 
   @expect_at_work(worker)
@@ -481,7 +540,7 @@ pub fn Board.block(
     return if @history.moved.has(claim) { :own(seat.position) } else { :take_over(none) }
   }
 
-  if not @desks.has(seat.worker) { return :take_over(@history.failures.get(claim)?.value) }
+  if not @desks.has(seat.worker) { return @take_over_in_turn(worker, claim, stack_size, path) }
   if @desks[worker].wait?.claim != claim or @desks[worker].wait?.seat != seat {
     @list_waiter(worker, Wait { claim, seat })
     return :confirm
@@ -507,6 +566,31 @@ pub fn Board.block(
   }
 
   proof sleeping_is_safe(old @desks, @desks, worker)
+  :sleep
+}
+
+fn Board.take_over_in_turn(
+  edit self,
+  worker: WorkerId,
+  claim: Claim,
+  stack_size: u32,
+  path: Str,
+) -> Advice {
+  proved require @desks.get(worker)?.is_asleep == false
+  claim has_deadlock(old @desks) or not has_deadlock(@desks)
+  claim if (old self).turn_before(worker, path) is some(first) {
+    result is :sleep and awaited_by(@desks, worker) == first
+  } else {
+    result is :take_over(_)
+  }
+
+  claim never panics
+
+  first = @turn_before(worker, path) else return :take_over(@history.failures.get(claim)?.value)
+  @desks[worker].stack_size = stack_size
+  @desks[worker].wanted = path
+  proof waking_is_safe(old @desks, @desks)
+  @queue_behind(worker, first)
   :sleep
 }
 
@@ -538,6 +622,7 @@ pub fn Board.resume(edit self, worker: WorkerId) -> Waking? {
   claim never panics except [not_entered]
 
   if @is_asleep(worker) { return none }
+  @end_turn(worker)
   if @is_outdated(worker) { return :start_over }
   (errand, estate) = (@desks[worker].errand.take(), @desks[worker].estate.take())
   proof waking_is_safe(old @desks, @desks)

@@ -201,6 +201,20 @@ test "those who wait for one module take turns when its owner leaves" {
   expect board.resume(third) is :go_on
 }
 
+test "a newcomer queues behind a worker that has been woken for the module, until that resumes" {
+  var board = Board.new()
+  (owner, waiter) = (board.add_worker(), board.add_worker())
+  expect board.block_on(waiter, 1, owner, 0) == :sleep
+  board.leave(owner)
+  newcomer = board.add_worker()
+  expect board.block_on(newcomer, 0, owner, 1) == :take_over(none)
+  expect board.block_on(newcomer, 1, owner, 0) == :sleep and board.resume(waiter) is :go_first
+  expect board.block_on(waiter, 1, owner, 0) == :take_over(none) and board.turns.is_empty()
+  board.leave(waiter)
+  board.leave(newcomer)
+  expect board.turns.is_empty()
+}
+
 test "nobody is queued behind a worker who wants another module" {
   var board = Board.new()
   (owner, first, second) = (board.add_worker(), board.add_worker(), board.add_worker())

@@ -80,7 +80,8 @@ fn ask_beside_retries(caller: Int, patient: Int, trouble: Trouble, wanted: [Text
       if path == "slow" { _ = tasks.sleep(2s) }
     })
 
-    expect Clock.monotonic() - start <= 1s * wanted.size + 2s
+    // Each turn at one module can wait for a round of turns at the next, so a rival may double it.
+    expect Clock.monotonic() - start <= 1s * (1 << (wanted.size - 1)) + 2s
     return
   }
 
