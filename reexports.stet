@@ -155,6 +155,10 @@ fn work<E>(edit worker: Worker, paths: [Text], load: fn(Str, edit Module) fails 
         if not may_go_on(edit steps_since_yield) { fail Canceled {} }
         step = worker.solve()
       }
+      :give_way => {
+        if tasks.sleep(0s) is not :woke { fail Canceled {} }
+        step = :retry
+      }
       :done => return true
       :start_over => return false
       else => step = worker.take_step(step, paths)

@@ -87,7 +87,13 @@ fn Thread.expect_jobs_are_cycles(self, project: Project) {
 fn Thread.forget_what_is_spent(edit self) {
   @worker.scratch.clear()
   if @step is :done { @worker = Worker { id: @worker.id, stack: Stack.new() } }
-  if @step is not (:load(_) | :block(_, _) | :confirm(_) | :follow_lead | :retry | :sleep) {
+  if @step is not (:load(_)
+      | :block(_, _)
+      | :confirm(_)
+      | :follow_lead
+      | :retry
+      | :give_way
+      | :sleep) {
     @worker.target = :goal(0)
   }
 }

@@ -10,6 +10,7 @@ type Step =
   | choose  // Visit what the top job needs next, or with no job, a goal.
   | follow_lead
   | retry            // Visit the target again, or a module that failed to load.
+  | give_way         // The caller lets its core's other tasks run, and then takes a `retry` step.
   | load(Handle)     // The caller loads `path()`, and then calls `finish_load` or `fail_load`.
   | link             // Record the top module's dependencies, and let others help with them.
   | pause(ReportId)  // The caller calls `link` until it returns another step, and waits between.
@@ -40,6 +41,7 @@ type Worker {
   target: Target = :goal(0),
   jobs_started: Int = 0,
   abandoned: Claim? = none,      // A claim whose owner is known to have left.
+  is_newcomer: Bool = true,      // It has yet to wait for anybody, or to give way.
   queues: List<u32> = [],        // The positions that others are queued for, behind this worker.
   unstaged: List<Outcome> = [],  // A cycle's answers. The last is the next to be staged.
   staged: List<Handle> = [],     // The last of these is the next to be revealed.
@@ -57,7 +59,7 @@ inline fn Worker.take_step(edit self, step: Step, goals: [Text]) -> Step {
   match step {
     :choose => @choose(goals)
     :follow_lead => @follow_lead(goals)
-    :retry => @retry(goals)
+    :retry | :give_way => @retry(goals)
     :link => @link()
     :solve => @solve()
     :stage_next(cycle) => @stage_next(cycle)
@@ -243,6 +245,7 @@ fn Worker.link(self) -> Step {
 }
 
 fn Worker.block(edit self, claim: Claim, is_confirmed: Bool, goals: [Text]) -> Step {
+  is_newcomer = replace(edit @is_newcomer, false)
   match Evaluator.block(board_shard, @id, claim, is_confirmed, @stack.size(), @path(goals)) {
     :own(_) if @target is :failure(_, _) => @pass_target()
     :own(position) => {
@@ -258,7 +261,8 @@ fn Worker.block(edit self, claim: Claim, is_confirmed: Bool, goals: [Text]) -> S
         @abandoned = claim
       }
 
-      :retry
+      // Those who were helping the last owner aren't asleep, so the board has no turn for them.
+      if is_newcomer { :give_way } else { :retry }
     }
     :confirm => :confirm(claim)
     :help(lead) => {
