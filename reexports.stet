@@ -108,7 +108,18 @@ pub fn settle<E>(paths: [Text], load: fn(Str, edit Module) fails E) fails E | Ca
     var worker = Worker.new(progress)
     if work(edit worker, paths, load) { return }
     progress = worker.progress
+
+    // The next worker goes through those modules again without a pause. If that took all the time
+    // between reports, this core's other requests would get none.
+    for _ in 0..worker.stack.size() / modules_per_turn { give_way() }
   }
+}
+
+// About as many as a worker takes over in a millisecond.
+const modules_per_turn = 2000
+
+fn give_way() fails Canceled {
+  if tasks.sleep(0s) is not :woke { fail Canceled {} }
 }
 
 // Returns false if a report has withdrawn what the worker was doing, so that another has to go on.
@@ -156,7 +167,7 @@ fn work<E>(edit worker: Worker, paths: [Text], load: fn(Str, edit Module) fails 
         step = worker.solve()
       }
       :give_way => {
-        if tasks.sleep(0s) is not :woke { fail Canceled {} }
+        give_way()
         step = :retry
       }
       :done => return true

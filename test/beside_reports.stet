@@ -1,5 +1,5 @@
-// Limits the time of a request for module 0, while others ask for an app that needs it too, and
-// have to start again every 10 ms.
+// Limits the time of a request for module 0, while others ask for an app, and have to start again
+// every 10 ms.
 
 import cores
 import reexports { Canceled, Module, exports_of, report_changes }
@@ -7,8 +7,8 @@ import tasks
 
 type Shape = ring | barrel
 
-// What the app takes, besides `config`. A detour is a ring of its own, and then module 0.
-type App = module_0 | middle_module | many_modules | detour
+// What the app takes, besides `config`. A detour is its own ring, and then module 0.
+type App = module_0 | middle_module | many_modules | own_ring | detour
 
 type Trouble = config_is_reported | app_is_reported | app_is_canceled
 
@@ -79,7 +79,7 @@ fn Session.play(self, caller: Int) -> Duration {
 
     @ask("app")
   } else if caller == @app_callers {
-    _ = tasks.sleep(1ms)
+    _ = tasks.sleep(if @app is :own_ring { 500ms } else { 1ms })
     @ask("0")
     Progress.end()
   } else if @trouble is not :app_is_canceled {
@@ -106,14 +106,16 @@ fn Session.load(self, path: Str, edit module: Module) {
       :module_0 => module.reexport_all("0")
       :middle_module => module.reexport_all("{@size / 2}")
       :many_modules => for number in 0..1000 { module.reexport_all("{number}") }
-      :detour => for first in ["detour/0", "0"] { module.reexport_all(first) }
+      :own_ring => module.reexport_all("own/0")
+      :detour => for first in ["own/0", "0"] { module.reexport_all(first) }
     }
 
     module.reexport_all("config")
   }
 
-  if path.strip_prefix("detour/")?.to_int() is some(step) {
-    module.reexport_all("detour/{(step + 1) % @size}")
+  if path.strip_prefix("own/")?.to_int() is some(step) {
+    module.declare("n{step}")
+    module.reexport_all("own/{(step + 1) % @size}")
   }
 
   number = path.to_int() else return
