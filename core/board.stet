@@ -797,8 +797,9 @@ inline fn Board.wake(edit self, sleeper: WorkerId) {
   sleeper.wake_all()
 }
 
-// Starts to make one job of a cycle of waits. The worker with the largest stack is the heir, so
-// that a large job seldom moves.
+// Starts to make one job of a cycle of waits. The heir is the worker with the most setbacks, so
+// that one which keeps leaving can't keep taking the job with it. Among equals, it's the one with
+// the largest stack, so that a large job seldom moves.
 //
 // Each of the others gives up the job that's waited for and those above it. Its lower jobs only
 // depend on the cycle, so it keeps them. The one that waits for the heir goes first, and each wakes
@@ -811,10 +812,10 @@ fn Board.hand_over(edit self, cycle: [Seat]) {
 
   handover = @handovers.checked_add(1) else too_many()
   @handovers = handover
-  sizes = cycle.map(seat => @desks[seat.worker].stack_size)
-  largest = sizes.find_max_by(size => size) else never
-  heir = cycle[largest]
-  @desks[heir.worker].estate = Estate { handover, position: heir.position, size: sizes[largest] }
+  ranks = cycle.map(seat => (@desks[seat.worker].setbacks, @desks[seat.worker].stack_size))
+  highest = ranks.find_max_by(rank => rank) else never
+  heir = cycle[highest]
+  @desks[heir.worker].estate = Estate { handover, position: heir.position, size: ranks[highest].1 }
   for seat in cycle {
     invariant only_wakes(old @desks, @desks) and are_listed(@desks)
 
@@ -823,7 +824,7 @@ fn Board.hand_over(edit self, cycle: [Seat]) {
     }
   }
 
-  @wake(cycle[if largest == 0 { cycle.size - 1 } else { largest - 1 }].worker)
+  @wake(cycle[if highest == 0 { cycle.size - 1 } else { highest - 1 }].worker)
 }
 
 // Leaves an heir the jobs that a worker had from a seat up. Returns them if the heir has left, or

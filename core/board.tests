@@ -77,6 +77,22 @@ test "a cycle goes to the worker with the largest stack, and lower jobs stay whe
   expect board.block_on(large, 4, small, 1) == :own(3)
 }
 
+fn Board.add_worker_with_setback(edit self) -> WorkerId {
+  (gone, worker) = (@add_worker(), @add_worker())
+  expect @block_on(worker, 0, gone, 1) == :sleep
+  @leave(gone)
+  expect @resume(worker) is :go_on
+  worker
+}
+
+test "a worker that has been left waiting inherits, even from one with a larger stack" {
+  var board = Board.new()
+  (small, large) = (board.add_worker_with_setback(), board.add_worker())
+  expect board.block_on(small, 1, large, 1) == :sleep
+  expect board.block_on(large, 3, small, 0) == :sleep
+  expect board.run_errand(large, [4, 5, 6]) == [4] and board.inherit(small) == (0, [5, 6])
+}
+
 // Returns an heir with two modules, who waits for the second worker, who waits for the third.
 fn Board.add_ring(edit self) -> (WorkerId, WorkerId, WorkerId) {
   (heir, second, third) = (@add_worker(), @add_worker(), @add_worker())
@@ -252,7 +268,7 @@ test "a queue is woken to help" {
 test "a cycle that passes through a queue is merged without those who are only in front" {
   var board = Board.new()
   (first, second, third) = board.add_queue()
-  owner = board.add_worker()
+  owner = board.add_worker_with_setback()  // Those in the queue have had one too.
   expect board.resume(first) is :go_first and board.block_on(first, 1, owner, 0) == :sleep
   expect board.block_on(owner, 2, third, 0) == :sleep and board.handovers == 0
   expect board.resume(third) is :go_on and board.block_on(third, 1, owner, 0) == :sleep
