@@ -454,7 +454,7 @@ SlowSolves is Evaluator {
   forward wake_waiters, block, resume, give, handovers, find_merged, keep_merged
   forward link, drop_offers, unlink, dependents_of, hold, holder_of, end_holds, path_of
   forward statements_of, withdraw, unload, outdate, is_outdated
-  forward note_stopped, stopped_paths, cross_off, forget_stopped
+  forward note_stopped, stopped_paths, cross_off, forget_stopped, revoke
   forward seize, begin_load, kept, vouch, reload
 
   fn publish_set(
@@ -521,7 +521,8 @@ fn Countdown.set(edit self, left: Int) { @left = left }
 
 shared port Fuse = Countdown { tick, set }
 
-// Stops the unit of work that it's in, as a limit would, just after one of a report's changes.
+// Stops the unit of work that it's in, as a limit would, between two of a report's changes. A limit
+// lets it act on a claim that it has just taken.
 type StoppedReports {}
 
 fn stop_if_due() {
@@ -532,8 +533,8 @@ StoppedReports is Evaluator {
   forward find, find_solved, has, names, visit, watch, release, keep_source, share_page, link
   forward publish_leaf, publish_list, publish_set, reveal_answer, enter, leave, note_failure, offer
   forward wake_waiters, block, resume, give, handovers, find_merged, keep_merged, drop_offers
-  forward dependents_of, holder_of, path_of, statements_of, outdate, is_outdated
-  forward note_stopped, stopped_paths, cross_off, forget_stopped
+  forward dependents_of, holder_of, path_of, statements_of, is_outdated
+  forward note_stopped, stopped_paths, cross_off, forget_stopped, revoke
   forward seize, begin_load, kept, vouch
 
   fn hold(self, shard: Int, report: ReportId, path: Str) {
@@ -542,21 +543,23 @@ StoppedReports is Evaluator {
   }
 
   fn withdraw(self, shard: Int, module: Handle, take source: Frozen<Source>) -> Withdrawn {
-    withdrawn = Evaluator.withdraw(shard, module, source)
     stop_if_due()
-    withdrawn
+    Evaluator.withdraw(shard, module, source)
   }
 
   fn unload(self, shard: Int, key: Key, path: Str) -> Withdrawn {
-    withdrawn = Evaluator.unload(shard, key, path)
     stop_if_due()
-    withdrawn
+    Evaluator.unload(shard, key, path)
   }
 
   fn reload(self, shard: Int, key: Key, path: Str, take reading: Reading) -> Withdrawn {
-    withdrawn = Evaluator.reload(shard, key, path, reading)
     stop_if_due()
-    withdrawn
+    Evaluator.reload(shard, key, path, reading)
+  }
+
+  fn outdate(self, shard: Int, affected: [Text]) {
+    stop_if_due()
+    Evaluator.outdate(shard, affected)
   }
 
   fn unlink(self, shard: Int, hash: u32, dependent: Place) {
@@ -584,7 +587,7 @@ fn names_in_version(version: Int) -> List<Text> {
 }
 
 test "a report that's stopped partway holds nobody up"
-    with Evaluator = new(), Fuse = Countdown { left: each(1..=13) } {
+    with Evaluator = new(), Fuse = Countdown { left: each(1..=14) } {
   sim.set_max_delay(0ms)
   sim.allow_panics(1)
   start = Clock.monotonic()
@@ -706,6 +709,34 @@ test "a request doesn't start over for a file that it doesn't need, even if the 
   expect Evaluator.enter.calls.size == workers + 1
 }
 
+test "nobody waits for a load that a stopped call has thrown away, once it's been made again"
+    with Evaluator = new(), Files = Folder.new(), Fuse = Countdown { left: 0 } {
+  sim.set_max_delay(0ms)
+  sim.allow_panics(1)
+  save_all([("app", [:star("a")]), ("other", [:star("a")]), ("a", [:declare("old")])])
+  (call, changes) = (each(Call.report(["a"]), Call.save(["a"])), each(1..=12))
+
+  // A second save finds "a" unloaded and reports nothing, so "app" may stay with its first caller.
+  waiting: List<Text> = if call is :save(_) { ["other", "a"] } else { ["app", "other", "a"] }
+  start = Clock.monotonic()
+  _ = tasks.all(
+    () => exports_of("app", (path, edit module) => {
+      files.load(path, edit module)
+      if path == "a" { _ = tasks.sleep(1h) }
+    }),
+    () => tasks.map(waiting, wanted => {
+      _ = tasks.sleep(1s)
+      expect names_of(wanted) == ["new"] and Clock.monotonic() - start == 2s
+    }),
+    () => {
+      _ = tasks.sleep(2s)
+      Files.save("a", [:declare("new")])
+      call.stop_after(changes)
+      call.make()
+    },
+  )
+}
+
 // Takes a new worker's steps by hand, up to the first that passes a test. It never has to wait.
 fn work_until(project: Project, goal: ModuleId, stops: fn(Step) -> Bool) -> Step {
   var worker = Worker.new(), step = Step.choose
@@ -739,7 +770,7 @@ EditedMeanwhile is Evaluator {
   forward publish_leaf, publish_list, publish_set, reveal_answer, enter, leave, note_failure, offer
   forward wake_waiters, block, resume, give, handovers, find_merged, keep_merged, drop_offers
   forward dependents_of, holder_of, path_of, statements_of, outdate, is_outdated, hold, end_holds
-  forward withdraw, unload, note_stopped, stopped_paths, cross_off, forget_stopped
+  forward withdraw, unload, note_stopped, stopped_paths, cross_off, forget_stopped, revoke
   forward seize, begin_load, kept, vouch, reload
 
   fn find(self, shard: Int, key: Key, path: Str) -> (Exported, Notify)? {
@@ -784,7 +815,7 @@ OvertakenSaves is Evaluator {
   forward publish_leaf, publish_list, publish_set, reveal_answer, enter, leave, note_failure, offer
   forward wake_waiters, block, resume, give, handovers, find_merged, keep_merged, drop_offers
   forward dependents_of, holder_of, path_of, statements_of, outdate, is_outdated, hold, end_holds
-  forward withdraw, unload, unlink, note_stopped, stopped_paths, cross_off, forget_stopped
+  forward withdraw, unload, unlink, note_stopped, stopped_paths, cross_off, forget_stopped, revoke
   forward begin_load, kept, reload
 
   fn vouch(self, shard: Int, path: Str, began: Time, seen: Time) -> Bool {

@@ -3,8 +3,8 @@
 // 1. It holds the files' modules, and each that's linked to one that it holds. No new link can be
 //    made to or from those, so it finds all that could have read one of them.
 // 2. It withdraws them, and only then unloads the files. So nothing that has read an old answer can
-//    still be published by the time that there's a new one.
-// 3. It tells the workers whose claims it took to start over, and those who were helping them.
+//    still be published by the time that there's a new one. Workers who lose claims start over.
+// 3. It has the workers who were only helping with those modules, or waiting, start over too.
 // 4. It unlinks the modules and lets them go, and the workers that it had paused go on.
 //
 // Reports that overlap each do all of this, so none relies on another to finish.
@@ -19,8 +19,11 @@ type Report {
   loaded: Map<Place, Loaded> = Map(),  // The modules that are to be withdrawn and unlinked.
 }
 
-// What a report has taken from the modules: workers' claims, and the answers of these paths.
-data Taken { claims: List<Claim> = [], paths: List<Text> = [] }
+// Has a claim's owner and its waiters start over. That's done by a cleanup, so that no limit can
+// come between taking a claim and telling them, if this is the very next call.
+fn revoke(claim: Claim) { _revoked = Revoked { claim } }
+
+unique type Revoked { claim: Claim } cleanup Evaluator.revoke(board_shard, claim)
 
 // A limit on its caller's time or memory can stop a report anywhere, with modules still held. The
 // cleanup has the same limit, so it leaves the rest to whoever reports or saves those files next,
@@ -60,21 +63,21 @@ fn make_report(
 ) -> List<Text> {
   id = Notify.new()
   unfinished = Unfinished { attempt: Attempt { id, paths, finishing, is_withdrawing: false } }
-  var report = Report { id }, taken = Taken {}
+  var report = Report { id }, listed = List<Text>()
   files = Set.of(paths)
   report.hold_all(files)
   halfway = Unfinished { attempt: Attempt { id, paths, finishing, is_withdrawing: true } }
   for _, Loaded { path, module, source } in report.loaded {
-    taken.add(path, Evaluator.withdraw(module.shard, module, source))
+    note_withdrawn(edit listed, path, Evaluator.withdraw(module.shard, module, source))
   }
 
-  halfway.cancel_cleanup()
   if are_changed {
-    for path in files { taken.add(path, renew(path, readings)) }
+    for path in files { note_withdrawn(edit listed, path, renew(path, readings)) }
   }
 
   affected = files.keys() + report.loaded.map((_, loaded) => loaded.path)
-  Evaluator.outdate(board_shard, taken.claims, affected)
+  Evaluator.outdate(board_shard, affected)
+  halfway.cancel_cleanup()
   for place, loaded in report.loaded {
     for dependency in loaded.source.dependencies {
       Evaluator.unlink(dependency.key.shard, dependency.key.hash, place)
@@ -84,7 +87,7 @@ fn make_report(
   for shard in report.shards { Evaluator.end_holds(shard, id) }
   id.wake_all()
   unfinished.cancel_cleanup()
-  taken.paths
+  listed
 }
 
 fn renew(path: Str, readings: Map<Text, Reading>) -> Withdrawn {
@@ -126,9 +129,9 @@ fn Report.hold(edit self, path: Str) -> Loaded? {
 
 // A cycle has settled if its first module has been revealed. So whichever report withdraws that
 // one lists them all, even those that were only staged.
-fn Taken.add(edit self, path: Str, withdrawn: Withdrawn) {
-  if withdrawn.owner is some(claim) { @claims.push(claim) }
+fn note_withdrawn(edit listed: List<Text>, path: Str, withdrawn: Withdrawn) {
+  if withdrawn.owner is some(claim) { revoke(claim) }
   solved = withdrawn.solved else return
-  cycle = solved.cycle else return @paths.push(path)
-  if string_at(cycle.value, 0) == path { @paths.append(paths_in(cycle)) }
+  cycle = solved.cycle else return listed.push(path)
+  if string_at(cycle.value, 0) == path { listed.append(paths_in(cycle)) }
 }

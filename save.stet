@@ -69,7 +69,7 @@ fn Save.report(edit self, edit loading: List<Text>) -> List<Text>? {
     match Evaluator.seize(key.shard, key, path, claim) {
       :unloaded => {}
       :loading(owner) => {
-        Evaluator.outdate(board_shard, [owner], [])
+        revoke(owner)
         paths.push(path)
       }
       :loaded => {

@@ -132,9 +132,10 @@ port Evaluator {
   give(shard: Int, giver: Seat, errand: Errand, take share: Stack) -> Stack?
   handovers(shard: Int) -> Int
 
-  // Has the workers start over that have or wait for these claims, or have these paths as goals.
-  // Also releases the unions that those paths' modules were using.
-  outdate(shard: Int, claims: [Claim], paths: [Text])
+  // These have the workers start over that have or wait for a claim, or have these paths as goals.
+  // `outdate` also releases the unions that those paths' modules were using.
+  revoke(shard: Int, claim: Claim)
+  outdate(shard: Int, paths: [Text])
   is_outdated(shard: Int, worker: WorkerId) -> Bool
 
   note_stopped(shard: Int, attempt: Attempt)
@@ -451,13 +452,15 @@ pub Shard is Evaluator {
 
   fn handovers(self, _shard: Int) -> Int { @board.handovers }
 
-  fn outdate(edit self, _shard: Int, claims: [Claim], paths: [Text]) uses tasks {
+  fn revoke(edit self, _shard: Int, claim: Claim) uses tasks {
     claim never panics
 
-    for claim in claims {
-      for waiter in @board.waiters_for(claim) { @board.outdate(waiter) }
-      @board.outdate(@board.seat_of(claim).worker)
-    }
+    for waiter in @board.waiters_for(claim) { @board.outdate(waiter) }
+    @board.outdate(@board.seat_of(claim).worker)
+  }
+
+  fn outdate(edit self, _shard: Int, paths: [Text]) uses tasks {
+    claim never panics
 
     for path in paths {
       @merged.release(path)
@@ -468,10 +471,10 @@ pub Shard is Evaluator {
   fn is_outdated(self, _shard: Int, worker: WorkerId) -> Bool { @board.is_outdated(worker) }
 
   fn note_stopped(edit self, _shard: Int, attempt: Attempt) uses tasks {
-    claim never panics except [not_entered]
+    claim never panics
 
-    // There's no telling whose claims it had taken.
-    for worker in @board.workers() { @board.outdate(worker) }
+    // A file that it has unloaded can settle again before anybody finishes the report.
+    if attempt.is_withdrawing { @outdate(board_shard, attempt.paths) }
     @stops.add(attempt)
     attempt.id.wake_all()
   }

@@ -341,8 +341,6 @@ pub fn Board.waiters_for(self, claim: Claim) -> List<WorkerId> {
   listed.filter(worker => @desks.get(worker)?.wait is some(wait) and wait.is_for(claim, seat))
 }
 
-pub fn Board.workers(self) -> List<WorkerId> { @desks.keys() }
-
 pub inline fn Board.is_outdated(self, worker: WorkerId) -> Bool { @outdated.has(worker) }
 
 // Has a worker start over as soon as it next comes here. Those who wait for it keep their places.
