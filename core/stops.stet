@@ -70,13 +70,20 @@ pub fn Stops.cross_off(edit self, paths: [Text]) -> List<(ReportId, List<Text>)>
 
   claim never panics
 
-  var finished = List<(ReportId, List<Text>)>()
-  for report, edit stopped in @reports {
-    for path in paths { stopped.unreported.swap_remove(path) }
-    if stopped.unreported.is_empty() { finished.push((report, stopped.withdrawing)) }
+  for _, edit stopped in @reports { stopped.cross_off(paths) }
+  @reports.filter_map((report, stopped) => {
+    if stopped.unreported.is_empty() { (report, stopped.withdrawing) } else { none }
+  })
+}
+
+fn Stopped.cross_off(edit self, paths: [Text]) {
+  claim every path: Text {
+    @unreported.has(path) == ((old @unreported).has(path) and not paths.has(path))
   }
 
-  finished
+  claim never panics
+
+  for path in paths { @unreported.swap_remove(path) }
 }
 
 pub fn Stops.forget(edit self, report: ReportId) { @reports.swap_remove(report) }
