@@ -19,7 +19,7 @@ pub locked type Shard {
   holds: Holds = Holds.new(),  // Nothing can be linked to or from a module that a report holds.
   freshness: Freshness = Freshness.new(),
   board: Board,
-  goals: Holds = Holds.new(),  // What workers with no claims have waited for or worked toward.
+  goals: Holds = Holds.new(),  // What helpers and their queues want, without having claimed it.
   merged: Unions = Unions.new(),
   stops: Stops = Stops.new(),
 }
@@ -429,9 +429,12 @@ pub Shard is Evaluator {
 
     advice = @board.block(worker, claim, is_confirmed, stack_size, path)
 
-    // A report finds the others by the claims on their own stacks.
-    if stack_size == 0 and advice is :help(_) | :take_over(some(_)) | :sleep {
-      @goals.add(worker, path)
+    // A report finds the others by the claims that they have or wait for.
+    if advice is :help(_) | :take_over(some(_)) {
+      if stack_size == 0 { @goals.add(worker, path) }
+      for queued in @board.queued_at(Seat { worker, position: stack_size }) {
+        @goals.add(queued, path)
+      }
     }
 
     advice

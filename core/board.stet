@@ -169,6 +169,8 @@ pub fn Board.leave(edit self, worker: WorkerId) {
   sleepers = @end_waits(worker, 0)
   @desks.swap_remove(worker)
   @outdated.swap_remove(worker)
+  proof waking_is_safe(old @desks, @desks)
+  if sleepers.is_empty() { return }
   ranked = @set_back(sleepers)
   proof waking_is_safe(old @desks, @desks)
   @give_turns(@form_queues(ranked))
@@ -339,6 +341,15 @@ pub fn Board.waiters_for(self, claim: Claim) -> List<WorkerId> {
   owner = @desks.get(seat.worker) else return []
   listed = owner.waiters.get(seat.position) else return []
   listed.filter(worker => @desks.get(worker)?.wait is some(wait) and wait.is_for(claim, seat))
+}
+
+// Returns those with no stack of their own who are next in a queue behind a seat's worker.
+pub fn Board.queued_at(self, seat: Seat) -> List<WorkerId> {
+  claim never panics
+
+  front = @desks.get(seat.worker) else return []
+  listed = front.waiters.get(seat.position) else return []
+  listed.filter(worker => @sleeps_for(worker, seat.worker) and @desks[worker].stack_size == 0)
 }
 
 pub inline fn Board.is_outdated(self, worker: WorkerId) -> Bool { @outdated.has(worker) }

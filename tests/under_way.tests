@@ -344,3 +344,28 @@ test "nobody waits for a load that's thrown away, even if its caller had to star
 
   expect answers == [(["main", "new"], 5s), (["new"], 200ms), (["new"], 200ms)]
 }
+
+test "nobody stays in a queue behind a caller who's trying a dependency that has been removed" {
+  sim.set_max_delay(0ms)
+  save_all([("app", [:star("stuck")]), ("stuck", [])])
+  (_, _, queued, _) = tasks.all(
+    () => expect exports_of("app", (path, edit module) => {
+      load(path, edit module)
+      if path == "app" { return }
+      _ = tasks.sleep(2s)
+      fail Missing { path }
+    }) fails Missing { .. },
+    () => after_a_second(() => slow_names_of("app")),
+    () => tasks.map([1, 2], n => {
+      _ = tasks.sleep(100ms * n)
+      after_a_second(() => slow_names_of("app"))
+    }),
+    () => {
+      _ = tasks.sleep(3s)
+      Files.save("app", [:declare("x")])
+      _ = report_changes(["app"])
+    },
+  )
+
+  expect queued == [(["x"], 1900ms), (["x"], 1800ms)]
+}
