@@ -257,9 +257,10 @@ fn Worker.block(edit self, claim: Claim, is_confirmed: Bool, goals: [Text]) -> S
       // The module may have settled before its owner failed, and then doesn't depend on that.
       if failed is some(path) and @confirm(claim, goals) {
         @target = :failure(path, claim)
-      } else {
-        @abandoned = claim
+        return :retry
       }
+
+      @abandoned = claim
 
       // Those who were helping the last owner aren't asleep, so the board has no turn for them.
       if is_newcomer { :give_way } else { :retry }
