@@ -62,14 +62,18 @@ With `report_changes`:
 - Only the reported files are loaded again, once each, when a request needs them. Their dependents are solved again from the statements that they gave before. A deleted file is an ordinary failed load.
 - Any thread may report at any time, even from inside a loader. A report loads nothing, never waits for a loader and can't fail, and a cancel makes no difference to it. Repeated and unknown paths are harmless. If reports overlap, each withdrawn answer is listed by just one.
 - An `Exports` that you hold never changes, so you can compare it with the new one.
-- A request that overlaps a report gets the answer from before it or from after it, and may load, wait for or fail on what it depended on at either time. It pauses only while a report is working on modules that it needs, and ends once those stop changing.
-- A report that's stopped by a limit of `tasks.isolated` may have had only part of its effect, so make it again.
+- A request that overlaps a report gets the answer from before it or from after it, and may load, wait for or fail on what it depended on at either time. It pauses only while a report is working on modules that it needs, and ends once those stop changing, whatever other callers ask for or report.
 
 With `report_saves`:
 - It loads each listed file whose statements the evaluator has, once, and no other. Statements are the same if they have the same declared names, `export *` sources and re-exports by name, whatever their order and repeats.
 - The files that changed are reported together, as above. Their new statements are kept, so the next request doesn't load them.
-- It can't fail. A file counts as changed if its load fails, or if the caller is canceled before it has been compared, and is then loaded when a request needs it. If the loader panics, or a limit stops the call, report those files again.
+- It can't fail. A file counts as changed if its load fails, or if the caller is canceled before it has been compared, and is then loaded when a request needs it. If the loader panics, report those files again.
 - Any thread may save at any time, and no request waits for a save's loader. A request that's still loading one of the files has that load thrown away, since it may have read the old text.
+
+**If a limit of `tasks.isolated` stops a report or a save, its list is lost, and making the call again doesn't restore it.** The second list may have any part of it, or none. A stop can come even after the call has returned. To be safe, whenever a unit of work that reports or saves is stopped:
+1. Make the call again, until it isn't stopped, since it may have had only part of its effect. No request that starts after that withdraws an answer.
+2. Wait for the requests that were already under way, since one may still finish the stopped call, and lists nothing.
+3. Ask for those files and all that depend on them, and link them again, whatever was listed. If you don't know which those are, link everything.
 
 ## Speed
 bench/builds.stet, which builds in the same way, times cold builds of a monorepo with 315,000 modules and two million names. Each build reads every package's sorted names, and then looks up three names in every module. These times are from four cores, include the benchmark's own loader, and vary by about a fifth. The evaluator takes about 130 MB. Being ready for reports accounts for 35 MB of that, and makes a build about a fifth slower.
@@ -103,13 +107,16 @@ bench/main.stet settles odder projects, each with 100,000 modules in one folder 
 | One tangled cycle | 0.67 s | 2.8 s | 2.3 s |
 | One ring | 0.32 s | 2.4 s | 2.2 s |
 
-bench/overlaps.stet has large sets meet by `export *`, on one thread with instant loads. These are the costliest layouts that are known. Time and memory grow with the total size of the sets that settle, since each such module's set is merged and stored, even if nobody reads it, at about 80 ns and 5 bytes a name. Modules that take exactly the same large sets share one union of them, unless they're on a cycle. A name that's re-exported by name within a cycle also takes about 24 bytes for each member that takes it by `export *` from outside, while the cycle is solved.
+bench/overlaps.stet has large sets meet by `export *`, on one thread with instant loads. These are the costliest layouts that are known. The last isn't in the benchmark. Time and memory grow with the total size of the sets that settle, since each such module's set is merged and stored, even if nobody reads it, at about 80 ns and 5 bytes a name. Modules that take exactly the same large sets share one union of them, unless they're on a cycle. A name that's re-exported by name within a cycle also takes about 24 bytes for each member that takes it by `export *` from outside, while the cycle is solved.
 
 | Project | Time | Memory |
 |-|-:|-:|
 | 2,000 modules that each take the same two libraries of 10,000 names | 0.01 s | 5 MB |
 | 40 layers of 100 modules, which each declare 10 names and take three of the layer below | 3 to 7 s | 390 MB |
 | A cycle of 2,000 modules that each take one library, and one that takes its 10,000 names from them by name | 0.5 s | 480 MB |
+| A cycle of a library of 100,000 names, 100,000 modules that each take it, and an app that takes one name from each | 44 s | |
+
+That last cycle takes quadratic time. It's closed by one name that the library takes from the app, and without that, the build takes 0.09 s.
 
 The layers took 60 ms and 45 MB when sets were bits for numbered names, in a design that took over three times as long on the monorepo with four threads.
 
@@ -119,7 +126,7 @@ bench/crowds.stet starts one task or two for each of 40,000 modules, on one core
 |-|-:|
 | 80,000 tasks on a ring, in order | 0.6 s |
 | The same, shuffled | 1.1 s |
-| Any of the other shapes and orders, with or without a missing file | 0.1 to 1.4 s |
+| Any of the other shapes and orders, with or without a missing file | 0.1 to 1.6 s |
 | 10,000 tasks that need one missing file | 0.04 s |
 | The same on 4 threads, where each try has to wake the next thread | 0.4 s |
 
@@ -127,13 +134,13 @@ bench/crowds.stet starts one task or two for each of 40,000 modules, on one core
 - A thread that's blocked works on modules that its own module needs, and otherwise sleeps. In a ring or a chain there are none, since each module is only discovered by loading the one before it.
 - A large set is sorted once, as it settles, so `names()` only has to copy it.
 - Paths and names are trusted. They're hashed with no secret key, so ones that were made to collide are slow. 100,000 such paths take 10 s, where others take 11 ms.
-- Once a module's owner has failed or given up, its waiters are woken one by one, even after the module has loaded. So a task that keeps its thread busy delays that thread's waiters, and any behind them.
+- Once a module's owner has failed or given up, its waiters are woken one by one, even after the module has loaded. So a task that keeps its thread busy delays that thread's waiters, and any behind them, including new callers who need that module.
 - A panic or a cancel costs more than a failed load. The next caller goes through the modules that were left behind, and if it's in the middle of a long line of waits, may search the shorter end of that.
 
 package.counts has branch counts, which make callers' builds about 4% faster. After changing the busiest code, take them again with `stet build bench/builds.stet --profile --for-package -- tmp/builds builds=2`.
 
 ## What's checked
-None of the rules in NOTES.md is proved for a whole run. Each proof is about one of the parts below. How the parts are put together, under a lock and across locks, is only tested. REVIEWS.md has a known case where a save breaks rules 1 and 8.
+None of the rules in NOTES.md is proved for a whole run. Each proof is about one of the parts below. How the parts are put together, under a lock and across locks, is only tested.
 
 - A *worker* is one request in progress. It *claims* each module that it works on, and keeps those on a stack.
 - A *job* is a module, or a cycle of them, that's solved as one.
@@ -145,15 +152,16 @@ None of the rules in NOTES.md is proved for a whole run. Each proof is about one
 | 1. Each export set is the smallest that fits | A loader's statements are recorded as it gave them. Solving a job ends, and gives each module exactly the names that its statements lead to, if the job was given the right answers for its dependencies. A shard stores those names, and says correctly whether one is among them. | That a job is given those answers, and that its own are stored. That statements are kept unchanged for solving again. A module with few names and no dependencies, which is stored without being solved. `Exports.count()` and `names()`. |
 | 2. No answer comes early, or changes | A job isn't solved until all of its dependencies have been dealt with, which is checked on every solve. Storing a cycle's answer doesn't yet show it. Once a shard shows an answer, it gives the same one until that's withdrawn. Even then, the names in it don't change. | That a cycle's answers are all stored before any is shown, and that callers then see the whole cycle as settled. |
 | 3. Only real cycles are merged | A worker that finds a cycle merges its jobs from the needed module up, and no others. Moving jobs between workers loses and repeats no module. The board only accepts jobs that carry the number of the current handover. | That the merged jobs really depend on each other, that handovers have different numbers, and that all the jobs handed over are collected. |
-| 4. Every request ends | Workers never sleep in a circle. Each sleeper waits for a worker that's still there. When that wait is ended, the sleeper is marked as awake, or put in a queue for the module. A shard remembers that a module is awaited until it shows the answer. | That a wait is ended when its module settles, that the sleeper really wakes and gets further, and that each in a queue wakes the next. That a report lets the requests that it paused go on, and holds up no others. |
+| 4. Every request ends | Workers never sleep in a circle. Each sleeper waits for a worker that's still there. When that wait is ended, the sleeper is marked as awake, or put in a queue for the module. A shard remembers that a module is awaited until it shows the answer. The board finds exactly those who wait for a claim. It tells no worker to take a module over while it has a waiter of higher rank down as woken for that path. | That a wait is ended when its module settles, that the sleeper really wakes and gets further, and that each in a queue wakes the next. That a report lets the requests that it paused go on, and holds up no others. That it wakes all who wait for what it withdraws, and that a waiter gets its turn however often others start again. |
 | 5. A file is only loaded again if it's reported or saved | A shard has each path once, and doesn't ask for it again until it's told to unload it. It gives nobody a module that another has claimed, unless that claim was released, withdrawn or said to be abandoned. | That a path always goes to the same shard, that each load is recorded, that only reported or saved files are unloaded, and that nothing else is solved twice. |
 | 6. A request only loads and waits for what it needs | A waiting worker that helps another is only given work from the awaited module's place on that one's stack, or above it. Workers only share a queue if the board has them down as wanting the same path. | The rule itself: that the request really depends on that work and that path. |
 | 7. Failures, panics and cancels leave nobody stuck | Nobody is left asleep for a worker that has left the board. Of its waiters that want the same path, one is picked to be woken and the rest are queued, apart from any in a handover. | That a worker always leaves, that those picked are woken, and that no wrong answer is left behind. |
 | 8. No answer mixes old and new, or uses a stale load | Once a file is unloaded, its shard has neither its statements nor its answer, and a request's load that was under way can't put them back. A shard records exactly which modules each report is working on. | That requests keep off those modules, that a report takes its steps in an order that allows no mixture, and that the requests that it affects start over. For a save's loads, see rules 12 and 13. |
 | 9. A report withdraws just the dependents | A shard returns exactly the dependents that have been recorded for a path's hash. Withdrawing or unloading a module leaves every other module's answer. | That every dependent is recorded, that a report follows just the right ones, and the list that it returns. |
 | 10 and 11. What a report does and costs | Nothing. | All of it. |
-| 12 and 13. A save withdraws just what changed | Two lists of statements compare as the same exactly when they have the same statements, whatever their order and repeats. Giving a module new statements leaves it with those and no answer, and leaves every other module's answer. A request's load that was under way can't replace them. A shard refuses a save's load that's older than the time that it has recorded for that file. | That the recorded time is the right one, and so that an out-of-date load is refused. It isn't always, as REVIEWS.md shows. That a save compares with the statements that were last loaded, reports only the files that changed, and withdraws no answer for a file that's still loading. |
+| 12 and 13. A save withdraws just what changed | Two lists of statements compare as the same exactly when they have the same statements, whatever their order and repeats. Giving a module new statements leaves it with those and no answer, and leaves every other module's answer. A request's load that was under way can't replace them. A shard gives a save's load a time exactly when the file is loaded, and refuses a load that's older than the time that it has recorded for that file. | That the recorded time is the right one, and so that an out-of-date load is refused. That a save compares with the statements that were last loaded, reports only the files that changed, and withdraws no answer for a file that's still loading. |
 | 14. A save loads only the files that the evaluator has | A shard says that a module is loaded exactly when it has its statements or its answer. | That a save loads just those, once each, and what failures, cancels and panics do. |
+| 15. A stopped call that's made again is over | Crossing files off the stopped reports leaves each with exactly its other files. A report that's stopped while finishing another is left with just the files that the other still had. | The rule itself: that every report and save crosses its files off, and that requests then withdraw nothing. |
 
 The proof of rule 1 assumes three things, which are only tested, and which core/meaning.stet states. Different sets and modules have different ids. A union of large sets that modules share is the right one for each. And std's search for cycles (strongly connected components) ends and is right.
 
@@ -167,7 +175,9 @@ The proof of rule 1 assumes three things, which are only tested, and which core/
 - On the board alone, workers meet in cycle after cycle and bring their shares late, and each heir has to get just those of its own cycle.
 - Failures, panics and cancels have tests with several callers at once, and two limit the work that a failing request does. With 300 callers on random projects, another limits how often each is woken. Others check the turns that a caller offers, and that it starts no load or solve after a cancel.
 - Random edits are compared with the plain model: what each report lists, what's loaded afterward, and every module's names and cycle. Two editors race with several callers, in simulated orders and on real threads, and each answer, load and failure has to fit a state that the files were in during its request. Reports aren't part of the runs through every order.
-- Saves are compared with the plain model in the same way, and take part in the same races, with one more thread that saves any of the files. Other tests have a save overtaken by a report or another save at chosen moments, and have saves that change nothing race with a first request. Saves aren't part of the runs through every order either.
+- Saves are compared with the plain model in the same way, and take part in the same races, with one more thread that saves any of the files. Other tests have a save overtaken by a report or another save at chosen moments, and have saves that change nothing race with a first request. Three threads also edit, delete, report and save the same files in simulated orders, and test/overlapping_saves.stet races two on real threads. Saves aren't part of the runs through every order either.
+- Reports, saves and the requests that finish them are stopped at random points, and no request may withdraw an answer once they've been made again. test/stopped_calls.stet stops reports and a save of 300,000 modules with real limits.
+- In random sessions with slow loads, nobody may be asleep whose answer has settled, and a waiter has to get its turn among callers who keep giving up and asking again. test/beside_reports.stet limits the time of a request for a large cycle, while others have to start over every 10 ms.
 - test/reports_on_threads.stet also edits two files under a ring that three threads keep asking for, and has a request end beside endless reports of other files. test/long_sessions.stet limits the time and memory of up to 500,000 edits or saves. The cold build's time and memory were compared by hand.
 - On real threads, test/rules_on_threads.stet checks each module's names and cycle, that no answer shows early and that nothing is loaded twice, while requests fail, panic and are canceled.
 - test/monorepos.stet compares small monorepos with a plain model on real threads, before and after a report, and checks the full benchmark by a checksum. test/real_threads.stet checks how many names each module has in the odder projects, and test/overlaps.stet limits the memory of the large sets.
@@ -182,6 +192,7 @@ reexports.stet has the calls, module.stet what a loader records, worker.stet the
 | path_key, module_table, records | Which shard has a module, and that shard's claims and answers |
 | stack, board | One worker's jobs, and the waits, queues and handovers between workers |
 | links, holds | Which modules depend on which, and those that reports are working on |
+| stops | What's left of the reports that limits have stopped |
 | freshness | Whether a save's load has been overtaken |
 | source, packed_source | A module's statements, as they're loaded and as they're kept |
 | solver, iteration, spread | Solving a job |

@@ -1,4 +1,5 @@
 # Reviews
+The three bugs below have since been fixed, and so has the stopped report that made a later save list nothing. README.md and NOTES.md give the other points as limits.
 
 ## 2027-01-09, at b2bf53f
 
