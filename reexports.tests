@@ -1,6 +1,7 @@
 // These tests drive workers as threads would, one step at a time, and judge each step against the
 // plain graph.
 
+import cores
 import random
 import sim
 import ./core/board { forget_last_sleep, owner_slept_for }
@@ -651,15 +652,47 @@ test "once a stopped call has been made again, no request withdraws an answer" (
     }
 
     for part in changed.chunks(1 + rng.below(4)) { report_or_save(edit rng, part).make() }
-    project = Files.snapshot()
-    var unasked = project.plain_exports().entry_list()
-    rng.shuffle(edit unasked)
-    for MapEntry { key: path, value: names } in unasked {
-      settled = all.filter(other => settled_exports_of(other) is not none)
-      expect names_of(path) == names and settled_cycle_of(path) == project.plain_cycle_of(path)
-      expect settled.filter(other => settled_exports_of(other) is none) == []
-    }
+    expect_requests_withdraw_nothing(edit rng)
   }
+}
+
+fn expect_requests_withdraw_nothing(edit rng: random.Rng) {
+  project = Files.snapshot()
+  var unasked = project.plain_exports().entry_list()
+  rng.shuffle(edit unasked)
+  for MapEntry { key: path, value: names } in unasked {
+    settled = project.files.keys().filter(other => settled_exports_of(other) is not none)
+    expect names_of(path) == names and settled_cycle_of(path) == project.plain_cycle_of(path)
+    expect settled.filter(other => settled_exports_of(other) is none) == []
+  }
+}
+
+test "that holds if requests on other threads were under way, and had to finish stopped calls"
+    with Evaluator = new(), Files = Folder.new() {
+  set_time_limit(120s)
+  sim.allow_panics(3)
+  seed = each(0..24)
+  first = projects.Project.random(seed, 5)
+  all = first.files.keys()
+  for path, statements in first.files { Files.save(path, statements) }
+  simulate(only: [], () => cores.each(4, thread => {
+    var rng = random.stream(seed, thread)
+    for _ in 0..if thread == 0 { 3 } else { 6 } {
+      path = all[rng.below(all.size)]
+      if thread > 0 {
+        _ = names_of(path)
+        continue
+      }
+
+      Files.save(path, projects.Project.random(rng.below(1000), 5).files[path])
+      call = report_or_save(edit rng, [path, all[rng.below(all.size)]])
+      with Fuse = Countdown { left: 0 } { call.stop_after(1 + rng.below(15)) }
+      call.make()
+    }
+  }))
+
+  var rng = random.new(seed)
+  expect_requests_withdraw_nothing(edit rng)
 }
 
 fn settle_ring_and_leaf() {
