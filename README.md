@@ -156,12 +156,12 @@ None of the rules in NOTES.md is proved for a whole run. Each proof is about one
 | 5. A file is only loaded again if it's reported or saved | A shard has each path once, and doesn't ask for it again until it's told to unload it. It gives nobody a module that another has claimed, unless that claim was released, withdrawn or said to be abandoned. | That a path always goes to the same shard, that each load is recorded, that only reported or saved files are unloaded, and that nothing else is solved twice. |
 | 6. A request only loads and waits for what it needs | A waiting worker that helps another is only given work from the awaited module's place on that one's stack, or above it. Workers only share a queue if the board has them down as wanting the same path. | The rule itself: that the request really depends on that work and that path. |
 | 7. Failures, panics and cancels leave nobody stuck | Nobody is left asleep for a worker that has left the board. Of its waiters that want the same path, one is picked to be woken and the rest are queued, apart from any in a handover. | That a worker always leaves, that those picked are woken, and that no wrong answer is left behind. |
-| 8. No answer mixes old and new, or uses a stale load | Once a file is unloaded, its shard has neither its statements nor its answer, and a request's load that was under way can't put them back. A shard records exactly which modules each report is working on. | That requests keep off those modules, that a report takes its steps in an order that allows no mixture, and that the requests that it affects start over. For a save's loads, see rules 12 and 13. |
+| 8. No answer mixes old and new, or uses a stale load | Once a file is unloaded, its shard has neither its statements nor its answer, and a request's load that was under way can't put them back. A shard records exactly which modules each report is working on. | That requests keep off those modules, that a report takes its steps in an order that allows no mixture, and that the requests that it affects start over. For a save's loads, see rule 12. |
 | 9. A report withdraws just the dependents | A shard returns exactly the dependents that have been recorded for a path's hash. Withdrawing or unloading a module leaves every other module's answer. | That every dependent is recorded, that a report follows just the right ones, and the list that it returns. |
 | 10 and 11. What a report does and costs | Nothing. | All of it. |
-| 12 and 13. A save withdraws just what changed | Two lists of statements compare as the same exactly when they have the same statements, whatever their order and repeats. Giving a module new statements leaves it with those and no answer, and leaves every other module's answer. A request's load that was under way can't replace them. A shard gives a save's load a time exactly when the file is loaded, and refuses a load that's older than the time that it has recorded for that file. | That the recorded time is the right one, and so that an out-of-date load is refused. That a save compares with the statements that were last loaded, reports only the files that changed, and withdraws no answer for a file that's still loading. |
-| 14. A save loads only the files that the evaluator has | A shard says that a module is loaded exactly when it has its statements or its answer. | That a save loads just those, once each, and what failures, cancels and panics do. |
-| 15. A stopped call that's made again is over | Crossing files off the stopped reports leaves each with exactly its other files. A report that's stopped while finishing another is left with just the files that the other still had. | The rule itself: that every report and save crosses its files off, and that requests then withdraw nothing. |
+| 12. A save withdraws just what changed | Two lists of statements compare as the same exactly when they have the same statements, whatever their order and repeats. Giving a module new statements leaves it with those and no answer, and leaves every other module's answer. A request's load that was under way can't replace them. A shard gives a save's load a time exactly when the file is loaded, and refuses a load that's older than the time that it has recorded for that file. | That the recorded time is the right one, and so that an out-of-date load is refused. That a save compares with the statements that were last loaded, reports only the files that changed, and withdraws no answer for a file that's still loading. |
+| 5, for saves. A save loads only the files that the evaluator has | A shard says that a module is loaded exactly when it has its statements or its answer. | That a save loads just those, once each, and what failures, cancels and panics do. |
+| 13. A stopped call that's made again is over | Crossing files off the stopped reports leaves each with exactly its other files. A report that's stopped while finishing another is left with just the files that the other still had. | The rule itself: that every report and save crosses its files off, and that requests then withdraw nothing. |
 
 The proof of rule 1 assumes three things, which are only tested, and which core/meaning.stet states. Different sets and modules have different ids. A union of large sets that modules share is the right one for each. And std's search for cycles (strongly connected components) ends and is right.
 
