@@ -711,6 +711,25 @@ test "a save that changes nothing lets go of a stopped report, and withdraws not
   expect names_of("app") == [] and Files.take_loads() == ["app"]
 }
 
+// The report has twelve steps, so the last choice stops nothing.
+test "a save that changes nothing leaves no cycle half withdrawn by a stopped report"
+    with Evaluator = new(), Files = Folder.new(), Fuse = Countdown { left: 0 } {
+  sim.allow_panics(1)
+  ring: List<Text> = ["a", "b", "c"]
+  save_all([("a", [:star("b"), :declare("x")]), ("b", [:star("c")]), ("c", [:star("a")])])
+  _ = names_of("a")
+  changes = each(1..=13)
+  Call.report(["a"]).stop_after(changes)
+  expect sim.panic_count() == Int(changes <= 12)
+
+  listed = saving(["a"])
+  settled = ring.filter(path => settled_exports_of(path) is not none)
+  expect settled == [] or (settled == ring and listed == [])
+  for path in ring {
+    expect names_of(path) == ["x"] and settled_cycle_of(path) == ring
+  }
+}
+
 test "a request that was finishing a report leaves no file to report, once that's been made again"
     with Evaluator = new(), Files = Folder.new(), Fuse = Countdown { left: 0 } {
   sim.allow_panics(2)

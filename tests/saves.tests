@@ -93,6 +93,21 @@ test "a module is compared by its statements, whether its answer is a list or a 
   }
 }
 
+test "paths and names may be empty or outside ASCII, and are listed in the order of their bytes" {
+  others = ["é", "z", "default", "Z"].map(name => Statement.declare(name))
+  save_all([
+    ("", others + [:declare("")]),
+    ("é/", [:star("")]),
+    ("z", [:forward("é/", "", "default")]),
+  ])
+
+  expect names_of("z") == ["default"]
+  expect names_of("") == ["", "Z", "default", "z", "é"] and names_of("é/") == ["", "Z", "z", "é"]
+  expect saving(["", "é/", "z"]) == []
+  Files.save("", others)
+  expect saving([""]) == ["", "z", "é/"] and names_of("z") == []
+}
+
 test "a file whose load fails counts as changed, even if it had recorded the same statements" {
   save_all([("app", [:star("util")]), ("util", [:declare("u")])])
   expect names_of("app") == ["u"]

@@ -63,6 +63,46 @@ test "that holds when the load itself makes the edit and the report" {
   expect settled_exports_of("slow")?.names() == ["new"] and Files.take_loads() == ["slow", "slow"]
 }
 
+test "`settle` doesn't go back to a module that's withdrawn after it has settled" {
+  save_all([("a", [:declare("x")]), ("b", [:declare("y")])])
+  reexports.settle(["a", "b"], (path, edit module) => {
+    load(path, edit module)
+    if path == "b" { expect report_changes(["a"]) == ["a"] }
+  })
+
+  expect settled_exports_of("a") is none and settled_exports_of("b")?.names() == ["y"]
+  expect Files.take_loads() == ["a", "b"]
+  expect names_of("a") == ["x"] and Files.take_loads() == ["a"]
+}
+
+test "a request fails with its loader's failure, even if a report has made that load needless" {
+  Files.save("app", [:star("gone")])
+  expect exports_of("app", (path, edit module) => {
+    if path == "gone" {
+      Files.save("app", [:declare("x")])
+      expect report_changes(["app"]) == []
+    }
+
+    load(path, edit module)
+  }) fails Missing { path: "gone" }
+
+  _ = Files.take_loads()
+  expect names_of("app") == ["x"] and Files.take_loads() == ["app"]
+}
+
+test "a load that saves its own file is thrown away, and the save loads nothing" {
+  Files.save("a", [:declare("x")])
+  var is_first = true
+  exports = exports_of("a", (path, edit module) => {
+    load(path, edit module)
+    if replace(edit is_first, false) {
+      expect report_saves(["a"], (_, edit _module) => panic("the save loads nothing")) == []
+    }
+  })
+
+  expect exports.names() == ["x"] and Files.take_loads() == ["a", "a"]
+}
+
 test "a request that has read an old answer doesn't mix it with a new one" {
   (is_cycle, is_canceled) = (each(false, true), each(false, true))
   save_all([
@@ -261,6 +301,22 @@ test "that holds if it's overtaken while the save is loading another file" {
   )
 
   expect withdrawn == [] and settled_exports_of("app")?.names() == ["first"]
+}
+
+test "a save whose load fails withdraws its file, even if a later save found that unchanged" {
+  save_all([("app", [:star("a")]), ("a", [:declare("x")])])
+  _ = names_of("app")
+  (first, (second, _)) = tasks.all(
+    () => report_saves(["a"], (path, edit _module) => {
+      _ = tasks.sleep(2s)
+      fail Missing { path }
+    }),
+    () => after_a_second(() => saving(["a"])),
+  )
+
+  expect second == [] and first == ["a", "app"]
+  _ = Files.take_loads()
+  expect names_of("app") == ["x"] and Files.take_loads() == ["a"]
 }
 
 test "a save is compared with what an earlier one has kept in the meantime" {
