@@ -446,17 +446,34 @@ fn random_modules(edit rng: random.Rng, max_count: Int) -> List<ModuleId> {
   List.filled_by(rng.below(max_count + 1), _ => u32(rng.below(module_count)))
 }
 
-// Keeps the core busy for a second whenever a solve ends, so that a deadline can fall between two.
-type SlowSolves {}
+// The points at which a test can step in, as another thread or a limit could.
+type Point =
+  | before_find(Text)
+  | before_publish_set
+  | before_vouch(Text)
+  | before_seize(Text)
+  | between_changes_of_report
 
-SlowSolves is Evaluator {
-  forward find, find_solved, has, names, visit, watch, release, keep_source, share_page
-  forward publish_leaf, publish_list, reveal_answer, enter, leave, note_failure, offer
-  forward wake_waiters, block, resume, give, handovers, find_merged, keep_merged
-  forward link, drop_offers, unlink, dependents_of, hold, holder_of, end_holds, path_of
-  forward statements_of, withdraw, unload, outdate, is_outdated
-  forward note_stopped, stopped_paths, cross_off, forget_stopped, revoke
-  forward seize, begin_load, kept, vouch, reload
+port Interference {
+  at(point: Point)
+}
+
+// Passes every call on, and tells `Interference` of each point. Provide that first, so that its own
+// calls go straight to the real evaluator.
+type Watched {}
+
+Watched is Evaluator {
+  forward find_solved, has, names, visit, watch, release, keep_source, share_page, publish_leaf
+  forward publish_list, reveal_answer, link, dependents_of, holder_of, path_of, statements_of
+  forward begin_load, kept
+  forward enter, leave, note_failure, offer, drop_offers, wake_waiters, block, resume, give
+  forward handovers, revoke, is_outdated, find_merged, keep_merged
+  forward note_stopped, stopped_paths, cross_off, forget_stopped
+
+  fn find(self, shard: Int, key: Key, path: Str) -> (Exported, Notify)? {
+    Interference.at(:before_find(path))
+    Evaluator.find(shard, key, path)
+  }
 
   fn publish_set(
     self,
@@ -467,8 +484,64 @@ SlowSolves is Evaluator {
     cycle: Page?,
     take packed: PackedSource?,
   ) -> Bool? {
-    sim.block_core(1s)
+    Interference.at(:before_publish_set)
     Evaluator.publish_set(shard, module, has_default, set, cycle, packed)
+  }
+
+  fn vouch(self, shard: Int, path: Str, began: Time, seen: Time) -> Bool {
+    Interference.at(:before_vouch(path))
+    Evaluator.vouch(shard, path, began, seen)
+  }
+
+  fn seize(self, shard: Int, key: Key, path: Str, claim: Claim) -> LoadState {
+    Interference.at(:before_seize(path))
+    Evaluator.seize(shard, key, path, claim)
+  }
+
+  fn hold(self, shard: Int, report: ReportId, path: Str) {
+    Evaluator.hold(shard, report, path)
+    Interference.at(:between_changes_of_report)
+  }
+
+  // These three have no point after them, since a limit lets a report act on a claim that it has
+  // just taken.
+  fn withdraw(self, shard: Int, module: Handle, take source: Frozen<Source>) -> Withdrawn {
+    Interference.at(:between_changes_of_report)
+    Evaluator.withdraw(shard, module, source)
+  }
+
+  fn unload(self, shard: Int, key: Key, path: Str) -> Withdrawn {
+    Interference.at(:between_changes_of_report)
+    Evaluator.unload(shard, key, path)
+  }
+
+  fn reload(self, shard: Int, key: Key, path: Str, take reading: Reading) -> Withdrawn {
+    Interference.at(:between_changes_of_report)
+    Evaluator.reload(shard, key, path, reading)
+  }
+
+  fn outdate(self, shard: Int, affected: [Text]) {
+    Interference.at(:between_changes_of_report)
+    Evaluator.outdate(shard, affected)
+  }
+
+  fn unlink(self, shard: Int, hash: u32, dependent: Place) {
+    Evaluator.unlink(shard, hash, dependent)
+    Interference.at(:between_changes_of_report)
+  }
+
+  fn end_holds(self, shard: Int, report: ReportId) {
+    Evaluator.end_holds(shard, report)
+    Interference.at(:between_changes_of_report)
+  }
+}
+
+// Keeps the core busy for a second whenever a solve ends, so that a deadline can fall between two.
+type SlowSolves {}
+
+SlowSolves is Interference {
+  fn at(self, point: Point) {
+    if point is :before_publish_set { sim.block_core(1s) }
   }
 }
 
@@ -477,7 +550,7 @@ const chain_size: ModuleId = 20
 // Asks for the head of a chain, where every load and every solve takes a second and never waits.
 // All of the loads come first, and the last module needs no solve.
 fn settle_slow_chain() fails Canceled {
-  with Evaluator = SlowSolves {} {
+  with Interference = SlowSolves {}, Evaluator = Watched {} {
     _ = exports_of(path_of(0), (path, edit module) => {
       sim.block_core(1s)
       if module_at(path) + 1 < chain_size { module.reexport_all(path_of(module_at(path) + 1)) }
@@ -518,59 +591,37 @@ fn Countdown.tick(edit self) -> Bool {
   @left == 0
 }
 
-fn Countdown.set(edit self, left: Int) { @left = left }
+shared port Fuse = Countdown { tick }
 
-shared port Fuse = Countdown { tick, set }
-
-// Stops the unit of work that it's in, as a limit would, between two of a report's changes. A limit
-// lets it act on a claim that it has just taken.
+// Stops the unit of work that it's in, as a limit would, between two of a report's changes.
 type StoppedReports {}
 
-fn stop_if_due() {
-  if Fuse.tick() { panic("this report is meant to be stopped") }
+StoppedReports is Interference {
+  fn at(self, point: Point) {
+    if point is :between_changes_of_report and Fuse.tick() {
+      panic("this report is meant to be stopped")
+    }
+  }
 }
 
-StoppedReports is Evaluator {
-  forward find, find_solved, has, names, visit, watch, release, keep_source, share_page, link
-  forward publish_leaf, publish_list, publish_set, reveal_answer, enter, leave, note_failure, offer
-  forward wake_waiters, block, resume, give, handovers, find_merged, keep_merged, drop_offers
-  forward dependents_of, holder_of, path_of, statements_of, is_outdated
-  forward note_stopped, stopped_paths, cross_off, forget_stopped, revoke
-  forward seize, begin_load, kept, vouch
+type Call = report(List<Text>) | save(List<Text>) | request(Text) | finish(ReportId, List<Text>)
 
-  fn hold(self, shard: Int, report: ReportId, path: Str) {
-    Evaluator.hold(shard, report, path)
-    stop_if_due()
+fn Call.make(self) {
+  match self {
+    :report(changed) => _ = report_changes(changed)
+    :save(changed) => _ = saving(changed)
+    :request(path) => _ = names_of(path)
+    :finish(stopped, changed) => finish_stopped_report(stopped, changed)
   }
+}
 
-  fn withdraw(self, shard: Int, module: Handle, take source: Frozen<Source>) -> Withdrawn {
-    stop_if_due()
-    Evaluator.withdraw(shard, module, source)
-  }
-
-  fn unload(self, shard: Int, key: Key, path: Str) -> Withdrawn {
-    stop_if_due()
-    Evaluator.unload(shard, key, path)
-  }
-
-  fn reload(self, shard: Int, key: Key, path: Str, take reading: Reading) -> Withdrawn {
-    stop_if_due()
-    Evaluator.reload(shard, key, path, reading)
-  }
-
-  fn outdate(self, shard: Int, affected: [Text]) {
-    stop_if_due()
-    Evaluator.outdate(shard, affected)
-  }
-
-  fn unlink(self, shard: Int, hash: u32, dependent: Place) {
-    Evaluator.unlink(shard, hash, dependent)
-    stop_if_due()
-  }
-
-  fn end_holds(self, shard: Int, report: ReportId) {
-    Evaluator.end_holds(shard, report)
-    stop_if_due()
+// Returns false if the call ended first.
+fn Call.stop_after(self, changes: Int) -> Bool {
+  with Fuse = Countdown { left: changes },
+      Interference = StoppedReports {},
+      Evaluator = Watched {} {
+    tasks.isolated(() => @make()) catch tasks.StopReport(_) { return true }
+    false
   }
 }
 
@@ -587,43 +638,22 @@ fn names_in_version(version: Int) -> List<Text> {
   }).names()
 }
 
-test "a report that's stopped partway holds nobody up"
-    with Evaluator = new(), Fuse = Countdown { left: each(1..=14) } {
+test "a report that's stopped partway holds nobody up" with Evaluator = new() {
   sim.set_max_delay(0ms)
   sim.allow_panics(1)
   start = Clock.monotonic()
-  changed = [path_of(0), path_of(2)]
+  (changed, changes) = ([path_of(0), path_of(2)], each(1..=14))
   _ = tasks.all(
     () => names_in_version(0),
     () => {
       _ = tasks.sleep(1s)
-      with Evaluator = StoppedReports {} {
-        expect tasks.isolated(() => report_changes(changed)) fails tasks.StopReport { .. }
-      }
-
+      expect Call.report(changed).stop_after(changes)
       _ = report_changes(changed)
       expect names_in_version(1) == ["v1"] and Clock.monotonic() - start == 1s
     },
   )
 
   expect report_changes([path_of(2)]) == [path_of(0), path_of(1), path_of(2)]
-}
-
-type Call = report(List<Text>) | save(List<Text>) | request(Text)
-
-fn Call.make(self) {
-  _ = match self {
-    :report(changed) => report_changes(changed)
-    :save(changed) => saving(changed)
-    :request(path) => names_of(path)
-  }
-}
-
-fn Call.stop_after(self, changes: Int) {
-  Fuse.set(changes)
-  with Evaluator = StoppedReports {} {
-    tasks.isolated(() => @make()) catch tasks.StopReport(_) {}
-  }
 }
 
 fn report_or_save(edit rng: random.Rng, changed: [Text]) -> Call {
@@ -633,7 +663,7 @@ fn report_or_save(edit rng: random.Rng, changed: [Text]) -> Call {
 // A report or a save is stopped, and so may be a second try, or a request that's finishing it. Its
 // files are then reported or saved, together or one by one.
 test "once a stopped call has been made again, no request withdraws an answer" (seed: u32)
-    with Evaluator = new(), Files = Folder.new(), Fuse = Countdown { left: 0 } {
+    with Evaluator = new(), Files = Folder.new() {
   sim.allow_panics(30)
   var rng = random.new(Int(seed))
   all = projects.Project.random(0, 6).files.keys()
@@ -644,11 +674,11 @@ test "once a stopped call has been made again, no request withdraws an answer" (
       if round == 0 or rng.chance(0.8) { Files.save(path, edits.files[path]) }
     }
 
-    report_or_save(edit rng, changed).stop_after(1 + rng.below(30))
+    _ = report_or_save(edit rng, changed).stop_after(1 + rng.below(30))
     for _ in 0..rng.below(3) {
       request = Call.request(all[rng.below(all.size)])
       call = if rng.chance(0.5) { request } else { report_or_save(edit rng, changed) }
-      call.stop_after(1 + rng.below([20, 200][rng.below(2)]))
+      _ = call.stop_after(1 + rng.below([20, 200][rng.below(2)]))
     }
 
     for part in changed.chunks(1 + rng.below(4)) { report_or_save(edit rng, part).make() }
@@ -686,7 +716,7 @@ test "that holds if requests on other threads were under way, and had to finish 
 
       Files.save(path, projects.Project.random(rng.below(1000), 5).files[path])
       call = report_or_save(edit rng, [path, all[rng.below(all.size)]])
-      with Fuse = Countdown { left: 0 } { call.stop_after(1 + rng.below(15)) }
+      _ = call.stop_after(1 + rng.below(15))
       call.make()
     }
   }))
@@ -701,10 +731,10 @@ fn settle_ring_and_leaf() {
 }
 
 test "a save that changes nothing lets go of a stopped report, and withdraws nothing more"
-    with Evaluator = new(), Files = Folder.new(), Fuse = Countdown { left: 0 } {
+    with Evaluator = new(), Files = Folder.new() {
   sim.allow_panics(1)
   settle_ring_and_leaf()
-  Call.report(["a", "leaf"]).stop_after(each(1..=3))
+  expect Call.report(["a", "leaf"]).stop_after(each(1..=3))
   expect saving(["a", "leaf"]) == []
   Files.save("app", [:star("a")])
   _ = Files.take_loads()
@@ -713,14 +743,13 @@ test "a save that changes nothing lets go of a stopped report, and withdraws not
 
 // The report has twelve steps, so the last choice stops nothing.
 test "a save that changes nothing leaves no cycle half withdrawn by a stopped report"
-    with Evaluator = new(), Files = Folder.new(), Fuse = Countdown { left: 0 } {
+    with Evaluator = new(), Files = Folder.new() {
   sim.allow_panics(1)
   ring: List<Text> = ["a", "b", "c"]
   save_all([("a", [:star("b"), :declare("x")]), ("b", [:star("c")]), ("c", [:star("a")])])
   _ = names_of("a")
   changes = each(1..=13)
-  Call.report(["a"]).stop_after(changes)
-  expect sim.panic_count() == Int(changes <= 12)
+  expect Call.report(["a"]).stop_after(changes) == (changes <= 12)
 
   listed = saving(["a"])
   settled = ring.filter(path => settled_exports_of(path) is not none)
@@ -731,30 +760,24 @@ test "a save that changes nothing leaves no cycle half withdrawn by a stopped re
 }
 
 test "a request that was finishing a report leaves no file to report, once that's been made again"
-    with Evaluator = new(), Files = Folder.new(), Fuse = Countdown { left: 0 } {
+    with Evaluator = new(), Files = Folder.new() {
   sim.allow_panics(2)
   settle_ring_and_leaf()
-  Call.report(["a", "leaf"]).stop_after(1)
+  expect Call.report(["a", "leaf"]).stop_after(1)
   stopped = Evaluator.holder_of(key_of("a").shard, "a") else panic("the report holds its file")
   _ = report_changes(["a", "leaf"])
-  Fuse.set(each(1..=5))
-  with Evaluator = StoppedReports {} {
-    expect tasks.isolated(() => finish_stopped_report(stopped, [
-      "a", "leaf",
-    ])) fails tasks.StopReport { .. }
-  }
-
+  expect Call.finish(stopped, ["a", "leaf"]).stop_after(each(1..=5))
   expect names_of("leaf") == [] and names_of("a") == [] and settled_exports_of("leaf") is not none
 }
 
 test "a request doesn't start over for a file that it doesn't need, even if the report is stopped"
-    with Evaluator = new(), Files = Folder.new(), Fuse = Countdown { left: 0 } {
+    with Evaluator = new(), Files = Folder.new() {
   sim.allow_panics(1)
   settle_ring_and_leaf()
   (workers, changes) = (Evaluator.enter.calls.size, each(1..=12))
   _ = exports_of("app", (path, edit module) => {
     if path != "app" { return }
-    Call.report(["a"]).stop_after(changes)
+    _ = Call.report(["a"]).stop_after(changes)
     module.reexport_all("leaf")
   })
 
@@ -762,7 +785,7 @@ test "a request doesn't start over for a file that it doesn't need, even if the 
 }
 
 test "nobody waits for a load that a stopped call has thrown away, once it's been made again"
-    with Evaluator = new(), Files = Folder.new(), Fuse = Countdown { left: 0 } {
+    with Evaluator = new(), Files = Folder.new() {
   sim.set_max_delay(0ms)
   sim.allow_panics(1)
   save_all([("app", [:star("a")]), ("other", [:star("a")]), ("a", [:declare("old")])])
@@ -783,7 +806,7 @@ test "nobody waits for a load that a stopped call has thrown away, once it's bee
     () => {
       _ = tasks.sleep(2s)
       Files.save("a", [:declare("new")])
-      call.stop_after(changes)
+      _ = call.stop_after(changes)
       call.make()
     },
   )
@@ -817,28 +840,21 @@ test "nothing is linked to or from a module that a report holds" with Evaluator 
 // Just before a reader asks for module 0, that's edited to have no dependencies, and settles.
 type EditedMeanwhile {}
 
-EditedMeanwhile is Evaluator {
-  forward find_solved, has, names, visit, watch, release, keep_source, share_page, link, unlink
-  forward publish_leaf, publish_list, publish_set, reveal_answer, enter, leave, note_failure, offer
-  forward wake_waiters, block, resume, give, handovers, find_merged, keep_merged, drop_offers
-  forward dependents_of, holder_of, path_of, statements_of, outdate, is_outdated, hold, end_holds
-  forward withdraw, unload, note_stopped, stopped_paths, cross_off, forget_stopped, revoke
-  forward seize, begin_load, kept, vouch, reload
-
-  fn find(self, shard: Int, key: Key, path: Str) -> (Exported, Notify)? {
-    if path == path_of(0) {
-      expect report_changes([path_of(0)]) == []
-      _ = work_until(Project.new([[]]), 0, step => step is :done)
-    }
-
-    Evaluator.find(shard, key, path)
+EditedMeanwhile is Interference {
+  fn at(self, point: Point) {
+    if point != :before_find(path_of(0)) { return }
+    expect report_changes([path_of(0)]) == []
+    _ = work_until(Project.new([[]]), 0, step => step is :done)
   }
 }
 
 test "a staged answer doesn't show because its cycle's first module has a later one"
     with Evaluator = new() {
   _ = work_until(Project.new([[1], [0]]), 0, step => step is :reveal_next)
-  with Evaluator = EditedMeanwhile {} { expect settled_exports_of(path_of(1)) is none }
+  with Interference = EditedMeanwhile {}, Evaluator = Watched {} {
+    expect settled_exports_of(path_of(1)) is none
+  }
+
   expect settled_exports_of(path_of(0))?.names() == ["name0"]
 }
 
@@ -858,30 +874,14 @@ fn declaring(name: Str) -> Source {
   source
 }
 
-// Just before a save vouches for a file's statements, one that began earlier replaces them. Just
-// before it seizes module 0, that module's load ends.
-type OvertakenSaves { earlier: Time = 0, loading: Handle? = none }
+// Just before a save vouches for a file's statements, one that began earlier replaces them.
+type EarlierSave { began: Time }
 
-OvertakenSaves is Evaluator {
-  forward find, find_solved, has, names, visit, watch, release, keep_source, share_page, link
-  forward publish_leaf, publish_list, publish_set, reveal_answer, enter, leave, note_failure, offer
-  forward wake_waiters, block, resume, give, handovers, find_merged, keep_merged, drop_offers
-  forward dependents_of, holder_of, path_of, statements_of, outdate, is_outdated, hold, end_holds
-  forward withdraw, unload, unlink, note_stopped, stopped_paths, cross_off, forget_stopped, revoke
-  forward begin_load, kept, reload
-
-  fn vouch(self, shard: Int, path: Str, began: Time, seen: Time) -> Bool {
-    reading = Reading { source: Frozen.of(declaring("undone")), began: @earlier }
-    _ = make_report([path], Map.of_pairs([(copy path, reading)]))
-    Evaluator.vouch(shard, path, began, seen)
-  }
-
-  fn seize(self, shard: Int, key: Key, path: Str, claim: Claim) -> LoadState {
-    if path == path_of(0) and @loading is some(module) {
-      _ = Evaluator.publish_leaf(shard, module, false, declaring("old").declared)
-    }
-
-    Evaluator.seize(shard, key, path, claim)
+EarlierSave is Interference {
+  fn at(self, point: Point) {
+    :before_vouch(path) = point else return
+    reading = Reading { source: Frozen.of(declaring("undone")), began: @began }
+    _ = make_report([path], Map.of_pairs([(path, reading)]))
   }
 }
 
@@ -890,11 +890,21 @@ test "a save compares again if an earlier one replaces the statements that it fo
   path = path_of(0)
   _ = work_until(Project.new([[]]), 0, step => step is :done)
   earlier = Evaluator.begin_load(key_of(path).shard, key_of(path), path).1 else panic("it's loaded")
-  with Evaluator = OvertakenSaves { earlier } {
+  with Interference = EarlierSave { began: earlier }, Evaluator = Watched {} {
     _ = report_saves([path], (_, edit module) => module.declare("name0"))
   }
 
   expect exports_of(path, (_, edit _module) => panic("nothing is loaded")).names() == ["name0"]
+}
+
+// Just before a save seizes module 0, that module's load ends.
+type EndingLoad { module: Handle }
+
+EndingLoad is Interference {
+  fn at(self, point: Point) {
+    if point != :before_seize(path_of(0)) { return }
+    _ = Evaluator.publish_leaf(@module.shard, @module, false, declaring("old").declared)
+  }
 }
 
 test "a load that ends just before it would be thrown away is compared instead"
@@ -904,7 +914,7 @@ test "a load that ends just before it would be thrown away is compared instead"
   :load(loading) = work_until(project, 0, step => step is :load(_)) else panic("it stops there")
   :load(other) = work_until(project, 1, step => step is :load(_)) else panic("it stops there")
   var loads = List<Text>()
-  with Evaluator = OvertakenSaves { loading } {
+  with Interference = EndingLoad { module: loading }, Evaluator = Watched {} {
     withdrawn = report_saves(saved, (path, edit module) => {
       loads.push(path)
       module.declare(name)
