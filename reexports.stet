@@ -7,7 +7,7 @@
 
 pub module
 
-part report, save, state, worker
+part report, save, state, stopped, worker
 
 import tasks { Notify }
 import ./core/board { Advice, Board, Errand, Waking }
@@ -151,17 +151,7 @@ fn work<E>(edit worker: Worker, paths: [Text], load: fn(Str, edit Module) fails 
 
         if not is_awake { fail Canceled {} }
       }
-      :pause(report) => {
-        var stopped: List<Text>? = none
-        is_over = report.wait_until(() => {
-          stopped = Evaluator.stopped_paths(board_shard, report)
-          step = worker.link()
-          stopped is not none or step != :pause(report)
-        })
-
-        if not is_over { fail Canceled {} }
-        if stopped is some(changed) { finish_stopped_report(report, changed) }
-      }
+      :pause(report) => step = worker.wait_for_report(report)
       :solve => {
         if not may_go_on(edit steps_since_yield) { fail Canceled {} }
         step = worker.solve()
@@ -197,7 +187,8 @@ inline fn may_go_on(edit steps_since_yield: Int) -> Bool {
 //
 // This loads nothing and never waits, so a loader may call it, and a cancel makes no difference.
 pub fn report_changes(paths: [Text]) -> List<Text> uses Evaluator, tasks {
-  conclude(paths, make_report(paths, Map()))
+  withdrawn = make_report(Attempt.new(paths), unload)
+  sorted_once_each(withdrawn + clear_up_stopped_reports(paths))
 }
 
 // Like `report_changes`, but it first loads each of these files whose statements the evaluator has,
@@ -215,7 +206,7 @@ pub fn report_saves<E>(paths: [Text], load: fn(Str, edit Module) fails E) -> Lis
     count = unread.size
     unread.retain(path => not save.look_at(path, load))
     if unread.size == count and save.report(edit unread) is some(withdrawn) {
-      return conclude(paths, withdrawn)
+      return sorted_once_each(withdrawn + clear_up_stopped_reports(paths))
     }
   }
 }

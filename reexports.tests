@@ -468,7 +468,7 @@ Watched is Evaluator {
   forward begin_load, kept
   forward enter, leave, note_failure, offer, drop_offers, wake_waiters, block, resume, give
   forward handovers, revoke, is_outdated, find_merged, keep_merged
-  forward note_stopped, stopped_paths, cross_off, forget_stopped
+  forward note_half_withdrawn, note_stopped, stopped_paths, cross_off, forget_stopped
 
   fn find(self, shard: Int, key: Key, path: Str) -> (Exported, Notify)? {
     Interference.at(:before_find(path))
@@ -881,7 +881,8 @@ EarlierSave is Interference {
   fn at(self, point: Point) {
     :before_vouch(path) = point else return
     reading = Reading { source: Frozen.of(declaring("undone")), began: @began }
-    _ = make_report([path], Map.of_pairs([(path, reading)]))
+    key = key_of(path)
+    _ = make_report(Attempt.new([path]), _ => Evaluator.reload(key.shard, key, path, reading))
   }
 }
 

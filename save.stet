@@ -79,7 +79,14 @@ fn Save.report(edit self, edit loading: List<Text>) -> List<Text>? {
     }
   }
 
-  make_report(paths, @readings)
+  make_report(Attempt.new(paths), path => @renew(path))
+}
+
+// A changed file is given its reading's statements, or has to be loaded again if it has none.
+fn Save.renew(self, path: Str) -> Withdrawn {
+  reading = @readings.get(path) else return unload(path)
+  key = key_of(path)
+  Evaluator.reload(key.shard, key, path, reading)
 }
 
 // A worker's claims count up from zero.

@@ -138,6 +138,7 @@ port Evaluator {
   outdate(shard: Int, paths: [Text])
   is_outdated(shard: Int, worker: WorkerId) -> Bool
 
+  note_half_withdrawn(shard: Int, report: ReportId, paths: [Text])
   note_stopped(shard: Int, attempt: Attempt)
   stopped_paths(shard: Int, report: ReportId) -> List<Text>?
   cross_off(shard: Int, paths: [Text]) -> List<(ReportId, List<Text>)>
@@ -473,11 +474,17 @@ pub Shard is Evaluator {
 
   fn is_outdated(self, _shard: Int, worker: WorkerId) -> Bool { @board.is_outdated(worker) }
 
-  fn note_stopped(edit self, _shard: Int, attempt: Attempt) uses tasks {
+  fn note_half_withdrawn(edit self, _shard: Int, report: ReportId, paths: [Text]) uses tasks {
     claim never panics
 
     // A file that it has unloaded can settle again before anybody finishes the report.
-    if attempt.is_withdrawing { @outdate(board_shard, attempt.paths) }
+    @outdate(board_shard, paths)
+    @stops.note_half_withdrawn(report, paths)
+  }
+
+  fn note_stopped(edit self, _shard: Int, attempt: Attempt) uses tasks {
+    claim never panics
+
     @stops.add(attempt)
     attempt.id.wake_all()
   }

@@ -6,15 +6,25 @@ import tasks { Notify }
 // A report is known by the Notify that it wakes when it's over.
 pub type ReportId = Notify
 
-// How far a report has got. It may be `finishing` one that was stopped.
-pub data Attempt { id: ReportId, paths: List<Text>, finishing: ReportId?, is_withdrawing: Bool }
+// One try at reporting some files. If it's `finishing` a report that was stopped, and is stopped
+// too, it's left with whichever files that one still has.
+pub data Attempt { id: ReportId, paths: List<Text>, finishing: ReportId? }
 
-data Stopped {
-  unreported: Set<Text>,    // Its files that nobody has reported or saved since.
-  withdrawing: List<Text>,  // Those whose dependents it had begun to withdraw.
+pub fn Attempt.new(take paths: List<Text>) -> Attempt {
+  Attempt { id: Notify.new(), paths, finishing: none }
 }
 
-pub type Stops { reports: Map<ReportId, Stopped> = Map() }
+pub fn Attempt.to_finish(stopped: ReportId, take paths: List<Text>) -> Attempt {
+  Attempt { id: Notify.new(), paths, finishing: stopped }
+}
+
+// A stopped report's files that nobody has reported or saved since.
+data Stopped { unreported: Set<Text> }
+
+pub type Stops {
+  reports: Map<ReportId, Stopped> = Map(),
+  half_withdrawn: Map<ReportId, List<Text>> = Map(),  // Files whose dependents may not all be gone.
+}
 
 // Whether a request that a stopped report holds up would report this file again.
 pub spec fn Stops.owes(self, report: ReportId, path: Text) -> Bool {
@@ -34,7 +44,14 @@ pub fn Stops.unreported(self, report: ReportId) -> List<Text>? {
   @reports.get(report)?.unreported.keys()
 }
 
-// Only the first attempt that's added for a report counts.
+// Notes that a report had begun to withdraw the dependents of these files. Call this before `add`.
+pub fn Stops.note_half_withdrawn(edit self, report: ReportId, paths: [Text]) {
+  claim never panics
+
+  @half_withdrawn[report] = paths
+}
+
+// A cleanup that's interrupted runs again, so this is safe to repeat.
 pub fn Stops.add(edit self, attempt: Attempt) {
   // One that was finishing another doesn't bring back a file that has been crossed off.
   claim (old @reports).has(attempt.id) or every path: Text {
@@ -55,8 +72,7 @@ pub fn Stops.add(edit self, attempt: Attempt) {
     attempt.paths
   }
 
-  withdrawing = if attempt.is_withdrawing { attempt.paths } else { [] }
-  @reports[attempt.id] = Stopped { unreported: Set.of(unreported), withdrawing }
+  @reports[attempt.id] = Stopped { unreported: Set.of(unreported) }
 }
 
 // Notes that these files have been reported or saved. Returns the reports that have none left, each
@@ -72,7 +88,7 @@ pub fn Stops.cross_off(edit self, paths: [Text]) -> List<(ReportId, List<Text>)>
 
   for _, edit stopped in @reports { stopped.cross_off(paths) }
   @reports.filter_map((report, stopped) => {
-    if stopped.unreported.is_empty() { (report, stopped.withdrawing) } else { none }
+    if stopped.unreported.is_empty() { (report, @half_withdrawn.get(report) else []) } else { none }
   })
 }
 
@@ -86,4 +102,7 @@ fn Stopped.cross_off(edit self, paths: [Text]) {
   for path in paths { @unreported.swap_remove(path) }
 }
 
-pub fn Stops.forget(edit self, report: ReportId) { @reports.swap_remove(report) }
+pub fn Stops.forget(edit self, report: ReportId) {
+  @reports.swap_remove(report)
+  @half_withdrawn.swap_remove(report)
+}
