@@ -191,7 +191,7 @@ reexports.stet has the calls, module.stet what a loader records, worker.stet the
 |-|-|
 | path_key, module_table, records | Which shard has a module, and that shard's claims and answers |
 | stack, board | One worker's jobs, and the waits, queues and handovers between workers |
-| links, holds | Which modules depend on which, and those that reports are working on |
+| links, path_index | Which modules depend on which, and those that reports are working on |
 | stops | What's left of the reports that limits have stopped |
 | freshness | Whether a save's load has been overtaken |
 | source, packed_source | A module's statements, as they're loaded and as they're kept |

@@ -13,7 +13,6 @@ import tasks { Notify }
 import ./core/board { Advice, Board, Errand, Waking }
 import ./core/broken { not_entered, not_staged, too_many, unknown_page }
 import ./core/freshness { Freshness, Time }
-import ./core/holds { Holds }
 import ./core/links { Links }
 import ./core/module_table {
   Claim, Exported, Handle, LoadState, ModuleTable, Names, Place, Published, Seat, Solved,
@@ -21,6 +20,7 @@ import ./core/module_table {
 }
 import ./core/packed_source { PackedSource, pack }
 import ./core/packing { add_string, next_string, string_at }
+import ./core/path_index { PathIndex }
 import ./core/path_key { Key, key_of, shard_count }
 import ./core/solver { Answer, Job, Member, set_of }
 import ./core/sorted_set { NameSet, Page, Union }

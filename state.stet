@@ -16,10 +16,12 @@ pub locked type Shard {
   identity: Identity,
   modules: ModuleTable,
   links: Links = Links.new(),
-  holds: Holds = Holds.new(),  // Nothing can be linked to or from a module that a report holds.
+  // Nothing can be linked to or from a module that a report holds.
+  holds: PathIndex = PathIndex.new(),
   freshness: Freshness = Freshness.new(),
   board: Board,
-  goals: Holds = Holds.new(),  // What helpers and their queues want, without having claimed it.
+  // What helpers and their queues want, without having claimed it.
+  goals: PathIndex = PathIndex.new(),
   merged: Unions = Unions.new(),
   stops: Stops = Stops.new(),
 }
@@ -40,7 +42,8 @@ data User { worker: WorkerId, path: Text }
 type Linking = reached(Size) | held(ReportId)
 
 // Other packages can provide this port, but can't call it. Each operation's first argument picks
-// the shard, and ModuleTable, Links, Holds, Freshness, Board and Stops say what the operations do.
+// the shard, and ModuleTable, Links, PathIndex, Freshness, Board and Stops say what the operations
+// do.
 port Evaluator {
   // Also returns which evaluator the names are kept by.
   find(shard: Int, key: Key, path: Str) -> (Exported, Notify)?
@@ -267,7 +270,7 @@ pub Shard is Evaluator {
     for at in first..dependencies.size {
       key = dependencies[at].key
       if key.shard != dependencies[first].key.shard { return :reached(at) }
-      if @holds.holder_of(source.path_of(at)) is some(report) { return :held(report) }
+      if @holds.any_under(source.path_of(at)) is some(report) { return :held(report) }
       @links.add(key.hash, dependent)
     }
 
@@ -288,12 +291,12 @@ pub Shard is Evaluator {
     @holds.add(report, path)
   }
 
-  fn holder_of(self, _shard: Int, path: Str) -> ReportId? { @holds.holder_of(path) }
+  fn holder_of(self, _shard: Int, path: Str) -> ReportId? { @holds.any_under(path) }
 
   fn end_holds(edit self, _shard: Int, report: ReportId) {
     claim never panics
 
-    @holds.release(report)
+    @holds.remove(report)
   }
 
   fn path_of(self, _shard: Int, place: Place) -> Text { @modules.path_of(place) }
@@ -383,7 +386,7 @@ pub Shard is Evaluator {
     claim never panics except [not_entered]
 
     @board.leave(worker)
-    @goals.release(worker)
+    @goals.remove(worker)
   }
 
   fn note_failure(
@@ -468,7 +471,7 @@ pub Shard is Evaluator {
 
     for path in paths {
       @merged.release(path)
-      for helper in @goals.holders_of(path) { @board.outdate(helper) }
+      for helper in @goals.all_under(path) { @board.outdate(helper) }
     }
   }
 
