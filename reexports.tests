@@ -4,7 +4,7 @@
 import cores
 import random
 import sim
-import ./core/board { forget_last_sleep, owner_slept_for }
+import ./core/board { forget_goals, forget_last_sleep, owner_slept_for }
 import ./test/support/files { Files, Folder, names_of, save_all, saving }
 import ./test/support/projects
 
@@ -171,6 +171,7 @@ fn World.advance(
   thread.expect_jobs_are_cycles(project)
   thread.forget_what_is_spent()
   swap(edit @board, edit shards[board_shard].board)
+  forget_goals(edit @board)
   if thread.step is not :sleep { forget_last_sleep(edit @board, thread.worker.id) }
   for edit shard in shards { @tables.push(replace(edit shard.modules, ModuleTable.new())) }
   @expect_nobody_is_held_up(project)

@@ -21,7 +21,6 @@ pub locked type Shard {
   freshness: Freshness = Freshness.new(),
   board: Board,
   // What helpers and their queues want, without having claimed it.
-  goals: PathIndex = PathIndex.new(),
   merged: Unions = Unions.new(),
   stops: Stops = Stops.new(),
 }
@@ -386,7 +385,6 @@ pub Shard is Evaluator {
     claim never panics except [not_entered]
 
     @board.leave(worker)
-    @goals.remove(worker)
   }
 
   fn note_failure(
@@ -431,17 +429,7 @@ pub Shard is Evaluator {
   ) -> Advice uses tasks {
     claim never panics except [not_entered, too_many]
 
-    advice = @board.block(worker, claim, is_confirmed, stack_size, path)
-
-    // A report finds the others by the claims that they have or wait for.
-    if advice is :help(_) | :take_over(some(_)) {
-      if stack_size == 0 { @goals.add(worker, path) }
-      for queued in @board.queued_at(Seat { worker, position: stack_size }) {
-        @goals.add(queued, path)
-      }
-    }
-
-    advice
+    @board.block(worker, claim, is_confirmed, stack_size, path)
   }
 
   fn resume(edit self, _shard: Int, worker: WorkerId) -> Waking? {
@@ -462,8 +450,7 @@ pub Shard is Evaluator {
   fn revoke(edit self, _shard: Int, claim: Claim) uses tasks {
     claim never panics
 
-    for waiter in @board.waiters_for(claim) { @board.outdate(waiter) }
-    @board.outdate(@board.seat_of(claim).worker)
+    @board.revoke(claim)
   }
 
   fn outdate(edit self, _shard: Int, paths: [Text]) uses tasks {
@@ -471,7 +458,7 @@ pub Shard is Evaluator {
 
     for path in paths {
       @merged.release(path)
-      for helper in @goals.all_under(path) { @board.outdate(helper) }
+      @board.outdate_helpers(path)
     }
   }
 

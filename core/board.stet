@@ -17,6 +17,7 @@ part proofs/waits
 
 import ./broken { not_entered, too_many }
 import ./module_table { Claim, Place, Seat, WorkerId }
+import ./path_index { PathIndex }
 import ./source { Source }
 import ./stack { Stack }
 
@@ -76,6 +77,9 @@ pub type Board {
   history: History = History {},
   outdated: Set<WorkerId> = Set(),     // Those who have to start over, because of a report.
   turns: Map<Text, WorkerId> = Map(),  // Who has been woken to take a path over, until it resumes.
+  // What helpers and their queues want, without having a claim on it or on anything that needs it.
+  // A report finds all other workers by the claims that they have or wait for.
+  goals: PathIndex = PathIndex.new(),
   // How many times waits have formed a cycle, which one worker then took over.
   pub readonly handovers: Int = 0,
 }
@@ -165,6 +169,7 @@ pub fn Board.leave(edit self, worker: WorkerId) {
   claim never panics except [not_entered]
 
   if not @desks.has(worker) { return }
+  @goals.remove(worker)
   @end_turn(worker)
   sleepers = @end_waits(worker, 0)
   @desks.swap_remove(worker)
@@ -344,7 +349,7 @@ pub fn Board.waiters_for(self, claim: Claim) -> List<WorkerId> {
 }
 
 // Returns those with no stack of their own who are next in a queue behind a seat's worker.
-pub fn Board.queued_at(self, seat: Seat) -> List<WorkerId> {
+fn Board.queued_at(self, seat: Seat) -> List<WorkerId> {
   claim never panics
 
   front = @desks.get(seat.worker) else return []
@@ -364,6 +369,32 @@ pub fn Board.outdate(edit self, worker: WorkerId) {
   @outdated.add(worker)
   if @desks[worker].is_asleep { @wake(worker) }
   proof waking_is_safe(old @desks, @desks)
+}
+
+// Has a claim's owner start over, and all who wait for it, since a report has taken it away.
+pub fn Board.revoke(edit self, claim: Claim) {
+  claim never panics
+
+  @outdate_all(@waiters_for(claim))
+  @outdate(@seat_of(claim).worker)
+}
+
+// Has those start over who are helping with a module that a report has withdrawn.
+pub fn Board.outdate_helpers(edit self, goal: Str) {
+  claim never panics
+
+  @outdate_all(@goals.all_under(goal))
+}
+
+fn Board.outdate_all(edit self, workers: [WorkerId]) {
+  claim has_deadlock(old @desks) or not has_deadlock(@desks)
+  claim never panics
+
+  for worker in workers {
+    invariant has_deadlock(old @desks) or not has_deadlock(@desks)
+
+    @outdate(worker)
+  }
 }
 
 // Lets the next worker try that module first, and so fail without going through all the others.
@@ -563,6 +594,7 @@ pub fn Board.block(
     @wake_helper(worker)
     @wake_helper(seat.worker)
     proof waking_is_safe(old @desks, @desks)
+    @note_goal(worker, stack_size, path)
     return :help(lead)
   }
 
@@ -595,12 +627,26 @@ fn Board.take_over_in_turn(
 
   claim never panics
 
-  first = @turn_before(worker, path) else return :take_over(@history.failures.get(claim)?.value)
+  first = @turn_before(worker, path) else {
+    failed = copy @history.failures.get(claim)?.value else return :take_over(none)
+    @note_goal(worker, stack_size, path)
+    return :take_over(failed)
+  }
+
   @desks[worker].stack_size = stack_size
   @desks[worker].wanted = path
   proof waking_is_safe(old @desks, @desks)
   @queue_behind(worker, first)
   :sleep
+}
+
+// Notes what a worker and its queue really want, as it's sent to another module for that one's
+// sake.
+fn Board.note_goal(edit self, worker: WorkerId, stack_size: u32, path: Str) {
+  claim never panics
+
+  if stack_size == 0 { @goals.add(worker, path) }
+  for queued in @queued_at(Seat { worker, position: stack_size }) { @goals.add(queued, path) }
 }
 
 inline fn Board.list_waiter(edit self, worker: WorkerId, wait: Wait) {

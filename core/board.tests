@@ -323,6 +323,29 @@ test "an outdated worker is woken to start over, and its waiters sleep until it 
   expect board.outdated.is_empty()
 }
 
+test "revoking a claim outdates its owner and its waiters, but not those for another module" {
+  var board = Board.new()
+  (owner, waiter, other) = (board.add_worker(), board.add_worker(), board.add_worker())
+  expect board.block_on(waiter, 0, owner, 0) == :sleep
+  expect board.block_on(other, 0, owner, 1) == :sleep
+  board.revoke(claim_at(owner, 0))
+  expect board.outdated == Set.of([owner, waiter])
+  expect board.resume(waiter) is :start_over and board.resume(other) is none
+}
+
+test "a helper with no stack is outdated by the path that it came for, until it leaves" {
+  var board = Board.new()
+  (owner, helper, stack_size) = (board.add_worker(), board.add_worker(), each<u32>(0, 1))
+  board.offer(Seat { worker: owner, position: 0 }, source_of(["a", "b"]))
+  expect board.block_on(helper, stack_size, owner, 0) == :help("b")
+  board.outdate_helpers("b")
+  expect not board.is_outdated(helper)
+  board.outdate_helpers("0")
+  expect board.is_outdated(helper) == (stack_size == 0)
+  board.leave(helper)
+  expect board.goals == PathIndex.new()
+}
+
 test "an outdated giver keeps its share" {
   var board = Board.new()
   (_, _, third) = board.add_ring()
