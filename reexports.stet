@@ -199,16 +199,8 @@ pub fn report_changes(paths: [Text]) -> List<Text> uses Evaluator, tasks {
 // it has been compared. If `load` panics, report the files again.
 pub fn report_saves<E>(paths: [Text], load: fn(Str, edit Module) fails E) -> List<Text>
     uses Evaluator, tasks {
-  var save = Save {}, unread = Set.of(paths).keys()
-
-  // A request that's loading one of the files may finish while this loads another.
-  loop {
-    count = unread.size
-    unread.retain(path => not save.look_at(path, load))
-    if unread.size == count and save.report(edit unread) is some(withdrawn) {
-      return sorted_once_each(withdrawn + clear_up_stopped_reports(paths))
-    }
-  }
+  withdrawn = make_save(paths, load)
+  sorted_once_each(withdrawn + clear_up_stopped_reports(paths))
 }
 
 // Returns what a module exports if that has settled, without loading anything or waiting.

@@ -891,7 +891,8 @@ test "a save compares again if an earlier one replaces the statements that it fo
     with Evaluator = new() {
   path = path_of(0)
   _ = work_until(Project.new([[]]), 0, step => step is :done)
-  earlier = Evaluator.begin_load(key_of(path).shard, key_of(path), path).1 else panic("it's loaded")
+  key = key_of(path)
+  :began(earlier) = Evaluator.begin_load(key.shard, key, path) else panic("it's loaded")
   with Interference = EarlierSave { began: earlier }, Evaluator = Watched {} {
     _ = report_saves([path], (_, edit module) => module.declare("name0"))
   }

@@ -1,5 +1,10 @@
-// One call of `report_saves`, on any thread. It loads and compares files with nothing held, so no
-// request waits for its loader, and then makes one report of those that changed.
+// One call of `report_saves`, on any thread. It goes through three phases:
+//
+// 1. It loads and compares the files that are loaded. It holds nothing meanwhile, so no request
+//    waits for its loader.
+// 2. It seizes those that requests are still loading, since they may have read the old text. If one
+//    of those loads has ended by then, it goes back to compare that file.
+// 3. It makes one report of the files that changed, and those that it seized.
 
 part of reexports
 
@@ -13,18 +18,53 @@ type Save {
   steps_since_yield: Int = 0,
 }
 
-// Returns false if a request is loading the file, so that there's nothing to compare it with yet.
-fn Save.look_at<E>(edit self, path: Str, load: fn(Str, edit Module) fails E) -> Bool {
-  key = key_of(path)
-  (state, began) = Evaluator.begin_load(key.shard, key, path)
-  if began is some(time) { @compare(path, time, load) }
-  state is not :loading(_)
+// Returns the paths whose settled answers were withdrawn, in no order.
+fn make_save<E>(paths: [Text], load: fn(Str, edit Module) fails E) -> List<Text> {
+  var save = Save {}, unread = Set.of(paths).keys()
+  loop {
+    loading = save.compare_all(unread, load)
+
+    // Another call may have brought a file up to date while this one was loading others.
+    save.readings.retain((path, reading) => reading.compare_and_vouch(path) is :changed)
+
+    seizure = Seizure.begin()
+    match take seizure.seize_all(loading) {
+      :seized(seized) => return save.report(seized)
+      :load_ended(rest) => unread = rest
+    }
+  }
+}
+
+// Compares each of these files that's loaded. Returns those that requests are still loading, which
+// have nothing to be compared with yet.
+fn Save.compare_all<E>(
+  edit self,
+  take paths: List<Text>,
+  load: fn(Str, edit Module) fails E,
+) -> List<Text> {
+  var unread = take paths
+
+  // A request that's loading one of the files may finish while this loads another.
+  loop {
+    var loading = List<Text>()
+    for path in unread {
+      key = key_of(path)
+      match Evaluator.begin_load(key.shard, key, path) {
+        :began(time) => @compare(path, time, load)
+        :still_loading => loading.push(path)
+        :not_loaded => {}
+      }
+    }
+
+    if loading.size == unread.size { return loading }
+    unread = loading
+  }
 }
 
 fn Save.compare<E>(edit self, path: Str, began: Time, load: fn(Str, edit Module) fails E) {
   source = @read(path, load) else return @unreadable.push(path)
   reading = Reading { source, began }
-  if reading.is_news(path) { @readings[path] = reading }
+  if reading.compare_and_vouch(path) is :changed { @readings[path] = reading }
 }
 
 fn Save.read<E>(edit self, path: Str, load: fn(Str, edit Module) fails E) -> Frozen<Source>? {
@@ -38,48 +78,57 @@ fn Save.read<E>(edit self, path: Str, load: fn(Str, edit Module) fails E) -> Fro
   Frozen.of(copy @loaded.source)
 }
 
-// Returns whether this differs from a file's statements, and is more recent than they are. If it's
-// the same, it vouches for them, so that no save that began earlier can replace them afterward.
-fn Reading.is_news(self, path: Str) -> Bool {
+// A reading is `overtaken` if a report or a later save has dealt with its file since it began.
+type Comparison = changed | same | overtaken
+
+// Compares this with a file's statements. If it's the same, it vouches for them, so that no save
+// that began earlier can replace them afterward.
+fn Reading.compare_and_vouch(self, path: Str) -> Comparison {
   key = key_of(path)
   loop {
-    // If the statements have gone, a report has dealt with the file since this save began.
-    (kept, time) = Evaluator.kept(key.shard, key, path) else return false
-    if time > @began { return false }
-    if not source_of(kept, path).says_same_as(@source.value) { return true }
-    if Evaluator.vouch(key.shard, path, @began, seen: time) { return false }
+    (kept, time) = Evaluator.kept(key.shard, key, path) else return :overtaken
+    if time > @began { return :overtaken }
+    if not source_of(kept, path).says_same_as(@source.value) { return :changed }
+    if Evaluator.vouch(key.shard, path, @began, seen: time) { return :same }
   }
 }
 
-// Reports the changed files, and those that requests are loading, since they may have read the old
-// text. If one of those loads has finished and has to be compared, this returns none instead, and
-// leaves in `loading` the files whose loads it has yet to throw away.
+// A save's claims on the modules whose loads it has thrown away. Those can't settle before its
+// report, and nor can any that depends on them, so no answer is withdrawn for their sake.
 //
-// Each of those modules is seized first. It then can't settle before the report, and nor can any
-// that depends on it, so no answer is withdrawn for its sake.
-fn Save.report(edit self, edit loading: List<Text>) -> List<Text>? {
-  // Another call may have brought a file up to date while this one was loading others.
-  @readings.retain((path, reading) => reading.is_news(path))
-  presence = Presence { id: Notify.new() }
-  Evaluator.enter(board_shard, presence.id)
-  claim = Claim { seat: Seat { worker: presence.id, position: 0 }, serial: seizing_serial }
-  var paths = @readings.keys() + @unreadable
-  while loading.pop() is some(path) {
+// The save is on the board while this lasts, so that requests can wait for it there. If it leaves
+// without reporting the modules, those requests take them over.
+unique type Seizure { id: Notify } cleanup Evaluator.leave(board_shard, id)
+
+fn Seizure.begin() -> Seizure {
+  seizure = Seizure { id: Notify.new() }
+  Evaluator.enter(board_shard, seizure.id)
+  seizure
+}
+
+type Seizing =
+  | seized(List<Text>)      // These were still being loaded, and have to be reported.
+  | load_ended(List<Text>)  // One has loaded meanwhile. It's among these, which weren't seized.
+
+fn Seizure.seize_all(self, loading: [Text]) -> Seizing {
+  var seized = List<Text>()
+  for at, path in reverse loading {
     key = key_of(path)
-    match Evaluator.seize(key.shard, key, path, claim) {
-      :unloaded => {}
+    match Evaluator.seize(key.shard, key, path, Claim.seizure_by(@id)) {
       :loading(owner) => {
         revoke(owner)
-        paths.push(path)
+        seized.push(path)
       }
-      :loaded => {
-        loading.push(path)
-        return none
-      }
+      :unloaded | :seized => {}
+      :loaded => return :load_ended(copy loading[..=at])
     }
   }
 
-  make_report(Attempt.new(paths), path => @renew(path))
+  :seized(seized)
+}
+
+fn Save.report(self, seized: [Text]) -> List<Text> {
+  make_report(Attempt.new(@readings.keys() + @unreadable + seized), path => @renew(path))
 }
 
 // A changed file is given its reading's statements, or has to be loaded again if it has none.
@@ -87,13 +136,6 @@ fn Save.renew(self, path: Str) -> Withdrawn {
   reading = @readings.get(path) else return unload(path)
   key = key_of(path)
   Evaluator.reload(key.shard, key, path, reading)
-}
-
-// A worker's claims count up from zero.
-const seizing_serial = -1
-
-fn unless_seized(state: LoadState) -> LoadState {
-  if state is :loading(owner) and owner.serial == seizing_serial { :unloaded } else { state }
 }
 
 // A settled module with no dependencies keeps only its answer, which is just what it declares. The

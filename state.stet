@@ -40,6 +40,9 @@ data User { worker: WorkerId, path: Text }
 // How far a module's links have got. The Size is the position of the next dependency.
 type Linking = reached(Size) | held(ReportId)
 
+// Whether a save is to load a file, and if so, the time that its load is given.
+type LoadStart = began(Time) | still_loading | not_loaded
+
 // Other packages can provide this port, but can't call it. Each operation's first argument picks
 // the shard, and ModuleTable, Links, PathIndex, Freshness, Board and Stops say what the operations
 // do.
@@ -94,10 +97,10 @@ port Evaluator {
   withdraw(shard: Int, module: Handle, take source: Frozen<Source>) -> Withdrawn
   unload(shard: Int, key: Key, path: Str) -> Withdrawn
 
-  // These two return what they found, and count a module that a save has seized as unloaded.
-  // `begin_load` gives a save's load its time, if the module is loaded. `seize` throws away a load
-  // that's under way, if there is one, and gives the module a save's claim.
-  begin_load(shard: Int, key: Key, path: Str) -> (LoadState, Time?)
+  begin_load(shard: Int, key: Key, path: Str) -> LoadStart
+
+  // Throws away a load that's under way, if there is one, and gives the module a save's claim.
+  // Returns the state that it found.
   seize(shard: Int, key: Key, path: Str, claim: Claim) -> LoadState
 
   kept(shard: Int, key: Key, path: Str) -> (Kept, Time)?
@@ -317,19 +320,22 @@ pub Shard is Evaluator {
     @modules.unload(key, path)
   }
 
-  fn begin_load(edit self, _shard: Int, key: Key, path: Str) -> (LoadState, Time?) {
+  fn begin_load(edit self, _shard: Int, key: Key, path: Str) -> LoadStart {
     // A save leaves no trace on a file that isn't loaded, so it couldn't overtake a load of one.
-    claim (result.1 is not none) == ((old @modules).load_state(key, path) is :loaded)
+    claim (result is :began(_)) == ((old @modules).load_state(key, path) is :loaded)
     claim never panics except [too_many]
 
-    state = unless_seized(@modules.load_state(key, path))
-    (state, if state is :loaded { @freshness.begin_load(path) } else { none })
+    match @modules.load_state(key, path) {
+      :loaded => :began(@freshness.begin_load(path))
+      :loading(_) => :still_loading
+      :unloaded | :seized => :not_loaded
+    }
   }
 
   fn seize(edit self, _shard: Int, key: Key, path: Str, claim: Claim) -> LoadState {
     claim never panics except [too_many]
 
-    state = unless_seized(@modules.load_state(key, path))
+    state = @modules.load_state(key, path)
     if state is :loading(_) {
       _ = @modules.unload(key, path)
       _ = @modules.visit(key, path, claim, none)

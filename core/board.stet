@@ -10,6 +10,8 @@
 // Whoever has been left waiting most often goes first, so workers that keep starting again can't
 // take a module away from one that stays.
 //
+// A save that has seized modules is entered too, so that workers can wait for it. It never blocks.
+//
 // A worker keeps its stack even while it sleeps, since a caller in a unit of work has to copy
 // whatever it passes here. So in a handover, each of the others is woken to bring its share.
 

@@ -27,7 +27,15 @@ pub data Seat { worker: WorkerId, position: u32 }
 
 // Says who claimed a module, and where it went, or will go once it's loaded. If a handover moves
 // the module, the claim stays as it is, and `serial` tells it from those that are made there later.
-pub data Claim { seat: Seat, serial: Int }
+//
+// Most claims are a worker's. A seizure is a save's, which only keeps workers off the module until
+// that save has reported it. Nobody is loading a module that has been seized.
+pub data Claim { seat: Seat, serial: Int, is_seizure: Bool = false }
+
+// A save has no stack, so all that it seizes share one seat.
+pub fn Claim.seizure_by(save: Notify) -> Claim {
+  Claim { seat: Seat { worker: save, position: 0 }, serial: 0, is_seizure: true }
+}
 
 // A module, from when it's first visited until a report withdraws it. It then gets another
 // `serial`, which makes this handle stale. A leaf's `entry` is used again once it has settled.
@@ -663,15 +671,20 @@ pub fn ModuleTable.reveal_answer(edit self, module: Handle) -> Bool? {
 
 pub fn ModuleTable.path_of(self, place: Place) -> Text { @entries[place.entry].path }
 
-// A module is `loading` while somebody has a claim on it, even one that has been abandoned.
-pub type LoadState = unloaded | loading(Claim) | loaded
+// A module with no statements is `loading` while a worker has a claim on it, and `seized` while a
+// save has. That's so even if the claim has been abandoned.
+pub type LoadState = unloaded | loading(Claim) | seized | loaded
 
 pub fn ModuleTable.load_state(self, key: Key, path: Str) -> LoadState {
   claim (result is :loaded) == @has_loaded(key.hash, path)
   claim every slot in @slots {
     if @is_for(slot, key.hash, path) and not @is_loaded(slot) {
       owner = @entries[slot.spot.offset].owner
-      result == if owner is some(loader) { LoadState.loading(loader) } else { :unloaded }
+      result == match owner {
+        none => LoadState.unloaded
+        some(other) if other.is_seizure => :seized
+        some(loader) => :loading(loader)
+      }
     }
   }
 
@@ -680,7 +693,8 @@ pub fn ModuleTable.load_state(self, key: Key, path: Str) -> LoadState {
   if slot.is_leaf() { return :loaded }
   entry = @entries[slot.spot.offset]
   if entry.is_settled or entry.source is not none { return :loaded }
-  if entry.owner is some(owner) { :loading(owner) } else { :unloaded }
+  owner = entry.owner else return :unloaded
+  if owner.is_seizure { :seized } else { :loading(owner) }
 }
 
 pub type Statements = whole(Frozen<Source>) | packed(PackedSource)
