@@ -10,9 +10,10 @@ pub module
 part report, save, state, stopped, worker
 
 import tasks { Notify }
-import ./core/board { Advice, Board, Errand, Waking }
+import ./core/board { Advice, Errand, Waking }
 import ./core/broken { not_entered, not_staged, too_many, unknown_page }
 import ./core/freshness { Freshness, Time }
+import ./core/hub { Hub, User }
 import ./core/links { Links }
 import ./core/module_table {
   Claim, Exported, Handle, LoadState, ModuleTable, Names, Place, Published, Seat, Solved,
@@ -26,8 +27,7 @@ import ./core/solver { Answer, Job, Member, set_of }
 import ./core/sorted_set { NameSet, Page, Union }
 import ./core/source { NameList, Source, max_listed }
 import ./core/stack { Claimed, Need, Stack }
-import ./core/stops { Attempt, ReportId, Stops }
-import ./core/unions { Unions }
+import ./core/stops { Attempt, ReportId }
 import ./module
 
 pub type State = List<Shard>
@@ -97,7 +97,7 @@ pub fn exports_of<E>(path: Str, load: fn(Str, edit Module) fails E) -> Exports f
 }
 
 // A worker leaves however its call ends, even by a panic, so that nobody is left waiting for it.
-unique type Presence { id: WorkerId } cleanup Evaluator.leave(board_shard, id)
+unique type Presence { id: WorkerId } cleanup Evaluator.leave(hub_shard, id)
 
 // Works until all of these modules have settled, with `load` as in `exports_of`. Threads that call
 // this with the same paths share the work, whether it's under many modules or only one.
@@ -127,7 +127,7 @@ fn work<E>(edit worker: Worker, paths: [Text], load: fn(Str, edit Module) fails 
     fails E | Canceled uses Evaluator, tasks {
   var step = Step.choose, loaded = Module.new(), steps_since_yield = 0
   _presence = Presence { id: worker.id }
-  Evaluator.enter(board_shard, worker.id)
+  Evaluator.enter(hub_shard, worker.id)
   loop {
     match step {
       :load(module) => {
@@ -239,4 +239,4 @@ fn paths_in(cycle: Page) -> List<Text> {
 }
 
 // Returns how many times callers have waited for each other in a cycle, and one has taken it over.
-pub fn handover_count() -> Int uses Evaluator { Evaluator.handovers(board_shard) }
+pub fn handover_count() -> Int uses Evaluator { Evaluator.handovers(hub_shard) }

@@ -4,7 +4,7 @@
 import cores
 import random
 import sim
-import ./core/board { forget_goals, forget_last_sleep, owner_slept_for }
+import ./core/board { Board, forget_goals, forget_last_sleep, owner_slept_for }
 import ./test/support/files { Files, Folder, names_of, save_all, saving }
 import ./test/support/projects
 
@@ -145,10 +145,10 @@ fn World.advance(
   goals = thread.goals.map(path_of)
   var shards = List<Shard>()
   for modules in take replace(edit @tables, []) {
-    shards.push(Shard { identity: Identity { key: thread.worker.id }, modules, board: Board.new() })
+    shards.push(Shard { identity: Identity { key: thread.worker.id }, modules })
   }
 
-  swap(edit @board, edit shards[board_shard].board)
+  swap(edit @board, edit shards[hub_shard].hub.board)
   with Evaluator = edit shards {
     if load_fails and thread.step is :load(module) { thread.worker.fail_load(module, goals) }
     thread.step = match copy thread.step {
@@ -160,7 +160,7 @@ fn World.advance(
       step => thread.worker.take_step(step, goals)
     }
 
-    if thread.step is :done { Evaluator.leave(board_shard, thread.worker.id) }
+    if thread.step is :done { Evaluator.leave(hub_shard, thread.worker.id) }
     if thread.step is :done and not gives_up and not load_fails {
       expect goals.all(goal => settled_exports_of(goal) is not none)
     }
@@ -170,7 +170,7 @@ fn World.advance(
 
   thread.expect_jobs_are_cycles(project)
   thread.forget_what_is_spent()
-  swap(edit @board, edit shards[board_shard].board)
+  swap(edit @board, edit shards[hub_shard].hub.board)
   forget_goals(edit @board)
   if thread.step is not :sleep { forget_last_sleep(edit @board, thread.worker.id) }
   for edit shard in shards { @tables.push(replace(edit shard.modules, ModuleTable.new())) }
@@ -521,9 +521,9 @@ Watched is Evaluator {
     Evaluator.reload(shard, key, path, reading)
   }
 
-  fn outdate(self, shard: Int, affected: [Text]) {
+  fn announce_withdrawals(self, shard: Int, affected: [Text]) {
     Interference.at(:between_changes_of_report)
-    Evaluator.outdate(shard, affected)
+    Evaluator.announce_withdrawals(shard, affected)
   }
 
   fn unlink(self, shard: Int, hash: u32, dependent: Place) {
@@ -817,7 +817,7 @@ test "nobody waits for a load that a stopped call has thrown away, once it's bee
 fn work_until(project: Project, goal: ModuleId, stops: fn(Step) -> Bool) -> Step {
   var worker = Worker.new(), step = Step.choose
   goals = [path_of(goal)]
-  Evaluator.enter(board_shard, worker.id)
+  Evaluator.enter(hub_shard, worker.id)
   while not stops(step) {
     step = match copy step {
       :load(module) => {
@@ -827,7 +827,7 @@ fn work_until(project: Project, goal: ModuleId, stops: fn(Step) -> Bool) -> Step
     }
   }
 
-  Evaluator.leave(board_shard, worker.id)
+  Evaluator.leave(hub_shard, worker.id)
   step
 }
 

@@ -98,11 +98,11 @@ fn note_withdrawn(edit listed: List<Text>, path: Str, withdrawn: Withdrawn) {
 // come between taking a claim and telling them, if this is the very next call.
 fn revoke(claim: Claim) { _revoked = Revoked { claim } }
 
-unique type Revoked { claim: Claim } cleanup Evaluator.revoke(board_shard, claim)
+unique type Revoked { claim: Claim } cleanup Evaluator.revoke(hub_shard, claim)
 
 fn Report.restart_workers(self) {
   affected = @files.keys() + @loaded.map((_, loaded) => loaded.path)
-  Evaluator.outdate(board_shard, affected)
+  Evaluator.announce_withdrawals(hub_shard, affected)
 }
 
 fn Report.let_go(self) {

@@ -98,11 +98,11 @@ fn Reading.compare_and_vouch(self, path: Str) -> Comparison {
 //
 // The save is on the board while this lasts, so that requests can wait for it there. If it leaves
 // without reporting the modules, those requests take them over.
-unique type Seizure { id: Notify } cleanup Evaluator.leave(board_shard, id)
+unique type Seizure { id: Notify } cleanup Evaluator.leave(hub_shard, id)
 
 fn Seizure.begin() -> Seizure {
   seizure = Seizure { id: Notify.new() }
-  Evaluator.enter(board_shard, seizure.id)
+  Evaluator.enter(hub_shard, seizure.id)
   seizure
 }
 

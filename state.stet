@@ -5,8 +5,8 @@
 
 part of reexports
 
-// Only this shard's board, and the fields that follow it, are used.
-const board_shard = 0
+// Only this shard's hub is used, and it has no modules.
+const hub_shard = 0
 
 // Tells one evaluator from every other. It's unique so that an evaluator can't be copied, since
 // the two would then read each other's Exports. Nothing waits on the key.
@@ -19,23 +19,13 @@ pub locked type Shard {
   // Nothing can be linked to or from a module that a report holds.
   holds: PathIndex = PathIndex.new(),
   freshness: Freshness = Freshness.new(),
-  board: Board,
-  // What helpers and their queues want, without having claimed it.
-  merged: Unions = Unions.new(),
-  stops: Stops = Stops.new(),
+  hub: Hub = Hub.new(),
 }
 
 fn new_shards(count: Size) -> List<Shard> {
   key = Notify.new()
-  List.filled_by(count, _ => Shard {
-    identity: Identity { key },
-    modules: ModuleTable.new(),
-    board: Board.new(),
-  })
+  List.filled_by(count, _ => Shard { identity: Identity { key }, modules: ModuleTable.new() })
 }
-
-// A module that takes large sets, and the worker that's solving it.
-data User { worker: WorkerId, path: Text }
 
 // How far a module's links have got. The Size is the position of the next dependency.
 type Linking = reached(Size) | held(ReportId)
@@ -109,10 +99,7 @@ port Evaluator {
   // Does nothing if the reading has been overtaken.
   reload(shard: Int, key: Key, path: Str, take reading: Reading) -> Withdrawn
 
-  // If two workers have merged the same sets, `keep_merged` returns the first one's union to both.
-  // An outdated worker gets none, since the report that would release its use may be over.
-  find_merged(shard: Int, user: User, ids: [Int]) -> NameSet?
-  keep_merged(shard: Int, user: User, ids: [Int], take set: NameSet) -> NameSet?
+  // These are the hub's operations, and their first argument is always `hub_shard`.
 
   enter(shard: Int, worker: WorkerId)
   leave(shard: Int, worker: WorkerId)
@@ -137,11 +124,13 @@ port Evaluator {
   give(shard: Int, giver: Seat, errand: Errand, take share: Stack) -> Stack?
   handovers(shard: Int) -> Int
 
-  // These have the workers start over that have or wait for a claim, or have these paths as goals.
-  // `outdate` also releases the unions that those paths' modules were using.
   revoke(shard: Int, claim: Claim)
-  outdate(shard: Int, paths: [Text])
   is_outdated(shard: Int, worker: WorkerId) -> Bool
+  announce_withdrawals(shard: Int, paths: [Text])
+
+  // These are both `share_union`, before and after a worker has merged the sets itself.
+  find_merged(shard: Int, user: User, ids: [Int]) -> NameSet?
+  keep_merged(shard: Int, user: User, ids: [Int], take set: NameSet) -> NameSet?
 
   note_half_withdrawn(shard: Int, report: ReportId, paths: [Text])
   note_stopped(shard: Int, attempt: Attempt)
@@ -369,28 +358,16 @@ pub Shard is Evaluator {
     @modules.reload(key, path, reading.source)
   }
 
-  fn find_merged(edit self, _shard: Int, user: User, ids: [Int]) -> NameSet? {
-    claim never panics
-
-    if @board.is_outdated(user.worker) { none } else { @merged.share(user.path, ids, none) }
-  }
-
-  fn keep_merged(edit self, _shard: Int, user: User, ids: [Int], take set: NameSet) -> NameSet? {
-    claim never panics
-
-    if @board.is_outdated(user.worker) { none } else { @merged.share(user.path, ids, set) }
-  }
-
   fn enter(edit self, _shard: Int, worker: WorkerId) {
     claim never panics
 
-    @board.enter(worker)
+    @hub.board.enter(worker)
   }
 
   fn leave(edit self, _shard: Int, worker: WorkerId) uses tasks {
     claim never panics except [not_entered]
 
-    @board.leave(worker)
+    @hub.board.leave(worker)
   }
 
   fn note_failure(
@@ -402,26 +379,26 @@ pub Shard is Evaluator {
   ) -> Bool {
     claim never panics
 
-    @board.note_failure(failed.seat.worker, left_behind, path)
-    not @board.waiters_for(failed).is_empty()
+    @hub.board.note_failure(failed.seat.worker, left_behind, path)
+    not @hub.board.waiters_for(failed).is_empty()
   }
 
   fn offer(edit self, _shard: Int, owner: Seat, take source: Frozen<Source>) uses tasks {
     claim never panics except [not_entered]
 
-    @board.offer(owner, source)
+    @hub.board.offer(owner, source)
   }
 
   fn drop_offers(edit self, _shard: Int, owner: Seat) {
     claim never panics
 
-    @board.drop_offers(owner)
+    @hub.board.drop_offers(owner)
   }
 
   fn wake_waiters(edit self, _shard: Int, owner: Seat) uses tasks {
     claim never panics except [not_entered]
 
-    @board.wake_waiters(owner.worker, owner.position)
+    @hub.board.wake_waiters(owner.worker, owner.position)
   }
 
   fn block(
@@ -435,67 +412,75 @@ pub Shard is Evaluator {
   ) -> Advice uses tasks {
     claim never panics except [not_entered, too_many]
 
-    @board.block(worker, claim, is_confirmed, stack_size, path)
+    @hub.board.block(worker, claim, is_confirmed, stack_size, path)
   }
 
   fn resume(edit self, _shard: Int, worker: WorkerId) -> Waking? {
     claim never panics except [not_entered]
 
-    @board.resume(worker)
+    @hub.board.resume(worker)
   }
 
   fn give(edit self, _shard: Int, giver: Seat, errand: Errand, take share: Stack) -> Stack?
       uses tasks {
     claim never panics except [not_entered, too_many]
 
-    @board.give(giver, errand, share)
+    @hub.board.give(giver, errand, share)
   }
 
-  fn handovers(self, _shard: Int) -> Int { @board.handovers }
+  fn handovers(self, _shard: Int) -> Int { @hub.board.handovers }
 
   fn revoke(edit self, _shard: Int, claim: Claim) uses tasks {
     claim never panics
 
-    @board.revoke(claim)
+    @hub.board.revoke(claim)
   }
 
-  fn outdate(edit self, _shard: Int, paths: [Text]) uses tasks {
+  fn is_outdated(self, _shard: Int, worker: WorkerId) -> Bool { @hub.board.is_outdated(worker) }
+
+  fn announce_withdrawals(edit self, _shard: Int, paths: [Text]) uses tasks {
     claim never panics
 
-    for path in paths {
-      @merged.release(path)
-      @board.outdate_helpers(path)
-    }
+    @hub.announce_withdrawals(paths)
   }
 
-  fn is_outdated(self, _shard: Int, worker: WorkerId) -> Bool { @board.is_outdated(worker) }
+  fn find_merged(edit self, _shard: Int, user: User, ids: [Int]) -> NameSet? {
+    claim never panics
+
+    @hub.share_union(user, ids, none)
+  }
+
+  fn keep_merged(edit self, _shard: Int, user: User, ids: [Int], take set: NameSet) -> NameSet? {
+    claim never panics
+
+    @hub.share_union(user, ids, set)
+  }
 
   fn note_half_withdrawn(edit self, _shard: Int, report: ReportId, paths: [Text]) uses tasks {
     claim never panics
 
-    // A file that it has unloaded can settle again before anybody finishes the report.
-    @outdate(board_shard, paths)
-    @stops.note_half_withdrawn(report, paths)
+    @hub.note_half_withdrawn(report, paths)
   }
 
   fn note_stopped(edit self, _shard: Int, attempt: Attempt) uses tasks {
     claim never panics
 
-    @stops.add(attempt)
-    attempt.id.wake_all()
+    @hub.note_stopped(attempt)
   }
 
-  fn stopped_paths(self, _shard: Int, report: ReportId) -> List<Text>? { @stops.unreported(report) }
+  fn stopped_paths(self, _shard: Int, report: ReportId) -> List<Text>? {
+    @hub.stops.unreported(report)
+  }
 
   fn cross_off(edit self, _shard: Int, paths: [Text]) -> List<(ReportId, List<Text>)> {
     claim never panics
 
-    @stops.cross_off(paths)
+    @hub.stops.cross_off(paths)
   }
 
   fn forget_stopped(edit self, _shard: Int, report: ReportId) {
     claim never panics
 
-    @stops.forget(report)
+    @hub.stops.forget(report)
   }
 }

@@ -11,18 +11,18 @@
 part of reexports
 
 // Guards a whole report.
-unique type Unfinished { attempt: Attempt } cleanup Evaluator.note_stopped(board_shard, attempt)
+unique type Unfinished { attempt: Attempt } cleanup Evaluator.note_stopped(hub_shard, attempt)
 
 // Guards its second and third phases. This is built later, so its cleanup runs first, and nobody
 // can clear up the report without knowing of it.
 unique type HalfWithdrawn { report: ReportId, paths: List<Text> }
-  cleanup Evaluator.note_half_withdrawn(board_shard, report, paths)
+  cleanup Evaluator.note_half_withdrawn(hub_shard, report, paths)
 
 // Takes a `pause` step, which lasts until the report lets the worker link, or is stopped.
 fn Worker.wait_for_report(self, report: ReportId) -> Step fails Canceled {
   var next = Step.pause(report), unreported: List<Text>? = none
   is_over = report.wait_until(() => {
-    unreported = Evaluator.stopped_paths(board_shard, report)
+    unreported = Evaluator.stopped_paths(hub_shard, report)
     next = @link()
     unreported is not none or next != :pause(report)
   })
@@ -43,12 +43,12 @@ fn finish_stopped_report(stopped: ReportId, unreported: [Text]) {
 // saved. Returns the paths whose settled answers that withdrew.
 fn clear_up_stopped_reports(reported: [Text]) -> List<Text> {
   var withdrawn = List<Text>()
-  for (stopped, half_withdrawn) in Evaluator.cross_off(board_shard, reported) {
+  for (stopped, half_withdrawn) in Evaluator.cross_off(hub_shard, reported) {
     // If a save has found these files unchanged, a cycle may still be half withdrawn. Their
     // statements are up to date either way, so they stay.
     withdrawn.append(make_report(Attempt.to_finish(stopped, half_withdrawn), _ => Withdrawn {}))
     for shard in 0..shard_count { Evaluator.end_holds(shard, stopped) }
-    Evaluator.forget_stopped(board_shard, stopped)
+    Evaluator.forget_stopped(hub_shard, stopped)
   }
 
   withdrawn

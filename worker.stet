@@ -92,7 +92,7 @@ inline fn Worker.has_queue(self) -> Bool {
 
 fn Worker.announce(edit self) -> Step {
   while @has_queue() { @queues.pop() }
-  Evaluator.wake_waiters(board_shard, @next_claim().seat)
+  Evaluator.wake_waiters(hub_shard, @next_claim().seat)
   :choose
 }
 
@@ -194,7 +194,7 @@ inline fn Worker.finish_load(edit self, module: Handle, source: Source, goals: [
 // its claim stays, so that newcomers have to come to the board and take their turns.
 fn Worker.fail_load(self, module: Handle, goals: [Text]) {
   left_behind = @stack.modules.map(claimed => (claimed.handle.place(), claimed.claim))
-  is_awaited = Evaluator.note_failure(board_shard, @next_claim(), left_behind, @path(goals))
+  is_awaited = Evaluator.note_failure(hub_shard, @next_claim(), left_behind, @path(goals))
   if not is_awaited { Evaluator.release(module.shard, module) }
 }
 
@@ -228,7 +228,7 @@ fn has_settled(cycle: Page) -> Bool {
 // A worker that's outdated stops here, since the top module's statements may be from after the
 // report. Its goals would then never have depended on what those name.
 fn Worker.link(self) -> Step {
-  if Evaluator.is_outdated(board_shard, @id) { return :start_over }
+  if Evaluator.is_outdated(hub_shard, @id) { return :start_over }
   top = @stack.size() - 1
   (module, source) = (@stack.modules[top], @stack.members[top].source)
   if Evaluator.holder_of(module.handle.shard, module.path) is some(report) { return :pause(report) }
@@ -240,13 +240,13 @@ fn Worker.link(self) -> Step {
     }
   }
 
-  if source.has_leads() { Evaluator.offer(board_shard, module.claim.seat, source) }
+  if source.has_leads() { Evaluator.offer(hub_shard, module.claim.seat, source) }
   :choose
 }
 
 fn Worker.block(edit self, claim: Claim, is_confirmed: Bool, goals: [Text]) -> Step {
   is_newcomer = replace(edit @is_newcomer, false)
-  match Evaluator.block(board_shard, @id, claim, is_confirmed, @stack.size(), @path(goals)) {
+  match Evaluator.block(hub_shard, @id, claim, is_confirmed, @stack.size(), @path(goals)) {
     :own(_) if @target is :failure(_, _) => @pass_target()
     :own(position) => {
       :need(need) = @target else panic("a worker that owns a module has a job")
@@ -286,7 +286,7 @@ fn Worker.confirm(self, claim: Claim, goals: [Text]) -> Bool {
 
 // Ends a `sleep` step if the worker has been woken.
 fn Worker.resume(edit self) -> Step {
-  match take Evaluator.resume(board_shard, @id) {
+  match take Evaluator.resume(hub_shard, @id) {
     none => :sleep
     :go_on => :choose
     :start_over => :start_over
@@ -306,7 +306,7 @@ fn Worker.resume(edit self) -> Step {
 fn Worker.give(edit self, errand: Errand) -> Step {
   var share = Stack.new()
   share.take_over(edit @stack, errand.position)
-  if Evaluator.give(board_shard, @next_claim().seat, errand, share) is some(refused) {
+  if Evaluator.give(hub_shard, @next_claim().seat, errand, share) is some(refused) {
     @add_share(refused)
   }
 
@@ -322,7 +322,7 @@ fn Worker.solve(edit self) -> Step {
   (popped, modules) = @stack.pop_job()
   var members = popped
   if members.any(member => member.source.has_leads()) {
-    Evaluator.drop_offers(board_shard, @next_claim().seat)
+    Evaluator.drop_offers(hub_shard, @next_claim().seat)
   }
 
   pages = gather_pages(edit members)
@@ -373,10 +373,10 @@ fn Worker.merge_large_sets(self, member: Member, path: Str) -> NameSet? {
   var ids = sets.map(set => set.id).sorted()
   ids.dedup()
   user = User { worker: @id, path }
-  if Evaluator.find_merged(board_shard, user, ids) is some(merged) { return merged }
+  if Evaluator.find_merged(hub_shard, user, ids) is some(merged) { return merged }
 
   // A module's own run has the module's id, which is never negative.
-  Evaluator.keep_merged(board_shard, user, ids, Union.new(0).finish(sets, -1 - member.id))
+  Evaluator.keep_merged(hub_shard, user, ids, Union.new(0).finish(sets, -1 - member.id))
 }
 
 // Returns the pages that a job's inputs are on, and has each input refer to one by its position.

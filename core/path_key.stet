@@ -5,7 +5,7 @@ import ./packing { hash_of }
 // The runtime has at most this many locks for a list of providers.
 pub const shard_count = 128
 
-// Shard 0 has no modules, which leaves its lock to the board. `folder` is a hash of the folder.
+// Shard 0 has no modules, which leaves its lock to the hub. `folder` is a hash of the folder.
 pub data Key { shard: u8, folder: u8, hash: u32 }
 
 // A folder's modules are usually loaded one after another by one thread, so they share a shard.

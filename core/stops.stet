@@ -1,5 +1,5 @@
 // The reports that a limit has stopped, and that may still hold modules. This is plain state, which
-// the evaluator keeps under the board's lock.
+// the evaluator keeps under the hub's lock.
 
 import tasks { Notify }
 

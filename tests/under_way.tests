@@ -205,7 +205,8 @@ test "reports of other files don't disturb a request" {
 
   expect Clock.monotonic() - start == 20s
   expect Files.take_loads().count(path => path != "busy") == 12
-  expect reexports.Evaluator.enter.calls.size == 1 + reexports.Evaluator.outdate.calls.size
+  reports = reexports.Evaluator.announce_withdrawals.calls.size
+  expect reexports.Evaluator.enter.calls.size == 1 + reports
 }
 
 test "a helper isn't led to what has been withdrawn from its owner's earlier goal" {
