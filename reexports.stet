@@ -12,16 +12,15 @@ part report, save, state, stopped, worker
 import tasks { Notify }
 import ./core/board { Advice, Errand, Waking }
 import ./core/broken { not_entered, not_staged, too_many, unknown_page }
-import ./core/freshness { Freshness, Time }
+import ./core/catalog { Catalog, Kept, Linking, LoadStart, Reading }
+import ./core/freshness { Time }
 import ./core/hub { Hub, User }
-import ./core/links { Links }
 import ./core/module_table {
-  Claim, Exported, Handle, LoadState, ModuleTable, Names, Place, Published, Seat, Solved,
-  Statements, Visit, Withdrawn, WorkerId,
+  Claim, Exported, Handle, LoadState, Names, Place, Published, Seat, Solved, Statements, Visit,
+  Withdrawn, WorkerId,
 }
 import ./core/packed_source { PackedSource, pack }
 import ./core/packing { add_string, next_string, string_at }
-import ./core/path_index { PathIndex }
 import ./core/path_key { Key, key_of, shard_count }
 import ./core/solver { Answer, Job, Member, set_of }
 import ./core/sorted_set { NameSet, Page, Union }

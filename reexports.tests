@@ -5,6 +5,7 @@ import cores
 import random
 import sim
 import ./core/board { Board, forget_goals, forget_last_sleep, owner_slept_for }
+import ./core/module_table { ModuleTable }
 import ./test/support/files { Files, Folder, names_of, save_all, saving }
 import ./test/support/projects
 
@@ -145,7 +146,10 @@ fn World.advance(
   goals = thread.goals.map(path_of)
   var shards = List<Shard>()
   for modules in take replace(edit @tables, []) {
-    shards.push(Shard { identity: Identity { key: thread.worker.id }, modules })
+    shards.push(Shard {
+      identity: Identity { key: thread.worker.id },
+      catalog: Catalog { modules },
+    })
   }
 
   swap(edit @board, edit shards[hub_shard].hub.board)
@@ -173,7 +177,10 @@ fn World.advance(
   swap(edit @board, edit shards[hub_shard].hub.board)
   forget_goals(edit @board)
   if thread.step is not :sleep { forget_last_sleep(edit @board, thread.worker.id) }
-  for edit shard in shards { @tables.push(replace(edit shard.modules, ModuleTable.new())) }
+  for edit shard in shards {
+    @tables.push(replace(edit shard.catalog.modules, ModuleTable.new()))
+  }
+
   @expect_nobody_is_held_up(project)
   @expect_waits_are_needed(project)
 }

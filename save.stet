@@ -8,9 +8,6 @@
 
 part of reexports
 
-// The statements that one of a save's loads recorded.
-data Reading { source: Frozen<Source>, began: Time }
-
 type Save {
   readings: Map<Text, Reading> = Map(),  // Only those that differed from what was kept.
   unreadable: List<Text> = [],           // These failed to load, or a cancel came first.
@@ -25,7 +22,7 @@ fn make_save<E>(paths: [Text], load: fn(Str, edit Module) fails E) -> List<Text>
     loading = save.compare_all(unread, load)
 
     // Another call may have brought a file up to date while this one was loading others.
-    save.readings.retain((path, reading) => reading.compare_and_vouch(path) is :changed)
+    save.readings.retain((path, reading) => compare_and_vouch(path, reading) is :changed)
 
     seizure = Seizure.begin()
     match take seizure.seize_all(loading) {
@@ -64,7 +61,7 @@ fn Save.compare_all<E>(
 fn Save.compare<E>(edit self, path: Str, began: Time, load: fn(Str, edit Module) fails E) {
   source = @read(path, load) else return @unreadable.push(path)
   reading = Reading { source, began }
-  if reading.compare_and_vouch(path) is :changed { @readings[path] = reading }
+  if compare_and_vouch(path, reading) is :changed { @readings[path] = reading }
 }
 
 fn Save.read<E>(edit self, path: Str, load: fn(Str, edit Module) fails E) -> Frozen<Source>? {
@@ -81,15 +78,15 @@ fn Save.read<E>(edit self, path: Str, load: fn(Str, edit Module) fails E) -> Fro
 // A reading is `overtaken` if a report or a later save has dealt with its file since it began.
 type Comparison = changed | same | overtaken
 
-// Compares this with a file's statements. If it's the same, it vouches for them, so that no save
-// that began earlier can replace them afterward.
-fn Reading.compare_and_vouch(self, path: Str) -> Comparison {
+// Compares a reading with its file's statements. If it's the same, it vouches for them, so that no
+// save that began earlier can replace them afterward.
+fn compare_and_vouch(path: Str, reading: Reading) -> Comparison {
   key = key_of(path)
   loop {
     (kept, time) = Evaluator.kept(key.shard, key, path) else return :overtaken
-    if time > @began { return :overtaken }
-    if not source_of(kept, path).says_same_as(@source.value) { return :changed }
-    if Evaluator.vouch(key.shard, path, @began, seen: time) { return :same }
+    if time > reading.began { return :overtaken }
+    if not source_of(kept, path).says_same_as(reading.source.value) { return :changed }
+    if Evaluator.vouch(key.shard, path, reading.began, seen: time) { return :same }
   }
 }
 
@@ -137,10 +134,6 @@ fn Save.renew(self, path: Str) -> Withdrawn {
   key = key_of(path)
   Evaluator.reload(key.shard, key, path, reading)
 }
-
-// A settled module with no dependencies keeps only its answer, which is just what it declares. The
-// Bool says whether that has `default`.
-type Kept = statements(Statements) | answer(Bool, Names)
 
 fn source_of(take kept: Kept, path: Str) -> Frozen<Source> {
   match take kept {

@@ -1,42 +1,31 @@
-// All that an evaluator's threads share, as a list of shards that each have their own lock. The
-// methods only keep the books. Loading and solving are done with no lock held.
+// All that an evaluator's threads share, as a list of shards that each have their own lock. Shard 0
+// guards the hub, and each of the others guards a catalog of modules. This file only passes each
+// call to one of those. Loading and solving are done with no lock held.
 //
 // Nothing may hold two locks at once, since only a package that its users trust can use `atomic`.
 
 part of reexports
 
-// Only this shard's hub is used, and it has no modules.
 const hub_shard = 0
 
 // Tells one evaluator from every other. It's unique so that an evaluator can't be copied, since
 // the two would then read each other's Exports. Nothing waits on the key.
 unique type Identity { key: Notify }
 
-pub locked type Shard {
-  identity: Identity,
-  modules: ModuleTable,
-  links: Links = Links.new(),
-  // Nothing can be linked to or from a module that a report holds.
-  holds: PathIndex = PathIndex.new(),
-  freshness: Freshness = Freshness.new(),
-  hub: Hub = Hub.new(),
-}
+// Users provide an evaluator as one port, and a port's providers all have one type. So each shard
+// has both fields, and one of them stays empty.
+pub locked type Shard { identity: Identity, catalog: Catalog = Catalog.new(), hub: Hub = Hub.new() }
 
 fn new_shards(count: Size) -> List<Shard> {
   key = Notify.new()
-  List.filled_by(count, _ => Shard { identity: Identity { key }, modules: ModuleTable.new() })
+  List.filled_by(count, _ => Shard { identity: Identity { key } })
 }
 
-// How far a module's links have got. The Size is the position of the next dependency.
-type Linking = reached(Size) | held(ReportId)
-
-// Whether a save is to load a file, and if so, the time that its load is given.
-type LoadStart = began(Time) | still_loading | not_loaded
-
 // Other packages can provide this port, but can't call it. Each operation's first argument picks
-// the shard, and ModuleTable, Links, PathIndex, Freshness, Board and Stops say what the operations
-// do.
+// the shard. The method that a shard passes it to says what it does.
 port Evaluator {
+  // A catalog's operations come first. They go to the shard that a module's key or handle names.
+
   // Also returns which evaluator the names are kept by.
   find(shard: Int, key: Key, path: Str) -> (Exported, Notify)?
   find_solved(shard: Int, key: Key, path: Str) -> (Solved, Handle?, Notify)?
@@ -73,7 +62,6 @@ port Evaluator {
 
   reveal_answer(shard: Int, module: Handle) -> Bool?
 
-  // Links a module to its dependencies from `first` on, for as long as they're in the same shard.
   link(shard: Int, dependent: Place, source: Frozen<Source>, first: Size) -> Linking
   unlink(shard: Int, hash: u32, dependent: Place)
   dependents_of(shard: Int, hash: u32) -> List<Place>
@@ -88,23 +76,15 @@ port Evaluator {
   unload(shard: Int, key: Key, path: Str) -> Withdrawn
 
   begin_load(shard: Int, key: Key, path: Str) -> LoadStart
-
-  // Throws away a load that's under way, if there is one, and gives the module a save's claim.
-  // Returns the state that it found.
   seize(shard: Int, key: Key, path: Str, claim: Claim) -> LoadState
-
   kept(shard: Int, key: Key, path: Str) -> (Kept, Time)?
   vouch(shard: Int, path: Str, began: Time, seen: Time) -> Bool
-
-  // Does nothing if the reading has been overtaken.
   reload(shard: Int, key: Key, path: Str, take reading: Reading) -> Withdrawn
 
-  // These are the hub's operations, and their first argument is always `hub_shard`.
+  // The rest are the hub's operations, which always go to `hub_shard`.
 
   enter(shard: Int, worker: WorkerId)
   leave(shard: Int, worker: WorkerId)
-
-  // Returns whether anybody waits for the module that failed to load, which has this claim.
   note_failure(shard: Int, failed: Claim, left_behind: [(Place, Claim)], path: Str) -> Bool
 
   offer(shard: Int, owner: Seat, take source: Frozen<Source>)
@@ -142,20 +122,20 @@ port Evaluator {
 // A panic in a method that edits would end the caller's process, so each says where it could.
 pub Shard is Evaluator {
   fn find(self, _shard: Int, key: Key, path: Str) -> (Exported, Notify)? {
-    (try @modules.find(key, path), @identity.key)
+    (try @catalog.modules.find(key, path), @identity.key)
   }
 
   fn find_solved(self, _shard: Int, key: Key, path: Str) -> (Solved, Handle?, Notify)? {
-    (solved, staged) = try @modules.find_solved(key, path)
+    (solved, staged) = try @catalog.modules.find_solved(key, path)
     (solved, staged, @identity.key)
   }
 
   fn has(self, _shard: Int, identity: Notify, exported: Exported, name: Str) -> Bool? {
-    if identity != @identity.key { none } else { @modules.has(exported, name) }
+    if identity != @identity.key { none } else { @catalog.modules.has(exported, name) }
   }
 
   fn names(self, _shard: Int, identity: Notify, exported: Exported) -> Names? {
-    if identity != @identity.key { none } else { @modules.names(exported) }
+    if identity != @identity.key { none } else { @catalog.modules.names(exported) }
   }
 
   fn visit(
@@ -169,32 +149,32 @@ pub Shard is Evaluator {
   ) -> Visit {
     claim never panics except [too_many]
 
-    @modules.prefetch(upcoming)
-    @modules.visit(key, path, claim, abandoned)
+    @catalog.modules.prefetch(upcoming)
+    @catalog.modules.visit(key, path, claim, abandoned)
   }
 
   fn watch(edit self, _shard: Int, key: Key, path: Str) -> Claim? {
     claim never panics
 
-    @modules.watch(key, path)
+    @catalog.modules.watch(key, path)
   }
 
   fn release(edit self, _shard: Int, module: Handle) {
     claim never panics
 
-    @modules.release(module)
+    @catalog.modules.release(module)
   }
 
   fn keep_source(edit self, _shard: Int, module: Handle, take source: Frozen<Source>) -> Bool {
     claim never panics
 
-    @modules.keep_source(module, source)
+    @catalog.modules.keep_source(module, source)
   }
 
   fn share_page(edit self, _shard: Int, number: Int) -> Page {
     claim never panics except [too_many, unknown_page]
 
-    @modules.share_page(number)
+    @catalog.modules.share_page(number)
   }
 
   fn publish_leaf(
@@ -206,7 +186,7 @@ pub Shard is Evaluator {
   ) -> Published? {
     claim never panics except [too_many]
 
-    @modules.publish_leaf(module, has_default, names)
+    @catalog.modules.publish_leaf(module, has_default, names)
   }
 
   fn publish_list(
@@ -220,7 +200,7 @@ pub Shard is Evaluator {
   ) -> Bool? {
     claim never panics except [too_many]
 
-    @modules.publish_list(module, has_default, names, cycle, packed)
+    @catalog.modules.publish_list(module, has_default, names, cycle, packed)
   }
 
   fn publish_set(
@@ -234,13 +214,13 @@ pub Shard is Evaluator {
   ) -> Bool? {
     claim never panics
 
-    @modules.publish_set(module, has_default, set, cycle, packed)
+    @catalog.modules.publish_set(module, has_default, set, cycle, packed)
   }
 
   fn reveal_answer(edit self, _shard: Int, module: Handle) -> Bool? {
     claim never panics except [not_staged]
 
-    @modules.reveal_answer(module)
+    @catalog.modules.reveal_answer(module)
   }
 
   fn link(
@@ -252,110 +232,75 @@ pub Shard is Evaluator {
   ) -> Linking {
     claim never panics
 
-    dependencies = source.dependencies
-    for upcoming in dependencies[min(first, dependencies.size)..].first_items(32) {
-      if upcoming.key.shard != dependencies[first].key.shard { break }
-      @links.prefetch(upcoming.key.hash)
-    }
-
-    for at in first..dependencies.size {
-      key = dependencies[at].key
-      if key.shard != dependencies[first].key.shard { return :reached(at) }
-      if @holds.any_under(source.path_of(at)) is some(report) { return :held(report) }
-      @links.add(key.hash, dependent)
-    }
-
-    :reached(dependencies.size)
+    @catalog.link(dependent, source.value, first)
   }
 
   fn unlink(edit self, _shard: Int, hash: u32, dependent: Place) {
     claim never panics
 
-    @links.remove(hash, dependent)
+    @catalog.links.remove(hash, dependent)
   }
 
-  fn dependents_of(self, _shard: Int, hash: u32) -> List<Place> { @links.dependents_of(hash) }
+  fn dependents_of(self, _shard: Int, hash: u32) -> List<Place> {
+    @catalog.links.dependents_of(hash)
+  }
 
   fn hold(edit self, _shard: Int, report: ReportId, path: Str) {
     claim never panics
 
-    @holds.add(report, path)
+    @catalog.holds.add(report, path)
   }
 
-  fn holder_of(self, _shard: Int, path: Str) -> ReportId? { @holds.any_under(path) }
+  fn holder_of(self, _shard: Int, path: Str) -> ReportId? { @catalog.holds.any_under(path) }
 
   fn end_holds(edit self, _shard: Int, report: ReportId) {
     claim never panics
 
-    @holds.remove(report)
+    @catalog.holds.remove(report)
   }
 
-  fn path_of(self, _shard: Int, place: Place) -> Text { @modules.path_of(place) }
+  fn path_of(self, _shard: Int, place: Place) -> Text { @catalog.modules.path_of(place) }
 
   fn statements_of(self, _shard: Int, key: Key, path: Str) -> (Handle, Statements)? {
-    @modules.statements_of(key, path)
+    @catalog.modules.statements_of(key, path)
   }
 
   fn withdraw(edit self, _shard: Int, module: Handle, take source: Frozen<Source>) -> Withdrawn {
     claim never panics except [too_many]
 
-    @modules.withdraw(module, source)
+    @catalog.modules.withdraw(module, source)
   }
 
   fn unload(edit self, _shard: Int, key: Key, path: Str) -> Withdrawn {
     claim never panics except [too_many]
 
-    @freshness.note_unload(path)
-    @modules.unload(key, path)
+    @catalog.unload(key, path)
   }
 
   fn begin_load(edit self, _shard: Int, key: Key, path: Str) -> LoadStart {
-    // A save leaves no trace on a file that isn't loaded, so it couldn't overtake a load of one.
-    claim (result is :began(_)) == ((old @modules).load_state(key, path) is :loaded)
     claim never panics except [too_many]
 
-    match @modules.load_state(key, path) {
-      :loaded => :began(@freshness.begin_load(path))
-      :loading(_) => :still_loading
-      :unloaded | :seized => :not_loaded
-    }
+    @catalog.begin_load(key, path)
   }
 
   fn seize(edit self, _shard: Int, key: Key, path: Str, claim: Claim) -> LoadState {
     claim never panics except [too_many]
 
-    state = @modules.load_state(key, path)
-    if state is :loading(_) {
-      _ = @modules.unload(key, path)
-      _ = @modules.visit(key, path, claim, none)
-    }
-
-    state
+    @catalog.seize(key, path, claim)
   }
 
-  fn kept(self, _shard: Int, key: Key, path: Str) -> (Kept, Time)? {
-    time = @freshness.time_of(path)
-    if @modules.statements_of(key, path) is some((_, statements)) {
-      return (:statements(statements), time)
-    }
-
-    exported = try @modules.find(key, path)
-    (:answer(exported.has_default(), @modules.names(exported)), time)
-  }
+  fn kept(self, _shard: Int, key: Key, path: Str) -> (Kept, Time)? { @catalog.kept(key, path) }
 
   fn vouch(edit self, _shard: Int, path: Str, began: Time, seen: Time) -> Bool {
     claim never panics
 
-    @freshness.vouch(path, began, seen)
+    @catalog.freshness.vouch(path, began, seen)
   }
 
   fn reload(edit self, _shard: Int, key: Key, path: Str, take reading: Reading) -> Withdrawn {
-    // A load that has been overtaken changes no module.
-    claim if (old @freshness).time_of(path) > reading.began { identical(@modules, old @modules) }
     claim never panics except [too_many]
 
-    if not @freshness.vouch(path, reading.began, seen: reading.began) { return Withdrawn {} }
-    @modules.reload(key, path, reading.source)
+    @catalog.reload(key, path, reading)
   }
 
   fn enter(edit self, _shard: Int, worker: WorkerId) {
@@ -379,8 +324,7 @@ pub Shard is Evaluator {
   ) -> Bool {
     claim never panics
 
-    @hub.board.note_failure(failed.seat.worker, left_behind, path)
-    not @hub.board.waiters_for(failed).is_empty()
+    @hub.note_failure(failed, left_behind, path)
   }
 
   fn offer(edit self, _shard: Int, owner: Seat, take source: Frozen<Source>) uses tasks {

@@ -1,10 +1,10 @@
 // What an evaluator has just one of, since it's about workers and reports rather than any one
 // module. This is plain state, which the evaluator keeps under one lock.
 //
-// The methods here are the changes that take more than one call of a field's method.
+// The methods here are the operations that take more than one call of a field's method.
 
 import ./board { Board }
-import ./module_table { WorkerId }
+import ./module_table { Claim, Place, WorkerId }
 import ./sorted_set { NameSet }
 import ./stops { Attempt, ReportId, Stops }
 import ./unions { Unions }
@@ -16,6 +16,19 @@ pub type Hub {
 }
 
 pub fn Hub.new() -> Hub { Hub {} }
+
+// Notes that the module with this claim has failed to load, and returns whether it has waiters.
+pub fn Hub.note_failure(
+  edit self,
+  failed: Claim,
+  left_behind: [(Place, Claim)],
+  path: Str,
+) -> Bool {
+  claim never panics
+
+  @board.note_failure(failed.seat.worker, left_behind, path)
+  not @board.waiters_for(failed).is_empty()
+}
 
 // A module that takes large sets, and the worker that's solving it.
 pub data User { worker: WorkerId, path: Text }
