@@ -16,8 +16,8 @@ import ./core/catalog { Catalog, Kept, Linking, LoadStart, Reading }
 import ./core/freshness { Time }
 import ./core/hub { Hub, User }
 import ./core/module_table {
-  Claim, Exported, Handle, LoadState, Names, Place, Published, Seat, Solved, Statements, Visit,
-  Withdrawn, WorkerId,
+  Claim, Exported, Handle, LoadState, Names, Place, Published, Seat, Solved, Stage, Statements,
+  Visit, Withdrawn, WorkerId,
 }
 import ./core/packed_source { PackedSource, pack }
 import ./core/packing { add_string, next_string, string_at }

@@ -120,7 +120,7 @@ fn World.new(project: Project, requests: [List<ModuleId>], shards: Size) -> Worl
     key = key_of(path)
     edit table = tables[key.shard % shards]
     visit = table.visit(key, path, threads[0].worker.next_claim(), none)
-    if visit is :unloaded(module) { table.release(module) }
+    if visit is :claimed(module, :unloaded) { table.release(module) }
   }
 
   nothing = List.filled(project.imports.size, false)

@@ -114,9 +114,7 @@ fn Worker.choose(edit self, goals: [Text]) -> Step {
     :settled(input) => @stack.meet(need, input)
     :busy(claim) if @stack.holds(claim) => @stack.close_cycle(need, claim.seat.position)
     :busy(claim) => if is_last_resort { return :block(claim, false) } else { @stack.defer(need) }
-    :unloaded(module) => return :load(module)
-    :loaded(module, source) => return @start_job(module, source, goals)
-    :staged(module, source, cycle) => return @take_up_staged(module, source, cycle, goals)
+    :claimed(module, stage) => return @take_up(module, stage, goals)
   }
 
   :choose
@@ -127,39 +125,33 @@ fn Worker.choose_goal(edit self, goals: [Text]) -> Step {
   is_last_resort = @progress.tried == goals.size
   goal = if is_last_resort { @progress.busy.last() else return :done } else { @progress.tried }
   @target = :goal(goal)
-  match @visit_path(goals[goal]) {
+  match take @visit_path(goals[goal]) {
     :settled(_) => if is_last_resort { @progress.busy.pop() } else { @progress.tried += 1 }
     :busy(claim) => {
       if is_last_resort { return :block(claim, false) }
       @progress.busy.push(goal)
       @progress.tried += 1
     }
-    :unloaded(module) => return :load(module)
-    :loaded(module, source) => return @start_job(module, source, goals)
-    :staged(module, source, cycle) => return @take_up_staged(module, source, cycle, goals)
+    :claimed(module, stage) => return @take_up(module, stage, goals)
   }
 
   :choose
 }
 
 fn Worker.follow_lead(edit self, goals: [Text]) -> Step {
-  match @visit_path(@path(goals)) {
+  match take @visit_path(@path(goals)) {
     :settled(_) | :busy(_) => :choose
-    :unloaded(module) => :load(module)
-    :loaded(module, source) => @start_job(module, source, goals)
-    :staged(module, source, cycle) => @take_up_staged(module, source, cycle, goals)
+    :claimed(module, stage) => @take_up(module, stage, goals)
   }
 }
 
 // This waits even for a failed module that another worker is trying already. Taking over what needs
 // that module would mean visiting all of it again, for each request that fails.
 fn Worker.retry(edit self, goals: [Text]) -> Step {
-  match @visit_path(@path(goals)) {
+  match take @visit_path(@path(goals)) {
     :busy(claim) if not @stack.holds(claim) => :block(claim, false)
     :settled(_) | :busy(_) => @pass_target()
-    :unloaded(module) => :load(module)
-    :loaded(module, source) => @start_job(module, source, goals)
-    :staged(module, source, cycle) => @take_up_staged(module, source, cycle, goals)
+    :claimed(module, stage) => @take_up(module, stage, goals)
   }
 }
 
@@ -172,6 +164,26 @@ fn Worker.pass_target(edit self) -> Step {
 fn Worker.visit_path(self, path: Str) -> Visit {
   key = key_of(path)
   Evaluator.visit(key.shard, key, path, @next_claim(), @abandoned, key)
+}
+
+// Goes on with a module that this worker has just claimed, from where its last owner left it.
+inline fn Worker.take_up(edit self, module: Handle, take stage: Stage, goals: [Text]) -> Step {
+  match take stage {
+    :unloaded => :load(module)
+    :staged(_, cycle) if has_settled(cycle) => {
+      // That owner was stopped while it was revealing the cycle's answers.
+      @staged.push(module)
+      :reveal_next
+    }
+    :loaded(source) | :staged(source, _) => @start_job(module, source, goals)
+  }
+}
+
+// Returns whether a cycle's first module has been revealed, which settles all of them.
+fn has_settled(cycle: Page) -> Bool {
+  path = string_at(cycle.value, 0)
+  key = key_of(path)
+  Evaluator.find(key.shard, key, path) is not none
 }
 
 // Ends a `load` step. A module with no dependencies and few names settles at once, the first time.
@@ -203,26 +215,6 @@ fn Worker.start_job(edit self, handle: Handle, take source: Frozen<Source>, goal
   @stack.push(Claimed { handle, claim: @next_claim(), path: @path(goals) }, source)
   @jobs_started += 1
   if has_dependencies { :link } else { :choose }
-}
-
-// Goes on with a module whose last owner was stopped while it was publishing a cycle.
-fn Worker.take_up_staged(
-  edit self,
-  module: Handle,
-  take source: Frozen<Source>,
-  cycle: Page,
-  goals: [Text],
-) -> Step {
-  if not has_settled(cycle) { return @start_job(module, source, goals) }
-  @staged.push(module)
-  :reveal_next
-}
-
-// Returns whether a cycle's first module has been revealed, which settles all of them.
-fn has_settled(cycle: Page) -> Bool {
-  path = string_at(cycle.value, 0)
-  key = key_of(path)
-  Evaluator.find(key.shard, key, path) is not none
 }
 
 // A worker that's outdated stops here, since the top module's statements may be from after the

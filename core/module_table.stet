@@ -50,13 +50,11 @@ pub data Place { shard: u8, entry: u32 }
 
 pub fn Handle.place(self) -> Place { Place { shard: @shard, entry: @entry } }
 
-// What a worker finds when it tries to claim a module. It has succeeded in the last three cases.
-pub type Visit =
-  | settled(Input)
-  | busy(Claim)
-  | unloaded(Handle)
-  | loaded(Handle, Frozen<Source>)
-  | staged(Handle, Frozen<Source>, Page)  // The page has the paths of its cycle.
+// What a worker finds when it tries to claim a module.
+pub type Visit = settled(Input) | busy(Claim) | claimed(Handle, Stage)
+
+// How far earlier owners have got with a module. The page has the paths of its cycle.
+pub type Stage = unloaded | loaded(Frozen<Source>) | staged(Frozen<Source>, Page)
 
 // A module's names. The Bool says whether it has `default`.
 pub type Exported = list(Found) | set(Bool, NameSet)
@@ -342,7 +340,7 @@ pub fn ModuleTable.prefetch(self, key: Key) { @slots.prefetch(home_of(key.hash, 
 // Claims a module, unless it has settled or has a claim other than `abandoned`.
 pub fn ModuleTable.visit(edit self, key: Key, path: Str, claim: Claim, abandoned: Claim?) -> Visit {
   // Nobody is told to load a module again, or given one that's somebody else's.
-  claim if result is :unloaded(_) { not (old self).has_loaded(key.hash, path) }
+  claim if result is :claimed(_, :unloaded) { not (old self).has_loaded(key.hash, path) }
   claim every slot in old @slots {
     if (old self).is_for(slot, key.hash, path) {
       if (old self).answer_at(slot) is not none {
@@ -352,14 +350,14 @@ pub fn ModuleTable.visit(edit self, key: Key, path: Str, claim: Claim, abandoned
         if owner is some(other) and other != abandoned {
           result is :busy(said) and said == other
         } else {
-          result is not (:busy(_) | :settled(_))
+          result is :claimed(_, _)
         }
       }
     }
   }
 
   // Whoever is given a module has the claim on it from then on, and no other claim changes.
-  claim if result is :unloaded(module) | :loaded(module, _) | :staged(module, _, _) {
+  claim if result is :claimed(module, _) {
     @entries.get(module.entry) is some(entry)
       and entry.is_open()
       and entry.path == path
@@ -388,9 +386,9 @@ pub fn ModuleTable.visit(edit self, key: Key, path: Str, claim: Claim, abandoned
   if entry.owner is some(owner) and owner != abandoned { return :busy(owner) }
   entry.owner = claim
   handle = entry.handle(key.shard, slot.spot.offset)
-  source = copy entry.source else return :unloaded(handle)
-  cycle = copy entry.solved?.cycle else return :loaded(handle, source)
-  :staged(handle, source, cycle)
+  source = copy entry.source else return :claimed(handle, :unloaded)
+  cycle = copy entry.solved?.cycle else return :claimed(handle, :loaded(source))
+  :claimed(handle, :staged(source, cycle))
 }
 
 inline fn ModuleTable.add_entry(edit self, key: Key, path: Str, at: Int) {

@@ -15,7 +15,7 @@ fn new_claim() -> Claim {
 
 fn ModuleTable.start(edit self, key: Key, path: Str) -> Handle {
   claimant = new_claim()
-  :unloaded(handle) = @visit(key, path, claimant, none) else panic("the module is new")
+  :claimed(handle, :unloaded) = @visit(key, path, claimant, none) else panic("the module is new")
   handle
 }
 
@@ -58,10 +58,10 @@ test "a module is busy until its claim is abandoned, and keeps what was loaded" 
   key = key_of("a")
   first = new_claim()
   second = new_claim()
-  :unloaded(handle) = table.visit(key, "a", first, none) else panic("the module is new")
+  :claimed(handle, :unloaded) = table.visit(key, "a", first, none) else panic("the module is new")
   expect table.keep_source(handle, Frozen.of(Source.new()))
   expect table.visit(key, "a", second, none) is :busy(owner) and owner == first
-  expect table.visit(key, "a", second, first) is :loaded(same, _) and same == handle
+  expect table.visit(key, "a", second, first) is :claimed(same, :loaded(_)) and same == handle
   expect table.watch(key, "a") == second
 
   var union = Union.new(1)
@@ -70,7 +70,8 @@ test "a module is busy until its claim is abandoned, and keeps what was loaded" 
   expect table.find(key, "a") is none
     and table.find_solved(key, "a") is some((_, staged))
     and staged == handle
-  expect table.visit(key, "a", first, second) is :staged(_, _, cycle) and cycle.value == "paths"
+  expect table.visit(key, "a", first, second) is :claimed(_, :staged(_, cycle))
+    and cycle.value == "paths"
   expect table.reveal_answer(handle) == true
   expect table.visit(key, "a", first, none) is :settled(:set(true, set)) and set.has("x")
   expect table.watch(key, "a") is none
@@ -147,5 +148,5 @@ test "a module that's withdrawn is given out again with its statements" {
   expect (withdrawn.solved is not none) == is_revealed and (withdrawn.owner is none) == is_revealed
   expect table.find_solved(key, "a") is none
   table.expect_refuses(handle)
-  expect table.visit(key, "a", new_claim(), none) is :loaded(_, kept) and kept == source
+  expect table.visit(key, "a", new_claim(), none) is :claimed(_, :loaded(kept)) and kept == source
 }
