@@ -7,7 +7,7 @@
 
 pub module
 
-part report, save, state, stopped, worker
+part caller, report, save, state, stopped, worker
 
 import tasks { Notify }
 import ./core/board { Advice, Errand, Waking }
@@ -95,86 +95,11 @@ pub fn exports_of<E>(path: Str, load: fn(Str, edit Module) fails E) -> Exports f
   }
 }
 
-// A worker leaves however its call ends, even by a panic, so that nobody is left waiting for it.
-unique type Presence { id: WorkerId } cleanup Evaluator.leave(hub_shard, id)
-
 // Works until all of these modules have settled, with `load` as in `exports_of`. Threads that call
 // this with the same paths share the work, whether it's under many modules or only one.
 pub fn settle<E>(paths: [Text], load: fn(Str, edit Module) fails E) fails E | Canceled
     uses Evaluator, tasks {
-  var progress = Progress {}
-  loop {
-    var worker = Worker.new(progress)
-    if work(edit worker, paths, load) { return }
-    progress = worker.progress
-
-    // The next worker goes through those modules again without a pause. If that took all the time
-    // between reports, this core's other requests would get none.
-    for _ in 0..worker.stack.size() / modules_per_turn { give_way() }
-  }
-}
-
-// About as many as a worker takes over in a millisecond.
-const modules_per_turn = 2000
-
-fn give_way() fails Canceled {
-  if tasks.sleep(0s) is not :woke { fail Canceled {} }
-}
-
-// Returns false if a report has withdrawn what the worker was doing, so that another has to go on.
-fn work<E>(edit worker: Worker, paths: [Text], load: fn(Str, edit Module) fails E) -> Bool
-    fails E | Canceled uses Evaluator, tasks {
-  var step = Step.choose, loaded = Module.new(), steps_since_yield = 0
-  _presence = Presence { id: worker.id }
-  Evaluator.enter(hub_shard, worker.id)
-  loop {
-    match step {
-      :load(module) => {
-        if not may_go_on(edit steps_since_yield) { fail Canceled {} }
-        loaded.source.clear()
-        load(worker.path(paths), edit loaded) catch e {
-          worker.fail_load(module, paths)
-          fail e
-        }
-
-        // A cancel cuts the loader's waits short, so it may have recorded only part of the module.
-        if tasks.is_canceled() { fail Canceled {} }
-        step = worker.finish_load(module, loaded.source, paths)
-      }
-      :sleep => {
-        waker = worker.id
-        is_awake = waker.wait_until(() => {
-          step = worker.resume()
-          step is not :sleep
-        })
-
-        if not is_awake { fail Canceled {} }
-      }
-      :pause(report) => step = worker.wait_for_report(report)
-      :solve => {
-        if not may_go_on(edit steps_since_yield) { fail Canceled {} }
-        step = worker.solve()
-      }
-      :give_way => {
-        give_way()
-        step = :retry
-      }
-      :done => return true
-      :start_over => return false
-      else => step = worker.take_step(step, paths)
-    }
-  }
-}
-
-// Offering other tasks a turn reads the clock, which costs a good part of an instant load.
-const steps_per_yield = 8
-
-// Returns false if the caller has been canceled. If `load` never waits, this is also where other
-// tasks get their turn.
-inline fn may_go_on(edit steps_since_yield: Int) -> Bool {
-  is_due = steps_since_yield == 0
-  steps_since_yield = (steps_since_yield + 1) % steps_per_yield
-  if is_due { tasks.yield_now() } else { not tasks.is_canceled() }
+  make_request(paths, load)
 }
 
 // Tells the evaluator that these files have been edited, created or deleted. It withdraws the

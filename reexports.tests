@@ -60,6 +60,24 @@ fn Project.source_of(self, module: ModuleId) -> Source {
   source
 }
 
+// Has a worker take a step that doesn't wait. If that's a load that fails, the worker is done.
+fn Worker.step_in(
+  edit self,
+  project: Project,
+  step: Step,
+  goals: [Text],
+  load_fails: Bool = false,
+) -> Step {
+  var caller = Caller {}
+  @take_step(step, goals, edit caller, (path, edit module) => {
+    if load_fails { fail projects.Missing { path } }
+    module.source = project.source_of(module_at(path))
+  }) catch failure {
+    expect failure is projects.Missing(_)
+    :done
+  }
+}
+
 data Thread { goals: List<ModuleId>, worker: Worker, step: Step = :choose }
 
 fn Thread.needs(self, project: Project, module: ModuleId) -> Bool {
@@ -154,14 +172,12 @@ fn World.advance(
 
   swap(edit @board, edit shards[hub_shard].hub.board)
   with Evaluator = edit shards {
-    if load_fails and thread.step is :load(module) { thread.worker.fail_load(module, goals) }
     thread.step = match copy thread.step {
+      :load(module) if load_fails =>
+        thread.worker.step_in(project, :load(module), goals, load_fails)
       _ if gives_up or load_fails => :done
-      :load(module) => {
-        thread.worker.finish_load(module, project.source_of(thread.target()), goals)
-      }
       :sleep => thread.worker.resume()
-      step => thread.worker.take_step(step, goals)
+      step => thread.worker.step_in(project, step, goals)
     }
 
     if thread.step is :done { Evaluator.leave(hub_shard, thread.worker.id) }
@@ -825,15 +841,7 @@ fn work_until(project: Project, goal: ModuleId, stops: fn(Step) -> Bool) -> Step
   var worker = Worker.new(), step = Step.choose
   goals = [path_of(goal)]
   Evaluator.enter(hub_shard, worker.id)
-  while not stops(step) {
-    step = match copy step {
-      :load(module) => {
-        worker.finish_load(module, project.source_of(module_at(worker.path(goals))), goals)
-      }
-      other => worker.take_step(other, goals)
-    }
-  }
-
+  while not stops(step) { step = worker.step_in(project, step, goals) }
   Evaluator.leave(hub_shard, worker.id)
   step
 }
@@ -852,7 +860,13 @@ EditedMeanwhile is Interference {
   fn at(self, point: Point) {
     if point != :before_find(path_of(0)) { return }
     expect report_changes([path_of(0)]) == []
-    _ = work_until(Project.new([[]]), 0, step => step is :done)
+
+    // This can't wait, as `take_step` might, so it calls the steps themselves.
+    var worker = Worker.new()
+    goals = [path_of(0)]
+    :load(module) = worker.choose(goals) else panic("the module has been unloaded")
+    expect worker.finish_load(module, declaring("name0"), goals) is :choose
+    expect worker.choose(goals) is :solve and worker.solve() is :choose
   }
 }
 

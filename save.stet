@@ -11,8 +11,7 @@ part of reexports
 type Save {
   readings: Map<Text, Reading> = Map(),  // Only those that differed from what was kept.
   unreadable: List<Text> = [],           // These failed to load, or a cancel came first.
-  loaded: Module = Module.new(),
-  steps_since_yield: Int = 0,
+  caller: Caller = Caller {},
 }
 
 // Returns the paths whose settled answers were withdrawn, in no order.
@@ -66,13 +65,9 @@ fn Save.compare<E>(edit self, path: Str, began: Time, load: fn(Str, edit Module)
 
 fn Save.read<E>(edit self, path: Str, load: fn(Str, edit Module) fails E) -> Frozen<Source>? {
   // A save goes on after a cancel, and a unit of work that keeps yielding then may be stopped.
-  if tasks.is_canceled() or not may_go_on(edit @steps_since_yield) { return none }
-  @loaded.source.clear()
-  load(path, edit @loaded) catch _ { return none }
-
-  // A cancel cuts the loader's waits short, so it may have recorded only part of the module.
   if tasks.is_canceled() { return none }
-  Frozen.of(copy @loaded.source)
+  has_loaded = @caller.load(path, load) catch _ { false }
+  if has_loaded { Frozen.of(copy @caller.loaded.source) } else { none }
 }
 
 // A reading is `overtaken` if a report or a later save has dealt with its file since it began.

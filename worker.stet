@@ -1,26 +1,26 @@
-// One call in progress, on any thread. A worker claims each module that it needs, loads it, and
+// One request in progress, on any thread. A worker claims each module that it needs, loads it, and
 // goes on to its dependencies. It's only blocked if it meets another worker's claim.
 //
-// It moves in steps. Each step makes one change to what the threads share, so that the tests can
-// try them in every order.
+// It moves in steps, which `take_step` takes. Each makes one change to what the threads share, so
+// that the tests can try them in every order.
 
 part of reexports
 
 type Step =
   | choose  // Visit what the top job needs next, or with no job, a goal.
   | follow_lead
-  | retry            // Visit the target again, or a module that failed to load.
-  | give_way         // The caller lets its core's other tasks run, and then takes a `retry` step.
-  | load(Handle)     // The caller loads `path()`, and then calls `finish_load` or `fail_load`.
+  | give_way  // Let the core's other tasks run, before a `retry`.
+  | retry     // Visit the target again, or a module that failed to load.
+  | load(Handle)
   | link             // Record the top module's dependencies, and let others help with them.
-  | pause(ReportId)  // The caller calls `link` until it returns another step, and waits between.
+  | pause(ReportId)  // Wait for a report that holds one of those.
   | solve
   | stage_next(Page)    // Stage the next of a cycle's answers. The page has the cycle's paths.
   | reveal_next         // Reveal the next of a cycle's staged answers.
   | announce            // Wake those who wait for what has settled, or are queued for it.
   | block(Claim, Bool)  // The Bool says that the claim has just been confirmed.
   | confirm(Claim)
-  | sleep  // The caller calls `resume` until it returns another step, and waits on `id` between.
+  | sleep
   | give(Errand)
   | start_over  // A report has withdrawn its work. It leaves, and a new worker takes its goals.
   | done
@@ -49,26 +49,68 @@ type Worker {
   scratch: Text = "",
 }
 
-// The worker has to enter the board before its first step, and leave it after its last.
+// Works until the goals have settled, with a new worker each time that one has to start over.
+fn make_request<E>(goals: [Text], load: fn(Str, edit Module) fails E) fails E | Canceled {
+  var progress = Progress {}
+  loop {
+    var worker = Worker.new(progress)
+    if worker.run(goals, load) is :done { return }
+    progress = worker.progress
+
+    // The next worker goes through those modules again without a pause. If that took all the time
+    // between reports, this core's other requests would get none.
+    for _ in 0..worker.stack.size() / modules_per_turn { give_way() }
+  }
+}
+
+// About as many as a worker takes over in a millisecond.
+const modules_per_turn = 2000
+
 fn Worker.new(take progress: Progress = Progress {}) -> Worker {
   Worker { id: Notify.new(), progress, stack: Stack.new() }
 }
 
-// Takes any step but `load`, `pause`, `sleep`, `start_over` or `done`, and returns the next.
-inline fn Worker.take_step(edit self, step: Step, goals: [Text]) -> Step {
+// A worker leaves however its call ends, even by a panic, so that nobody is left waiting for it.
+unique type Presence { id: WorkerId } cleanup Evaluator.leave(hub_shard, id)
+
+// Enters the board, and takes steps until it comes to `start_over` or `done`, which it returns.
+fn Worker.run<E>(edit self, goals: [Text], load: fn(Str, edit Module) fails E) -> Step
+    fails E | Canceled {
+  var step = Step.choose, caller = Caller {}
+  _presence = Presence { id: @id }
+  Evaluator.enter(hub_shard, @id)
+  while step is not (:start_over | :done) { step = @take_step(step, goals, edit caller, load) }
+  step
+}
+
+// Returns the next step. After a failure, the worker can only leave.
+inline fn Worker.take_step<E>(
+  edit self,
+  step: Step,
+  goals: [Text],
+  edit caller: Caller,
+  load: fn(Str, edit Module) fails E,
+) -> Step fails E | Canceled {
   match step {
     :choose => @choose(goals)
     :follow_lead => @follow_lead(goals)
-    :retry | :give_way => @retry(goals)
+    :give_way => {
+      give_way()
+      :retry
+    }
+    :retry => @retry(goals)
+    :load(module) => @load(module, goals, edit caller, load)
     :link => @link()
-    :solve => @solve()
+    :pause(report) => @wait_for_report(report)
+    :solve => if caller.may_go_on() { @solve() } else { fail Canceled {} }
     :stage_next(cycle) => @stage_next(cycle)
     :reveal_next => @reveal_next()
     :announce => @announce()
     :block(claim, is_confirmed) => @block(claim, is_confirmed, goals)
     :confirm(claim) => if @confirm(claim, goals) { :block(claim, true) } else { :retry }
+    :sleep => @sleep()
     :give(errand) => @give(errand)
-    :load(_) | :pause(_) | :sleep | :start_over | :done => panic("the caller takes these steps")
+    :start_over | :done => panic("a worker that has ended takes no more steps")
   }
 }
 
@@ -186,7 +228,23 @@ fn has_settled(cycle: Page) -> Bool {
   Evaluator.find(key.shard, key, path) is not none
 }
 
-// Ends a `load` step. A module with no dependencies and few names settles at once, the first time.
+inline fn Worker.load<E>(
+  edit self,
+  module: Handle,
+  goals: [Text],
+  edit caller: Caller,
+  load: fn(Str, edit Module) fails E,
+) -> Step fails E | Canceled {
+  has_loaded = caller.load(@path(goals), load) catch failure {
+    @fail_load(module, goals)
+    fail failure
+  }
+
+  if not has_loaded { fail Canceled {} }
+  @finish_load(module, caller.loaded.source, goals)
+}
+
+// A module with no dependencies and few names settles at once, the first time.
 inline fn Worker.finish_load(edit self, module: Handle, source: Source, goals: [Text]) -> Step {
   is_leaf = source.dependencies.is_empty() and source.declared.count <= max_listed
   if not is_leaf or module.was_withdrawn {
@@ -202,8 +260,8 @@ inline fn Worker.finish_load(edit self, module: Handle, source: Source, goals: [
   if published.was_awaited { :announce } else { :choose }
 }
 
-// Ends a `load` step that failed. The worker can then only leave. If others wait for the module,
-// its claim stays, so that newcomers have to come to the board and take their turns.
+// If others wait for a module that failed to load, its claim stays, so that newcomers have to come
+// to the board and take their turns.
 fn Worker.fail_load(self, module: Handle, goals: [Text]) {
   left_behind = @stack.modules.map(claimed => (claimed.handle.place(), claimed.claim))
   is_awaited = Evaluator.note_failure(hub_shard, @next_claim(), left_behind, @path(goals))
@@ -276,7 +334,19 @@ fn Worker.confirm(self, claim: Claim, goals: [Text]) -> Bool {
   Evaluator.watch(key.shard, key, path) == claim
 }
 
-// Ends a `sleep` step if the worker has been woken.
+fn Worker.sleep(edit self) -> Step fails Canceled {
+  var next = Step.sleep
+  waker = @id
+  is_awake = waker.wait_until(() => {
+    next = @resume()
+    next is not :sleep
+  })
+
+  if not is_awake { fail Canceled {} }
+  next
+}
+
+// Returns `sleep` unless the worker has been woken.
 fn Worker.resume(edit self) -> Step {
   match take Evaluator.resume(hub_shard, @id) {
     none => :sleep
