@@ -32,11 +32,11 @@ type Target = need(Need) | goal(Size) | lead(Text) | failure(Text, Claim)
 data Outcome { module: Handle, answer: Answer, packed: PackedSource? }
 
 // The goals before `tried` have settled, or were busy when a worker came to them.
-data Progress { tried: Size = 0, busy: List<Size> = [] }
+data Agenda { tried: Size = 0, busy: List<Size> = [] }
 
 type Worker {
   id: WorkerId,
-  progress: Progress = Progress {},
+  agenda: Agenda = Agenda {},
   stack: Stack,
   target: Target = :goal(0),
   jobs_started: Int = 0,
@@ -51,11 +51,11 @@ type Worker {
 
 // Works until the goals have settled, with a new worker each time that one has to start over.
 fn make_request<E>(goals: [Text], load: fn(Str, edit Module) fails E) fails E | Canceled {
-  var progress = Progress {}
+  var agenda = Agenda {}
   loop {
-    var worker = Worker.new(progress)
+    var worker = Worker.new(agenda)
     if worker.run(goals, load) is :done { return }
-    progress = worker.progress
+    agenda = worker.agenda
 
     // The next worker goes through those modules again without a pause. If that took all the time
     // between reports, this core's other requests would get none.
@@ -66,8 +66,8 @@ fn make_request<E>(goals: [Text], load: fn(Str, edit Module) fails E) fails E | 
 // About as many as a worker takes over in a millisecond.
 const modules_per_turn = 2000
 
-fn Worker.new(take progress: Progress = Progress {}) -> Worker {
-  Worker { id: Notify.new(), progress, stack: Stack.new() }
+fn Worker.new(take agenda: Agenda = Agenda {}) -> Worker {
+  Worker { id: Notify.new(), agenda, stack: Stack.new() }
 }
 
 // A worker leaves however its call ends, even by a panic, so that nobody is left waiting for it.
@@ -164,15 +164,15 @@ fn Worker.choose(edit self, goals: [Text]) -> Step {
 
 // Workers with the same goals share them out, since each waits for one only when none is free.
 fn Worker.choose_goal(edit self, goals: [Text]) -> Step {
-  is_last_resort = @progress.tried == goals.size
-  goal = if is_last_resort { @progress.busy.last() else return :done } else { @progress.tried }
+  is_last_resort = @agenda.tried == goals.size
+  goal = if is_last_resort { @agenda.busy.last() else return :done } else { @agenda.tried }
   @target = :goal(goal)
   match take @visit_path(goals[goal]) {
-    :settled(_) => if is_last_resort { @progress.busy.pop() } else { @progress.tried += 1 }
+    :settled(_) => if is_last_resort { @agenda.busy.pop() } else { @agenda.tried += 1 }
     :busy(claim) => {
       if is_last_resort { return :block(claim, false) }
-      @progress.busy.push(goal)
-      @progress.tried += 1
+      @agenda.busy.push(goal)
+      @agenda.tried += 1
     }
     :claimed(module, stage) => return @take_up(module, stage, goals)
   }
@@ -244,10 +244,14 @@ inline fn Worker.load<E>(
   @finish_load(module, caller.loaded.source, goals)
 }
 
-// A module with no dependencies and few names settles at once, the first time.
+// Few names are stored as a list on one of the shard's pages, which are never freed. So only a
+// module's first answer may go there, or memory would grow with each edit. Later ones are sets.
+inline fn may_use_pages(module: Handle) -> Bool { not module.was_withdrawn }
+
+// A leaf, which has no dependencies and few names, goes straight on a page, without being solved.
 inline fn Worker.finish_load(edit self, module: Handle, source: Source, goals: [Text]) -> Step {
   is_leaf = source.dependencies.is_empty() and source.declared.count <= max_listed
-  if not is_leaf or module.was_withdrawn {
+  if not is_leaf or not may_use_pages(module) {
     kept = Frozen.of(copy source)
     if not Evaluator.keep_source(module.shard, module, kept) { return :start_over }
     return @start_job(module, kept, goals)
@@ -463,7 +467,7 @@ fn gather_pages(edit members: [Member]) -> List<Page> {
 fn publish(take outcome: Outcome, cycle: Page?) -> Bool? {
   Outcome { module, answer, packed } = take outcome
   set = match answer.others {
-    :list(names) if module.was_withdrawn => set_of(names, module.id())
+    :list(names) if not may_use_pages(module) => set_of(names, module.id())
     :list(names) => {
       return Evaluator.publish_list(module.shard, module, answer.has_default, names, cycle, packed)
     }

@@ -1,11 +1,14 @@
 const member_count = 5
 
-type Place = u32 where it < member_count
+type Position = u32 where it < member_count
 type Name = u32 where it < 4
 
 const spellings: List<Text> = ["default", "a", "b", "c"]
 
-type Line = declare(Place, Name) | star(Place, Place) | forward(Place, Place, Name, Name)
+type Line =
+  | declare(Position, Name)
+  | star(Position, Position)
+  | forward(Position, Position, Name, Name)
 
 fn sources_of(lines: [Line]) -> List<Source> {
   var sources = List.filled(member_count, Source.new())

@@ -73,17 +73,20 @@ pub spec fn is_rising(names: [[u8]]) -> Bool {
   }
 }
 
-data Place { page: u32, offset: Size }
+data NamePlace { page: u32, offset: Size }
 
 inline fn tag_of(name: Str) -> u16 { u16.wrap(hash_of(name)) }
 
-inline fn Run.place_at(self, position: Int) -> Place {
+inline fn Run.place_at(self, position: Int) -> NamePlace {
   proved require 0 <= position < @tags.size
   claim is_on_page(@pages, result.page, result.offset, @own()[position])
 
   word = @places.load_le64(position * @place_size)
   number = word & (u64.max_value() >> (64 - 8 * Int(@place_size)))
-  Place { page: u32(number >> @offset_bits), offset: Int(number & ((u64(1) << @offset_bits) - 1)) }
+  NamePlace {
+    page: u32(number >> @offset_bits),
+    offset: Int(number & ((u64(1) << @offset_bits) - 1)),
+  }
 }
 
 inline fn Run.name_at(self, position: Int) -> Str {

@@ -17,7 +17,7 @@ data Item {
 pub type Union {
   names: List<Str> = [],
   // On page 0, which stands for none, the offset is a position in `names`.
-  places: List<Place> = [],
+  places: List<NamePlace> = [],
   pages: List<read Page> = [],  // Page n is `pages[n - 1]`.
   last_page_key: Int? = none,
   // Lists of distinct names in ascending order. Each is over twice as long as the next, so sets
@@ -64,7 +64,7 @@ pub inline fn Union.add(edit self, name: Str) {
   claim every other: List<u8> { @has(other) == (other == name or (old self).has(other)) }
   claim identical(self, Union { ..old self, names: @names, places: @places })
 
-  @places.push(Place { page: 0, offset: @names.size })
+  @places.push(NamePlace { page: 0, offset: @names.size })
   @names.push(name)
 }
 
@@ -87,7 +87,7 @@ pub inline fn Union.add_from_page(edit self, pages: [Page], page: Int, start: Si
   for done in 0..count {
     invariant at == after_strings(text, start, done) and @places.size == @names.size
 
-    @places.push(Place { page: u32(@pages.size), offset: at })
+    @places.push(NamePlace { page: u32(@pages.size), offset: at })
     @names.push(next_string(text, edit at))
   }
 }
