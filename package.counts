@@ -14,41 +14,41 @@
 =Monorepo_load#7c21a351 312671e4 524288 abc3800001801b7487000487585b86585b7f585b82bb3487000001000080000001
 =Monorepo_new#30e70597 460b7fa1 1 0aa3801b748fc6418f0001801b7497c641975d20801b7497c64197000080
 @./core/board
-=Board_block#329f259e 1427a6d5 16384 abc38000018000010110dd8010dd80abc380000001abc3800001790001803e8080abc379000079000001abc380abc38000018010dd8010dd8000018000017610dd80585b80000280abc37f00017f10dd7f00017f00010110dd7f585b7f00027f00027fabc37f00017fabc37f000001abc37f00017fabc37f00017f8d267f30fd7fabc3780001788d26780001788d26780001788d2678585b73000177000078abc379000179abc379000179742b79d46d743f52792a32012a3201
-=Board_break_cycle#6303a9e3 33584ed7 128 0001801b7483abc3820001829e658210dd820001820001828e5282000101bb348210dd802a32800001011b7401abc30100010110df01000001
-=Board_call_up_helper#f3bd823b 9e0785cf 32768 000180abc380000180447980f0807400018010dd80abc37400027410dd7200017200010110dd72585b72000172000172000274abc372000172000072000080
+=Board_block#329f259e 5809b45e 16384 abc38000018000010110dd8010dd80abc380000001abc38000017b00017f3e8080abc37a00007a000001abc380abc38000018010dd8010dd7f00017f00017710dd80585b7f000280abc37f00017f10dd7f00017f00010110dd7f585b7f00027f00027fabc37e00017eabc37e000001abc37f00017fabc37f00017f8d267f04ab7fabc3780001788d26780001788d26780001788d2678585b73000177000078abc37a00017aabc37a00017a742b7ad46d743f527a2a32012a3201
+=Board_break_cycle#6303a9e3 33584ed7 256 0001801b7483abc3820001829e658210dd820001820001828e5282000101bb348210dd802a32800001011b7401abc30100010110df01000001
+=Board_call_up_helper#f3bd823b 9e0785cf 32768 000180abc380000180447980f0807400018010dd80abc37400027410dd7200017200010110dd72585b72000172000173000274abc372000172000072000080
 =Board_drop_offers#daedb99b 22515b8b 16384 abc380585b80000080
-=Board_end_waits#94edeec2 af4b7c93 4096 abc380abc380000180585b801b7481abc37d10dd7d00017900017c10dd7d3e8079000279000179000179bb347d0000802a3201
+=Board_end_waits#94edeec2 af4b7c93 4096 abc380abc380000180585b801b7481abc37e10dd7e00017900017d10dd7e3e8079000279000179000179bb347e0000802a3201
 =Board_enter#3c1f9c0f ddc0d5c0 4096 abc380585b80000080
-=Board_find_cycle#9f3a9646 d45aca82 1024 0001801b7482abc382000182174f821b7481e0347c0001800002813e807c00007610dd813e808100007bbb348000000100007f000001
-=Board_find_lead#5b20f7f9 0bacf3c3 8192 1030801b7480abc3800001808d2680000080abc37ccb107b3e807b000075bb347b000077000071
-=Board_give#5b8d20c9 fcb9e744 128 abc38000018000010110dd8010dd80abc38010dd8000018000010110dd80253e80000280abc380abc38000018010dd80e12680cb108000018000010110dd80c93b8000010110dd800001801b74868251863e807243af01c16086abc380000180dc0d802a32010000010000012a3201
-=Board_hand_over#22f55a18 29bac18d 128 dee280bb348000010110dd800001801b7483abc3820001828d268200018290418210dd800001010001801b748200028010dd800001807d970110dd80000101000280cdcb017d978000018000028000027d00017fbb348000018010dd80abc380000180988c801b74833e8082abc380000180988c80bb348210dd80f0807df0807fabc380000180ce7f800000012a3201
+=Board_find_cycle#9f3a9646 d45aca82 1024 0001801b7482abc382000182174f821b7481e0347c0001800002813e807c00007610dd813e808100007cbb348000000100007f000001
+=Board_find_lead#5b20f7f9 0bacf3c3 8192 1030801b7481abc3810001818d2681000080abc37dcb107d3e807c000076bb347c000077000071
+=Board_give#5b8d20c9 fcb9e744 256 abc38000018000010110dd8010dd80abc38010dd8000018000010110dd80253e80000280abc380abc38000018010dd80e12680cb108000018000010110dd80c93b8000010110dd800001801b74878251873e807243af01c16087abc380000180dc0d802a32010000010000012a3201
+=Board_hand_over#22f55a18 29bac18d 256 dee280bb348000010110dd800001801b7483abc3820001828d268200018290418210dd800001010001801b748200028010dd800001807d970110dd80000101000280cdcb017d978000018000028000027c00017fbb348000018010dd80abc380000180988c801b74833e8082abc380000180988c80bb348210dd80f0807cf0807fabc380000180ce7f800000012a3201
 =Board_is_asleep#fd4f3780 28170a05 2048 abc3800000802a3201
-=Board_is_surely_not_behind#edc7e7c8 cb5d2dd5 256 585b801b74808d2680000180988c801b748102138000008000017c1b747cabc30100020110dd0100010100010110dd01585b01000101000101000201000101bb3401c6417c46ba7a2f4f7abb3401000001
-=Board_leave#d2a12458 bafb27f7 4096 abc38010dd80000180abc301000101abc3013e8001585b01000101fd098000008004ab01000001
+=Board_is_surely_not_behind#edc7e7c8 cb5d2dd5 256 585b801b74808d2680000180988c801b748102138000008000017c1b747cabc30100020110dd0100010100010110dd01585b01000101000101000201000101bb3401c6417c46ba792f4f79bb3401000001
+=Board_leave#d2a12458 267e1f68 4096 abc380abc380000180abc301000101abc3013e8001585b01000101fd098000008004ab01000001
+=Board_note_goal#56918c90 748171aa 8192 10dd80585b7a585b801b7480c64101000080
 =Board_offer#6a447971 7f054c0a 16384 abc38000018000010110dd8010dd80abc380000180121680f080800001012a32802a3201
-=Board_queued_at#5d8ecc43 65da64c5 8192 abc380909d801b74800001731b7473abc36800026810dd0100010100010110dd01585b01000101000168000268abc301000101253e01000168000268000101bb3468000073000080000001
-=Board_resume#119afa45 08740efe 2048 3e808000007e10dd7e00017eabc3010001018d26013e8001585b01000101abc37e000001abc37e00017e8d267e00017e9e657e00007910dd7eabc37910dd7900017900010110dd79253e79000279000079abc37d00017d8d267d00017df84c7d00007000007d
+=Board_queued_at#5d8ecc43 65da64c5 8192 abc380909d801b74800001721b7472abc30100020110dd0100010100010110dd01585b01000101000101000201abc301000101253e01000101000201000101bb3401000072000080000001
+=Board_resume#119afa45 08740efe 2048 3e808000007e10dd7e00017eabc3010001018d26013e8001585b01000101abc37e000001abc37e00017e8d267e00017e9e657e00007a10dd7dabc37a10dd7a00017a00010110dd7a253e7a00027a00007aabc37c00017c8d267c00017cf84c7c00006f00007c
 =Board_wake_helper#6c1b1fbe 22515b8b 32768 abc380585b72000080
 =Board_wake_waiters#5ae05683 30ee5a9c 256 585b801b7482c64180000080
 =Desk_confirmed_wait#11d07f34 c67f89f8 16384 10dd8000018000017710dd8010dd80000080000077
 =Desk_drop_offers#c7f1f22f a3527d55 32768 0001801b748170f6811b747ff0807f00010100017f000080
 =Desk_remove_waiters#df2aa694 3cd5e557 4096 2afd801b7482bb3480000080
-=Desk_take_lead#d9080a57 4216b311 16384 0001801b74855334843776830001840364801b7480f8f07fcb107f7c510154957f1b7401cb10012e1601253e013e807f1b7401cb10012e1601253e0110dd7f00017870f67fcdcb7f00007f00000100007c
-@./core/holds
-=Holds_add#b941b9d3 e3912a7a 4096 55f580585b72000080
-=Holds_release#6da3d374 768073fc 4096 abc3800001711b7473abc371abc371585b71000171bb3471000071000080
+=Desk_take_lead#d9080a57 4216b311 16384 0001801b74845334843776820001840364801b7480f8f07fcb107f7c510154957f1b7401cb10012e1601253e013e807f1b7401cb10012e1601253e0110dd7f00017870f67fcdcb7f00007f00000100007c
+@./core/catalog
+=Catalog_link#9a4035ce a99fd34f 65536 9de3801b7486a3b885f733850001801b7486a3b88500007b0d4d85cb10857c51015495851b7401cb10012e1601253e013e80851b7401cb10012e1601253e0110dd85000185abc301988c0100010110dd85000001c6418500007f
 @./core/links
-=Links_add#8de97fc0 efa4bfb2 524288 10dd800001751b74801b7480bb347cbb348028da75585b6f00017570f680ebe5801b748710dd86000179bb348600018010dd803e8079ba8a79000079000080000001
+=Links_add#8de97fc0 efa4bfb2 524288 10dd800001751b74801b7480bb347cbb348028da76585b6f00017570f680ebe5801b748710dd86000179bb348600018010dd803e8079ba8a79000079000080000001
 =doubled#ad3b6c09 135f6003 1024 95b8801b748cd0298c1b7494872093000191bb3493bb348c000080
 @./core/module_table
 =Entry_settle#fc10e6bf 00000000 65536 000080
 =Exported_has_default#985b3306 fe233303 4096 000380000001000080000001
 =Handle_id#75833d7a ca6fcd61 65536 fb1c80
 =Handle_place#15ce1837 00000000 65536 000080
-=ModuleTable_find#00fc6b31 0fe8e81e 524288 909d801b74805283809e0e8000018010dd8000016520c18010dd8210dd8210dd8040397baf207fc93b7f000101c93b7f1b7483735f830d4d7fcb107f7c510154957f1b7401cb10012e1601253e013e807f1b7401cb10012e1601253e0100017f0002800001801b7480af207fc93b7f0001012ae77fcb107f7c5101ec3d7fcb107f7c51012b9c7fcb107f7c5101cb107fb7827f00000110dd7b000073d2607b10dd7b00007b00000100006546ba80000168bb3480000180
-=ModuleTable_find_solved#b2453779 60cf72bd 4096 10dd8000017320c18010dd8310dd8210dd73403973af2001c93b01000101c93b011b7401735f010d4d01cb10017c51015495011b7401cb10012e1601253e013e80011b7401cb10012e1601253e0100010100027300018010dd800000801b7473af2001c93b010001012ae701cb10017c5101ec3d01cb10017c51012b9c01cb10017c5101cb1001b78201000001cad97300020100010100010100000100007346ba82000170bb3482000182
+=ModuleTable_find#00fc6b31 0fe8e81e 524288 909d801b74805283809e0e8000018010dd8000016520c18010dd8210dd8210dd8040397baf207fc93b7f000101c93b7f1b7483735f820d4d7fcb107f7c510154957f1b7401cb10012e1601253e013e807f1b7401cb10012e1601253e0100017f0002800001801b7480af207fc93b7f0001012ae77fcb107f7c5101ec3d7fcb107f7c51012b9c7fcb107f7c5101cb107fb7827f00000110dd7b000073d2607b10dd7b00007b00000100006546ba80000168bb3480000180
+=ModuleTable_find_solved#b2453779 60cf72bd 4096 10dd8000017320c18010dd8310dd8210dd72403972af2001c93b01000101c93b011b7401735f010d4d01cb10017c51015495011b7401cb10012e1601253e013e80011b7401cb10012e1601253e0100010100027200018010dd800000801b7472af2001c93b010001012ae701cb10017c5101ec3d01cb10017c51012b9c01cb10017c5101cb1001b78201000001cad97200020100010100010100000100007246ba82000170bb3482000182
 =ModuleTable_grow_slots#d5d5e386 e81c9dcb 2048 4cb0801b749210dd9220c19110dd92000191bb349246ba8d00017abb348d00018d000080
 =ModuleTable_has#f72a33d3 5dc09588 1048576 0003802a32800002790000762a3278000001
 =ModuleTable_keep_source#1fba2cf9 a7febebe 65536 909d801b7480000280747980000101000280253e800001010002803f5280000001
@@ -59,16 +59,19 @@
 =ModuleTable_publish_set#20904173 20753f81 32768 909d801b7480000280747980000101000280253e80000101000280def780585b7a000180000080000001
 =ModuleTable_reveal_answer#6d54d227 e9f706eb 32768 909d801b7480000280747980000101000280253e80000101000280cad9802a32012a3280000001
 =ModuleTable_share_page#bc77208b 206093ad 16384 1c1080
-=ModuleTable_visit#ad7ad9e7 f01fa24b 524288 87c680585b6f20c1809e658310dd8310dd7c40397caf2073c93b6a000173c93b731b7477735f760d4d73cb10737c51015495731b7401cb10012e1601253e013e80731b7401cb10012e1601253e0100017300027c10dd8010dd7f2a32012acb7f00017f00010110dd7f909d7f2a32011b747ff0807f00017a10dd7f00017fc93b7acad97f00017accc07f2a32011b7480af2073c93b6a0001732ae773cb10737c5101ec3d73cb10737c51012b9c73cb10737c5101cb1073794973ed3073000101000073000001000001d2608010dd79000379ed307600017800007900000110dd8010dd7a585b0100027a00007a10dd7f10dd0110dd0100010100010110dd0100000100000100007f46ba8200016fbb3482000182
-=ModuleTable_watch#17180abd e595cf92 4096 10dd8000010120c18010dd8610dd8610dd80403980af2069c93b01000169c93b691b746d735f6c0d4d69cb10697c51015495691b7401cb10012e1601253e013e80691b7401cb10012e1601253e0100016900028000018010dd80d260803f528000006a46ba8500016abb3485000185
+=ModuleTable_visit#ad7ad9e7 f01fa24b 524288 87c680585b6f20c1809e658310dd8310dd7c40397caf2072c93b65000172c93b721b7476735f750d4d72cb10727c51015495721b7401cb10012e1601253e013e80721b7401cb10012e1601253e0100017200027c10dd8010dd7f2a32012acb7f00017f00010110dd7f909d7f2a32011b747ff0807f00017a10dd7f00017fc93b7acad97f00017accc07f2a32011b7480af2072c93b650001722ae772cb10727c5101ec3d72cb10727c51012b9c72cb10727c5101cb1072794972ed3072000101000072000001000001d2608010dd79000379ed307600017800007900000110dd8010dd7a585b0100027a00007a10dd7f10dd0110dd0100010100010110dd0100000100000100007f46ba8200016fbb3482000182
+=ModuleTable_watch#17180abd e595cf92 4096 10dd8000010120c18010dd8410dd8410dd80403980af2001c93b01000101c93b011b7401735f010d4d01cb10017c51015495011b7401cb10012e1601253e013e80011b7401cb10012e1601253e0100010100028000018010dd80d260803f528000006846ba8300016cbb3483000183
 @./core/name_sort
 =sorted_by_comparing#64de700b 67b62ebb 2048 0001801b748257257fabc38000017f00017d1b747ff09b7d1b747d000101bb347dbb347d00017d000080
 =sorted_distinct#2ac99741 533194b3 16384 1b74801b74802a327a75d9801b748e27898e0001801b748e27898e00018010dd840001801b748da3b88dbb348d10dd8000017ebb347d1b748b4eae8b00017d00008012ea831b749002d58f0001011b7401a2240100010104fe8f38878f7e3483f13e831b74909a678f73b38fc1778fc93b8e972f8fcb1083000183585b01a6ff83000001
 @./core/packed_source
 =pack#e02c3b4f c0bdbb46 65536 6a7480cdcb80cb1080c83201c93b801b74850d4d84cb10847c51015495841b7401cb10012e1601253e013e80841b7401cb10012e1601253e0110dd84abc381b56e80cdcb80cb1082c83280c93b8000000195b884cb1084c83201c93b84bb34840001801b74860d4d86cb10867c51015495861b7401cb10012e1601253e013e80861b7401cb10012e1601253e01585b86cb1086c832011f27861b7401cb10012e1601253e01000186cb1086c83201c93b861b74895f7b89000185bb348800018210dd86000185000182afca86cb1086c83201c93b861b74893e2188cb1088c83201c09288cb10887c51015495881b7401cb10012e1601253e013e80881b7401cb10012e1601253e0110dd88abc388b56e87cdcb87cb1089c83287c93b8700000195b883cb1083c83201c93b830002880d4d82cb10827c51015495821b7401cb10012e1601253e013e80821b7401cb10012e1601253e0110dd82abc382b56e82cdcb82cb1084c83281c93b8200000195b87ccb107cc83201c93b7c000182bb3488bb3486000080000001
 =shared_size#5ff90dba 59fde249 524288 10308093a28410dd84bb34831b748510dd85bb34842a3280
+@./core/path_index
+=PathIndex_add#667a02cd e3912a7a 1024 55f580585b75000080
+=PathIndex_remove#8e314e3b 768073fc 4096 abc3800001711b7473abc371abc371585b71000171bb3471000071000080
 @./core/records
-=Records_has#c57c4d81 b5fe57c0 1048576 00028000007daf207fc93b7f00016700017f1b74840d4d83cb10837c510110dd833c3a8000017deddc8300017dfcdf7f
+=Records_has#c57c4d81 b5fe57c0 1048576 00028000007daf207fc93b7f00016800017f1b74840d4d83cb10837c510110dd833c3a7f00017deddc8300017dfcdf7f
 =Records_seal_page#a36f69d8 52a0584b 16384 10dd802a3201000080
 =Records_share_page#d6bdb10e 31a21cae 16384 10dd80585b80cb10801b74800000802a3201
 @./core/solver
@@ -133,17 +136,17 @@
 =Flow_new#c594a857 da9032a7 8192 c641801b7483ecbd8230fd80
 =Network_fired_rules#ccd7d211 deee2b05 8192 585b801b748e10dd820000801b748ef0808e00018310dd8e6e578e00018ea3b8836e5783000170c93b83abc3830001810001800001831b7484761a8200016dbb3482585b83bb348300018e
 @./core/stack
-=Stack_close_cycle#23a6134f 68fd2f96 65536 d1a2800001805de076f08076000101000176000080
-=Stack_defer#a4c306dc aa687522 2048 3f5280
+=Stack_close_cycle#23a6134f 68fd2f96 65536 d1a2800001805de078f08078000101000178000080
+=Stack_defer#a4c306dc aa687522 4096 3f5280
 =Stack_holds#b9d92f47 08354294 65536 909d801b748000018000017710dd80585b80000080
-=Stack_is_next#7b0be10f 25dff842 524288 909d801b7480cad980475a801b748070f6800002801b747077b470000170000080000001000001
-=Stack_job_start#10c3a748 057c1119 256 0001801b74848ea283377682000183901080
+=Stack_is_next#7b0be10f 25dff842 524288 909d801b7480cad980475a801b748070f6800002801b747277b472000172000080000001000001
+=Stack_job_start#10c3a748 057c1119 512 0001801b74848ea283377683000183901080
 =Stack_merge_from#1c4fc147 343387fb 65536 0001801b748154c8811b747ef0807e00010100017e000080
 =Stack_new#56dface5 00000000 4096 000080
 =Stack_pop_job#ca722d8b ae6b30e6 32768 1b7480f080801b748070f6805de001fc72011b7401f080010001010001011b748070f67200010100018000010110dd800000011b7480f0808000010110dd80909d80ae0880b78280000001000001000001
 =Stack_push#bca1fe60 4e4f9c88 65536 cad9802a320130fd80
 =Stack_size#c0d4dcd9 b735604d 1048576 6c3f80
-=Stack_take_over#999b2635 0f6c62de 256 f7c3802a32015a3780cdcb801b7484533483377681000183cb1080000180585b010001801b748253348037767f0001800001801b748159617e0001801b74845334843776800001840001801b7486596185000080000001
+=Stack_take_over#999b2635 0f6c62de 512 f7c3802a32015a3780cdcb801b7484533483377682000183cb1080000180585b010001801b74825334813776800001810001801b748259617f0001801b74855334843776810001840001801b7487596186000080000001
 =renumber#21b136b4 fac64d74 32768 0001801b74830001821b748810dd88a9fc82bb3488bb3482000080
 @./module
 =Module_declare#8d4ef378 03706487 4194304 00028000017ae5eb8047fa0154c880848671fef780f6ed803e8073000167419680cb1080c83201e12680cdcb80000180000080000001
@@ -178,7 +181,7 @@
 =Shard_Evaluator_visit#f005a4ca 4f99c18e 524288 2a3280
 =Shard_Evaluator_watch#6e52dcf5 4f99c18e 4096 2a3280
 =Shard_block#0e978b8f 2cf0ee33 16384 a70480
-=Shard_block#96cd241f 0e66a97c 16384 abc38010dd7c10dd0110dd7f585b7c585b7f1b747fc6410100017f000080
+=Shard_block#96cd241f 4f99c18e 16384 2a3280
 =Shard_drop_offers#0e978b8f 2cf0ee33 16384 a70480
 =Shard_drop_offers#276bd73a 4f99c18e 16384 2a3280
 =Shard_enter#0e978b8f 2cf0ee33 4096 a70480
@@ -196,9 +199,9 @@
 =Shard_keep_source#0e978b8f 2cf0ee33 65536 a70480
 =Shard_keep_source#272ce33d 4f99c18e 65536 2a3280
 =Shard_leave#0e978b8f 2cf0ee33 4096 a70480
-=Shard_leave#324ef17e 62aef67a 4096 30fd80
+=Shard_leave#324ef17e 4f99c18e 4096 2a3280
 =Shard_link#0e978b8f 2cf0ee33 65536 a70480
-=Shard_link#ef8d7006 a99fd34f 65536 9de3801b7486a3b885f733850001801b7486a3b88500007b0d4d85cb10857c51015495851b7401cb10012e1601253e013e80851b7401cb10012e1601253e0110dd85000185abc301988c0100010110dd85000001c6418500007f
+=Shard_link#ef8d7006 4f99c18e 65536 2a3280
 =Shard_names#0e978b8f 2cf0ee33 4096 a70480
 =Shard_names#79f76fbb 9053e837 4096 3e80802a3280000001
 =Shard_offer#0e978b8f 2cf0ee33 16384 a70480
@@ -219,28 +222,29 @@
 =Shard_visit#b38b51a5 62aef67a 524288 30fd80
 =Shard_watch#0e978b8f 2cf0ee33 4096 a70480
 =Shard_watch#319f8308 4f99c18e 4096 2a3280
-=Worker_announce#f9ff9919 e26a9a30 128 0001801b7480127e760001800002801b7476f0807600010100017630fd80
-=Worker_block#05092182 0b3c4252 16384 60d7806d2d7fcb107f7c510154957f1b7401cb10012e1601253e013e807f1b7401cb10012e1601253e0100017f988c7c10dd01000101000101000101abc38010dd792a320110dd8010dd79249d7900000110dd8010dd013e800100000100010100010100020100000100000110dd8000007910dd7fabc37f3e807c00000100007f10dd7800007810dd01000001000001000001
-=Worker_choose#6213dd1a 8e4d3160 524288 1b7480127e5e00018000028000005eabc3802a32751b7480f080801b748070f6805de080fc72801b747af0807a00010100017a1b747870f67400017400017800010110dd80d8a480cb10807c51015495801b7401cb10012e1601253e013e80801b7401cb10012e1601253e0141b08076a4790001795de068f0806800010100016800017910dd7f3e807a25e57910dd7f000274000074585b7000017900007b10dd7f00007f10dd012a320110dd012a3201000001000078
-=Worker_choose_goal#b609f6fd 94c5cd4d 16384 10dd801b747ef0807c00007c00017ede907f00027c1b7470f08070000101000170bb347c00017c00027c00007cbb347000007c00007c2a32012a3201000001
-=Worker_confirm#9421c0c6 4b3f7566 4096 0005806d2d7ccb107c7c510154957c1b7401cb10012e1601253e013e807c1b7401cb10012e1601253e0100017c988c7f10dd01000101000101000101abc380000180e5eb8047fa0154c880848677fef780e8d78047fa0154c880848601fef780242180585b80000080000001
-=Worker_follow_lead#c724bffe b45cc483 8192 0005806d2d01cb10017c51015495011b7401cb10012e1601253e013e80011b7401cb10012e1601253e01000101988c0110dd8000018000010100018014648000007f00007c2a32012a3201000001000001
+=Worker_block#05092182 0b3c4252 16384 60d7806d2d80cb10807c51015495801b7401cb10012e1601253e013e80801b7401cb10012e1601253e01000180988c7910dd01000101000101000101abc38010dd7a2a320110dd8010dd7a249d7a00000110dd8010dd013e800100000100010100010100020100000100000110dd8000007a10dd7fabc37f3e807800000100007f10dd7800007810dd01000001000001000001
+=Worker_choose#6213dd1a 64c9f823 524288 1b7480127e5d00018000028000005dabc3802a32751b7480f080801b748070f6805de080fc72801b747af0807a00010100017a1b747970f67500017500017800010110dd80d8a480cb10807c51015495801b7401cb10012e1601253e013e80801b7401cb10012e1601253e0141b08076a4790001795de068f0806800010100016800017910dd7f3e807a25e57910dd7f000275000075585b7100017900007b10dd7f10dd7f00017f10dd013e800100010110dd0100010110dd01000101585b0100007f000001000001000078
+=Worker_choose_goal#b609f6fd 9a86f358 16384 10dd801b747df0807900007d00017f68a57f00027d1b7470f08070000101000170bb347d00017d000279000079bb347000007d10dd7d00017d10dd013e800100010110dd0100010110dd01000101585b0100007d000001000001
+=Worker_confirm#9421c0c6 4b3f7566 4096 0005806d2d7fcb107f7c510154957f1b7401cb10012e1601253e013e807f1b7401cb10012e1601253e0100017f988c7d10dd01000101000101000101abc380000180e5eb8047fa0154c880848679fef780e8d78047fa0154c880848601fef780242180585b80000080000001
+=Worker_follow_lead#c724bffe ed7a4671 8192 0005806d2d01cb10017c51015495011b7401cb10012e1601253e013e80011b7401cb10012e1601253e01000101988c0110dd8000018000010100018093368000007e10dd7e00017e10dd013e800100010110dd0100010110dd01000101585b0100007e000001000001000001
 =Worker_link#ffa08e48 0084370d 65536 3e808000000106aa80000001cb10821b748276a7810001810000010000011b7480585b7d000080
 =Worker_merge_large_sets#c4f0292a fc077662 32768 1216800000800001011b7401bb3401fd09010000011ec901
 =Worker_new#70fb0ae9 62aef67a 4096 30fd80
 =Worker_next_claim#7ca3acc1 4f99c18e 524288 2a3280
-=Worker_resume#eddc096a cadd9d1b 2048 abc38000007e10dd7e10dd7e00007d10dd7b10dd7b00000110dd7b10dd7b1b7470127e6c00016f000270585b6f00007010dd7b10dd7b00007910dd7910dd79dbd3791b747922736a0001791b747b36e3792a3279000001
-=Worker_reveal_next#c554fe6f 7bb1342b 32768 1b7480f0808000010110dd80514c8000028000017210dd8000027b00006f00007b00007f000001000001
+=Worker_resume#eddc096a cadd9d1b 2048 abc38000007e10dd7e10dd7e00007c10dd7c10dd7c00000110dd7c10dd7c1b746f127e6c00016e00026f585b6e00006f10dd7c10dd7c00007a10dd7a10dd7adbd37a1b747a22730100017a1b747c36e37a2a327a000001
+=Worker_reveal_next#c554fe6f 7bb1342b 32768 1b7480f0808000010110dd80514c8000028000017310dd8000027b00006f00007b00007f000001000001
+=Worker_run#4c5e52dd 8b434bf4 4096 702780abc301000101000101585b01585b8010dd9110dd912a3280001291585b8e585b82abc301000101000101585b6d00058e6d2d8dcb108d7c510154958d1b7401cb10012e1601253e013e808d1b7401cb10012e1601253e0100018d988c8010dd8000018000010100018041308e585b88bb018d00028e62388e00010100028e10dd8ecdcb8d00028e8e528d514c8d10dd8d76a48d00018d5de001f0800100010100010100018d00017e00028d00010100018d000101599b88585b8800010100018e00010110dd8e00018e000101000001585b88abc301000101000101413086585b80bb0186000286585b86000101585b87585b87585b76585b843e807e00017e000167abc37c00017c000101585b7710dd910001912a3201000001000001
+=Worker_sleep#603c3051 65965512 1024 3e8080000080000001
 =Worker_solve#2d990017 be91fa93 32768 585b801b74811b748000017dbb347f00017f00028043af7dabc380a3117f00017c16ba801b748122737e0001801b7482e8de82abc37f00027f00006a00007f000001bb348100017c1b7481000181cb1081c8320127898100007c
 =Worker_stage_next#e11adb47 56ec0120 32768 1b7480f0808000010110dd80abc38000000110dd8000007b00007f000001
-=Worker_start_job#c8b5ff8a 8e108dfa 65536 3b50806d2d80cb10807c51015495801b7401cb10012e1601253e013e80801b7401cb10012e1601253e01000180988c7810dd75000175000101000175956580000080000001000001
+=Worker_start_job#c8b5ff8a 8e108dfa 65536 3b50806d2d80cb10807c51015495801b7401cb10012e1601253e013e80801b7401cb10012e1601253e01000180988c7810dd76000176000101000176956580000080000001000001
 =Worker_visit_path#f3468ad4 7b7042d2 16384 abc380000180e5eb8047fa0154c88184867efef780e8d78047fa0154c880848601fef780626580
 =exports_of#171d5490 4b54dc48 4096 000180abc382000080abc380000180000001
 =exports_of#e130ab58 4b54dc48 524288 000180abc380000080abc301000101000001
 =find_settled#616e0c7d 993f6609 4096 514c8010dd0110dd013e8001514c0110dd0110dd013e8001000001000001000001000001000001000001000080
 =gather_pages#8f716d12 51784243 32768 0001801b74830001821b748810dd8810dd8710dd878fe67ef08087bb3488bb3482000080
+=make_request#2ec55bec e61bc0bb 4096 00018082518010dd8000008016ba011b7401abc301bb3401000001000001
 =pack_statements#cf3a7992 2ee18d3d 65536 10dd8000000110dd8000017e00017e2a3280
-=publish#d99d7997 ed666be4 65536 10dd8000027e43af0110dd80baeb7e10dd7e00017ebaeb7e000001
-=settle#9142b263 2e460961 4096 00018082518000028000008016ba011b7401abc301bb3401000001000001
+=publish#d99d7997 0796e2ee 65536 10dd808e527e43af0110dd80baeb7e10dd7e00017ebaeb7e000001
+=settle#9142b263 226fa55c 4096 abc380000080000001
 =settled_exports_of#d4bc770c 4da8f662 524288 abc380000180e5eb8047fa0154c882848680fef780e8d78047fa0154c880848601fef780242180000180abc373000101000080000073
-=work#bf5620ce ad1343fa 4096 702780abc301000101000101585b01585b8000089141308e585b88bb018d00028e60d78e6d2d8dcb108d7c510154958d1b7401cb10012e1601253e013e808d1b7401cb10012e1601253e0100018d988c8010dd7f00017f00010100017f75c28e2a320110dd8ecdcb8d00028e00028d514c8d10dd8d76a48d00018d5de001f0800100010100010100018d00017e00028d00016700018d000101599b88585b8800010100018e0000012a32013e807c2a32013e800110dd01585b010001012a3201413086585b80bb0186000286585b862a3201abc3010001012a32012a32802a320100128f585b8e585b83585b6e585b88585b01585b87585b87585b76585b843e807d00017d00016a585b7700018f000191000001000001
