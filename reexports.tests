@@ -7,35 +7,32 @@ import sim
 import ./core/board { Board, forget_goals, forget_last_sleep, owner_slept_for }
 import ./core/module_table { ModuleTable }
 import ./test/support/files { Files, Folder, names_of, save_all, saving }
-import ./test/support/projects
+import ./test/support/projects { Missing, Project, Statement }
 
 type ModuleId = u32
 
 // Each module's dependencies.
 type Imports = List<List<ModuleId>>
 
-// Returns, for each pair of modules, whether the first is the second or depends on it.
-fn reachability(imports: Imports) -> List<List<Bool>> {
-  var reaches = List.filled_by(imports.size, from => {
-    List.filled_by(imports.size, to => from == to or imports[from].has(u32(to)))
+// A project whose modules are numbered. Each declares one name, and has `export *` for each of its
+// dependencies. `reaches` says, for each pair, whether the first is the second or depends on it.
+data Graph { imports: Imports, project: Project, reaches: List<List<Bool>> }
+
+fn Graph.new(imports: Imports) -> Graph {
+  project = Project.of(List.filled_by(imports.size, module => {
+    stars = imports[module].map(other => Statement.star(paths[other]))
+    (paths[module], stars + [:declare("name{module}")])
+  }))
+
+  reaches = paths[..imports.size].map(from => {
+    reached = project.reached_from(from)
+    paths[..imports.size].map(to => reached.has(to))
   })
 
-  for via in 0..imports.size {
-    for from in 0..imports.size {
-      for to in 0..imports.size {
-        if reaches[from][via] and reaches[via][to] { reaches[from][to] = true }
-      }
-    }
-  }
-
-  reaches
+  Graph { imports, project, reaches }
 }
 
-data Project { imports: Imports, reaches: List<List<Bool>> }
-
-fn Project.new(imports: Imports) -> Project { Project { imports, reaches: reachability(imports) } }
-
-fn Project.cycle_of(self, module: ModuleId) -> List<ModuleId> {
+fn Graph.cycle_of(self, module: ModuleId) -> List<ModuleId> {
   List.filled_by(@imports.size, u32)
     .filter(other => @reaches[module][other] and @reaches[other][module])
 }
@@ -52,36 +49,28 @@ fn path_of(module: ModuleId) -> Text { paths[module] }
 
 fn module_at(path: Str) -> ModuleId { u32(path.cut('/').0.to_int() else panic("it has a number")) }
 
-// A module declares one name, and has `export *` for each of its dependencies.
-fn Project.source_of(self, module: ModuleId) -> Source {
-  var source = Source.new()
-  source.declare("name{module}")
-  for other in @imports[module] { source.add_star(path_of(other)) }
-  source
-}
-
 // Has a worker take a step that doesn't wait. If that's a load that fails, the worker is done.
 fn Worker.step_in(
   edit self,
-  project: Project,
+  graph: Graph,
   step: Step,
   goals: [Text],
   load_fails: Bool = false,
 ) -> Step {
   var caller = Caller {}
   @take_step(step, goals, edit caller, (path, edit module) => {
-    if load_fails { fail projects.Missing { path } }
-    module.source = project.source_of(module_at(path))
+    if load_fails { fail Missing { path } }
+    graph.project.load(path, edit module)
   }) catch failure {
-    expect failure is projects.Missing(_)
+    expect load_fails and failure is Missing(_)
     :done
   }
 }
 
 data Thread { goals: List<ModuleId>, worker: Worker, step: Step = :choose }
 
-fn Thread.needs(self, project: Project, module: ModuleId) -> Bool {
-  @goals.any(goal => project.reaches[goal][module])
+fn Thread.needs(self, graph: Graph, module: ModuleId) -> Bool {
+  @goals.any(goal => graph.reaches[goal][module])
 }
 
 fn Thread.target(self) -> ModuleId { module_at(@worker.path(@goals.map(path_of))) }
@@ -95,11 +84,11 @@ fn Thread.top_job(self) -> List<ModuleId> {
 }
 
 // A wrong merge shows here at once, even if the job is never solved.
-fn Thread.expect_jobs_are_cycles(self, project: Project) {
+fn Thread.expect_jobs_are_cycles(self, graph: Graph) {
   claimed = @claimed()
   for at, module in claimed {
     first = claimed[@worker.stack.job_start(u32(at))]
-    expect project.reaches[first][module] and project.reaches[module][first]
+    expect graph.reaches[first][module] and graph.reaches[module][first]
   }
 }
 
@@ -127,21 +116,21 @@ data World {
   solved: List<Bool>,
 }
 
-fn World.new(project: Project, requests: [List<ModuleId>], shards: Size) -> World {
+fn World.new(graph: Graph, requests: [List<ModuleId>], shards: Size) -> World {
   var board = Board.new()
   threads = requests.map(goals => Thread { goals, worker: Worker.new() })
   for thread in threads { board.enter(thread.worker.id) }
 
   // Adding the modules in one order keeps worlds that differ only in their numbering from arising.
   var tables = List.filled(shards, ModuleTable.new())
-  for path in paths[..project.imports.size] {
+  for path in paths[..graph.imports.size] {
     key = key_of(path)
     edit table = tables[key.shard % shards]
     visit = table.visit(key, path, threads[0].worker.next_claim(), none)
     if visit is :claimed(module, :unloaded) { table.release(module) }
   }
 
-  nothing = List.filled(project.imports.size, false)
+  nothing = List.filled(graph.imports.size, false)
   World { tables, board, threads, loaded: nothing, solved: nothing }
 }
 
@@ -153,13 +142,13 @@ fn World.can_move(self, thread: Thread) -> Bool {
 // is canceled. If `load_fails`, it does so only in a load, and says which module failed.
 fn World.advance(
   edit self,
-  project: Project,
+  graph: Graph,
   at: Int,
   gives_up: Bool = false,
   load_fails: Bool = false,
 ) {
   if @threads[at].step is :done { return }
-  @expect_step_is_right(project, copy @threads[at], is_taken: not gives_up and not load_fails)
+  @expect_step_is_right(graph, copy @threads[at], is_taken: not gives_up and not load_fails)
   edit thread = @threads[at]
   goals = thread.goals.map(path_of)
   var shards = List<Shard>()
@@ -173,11 +162,10 @@ fn World.advance(
   swap(edit @board, edit shards[hub_shard].hub.board)
   with Evaluator = edit shards {
     thread.step = match copy thread.step {
-      :load(module) if load_fails =>
-        thread.worker.step_in(project, :load(module), goals, load_fails)
+      :load(module) if load_fails => thread.worker.step_in(graph, :load(module), goals, load_fails)
       _ if gives_up or load_fails => :done
       :sleep => thread.worker.resume()
-      step => thread.worker.step_in(project, step, goals)
+      step => thread.worker.step_in(graph, step, goals)
     }
 
     if thread.step is :done { Evaluator.leave(hub_shard, thread.worker.id) }
@@ -185,10 +173,10 @@ fn World.advance(
       expect goals.all(goal => settled_exports_of(goal) is not none)
     }
 
-    expect_only_final_answers(project, @solved)
+    expect_only_final_answers(graph, @solved)
   }
 
-  thread.expect_jobs_are_cycles(project)
+  thread.expect_jobs_are_cycles(graph)
   thread.forget_what_is_spent()
   swap(edit @board, edit shards[hub_shard].hub.board)
   forget_goals(edit @board)
@@ -197,26 +185,26 @@ fn World.advance(
     @tables.push(replace(edit shard.catalog.modules, ModuleTable.new()))
   }
 
-  @expect_nobody_is_held_up(project)
-  @expect_waits_are_needed(project)
+  @expect_nobody_is_held_up(graph)
+  @expect_waits_are_needed(graph)
 }
 
-fn World.expect_step_is_right(edit self, project: Project, thread: Thread, is_taken: Bool) {
+fn World.expect_step_is_right(edit self, graph: Graph, thread: Thread, is_taken: Bool) {
   if thread.step is :load(_) {
     module = thread.target()
-    expect thread.needs(project, module) and not @loaded[module]
-    expect thread.claimed().all(other => project.reaches[other][module])
+    expect thread.needs(graph, module) and not @loaded[module]
+    expect thread.claimed().all(other => graph.reaches[other][module])
     @loaded[module] = is_taken
-    @solved[module] = is_taken and project.imports[module].is_empty()
+    @solved[module] = is_taken and graph.imports[module].is_empty()
   } else if thread.step is :solve {
     job = thread.top_job()
-    expect job.sorted() == project.cycle_of(job[0]) and thread.needs(project, job[0])
+    expect job.sorted() == graph.cycle_of(job[0]) and thread.needs(graph, job[0])
     for module in job {
-      expect project.imports[module].all(other => job.has(other) or @solved[other])
+      expect graph.imports[module].all(other => job.has(other) or @solved[other])
       expect not @solved[module]
     }
   } else if thread.step is :reveal_next and is_taken {
-    for module in project.cycle_of(thread.worker.staged[thread.worker.staged.size - 1].shard - 1) {
+    for module in graph.cycle_of(thread.worker.staged[thread.worker.staged.size - 1].shard - 1) {
       @solved[module] = true
     }
   }
@@ -224,33 +212,33 @@ fn World.expect_step_is_right(edit self, project: Project, thread: Thread, is_ta
   if thread.step is :solve and thread.top_job() is [only] { @solved[only] = is_taken }
 }
 
-fn expect_only_final_answers(project: Project, solved: [Bool]) {
+fn expect_only_final_answers(graph: Graph, solved: [Bool]) {
   for module, is_solved in solved {
     count = settled_exports_of(paths[module])?.count()
-    expect if is_solved { count == project.reaches[module].count(it => it) } else { count is none }
+    expect if is_solved { count == graph.reaches[module].count(it => it) } else { count is none }
   }
 }
 
 // A thread may only be left asleep for work that its goals depend on. This also finds a deadlock.
-fn World.expect_nobody_is_held_up(self, project: Project) {
+fn World.expect_nobody_is_held_up(self, graph: Graph) {
   if @threads.any(thread => @can_move(thread) and thread.step is not (:load(_) | :solve)) { return }
   for sleeper in @threads {
     if sleeper.step is not :sleep { continue }
     expect @threads.any(thread => match thread.step {
-      :load(_) => sleeper.needs(project, thread.target())
-      :solve => sleeper.needs(project, thread.top_job()[0])
+      :load(_) => sleeper.needs(graph, thread.target())
+      :solve => sleeper.needs(graph, thread.top_job()[0])
       else => false
     })
   }
 }
 
 // Whatever a thread loads, solves or sleeps for, so does everybody who's asleep for that thread.
-fn World.expect_waits_are_needed(self, project: Project) {
+fn World.expect_waits_are_needed(self, graph: Graph) {
   for sleeper in @threads {
     id = owner_slept_for(@board, sleeper.worker.id) else continue
     owner =
       @threads.first_where(thread => thread.worker.id == id) else panic("an owner is a thread")
-    reached = project.reaches[sleeper.target()]
+    reached = graph.reaches[sleeper.target()]
     if owner.step is :load(_) or @board.is_asleep(id) { expect reached[owner.target()] }
     if owner.step is :solve { expect reached[owner.top_job()[0]] }
   }
@@ -272,11 +260,11 @@ fn World.leads_at(self, seat: Seat) -> List<ModuleId> {
 
 // A wrong lead only does harm if somebody waits for it at the right moment, so this tries every
 // seat. The one above the stack may be used for any module, and so can't have any.
-fn World.expect_only_needed_leads(self, project: Project, thread: Thread) {
+fn World.expect_only_needed_leads(self, graph: Graph, thread: Thread) {
   claimed = thread.claimed()
   for position in 0..=claimed.size {
     for lead in @leads_at(Seat { worker: thread.worker.id, position: u32(position) }) {
-      expect claimed.get(position) is some(module) and project.reaches[module][lead]
+      expect claimed.get(position) is some(module) and graph.reaches[module][lead]
     }
   }
 }
@@ -295,25 +283,25 @@ fn Seen.add(edit self, world: World) -> Bool {
 // Tries every order of the threads' steps, with the first thread giving up at any point or never.
 // Returns whether any order had a handover.
 fn explore(imports: Imports, requests: [List<ModuleId>], shards: Size = 3) -> Bool {
-  project = Project.new(imports)
+  graph = Graph.new(imports)
   var seen = Seen {}
-  var todo: List<World> = [World.new(project, requests, shards)]
+  var todo: List<World> = [World.new(graph, requests, shards)]
   var has_handover = false
   while todo.pop() is some(world) {
     has_handover = has_handover or world.board.handovers > 0
     for at, thread in world.threads {
       if not world.can_move(thread) { continue }
       var next = copy world
-      next.advance(project, at)
+      next.advance(graph, at)
       if seen.add(next) { todo.push(next) }
     }
 
     var deserted = copy world
-    deserted.advance(project, 0, gives_up: true)
+    deserted.advance(graph, 0, gives_up: true)
     if seen.add(deserted) { todo.push(deserted) }
     if world.threads[0].step is :load(_) {
       var failed = copy world
-      failed.advance(project, 0, load_fails: true)
+      failed.advance(graph, 0, load_fails: true)
       if seen.add(failed) { todo.push(failed) }
     }
   }
@@ -361,9 +349,9 @@ test "a helper can be on a cycle" {
 
 // Has some threads take steps in turn, until each is asleep, done or at a point where it has to
 // stop.
-fn World.run(edit self, project: Project, threads: [Int], stops: fn(Thread) -> Bool) {
+fn World.run(edit self, graph: Graph, threads: [Int], stops: fn(Thread) -> Bool) {
   while threads.first_where(at => @can_move(@threads[at]) and not stops(@threads[at])) is some(at) {
-    @advance(project, at)
+    @advance(graph, at)
   }
 }
 
@@ -371,24 +359,24 @@ fn Thread.is_giving(self) -> Bool { @step is :give(_) }
 
 test "a share that comes late isn't taken for part of the heir's next cycle" {
   [p, q, r, a, b, c, d, e, u, v] = List.filled_by(10, u32) else panic("there are ten modules")
-  project = Project.new([[q], [r], [a], [b], [e, d], [a], [b, u], [c], [v], [u]])
-  var world = World.new(project, [[p], [d], [c], [v]], 10)
+  graph = Graph.new([[q], [r], [a], [b], [e, d], [a], [b, u], [c], [v], [u]])
+  var world = World.new(graph, [[p], [d], [c], [v]], 10)
   (for_p, for_d, for_c, for_v) = (0, 1, 2, 3)
-  world.run(project, [for_v], thread => thread.step is :load(_))
-  world.run(project, [for_p], thread => thread.claimed() == [p, q, r, a])
-  world.run(project, [for_d], thread => thread.claimed() == [d, b, e])
-  world.run(project, [for_c], thread => thread.claimed() == [c])
-  world.run(project, [for_p, for_d, for_c], Thread.is_giving)
+  world.run(graph, [for_v], thread => thread.step is :load(_))
+  world.run(graph, [for_p], thread => thread.claimed() == [p, q, r, a])
+  world.run(graph, [for_d], thread => thread.claimed() == [d, b, e])
+  world.run(graph, [for_c], thread => thread.claimed() == [c])
+  world.run(graph, [for_p, for_d, for_c], Thread.is_giving)
   expect world.threads[for_c].step is :give(first) and first.heir == world.threads[for_p].worker.id
 
-  world.advance(project, for_d, gives_up: true)
-  world.run(project, [for_p, for_v], Thread.is_giving)
+  world.advance(graph, for_d, gives_up: true)
+  world.run(graph, [for_p, for_v], Thread.is_giving)
   expect world.threads[for_v].step is :give(second)
     and second.heir == world.threads[for_p].worker.id
 
   // Each solve is checked against these cycles, and each answer against what its module reaches.
-  expect project.cycle_of(v) == [u, v] and project.cycle_of(c) == [a, b, c, d, e]
-  world.run(project, [for_c, for_v, for_p], _ => false)
+  expect graph.cycle_of(v) == [u, v] and graph.cycle_of(c) == [a, b, c, d, e]
+  world.run(graph, [for_c, for_v, for_p], _ => false)
   expect world.threads.all(thread => thread.step is :done) and world.solved.all(it => it)
 }
 
@@ -399,14 +387,14 @@ const module_count = 9
 test "any order of five threads follows the rules" (seed: u32) {
   var rng = random.new(Int(seed))
   for _ in 0..10 {
-    project = Project.new(List.filled_by(module_count, _ => random_modules(edit rng, 3)))
+    graph = Graph.new(List.filled_by(module_count, _ => random_modules(edit rng, 3)))
     requests = List.filled_by(5, _ => random_modules(edit rng, 3))
-    var world = World.new(project, requests, 1 + rng.below(module_count + 1))
+    var world = World.new(graph, requests, 1 + rng.below(module_count + 1))
     for _ in 0..2000 {
       at = rng.below(5)
       if world.threads[at].step is :done { continue }
       if rng.below(40) == 0 { world.board.wake_waiters(world.threads[at].worker.id, 0) }
-      world.advance(project, at, gives_up: rng.below(150) == 0, load_fails: rng.below(150) == 0)
+      world.advance(graph, at, gives_up: rng.below(150) == 0, load_fails: rng.below(150) == 0)
     }
 
     expect world.threads.all(thread => thread.step is :done)
@@ -416,13 +404,13 @@ test "any order of five threads follows the rules" (seed: u32) {
 // One failure leads to another here, and a thread can meet the claims of several that have left.
 test "eight threads whose loads often fail follow the rules" (seed: u32) {
   var rng = random.new(Int(seed))
-  project = Project.new(List.filled_by(module_count, _ => random_modules(edit rng, 3)))
+  graph = Graph.new(List.filled_by(module_count, _ => random_modules(edit rng, 3)))
   requests = List.filled_by(8, _ => random_modules(edit rng, 2))
-  var world = World.new(project, requests, 1 + rng.below(module_count + 1))
+  var world = World.new(graph, requests, 1 + rng.below(module_count + 1))
   for step in 0..4000 {
     at = rng.below(min(2 + step / 20, 8))  // The threads start one after another.
     is_loading = world.threads[at].step is :load(_)
-    world.advance(project, at, load_fails: is_loading and rng.chance(0.3))
+    world.advance(graph, at, load_fails: is_loading and rng.chance(0.3))
   }
 
   expect world.threads.all(thread => thread.step is :done)
@@ -431,14 +419,14 @@ test "eight threads whose loads often fail follow the rules" (seed: u32) {
 test "whoever came to wait for any module would be led only to what that depends on" (seed: u32) {
   var rng = random.new(Int(seed))
   for _ in 0..40 {
-    project = Project.new(List.filled_by(module_count, _ => random_modules(edit rng, 4)))
-    var world = World.new(project, List.filled_by(4, _ => random_modules(edit rng, 2)), 1)
+    graph = Graph.new(List.filled_by(module_count, _ => random_modules(edit rng, 4)))
+    var world = World.new(graph, List.filled_by(4, _ => random_modules(edit rng, 2)), 1)
     while world.threads.any(thread => thread.step is not :done) {
       at = rng.below(4)
       for _ in 0..rng.below(10) {
         if not world.can_move(world.threads[at]) { break }
-        world.advance(project, at, gives_up: rng.below(300) == 0, load_fails: rng.below(300) == 0)
-        world.expect_only_needed_leads(project, world.threads[at])
+        world.advance(graph, at, gives_up: rng.below(300) == 0, load_fails: rng.below(300) == 0)
+        world.expect_only_needed_leads(graph, world.threads[at])
       }
     }
   }
@@ -449,11 +437,11 @@ test "whoever came to wait for any module would be led only to what that depends
 test "a crowd whose owners keep leaving follows the rules" (seed: u32) {
   var rng = random.new(Int(seed))
   for _ in 0..10 {
-    project = Project.new(List.filled_by(module_count, _ => {
+    graph = Graph.new(List.filled_by(module_count, _ => {
       random_modules(edit rng, 2).map(module => module % 6)
     }))
 
-    var world = World.new(project, List.filled_by(12, _ => [u32(rng.below(module_count))]), 1)
+    var world = World.new(graph, List.filled_by(12, _ => [u32(rng.below(module_count))]), 1)
     var step = 0
     while world.threads.any(thread => thread.step is not :done) {
       step += 1
@@ -461,7 +449,7 @@ test "a crowd whose owners keep leaving follows the rules" (seed: u32) {
       if world.threads[at].step is :load(_) | :give(_) and rng.chance(0.9) { continue }
       load_fails = world.threads[at].step is :load(_) and rng.chance(0.3)
       odds = if world.threads[at].step is :load(_) | :give(_) { 0.1 } else { 0.003 }
-      world.advance(project, at, gives_up: rng.chance(odds), load_fails: load_fails)
+      world.advance(graph, at, gives_up: rng.chance(odds), load_fails: load_fails)
     }
   }
 }
@@ -690,10 +678,10 @@ test "once a stopped call has been made again, no request withdraws an answer" (
     with Evaluator = new(), Files = Folder.new() {
   sim.allow_panics(30)
   var rng = random.new(Int(seed))
-  all = projects.Project.random(0, 6).files.keys()
+  all = Project.random(0, 6).files.keys()
   for round in 0..10 {
     changed = all.filter(_ => round == 0 or rng.chance(0.4))
-    edits = projects.Project.random(rng.below(1000), 6)
+    edits = Project.random(rng.below(1000), 6)
     for path in changed {
       if round == 0 or rng.chance(0.8) { Files.save(path, edits.files[path]) }
     }
@@ -726,7 +714,7 @@ test "that holds if requests on other threads were under way, and had to finish 
   set_time_limit(120s)
   sim.allow_panics(3)
   seed = each(0..24)
-  first = projects.Project.random(seed, 5)
+  first = Project.random(seed, 5)
   all = first.files.keys()
   for path, statements in first.files { Files.save(path, statements) }
   simulate(only: [], () => cores.each(4, thread => {
@@ -738,7 +726,7 @@ test "that holds if requests on other threads were under way, and had to finish 
         continue
       }
 
-      Files.save(path, projects.Project.random(rng.below(1000), 5).files[path])
+      Files.save(path, Project.random(rng.below(1000), 5).files[path])
       call = report_or_save(edit rng, [path, all[rng.below(all.size)]])
       _ = call.stop_after(1 + rng.below(15))
       call.make()
@@ -837,11 +825,11 @@ test "nobody waits for a load that a stopped call has thrown away, once it's bee
 }
 
 // Takes a new worker's steps by hand, up to the first that passes a test. It never has to wait.
-fn work_until(project: Project, goal: ModuleId, stops: fn(Step) -> Bool) -> Step {
+fn work_until(graph: Graph, goal: ModuleId, stops: fn(Step) -> Bool) -> Step {
   var worker = Worker.new(), step = Step.choose
   goals = [path_of(goal)]
   Evaluator.enter(hub_shard, worker.id)
-  while not stops(step) { step = worker.step_in(project, step, goals) }
+  while not stops(step) { step = worker.step_in(graph, step, goals) }
   Evaluator.leave(hub_shard, worker.id)
   step
 }
@@ -849,7 +837,7 @@ fn work_until(project: Project, goal: ModuleId, stops: fn(Step) -> Bool) -> Step
 test "nothing is linked to or from a module that a report holds" with Evaluator = new() {
   (report, held) = (Notify.new(), path_of(each(0, 1)))
   Evaluator.hold(key_of(held).shard, report, held)
-  expect work_until(Project.new([[1], []]), 0, step => step is :pause(_) | :done) == :pause(report)
+  expect work_until(Graph.new([[1], []]), 0, step => step is :pause(_) | :done) == :pause(report)
   expect Evaluator.dependents_of(key_of(path_of(1)).shard, key_of(path_of(1)).hash) == []
 }
 
@@ -872,7 +860,7 @@ EditedMeanwhile is Interference {
 
 test "a staged answer doesn't show because its cycle's first module has a later one"
     with Evaluator = new() {
-  _ = work_until(Project.new([[1], [0]]), 0, step => step is :reveal_next)
+  _ = work_until(Graph.new([[1], [0]]), 0, step => step is :reveal_next)
   with Interference = EditedMeanwhile {}, Evaluator = Watched {} {
     expect settled_exports_of(path_of(1)) is none
   }
@@ -882,10 +870,12 @@ test "a staged answer doesn't show because its cycle's first module has a later 
 
 test "a link from statements that have gone withdraws nothing, and is removed"
     with Evaluator = new() {
-  _ = work_until(Project.new([[1], []]), 0, step => step is :done)
+  _ = work_until(Graph.new([[1], []]), 0, step => step is :done)
   (real, gone) = (key_of(path_of(1)), key_of(path_of(2)))
   [place] = Evaluator.dependents_of(real.shard, real.hash) else panic("there's one dependent")
-  _ = Evaluator.link(gone.shard, place, Frozen.of(Project.new([[2], [], []]).source_of(0)), 0)
+  var earlier = Source.new()
+  earlier.add_star(path_of(2))
+  _ = Evaluator.link(gone.shard, place, Frozen.of(earlier), 0)
   expect report_changes([path_of(2)]) == [] and Evaluator.dependents_of(gone.shard, gone.hash) == []
   expect report_changes([path_of(1)]) == [path_of(0), path_of(1)]
 }
@@ -911,7 +901,7 @@ EarlierSave is Interference {
 test "a save compares again if an earlier one replaces the statements that it found the same"
     with Evaluator = new() {
   path = path_of(0)
-  _ = work_until(Project.new([[]]), 0, step => step is :done)
+  _ = work_until(Graph.new([[]]), 0, step => step is :done)
   key = key_of(path)
   :began(earlier) = Evaluator.begin_load(key.shard, key, path) else panic("it's loaded")
   with Interference = EarlierSave { began: earlier }, Evaluator = Watched {} {
@@ -934,9 +924,9 @@ EndingLoad is Interference {
 test "a load that ends just before it would be thrown away is compared instead"
     with Evaluator = new() {
   (name, saved) = (each("old", "new"), [path_of(0), path_of(1)])
-  project = Project.new([[], []])
-  :load(loading) = work_until(project, 0, step => step is :load(_)) else panic("it stops there")
-  :load(other) = work_until(project, 1, step => step is :load(_)) else panic("it stops there")
+  graph = Graph.new([[], []])
+  :load(loading) = work_until(graph, 0, step => step is :load(_)) else panic("it stops there")
+  :load(other) = work_until(graph, 1, step => step is :load(_)) else panic("it stops there")
   var loads = List<Text>()
   with Interference = EndingLoad { module: loading }, Evaluator = Watched {} {
     withdrawn = report_saves(saved, (path, edit module) => {
@@ -945,7 +935,7 @@ test "a load that ends just before it would be thrown away is compared instead"
 
       // The other load has been thrown away, and one that begins now is left alone.
       expect Evaluator.publish_leaf(other.shard, other, false, NameList.new()) is none
-      _ = work_until(project, 1, step => step is :done)
+      _ = work_until(graph, 1, step => step is :done)
     })
 
     expect withdrawn == if name == "new" { [path_of(0)] } else { [] }
