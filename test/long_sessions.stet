@@ -3,6 +3,7 @@
 import reexports { Exports, Module, exports_of, report_changes, report_saves }
 import runtime
 import tasks { Limits }
+import ./support/rules { insist }
 
 data Missing {}
 
@@ -15,13 +16,6 @@ fn main() {
   with reexports.Evaluator = reexports.new() { stop_large_report() }
   with reexports.Evaluator = reexports.new() { save_under_many_dependents() }
   with reexports.Evaluator = reexports.new() { save_lone_file() }
-}
-
-fn expect_that(is_so: Bool, rule: Str) {
-  if not is_so {
-    Log.line("expected: {rule}")
-    panic("a session went wrong")
-  }
 }
 
 // Declares some names, of which the first is new in each version of the file.
@@ -45,18 +39,15 @@ fn edit_many_packages() {
     () => for round in 1..=1000 {
       package = 7 * round % package_count
       file = "{package}/{round % 100}"
-      expect_that(report_changes([file]) == [file, indexes[package]], "a report returns two paths")
+      insist(report_changes([file]) == [file, indexes[package]], "a report returns two paths")
       var loads = List<Text>()
       exports = exports_of(indexes[package], (path, edit module) => {
         loads.push(path)
         load_package(path, edit module, round)
       })
 
-      expect_that(loads == [file] and exports.count() == 500, "a round loads one file")
-      expect_that(
-        exports.has("{file}_v{round}") and not exports.has("{file}_v0"),
-        "a name is renamed",
-      )
+      insist(loads == [file] and exports.count() == 500, "a round loads one file")
+      insist(exports.has("{file}_v{round}") and not exports.has("{file}_v0"), "a name is renamed")
     },
   )
 }
@@ -72,7 +63,7 @@ fn expect_steady_memory(rounds: Int, megabytes: Int, play: fn(Int)) {
   before = memory_used()
   for round in 101..=rounds { play(round) }
   growth = (memory_used() - before) >> 20
-  expect_that(growth < megabytes, "{rounds} rounds add under {megabytes} MB, and not {growth}")
+  insist(growth < megabytes, "{rounds} rounds add under {megabytes} MB, and not {growth}")
 }
 
 // A file is only loaded in the first round and in those that edit it.
@@ -94,11 +85,11 @@ fn edit_under_large_sets() {
     file = "file{round % 100}"
     _ = report_changes([file])
     exports = ask_for_app(round)
-    expect_that(exports.count() == 4000 and exports.has("{file}_v{round}"), "app has the new name")
+    insist(exports.count() == 4000 and exports.has("{file}_v{round}"), "app has the new name")
   })
 
-  expect_that(held.names() == first_names and held.count() == 4000, "a held answer stays")
-  expect_that(held.has("file1_v0") and not held.has("file1_v1"), "a held answer's lookups stay")
+  insist(held.names() == first_names and held.count() == 4000, "a held answer stays")
+  insist(held.has("file1_v0") and not held.has("file1_v1"), "a held answer's lookups stay")
 }
 
 fn edit_lone_file() {
@@ -110,7 +101,7 @@ fn edit_lone_file() {
       panic("nothing cancels this")
     }
 
-    expect_that(exports.count() == 20 and exports.has("lone_v{round}"), "the file has the new name")
+    insist(exports.count() == 20 and exports.has("lone_v{round}"), "the file has the new name")
   })
 }
 
@@ -122,12 +113,12 @@ fn load_user(path: Str, edit module: Module) {
 fn edit_under_many_dependents() {
   users = List.filled_by(100_000, n => "users/{n}")
   reexports.settle(users, load_user)
-  expect_that(report_changes(["library"]).size == users.size + 1, "every user is withdrawn")
+  insist(report_changes(["library"]).size == users.size + 1, "every user is withdrawn")
   tasks.isolated(
     limits: Limits { cpu: :total(1s) },
     () => for user in users[..5000] {
       _ = exports_of(user, load_user)
-      expect_that(report_changes(["library"]) == ["library", user], "one user is withdrawn")
+      insist(report_changes(["library"]) == ["library", user], "one user is withdrawn")
     },
   )
 }
@@ -157,7 +148,7 @@ fn edit_cycle_and_broken_file() {
     panic("a file is missing")
   })
 
-  expect_that(reexports.handover_count() == rounds, "each round has a handover")
+  insist(reexports.handover_count() == rounds, "each round has a handover")
 }
 
 // A limit that stops a report would stop its cleanup too, if that had as much to do.
@@ -171,7 +162,7 @@ fn stop_large_report() {
     true
   }
 
-  expect_that(was_stopped, "a report is too large for its limit")
+  insist(was_stopped, "a report is too large for its limit")
   _ = report_changes(["library"])
   tasks.limit_waits(1m, () => reexports.settle(users, load_user))
 }
@@ -196,12 +187,12 @@ fn save_under_many_dependents() {
         load_base(path, edit module, 0)
       })
 
-      expect_that(withdrawn.is_empty() and loads == ["base"], "a save only loads its file")
+      insist(withdrawn.is_empty() and loads == ["base"], "a save only loads its file")
     },
   )
 
   withdrawn = report_saves(["base"], (path, edit module) => load_base(path, edit module, 1))
-  expect_that(withdrawn.size == users.size + 1, "a change withdraws every user")
+  insist(withdrawn.size == users.size + 1, "a change withdraws every user")
   reexports.settle(users, (_, edit _module) => panic("nothing is loaded again"))
 }
 
@@ -221,7 +212,7 @@ fn save_lone_file() {
       panic("nothing cancels this")
     }
 
-    expect_that(withdrawn.size == 1 - round % 2, "only a change withdraws the file")
-    expect_that(exports.count() == 20 and exports.has("lone_v{version}"), "it has the new name")
+    insist(withdrawn.size == 1 - round % 2, "only a change withdraws the file")
+    insist(exports.count() == 20 and exports.has("lone_v{version}"), "it has the new name")
   })
 }

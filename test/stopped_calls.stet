@@ -2,6 +2,7 @@
 
 import reexports { Module, report_changes, report_saves, settled_exports_of }
 import tasks { Limits }
+import ./support/rules { insist }
 
 fn main() {
   users = List.filled_by(300_000, n => "users/{n}")
@@ -14,13 +15,6 @@ fn main() {
   memory_limits = [1, 30, 120, 140, 160].map(megabytes => Limits { memory: megabytes << 20 })
   for limits in cpu_limits + memory_limits {
     with reexports.Evaluator = reexports.new() { build_after_stop(users, limits) }
-  }
-}
-
-fn expect_that(is_so: Bool, rule: Str) {
-  if not is_so {
-    Log.line("expected: {rule}")
-    panic("a stopped call left something behind")
   }
 }
 
@@ -56,17 +50,14 @@ fn is_stopped(limits: Limits, is_save: Bool) -> Bool {
 
 fn save_after_stop(users: [Text], is_save: Bool) {
   _ = settle(users + both, if is_save { "first" } else { "old" })
-  expect_that(
-    is_stopped(Limits { cpu: :total(50ms) }, is_save),
-    "a call is too large for its limit",
-  )
+  insist(is_stopped(Limits { cpu: :total(50ms) }, is_save), "a call is too large for its limit")
   _ = report_changes(both)
-  expect_that(settle(["leaf"], "old") == ["leaf"], "leaf is loaded again")
-  expect_that(settle(users[..1], "old") == ["base"], "only base is loaded for a user")
-  expect_that(settled_exports_of("leaf")?.names() == ["old"], "leaf is still settled")
-  expect_that(save(["leaf"], "new") == ["leaf"], "a save lists leaf")
-  expect_that(settle(["leaf"], "new") == [], "its new statements are kept")
-  expect_that(settled_exports_of("leaf")?.names() == ["new"], "leaf has its new name")
+  insist(settle(["leaf"], "old") == ["leaf"], "leaf is loaded again")
+  insist(settle(users[..1], "old") == ["base"], "only base is loaded for a user")
+  insist(settled_exports_of("leaf")?.names() == ["old"], "leaf is still settled")
+  insist(save(["leaf"], "new") == ["leaf"], "a save lists leaf")
+  insist(settle(["leaf"], "new") == [], "its new statements are kept")
+  insist(settled_exports_of("leaf")?.names() == ["new"], "leaf has its new name")
 }
 
 fn time_to_report(users: [Text]) -> Duration {
@@ -83,7 +74,7 @@ fn build_after_stop(users: [Text], limits: Limits) {
   _ = is_stopped(limits, is_save: false)
   _ = report_changes(both)
   loads = settle(["leaf"], "old") + settle(users, "old")
-  expect_that(loads == ["leaf", "base"], "only the two files are loaded, once each")
-  expect_that(all.all(path => settled_exports_of(path) is not none), "everything is settled")
-  expect_that(report_changes(["base"]) == (users + ["base"]).sorted(), "all but leaf are listed")
+  insist(loads == ["leaf", "base"], "only the two files are loaded, once each")
+  insist(all.all(path => settled_exports_of(path) is not none), "everything is settled")
+  insist(report_changes(["base"]) == (users + ["base"]).sorted(), "all but leaf are listed")
 }

@@ -6,6 +6,7 @@ import reexports { exports_of, report_changes, report_saves, settled_cycle_of }
 import tasks
 import ./files { Files, load, names_of, saving }
 import ./projects { Missing, Project, Statement }
+import ./rules { insist }
 
 // An edit with no statements deletes its file.
 data Edit { path: Text, statements: List<Statement>? }
@@ -79,13 +80,6 @@ pub locked port Edits = Journal {
   load_count,
   note_saves,
   save_count,
-}
-
-fn insist(is_so: Bool, rule: Str) {
-  if not is_so {
-    Log.line("broken: {rule}")
-    panic("a rule was broken")
-  }
 }
 
 pub fn make_edits(script: Script, editor: Int, pause: Duration = 0s, compares: Bool = false) {
