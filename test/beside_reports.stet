@@ -4,6 +4,7 @@
 import cores
 import reexports { Canceled, Module, exports_of, report_changes }
 import tasks
+import ./support/tally { Counts, Tally }
 
 type Shape = ring | barrel
 
@@ -21,18 +22,6 @@ data Session {
   app_callers: Int = 1,
   has_threads: Bool = false,
 }
-
-type Tally { loads: Int = 0, is_over: Bool = false }
-
-fn Tally.note_load(edit self) { @loads += 1 }
-
-fn Tally.load_count(self) -> Int { @loads }
-
-fn Tally.end(edit self) { @is_over = true }
-
-fn Tally.has_ended(self) -> Bool { @is_over }
-
-locked port Progress = Tally { note_load, load_count, end, has_ended }
 
 fn main() {
   ring = Session { shape: :ring, size: 100_000, limit: 2s }
@@ -52,7 +41,7 @@ fn main() {
 }
 
 fn Session.time(self) -> Duration {
-  with reexports.Evaluator = reexports.new(), Progress = Tally {} {
+  with reexports.Evaluator = reexports.new(), Tally = Counts.new() {
     callers = List.filled_by(@app_callers + 2, caller => caller)
     times = if @has_threads {
       cores.map(callers, caller => @play(caller))
@@ -60,7 +49,7 @@ fn Session.time(self) -> Duration {
       tasks.map(callers, caller => @play(caller))
     }
 
-    if Progress.load_count() != @size and @trouble is not :app_is_canceled {
+    if Tally.load_count() != @size and @trouble is not :app_is_canceled {
       panic("a module was loaded twice")
     }
 
@@ -81,7 +70,7 @@ fn Session.play(self, caller: Int) -> Duration {
   } else if caller == @app_callers {
     _ = tasks.sleep(if @app is :own_ring { 500ms } else { 1ms })
     @ask("0")
-    Progress.end()
+    Tally.note_finish()
   } else if @trouble is not :app_is_canceled {
     while tasks.sleep(10ms) is :woke and @goes_on(start) {
       _ = report_changes([if @trouble is :app_is_reported { "app" } else { "config" }])
@@ -92,7 +81,7 @@ fn Session.play(self, caller: Int) -> Duration {
 }
 
 fn Session.goes_on(self, start: MonotonicTime) -> Bool {
-  not Progress.has_ended() and Clock.monotonic() - start < @limit
+  Tally.finish_count() == 0 and Clock.monotonic() - start < @limit
 }
 
 fn Session.ask(self, wanted: Str) {
@@ -119,7 +108,7 @@ fn Session.load(self, path: Str, edit module: Module) {
   }
 
   number = path.to_int() else return
-  Progress.note_load()
+  _ = Tally.note_load(path)
   module.declare("n{number}")
   match @shape {
     :ring => module.reexport_all("{(number + 1) % @size}")

@@ -3,19 +3,12 @@
 import random
 import reexports
 import tasks { Limits, Notify }
+import ./support/tally { Counts, Tally }
 
 const size = 40_000
 
 // The slowest takes about a second, and CPU time is only sampled, with other scripts running.
 const limits = Limits { cpu: :total(5s) }
-
-shared type Tally { loads: Int = 0 }
-
-fn Tally.add(edit self) { @loads += 1 }
-
-fn Tally.count(self) -> Int { @loads }
-
-shared port Loads = Tally { add, count }
 
 fn main() {
   in_order = List.filled_by(size, number => number)
@@ -35,9 +28,9 @@ fn main() {
 
 fn ask_all(requests: [Int], stride: Int) {
   tasks.isolated(limits: limits, () => {
-    with reexports.Evaluator = reexports.new(), Loads = Tally {} {
+    with reexports.Evaluator = reexports.new(), Tally = Counts.new() {
       tasks.each_index(requests.size, at => ask(requests[at], stride))
-      if Loads.count() != size { panic("a module was loaded twice") }
+      if Tally.load_count() != size { panic("a module was loaded twice") }
     }
   })
 }
@@ -45,7 +38,7 @@ fn ask_all(requests: [Int], stride: Int) {
 fn ask(wanted: Int, stride: Int) {
   exports = reexports.exports_of("{wanted}", (path, edit module) => {
     _ = tasks.sleep(0s)
-    Loads.add()
+    _ = Tally.note_load(path)
     number = path.to_int() else panic("a path is a number")
     module.declare(path)
     module.reexport_all("{(number + stride) % size}")

@@ -3,20 +3,10 @@
 import cores
 import reexports { Module }
 import tasks { Limits }
+import ./support/tally { Counts, Tally }
 
 // A failure says whose loader gave it.
 data Missing { path: Text, caller: Int }
-
-type Tally { tries: Int = 0 }
-
-fn Tally.add(edit self) -> Int {
-  @tries += 1
-  @tries
-}
-
-fn Tally.count(self) -> Int { @tries }
-
-locked port Tries = Tally { add, count }
 
 // The first `failures` tries of lib/util fail.
 data Build { callers: Int, threads: Int, has_barrel: Bool, failures: Int }
@@ -32,7 +22,7 @@ fn main() {
 }
 
 fn Build.check(self) {
-  with reexports.Evaluator = reexports.new(), Tries = Tally {} {
+  with reexports.Evaluator = reexports.new(), Tally = Counts.new() {
     failed = cores.map(List.filled_by(@threads, thread => thread), thread => {
       tasks.isolated(limits: Limits { cpu: :total(100us * @callers) }, () => {
         tasks.map_index(@callers / @threads, at => @ask(at * @threads + thread)).count(it => not it)
@@ -40,7 +30,9 @@ fn Build.check(self) {
     })
 
     if failed.sum() != @failures { panic("a failure was shared or lost") }
-    if Tries.count() != min(@failures + 1, @callers) { panic("a try was repeated or left out") }
+    if Tally.load_count() != min(@failures + 1, @callers) {
+      panic("a try was repeated or left out")
+    }
   }
 }
 
@@ -61,7 +53,7 @@ fn Build.ask(self, caller: Int) -> Bool {
 fn Build.load(self, path: Str, edit module: Module, caller: Int) {
   _ = tasks.sleep(0s)
   if path == "lib/util" {
-    if Tries.add() <= @failures { fail Missing { path, caller } }
+    if Tally.note_load(path) <= @failures { fail Missing { path, caller } }
     module.declare("util")
   } else if path == "lib/index" {
     module.reexport_all("lib/util")

@@ -6,26 +6,19 @@ import reexports { Canceled, exports_of, report_changes }
 import tasks
 import ./support/editing { Edits, Journal, Script, ask_during_edits, make_edits, save_during_edits }
 import ./support/files { Files, Folder, names_of, save_all }
-
-type Flag { is_set: Bool = false }
-
-fn Flag.set(edit self) { @is_set = true }
-
-fn Flag.get(self) -> Bool { @is_set }
-
-locked port Done = Flag { set, get }
+import ./support/tally { Counts, Tally }
 
 fn main() {
-  with reexports.Evaluator = reexports.new(), Files = Folder.new(), Done = Flag {} {
+  with reexports.Evaluator = reexports.new(), Files = Folder.new(), Tally = Counts.new() {
     edit_under_ring()
   }
 
-  with reexports.Evaluator = reexports.new(), Done = Flag {} { ask_beside_endless_reports() }
+  with reexports.Evaluator = reexports.new(), Tally = Counts.new() { ask_beside_endless_reports() }
   for seed in 0..300 {
     script = Script.random(seed, modules: 6 + 2 * (seed % 4), edits: 6)
     for round in 0..8 {
-      with reexports.Evaluator = reexports.new(), Files = Folder.new(), Edits = Journal {} {
-        race(script, 4 * seed + round % 4, has_saves: round >= 4)
+      with reexports.Evaluator = reexports.new(), Files = Folder.new(), Tally = Counts.new() {
+        with Edits = Journal {} { race(script, 4 * seed + round % 4, has_saves: round >= 4) }
       }
     }
   }
@@ -38,7 +31,7 @@ fn edit_under_ring() {
   _ = names_of("0/m")
   cores.each(4, thread => {
     var rng = random.new(thread)
-    while thread > 0 and not Done.get() {
+    while thread > 0 and Tally.finish_count() == 0 {
       [p, q] = names_of("{rng.below(50)}/m") else panic("an answer has two names")
       if p[1..] != q[1..] { panic("an answer mixes two rounds") }
     }
@@ -50,7 +43,7 @@ fn edit_under_ring() {
       if names_of("10/m") != ["p{round}", "q{round}"] { panic("a request got an old answer") }
     }
 
-    Done.set()
+    Tally.note_finish()
   })
 
   loads = Files.take_loads()
@@ -64,7 +57,7 @@ fn ask_beside_endless_reports() {
   size = 20_000
   cores.each(4, thread => {
     start = Clock.monotonic()
-    while thread > 0 and not Done.get() {
+    while thread > 0 and Tally.finish_count() == 0 {
       if Clock.monotonic() - start > 1m { panic("a request was held up by other modules' reports") }
       _ = exports_of("user{thread}", (path, edit module) => {
         if path != "busy{thread}" { module.reexport_all("busy{thread}") }
@@ -82,7 +75,7 @@ fn ask_beside_endless_reports() {
     })
 
     if exports.count() != size or loads != size { panic("a ring is loaded once") }
-    Done.set()
+    Tally.note_finish()
   })
 }
 

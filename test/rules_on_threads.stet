@@ -6,6 +6,7 @@ import random { Rng }
 import reexports { Canceled, Module, exports_of, settled_cycle_of, settled_exports_of }
 import tasks { StopReport }
 import ./support/projects { Missing, Project }
+import ./support/tally { Counts, Tally }
 
 const askers = 4
 
@@ -14,29 +15,14 @@ data Expected { names: Map<Text, List<Text>>, cycles: Map<Text, List<Text>> }
 
 type Trouble = fail_load | panic_in_load | cancel
 
-type Tally { loaded: Set<Text> = Set(), finished: Int = 0, troubles: Set<Trouble> = Set() }
+// The troubles that have stopped a request.
+type TroubleLog { met: Set<Trouble> = Set() }
 
-// Returns false if the module had been loaded already.
-fn Tally.note_load(edit self, path: Str) -> Bool { @loaded.add(path) }
+fn TroubleLog.note(edit self, trouble: Trouble) { _ = @met.add(trouble) }
 
-fn Tally.has_loaded(self, paths: [Text]) -> Bool { paths.all(path => @loaded.has(path)) }
+fn TroubleLog.all(self) -> Set<Trouble> { @met }
 
-fn Tally.note_finish(edit self) { @finished += 1 }
-
-fn Tally.is_over(self) -> Bool { @finished == askers }
-
-fn Tally.note_trouble(edit self, trouble: Trouble) { _ = @troubles.add(trouble) }
-
-fn Tally.troubles_met(self) -> Set<Trouble> { @troubles }
-
-locked port Round = Tally {
-  note_load,
-  has_loaded,
-  note_finish,
-  is_over,
-  note_trouble,
-  troubles_met,
-}
+locked port Troubles = TroubleLog { note, all }
 
 fn main() {
   var handovers = 0, troubles = Set<Trouble>()
@@ -46,10 +32,10 @@ fn main() {
     cycles = Map.of(names.keys(), path => (path, project.plain_cycle_of(path)))
     expected = Expected { names, cycles }
     for round in 0..10 {
-      with reexports.Evaluator = reexports.new(), Round = Tally {} {
+      with reexports.Evaluator = reexports.new(), Tally = Counts.new(), Troubles = TroubleLog {} {
         run_round(project, expected, 10 * number + round)
         handovers += reexports.handover_count()
-        troubles.add_all(Round.troubles_met())
+        troubles.add_all(Troubles.all())
       }
     }
   }
@@ -80,13 +66,13 @@ fn run_round(project: Project, expected: Expected, seed: Int) {
       if not check_if_settled(expected, path) { panic("a request ended with no answer") }
     }
 
-    Round.note_finish()
+    Tally.note_finish()
   })
 }
 
 fn watch(expected: Expected, paths: [Text]) {
   start = Clock.monotonic()
-  while not Round.is_over() {
+  while Tally.finish_count() < askers {
     if Clock.monotonic() - start > 1m { panic("a request hung") }
     for path in paths { _ = check_if_settled(expected, path) }
   }
@@ -96,7 +82,7 @@ fn watch(expected: Expected, paths: [Text]) {
 fn check_if_settled(expected: Expected, path: Str) -> Bool {
   exports = settled_exports_of(path) else return false
   cycle = expected.cycles[path]
-  if cycle.any(other => settled_exports_of(other) is none) or not Round.has_loaded(cycle) {
+  if cycle.any(other => settled_exports_of(other) is none or Tally.loads_of(other) == 0) {
     panic("an answer showed before its whole cycle had settled")
   }
 
@@ -130,7 +116,7 @@ fn ask_with_trouble(project: Project, path: Str, trouble: Trouble, seed: Int) {
     }
   }
 
-  if was_stopped { Round.note_trouble(trouble) }
+  if was_stopped { Troubles.note(trouble) }
 }
 
 // Some loads wait, so that threads meet, and some call `interfere` when they're nearly done.
@@ -142,7 +128,7 @@ fn ask<E>(project: Project, wanted: Str, seed: Int, interfere: fn() fails E) fai
     if rng.chance(0.2) { interfere() }
 
     // The evaluator throws a load away if it ends after a cancel.
-    if not tasks.is_canceled() and not Round.note_load(path) {
+    if not tasks.is_canceled() and Tally.note_load(path) > 1 {
       Log.line("{path} was loaded twice")
       tasks.quit(1)  // A panic here could be taken for the one that's meant.
     }

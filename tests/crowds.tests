@@ -5,8 +5,9 @@ import reexports { Canceled, Module, exports_of }
 import sim
 import tasks { StopReport }
 import ../test/support/projects { Project, Statement }
+import ../test/support/tally { Counts, Tally }
 
-with reexports.Evaluator = reexports.new()
+with reexports.Evaluator = reexports.new(), Tally = Counts.new()
 
 // A failure says whose loader gave it.
 data Lost { caller: Int }
@@ -74,15 +75,6 @@ type Trouble = fails_load | panics | times_out
 // Some modules are broken for their first so many tries, and "slow" takes an hour to load.
 data Build { project: Project, bad_tries: Map<Text, Int>, troubles: List<Trouble> }
 
-type TryLog { tries: Map<Text, Int> = Map() }
-
-fn TryLog.add(edit self, path: Str) -> Int {
-  @tries.increment(path)
-  @tries[path]
-}
-
-shared port Tries = TryLog { add }
-
 const shared_count = 8
 
 // Each caller has a file of its own, which takes a shared module, and for a few, "slow" too.
@@ -112,7 +104,7 @@ fn Build.ask(self, wanted: Str, trouble: Trouble) -> List<Text>? {
     exports_of(wanted, (path, edit module) => {
       expect needed.has(path)
       _ = tasks.sleep(if path == "slow" { 1h } else { 1ms })
-      bad_tries_left = (@bad_tries.get(path) else 0) - Tries.add(path)
+      bad_tries_left = (@bad_tries.get(path) else 0) - Tally.note_load(path)
       expect bad_tries_left >= -1
       if bad_tries_left == -1 {
         return @project.load(path, edit module) catch _ { panic("no file is missing") }
@@ -134,13 +126,11 @@ fn Build.ask(self, wanted: Str, trouble: Trouble) -> List<Text>? {
 
 const crowd_size = 300
 
-test "a caller is woken only a few times, however many others are stopped before it" (seed: u32)
-    with Tries = TryLog {} {
+test "a caller is woken only a few times, however many others are stopped before it" (seed: u32) {
   run_crowd(seed)
 }
 
-test "that holds for a cycle of seven, whose one other dependency always panics or times out"
-    with Tries = TryLog {} {
+test "that holds for a cycle of seven, whose one other dependency always panics or times out" {
   run_crowd(1_048_831)
 }
 

@@ -10,8 +10,10 @@ import ../test/support/editing {
   Edits, Journal, Script, ask_during_edits, make_edits, save_during_edits,
 }
 import ../test/support/projects { Missing }
+import ../test/support/tally { Counts, Tally }
 
 with reexports.Evaluator = reexports.new(), Files = Folder.new(), Edits = Journal {}
+with Tally = Counts.new()
 
 // Two threads edit, and three ask. With `has_saves`, one editor or both compare first, and a sixth
 // thread saves any of the files.

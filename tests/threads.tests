@@ -5,20 +5,13 @@ import reexports { Module, exports_of, settled_cycle_of, settled_exports_of }
 import sim
 import tasks
 import ../test/support/projects { Project }
+import ../test/support/tally { Counts, Tally }
 
-type LoadLog { paths: List<Text> = [] }
-
-fn LoadLog.add(edit self, path: Str) { @paths.push(path) }
-
-fn LoadLog.list(self) -> List<Text> { @paths }
-
-locked port Loads = LoadLog { add, list }
-
-with reexports.Evaluator = reexports.new(), Loads = LoadLog {}
+with reexports.Evaluator = reexports.new(), Tally = Counts.new()
 
 // Takes a second to load most modules, and an hour for the one called "slow".
 fn load_slowly(project: Project, path: Str, edit module: Module) {
-  Loads.add(path)
+  _ = Tally.note_load(path)
   _ = tasks.sleep(if path == "slow" { 1h } else { 1s })
   project.load(path, edit module)
 }
@@ -37,14 +30,14 @@ test "callers who wait for each other in a ring all get the whole answer" {
   answers = tasks.map(["a", "b", "c"], path => names_of(project, path))
   expect answers.all(names => names == ["x", "y", "z"])
   expect reexports.handover_count() == 1 and settled_cycle_of("b") == ["a", "b", "c"]
-  expect Loads.list().sorted() == ["a", "b", "c"]
+  expect Tally.all_loads() == ["a", "b", "c"]
 }
 
 test "a cycle is handed over between units of work, whose values are copied" {
   project = Project.random(each(0..20), 8)
   expected = project.plain_exports()
   answers = tasks.map(expected.keys(), path => tasks.isolated(() => names_of(project, path)))
-  expect answers == expected.values() and Loads.list().sorted() == expected.keys().sorted()
+  expect answers == expected.values() and Tally.all_loads() == expected.keys().sorted()
 }
 
 test "a cycle has no answer until its slowest dependency has, and other modules don't wait" {
@@ -109,7 +102,7 @@ test "a helper goes on to the dependencies of what it loads" {
     () => seconds_to_settle(project, ["app", "app"]),
     () => {
       _ = tasks.sleep(1m)
-      expect Loads.list().count(path => path.starts_with("leaf")) == 12
+      expect Tally.all_loads().count(path => path.starts_with("leaf")) == 12
     },
   )
 }
@@ -128,7 +121,7 @@ test "callers who settle the same list share out its modules, and then the rest"
   })
 
   expect Clock.monotonic() - start == 1s + 1s + 12s / 4
-  expect Loads.list().sorted() == project.files.keys().sorted()
+  expect Tally.all_loads() == project.files.keys().sorted()
 }
 
 test "a caller that's blocked doesn't take on a slow module that its jobs don't all need" {
@@ -168,7 +161,7 @@ test "threads get the plain model's sets in any order" {
   simulate(only: [], () => {
     _ = cores.map(expected.keys(), path => {
       exports = exports_of(path, (file, edit module) => {
-        Loads.add(file)
+        _ = Tally.note_load(file)
         project.load(file, edit module)
       })
 
@@ -177,7 +170,7 @@ test "threads get the plain model's sets in any order" {
     })
   })
 
-  expect Loads.list().sorted() == expected.keys().sorted()
+  expect Tally.all_loads() == expected.keys().sorted()
 }
 
 test "threads that settle the same list get the plain model's sets in any order" {
@@ -199,7 +192,7 @@ test "tasks whose loads overlap get the plain model's sets" (seed: u32) {
     expect_only_final_answers(project, expected)
   })
 
-  expect Loads.list().sorted() == expected.keys().sorted()
+  expect Tally.all_loads() == expected.keys().sorted()
 }
 
 // Three large libraries that overlap, a small one, and modules that take from some of them.

@@ -7,6 +7,7 @@ import tasks
 import ./files { Files, load, names_of, saving }
 import ./projects { Missing, Project, Statement }
 import ./rules { insist }
+import ./tally { Tally }
 
 // An edit with no statements deletes its file.
 data Edit { path: Text, statements: List<Statement>? }
@@ -54,7 +55,6 @@ pub fn Script.save_first_files(self) {
 pub data Journal {
   begun: [Int; 2] = [0, 0],
   reported: [Int; 2] = [0, 0],
-  loads: List<Text> = [],
   extra_saves: List<Text> = [],  // Those that no editor made.
 }
 
@@ -64,23 +64,11 @@ pub fn Journal.finish(edit self, editor: Int) { @reported[editor] += 1 }
 
 pub fn Journal.counts(self) -> ([Int; 2], [Int; 2]) { (@reported, @begun) }
 
-pub fn Journal.note_load(edit self, path: Str) { @loads.push(path) }
-
-pub fn Journal.load_count(self, path: Str) -> Int { @loads.count(loaded => loaded == path) }
-
 pub fn Journal.note_saves(edit self, paths: [Text]) { @extra_saves.extend(paths) }
 
 pub fn Journal.save_count(self, path: Str) -> Int { @extra_saves.count(saved => saved == path) }
 
-pub locked port Edits = Journal {
-  begin,
-  finish,
-  counts,
-  note_load,
-  load_count,
-  note_saves,
-  save_count,
-}
+pub locked port Edits = Journal { begin, finish, counts, note_saves, save_count }
 
 pub fn make_edits(script: Script, editor: Int, pause: Duration = 0s, compares: Bool = false) {
   for Edit { path, statements } in script.edits[editor] {
@@ -121,7 +109,7 @@ pub fn ask_during_edits(script: Script, wanted: Str, load_time: Duration = 0s) {
     if load_time > 0s { _ = tasks.sleep(load_time) }
 
     // The evaluator throws a load away if it ends after a cancel.
-    if not tasks.is_canceled() { Edits.note_load(path) }
+    if not tasks.is_canceled() { _ = Tally.note_load(path) }
   }).names() catch Missing(missing) {
     is_missing = script.was_ever(since, state => not state.project.files.has(missing.path))
     return insist(is_missing, "a request only fails on a file that has been missing")
@@ -145,7 +133,7 @@ pub fn Script.check_end(self) {
     }
 
     reports = @edits.sum(edits => edits.count(made => made.path == path)) + Edits.save_count(path)
-    insist(Edits.load_count(path) <= 1 + reports, "a file is only loaded again if it's reported")
+    insist(Tally.loads_of(path) <= 1 + reports, "a file is only loaded again if it's reported")
   }
 
   // No link has been lost or left over.
