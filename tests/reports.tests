@@ -6,6 +6,7 @@ import tasks
 import ../core/path_key { key_of }
 import ../test/support/files { Files, Folder, load, names_of, save_all }
 import ../test/support/projects { Missing, Project }
+import ./ledger { Ledger }
 
 with reexports.Evaluator = reexports.new(), Files = Folder.new()
 
@@ -112,7 +113,7 @@ test "a report doesn't withdraw the dependents of another path with the same has
 test "any edits give the plain model's answers, and cost only what they should" (seed: u32) {
   var rng = random.new(Int(seed))
   paths = Project.random(0, 8).files.keys()
-  var settled = Set<Text>(), loaded = Set<Text>()
+  var ledger = Ledger {}
   for round in 0..12 {
     before = Files.snapshot()
     edits = if seed % 8 == 0 {
@@ -123,25 +124,8 @@ test "any edits give the plain model's answers, and cost only what they should" 
 
     changed = paths.filter(_ => round == 0 or rng.chance(0.2))
     for path in changed { Files.save(path, edits.files[path]) }
-    stale = settled.keys().filter(path => before.reached_from(path).any(it => changed.has(it)))
-    expect report_changes(changed) == stale.sorted()
-    settled.remove_all(Set.of(stale))
-    loaded.remove_all(Set.of(changed))
-
-    project = Files.snapshot()
-    expected = project.plain_exports()
-    for path in paths.filter(_ => rng.chance(0.3)) {
-      needed = project.reached_from(path)
-      expect names_of(path) == expected[path]
-      expect Files.take_loads() == needed.filter(it => not loaded.has(it))
-      loaded.extend(needed)
-      settled.extend(needed)
-    }
-
-    for path in paths {
-      is_settled = settled.has(path)
-      expect settled_exports_of(path)?.names() == if is_settled { expected[path] } else { none }
-      expect settled_cycle_of(path) == if is_settled { project.plain_cycle_of(path) } else { none }
-    }
+    expect report_changes(changed) == ledger.withdraw(before, changed)
+    ledger.loaded.remove_all(Set.of(changed))
+    ledger.ask_and_check(paths.filter(_ => rng.chance(0.3)))
   }
 }

@@ -6,6 +6,7 @@ import sim
 import tasks
 import ../test/support/files { Files, Folder, load, names_of, save_all, saving, slow_saving }
 import ../test/support/projects { Missing, Project, Statement }
+import ./ledger { Ledger }
 
 with reexports.Evaluator = reexports.new(), Files = Folder.new()
 
@@ -186,7 +187,7 @@ test "any saves give the plain model's answers, and cost only what they should" 
   first = random_project(Int(seed), 8)
   paths = first.files.keys()
   for path, statements in first.files { Files.save(path, statements) }
-  var settled = Set<Text>(), loaded = Set<Text>()
+  var ledger = Ledger {}
   for _ in 0..12 {
     (before, others) = (Files.snapshot(), random_project(rng.below(1000), 8))
     saved = paths.filter(_ => rng.chance(0.5))
@@ -203,24 +204,8 @@ test "any saves give the plain model's answers, and cost only what they should" 
 
     project = Files.snapshot()
     changed = saved.filter(path => Set.of(project.files[path]) != Set.of(before.files[path]))
-    stale = settled.keys().filter(path => before.reached_from(path).any(it => changed.has(it)))
-    expect saving(saved) == stale.sorted()
-    expect Files.take_loads() == saved.filter(path => loaded.has(path)).sorted()
-    settled.remove_all(Set.of(stale))
-
-    expected = project.plain_exports()
-    for path in paths.filter(_ => rng.chance(0.2)) {
-      needed = project.reached_from(path)
-      expect names_of(path) == expected[path]
-      expect Files.take_loads() == needed.filter(it => not loaded.has(it))
-      loaded.extend(needed)
-      settled.extend(needed)
-    }
-
-    for path in paths {
-      is_kept = settled.has(path)
-      expect settled_exports_of(path)?.names() == if is_kept { expected[path] } else { none }
-      expect settled_cycle_of(path) == if is_kept { project.plain_cycle_of(path) } else { none }
-    }
+    expect saving(saved) == ledger.withdraw(before, changed)
+    expect Files.take_loads() == saved.filter(path => ledger.loaded.has(path)).sorted()
+    ledger.ask_and_check(paths.filter(_ => rng.chance(0.2)))
   }
 }
