@@ -13,7 +13,6 @@ fn main() {
   with reexports.Evaluator = reexports.new() { edit_lone_file() }
   with reexports.Evaluator = reexports.new() { edit_under_many_dependents() }
   with reexports.Evaluator = reexports.new() { edit_cycle_and_broken_file() }
-  with reexports.Evaluator = reexports.new() { stop_large_report() }
   with reexports.Evaluator = reexports.new() { save_under_many_dependents() }
   with reexports.Evaluator = reexports.new() { save_lone_file() }
 }
@@ -149,22 +148,6 @@ fn edit_cycle_and_broken_file() {
   })
 
   insist(reexports.handover_count() == rounds, "each round has a handover")
-}
-
-// A limit that stops a report would stop its cleanup too, if that had as much to do.
-fn stop_large_report() {
-  users = List.filled_by(300_000, n => "users/{n}")
-  reexports.settle(users, load_user)
-  was_stopped = tasks.isolated(limits: Limits { cpu: :total(50ms) }, () => {
-    _ = report_changes(["library"])
-    false
-  }) catch tasks.StopReport(_) {
-    true
-  }
-
-  insist(was_stopped, "a report is too large for its limit")
-  _ = report_changes(["library"])
-  tasks.limit_waits(1m, () => reexports.settle(users, load_user))
 }
 
 fn load_base(path: Str, edit module: Module, version: Int) {

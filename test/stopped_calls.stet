@@ -48,6 +48,7 @@ fn is_stopped(limits: Limits, is_save: Bool) -> Bool {
   }
 }
 
+// A limit that stops a report would stop its cleanup too, if that had as much to do.
 fn save_after_stop(users: [Text], is_save: Bool) {
   _ = settle(users + both, if is_save { "first" } else { "old" })
   insist(is_stopped(Limits { cpu: :total(50ms) }, is_save), "a call is too large for its limit")
@@ -58,6 +59,7 @@ fn save_after_stop(users: [Text], is_save: Bool) {
   insist(save(["leaf"], "new") == ["leaf"], "a save lists leaf")
   insist(settle(["leaf"], "new") == [], "its new statements are kept")
   insist(settled_exports_of("leaf")?.names() == ["new"], "leaf has its new name")
+  insist(tasks.limit_waits(1m, () => settle(users, "old")) == [], "no user is held up or loaded")
 }
 
 fn time_to_report(users: [Text]) -> Duration {
