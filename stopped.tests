@@ -120,7 +120,7 @@ fn expect_requests_withdraw_nothing(edit rng: random.Rng) {
   }
 }
 
-test "that holds if requests on other threads were under way, and had to finish stopped calls" {
+test "no later request withdraws an answer, even if other threads had to finish stopped calls" {
   set_time_limit(120s)
   sim.allow_panics(3)
   seed = each(0..24)

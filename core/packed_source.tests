@@ -34,7 +34,11 @@ test "any statements come back as they were, in the same order" (
   expect_round_trip(source, words[own], answer.map(name => words[name]))
 }
 
-test "so do any paths and names" (own: Text, paths: List<Text>, names: List<Text>) {
+test "any paths and names come back as they were packed" (
+  own: Text,
+  paths: List<Text>,
+  names: List<Text>,
+) {
   var source = Source.new()
   for name in names { source.declare(name) }
   for path in paths {
@@ -45,7 +49,7 @@ test "so do any paths and names" (own: Text, paths: List<Text>, names: List<Text
   expect_round_trip(source, own, names)
 }
 
-test "so do long lists, with repeats" {
+test "long lists of statements, with repeats, come back as they were packed" {
   var source = Source.new()
   for n in 0..5000 {
     source.declare("name{n % 100}")

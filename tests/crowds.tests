@@ -130,7 +130,7 @@ test "a caller is woken only a few times, however many others are stopped before
   run_crowd(seed)
 }
 
-test "that holds for a cycle of seven, whose one other dependency always panics or times out" {
+test "a caller is woken only a few times on a cycle whose dependency keeps panicking or timing out" {
   run_crowd(1_048_831)
 }
 

@@ -41,7 +41,7 @@ test "requests that race with two editors get a state that the files have been i
   race(Script.random(seed, modules: 6, edits: 3), seed)
 }
 
-test "so do requests that race with saves, even of the same files" {
+test "requests that race with saves, even of the same files, get a state that those have been in" {
   set_time_limit(120s)
   seed = each(0..24)
   race(Script.random(seed, modules: 4, edits: 3), seed, has_saves: true)

@@ -135,7 +135,7 @@ test "a caller that has been canceled loads nothing, and reports what it saves" 
   expect names_of("index") == ["x", "y", "z"] and Files.take_loads() == ["a"]
 }
 
-test "so does one in a unit of work, however many files it saves" {
+test "a canceled save in a unit of work loads nothing, and reports all of its 10,000 files" {
   paths = List.filled_by(10_000, n => "{n}").sorted()
   reexports.settle(paths, (_, edit _module) => {})
   withdrawn = tasks.limit_waits(1s, () => tasks.isolated(() => {

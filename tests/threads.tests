@@ -83,7 +83,7 @@ test "callers who wait for one module share out the loading of its dependencies"
   expect seconds_to_settle(project_with_barrel(), entries) == 1 + 1 + 12 / 4
 }
 
-test "callers who ask for the same module help too" {
+test "callers who ask for the same module share out the loading of its dependencies" {
   entries = List<Text>.filled(4, "entry0")
   expect seconds_to_settle(project_with_barrel(), entries) == 1 + 1 + 12 / 4
 }

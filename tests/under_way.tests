@@ -43,7 +43,7 @@ test "a load that began before its file was reported reaches no later request" {
   expect settled_exports_of("slow")?.names() == ["new"] and Files.take_loads() == ["slow", "slow"]
 }
 
-test "that holds when the load itself makes the edit and the report" {
+test "a load that edits and reports its own file reaches no later request" {
   Files.save("slow", [:declare("old")])
   var is_first = true
   (first, (second, _)) = tasks.all(
@@ -167,7 +167,7 @@ test "a request doesn't fail on a file that it needed neither before nor after a
   expect names == ["new"] and not Files.take_loads().has("missing")
 }
 
-test "nor does one that has no module of its own, and is only helping another" {
+test "a request that's only helping another doesn't fail on a file that it never needed" {
   save_all([
     ("app", [:star("stuck"), :star("helped")]),
     ("helped", [:star("slow"), :star("next")]),
@@ -289,7 +289,7 @@ test "a save's load is thrown away if a report or a later save overtakes it" {
   expect withdrawn == [] and names == [latest] and settled_exports_of("app")?.names() == names
 }
 
-test "that holds if it's overtaken while the save is loading another file" {
+test "a save's load is thrown away if it's overtaken while the save is loading another file" {
   save_all([("app", [:star("a"), :star("b")]), ("a", [:declare("first")]), ("b", [])])
   _ = names_of("app")
   Files.save("a", [:declare("second")])
