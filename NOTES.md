@@ -18,15 +18,11 @@ A report is a call of `report_changes`. A save is a call of `report_saves`, whic
 13. Once a report or a save that a limit stopped has been made again, no request that starts afterward withdraws an answer.
 
 ## Other rules
-- JavaScript's two kinds of re-export are the only ones: `export * from` and `export { name as alias } from`.
-- A name that two `export *` lines supply stays in the set, even if they're different declarations. Finding that it's ambiguous is left to the linker.
 - A module depends on every module that it re-exports from, even if no name comes through. So those are loaded, and can put it on a cycle.
 - Any text is a valid name or path, even an empty one.
-- A caller may be asked to load any module that its request depends on, even one that another caller found. So all callers' loaders have to agree.
 - Dependencies are usually loaded in the order that they're listed, but after a failure the module that failed may be tried first. If another caller is trying it already, this one waits for that. So if a request depends on several modules that fail to load, which failure it gets can differ from run to run.
 - A load is thrown away if it may be incomplete or out of date. That's so if its caller is canceled before it ends, or if its file is reported or saved after it began.
   - A request whose load is out of date goes on with the new text. Another caller may be loading that already, so two loads of one file can overlap.
-  - A save doesn't load a file that a request is still loading, and throws that load away even if the file hasn't changed. So a request for a slow file only ends once saves of that file pause for as long as a load takes.
   - A save's load begins when the save comes to the file, which is before the loader is called. So of saves that overlap, the one that came to the file last counts. One whose load is out of date withdraws and lists nothing for that file, since the other call has dealt with it.
   - A failure counts even if the load was out of date or no longer needed. A request fails with it, and a save withdraws and lists the file and its dependents.
 - A caller whose loader never waits offers its core's other tasks a turn before every eighth module that it loads or solves. It checks for a cancel before each one. It also offers turns when it starts over, and before it first takes over modules that another caller left.

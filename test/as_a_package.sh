@@ -1,15 +1,24 @@
 #!/bin/sh
-# Adds the package to a new project with only the grant that the README names, and runs the README's
-# example. A package that isn't trusted can't use all of the language, and only this would notice.
+# Follows the README's example as it's written, which adds the package to a new project with only
+# one grant. A package that isn't trusted can't use all of the language, and only this would notice.
 set -eu
-package=$(cd "$(dirname "$0")/.." && pwd)
-project=$(mktemp -d)
-trap 'rm -rf "$project"' EXIT
-cd "$project"
+cd "$(dirname "$0")/.."
+readme=$PWD/README.md
+TMPDIR=$(mktemp -d)
+export TMPDIR
+trap 'rm -rf "$TMPDIR"' EXIT
 
-head -n 1 "$package/package.stet" > package.stet
-stet add "$package" local/reexports > add.log 2>&1 || grep -q 'may use tasks' add.log
-echo '  may use tasks' >> package.stet
-awk '/^```stet/ { inside = 1; next } /^```/ { inside = 0 } inside' "$package/README.md" > main.stet
-stet build main.stet --dev -o example
-test "$(./example)" = '[["x", "y"], ["y"]]'
+# Prints the README's nth block in a language.
+block() {
+  awk -v fence="\`\`\`$1" -v wanted="$2" '
+    $0 == fence { inside = (++seen == wanted); next }
+    /^```/ { inside = 0 }
+    inside' "$readme"
+}
+
+eval "$(block sh 1)"
+test "$PWD/README.md" != "$readme"
+block stet 1 > src/main.stet
+eval "$(block sh 2)" > "$TMPDIR/printed"
+test "$(tail -n 1 "$TMPDIR/printed")" = '[["x", "y"], ["y"]]'
+test "$(block text 1)" = '[["x", "y"], ["y"]]'

@@ -1,4 +1,4 @@
-// Runs the benchmark's large sets at their real size, within the memory that the README gives.
+// Runs the benchmark's large sets at their real size, and limits their memory.
 
 import reexports
 import tasks { Limits }
