@@ -392,11 +392,7 @@ fn Board.outdate_all(edit self, workers: [WorkerId]) {
   claim has_deadlock(old @desks) or not has_deadlock(@desks)
   claim never panics
 
-  for worker in workers {
-    invariant has_deadlock(old @desks) or not has_deadlock(@desks)
-
-    @outdate(worker)
-  }
+  for worker in workers { @outdate(worker) }
 }
 
 // Lets the next worker try that module first, and so fail without going through all the others.
