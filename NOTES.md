@@ -14,7 +14,7 @@ A report is a call of `report_changes`. A save is a call of `report_saves`, whic
 9. A report withdraws the answers of its modules and of all that depend on them, and no others. Each withdrawn answer is listed by just one report, and all of a cycle's modules by the same one.
 10. A report loads nothing, never waits for a loader, and takes full effect even if its caller is canceled. Neither a report nor a save can fail.
 11. A report, and the requests that follow it, take time in proportion to the modules withdrawn, their statements and their sets. Memory doesn't grow with the number of edits.
-12. A save withdraws just what a report of its changed files would. A file has changed if its statements differ, apart from their order and repeats, or if its load fails, or if the caller is canceled before it has been compared. So a save of an unchanged file withdraws nothing, with one exception: if a call that a limit stopped had begun to withdraw, the save withdraws the rest. It may not list those, since a stopped call's list is lost.
+12. A save withdraws just what a report of its changed files would. A file has changed if its statements differ, apart from their order and repeats, or if its load fails, or if the caller is canceled before it has been compared. So a save of an unchanged file withdraws nothing, with one exception: if a call that a limit stopped had begun to withdraw, the save withdraws the rest. Those can go unlisted, since a stopped call's list is lost.
 13. Once a report or a save that a limit stopped has been made again, no request that starts afterward withdraws an answer.
 
 ## Other rules
